@@ -3,7 +3,7 @@
 //     some avg10=12.50 avg60=3.10 avg300=0.72 total=4183002
 //     full avg10=4.00 avg60=0.95 avg300=0.20 total=1270330
 
-type Hundredths = Decimal(2)
+pub type Hundredths = Decimal(2)
 pub type Percent = Hundredths where 0 <= it <= 100
 
 // The share of the last 10, 60 and 300 seconds that was spent stalled, and the microseconds since
