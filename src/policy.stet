@@ -1,0 +1,133 @@
+// Decides which worker to shed or restore next. It uses no ports: the caller reports each reading,
+// asks for a decision, carries it out and records it.
+import ./pressure { Reading }
+import ./thresholds as levels { Threshold }
+
+// Readings are due every second. After a longer silence than this, nobody knows that pressure
+// stayed low meanwhile.
+pub const max_reading_gap = 3s
+
+pub data Worker { id: Size, priority: Int }
+
+pub data HoldTimes {
+  restore_after: Duration,  // how long pressure has to stay low before a worker comes back
+  step: Duration,           // the time between two restores
+} where restore_after > 0s and step > 0s
+
+pub type Action = pause | restore
+pub data Decision { action: Action, worker: Worker }
+
+type Entry {
+  worker: Worker,
+  // Since when every reading has called for shedding this worker.
+  high_since: MonotonicTime? = none,
+}
+
+pub type Policy {
+  thresholds: List<Threshold>,
+  times: HoldTimes,
+  // Least important first. The first `shed` of them are shed, and the rest run.
+  entries: List<Entry>,
+  shed: Size = 0,
+  // The time of the latest reading.
+  now: MonotonicTime,
+  low_since: MonotonicTime? = none,
+  last_restore: MonotonicTime? = none,
+}
+  claim @shed <= @entries.size
+  claim every i in 0..@entries.size {
+    every j in i..@entries.size { @entries[i].worker.priority <= @entries[j].worker.priority }
+  }
+
+// The workers that are shed, in the order in which they were.
+spec fn Policy.shed_workers(self) -> [Worker] { @entries[..@shed].map(entry => entry.worker) }
+
+spec fn Policy.runs_nothing_below(self, priority: Int) -> Bool {
+  every at in @shed..@entries.size { @entries[at].worker.priority >= priority }
+}
+
+// All the workers are running at first. Of two with one priority, the earlier is shed first.
+pub fn Policy.new(
+  workers: [Worker],
+  take thresholds: List<Threshold>,
+  times: HoldTimes,
+  now: MonotonicTime,
+) -> Policy {
+  entries = workers.map(worker => Entry { worker }).sorted_by(entry => entry.worker.priority)
+  Policy { thresholds, times, entries, now }
+}
+
+// Takes in the reading at `now`, which is none if it was rejected. That's neither high nor low, so
+// it starts every hold time again.
+pub fn Policy.observe(edit self, now: MonotonicTime, reading: Reading?) {
+  claim @shed_workers() == (old self).shed_workers()
+
+  is_low = reading is some(figures) and levels.is_low(@thresholds, figures)
+  if not is_low {
+    @low_since = none
+  } else if @low_since is none or now - @now > max_reading_gap {
+    @low_since = now
+  }
+
+  for edit entry in @entries {
+    is_high = reading is some(figures)
+      and levels.reached(@thresholds, figures, entry.worker.priority) is not none
+    entry.high_since = if is_high { entry.high_since else now } else { none }
+  }
+
+  @now = now
+}
+
+fn Policy.is_pause_due(self) -> Bool {
+  @shed < @entries.size and @entries[@shed].high_since is not none
+}
+
+fn Policy.has_waited_a_step(self, latest: MonotonicTime?) -> Bool {
+  if latest is some(time) { @now - time >= @times.step } else { true }
+}
+
+fn Policy.is_restore_due(self) -> Bool {
+  since = @low_since else return false
+  @shed > 0 and @now - since >= @times.restore_after and @has_waited_a_step(@last_restore)
+}
+
+// Returns the same decision until it's recorded, so one that can't be carried out holds back those
+// that must come after it.
+pub fn Policy.next_decision(self) -> Decision? {
+  // No worker is shed while a less important one runs.
+  claim if result is some(decision) and decision.action is not :restore {
+    @runs_nothing_below(decision.worker.priority)
+  }
+
+  if @is_pause_due() {
+    return Decision { action: :pause, worker: @entries[@shed].worker }
+  }
+
+  if @is_restore_due() {
+    return Decision { action: :restore, worker: @entries[@shed - 1].worker }
+  }
+
+  none
+}
+
+// Records that the next decision has been carried out.
+pub fn Policy.record(edit self, decision: Decision) {
+  require @next_decision() == decision
+
+  // The shed workers are a stack, so they come back in reverse.
+  claim match decision.action {
+    :pause => @shed_workers() == (old self).shed_workers() + [decision.worker]
+    :restore => @shed_workers() + [decision.worker] == (old self).shed_workers()
+  }
+
+  match decision.action {
+    :pause => {
+      @shed += 1
+      @last_restore = none
+    }
+    :restore => {
+      @shed -= 1
+      @last_restore = @now
+    }
+  }
+}

@@ -1,0 +1,91 @@
+import ./helpers { reading_of }
+import ./pressure { Percent }
+
+const ladder: List<Threshold> = [
+  Threshold { average: :some_avg10, high: 10, low: 5, up_to_priority: 1 },
+  Threshold { average: :some_avg10, high: 30, low: 5, up_to_priority: 2 },
+  Threshold { average: :some_avg10, high: 60, low: 5, up_to_priority: 3 },
+]
+
+const short_times = HoldTimes { restore_after: 4s, step: 2s }
+
+// Each worker's id is its position in `priorities`.
+fn policy_for(priorities: [Int], times: HoldTimes = short_times) -> Policy {
+  workers = List.filled_by(priorities.size, id => Worker { id, priority: priorities[id] })
+  Policy.new(workers, ladder, times, Clock.monotonic())
+}
+
+// Takes one reading, carries out all that it calls for, and describes that.
+fn Policy.react(edit self, stall: Percent?, after: Duration = 1s) -> Text {
+  @observe(@now + after, stall.map(percent => reading_of(percent)))
+  var done = List<Text>()
+  while @next_decision() is some(decision) {
+    @record(decision)
+    done.push("{decision.action.name} {decision.worker.id}")
+  }
+
+  done.join(", ")
+}
+
+// Takes the same reading each second, and returns what happened at each, with "|" between them.
+fn Policy.react_for(edit self, seconds: Size, stall: Percent) -> Text {
+  var done = List<Text>()
+  for _ in 0..seconds { done.push(@react(stall)) }
+  done.join("|")
+}
+
+test "as pressure rises, the least important workers are paused first" {
+  var policy = policy_for([3, 1, 9, 2])
+  expect policy.react(9.99) == ""
+  expect policy.react(10) == "pause 1"
+  expect policy.react(100) == "pause 3, pause 0"
+}
+
+test "workers of one priority are paused in the order in which they're listed" {
+  var policy = policy_for([1, 0, 1, 1])
+  expect policy.react(10) == "pause 1, pause 0, pause 2, pause 3"
+}
+
+test "after the hold time, workers come back in reverse, a step apart" {
+  var policy = policy_for([3, 1, 2])
+  _ = policy.react(60)
+  expect policy.react_for(11, 0) == "||||restore 0||restore 2||restore 1||"
+}
+
+test "nothing changes between the low mark and the high one" {
+  var policy = policy_for([1, 2])
+  _ = policy.react(10)
+  expect policy.react_for(6, 5) == "|||||"
+}
+
+test "a reading that isn't low, or is rejected, starts the hold time again" {
+  var policy = policy_for([1])
+  _ = policy.react(10)
+  expect policy.react_for(4, 0) == "|||"
+  expect policy.react(each<Percent?>(5, none)) == ""
+  expect policy.react_for(5, 0) == "||||restore 0"
+}
+
+test "time without readings doesn't count as low" {
+  var policy = policy_for([1])
+  _ = policy.react(10)
+  _ = policy.react(0)
+  expect policy.react(0, after: 1h) == ""
+  expect policy.react_for(4, 0) == "|||restore 0"
+}
+
+test "pressure that returns halfway through restoring pauses the restored workers again" {
+  var policy = policy_for([1, 2])
+  _ = policy.react(30)
+  expect policy.react_for(5, 0) == "||||restore 1"
+  expect policy.react(30) == "pause 1"
+  expect policy.react_for(7, 0) == "||||restore 1||restore 0"
+}
+
+test "a decision that isn't carried out holds back the later ones" {
+  var policy = policy_for([1, 2])
+  for _ in 0..2 {
+    policy.observe(policy.now + 1s, reading_of(30))
+    expect policy.next_decision()?.worker == Worker { id: 0, priority: 1 }
+  }
+}
