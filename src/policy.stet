@@ -10,31 +10,35 @@ pub const max_reading_gap = 3s
 pub data Worker { id: Size, priority: Int }
 
 pub data HoldTimes {
+  stop_after: Duration,     // how long pausing a worker gets to help, before it's stopped
   restore_after: Duration,  // how long pressure has to stay low before a worker comes back
-  step: Duration,           // the time between two restores
-} where restore_after > 0s and step > 0s
+  step: Duration,           // the time between two stops, or two restores
+} where stop_after > 0s and restore_after > 0s and step > 0s
 
-pub type Action = pause | restore
+pub type Action = pause | stop | restore
 pub data Decision { action: Action, worker: Worker }
 
 type Entry {
   worker: Worker,
-  // Since when every reading has called for shedding this worker.
+  // Since when every reading has called for shedding this worker. Pausing it starts this again.
   high_since: MonotonicTime? = none,
 }
 
 pub type Policy {
   thresholds: List<Threshold>,
   times: HoldTimes,
-  // Least important first. The first `shed` of them are shed, and the rest run.
+  // Least important first. Those before `stopped` are stopped, those from there to `shed` are
+  // paused, and the rest run.
   entries: List<Entry>,
+  stopped: Size = 0,
   shed: Size = 0,
   // The time of the latest reading.
   now: MonotonicTime,
   low_since: MonotonicTime? = none,
+  last_stop: MonotonicTime? = none,
   last_restore: MonotonicTime? = none,
 }
-  claim @shed <= @entries.size
+  claim @stopped <= @shed <= @entries.size
   claim every i in 0..@entries.size {
     every j in i..@entries.size { @entries[i].worker.priority <= @entries[j].worker.priority }
   }
@@ -86,6 +90,12 @@ fn Policy.has_waited_a_step(self, latest: MonotonicTime?) -> Bool {
   if latest is some(time) { @now - time >= @times.step } else { true }
 }
 
+fn Policy.is_stop_due(self) -> Bool {
+  if @stopped == @shed { return false }
+  since = @entries[@stopped].high_since else return false
+  @now - since >= @times.stop_after and @has_waited_a_step(@last_stop)
+}
+
 fn Policy.is_restore_due(self) -> Bool {
   since = @low_since else return false
   @shed > 0 and @now - since >= @times.restore_after and @has_waited_a_step(@last_restore)
@@ -97,6 +107,15 @@ pub fn Policy.next_decision(self) -> Decision? {
   // No worker is shed while a less important one runs.
   claim if result is some(decision) and decision.action is not :restore {
     @runs_nothing_below(decision.worker.priority)
+  }
+
+  // Only a paused worker is stopped.
+  claim if result is some(decision) and decision.action is :stop {
+    any at in @stopped..@shed { @entries[at].worker == decision.worker }
+  }
+
+  if @is_stop_due() {
+    return Decision { action: :stop, worker: @entries[@stopped].worker }
   }
 
   if @is_pause_due() {
@@ -117,16 +136,23 @@ pub fn Policy.record(edit self, decision: Decision) {
   // The shed workers are a stack, so they come back in reverse.
   claim match decision.action {
     :pause => @shed_workers() == (old self).shed_workers() + [decision.worker]
+    :stop => @shed_workers() == (old self).shed_workers()
     :restore => @shed_workers() + [decision.worker] == (old self).shed_workers()
   }
 
   match decision.action {
     :pause => {
+      @entries[@shed].high_since = @now
       @shed += 1
       @last_restore = none
     }
+    :stop => {
+      @stopped += 1
+      @last_stop = @now
+    }
     :restore => {
       @shed -= 1
+      @stopped = min(@stopped, @shed)
       @last_restore = @now
     }
   }

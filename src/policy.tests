@@ -7,7 +7,7 @@ const ladder: List<Threshold> = [
   Threshold { average: :some_avg10, high: 60, low: 5, up_to_priority: 3 },
 ]
 
-const short_times = HoldTimes { restore_after: 4s, step: 2s }
+const short_times = HoldTimes { stop_after: 3s, restore_after: 4s, step: 2s }
 
 // Each worker's id is its position in `priorities`.
 fn policy_for(priorities: [Int], times: HoldTimes = short_times) -> Policy {
@@ -88,4 +88,35 @@ test "a decision that isn't carried out holds back the later ones" {
     policy.observe(policy.now + 1s, reading_of(30))
     expect policy.next_decision()?.worker == Worker { id: 0, priority: 1 }
   }
+}
+
+test "paused workers are stopped, a step apart, if their threshold stays reached" {
+  var policy = policy_for([2, 1, 3])
+  expect policy.react_for(9, 30) == "pause 1, pause 0|||stop 1||stop 0|||"
+}
+
+test "a worker isn't stopped if pausing brought pressure under its threshold" {
+  var policy = policy_for([1, 2])
+  _ = policy.react(30)
+  expect policy.react_for(8, 29.99) == "||stop 0|||||"
+}
+
+test "a dip, or a rejected reading, starts the wait for a stop again" {
+  var policy = policy_for([1])
+  expect policy.react_for(3, 10) == "pause 0||"
+  expect policy.react(each<Percent?>(9.99, none)) == ""
+  expect policy.react_for(4, 10) == "|||stop 0"
+}
+
+test "a pause that was held up still gets its whole time to help" {
+  var policy = policy_for([1])
+  for _ in 0..10 { policy.observe(policy.now + 1s, reading_of(10)) }
+  expect policy.react_for(4, 10) == "pause 0|||stop 0"
+}
+
+test "stopped workers come back last, and are paused before they're stopped again" {
+  var policy = policy_for([1, 2])
+  expect policy.react_for(4, 30) == "pause 0, pause 1|||stop 0"
+  expect policy.react_for(7, 0) == "||||restore 1||restore 0"
+  expect policy.react_for(4, 10) == "pause 0|||stop 0"
 }
