@@ -157,3 +157,21 @@ pub fn Policy.record(edit self, decision: Decision) {
     }
   }
 }
+
+// Takes out a worker that has ended for good. The others keep their states and their order.
+pub fn Policy.forget(edit self, id: Size) {
+  require @entries.any(entry => entry.worker.id == id)
+
+  claim any at in 0..(old @entries).size {
+    (old @entries)[at].worker.id == id
+      and @entries == (old @entries)[..at] + (old @entries)[at + 1..]
+      and @shed == old @shed - if at < old @shed { 1 } else { 0 }
+  }
+
+  at = @entries.find_where(entry => entry.worker.id == id) else panic("the worker is listed")
+  @entries.remove(at)
+  if at < @stopped { @stopped -= 1 }
+  if at < @shed { @shed -= 1 }
+}
+
+pub fn Policy.has_workers(self) -> Bool { not @entries.is_empty() }

@@ -120,3 +120,13 @@ test "stopped workers come back last, and are paused before they're stopped agai
   expect policy.react_for(7, 0) == "||||restore 1||restore 0"
   expect policy.react_for(4, 10) == "pause 0|||stop 0"
 }
+
+test "a worker that has ended is skipped, whatever state it was in" {
+  var policy = policy_for([1, 1, 2, 3, 3])
+  expect policy.react_for(4, 30) == "pause 0, pause 1, pause 2|||stop 0"
+  for id in [0, 2, 3] { policy.forget(id) }
+  expect policy.react_for(2, 60) == "pause 4|stop 1"
+  expect policy.react_for(9, 0) == "||||restore 4||restore 1||"
+  for id in [1, 4] { policy.forget(id) }
+  expect not policy.has_workers() and policy.react(100) == ""
+}
