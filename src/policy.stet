@@ -24,6 +24,8 @@ type Entry {
   high_since: MonotonicTime? = none,
 }
 
+data Sample { time: MonotonicTime, reading: Reading? }
+
 pub type Policy {
   thresholds: List<Threshold>,
   times: HoldTimes,
@@ -37,7 +39,13 @@ pub type Policy {
   low_since: MonotonicTime? = none,
   last_stop: MonotonicTime? = none,
   last_restore: MonotonicTime? = none,
+  // Every reading so far, for the claims about the hold time.
+  history: ProofOnly<List<Sample>> = proof_only([]),
 }
+  claim if @history.last() is some(latest) { latest.time == @now }
+  claim if @low_since is some(since) {
+    any first in 0..@history.size { @history[first].time == since and @was_low_from(first) }
+  }
   claim @stopped <= @shed <= @entries.size
   claim every i in 0..@entries.size {
     every j in i..@entries.size { @entries[i].worker.priority <= @entries[j].worker.priority }
@@ -48,6 +56,17 @@ spec fn Policy.shed_workers(self) -> [Worker] { @entries[..@shed].map(entry => e
 
 spec fn Policy.runs_nothing_below(self, priority: Int) -> Bool {
   every at in @shed..@entries.size { @entries[at].worker.priority >= priority }
+}
+
+// True if every reading from this one on was accepted, was low and came on time.
+spec fn Policy.was_low_from(self, first: Int) -> Bool {
+  every at in 0..@history.size {
+    if at >= first {
+      @history[at].reading is some(reading)
+        and levels.is_low(@thresholds, reading)
+        and (at == first or at == 0 or @history[at].time - @history[at - 1].time <= max_reading_gap)
+    }
+  }
 }
 
 // All the workers are running at first. Of two with one priority, the earlier is shed first.
@@ -65,6 +84,7 @@ pub fn Policy.new(
 // it starts every hold time again.
 pub fn Policy.observe(edit self, now: MonotonicTime, reading: Reading?) {
   claim @shed_workers() == (old self).shed_workers()
+  claim @history == old @history + [Sample { time: now, reading }]
 
   is_low = reading is some(figures) and levels.is_low(@thresholds, figures)
   if not is_low {
@@ -80,6 +100,7 @@ pub fn Policy.observe(edit self, now: MonotonicTime, reading: Reading?) {
   }
 
   @now = now
+  @history = proof_only(@history + [Sample { time: now, reading }])
 }
 
 fn Policy.is_pause_due(self) -> Bool {
@@ -112,6 +133,13 @@ pub fn Policy.next_decision(self) -> Decision? {
   // Only a paused worker is stopped.
   claim if result is some(decision) and decision.action is :stop {
     any at in @stopped..@shed { @entries[at].worker == decision.worker }
+  }
+
+  // No worker comes back until pressure has been low for the whole hold time.
+  claim if result is some(decision) and decision.action is :restore {
+    any first in 0..@history.size {
+      @was_low_from(first) and @now - @history[first].time >= @times.restore_after
+    }
   }
 
   if @is_stop_due() {
