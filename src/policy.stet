@@ -1,5 +1,7 @@
 // Decides which worker to shed or restore next. It uses no ports: the caller reports each reading,
 // asks for a decision, carries it out and records it.
+part policy_comparison
+
 import ./pressure { Reading }
 import ./thresholds as levels { Threshold }
 
@@ -85,6 +87,20 @@ pub fn Policy.new(
 pub fn Policy.observe(edit self, now: MonotonicTime, reading: Reading?) {
   claim @shed_workers() == (old self).shed_workers()
   claim @history == old @history + [Sample { time: now, reading }]
+  claim @now == now
+  claim @low_since
+    == if reading is some(figures) and levels.is_low(@thresholds, figures) {
+      if old @low_since is some(since) and now - old @now <= max_reading_gap { since } else { now }
+    } else {
+      none
+    }
+
+  claim @entries.size == (old @entries).size
+  claim every at, entry in @entries {
+    entry.worker == (old @entries)[at].worker
+      and (entry.high_since is not none)
+        == (reading is some(figures) and levels.sheds(@thresholds, figures, entry.worker.priority))
+  }
 
   is_low = reading is some(figures) and levels.is_low(@thresholds, figures)
   if not is_low {
