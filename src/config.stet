@@ -1,0 +1,43 @@
+// The administrator's config file.
+import json { Json }
+import ./policy { HoldTimes }
+import ./thresholds { Threshold }
+
+type Seconds = Int where it >= 1
+type Name = Text where not it.is_blank(), "can't be blank"
+type Words = List<Text> where it.size > 0, "has to name a program"
+
+// The command is a program and its arguments, which no shell reads.
+pub data WorkerConfig { name: Name, priority: Int, command: Words }
+
+pub data Config {
+  workers: List<WorkerConfig>,
+  thresholds: List<Threshold>,
+  stop_after_seconds: Seconds,
+  restore_after_seconds: Seconds,
+  step_seconds: Seconds = 5,
+  shutdown_grace_seconds: Seconds = 10,
+}
+  where workers.size > 0, "there has to be a worker",
+    thresholds.size > 0, "there has to be a threshold",
+    has_distinct_names(workers), "two workers have the same name"
+
+WorkerConfig is Json
+Config is Json
+
+fn has_distinct_names(workers: [WorkerConfig]) -> Bool {
+  Set.of(workers.map(worker => worker.name)).size == workers.size
+}
+
+// An unknown name is an error, so that a misspelled setting can't go unnoticed.
+pub fn parse(text: [u8]) -> Config { json.decode_strict<Config>(text) }
+
+pub fn Config.hold_times(self) -> HoldTimes {
+  HoldTimes {
+    stop_after: Duration.from_seconds(@stop_after_seconds),
+    restore_after: Duration.from_seconds(@restore_after_seconds),
+    step: Duration.from_seconds(@step_seconds),
+  }
+}
+
+pub fn Config.shutdown_grace(self) -> Duration { Duration.from_seconds(@shutdown_grace_seconds) }

@@ -1,0 +1,45 @@
+const example: Str = embed "../example.json"
+
+fn complaint(text: Str) -> Text {
+  _ = parse(text) catch e { return "{e}" }
+  "accepted"
+}
+
+// Returns what's wrong with the example once `from` is replaced.
+fn complaint_after(from: Str, to: Str) -> Text { complaint(example.replace(from, to)) }
+
+test "the example is read" {
+  config = parse(example)
+  expect config.workers[2]
+    == WorkerConfig { name: "release", priority: 9, command: ["sleep", "3600"] }
+  expect config.thresholds[2]
+    == Threshold { average: :full_avg60, high: 7.5, low: 2, up_to_priority: 2 }
+  expect config.hold_times() == HoldTimes { stop_after: 30s, restore_after: 60s, step: 5s }
+  expect config.shutdown_grace() == 10s
+}
+
+test "a mistake is reported with its place" {
+  expect complaint_after(`"tests"`, `"nightly"`) == "two workers have the same name"
+  expect complaint_after(`"tests"`, `" "`) == `"workers[1].name": can't be blank`
+  expect complaint_after(`["sleep", "3600"]`, `[]`) == `"workers[0].command": has to name a program`
+  expect complaint_after(`"priority": 2, `, "") == `"workers[1].priority": is needed`
+  expect complaint_after(`"high": 10`, `"high": 4`) == `"thresholds[0]": low can't be above high`
+  expect complaint_after(`"high": 10`, `"high": 101`) == `"thresholds[0].high": must be 0 to 100`
+  expect complaint_after(`"low": 2`, `"low": 0`).contains("low has to be above 0")
+  expect complaint_after("full_avg60", "full_avg30").contains("must be some_avg10, ")
+  expect complaint_after(": 60", ": 0") == `"restore_after_seconds": must be at least 1`
+  expect complaint_after(": 60", `: 60, "step_second": 1`).contains("Did you mean step_seconds?")
+}
+
+test "a config needs a worker and a threshold" {
+  config = parse(example)
+  expect complaint(json.encode(config).replace(json.encode(config.workers), "[]"))
+    == "there has to be a worker"
+  expect complaint(json.encode(config).replace(json.encode(config.thresholds), "[]"))
+    == "there has to be a threshold"
+}
+
+test "the longest hold time doesn't overflow" {
+  config = parse(example.replace(`seconds": 60`, `seconds": 9223372036854775807`))
+  expect config.hold_times().restore_after > 1_000_000h
+}
