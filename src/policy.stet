@@ -219,3 +219,8 @@ pub fn Policy.forget(edit self, id: Size) {
 }
 
 pub fn Policy.has_workers(self) -> Bool { not @entries.is_empty() }
+
+// The ids of the workers that haven't ended.
+pub fn Policy.most_important_first(self) -> List<Size> {
+  @entries.map(entry => entry.worker.id).reversed()
+}
