@@ -1,4 +1,4 @@
-// shedder CONFIG
+// shedder CONFIG [--pressure FILE]
 import cli
 import io
 import logging
@@ -8,10 +8,11 @@ import ./shedder
 
 // Runs workers, and sheds the least important ones while memory is short.
 data Options {
-  config: cli.File,  // the workers, thresholds and hold times, in JSON
+  config: cli.File,     // the workers, thresholds and hold times, in JSON
+  pressure: cli.File?,  // where to read the figures, if not from /proc/pressure/memory
 }
 
-Options is cli.Cli { config as "CONFIG" }
+Options is cli.Cli { config as "CONFIG", pressure as "--pressure FILE" }
 
 const cannot_begin: u8 = 2
 
@@ -22,12 +23,14 @@ fn main() -> u8 {
     return io.report(cannot_begin, "shedder: {options.config}: {e}")
   }
 
+  pressure_file = options.pressure?.path() else "/proc/pressure/memory"
   with Log = logging.JsonLogger.new() {
     outcome = sockets.receive_signals(
       [:term, :int, :hup],
-      signals => shedder.run(settings, signals),
+      signals => shedder.run(settings, pressure_file, signals),
     ) catch e {
-      return io.report(cannot_begin, "shedder: {e}")
+      logging.error("can't begin", [("reason", "{e}")])
+      return cannot_begin
     }
 
     match outcome {

@@ -25,9 +25,19 @@ const farm = """
   }
   """
 
+const pressure_file = "/proc/pressure/memory"
+
+fn figures(some_avg10: Int) -> List<u8> {
+  concat([
+    "some avg10={some_avg10}.00 avg60=0.60 avg300=0.30 total=900\n",
+    "full avg10=0.10 avg60=0.06 avg300=0.03 total=400\n",
+  ])
+}
+
 fn farm_disk() -> FakeDisk {
   var disk = FakeDisk.new()
   disk.files["farm.json"] = farm.bytes
+  disk.files[pressure_file] = figures(0)
   disk
 }
 
@@ -63,6 +73,27 @@ fn has_logged(text: Str) -> Bool { Log.lines.any(line => line.contains(text)) }
 fn last_for(name: Str, time: Duration, code: Int = 0) {
   Exec.register(name, Script { steps: [:sleep(time)], code })
 }
+
+// Runs main while `scene` plays, and then sends it SIGTERM. The scene starts half a second in, so
+// that what it does at whole seconds falls between two readings.
+fn play(scene: concurrent fn()) -> u8 {
+  (exit_code, _) = tasks.all(
+    () => main(),
+    () => {
+      _ = tasks.sleep(500ms)
+      scene()
+      Signals.after(0s, :term)
+    },
+  )
+  exit_code
+}
+
+fn show_for(time: Duration, take text: List<u8>) {
+  Fs.files[pressure_file] = text
+  _ = tasks.sleep(time)
+}
+
+fn stall_for(time: Duration, some_avg10: Int) { show_for(time, figures(some_avg10)) }
 
 test "the workers are started, most important first, and the run ends with the last" {
   for at, name in ["tests", "nightly", "release"] { last_for(name, 5s * (at + 1)) }
@@ -101,4 +132,56 @@ test "with a missing or wrong config, nothing is started" {
   if each(true, false) { Fs.files.clear() } else { Fs.files["farm.json"] = copy "[]".bytes }
   expect main() == 2
   expect has_logged("farm.json") and Exec.calls.is_empty()
+}
+
+test "without valid figures, nothing is started" {
+  Fs.files[pressure_file] = copy "some avg10=0.00\n".bytes
+  if each(true, false) { Fs.files.swap_remove(pressure_file) }
+  expect main() == 2 and Exec.calls.is_empty()
+}
+
+test "workers are paused, stopped and restored as pressure rises and falls" {
+  expect play(() => {
+    stall_for(2s, 10)
+    stall_for(2s, 70)
+    stall_for(10s, 20)
+    stall_for(30s, 0)
+  }) == 0
+
+  expect story_after_start()
+    == "paused nightly, paused tests, paused release, stopped nightly, exited nightly, "
+      + "resumed release, resumed tests, restarted nightly, shutting down"
+  expect Exec.signals[..4] == [:stop, :stop, :stop, :kill]
+  expect Exec.calls[3..] == [["nightly", "--all", "a b"]]
+}
+
+test "each decision is logged with the figures behind it" {
+  _ = play(() => {
+    stall_for(12s, 12)
+    stall_for(30s, 3)
+  })
+
+  rest = `"some_avg60":"0.60","some_avg300":"0.30","full_avg10":"0.10","full_avg60":"0.06",`
+    + `"full_avg300":"0.03","some_total":"900","full_total":"400"}`
+  worker = `"worker":"nightly","priority":"1"`
+  for message in ["paused", "stopped"] {
+    cause = `"threshold":"some_avg10 >= 10.00","some_avg10":"12.00"`
+    expect has_logged("\"{message}\",{worker},{cause},{rest}")
+  }
+
+  expect has_logged("\"restarted\",{worker},\"some_avg10\":\"3.00\",{rest}")
+}
+
+test "a line without its total is never taken for low pressure" {
+  _ = play(() => {
+    stall_for(1s, 10)
+    stall_for(19s, 0)
+    show_for(1m, figures(0).replace(" total=400", ""))
+    stall_for(20s, 0)
+    expect not has_logged("resumed")
+    stall_for(1s, 0)
+    expect has_logged("resumed")
+  })
+
+  expect events().count(event => event == "reading rejected") == 60
 }

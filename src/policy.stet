@@ -17,6 +17,7 @@ pub data HoldTimes {
   step: Duration,           // the time between two stops, or two restores
 } where stop_after > 0s and restore_after > 0s and step > 0s
 
+pub type State = running | paused | stopped
 pub type Action = pause | stop | restore
 pub data Decision { action: Action, worker: Worker }
 
@@ -202,17 +203,24 @@ pub fn Policy.record(edit self, decision: Decision) {
   }
 }
 
+fn Policy.position_of(self, id: Size) -> Size {
+  @entries.find_where(entry => entry.worker.id == id) else panic("the worker hasn't been forgotten")
+}
+
+pub fn Policy.state_of(self, id: Size) -> State {
+  at = @position_of(id)
+  if at < @stopped { :stopped } else if at < @shed { :paused } else { :running }
+}
+
 // Takes out a worker that has ended for good. The others keep their states and their order.
 pub fn Policy.forget(edit self, id: Size) {
-  require @entries.any(entry => entry.worker.id == id)
-
   claim any at in 0..(old @entries).size {
     (old @entries)[at].worker.id == id
       and @entries == (old @entries)[..at] + (old @entries)[at + 1..]
       and @shed == old @shed - if at < old @shed { 1 } else { 0 }
   }
 
-  at = @entries.find_where(entry => entry.worker.id == id) else panic("the worker is listed")
+  at = @position_of(id)
   @entries.remove(at)
   if at < @stopped { @stopped -= 1 }
   if at < @shed { @shed -= 1 }

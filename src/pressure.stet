@@ -23,7 +23,7 @@ pub table Fault | description: LogLine {
 }
 
 Rejected is Shown {
-  fn text(self) -> LogLine { "{@part} {@fault.description}" }
+  fn text(self) -> LogLine { "in the pressure figures, {@part} {@fault.description}" }
 }
 
 // Returns what follows `prefix` in the one item that begins with it.

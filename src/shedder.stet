@@ -1,18 +1,35 @@
-// The event loop. It starts the workers, and waits for them to end or for a signal.
+// The event loop. It starts the workers, reads the pressure each second, carries out what the
+// policy decides, and logs it.
 import exec
+import io
 import logging
 import sockets
 import tasks
 import ./config { Config }
-import ./crew { Crew, Exit }
-import ./policy { Policy, Worker }
+import ./crew { CannotStart, Crew, Exit }
+import ./policy { Decision, Policy, Worker }
+import ./pressure { Reading }
+import ./thresholds { Average }
+
+const reading_interval = 1s
 
 pub type Outcome = no_worker_failed | worker_failed
 
 type Shedder { config: Config, policy: Policy, crew: Crew, outcome: Outcome = :no_worker_failed }
 
-// Runs until every worker has ended, or a signal arrives. It fails if a worker can't be started.
-pub fn run(config: Config, signals: sockets.SignalQueue) -> Outcome {
+// A worker is due to be restarted, but two copies of it mustn't overlap.
+data StillExiting {}
+
+StillExiting is Shown {
+  fn text(self) -> LogLine { "its last process hasn't exited yet" }
+}
+
+// Runs until every worker has ended, or a signal arrives. It only fails at the start, if the
+// pressure can't be read or a worker can't be started.
+pub fn run(config: Config, pressure_file: Path, signals: sockets.SignalQueue) -> Outcome {
+  // Without the figures, the workers would run with nothing to protect the machine.
+  _ = read_pressure(pressure_file)
+
   workers =
     List.filled_by(config.workers.size, id => Worker { id, priority: config.workers[id].priority })
   var shedder = Shedder {
@@ -26,7 +43,7 @@ pub fn run(config: Config, signals: sockets.SignalQueue) -> Outcome {
     fail e
   }
 
-  shedder.watch(signals)
+  shedder.watch(pressure_file, signals)
   shedder.shut_down()
   shedder.outcome
 }
@@ -38,9 +55,16 @@ fn Shedder.start_workers(edit self) {
   }
 }
 
-fn Shedder.watch(edit self, signals: sockets.SignalQueue) {
+fn Shedder.watch(edit self, pressure_file: Path, signals: sockets.SignalQueue) {
+  var next_reading = Clock.monotonic()
   while @policy.has_workers() {
-    (_, received) = tasks.race(() => @crew.wait(), () => signals.next())
+    if Clock.monotonic() >= next_reading {
+      next_reading = Clock.monotonic() + reading_interval
+      @take_reading(pressure_file)
+    }
+
+    time_left = max(next_reading - Clock.monotonic(), 0s)
+    (_, received) = tasks.race(() => @crew.wait(), () => signals.next(wait: time_left))
     while @crew.next_exit() is some(exit) { @handle_exit(exit) }
     if received is some(signal) {
       logging.info("shutting down", [("signal", "{signal.name}")])
@@ -49,14 +73,75 @@ fn Shedder.watch(edit self, signals: sockets.SignalQueue) {
   }
 }
 
-fn Shedder.handle_exit(edit self, exit: Exit) {
-  @policy.forget(exit.id)
-  if exit.status is :exited(0) {
-    logging.info("finished", @worker_fields(exit.id))
-  } else {
-    @outcome = :worker_failed
-    logging.error("failed", @worker_fields(exit.id) + [status_field(exit.status)])
+fn read_pressure(file: Path) -> Reading { pressure.parse(io.read_text(file)) }
+
+fn Shedder.take_reading(edit self, pressure_file: Path) {
+  reading = read_pressure(pressure_file) catch e {
+    @policy.observe(Clock.monotonic(), none)
+    logging.warn("reading rejected", [("reason", "{e}")])
+    return
   }
+
+  @policy.observe(Clock.monotonic(), reading)
+  while @policy.next_decision() is some(decision) {
+    id = decision.worker.id
+    fields = @worker_fields(id) + @cause_fields(decision, reading)
+    done = @carry_out(decision) catch e {
+      if e is CannotStart { is_permanent: true, .. } {
+        @give_up_on(id, fields + [("reason", "{e}")])
+        continue
+      }
+
+      // To skip it would break the order, so the later decisions wait until it has worked.
+      logging.error("postponed", fields + [("action", "{decision.action}"), ("reason", "{e}")])
+      return
+    }
+
+    @policy.record(decision)
+    logging.info(done, fields)
+  }
+}
+
+// Returns the word for the log.
+fn Shedder.carry_out(edit self, decision: Decision) -> LogLine {
+  id = decision.worker.id
+  match decision.action {
+    :pause => {
+      @crew.pause(id)
+      "paused"
+    }
+    :stop => {
+      @crew.kill(id)
+      "stopped"
+    }
+    :restore => {
+      if @policy.state_of(id) is :paused and @crew.resume(id) { return "resumed" }
+      if @crew.has_process(id) { fail StillExiting {} }
+      @crew.start(id)
+      "restarted"
+    }
+  }
+}
+
+fn Shedder.handle_exit(edit self, exit: Exit) {
+  fields = @worker_fields(exit.id) + [status_field(exit.status)]
+  match (exit.status, @policy.state_of(exit.id)) {
+    // A worker that's killed while it's shed keeps its place, and is restarted in its turn.
+    (:killed(_), :stopped) => logging.info("exited", fields)
+    (:killed(_), :paused) => logging.warn("killed while paused", fields)
+    // This may be a shed worker too, if it ended just before its signal came.
+    (:exited(0), _) => {
+      @policy.forget(exit.id)
+      logging.info("finished", fields)
+    }
+    else => @give_up_on(exit.id, fields)
+  }
+}
+
+fn Shedder.give_up_on(edit self, id: Size, fields: [Field]) {
+  @policy.forget(id)
+  @outcome = :worker_failed
+  logging.error("failed", fields)
 }
 
 fn Shedder.shut_down(edit self) {
@@ -77,4 +162,17 @@ fn status_field(status: exec.ExitStatus) -> Field {
     :killed(signal) => ("signal", "{signal}")
     else => ("status", "{status}")
   }
+}
+
+// Every figure of the reading, and for a worker that's being shed, the threshold that it reached.
+fn Shedder.cause_fields(self, decision: Decision, reading: Reading) -> List<Field> {
+  var fields = List<Field>()
+  if thresholds.reached(@config.thresholds, reading, decision.worker.priority) is some(threshold) {
+    fields.push(("threshold", "{threshold.average} >= {threshold.high}"))
+  }
+
+  for average in Average.all { fields.push(("{average}", "{average.of(reading)}")) }
+  fields.push(("some_total", "{reading.some_tasks.total}"))
+  fields.push(("full_total", "{reading.all_tasks.total}"))
+  fields
 }

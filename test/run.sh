@@ -13,13 +13,15 @@ expect_exit() {
 }
 END
   code=0
-  "$PROGRAM" farm.json > out 2> err || code=$?
+  "$PROGRAM" farm.json --pressure pressure > out 2> err || code=$?
   [ "$code" = "$1" ] || { echo "$2: expected exit code $1, but got $code: $(cat err)"; exit 1; }
 }
 
 expect_text() {
   grep -qF -- "$2" "$1" || { echo "expected '$2' in $1, but got: $(cat "$1")"; exit 1; }
 }
+
+for kind in some full; do echo "$kind avg10=0.00 avg60=0.00 avg300=0.00 total=0"; done > pressure
 
 expect_exit 0 '["echo", "$HOME; hello"]'
 expect_text out '$HOME; hello'
@@ -33,3 +35,7 @@ expect_text err "can't start job"
 
 expect_exit 2 '[]'
 expect_text err 'has to name a program'
+
+echo 'some avg10=0.00 avg300=0.00 total=0' > pressure
+expect_exit 2 '["true"]'
+expect_text err '\"avg60=\" is missing'
