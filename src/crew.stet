@@ -1,40 +1,56 @@
-// The workers' processes. A worker's id is its position in the config.
+// Provides the port Workers with real child processes.
 import children { Children }
 import exec
-import system { FsError }
 import unix
 import ./config { WorkerConfig }
+import ./workers { CannotSignal, CannotStart, Exit, Workers }
 
 pub type Crew { workers: List<WorkerConfig>, grace: Duration, processes: Children<Size> }
-
-pub data Exit { id: Size, status: exec.ExitStatus }
-
-// It's permanent if the worker's program is at fault, and not a shortage on the machine.
-pub data CannotStart { name: Text, reason: LogLine, is_permanent: Bool }
-
-CannotStart is Shown {
-  fn text(self) -> LogLine { "can't start {@name}: {@reason}" }
-}
-
-pub data CannotSignal { signal: unix.SignalKind, cause: FsError }
-
-CannotSignal is Shown {
-  fn text(self) -> LogLine { "can't send the signal {@signal.name}: {@cause}" }
-}
 
 // `grace` is how long the workers get to exit at shutdown.
 pub fn Crew.new(take workers: List<WorkerConfig>, grace: Duration) -> Crew {
   Crew { workers, grace, processes: Children<Size>.new(max_queued_bytes: 0) }
 }
 
-pub fn Crew.has_process(self, id: Size) -> Bool { @processes.has(id) }
+pub Crew is Workers {
+  fn start(edit self, id: Size) -> Workers.start {
+    child = start_process(@workers[id]) catch e { return :failed(e) }
+    if not @processes.add(id, :started(child), stop: exec.StopOptions { grace: @grace }) {
+      panic("a worker is only started when it has no process")
+    }
 
-pub fn Crew.start(edit self, id: Size) {
-  WorkerConfig { name, command, .. } = @workers[id]
+    :started
+  }
+
+  fn has_process(self, id: Size) -> Bool { @processes.has(id) }
+  fn pause(self, id: Size) { _ = @signal(id, :stop) }
+  fn resume(self, id: Size) -> Bool { @signal(id, :cont) }
+  fn kill(self, id: Size) { _ = @signal(id, :kill) }
+
+  fn wait(edit self) -> Workers.wait {
+    @processes.wait()
+    :woke
+  }
+
+  fn next_exit(edit self) -> Exit? {
+    :exited(id, result) = try @processes.next() else panic("no worker has a pipe")
+    Exit { id, status: result.status }
+  }
+
+  fn ask_to_exit(edit self, id: Size) { @processes.stop(id) }
+
+  fn finish(edit self) -> Workers.finish {
+    @processes.stop_all()
+    :finished
+  }
+}
+
+fn start_process(worker: WorkerConfig) -> exec.Child {
+  WorkerConfig { name, command, .. } = worker
 
   // In a tree, nothing that the worker starts can outlive it, or this program.
   options = exec.Start { output: :inherit, error: :inherit, group: :tree(0s) }
-  child = match exec.start(exec.any_program(command[0], command[1..]), options) {
+  match exec.start(exec.any_program(command[0], command[1..]), options) {
     :started(started) => started
     :not_runnable => fail CannotStart {
       name,
@@ -45,10 +61,6 @@ pub fn Crew.start(edit self, id: Size) {
       is_permanent = cause is :missing | :denied | :not_folder | :invalid | :too_large
       fail CannotStart { name, reason: "{cause}", is_permanent }
     }
-  }
-
-  if not @processes.add(id, :started(child), stop: exec.StopOptions { grace: @grace }) {
-    panic("a worker is only started when it has no process")
   }
 }
 
@@ -61,25 +73,3 @@ fn Crew.signal(self, id: Size, signal: unix.SignalKind) -> Bool {
     :failed(cause) => fail CannotSignal { signal, cause }
   }
 }
-
-pub fn Crew.pause(self, id: Size) { _ = @signal(id, :stop) }
-
-// Returns false if the process died while it was paused.
-pub fn Crew.resume(self, id: Size) -> Bool { @signal(id, :cont) }
-
-// The worker isn't woken to handle a SIGTERM first, since more important ones may be paused.
-pub fn Crew.kill(self, id: Size) { _ = @signal(id, :kill) }
-
-// Waits until a worker has exited, or the task is canceled.
-pub fn Crew.wait(edit self) { @processes.wait() }
-
-pub fn Crew.next_exit(edit self) -> Exit? {
-  :exited(id, result) = try @processes.next() else panic("no worker has a pipe")
-  Exit { id, status: result.status }
-}
-
-// Sends SIGTERM, and SIGKILL after the grace period. A paused worker is woken to handle it.
-pub fn Crew.ask_to_exit(edit self, id: Size) { @processes.stop(id) }
-
-// Returns once every process is gone.
-pub fn Crew.finish(edit self) { @processes.stop_all() }

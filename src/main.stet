@@ -4,7 +4,9 @@ import io
 import logging
 import sockets
 import ./config
+import ./crew { Crew }
 import ./shedder
+import ./workers { Workers }
 
 // Runs workers, and sheds the least important ones while memory is short.
 data Options {
@@ -24,7 +26,8 @@ fn main() -> u8 {
   }
 
   pressure_file = options.pressure?.path() else "/proc/pressure/memory"
-  with Log = logging.JsonLogger.new() {
+  with Log = logging.JsonLogger.new(),
+      Workers = Crew.new(settings.workers, settings.shutdown_grace()) {
     outcome = sockets.receive_signals(
       [:term, :int, :hup],
       signals => shedder.run(settings, pressure_file, signals),

@@ -6,16 +6,16 @@ import logging
 import sockets
 import tasks
 import ./config { Config }
-import ./crew { CannotStart, Crew, Exit }
 import ./policy { Decision, Policy, Worker }
 import ./pressure { Reading }
 import ./thresholds { Average }
+import ./workers { CannotStart, Exit, Workers }
 
 const reading_interval = 1s
 
 pub type Outcome = no_worker_failed | worker_failed
 
-type Shedder { config: Config, policy: Policy, crew: Crew, outcome: Outcome = :no_worker_failed }
+type Shedder { config: Config, policy: Policy, outcome: Outcome = :no_worker_failed }
 
 // A worker is due to be restarted, but two copies of it mustn't overlap.
 data StillExiting {}
@@ -30,12 +30,11 @@ pub fn run(config: Config, pressure_file: Path, signals: sockets.SignalQueue) ->
   // Without the figures, the workers would run with nothing to protect the machine.
   _ = read_pressure(pressure_file)
 
-  workers =
+  listed =
     List.filled_by(config.workers.size, id => Worker { id, priority: config.workers[id].priority })
   var shedder = Shedder {
     config,
-    policy: Policy.new(workers, config.thresholds, config.hold_times(), Clock.monotonic()),
-    crew: Crew.new(config.workers, config.shutdown_grace()),
+    policy: Policy.new(listed, config.thresholds, config.hold_times(), Clock.monotonic()),
   }
 
   shedder.start_workers() catch e {
@@ -48,10 +47,18 @@ pub fn run(config: Config, pressure_file: Path, signals: sockets.SignalQueue) ->
   shedder.outcome
 }
 
-fn Shedder.start_workers(edit self) {
+fn Shedder.start_workers(self) {
   for id in @policy.most_important_first() {
-    @crew.start(id)
+    start_worker(id)
     logging.info("started", @worker_fields(id))
+  }
+}
+
+fn start_worker(id: Size) {
+  match Workers.start(id) {
+    :started => {}
+    :failed(problem) => fail problem
+    :timed_out | :canceled | :malformed => panic("nothing cancels a start, or limits its time")
   }
 }
 
@@ -64,8 +71,8 @@ fn Shedder.watch(edit self, pressure_file: Path, signals: sockets.SignalQueue) {
     }
 
     time_left = max(next_reading - Clock.monotonic(), 0s)
-    (_, received) = tasks.race(() => @crew.wait(), () => signals.next(wait: time_left))
-    while @crew.next_exit() is some(exit) { @handle_exit(exit) }
+    (_, received) = tasks.race(() => Workers.wait(), () => signals.next(wait: time_left))
+    while Workers.next_exit() is some(exit) { @handle_exit(exit) }
     if received is some(signal) {
       logging.info("shutting down", [("signal", "{signal.name}")])
       return
@@ -103,21 +110,21 @@ fn Shedder.take_reading(edit self, pressure_file: Path) {
 }
 
 // Returns the word for the log.
-fn Shedder.carry_out(edit self, decision: Decision) -> LogLine {
+fn Shedder.carry_out(self, decision: Decision) -> LogLine {
   id = decision.worker.id
   match decision.action {
     :pause => {
-      @crew.pause(id)
+      Workers.pause(id)
       "paused"
     }
     :stop => {
-      @crew.kill(id)
+      Workers.kill(id)
       "stopped"
     }
     :restore => {
-      if @policy.state_of(id) is :paused and @crew.resume(id) { return "resumed" }
-      if @crew.has_process(id) { fail StillExiting {} }
-      @crew.start(id)
+      if @policy.state_of(id) is :paused and Workers.resume(id) { return "resumed" }
+      if Workers.has_process(id) { fail StillExiting {} }
+      start_worker(id)
       "restarted"
     }
   }
@@ -144,9 +151,9 @@ fn Shedder.give_up_on(edit self, id: Size, fields: [Field]) {
   logging.error("failed", fields)
 }
 
-fn Shedder.shut_down(edit self) {
-  for id in @policy.most_important_first() { @crew.ask_to_exit(id) }
-  @crew.finish()
+fn Shedder.shut_down(self) {
+  for id in @policy.most_important_first() { Workers.ask_to_exit(id) }
+  _ = Workers.finish()
 }
 
 type Field = (LogLine, LogLine)

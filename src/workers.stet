@@ -1,0 +1,41 @@
+// What the shedder can do with a worker's processes. A worker's id is its position in the config.
+import exec
+import system { FsError }
+import unix
+
+pub port Workers {
+  start(id: Size) within forever -> started | failed(CannotStart)
+  has_process(id: Size) readonly -> Bool
+  pause(id: Size) fails CannotSignal
+
+  // Returns false if the process died while it was paused.
+  resume(id: Size) -> Bool fails CannotSignal
+
+  // The worker isn't woken to handle a SIGTERM first, since more important ones may be paused.
+  kill(id: Size) fails CannotSignal
+
+  // Waits until a worker has exited, or the task is canceled.
+  wait() within forever -> woke
+  next_exit() -> Exit?
+
+  // Sends SIGTERM, and SIGKILL after the grace period. A paused worker is woken to handle it.
+  ask_to_exit(id: Size)
+
+  // Returns once every process is gone.
+  finish() within forever -> finished
+}
+
+pub data Exit { id: Size, status: exec.ExitStatus }
+
+// It's permanent if the worker's program is at fault, and not a shortage on the machine.
+pub data CannotStart { name: Text, reason: LogLine, is_permanent: Bool }
+
+CannotStart is Shown {
+  fn text(self) -> LogLine { "can't start {@name}: {@reason}" }
+}
+
+pub data CannotSignal { signal: unix.SignalKind, cause: FsError }
+
+CannotSignal is Shown {
+  fn text(self) -> LogLine { "can't send the signal {@signal.name}: {@cause}" }
+}
