@@ -1,0 +1,220 @@
+// The event loop with fake workers, which let a test see which worker each call was for.
+import sockets { FakeSignals }
+import system { Disks, FakeDisk, FakeLog }
+import ./config { WorkerConfig }
+import ./thresholds { Threshold }
+import ./workers { CannotSignal }
+
+// Workers 1 and 3 tie, so they're shed in the order 1, 3, 0, 2.
+const priorities: List<Int> = [2, 1, 3, 1]
+
+fn farm() -> Config {
+  Config {
+    workers: List.filled_by(priorities.size, id => {
+      WorkerConfig { name: "w{id}", priority: priorities[id], command: ["work"] }
+    }),
+    thresholds: [
+      Threshold { average: :some_avg10, high: 10, low: 5, up_to_priority: 1 },
+      Threshold { average: :some_avg10, high: 30, low: 5, up_to_priority: 2 },
+      Threshold { average: :some_avg10, high: 60, low: 5, up_to_priority: 3 },
+    ],
+    stop_after_seconds: 5,
+    restore_after_seconds: 8,
+    step_seconds: 2,
+  }
+}
+
+shared type FakeWorkers {
+  alive: Set<Size> = Set(),
+  exits: Deque<Exit> = Deque(),
+  // Each call that changed a worker, such as "pause 1".
+  story: List<Text> = [],
+  ignores_kills: Bool = false,
+}
+
+fn FakeWorkers.end(edit self, id: Size, status: exec.ExitStatus) {
+  if @alive.swap_remove(id) { @exits.push_back(Exit { id, status }) }
+}
+
+FakeWorkers is Workers {
+  fn start(edit self, id: Size) -> Workers.start {
+    expect not @alive.has(id)
+    @alive.add(id)
+    @story.push("start {id}")
+    :started
+  }
+
+  fn has_process(self, id: Size) -> Bool { @alive.has(id) or @exits.any(exit => exit.id == id) }
+  fn pause(edit self, id: Size) { @story.push("pause {id}") }
+
+  fn resume(edit self, id: Size) -> Bool {
+    if @alive.has(id) { @story.push("resume {id}") }
+    @alive.has(id)
+  }
+
+  fn kill(edit self, id: Size) {
+    @story.push("kill {id}")
+    if not @ignores_kills { @end(id, :killed(9)) }
+  }
+
+  fn wait(self) -> Workers.wait {
+    if @exits.is_empty() { :timed_out } else { :woke }
+  }
+
+  fn next_exit(edit self) -> Exit? { @exits.pop_front() }
+  fn ask_to_exit(edit self, id: Size) { @end(id, :canceled) }
+  fn finish(self) -> Workers.finish { :finished }
+}
+
+with Fs, Disk, Disks, FileInfo, FileControl = FakeDisk.new(),
+  Workers = FakeWorkers {},
+  Signals = FakeSignals.new(),
+  Log = FakeLog.new()
+
+// With none, the file is empty.
+fn stall_for(time: Duration, some_avg10: Int?) {
+  rest = "avg60=0.00 avg300=0.00 total=0"
+  text = some_avg10.map(stall => "some avg10={stall} {rest}\nfull avg10=0 {rest}\n") else ""
+  Fs.files["pressure"] = text.bytes
+  _ = tasks.sleep(time)
+}
+
+// Runs the loop while `scene` plays. What the scene does at whole seconds falls between readings.
+fn play(scene: concurrent fn()) -> Outcome {
+  stall_for(0s, 0)
+  (outcome, _) = tasks.all(
+    () => sockets.receive_signals([:term], signals => run(farm(), "pressure", signals)) catch e {
+      panic("the run couldn't begin: {e}")
+    },
+    () => {
+      _ = tasks.sleep(500ms)
+      scene()
+      Signals.after(0s, :term)
+    },
+  )
+  outcome
+}
+
+fn story_after_start() -> Text { Workers.story[priorities.size..].join(", ") }
+
+fn count_logged(message: Str) -> Int {
+  Log.lines.count(line => line.contains(": {message} worker="))
+}
+
+test "a paused worker that something else kills is restarted in its turn" {
+  outcome = play(() => {
+    stall_for(1s, 10)
+    Workers.end(3, :killed(9))
+    stall_for(15s, 0)
+  })
+
+  expect story_after_start() == "pause 1, pause 3, start 3, resume 1"
+  expect outcome == :no_worker_failed and count_logged("killed while paused") == 1
+}
+
+test "a running worker that has ended is never shed or restarted" {
+  status = each<exec.ExitStatus>(:exited(0), :exited(1), :killed(9))
+  outcome = play(() => {
+    Workers.end(1, status)
+    stall_for(2s, 10)
+    stall_for(15s, 0)
+  })
+
+  expect story_after_start() == "pause 3, resume 3"
+  expect (outcome == :no_worker_failed) == (status is :exited(0))
+}
+
+test "a worker that finished just as it was paused isn't run twice" {
+  _ = play(() => {
+    stall_for(1s, 10)
+    Workers.end(1, :exited(0))
+    stall_for(15s, 0)
+  })
+
+  expect story_after_start() == "pause 1, pause 3, resume 3"
+}
+
+test "a pause that fails is tried again before any more important worker is paused" {
+  Workers.pause.answer_next(CannotSignal { signal: :stop, cause: :denied })
+  _ = play(() => stall_for(2s, 30))
+  expect story_after_start() == "pause 1, pause 3, pause 0" and count_logged("postponed") == 1
+}
+
+test "a restart that fails is tried again in order, unless the program is at fault" {
+  is_permanent = each(false, true)
+  outcome = play(() => {
+    stall_for(10s, 10)
+    Workers.start.answer_next(:failed(CannotStart { name: "w3", reason: "no", is_permanent }))
+    stall_for(15s, 0)
+  })
+
+  restarts = if is_permanent { "start 1" } else { "start 3, start 1" }
+  expect story_after_start() == "pause 1, pause 3, kill 1, kill 3, {restarts}"
+  expect (outcome == :worker_failed) == is_permanent
+}
+
+test "a stopped worker isn't restarted while its last process is still there" {
+  Workers.ignores_kills = true
+  _ = play(() => {
+    stall_for(6s, 10)
+    stall_for(15s, 0)
+    expect story_after_start() == "pause 1, pause 3, kill 1, resume 3"
+    Workers.end(1, :killed(9))
+    stall_for(1s, 0)
+  })
+
+  expect story_after_start() == "pause 1, pause 3, kill 1, resume 3, start 1"
+}
+
+table Spell  | stall: Int? {
+  calm       | 0
+  between    | 7
+  mild       | 10
+  heavy      | 30
+  severe     | 60
+  unreadable | none
+}
+
+type SpellSeconds = Int where 1 <= it <= 12
+type Weather = List<(Spell, SpellSeconds)> where it.size <= 12
+
+// The workers that are shed, going only by the calls so far, in the order in which they were
+// paused.
+fn shed_so_far() -> List<Size> {
+  var changes = Workers.pause.calls.map(call => (call.start_index, call.args.id, true))
+  for call in Workers.resume.calls { changes.push((call.start_index, call.args.id, false)) }
+  for call in Workers.start.calls { changes.push((call.start_index, call.args.id, false)) }
+
+  var shed = List<Size>()
+  for (_, id, is_pause) in changes.sorted() {
+    if is_pause { shed.push(id) } else { shed.retain(other => other != id) }
+  }
+
+  shed
+}
+
+fn runs_nothing_below(id: Size) -> Bool {
+  every other, priority in priorities { priority >= priorities[id] or shed_so_far().has(other) }
+}
+
+test "whatever the pressure does, the order holds and each decision is logged" (weather: Weather) {
+  _ = play(() => {
+    // The last two spells shed every worker, and then bring them all back.
+    for (spell, seconds) in weather + [(:severe, 8), (:calm, 12), (:calm, 12)] {
+      stall_for(1s * seconds, spell.stall)
+    }
+  })
+
+  expect before Workers.pause(id) { runs_nothing_below(id) and not shed_so_far().has(id) }
+  expect before Workers.kill(id) { runs_nothing_below(id) and shed_so_far().has(id) }
+  expect before Workers.resume(id) { shed_so_far().last() == id }
+  expect before Workers.start(id) {
+    Workers.start.calls.size < priorities.size or shed_so_far().last() == id
+  }
+
+  expect Workers.kill called and shed_so_far().is_empty()
+  expect count_logged("paused") == Workers.pause.calls.size
+  expect count_logged("stopped") == Workers.kill.calls.size
+  expect count_logged("resumed") == Workers.resume.calls.size
+  expect count_logged("restarted") == Workers.start.calls.size - priorities.size
+}
