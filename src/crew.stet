@@ -1,11 +1,20 @@
 // Provides the port Workers with real child processes.
 import children { Children }
 import exec
-import unix
+import logging
+import unix { ProcessControl }
+import ./census { Census, Descendant }
 import ./config { WorkerConfig }
 import ./workers { CannotSignal, CannotStart, Exit, Workers }
 
-pub type Crew { workers: List<WorkerConfig>, grace: Duration, processes: Children<Size> }
+pub type Crew {
+  workers: List<WorkerConfig>,
+  grace: Duration,
+  processes: Children<Size>,
+  // The descendants that were paused along with each worker, parents first.
+  paused_with: Map<Size, List<Descendant>> = Map(),
+  census: Census = Census.new(),
+}
 
 // `grace` is how long the workers get to exit at shutdown.
 pub fn Crew.new(take workers: List<WorkerConfig>, grace: Duration) -> Crew {
@@ -23,21 +32,45 @@ pub Crew is Workers {
   }
 
   fn has_process(self, id: Size) -> Bool { @processes.has(id) }
-  fn pause(self, id: Size) { _ = @signal(id, :stop) }
-  fn resume(self, id: Size) -> Bool { @signal(id, :cont) }
+
+  fn pause(edit self, id: Size) -> Workers.pause {
+    is_alive = @signal(id, :stop) catch e { return :failed(e) }
+    if not is_alive { return :paused }
+
+    // The worker is paused by now, and has to be recorded as paused, or it would never be resumed.
+    @pause_descendants(id) catch e {
+      logging.warn("can't list its processes", [
+        ("worker", "{@workers[id].name}"),
+        ("reason", "{e}"),
+      ])
+    }
+
+    :paused
+  }
+
+  fn resume(edit self, id: Size) -> Bool {
+    @resume_descendants(id)
+    @signal(id, :cont)
+  }
+
   fn kill(self, id: Size) { _ = @signal(id, :kill) }
 
   fn wait(edit self) -> Workers.wait {
+    @census = Census.new()
     @processes.wait()
     :woke
   }
 
   fn next_exit(edit self) -> Exit? {
     :exited(id, result) = try @processes.next() else panic("no worker has a pipe")
+    @paused_with.swap_remove(id)
     Exit { id, status: result.status }
   }
 
-  fn ask_to_exit(edit self, id: Size) { @processes.stop(id) }
+  fn ask_to_exit(edit self, id: Size) {
+    @processes.stop(id)
+    @resume_descendants(id)
+  }
 
   fn finish(edit self) -> Workers.finish {
     @processes.stop_all()
@@ -71,5 +104,48 @@ fn Crew.signal(self, id: Size, signal: unix.SignalKind) -> Bool {
     :done => true
     :failed(:missing) => false
     :failed(cause) => fail CannotSignal { signal, cause }
+  }
+}
+
+// A process may start another before it's paused, so this looks again until it has paused no more.
+// Parents go first, so that a shell never sees its job stop, and carries on without it.
+fn Crew.pause_descendants(edit self, id: Size) {
+  worker = Exec.pid(@processes.child(id) else return)
+  var tried = Set<Int>()
+  loop {
+    @census.refresh()
+    var has_paused_any = false
+    for process in @census.descendants(worker) {
+      if tried.has(process.pid) { continue }
+      tried.add(process.pid)
+      if @signal_descendant(id, process, :stop) {
+        @paused_with.get_or_insert(id, []).push(process)
+        has_paused_any = true
+      }
+    }
+
+    if not has_paused_any { return }
+  }
+}
+
+fn Crew.resume_descendants(edit self, id: Size) {
+  paused = @paused_with.swap_remove(id) else return
+  for process in reverse paused { _ = @signal_descendant(id, process, :cont) }
+}
+
+// Returns true if the signal was sent. A process that's out of reach, as one under sudo is, doesn't
+// keep the rest of its worker from being paused.
+fn Crew.signal_descendant(self, id: Size, process: Descendant, signal: unix.SignalKind) -> Bool {
+  match ProcessControl.signal_exact(process.pid, process.start_time, signal) {
+    :done => true
+    :failed(:missing) => false
+    :failed(cause) => {
+      logging.warn("can't reach one of its processes", [
+        ("worker", "{@workers[id].name}"),
+        ("pid", "{process.pid}"),
+        ("reason", "{CannotSignal { signal, cause }}"),
+      ])
+      false
+    }
   }
 }

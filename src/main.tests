@@ -5,6 +5,7 @@ import json
 import sockets { FakeSignals }
 import system { Disks, FakeDisk, FakeEnv, FakeLog }
 import tasks
+import unix { FakeMachine, FakeProcess }
 
 // Each worker's program has the worker's name.
 const farm = """
@@ -54,6 +55,8 @@ with Env = FakeEnv { vars: Map(), arguments: ["farm.json"] },
   Fs, Disk, Disks, FileInfo, FileControl = farm_disk(),
   Exec, Scripts = farm_programs(),
   Net = FakeStreams.new(),
+  Process, ProcessControl = FakeProcess {},
+  Machine = FakeMachine.new(),
   Signals = FakeSignals.new(),
   Log = FakeLog.new()
 

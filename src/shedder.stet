@@ -62,6 +62,14 @@ fn start_worker(id: Size) {
   }
 }
 
+fn pause_worker(id: Size) {
+  match Workers.pause(id) {
+    :paused => {}
+    :failed(problem) => fail problem
+    :timed_out | :canceled | :malformed => panic("nothing cancels a pause, or limits its time")
+  }
+}
+
 fn Shedder.watch(edit self, pressure_file: Path, signals: sockets.SignalQueue) {
   var next_reading = Clock.monotonic()
   while @policy.has_workers() {
@@ -114,7 +122,7 @@ fn Shedder.carry_out(self, decision: Decision) -> LogLine {
   id = decision.worker.id
   match decision.action {
     :pause => {
-      Workers.pause(id)
+      pause_worker(id)
       "paused"
     }
     :stop => {

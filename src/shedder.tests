@@ -45,7 +45,11 @@ FakeWorkers is Workers {
   }
 
   fn has_process(self, id: Size) -> Bool { @alive.has(id) or @exits.any(exit => exit.id == id) }
-  fn pause(edit self, id: Size) { @story.push("pause {id}") }
+
+  fn pause(edit self, id: Size) -> Workers.pause {
+    @story.push("pause {id}")
+    :paused
+  }
 
   fn resume(edit self, id: Size) -> Bool {
     if @alive.has(id) { @story.push("resume {id}") }
@@ -135,7 +139,7 @@ test "a worker that finished just as it was paused isn't run twice" {
 }
 
 test "a pause that fails is tried again before any more important worker is paused" {
-  Workers.pause.answer_next(CannotSignal { signal: :stop, cause: :denied })
+  Workers.pause.answer_next(:failed(CannotSignal { signal: :stop, cause: :denied }))
   _ = play(() => stall_for(2s, 30))
   expect story_after_start() == "pause 1, pause 3, pause 0" and count_logged("postponed") == 1
 }

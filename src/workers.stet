@@ -6,7 +6,7 @@ import unix
 pub port Workers {
   start(id: Size) within forever -> started | failed(CannotStart)
   has_process(id: Size) readonly -> Bool
-  pause(id: Size) fails CannotSignal
+  pause(id: Size) within forever -> paused | failed(CannotSignal)
 
   // Returns false if the process died while it was paused.
   resume(id: Size) -> Bool fails CannotSignal

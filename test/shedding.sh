@@ -46,16 +46,20 @@ start_shedder() {
   await running $low $mid $top
 }
 
+# Besides a plain child, each worker has one in a session of its own, and an orphan in another.
 cat > worker.sh <<'END'
 trap 'touch $1.cleaned; exit' TERM
 echo $$ > $1.pid
 sleep 120 &
 echo $! > $1-child.pid
+setsid sleep 120 &
+echo $! > $1-session.pid
+(setsid sleep 120 & echo $! > $1-orphan.pid)
 wait
 END
-low='low low-child'
-mid='mid mid-child'
-top='top top-child'
+low='low low-child low-session low-orphan'
+mid='mid mid-child mid-session mid-orphan'
+top='top top-child top-session top-orphan'
 
 cat > farm.json <<'END'
 {

@@ -1,0 +1,49 @@
+// Finds the processes that a worker has started. A signal to the worker's process group misses
+// those with a group of their own, such as the commands that ninja and timeout run.
+import io
+import unix { Machine, Process }
+
+// With its start time, a pid can't be mistaken for a later process's.
+pub data Descendant { pid: Pid, start_time: Int }
+type Pid = Int where it > 1
+
+// The machine's processes. Each is looked up just once, so that one census can serve many pauses in
+// a row. Don't keep it for longer, since pids are reused.
+pub type Census { parents: Map<Int, Int> = Map(), children: Map<Int, List<Descendant>> = Map() }
+
+pub fn Census.new() -> Census { Census {} }
+
+// Adds the processes that are new since the last call.
+pub fn Census.refresh(edit self) {
+  for name in io.list_names("/proc") {
+    pid = Pid.of(name.to_int() else continue) else continue
+    if @parents.has(pid) { continue }
+    info = match Machine.process(pid) {
+      :ok(found) => found
+      // It has exited since the listing, or is another user's and hidden.
+      :failed(:missing | :denied) => continue
+      :failed(cause) => fail cause
+    }
+
+    start_time = info.start_time else panic("Linux gives every process a start time")
+    @parents[pid] = info.parent
+    @children.get_or_insert(info.parent, []).push(Descendant { pid, start_time })
+  }
+}
+
+// Returns the processes of a worker other than its first, with parents before their children.
+pub fn Census.descendants(self, worker: Int) -> List<Descendant> {
+  // Between this program and each worker is a keeper process, which adopts the worker's orphans.
+  keeper = @parents.get(worker) else return []
+  if @parents.get(keeper) != Process.pid() { return [] }
+
+  var found = @children_of(keeper), next = 0
+  while next < found.size {
+    found.append(@children_of(found[next].pid))
+    next += 1
+  }
+
+  found.filter(process => process.pid != worker)
+}
+
+fn Census.children_of(self, parent: Int) -> List<Descendant> { @children.get(parent) else [] }
