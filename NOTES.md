@@ -12,3 +12,17 @@
 5. No worker comes back until pressure has been low for the whole hold time.
 6. No worker is stopped until pausing it has been tried, and wasn't enough.
 7. Every pause, stop and restore is logged with the figures behind it.
+
+## Other rules
+- Of two workers with one priority, the one that's listed first is shed first.
+- The workers are started most important first. If one can't be started, or the pressure can't be read at first, the shedder exits with 2.
+- Workers share the shedder's output, errors, folder and variables, and have no input.
+- A reading is also rejected if it lacks the `some` or the `full` line, repeats a line or a field, or has an average outside 0 to 100. Unknown lines and fields are ignored.
+- A rejected reading is logged. It sheds and restores nobody, and starts the waits for a stop and for a restore again.
+- Over three seconds without a reading starts the wait for a restore again, but not the wait for a stop.
+- Pausing or stopping a worker covers all its descendants, even those in other process groups. One that the shedder may not signal, as under sudo, is logged and keeps running.
+- When a worker's first process ends, or the shedder is killed, the worker's other processes are killed.
+- A paused worker that something else kills, such as the kernel's OOM killer, is restarted in its turn. A running one that's killed counts as failed.
+- A decision that can't be carried out is logged as `postponed`, and is tried again at each reading that still calls for it. Later decisions wait behind it, to keep the order.
+- A stopped worker isn't restarted until its last process has gone. If its program is missing or can't be run by then, it counts as failed, and the others go on.
+- Shutdown is the one exception to rule 5: paused workers are woken, most important first, to handle their SIGTERM. Stopped ones stay stopped.
