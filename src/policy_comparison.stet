@@ -22,6 +22,8 @@ pub fn higher_figures_never_shed_fewer(
   var lower = Policy.new(workers, thresholds, times, start)
   var higher = copy lower
   for comparison in comparisons {
+    // To compare the counts isn't enough, since the two runs' hold times may end at different
+    // times.
     invariant is_no_worse_off(lower, higher)
 
     if comparison.time < lower.now { continue }  // The clock never goes back.
@@ -81,7 +83,6 @@ fn observe_both(edit lower: Policy, edit higher: Policy, comparison: Comparison)
   claim is_no_worse_off(lower, higher) and is_no_more_pressed(lower, higher)
 
   if comparison.readings is some(pair) {
-    proof levels.higher_figures_shed_more(lower.thresholds, pair.lower, pair.higher)
     lower.observe(comparison.time, pair.lower)
     higher.observe(comparison.time, pair.higher)
   } else {
