@@ -79,6 +79,11 @@ pub fn Policy.new(
   times: HoldTimes,
   now: MonotonicTime,
 ) -> Policy {
+  claim result.shed == 0 and result.entries.size == workers.size
+  claim every worker in workers {
+    any entry in result.entries { entry.worker == worker }
+  }
+
   entries = workers.map(worker => Entry { worker }).sorted_by(entry => entry.worker.priority)
   Policy { thresholds, times, entries, now }
 }
@@ -88,7 +93,7 @@ pub fn Policy.new(
 pub fn Policy.observe(edit self, now: MonotonicTime, reading: Reading?) {
   claim @shed_workers() == (old self).shed_workers()
   claim @history == old @history + [Sample { time: now, reading }]
-  claim @now == now
+  claim @now == now and @stopped == old @stopped
   claim @low_since
     == if reading is some(figures) and levels.is_low(@thresholds, figures) {
       if old @low_since is some(since) and now - old @now <= max_reading_gap { since } else { now }
@@ -185,6 +190,10 @@ pub fn Policy.record(edit self, decision: Decision) {
     :restore => @shed_workers() + [decision.worker] == (old self).shed_workers()
   }
 
+  claim @entries.map(entry => entry.worker) == (old @entries).map(entry => entry.worker)
+  claim @stopped
+    == if decision.action is :stop { old @stopped + 1 } else { min(old @stopped, @shed) }
+
   match decision.action {
     :pause => {
       @entries[@shed].high_since = @now
@@ -218,6 +227,7 @@ pub fn Policy.forget(edit self, id: Size) {
     (old @entries)[at].worker.id == id
       and @entries == (old @entries)[..at] + (old @entries)[at + 1..]
       and @shed == old @shed - if at < old @shed { 1 } else { 0 }
+      and @stopped == old @stopped - if at < old @stopped { 1 } else { 0 }
   }
 
   at = @position_of(id)
