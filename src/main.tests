@@ -188,3 +188,24 @@ test "a line without its total is never taken for low pressure" {
 
   expect events().count(event => event == "reading rejected") == 60
 }
+
+test "a SIGSTOP that's refused is logged, and sent again at the next reading" {
+  Exec.signal.answer_next(:failed(:denied))
+  _ = play(() => stall_for(2s, 30))
+  expect story_after_start() == "postponed nightly, paused nightly, paused tests, shutting down"
+}
+
+test "a restart is given up if the program has gone, but not if the machine is short of processes" {
+  (cause, ending, exit_code) = each<(system.FsError, Str, u8)>(
+    (:missing, "failed nightly", 1),
+    (:busy, "postponed nightly, restarted nightly", 0),
+  )
+  expect play(() => {
+    stall_for(15s, 10)
+    Exec.spawn.answer_next(:failed(cause))
+    stall_for(30s, 0)
+  }) == exit_code
+
+  expect story_after_start()
+    == "paused nightly, stopped nightly, exited nightly, {ending}, shutting down"
+}
