@@ -26,8 +26,13 @@ Rejected is Shown {
   fn text(self) -> LogLine { "in the pressure figures, {@part} {@fault.description}" }
 }
 
+spec fn has_just_one(items: [Str], prefix: Str) -> Bool {
+  items.count(item => item.strip_prefix(prefix) is not none) == 1
+}
+
 // Returns what follows `prefix` in the one item that begins with it.
 fn value_after(items: [Str], prefix: Str) -> Str {
+  claim succeeds == has_just_one(items, prefix)
   claim if succeeds {
     any item in items { item.strip_prefix(prefix) == result }
   }
@@ -59,8 +64,29 @@ spec fn has_every_figure(line: Str, stalls: Stalls) -> Bool {
     }
 }
 
+spec fn has_valid_average(fields: [Str], prefix: Str) -> Bool {
+  has_just_one(fields, prefix) and every field in fields {
+    if field.strip_prefix(prefix) is some(text) {
+      Hundredths.read(text) is some(number) and 0 <= number <= 100
+    }
+  }
+}
+
+// True if the line has each average once, from 0 to 100, and its total once, as a whole number.
+spec fn is_valid_line(line: Str) -> Bool {
+  fields = line.words().list()
+  has_valid_average(fields, "avg10=")
+    and has_valid_average(fields, "avg60=")
+    and has_valid_average(fields, "avg300=")
+    and has_just_one(fields, "total=")
+    and every field in fields {
+      if field.strip_prefix("total=") is some(text) { text.to_u64() is not none }
+    }
+}
+
 // Fields that a later kernel may add are ignored.
 fn parse_stalls(line: Str) -> Stalls {
+  claim succeeds == is_valid_line(line)
   claim if succeeds { has_every_figure(line, result) }
 
   fields = line.words().list()
@@ -79,7 +105,16 @@ spec fn has_line(text: Str, prefix: Str, stalls: Stalls) -> Bool {
   }
 }
 
+spec fn has_valid_line(text: Str, prefix: Str) -> Bool {
+  has_just_one(text.lines(), prefix) and every line in text.lines() {
+    if line.strip_prefix(prefix) is some(fields) { is_valid_line(fields) }
+  }
+}
+
 pub fn parse(text: Str) -> Reading {
+  // Every valid reading is accepted, and no other is.
+  claim succeeds == (has_valid_line(text, "some ") and has_valid_line(text, "full "))
+
   // Every figure of a reading is written in the text, so none can be a default.
   claim if succeeds { has_line(text, "some ", result.some_tasks) }
   claim if succeeds { has_line(text, "full ", result.all_tasks) }

@@ -43,6 +43,11 @@ test "an average has to be a percentage" {
   expect parse(sample.replace("3.10", value)) fails Rejected { part: "avg60=", fault: :invalid }
 }
 
+test "a total has to be a whole number that fits the kernel's counter" {
+  value = each("-1", "1.5", "18446744073709551616")
+  expect parse(sample.replace("4183002", value)) fails Rejected { part: "total=", fault: :invalid }
+}
+
 test "a field or a line that a later kernel adds is ignored" {
   expect parse("{some_line} avg1=9.00\n{full_line}\nmore total=1\n") == parse(sample)
 }
