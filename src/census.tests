@@ -49,3 +49,12 @@ test "a process that exits during the count is left out" {
   var census = Census.new()
   expect census.pids_below(21).is_empty()
 }
+
+test "a process that's hidden is left out, but any other failure to look one up is passed on" {
+  add_processes(two_workers)
+  var census = Census.new()
+  Machine.process.answer_next(:failed(:denied))
+  expect census.refresh() succeeds
+  Machine.process.answer_next(:failed(:too_many))
+  expect census.refresh() fails :too_many
+}

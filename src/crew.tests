@@ -1,0 +1,86 @@
+// One worker on a made-up machine, which lets a test have the system refuse a call.
+import exec { FakeExec, FakeStreams, Script, Scripts }
+import system { Disks, FakeDisk, FakeLog }
+import unix { FakeMachine, FakeProcess, Machine, Process, ProcessInfo }
+
+with Fs, Disk, Disks, FileInfo, FileControl = FakeDisk.new(),
+  Exec, Scripts = FakeExec.new(),
+  Net = FakeStreams.new(),
+  Process, ProcessControl = FakeProcess { own_pid: 10 },
+  Machine = FakeMachine.new(),
+  Log = FakeLog.new()
+
+const keeper = 20
+
+fn add_process(pid: Int, parent: Int) {
+  Fs.files["/proc/{pid}/stat"] = []
+  Machine.processes[pid] = ProcessInfo { name: "work", parent, memory: none, start_time: 1 }
+  Process.live_pids.push(pid)
+}
+
+fn Crew.first_pid(self) -> Int {
+  Exec.pid(@processes.child(0) else panic("it has been started"))
+}
+
+// The worker's first process has the children 21 and 22, and 23 is a child of 21.
+fn started_crew() -> Crew {
+  Exec.register("work", Script { steps: [:sleep(1h)] })
+  var crew = Crew.new([WorkerConfig { name: "job", priority: 1, command: ["work"] }], 1s)
+  expect crew.start(0) is :started
+  first = crew.first_pid()
+  for (pid, parent) in [(keeper, 10), (first, keeper), (21, first), (22, first), (23, 21)] {
+    add_process(pid, parent)
+  }
+
+  crew
+}
+
+fn signals_to_descendants() -> Text {
+  Process.sent_signals.map(sent => "{sent.what.name} {sent.pid}").join(", ")
+}
+
+fn has_logged(text: Str) -> Bool { Log.lines.any(line => line.contains(text)) }
+
+test "descendants are paused parents first, and resumed in reverse" {
+  var crew = started_crew()
+  expect crew.pause(0) is :paused and crew.resume(0)
+  expect Exec.signals == [:stop, :cont] and Log.lines.is_empty()
+  expect signals_to_descendants() == "stop 21, stop 22, stop 23, cont 23, cont 22, cont 21"
+}
+
+test "a descendant that can't be paused is logged, and the others are still paused" {
+  var crew = started_crew()
+  ProcessControl.signal_exact.answer_next(:failed(:denied))
+  expect crew.pause(0) is :paused and crew.resume(0)
+  expect signals_to_descendants() == "stop 22, stop 23, cont 23, cont 22"
+  expect Log.lines.size == 1 and has_logged(`can't reach one of its processes worker="job" pid=21`)
+}
+
+test "a descendant that can't be resumed is logged, and the others are still resumed" {
+  var crew = started_crew()
+  expect crew.pause(0) is :paused
+  ProcessControl.signal_exact.answer_next(:failed(:denied))
+  expect crew.resume(0) and Exec.signals == [:stop, :cont]
+  expect signals_to_descendants() == "stop 21, stop 22, stop 23, cont 22, cont 21"
+  expect Log.lines.size == 1 and has_logged(`can't reach one of its processes worker="job" pid=23`)
+}
+
+test "a descendant that exits just before its signal isn't logged" {
+  var crew = started_crew()
+  ProcessControl.signal_exact.answer_next(:failed(:missing))
+  expect crew.pause(0) is :paused
+  expect signals_to_descendants() == "stop 22, stop 23" and Log.lines.is_empty()
+}
+
+test "a worker whose processes can't be listed still has its group paused and resumed" {
+  var crew = started_crew()
+  if each(true, false) {
+    Fs.denied.push("/proc")
+  } else {
+    Machine.process.answer_next(:failed(:too_many))
+  }
+
+  expect crew.pause(0) is :paused and crew.resume(0)
+  expect Exec.signals == [:stop, :cont] and signals_to_descendants() == ""
+  expect has_logged(`can't list its processes worker="job"`)
+}
