@@ -9,12 +9,18 @@ type Pid = Int where it > 1
 
 // The machine's processes. Each is looked up just once, so that one census can serve many pauses in
 // a row. Don't keep it for longer, since pids are reused.
-pub type Census { parents: Map<Int, Int> = Map(), children: Map<Int, List<Descendant>> = Map() }
+pub type Census {
+  parents: Map<Int, Int> = Map(),
+  children: Map<Int, List<Descendant>> = Map(),
+  // True if the latest refresh got to the end.
+  pub readonly is_complete: Bool = false,
+}
 
 pub fn Census.new() -> Census { Census {} }
 
 // Adds the processes that are new since the last call.
 pub fn Census.refresh(edit self) {
+  @is_complete = false
   for name in io.list_names("/proc") {
     pid = Pid.of(name.to_int() else continue) else continue
     if @parents.has(pid) { continue }
@@ -29,6 +35,8 @@ pub fn Census.refresh(edit self) {
     @parents[pid] = info.parent
     @children.get_or_insert(info.parent, []).push(Descendant { pid, start_time })
   }
+
+  @is_complete = true
 }
 
 // Returns the processes of a worker other than its first, with parents before their children.

@@ -5,6 +5,7 @@ import logging
 import unix { ProcessControl }
 import ./census { Census, Descendant }
 import ./config { WorkerConfig }
+import ./process_state
 import ./workers { CannotSignal, CannotStart, Exit, Workers }
 
 pub type Crew {
@@ -12,7 +13,10 @@ pub type Crew {
   grace: Duration,
   processes: Children<Size>,
   // The descendants that were paused along with each worker, parents first.
-  paused_with: Map<Size, List<Descendant>> = Map(),
+  paused_with: Map<Size, Set<Descendant>> = Map(),
+  // The descendants that each worker's latest pause wasn't allowed to signal.
+  out_of_reach: Map<Size, Set<Descendant>> = Map(),
+  // This is emptied at each wait, so each reading has a new one.
   census: Census = Census.new(),
 }
 
@@ -46,6 +50,10 @@ pub Crew is Workers {
     }
 
     :paused
+  }
+
+  fn is_still_paused(edit self, id: Size) -> Workers.is_still_paused {
+    :ok(not (@has_running_process(id) catch _ { true }))
   }
 
   fn resume(edit self, id: Size) -> Bool {
@@ -111,6 +119,7 @@ fn Crew.signal(self, id: Size, signal: unix.SignalKind) -> Bool {
 // Parents go first, so that a shell never sees its job stop, and carries on without it.
 fn Crew.pause_descendants(edit self, id: Size) {
   worker = Exec.pid(@processes.child(id) else return)
+  @out_of_reach.swap_remove(id)
   var tried = Set<Int>()
   loop {
     @census.refresh()
@@ -118,9 +127,13 @@ fn Crew.pause_descendants(edit self, id: Size) {
     for process in @census.descendants(worker) {
       if tried.has(process.pid) { continue }
       tried.add(process.pid)
-      if @signal_descendant(id, process, :stop) {
-        @paused_with.get_or_insert(id, []).push(process)
-        has_paused_any = true
+      match @signal_descendant(id, process, :stop) {
+        :sent => {
+          @paused_with.get_or_insert(id, Set()).add(process)
+          has_paused_any = true
+        }
+        :denied => @out_of_reach.get_or_insert(id, Set()).add(process)
+        :gone | :failed => {}
       }
     }
 
@@ -128,24 +141,46 @@ fn Crew.pause_descendants(edit self, id: Size) {
   }
 }
 
-fn Crew.resume_descendants(edit self, id: Size) {
-  paused = @paused_with.swap_remove(id) else return
-  for process in reverse paused { _ = @signal_descendant(id, process, :cont) }
+// This looks at the processes that the worker has now, since one that was woken may have started
+// more. It leaves out those that have been logged as out of reach.
+fn Crew.has_running_process(edit self, id: Size) -> Bool {
+  worker = Exec.pid(@processes.child(id) else return false)
+  if not @census.is_complete { @census.refresh() }
+  if process_state.is_running(worker) { return true }
+  @census.descendants(worker).any(process => {
+    not @is_out_of_reach(id, process) and process_state.is_running(process.pid)
+  })
 }
 
-// Returns true if the signal was sent. A process that's out of reach, as one under sudo is, doesn't
-// keep the rest of its worker from being paused.
-fn Crew.signal_descendant(self, id: Size, process: Descendant, signal: unix.SignalKind) -> Bool {
+fn Crew.is_out_of_reach(self, id: Size, process: Descendant) -> Bool {
+  @out_of_reach.get(id) is some(processes) and processes.has(process)
+}
+
+fn Crew.resume_descendants(edit self, id: Size) {
+  paused = @paused_with.swap_remove(id) else return
+  for process in reverse paused.keys() { _ = @signal_descendant(id, process, :cont) }
+}
+
+type Delivery = sent | gone | denied | failed
+
+// A process that's out of reach, as one under sudo is, doesn't keep the rest of its worker from
+// being paused.
+fn Crew.signal_descendant(
+  self,
+  id: Size,
+  process: Descendant,
+  signal: unix.SignalKind,
+) -> Delivery {
   match ProcessControl.signal_exact(process.pid, process.start_time, signal) {
-    :done => true
-    :failed(:missing) => false
+    :done => :sent
+    :failed(:missing) => :gone
     :failed(cause) => {
       logging.warn("can't reach one of its processes", [
         ("worker", "{@workers[id].name}"),
         ("pid", "{process.pid}"),
         ("reason", "{CannotSignal { signal, cause }}"),
       ])
-      false
+      if cause is :denied { :denied } else { :failed }
     }
   }
 }

@@ -1,6 +1,7 @@
 // One worker on a made-up machine, which lets a test have the system refuse a call.
 import exec { FakeExec, FakeStreams, Script, Scripts }
 import system { Disks, FakeDisk, FakeLog }
+import tasks
 import unix { FakeMachine, FakeProcess, Machine, Process, ProcessInfo }
 
 with Fs, Disk, Disks, FileInfo, FileControl = FakeDisk.new(),
@@ -12,8 +13,13 @@ with Fs, Disk, Disks, FileInfo, FileControl = FakeDisk.new(),
 
 const keeper = 20
 
+// The fakes' signals don't change this, so a process shows as paused until a test says otherwise.
+fn show_state(pid: Int, state: Str) {
+  Fs.files["/proc/{pid}/status"] = concat(["Name:\twork\nState:\t{state}\n"])
+}
+
 fn add_process(pid: Int, parent: Int) {
-  Fs.files["/proc/{pid}/stat"] = []
+  show_state(pid, "T (stopped)")
   Machine.processes[pid] = ProcessInfo { name: "work", parent, memory: none, start_time: 1 }
   Process.live_pids.push(pid)
 }
@@ -37,6 +43,12 @@ fn started_crew() -> Crew {
 
 fn signals_to_descendants() -> Text {
   Process.sent_signals.map(sent => "{sent.what.name} {sent.pid}").join(", ")
+}
+
+// Checks the worker as the next reading would.
+fn Crew.is_found_paused(edit self) -> Bool {
+  _ = tasks.limit_waits(1s, () => @wait())
+  @is_still_paused(0) is :ok(true)
 }
 
 fn has_logged(text: Str) -> Bool { Log.lines.any(line => line.contains(text)) }
@@ -83,4 +95,46 @@ test "a worker whose processes can't be listed still has its group paused and re
   expect crew.pause(0) is :paused and crew.resume(0)
   expect Exec.signals == [:stop, :cont] and signals_to_descendants() == ""
   expect has_logged(`can't list its processes worker="job"`)
+}
+
+test "a worker isn't paused any more if any one of its processes runs" {
+  var crew = started_crew()
+  expect crew.pause(0) is :paused
+  show_state(keeper, "S (sleeping)")
+  expect crew.is_found_paused()
+  show_state(each(crew.first_pid(), 21, 23), "S (sleeping)")
+  expect not crew.is_found_paused()
+}
+
+test "a process that was started while its worker was awake is paused too, and each is resumed once" {
+  var crew = started_crew()
+  expect crew.pause(0) is :paused
+  add_process(24, keeper)
+  show_state(24, "R (running)")
+  expect not crew.is_found_paused()
+  Process.sent_signals.clear()
+  expect crew.pause(0) is :paused and crew.resume(0)
+  expect signals_to_descendants()
+    == "stop 24, stop 21, stop 22, stop 23, cont 24, cont 23, cont 22, cont 21"
+}
+
+test "a descendant that couldn't be paused is tried again, unless that was denied" {
+  var crew = started_crew()
+  cause = each<system.FsError>(:denied, :other)
+  ProcessControl.signal_exact.answer_next(:failed(cause))
+  _ = crew.pause(0)
+  show_state(21, "R (running)")
+  expect crew.is_found_paused() == (cause is :denied)
+}
+
+test "a worker isn't taken to be paused while its processes can't all be listed" {
+  var crew = started_crew()
+  expect crew.pause(0) is :paused
+  show_state(23, "R (running)")
+  Machine.process.answer_next(:ok(Machine.processes[keeper]))
+  Machine.process.answer_next(:failed(:too_many))
+  expect not crew.is_found_paused()
+
+  // The census that was cut short isn't trusted by the next check either.
+  expect crew.is_still_paused(0) is :ok(false)
 }

@@ -236,6 +236,11 @@ pub fn Policy.forget(edit self, id: Size) {
   if at < @shed { @shed -= 1 }
 }
 
+// Least important first.
+pub fn Policy.paused_workers(self) -> List<Worker> {
+  @entries[@stopped..@shed].map(entry => entry.worker)
+}
+
 pub fn Policy.has_workers(self) -> Bool { not @entries.is_empty() }
 
 // The ids of the workers that haven't ended.

@@ -94,13 +94,15 @@ fn Shedder.take_reading(edit self, pressure_file: Path) {
   reading = read_pressure(pressure_file) catch e {
     @policy.observe(Clock.monotonic(), none)
     logging.warn("reading rejected", [("reason", "{e}")])
+    @keep_paused(none)
     return
   }
 
   @policy.observe(Clock.monotonic(), reading)
+  @keep_paused(reading)
   while @policy.next_decision() is some(decision) {
     id = decision.worker.id
-    fields = @worker_fields(id) + @cause_fields(decision, reading)
+    fields = @decision_fields(decision.worker, reading)
     done = @carry_out(decision) catch e {
       if e is CannotStart { is_permanent: true, .. } {
         @give_up_on(id, fields + [("reason", "{e}")])
@@ -114,6 +116,20 @@ fn Shedder.take_reading(edit self, pressure_file: Path) {
 
     @policy.record(decision)
     logging.info(done, fields)
+  }
+}
+
+// Anyone can send a paused worker SIGCONT, and it mustn't run while more important ones are shed.
+fn Shedder.keep_paused(self, reading: Reading?) {
+  for worker in @policy.paused_workers() {
+    if Workers.is_still_paused(worker.id) is :ok(true) { continue }
+    fields = @decision_fields(worker, reading)
+    pause_worker(worker.id) catch e {
+      logging.error("postponed", fields + [("action", "pause"), ("reason", "{e}")])
+      continue
+    }
+
+    logging.warn("paused again", fields)
   }
 }
 
@@ -179,10 +195,11 @@ fn status_field(status: exec.ExitStatus) -> Field {
   }
 }
 
-// Every figure of the reading, and for a worker that's being shed, the threshold that it reached.
-fn Shedder.cause_fields(self, decision: Decision, reading: Reading) -> List<Field> {
-  var fields = List<Field>()
-  if thresholds.reached(@config.thresholds, reading, decision.worker.priority) is some(threshold) {
+// The worker, any threshold that calls for shedding it, and every figure of the reading.
+fn Shedder.decision_fields(self, worker: Worker, figures: Reading?) -> List<Field> {
+  var fields = @worker_fields(worker.id)
+  reading = figures else return fields
+  if thresholds.reached(@config.thresholds, reading, worker.priority) is some(threshold) {
     fields.push(("threshold", "{threshold.average} >= {threshold.high}"))
   }
 

@@ -26,6 +26,7 @@ fn farm() -> Config {
 
 shared type FakeWorkers {
   alive: Set<Size> = Set(),
+  paused: Set<Size> = Set(),
   exits: Deque<Exit> = Deque(),
   // Each call that changed a worker, such as "pause 1".
   story: List<Text> = [],
@@ -33,8 +34,14 @@ shared type FakeWorkers {
 }
 
 fn FakeWorkers.end(edit self, id: Size, status: exec.ExitStatus) {
+  @paused.swap_remove(id)
   if @alive.swap_remove(id) { @exits.push_back(Exit { id, status }) }
 }
+
+// As a SIGCONT from outside does.
+fn FakeWorkers.wake(edit self, id: Size) { @paused.swap_remove(id) }
+
+fn FakeWorkers.is_running(self, id: Size) -> Bool { @alive.has(id) and not @paused.has(id) }
 
 FakeWorkers is Workers {
   fn start(edit self, id: Size) -> Workers.start {
@@ -48,10 +55,14 @@ FakeWorkers is Workers {
 
   fn pause(edit self, id: Size) -> Workers.pause {
     @story.push("pause {id}")
+    if @alive.has(id) { @paused.add(id) }
     :paused
   }
 
+  fn is_still_paused(self, id: Size) -> Workers.is_still_paused { :ok(not @is_running(id)) }
+
   fn resume(edit self, id: Size) -> Bool {
+    @paused.swap_remove(id)
     if @alive.has(id) { @story.push("resume {id}") }
     @alive.has(id)
   }
@@ -142,6 +153,42 @@ test "a pause that fails is tried again before any more important worker is paus
   Workers.pause.answer_next(:failed(CannotSignal { signal: :stop, cause: :denied }))
   _ = play(() => stall_for(2s, 30))
   expect story_after_start() == "pause 1, pause 3, pause 0" and count_logged("postponed") == 1
+}
+
+test "a worker that's woken from outside is paused again before a more important one is" {
+  _ = play(() => {
+    stall_for(1s, 10)
+    Workers.wake(1)
+    stall_for(2s, 30)
+  })
+
+  expect story_after_start() == "pause 1, pause 3, pause 1, pause 0"
+  expect count_logged("paused again") == 1
+  expect Log.lines.any(line => line.contains("paused again") and line.contains("some_avg10=30.00"))
+}
+
+test "a woken worker is paused again whatever the reading, and keeps its turn" {
+  stall = each<Int?>(0, 7, none)
+  _ = play(() => {
+    stall_for(1s, 10)
+    Workers.wake(1)
+    stall_for(1s, stall)
+    expect not Workers.is_running(1)
+    stall_for(15s, 0)
+  })
+
+  expect story_after_start() == "pause 1, pause 3, pause 1, resume 3, resume 1"
+}
+
+test "a worker that keeps being woken is still stopped on time" {
+  _ = play(
+    () => for _ in 0..6 {
+      stall_for(1s, 10)
+      Workers.wake(1)
+    }
+  )
+
+  expect story_after_start() == "pause 1, pause 3, {"pause 1, ".repeat(5)}kill 1"
 }
 
 test "a restart that fails is tried again in order, unless the program is at fault" {

@@ -6,7 +6,12 @@ import unix
 pub port Workers {
   start(id: Size) within forever -> started | failed(CannotStart)
   has_process(id: Size) readonly -> Bool
+
+  // It may be called again for a worker that has been woken since.
   pause(id: Size) within forever -> paused | failed(CannotSignal)
+
+  // Looks at a paused worker's processes. It's false if one is running, or that can't be ruled out.
+  is_still_paused(id: Size) within forever -> Bool
 
   // Returns false if the process died while it was paused.
   resume(id: Size) -> Bool fails CannotSignal

@@ -37,6 +37,21 @@ await() {
   done
 }
 
+story() {
+  sed -nE 's/.*"msg":"(paused|paused again|stopped|resumed|restarted)","worker":"([a-z]+)".*/\1 \2,/p' log |
+    paste -sd " "
+}
+
+# Waits up to 20 seconds for the log to have just these decisions. Each is logged after its signals.
+await_story() {
+  tries=0
+  until [ "$(story)" = "$1" ]; do
+    tries=$((tries + 1))
+    [ $tries -lt 200 ] || fail "the decisions were: $(story)"
+    sleep 0.1
+  done
+}
+
 start_shedder() {
   rm -f ./*.pid
   stall 0.00
@@ -98,13 +113,29 @@ wait $shedder || fail "the exit code was $?"
 await gone $low $mid $top
 ls low.cleaned mid.cleaned top.cleaned > /dev/null
 
-story=$(sed -nE 's/.*"msg":"(paused|stopped|resumed|restarted)","worker":"([a-z]+)".*/\1 \2,/p' log | paste -sd " ")
-[ "$story" = 'paused low, paused mid, stopped low, resumed mid, restarted low, paused low,' ] ||
-  fail "the decisions were: $story"
+await_story 'paused low, paused mid, stopped low, resumed mid, restarted low, paused low,'
+
+# Whichever of a worker's processes is woken from outside, it's paused again, and that's logged.
+start_shedder
+stall 15.00
+await paused $low
+stall 7.00
+told='paused low,'
+for woken in low-orphan low-child; do
+  await_story "$told"
+  kill -CONT "$(cat $woken.pid)"
+  await paused $woken
+  told="$told paused again low,"
+done
+
+# That happens before a more important worker is paused.
+await_story "$told"
+kill -CONT "$(cat low.pid)"
+stall 35.00
+await paused $mid
+[ "$(state low)" = paused ] || fail "mid was paused while low ran"
+await_story "$told paused again low, paused mid,"
 
 # If the shedder is killed, it leaves nothing frozen behind.
-start_shedder
-stall 35.00
-await paused $low $mid
 kill -9 $shedder
 await gone $low $mid $top
