@@ -42,14 +42,15 @@ pub Crew is Workers {
     if not is_alive { return :paused }
 
     // The worker is paused by now, and has to be recorded as paused, or it would never be resumed.
-    @pause_descendants(id) catch e {
+    is_whole = @pause_descendants(id) catch e {
       logging.warn("can't list its processes", [
         ("worker", "{@workers[id].name}"),
         ("reason", "{e}"),
       ])
+      false
     }
 
-    :paused
+    if is_whole { :paused } else { :partly_paused }
   }
 
   fn is_still_paused(edit self, id: Size) -> Workers.is_still_paused {
@@ -117,10 +118,11 @@ fn Crew.signal(self, id: Size, signal: unix.SignalKind) -> Bool {
 
 // A process may start another before it's paused, so this looks again until it has paused no more.
 // Parents go first, so that a shell never sees its job stop, and carries on without it.
-fn Crew.pause_descendants(edit self, id: Size) {
-  worker = Exec.pid(@processes.child(id) else return)
+// Returns false if a signal failed that may work next time.
+fn Crew.pause_descendants(edit self, id: Size) -> Bool {
+  worker = Exec.pid(@processes.child(id) else return true)
   @out_of_reach.swap_remove(id)
-  var tried = Set<Int>()
+  var tried = Set<Int>(), is_whole = true
   loop {
     @census.refresh()
     var has_paused_any = false
@@ -133,11 +135,12 @@ fn Crew.pause_descendants(edit self, id: Size) {
           has_paused_any = true
         }
         :denied => @out_of_reach.get_or_insert(id, Set()).add(process)
-        :gone | :failed => {}
+        :failed => is_whole = false
+        :gone => {}
       }
     }
 
-    if not has_paused_any { return }
+    if not has_paused_any { return is_whole }
   }
 }
 

@@ -92,7 +92,7 @@ test "a worker whose processes can't be listed still has its group paused and re
     Machine.process.answer_next(:failed(:too_many))
   }
 
-  expect crew.pause(0) is :paused and crew.resume(0)
+  expect crew.pause(0) is :partly_paused and crew.resume(0)
   expect Exec.signals == [:stop, :cont] and signals_to_descendants() == ""
   expect has_logged(`can't list its processes worker="job"`)
 }
@@ -122,7 +122,7 @@ test "a descendant that couldn't be paused is tried again, unless that was denie
   var crew = started_crew()
   cause = each<system.FsError>(:denied, :other)
   ProcessControl.signal_exact.answer_next(:failed(cause))
-  _ = crew.pause(0)
+  expect crew.pause(0) == if cause is :denied { :paused } else { :partly_paused }
   show_state(21, "R (running)")
   expect crew.is_found_paused() == (cause is :denied)
 }

@@ -17,6 +17,22 @@ pub type Outcome = no_worker_failed | worker_failed
 
 type Shedder { config: Config, policy: Policy, outcome: Outcome = :no_worker_failed }
 
+// How a decision was carried out.
+table Done      | message: LogLine {
+  paused        | "paused"
+  partly_paused | "paused"
+  stopped       | "stopped"
+  resumed       | "resumed"
+  restarted     | "restarted"
+}
+
+// A worker is due to be shed, but a less important one isn't known to be paused.
+data MayStillRun { name: Text }
+
+MayStillRun is Shown {
+  fn text(self) -> LogLine { "{@name} is less important, and may still be running" }
+}
+
 // A worker is due to be restarted, but two copies of it mustn't overlap.
 data StillExiting {}
 
@@ -62,9 +78,10 @@ fn start_worker(id: Size) {
   }
 }
 
-fn pause_worker(id: Size) {
+fn pause_worker(id: Size) -> Done {
   match Workers.pause(id) {
-    :paused => {}
+    :paused => :paused
+    :partly_paused => :partly_paused
     :failed(problem) => fail problem
     :timed_out | :canceled | :malformed => panic("nothing cancels a pause, or limits its time")
   }
@@ -91,65 +108,82 @@ fn Shedder.watch(edit self, pressure_file: Path, signals: sockets.SignalQueue) {
 fn read_pressure(file: Path) -> Reading { pressure.parse(io.read_text(file)) }
 
 fn Shedder.take_reading(edit self, pressure_file: Path) {
-  reading = read_pressure(pressure_file) catch e {
-    @policy.observe(Clock.monotonic(), none)
+  reading: Reading? = read_pressure(pressure_file) catch e {
     logging.warn("reading rejected", [("reason", "{e}")])
-    @keep_paused(none)
-    return
+    none
   }
 
-  @policy.observe(Clock.monotonic(), reading)
-  @keep_paused(reading)
+  _ = @react(Clock.monotonic(), reading)
+}
+
+// Carries out what a reading calls for. Returns false if a decision couldn't be carried out.
+fn Shedder.react(edit self, now: MonotonicTime, reading: Reading?) -> Bool {
+  @policy.observe(now, reading)
+
+  // The least important worker that's on record as paused, but may be running.
+  var unpaused = @keep_paused(reading)
   while @policy.next_decision() is some(decision) {
-    id = decision.worker.id
     fields = @decision_fields(decision.worker, reading)
-    done = @carry_out(decision) catch e {
+    done = @carry_out(decision, unpaused) catch e {
       if e is CannotStart { is_permanent: true, .. } {
-        @give_up_on(id, fields + [("reason", "{e}")])
+        @give_up_on(decision.worker.id, fields + [("reason", "{e}")])
         continue
       }
 
       // To skip it would break the order, so the later decisions wait until it has worked.
       logging.error("postponed", fields + [("action", "{decision.action}"), ("reason", "{e}")])
-      return
+      return false
     }
 
     @policy.record(decision)
-    logging.info(done, fields)
+    logging.info(done.message, fields)
+    if done is :partly_paused and unpaused is none { unpaused = decision.worker }
   }
+
+  true
 }
 
-// Anyone can send a paused worker SIGCONT, and it mustn't run while more important ones are shed.
-fn Shedder.keep_paused(self, reading: Reading?) {
+// Anyone can send a paused worker SIGCONT, so this checks each, and pauses it again if need be.
+// Returns the least important one that may still be running.
+fn Shedder.keep_paused(self, reading: Reading?) -> Worker? {
+  var unpaused: Worker? = none
   for worker in @policy.paused_workers() {
-    if Workers.is_still_paused(worker.id) is :ok(true) { continue }
-    fields = @decision_fields(worker, reading)
-    pause_worker(worker.id) catch e {
-      logging.error("postponed", fields + [("action", "pause"), ("reason", "{e}")])
-      continue
-    }
-
-    logging.warn("paused again", fields)
+    is_paused = Workers.is_still_paused(worker.id) is :ok(true) or @pause_again(worker, reading)
+    if not is_paused and unpaused is none { unpaused = worker }
   }
+
+  unpaused
 }
 
-// Returns the word for the log.
-fn Shedder.carry_out(self, decision: Decision) -> LogLine {
-  id = decision.worker.id
+// Returns true if the whole worker is paused.
+fn Shedder.pause_again(self, worker: Worker, reading: Reading?) -> Bool {
+  fields = @decision_fields(worker, reading)
+  done = pause_worker(worker.id) catch e {
+    logging.error("postponed", fields + [("action", "pause"), ("reason", "{e}")])
+    return false
+  }
+
+  logging.warn("paused again", fields)
+  done is :paused
+}
+
+fn Shedder.carry_out(self, decision: Decision, unpaused: Worker?) -> Done {
+  Worker { id, priority } = decision.worker
+  if decision.action is not :restore and unpaused is some(other) and other.priority < priority {
+    fail MayStillRun { name: @config.workers[other.id].name }
+  }
+
   match decision.action {
-    :pause => {
-      pause_worker(id)
-      "paused"
-    }
+    :pause => pause_worker(id)
     :stop => {
       Workers.kill(id)
-      "stopped"
+      :stopped
     }
     :restore => {
-      if @policy.state_of(id) is :paused and Workers.resume(id) { return "resumed" }
+      if @policy.state_of(id) is :paused and Workers.resume(id) { return :resumed }
       if Workers.has_process(id) { fail StillExiting {} }
       start_worker(id)
-      "restarted"
+      :restarted
     }
   }
 }

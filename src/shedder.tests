@@ -31,6 +31,8 @@ shared type FakeWorkers {
   // Each call that changed a worker, such as "pause 1".
   story: List<Text> = [],
   ignores_kills: Bool = false,
+  // A pause leaves a part of each of these running.
+  unlisted: Set<Size> = Set(),
 }
 
 fn FakeWorkers.end(edit self, id: Size, status: exec.ExitStatus) {
@@ -55,6 +57,7 @@ FakeWorkers is Workers {
 
   fn pause(edit self, id: Size) -> Workers.pause {
     @story.push("pause {id}")
+    if @unlisted.has(id) { return :partly_paused }
     if @alive.has(id) { @paused.add(id) }
     :paused
   }
@@ -189,6 +192,48 @@ test "a worker that keeps being woken is still stopped on time" {
   )
 
   expect story_after_start() == "pause 1, pause 3, {"pause 1, ".repeat(5)}kill 1"
+}
+
+test "a woken worker that can't be paused again holds back the more important ones" {
+  _ = play(() => {
+    stall_for(1s, 10)
+    Workers.wake(3)
+    Workers.pause.answer_next(:failed(CannotSignal { signal: :stop, cause: :denied }))
+    stall_for(1s, 30)
+    expect story_after_start() == "pause 1, pause 3" and count_logged("postponed") == 2
+    stall_for(1s, 30)
+  })
+
+  expect story_after_start() == "pause 1, pause 3, pause 3, pause 0"
+}
+
+test "a worker that's partly paused holds back the more important ones, but not its equals" {
+  Workers.unlisted.add(1)
+  _ = play(() => {
+    stall_for(2s, 30)
+    expect story_after_start() == "pause 1, pause 3, pause 1" and count_logged("postponed") == 2
+    Workers.unlisted.clear()
+    stall_for(1s, 30)
+  })
+
+  expect story_after_start() == "pause 1, pause 3, pause 1, pause 1, pause 0"
+  expect Log.lines.any(line => line.contains("is less important, and may still be running"))
+}
+
+test "a worker that stays partly paused is stopped in time, and the shedding goes on" {
+  Workers.unlisted.add(1)
+  _ = play(() => stall_for(7s, 30))
+  expect story_after_start() == "pause 1, pause 3, {"pause 1, ".repeat(5)}kill 1, pause 0"
+}
+
+test "a worker that's partly paused holds back no restore" {
+  Workers.unlisted.add(1)
+  _ = play(() => {
+    stall_for(1s, 10)
+    stall_for(15s, 0)
+  })
+
+  expect story_after_start().replace("pause 1, ", "") == "pause 3, resume 3, resume 1"
 }
 
 test "a restart that fails is tried again in order, unless the program is at fault" {

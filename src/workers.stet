@@ -7,8 +7,9 @@ pub port Workers {
   start(id: Size) within forever -> started | failed(CannotStart)
   has_process(id: Size) readonly -> Bool
 
-  // It may be called again for a worker that has been woken since.
-  pause(id: Size) within forever -> paused | failed(CannotSignal)
+  // It may be called again for a worker that has been woken since. One that's partly paused has to
+  // be resumed like any other, but may have processes that still run.
+  pause(id: Size) within forever -> paused | partly_paused | failed(CannotSignal)
 
   // Looks at a paused worker's processes. It's false if one is running, or that can't be ruled out.
   is_still_paused(id: Size) within forever -> Bool
