@@ -23,8 +23,10 @@ pub data Decision { action: Action, worker: Worker }
 
 type Entry {
   worker: Worker,
-  // Since when every reading has called for shedding this worker. Pausing it starts this again.
+  // Since when every reading has called for shedding this worker.
   high_since: MonotonicTime? = none,
+  // When it was last paused. On a machine that's stalling, that may be long after the reading.
+  paused_at: MonotonicTime? = none,
 }
 
 data Sample { time: MonotonicTime, reading: Reading? }
@@ -136,7 +138,8 @@ fn Policy.has_waited_a_step(self, latest: MonotonicTime?) -> Bool {
 fn Policy.is_stop_due(self) -> Bool {
   if @stopped == @shed { return false }
   since = @entries[@stopped].high_since else return false
-  @now - since >= @times.stop_after and @has_waited_a_step(@last_stop)
+  paused_at = @entries[@stopped].paused_at else panic("a shed worker has been paused")
+  @now - max(since, paused_at) >= @times.stop_after and @has_waited_a_step(@last_stop)
 }
 
 fn Policy.is_restore_due(self) -> Bool {
@@ -179,8 +182,8 @@ pub fn Policy.next_decision(self) -> Decision? {
   none
 }
 
-// Records that the next decision has been carried out.
-pub fn Policy.record(edit self, decision: Decision) {
+// Records that the next decision has been carried out, which was finished at `done_at`.
+pub fn Policy.record(edit self, decision: Decision, done_at: MonotonicTime) {
   require @next_decision() == decision
 
   // The shed workers are a stack, so they come back in reverse.
@@ -196,7 +199,7 @@ pub fn Policy.record(edit self, decision: Decision) {
 
   match decision.action {
     :pause => {
-      @entries[@shed].high_since = @now
+      @entries[@shed].paused_at = done_at
       @shed += 1
       @last_restore = none
     }

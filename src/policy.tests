@@ -20,7 +20,7 @@ fn Policy.react(edit self, stall: Percent?, after: Duration = 1s) -> Text {
   @observe(@now + after, stall.map(percent => reading_of(percent)))
   var done = List<Text>()
   while @next_decision() is some(decision) {
-    @record(decision)
+    @record(decision, @now)
     done.push("{decision.action.name} {decision.worker.id}")
   }
 

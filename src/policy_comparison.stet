@@ -124,6 +124,6 @@ fn Policy.settle(edit self) {
     invariant @follows(old self)
 
     decision = @next_decision() else return
-    @record(decision)
+    @record(decision, @now)
   }
 }

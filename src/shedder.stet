@@ -135,7 +135,7 @@ fn Shedder.react(edit self, now: MonotonicTime, reading: Reading?) -> Bool {
       return false
     }
 
-    @policy.record(decision)
+    @policy.record(decision, Clock.monotonic())
     logging.info(done.message, fields)
     if done is :partly_paused and unpaused is none { unpaused = decision.worker }
   }

@@ -1,4 +1,5 @@
 // The event loop with fake workers, which let a test see which worker each call was for.
+import sim
 import sockets { FakeSignals }
 import system { Disks, FakeDisk, FakeLog }
 import ./config { WorkerConfig }
@@ -31,6 +32,7 @@ shared type FakeWorkers {
   // Each call that changed a worker, such as "pause 1".
   story: List<Text> = [],
   ignores_kills: Bool = false,
+  pause_delay_ms: Size = 0,
   // A pause leaves a part of each of these running.
   unlisted: Set<Size> = Set(),
 }
@@ -56,6 +58,7 @@ FakeWorkers is Workers {
   fn has_process(self, id: Size) -> Bool { @alive.has(id) or @exits.any(exit => exit.id == id) }
 
   fn pause(edit self, id: Size) -> Workers.pause {
+    if @pause_delay_ms > 0 { Sim.delay(@pause_delay_ms) }
     @story.push("pause {id}")
     if @unlisted.has(id) { return :partly_paused }
     if @alive.has(id) { @paused.add(id) }
@@ -234,6 +237,17 @@ test "a worker that's partly paused holds back no restore" {
   })
 
   expect story_after_start().replace("pause 1, ", "") == "pause 3, resume 3, resume 1"
+}
+
+test "a pause that comes late, as on a machine that's thrashing, still gets its whole time to help" {
+  Workers.pause_delay_ms = 3000
+  _ = play(() => {
+    // Worker 1 is paused 3 seconds after the first high reading, so its 5 seconds end at 8.
+    stall_for(8s, 10)
+    expect story_after_start() == "pause 1, pause 3"
+    stall_for(1s, 10)
+    expect story_after_start() == "pause 1, pause 3, kill 1"
+  })
 }
 
 test "a restart that fails is tried again in order, unless the program is at fault" {
