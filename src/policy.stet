@@ -235,6 +235,11 @@ pub fn Policy.forget(edit self, id: Size) {
 
   at = @position_of(id)
   @entries.remove(at)
+
+  // If it was next to come back, this counts as its turn. Otherwise the one behind it could come
+  // back sooner than in a run whose lower figures had already let this one be restored.
+  if at + 1 == @shed { @last_restore = @now }
+
   if at < @stopped { @stopped -= 1 }
   if at < @shed { @shed -= 1 }
 }

@@ -130,3 +130,14 @@ test "a worker that has ended is skipped, whatever state it was in" {
   for id in [1, 4] { policy.forget(id) }
   expect not policy.has_workers() and policy.react(100) == ""
 }
+
+test "a shed worker that ends doesn't let a run with higher figures restore the next one sooner" {
+  var lower = policy_for([1, 2]), higher = policy_for([1, 2])
+  expect lower.react(30) == "pause 0, pause 1" and higher.react(30) == "pause 0, pause 1"
+  expect lower.react(0) == "" and higher.react(5) == ""
+  expect lower.react_for(4, 0) == "|||restore 1" and higher.react_for(4, 0) == "|||"
+  lower.forget(1)
+  higher.forget(1)
+  expect lower.react_for(2, 0) == "|restore 0"
+  expect higher.react_for(2, 0) == "|restore 0"
+}

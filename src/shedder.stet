@@ -127,11 +127,11 @@ fn Shedder.react(edit self, now: MonotonicTime, reading: Reading?) -> Bool {
     done = @carry_out(decision, unpaused) catch e {
       if e is CannotStart { is_permanent: true, .. } {
         @give_up_on(decision.worker.id, fields + [("reason", "{e}")])
-        continue
+      } else {
+        // To skip it would break the order, so the later decisions wait until it has worked.
+        logging.error("postponed", fields + [("action", "{decision.action}"), ("reason", "{e}")])
       }
 
-      // To skip it would break the order, so the later decisions wait until it has worked.
-      logging.error("postponed", fields + [("action", "{decision.action}"), ("reason", "{e}")])
       return false
     }
 

@@ -263,6 +263,17 @@ test "a restart that fails is tried again in order, unless the program is at fau
   expect (outcome == :worker_failed) == is_permanent
 }
 
+test "a restart that's given up uses its turn, so the next worker comes back no sooner" {
+  _ = play(() => {
+    stall_for(10s, 10)
+    Workers.start.answer_next(:failed(CannotStart { name: "w3", reason: "no", is_permanent: true }))
+    stall_for(10s, 0)
+    expect count_logged("failed") == 1 and count_logged("restarted") == 0
+    stall_for(1s, 0)
+    expect count_logged("restarted") == 1
+  })
+}
+
 test "a stopped worker isn't restarted while its last process is still there" {
   Workers.ignores_kills = true
   _ = play(() => {
