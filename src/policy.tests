@@ -141,3 +141,109 @@ test "a shed worker that ends doesn't let a run with higher figures restore the 
   expect lower.react_for(2, 0) == "|restore 0"
   expect higher.react_for(2, 0) == "|restore 0"
 }
+
+// A slow, plain version of the rules, which looks back through every reading. Times are in seconds.
+type Model {
+  priorities: List<Int>,
+  // Most recent last. A stall is none if the reading was rejected.
+  readings: List<(Int, Percent?)> = [],
+  running: List<Size>,
+  // In the order in which they were paused, each with the time of that.
+  shed: List<(Size, Int)> = [],
+  stopped: Set<Size> = Set(),
+  next_stop: Int = 0,
+  next_restore: Int = 0,
+}
+
+fn Model.now(self) -> Int { @readings.last()?.0 else 0 }
+
+fn Model.calls_for(self, stall: Percent?, id: Size) -> Bool {
+  stall is some(percent) and match @priorities[id] {
+    1 => percent >= 10
+    2 => percent >= 30
+    else => false
+  }
+}
+
+fn Model.has_been_high(self, id: Size) -> Bool {
+  first = @readings.find_last_where(((time, _)) => time <= @now() - 3) else return false
+  @readings[first..].all(((_, stall)) => @calls_for(stall, id))
+}
+
+fn Model.has_been_low(self) -> Bool {
+  first = @readings.find_last_where(((time, _)) => time <= @now() - 4) else return false
+  @readings[first..].all(((_, stall)) => stall is some(percent) and percent < 5)
+    and every at in first + 1..@readings.size { @readings[at].0 - @readings[at - 1].0 <= 3 }
+}
+
+fn Model.react(edit self, stall: Percent?, after: Int) -> Text {
+  now = @now() + after
+  @readings.push((now, stall))
+  var done = List<Text>()
+  if @shed.first_where(((id, _)) => not @stopped.has(id)) is some((id, paused_at)) {
+    if @has_been_high(id) and now - paused_at >= 3 and now >= @next_stop {
+      @stopped.add(id)
+      @next_stop = now + 2
+      done.push("stop {id}")
+    }
+  }
+
+  for id in @running.filter(id => @calls_for(stall, id)).sorted_by(id => (@priorities[id], id)) {
+    @running.retain(other => other != id)
+    @shed.push((id, now))
+    @next_restore = 0
+    done.push("pause {id}")
+  }
+
+  if @has_been_low() and now >= @next_restore and @shed.pop() is some((id, _)) {
+    @stopped.swap_remove(id)
+    @running.push(id)
+    @next_restore = now + 2
+    done.push("restore {id}")
+  }
+
+  done.join(", ")
+}
+
+// Returns false if the worker had ended already.
+fn Model.end(edit self, id: Size) -> Bool {
+  was_there = @running.has(id) or @shed.any(((other, _)) => other == id)
+  if @shed.last()?.0 == id { @next_restore = @now() + 2 }
+  @running.retain(other => other != id)
+  @shed.retain(((other, _)) => other != id)
+  was_there
+}
+
+type WorkerId = Int where 0 <= it < 5
+type Repeats = Int where 1 <= it <= 8
+type Gap = Int where 1 <= it <= 4
+type Step = read(Spell, Repeats) | read_late(Spell, Gap) | end(WorkerId)
+
+table Spell  | stall: Percent? {
+  calm       | 4
+  between    | 5
+  mild       | 10
+  heavy      | 30
+  unreadable | none
+}
+
+test "the policy makes each decision just when a plain model does" (steps: List<Step>) {
+  priorities: List<Int> = [2, 1, 9, 1, 2]
+  var policy = policy_for(priorities), model = Model { priorities, running: [0, 1, 2, 3, 4] }
+
+  // Most runs would be too short to reach a stop or a restore without the first and last steps.
+  for step in [Step.read(:heavy, 4)] + steps + [Step.read(:calm, 8)] {
+    (spell, repeats, gap) = match step {
+      :read(spell, repeats) => (spell, Int(repeats), 1)
+      :read_late(spell, gap) => (spell, 1, Int(gap))
+      :end(id) => {
+        if model.end(id) { policy.forget(id) }
+        continue
+      }
+    }
+
+    for _ in 0..repeats {
+      expect policy.react(spell.stall, 1s * gap) == model.react(spell.stall, gap)
+    }
+  }
+}
