@@ -51,7 +51,15 @@ pub type Policy {
   claim if @low_since is some(since) {
     any first in 0..@history.size { @history[first].time == since and @was_low_from(first) }
   }
+  claim every entry in @entries {
+    if entry.high_since is some(since) {
+      any first in 0..@history.size {
+        @history[first].time == since and @was_high_from(first, entry.worker.priority)
+      }
+    }
+  }
   claim @stopped <= @shed <= @entries.size
+  claim every at in 0..@shed { @entries[at].paused_at is not none }
   claim every i in 0..@entries.size {
     every j in i..@entries.size { @entries[i].worker.priority <= @entries[j].worker.priority }
   }
@@ -70,6 +78,15 @@ spec fn Policy.was_low_from(self, first: Int) -> Bool {
       @history[at].reading is some(reading)
         and levels.is_low(@thresholds, reading)
         and (at == first or at == 0 or @history[at].time - @history[at - 1].time <= max_reading_gap)
+    }
+  }
+}
+
+// True if every reading from this one on was accepted, and called for shedding this priority.
+spec fn Policy.was_high_from(self, first: Int, priority: Int) -> Bool {
+  every at in 0..@history.size {
+    if at >= first {
+      @history[at].reading is some(reading) and levels.sheds(@thresholds, reading, priority)
     }
   }
 }
@@ -106,6 +123,7 @@ pub fn Policy.observe(edit self, now: MonotonicTime, reading: Reading?) {
   claim @entries.size == (old @entries).size
   claim every at, entry in @entries {
     entry.worker == (old @entries)[at].worker
+      and entry.paused_at == (old @entries)[at].paused_at
       and (entry.high_since is not none)
         == (reading is some(figures) and levels.sheds(@thresholds, figures, entry.worker.priority))
   }
@@ -155,9 +173,21 @@ pub fn Policy.next_decision(self) -> Decision? {
     @runs_nothing_below(decision.worker.priority)
   }
 
-  // Only a paused worker is stopped.
+  // Only a worker that has been paused for the whole wait is stopped.
   claim if result is some(decision) and decision.action is :stop {
-    any at in @stopped..@shed { @entries[at].worker == decision.worker }
+    any at in @stopped..@shed {
+      @entries[at].worker == decision.worker
+        and @entries[at].paused_at is some(time)
+        and @now - time >= @times.stop_after
+    }
+  }
+
+  // And only if every reading for that long has still called for shedding it.
+  claim if result is some(decision) and decision.action is :stop {
+    any first in 0..@history.size {
+      @was_high_from(first, decision.worker.priority)
+        and @now - @history[first].time >= @times.stop_after
+    }
   }
 
   // No worker comes back until pressure has been low for the whole hold time.
@@ -194,6 +224,16 @@ pub fn Policy.record(edit self, decision: Decision, done_at: MonotonicTime) {
   }
 
   claim @entries.map(entry => entry.worker) == (old @entries).map(entry => entry.worker)
+  claim every at, entry in @entries {
+    entry.paused_at
+      == if decision.action is :pause and at == old @shed {
+        done_at
+      } else {
+        (old @entries)[at].paused_at
+      }
+  }
+
+  claim @history == old @history and @now == old @now
   claim @stopped
     == if decision.action is :stop { old @stopped + 1 } else { min(old @stopped, @shed) }
 
