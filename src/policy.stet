@@ -58,6 +58,9 @@ pub type Policy {
       }
     }
   }
+  claim every entry in @entries {
+    (entry.high_since is not none) == @calls_for_shedding(entry.worker)
+  }
   claim @stopped <= @shed <= @entries.size
   claim every at in 0..@shed { @entries[at].paused_at is not none }
   claim every i in 0..@entries.size {
@@ -69,6 +72,13 @@ spec fn Policy.shed_workers(self) -> [Worker] { @entries[..@shed].map(entry => e
 
 spec fn Policy.runs_nothing_below(self, priority: Int) -> Bool {
   every at in @shed..@entries.size { @entries[at].worker.priority >= priority }
+}
+
+// True if the latest reading was accepted, and reached a threshold that covers this worker.
+spec fn Policy.calls_for_shedding(self, worker: Worker) -> Bool {
+  @history.last() is some(latest)
+    and latest.reading is some(reading)
+    and levels.sheds(@thresholds, reading, worker.priority)
 }
 
 // True if every reading from this one on was accepted, was low and came on time.
@@ -173,6 +183,18 @@ pub fn Policy.next_decision(self) -> Decision? {
     @runs_nothing_below(decision.worker.priority)
   }
 
+  // Whenever a threshold calls for shedding a running worker, a pause is decided. Only a stop may
+  // go first.
+  claim if any at in @shed..@entries.size { @calls_for_shedding(@entries[at].worker) } {
+    result is some(decision) and decision.action is :pause | :stop
+  }
+
+  // Only a running worker is paused, and only if a threshold calls for it.
+  claim if result is some(decision) and decision.action is :pause {
+    @calls_for_shedding(decision.worker)
+      and any at in @shed..@entries.size { @entries[at].worker == decision.worker }
+  }
+
   // Only a worker that has been paused for the whole wait is stopped.
   claim if result is some(decision) and decision.action is :stop {
     any at in @stopped..@shed {
@@ -232,6 +254,9 @@ pub fn Policy.record(edit self, decision: Decision, done_at: MonotonicTime) {
         (old @entries)[at].paused_at
       }
   }
+
+  // So a stop can only put off a pause once in each reading.
+  claim if decision.action is :stop { @next_decision()?.action != :stop }
 
   claim @history == old @history and @now == old @now
   claim @stopped
