@@ -11,6 +11,11 @@ pub const max_reading_gap = 3s
 
 pub data Worker { id: Size, priority: Int }
 
+// Of two workers with one priority, the one that's listed first is shed first.
+spec fn Worker.is_shed_before(self, other: Worker) -> Bool {
+  @priority < other.priority or (@priority == other.priority and @id < other.id)
+}
+
 pub data HoldTimes {
   stop_after: Duration,     // how long pausing a worker gets to help, before it's stopped
   restore_after: Duration,  // how long pressure has to stay low before a worker comes back
@@ -64,7 +69,10 @@ pub type Policy {
   claim @stopped <= @shed <= @entries.size
   claim every at in 0..@shed { @entries[at].paused_at is not none }
   claim every i in 0..@entries.size {
-    every j in i..@entries.size { @entries[i].worker.priority <= @entries[j].worker.priority }
+    every j in i + 1..@entries.size {
+      @entries[i].worker.is_shed_before(@entries[j].worker)
+        and @entries[i].worker.id != @entries[j].worker.id
+    }
   }
 
 // The workers that are shed, in the order in which they were.
@@ -101,19 +109,21 @@ spec fn Policy.was_high_from(self, first: Int, priority: Int) -> Bool {
   }
 }
 
-// All the workers are running at first. Of two with one priority, the earlier is shed first.
+// All the workers are running at first. Each one's id is its position in `priorities`.
 pub fn Policy.new(
-  workers: [Worker],
+  priorities: [Int],
   take thresholds: List<Threshold>,
   times: HoldTimes,
   now: MonotonicTime,
 ) -> Policy {
-  claim result.shed == 0 and result.entries.size == workers.size
-  claim every worker in workers {
-    any entry in result.entries { entry.worker == worker }
+  claim result.shed == 0 and result.entries.size == priorities.size
+  claim every id, priority in priorities {
+    any entry in result.entries { entry.worker.id == id and entry.worker.priority == priority }
   }
 
-  entries = workers.map(worker => Entry { worker }).sorted_by(entry => entry.worker.priority)
+  listed =
+    List.filled_by(priorities.size, id => Entry { worker: Worker { id, priority: priorities[id] } })
+  entries = listed.sorted_by(entry => (entry.worker.priority, entry.worker.id))
   Policy { thresholds, times, entries, now }
 }
 

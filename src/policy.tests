@@ -9,10 +9,8 @@ const ladder: List<Threshold> = [
 
 const short_times = HoldTimes { stop_after: 3s, restore_after: 4s, step: 2s }
 
-// Each worker's id is its position in `priorities`.
 fn policy_for(priorities: [Int], times: HoldTimes = short_times) -> Policy {
-  workers = List.filled_by(priorities.size, id => Worker { id, priority: priorities[id] })
-  Policy.new(workers, ladder, times, Clock.monotonic())
+  Policy.new(priorities, ladder, times, Clock.monotonic())
 }
 
 // Takes one reading, carries out all that it calls for, and describes that.

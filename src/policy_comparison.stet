@@ -7,7 +7,7 @@ pub data Comparison { time: MonotonicTime, readings: ReadingPair? }
 pub data ReadingPair { lower: Reading, higher: Reading }
 
 pub fn higher_figures_never_shed_fewer(
-  workers: [Worker],
+  priorities: [Int],
   thresholds: [Threshold],
   times: HoldTimes,
   start: MonotonicTime,
@@ -19,7 +19,7 @@ pub fn higher_figures_never_shed_fewer(
 
   claim result
 
-  var lower = Policy.new(workers, thresholds, times, start)
+  var lower = Policy.new(priorities, thresholds, times, start)
   var higher = copy lower
   for comparison in comparisons {
     // To compare the counts isn't enough, since the two runs' hold times may end at different

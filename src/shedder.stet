@@ -17,6 +17,11 @@ pub type Outcome = no_worker_failed | worker_failed
 
 type Shedder { config: Config, policy: Policy, outcome: Outcome = :no_worker_failed }
 
+fn Shedder.new(config: Config, now: MonotonicTime) -> Shedder {
+  priorities = config.workers.map(worker => worker.priority)
+  Shedder { config, policy: Policy.new(priorities, config.thresholds, config.hold_times(), now) }
+}
+
 // How a decision was carried out.
 table Done      | message: LogLine {
   paused        | "paused"
@@ -46,13 +51,7 @@ pub fn run(config: Config, pressure_file: Path, signals: sockets.SignalQueue) ->
   // Without the figures, the workers would run with nothing to protect the machine.
   _ = read_pressure(pressure_file)
 
-  listed =
-    List.filled_by(config.workers.size, id => Worker { id, priority: config.workers[id].priority })
-  var shedder = Shedder {
-    config,
-    policy: Policy.new(listed, config.thresholds, config.hold_times(), Clock.monotonic()),
-  }
-
+  var shedder = Shedder.new(config, Clock.monotonic())
   shedder.start_workers() catch e {
     shedder.shut_down()
     fail e
