@@ -45,7 +45,7 @@ pub type Policy {
   stopped: Size = 0,
   shed: Size = 0,
   // The time of the latest reading.
-  now: MonotonicTime,
+  pub readonly now: MonotonicTime,
   low_since: MonotonicTime? = none,
   last_stop: MonotonicTime? = none,
   last_restore: MonotonicTime? = none,
@@ -76,7 +76,7 @@ pub type Policy {
   }
 
 // The workers that are shed, in the order in which they were.
-spec fn Policy.shed_workers(self) -> [Worker] { @entries[..@shed].map(entry => entry.worker) }
+pub spec fn Policy.shed_workers(self) -> [Worker] { @entries[..@shed].map(entry => entry.worker) }
 
 spec fn Policy.runs_nothing_below(self, priority: Int) -> Bool {
   every at in @shed..@entries.size { @entries[at].worker.priority >= priority }
@@ -127,19 +127,21 @@ pub fn Policy.new(
   Policy { thresholds, times, entries, now }
 }
 
+spec fn Policy.low_since_after(self, now: MonotonicTime, reading: Reading?) -> MonotonicTime? {
+  if reading is some(figures) and levels.is_low(@thresholds, figures) {
+    if @low_since is some(since) and now - @now <= max_reading_gap { since } else { now }
+  } else {
+    none
+  }
+}
+
 // Takes in the reading at `now`, which is none if it was rejected. That's neither high nor low, so
 // it starts every hold time again.
 pub fn Policy.observe(edit self, now: MonotonicTime, reading: Reading?) {
   claim @shed_workers() == (old self).shed_workers()
   claim @history == old @history + [Sample { time: now, reading }]
   claim @now == now and @stopped == old @stopped
-  claim @low_since
-    == if reading is some(figures) and levels.is_low(@thresholds, figures) {
-      if old @low_since is some(since) and now - old @now <= max_reading_gap { since } else { now }
-    } else {
-      none
-    }
-
+  claim @low_since == (old self).low_since_after(now, reading)
   claim @entries.size == (old @entries).size
   claim every at, entry in @entries {
     entry.worker == (old @entries)[at].worker
@@ -299,14 +301,23 @@ pub fn Policy.state_of(self, id: Size) -> State {
   if at < @stopped { :stopped } else if at < @shed { :paused } else { :running }
 }
 
+// True if this worker has gone since `before`, and the others are as they were.
+pub spec fn Policy.has_forgotten(self, before: Policy, id: Size) -> Bool {
+  @has_same_settings(before)
+    and @now == before.now
+    and @low_since == before.low_since
+    and any at in 0..before.entries.size {
+      before.entries[at].worker.id == id
+        and @entries == before.entries[..at] + before.entries[at + 1..]
+        and @shed == before.shed - if at < before.shed { 1 } else { 0 }
+        and @stopped == before.stopped - if at < before.stopped { 1 } else { 0 }
+        and @last_restore == if at + 1 == before.shed { @now } else { before.last_restore }
+    }
+}
+
 // Takes out a worker that has ended for good. The others keep their states and their order.
 pub fn Policy.forget(edit self, id: Size) {
-  claim any at in 0..(old @entries).size {
-    (old @entries)[at].worker.id == id
-      and @entries == (old @entries)[..at] + (old @entries)[at + 1..]
-      and @shed == old @shed - if at < old @shed { 1 } else { 0 }
-      and @stopped == old @stopped - if at < old @stopped { 1 } else { 0 }
-  }
+  claim @has_forgotten(old self, id)
 
   at = @position_of(id)
   @entries.remove(at)
@@ -323,6 +334,8 @@ pub fn Policy.forget(edit self, id: Size) {
 pub fn Policy.paused_workers(self) -> List<Worker> {
   @entries[@stopped..@shed].map(entry => entry.worker)
 }
+
+pub fn Policy.has_worker(self, id: Size) -> Bool { @entries.any(entry => entry.worker.id == id) }
 
 pub fn Policy.has_workers(self) -> Bool { not @entries.is_empty() }
 

@@ -1,129 +1,135 @@
-// The proof that higher figures never leave fewer workers shed. What's shed depends on earlier
-// readings too, so it compares two whole runs. The program calls none of this.
+// The reasoning behind shedder_comparison.stet: what a reading or an exit does to one policy, and
+// why neither lets a run with lower figures end up with more shed. None of this is built.
 part of policy
 
-// What the two runs read at one time. It's none if both readings were rejected.
-pub data Comparison { time: MonotonicTime, readings: ReadingPair? }
-pub data ReadingPair { lower: Reading, higher: Reading }
+spec fn Policy.has(self, worker: Worker) -> Bool {
+  any entry in @entries { entry.worker == worker }
+}
 
-pub fn higher_figures_never_shed_fewer(
-  priorities: [Int],
-  thresholds: [Threshold],
-  times: HoldTimes,
-  start: MonotonicTime,
-  comparisons: [Comparison],
+spec fn Policy.has_same_settings(self, other: Policy) -> Bool {
+  @thresholds == other.thresholds and @times == other.times
+}
+
+// The policy has taken in this reading since `before`, and has made some of the decisions that it
+// calls for: one restore, or any number of pauses.
+pub spec fn Policy.is_reacting(
+  self,
+  before: Policy,
+  now: MonotonicTime,
+  reading: Reading?,
 ) -> Bool {
-  proved require every comparison in comparisons {
-    if comparison.readings is some(pair) { levels.is_no_higher(pair.lower, pair.higher) }
-  }
-
-  claim result
-
-  var lower = Policy.new(priorities, thresholds, times, start)
-  var higher = copy lower
-  for comparison in comparisons {
-    // To compare the counts isn't enough, since the two runs' hold times may end at different
-    // times.
-    invariant is_no_worse_off(lower, higher)
-
-    if comparison.time < lower.now { continue }  // The clock never goes back.
-    observe_both(edit lower, edit higher, comparison)
-    settle_both(edit lower, edit higher)
-  }
-
-  lower.shed <= higher.shed
-}
-
-spec fn have_same_setup(a: Policy, b: Policy) -> Bool {
-  a.thresholds == b.thresholds
-    and a.times == b.times
-    and a.now == b.now
-    and a.entries.size == b.entries.size
-    and every at in 0..a.entries.size { a.entries[at].worker == b.entries[at].worker }
-}
-
-spec fn Policy.has_no_future_times(self) -> Bool {
-  (if @low_since is some(time) { time <= @now })
-    and (if @last_restore is some(time) { time <= @now })
-}
-
-// The lower run has no more workers shed, and its next restore is due no later.
-spec fn is_no_worse_off(lower: Policy, higher: Policy) -> Bool {
-  have_same_setup(lower, higher)
-    and lower.has_no_future_times()
-    and lower.shed <= higher.shed
-    and (if higher.low_since is some(later) { lower.low_since is some(time) and time <= later })
-    and (if lower.shed == higher.shed and lower.last_restore is some(time) {
-      higher.last_restore is some(later) and time <= later
-    })
-}
-
-spec fn Policy.is_high_at(self, at: Int) -> Bool {
-  0 <= at < @entries.size and @entries[at].high_since is not none
-}
-
-spec fn Policy.is_never_high_and_low(self) -> Bool {
-  @low_since is none or every at in 0..@entries.size { not @is_high_at(at) }
-}
-
-spec fn is_no_more_pressed(lower: Policy, higher: Policy) -> Bool {
-  lower.is_never_high_and_low()
-    and higher.is_never_high_and_low()
-    and every at in 0..lower.entries.size {
-      if lower.is_high_at(at) { higher.is_high_at(at) }
-    }
-}
-
-fn observe_both(edit lower: Policy, edit higher: Policy, comparison: Comparison) {
-  proved require is_no_worse_off(lower, higher) and lower.now <= comparison.time
-  proved require if comparison.readings is some(pair) {
-    levels.is_no_higher(pair.lower, pair.higher)
-  }
-
-  claim is_no_worse_off(lower, higher) and is_no_more_pressed(lower, higher)
-
-  if comparison.readings is some(pair) {
-    lower.observe(comparison.time, pair.lower)
-    higher.observe(comparison.time, pair.higher)
-  } else {
-    lower.observe(comparison.time, none)
-    higher.observe(comparison.time, none)
-  }
-}
-
-fn settle_both(edit lower: Policy, edit higher: Policy) {
-  proved require is_no_worse_off(lower, higher) and is_no_more_pressed(lower, higher)
-
-  claim is_no_worse_off(lower, higher)
-
-  lower.settle()
-  higher.settle()
-}
-
-// What some decisions can have done since `before`: one restore, or pauses that were called for.
-spec fn Policy.follows(self, before: Policy) -> Bool {
-  have_same_setup(self, before)
-    and @low_since == before.low_since
-    and (every at in 0..@entries.size { @is_high_at(at) == before.is_high_at(at) })
+  @has_same_settings(before)
+    and @entries.size == before.entries.size
+    and (every at, entry in @entries { entry.worker == before.entries[at].worker })
+    and @now == now
+    and (@history.last() is some(latest) and latest.reading == reading)
+    and @low_since == before.low_since_after(now, reading)
     and if @shed < before.shed {
-      before.is_restore_due() and @shed == before.shed - 1 and @last_restore == @now
+      @may_restore_after(before.last_restore) and @shed == before.shed - 1 and @last_restore == now
     } else if @shed > before.shed {
-      @last_restore is none and every at in before.shed..@shed { before.is_high_at(at) }
+      @last_restore is none and @calls_for_shedding(@entries[@shed - 1].worker)
     } else {
       @last_restore == before.last_restore
     }
 }
 
-// Carries out every decision that's due, as the program does when no signal or start fails.
-fn Policy.settle(edit self) {
-  proved require @is_never_high_and_low()
+// No pause or restore is left to make.
+pub spec fn Policy.is_settled(self) -> Bool {
+  (every at in @shed..@entries.size { not @calls_for_shedding(@entries[at].worker) })
+    and (@shed == 0 or not @may_restore_after(@last_restore))
+}
 
-  claim @follows(old self) and not @is_pause_due() and not @is_restore_due()
+spec fn Policy.may_restore_after(self, last_restore: MonotonicTime?) -> Bool {
+  @low_since is some(since)
+    and @now - since >= @times.restore_after
+    and if last_restore is some(time) { @now - time >= @times.step }
+}
 
-  loop {
-    invariant @follows(old self)
+// The lower run has no worker that the higher one lacks, has shed no further up the order, and is
+// due to restore no later.
+pub spec fn is_no_worse_off(lower: Policy, higher: Policy) -> Bool {
+  lower.has_same_settings(higher)
+    and lower.now == higher.now
+    and (every entry in lower.entries { higher.has(entry.worker) })
+    and (if lower.low_since is some(time) { time <= lower.now })
+    and (if lower.last_restore is some(time) { time <= lower.now })
+    and (if higher.low_since is some(later) { lower.low_since is some(time) and time <= later })
+    and if lower.shed > 0 { higher.shed > 0 and restores_no_later(lower, higher) }
+}
 
-    decision = @next_decision() else return
-    @record(decision, @now)
+spec fn Policy.next_to_restore(self) -> Worker? {
+  if @shed > 0 { @entries[@shed - 1].worker } else { none }
+}
+
+spec fn restores_no_later(lower: Policy, higher: Policy) -> Bool {
+  lower.next_to_restore() is some(ours)
+    and higher.next_to_restore() is some(theirs)
+    and if ours == theirs {
+      if lower.last_restore is some(time) { higher.last_restore is some(later) and time <= later }
+    } else {
+      ours.is_shed_before(theirs)
+    }
+}
+
+pub proof fn a_reading_keeps_the_lead(
+  lower: Policy,
+  higher: Policy,
+  now: MonotonicTime,
+  low: Reading?,
+  high: Reading?,
+  next_lower: Policy,
+  next_higher: Policy,
+) {
+  require is_no_worse_off(lower, higher), lower.now <= now
+  require (low is none) == (high is none)
+  require if low is some(a) and high is some(b) { levels.is_no_higher(a, b) }
+  require next_lower.is_reacting(lower, now, low), next_lower.is_settled()
+  require next_higher.is_reacting(higher, now, high), next_higher.is_settled()
+
+  claim is_no_worse_off(next_lower, next_higher)
+
+  if low is some(a) and high is some(b) { levels.higher_figures_shed_more(lower.thresholds, a, b) }
+}
+
+pub proof fn an_end_in_the_lower_keeps_the_lead(
+  lower: Policy,
+  higher: Policy,
+  id: Size,
+  next: Policy,
+) {
+  require is_no_worse_off(lower, higher), next.has_forgotten(lower, id)
+
+  claim is_no_worse_off(next, higher)
+}
+
+pub proof fn an_end_in_the_higher_keeps_the_lead(
+  lower: Policy,
+  higher: Policy,
+  id: Size,
+  next: Policy,
+) {
+  require is_no_worse_off(lower, higher), next.has_forgotten(higher, id)
+  require every entry in lower.entries { entry.worker.id != id }
+
+  claim is_no_worse_off(lower, next)
+}
+
+pub proof fn the_lead_means_no_more_shed(lower: Policy, higher: Policy) {
+  require is_no_worse_off(lower, higher)
+
+  claim every worker in lower.shed_workers() { higher.shed_workers().has(worker) }
+  claim lower.shed_workers().size <= higher.shed_workers().size
+
+  if lower.shed > 0 { is_no_further_up(lower, higher, lower.shed - 1) }
+}
+
+// A worker has no more workers ahead of it in the lower run than in the higher.
+proof fn is_no_further_up(lower: Policy, higher: Policy, at: Int) {
+  require 0 <= at < lower.entries.size, every entry in lower.entries { higher.has(entry.worker) }
+
+  claim every place, entry in higher.entries {
+    if entry.worker == lower.entries[at].worker { at <= place }
   }
+
+  if at > 0 { is_no_further_up(lower, higher, at - 1) }
 }

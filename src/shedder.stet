@@ -1,5 +1,7 @@
 // The event loop. It starts the workers, reads the pressure each second, carries out what the
 // policy decides, and logs it.
+part shedder_comparison
+
 import exec
 import io
 import logging
@@ -117,11 +119,17 @@ fn Shedder.take_reading(edit self, pressure_file: Path) {
 
 // Carries out what a reading calls for. Returns false if a decision couldn't be carried out.
 fn Shedder.react(edit self, now: MonotonicTime, reading: Reading?) -> Bool {
+  claim if result {
+    @policy.is_reacting(old @policy, now, reading) and @policy.is_settled()
+  }
+
   @policy.observe(now, reading)
 
   // The least important worker that's on record as paused, but may be running.
   var unpaused = @keep_paused(reading)
   while @policy.next_decision() is some(decision) {
+    invariant @policy.is_reacting(old @policy, now, reading)
+
     fields = @decision_fields(decision.worker, reading)
     done = @carry_out(decision, unpaused) catch e {
       if e is CannotStart { is_permanent: true, .. } {
@@ -188,6 +196,8 @@ fn Shedder.carry_out(self, decision: Decision, unpaused: Worker?) -> Done {
 }
 
 fn Shedder.handle_exit(edit self, exit: Exit) {
+  claim @policy.has_forgotten(old @policy, exit.id) or identical(@policy, old @policy)
+
   fields = @worker_fields(exit.id) + [status_field(exit.status)]
   match (exit.status, @policy.state_of(exit.id)) {
     // A worker that's killed while it's shed keeps its place, and is restarted in its turn.

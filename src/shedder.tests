@@ -3,6 +3,8 @@ import sim
 import sockets { FakeSignals }
 import system { Disks, FakeDisk, FakeLog }
 import ./config { WorkerConfig }
+import ./helpers { reading_of }
+import ./pressure { Percent }
 import ./thresholds { Threshold }
 import ./workers { CannotSignal }
 
@@ -338,4 +340,26 @@ test "whatever the pressure does, the order holds and each decision is logged" (
   expect count_logged("stopped") == Workers.kill.calls.size
   expect count_logged("resumed") == Workers.resume.calls.size
   expect count_logged("restarted") == Workers.start.calls.size - priorities.size
+}
+
+// The claim on `compare_runs` would say nothing if it refused every pair of runs.
+test "runs in which workers end, in one or in both, can be compared" {
+  start = Clock.monotonic()
+  events: List<Event> = [
+    both_read(start + 1s, 10, 30),
+    :exit_in_lower(Exit { id: 0, status: :exited(0) }),
+    :exit_in_lower(Exit { id: 3, status: :exited(0) }),
+    :exit_in_higher(Exit { id: 3, status: :exited(0) }),
+    :exit_in_higher(Exit { id: 1, status: :killed(9) }),
+    :reading(start + 2s, none),
+    both_read(start + 3s, 30, 60),
+  ]
+
+  (lower, higher) = compare_runs(farm(), start, events) else panic("they weren't compared")
+  expect lower.paused_workers().map(worker => worker.id) == [1]
+  expect higher.paused_workers().map(worker => worker.id) == [1, 0, 2]
+}
+
+fn both_read(time: MonotonicTime, lower: Percent, higher: Percent) -> Event {
+  :reading(time, ReadingPair { lower: reading_of(lower), higher: reading_of(higher) })
 }

@@ -1,0 +1,78 @@
+// The proof that higher figures never leave fewer workers shed. What's shed depends on all that
+// came before, so it compares two whole runs, through the same `react` and `handle_exit` that the
+// event loop calls. The program doesn't call this.
+part of shedder
+
+// A worker that ends in both runs at once is an exit in the lower, and then one in the higher.
+pub type Event =
+  | reading(time: MonotonicTime, ReadingPair?)  // It's none if both readings were rejected.
+  | exit_in_lower(Exit)
+  | exit_in_higher(Exit)
+
+pub data ReadingPair { lower: Reading, higher: Reading }
+
+// Returns the two runs' policies, or none if the runs can't be compared.
+pub fn compare_runs(config: Config, start: MonotonicTime, events: [Event]) -> (Policy, Policy)? {
+  proved require every event in events {
+    if event is :reading(_, some(pair)) { thresholds.is_no_higher(pair.lower, pair.higher) }
+  }
+
+  claim if result is some((lower, higher)) {
+    lower.shed_workers().size <= higher.shed_workers().size
+      and every worker in lower.shed_workers() { higher.shed_workers().has(worker) }
+  }
+
+  var lower = Shedder.new(config, start), higher = copy lower
+  for event in events {
+    invariant policy.is_no_worse_off(lower.policy, higher.policy)
+
+    spec lower_before = lower.policy
+    spec higher_before = higher.policy
+    match event {
+      :reading(time, pair) => {
+        if time < lower.policy.now { return none }  // The clock never goes back.
+
+        // The system may refuse a pause in one run alone, and no rule can make up for that.
+        if not (lower.react(time, pair?.lower) and higher.react(time, pair?.higher)) { return none }
+        proof policy.a_reading_keeps_the_lead(
+          lower_before,
+          higher_before,
+          time,
+          pair?.lower,
+          pair?.higher,
+          lower.policy,
+          higher.policy,
+        )
+      }
+      :exit_in_lower(exit) => {
+        lower.handle_exit(exit)
+        prove if lower.policy.has_forgotten(lower_before, exit.id) {
+          policy.is_no_worse_off(lower.policy, higher.policy)
+        } by {
+          policy.an_end_in_the_lower_keeps_the_lead(
+            lower_before, higher.policy, exit.id, lower.policy,
+          )
+        }
+      }
+      :exit_in_higher(exit) => {
+        higher.handle_exit(exit)
+
+        // A worker that has ended in the higher run alone isn't there to be shed.
+        if lower.policy.has_worker(exit.id) and not higher.policy.has_worker(exit.id) {
+          return none
+        }
+
+        prove if higher.policy.has_forgotten(higher_before, exit.id) {
+          policy.is_no_worse_off(lower.policy, higher.policy)
+        } by {
+          policy.an_end_in_the_higher_keeps_the_lead(
+            lower.policy, higher_before, exit.id, higher.policy,
+          )
+        }
+      }
+    }
+  }
+
+  proof policy.the_lead_means_no_more_shed(lower.policy, higher.policy)
+  (lower.policy, higher.policy)
+}
