@@ -89,6 +89,12 @@ fn pause_worker(id: Size) -> Done {
 }
 
 fn Shedder.watch(edit self, pressure_file: Path, signals: sockets.SignalQueue) {
+  // So the claims on `react` and `handle_exit` cover all that happens between start and shutdown.
+  claim never uses Workers except [Shedder.react, Workers.wait, Workers.next_exit]
+  claim never uses Policy.observe except [Shedder.react]
+  claim never uses Policy.record except [Shedder.react]
+  claim never uses Policy.forget except [Shedder.react, Shedder.handle_exit]
+
   var next_reading = Clock.monotonic()
   while @policy.has_workers() {
     if Clock.monotonic() >= next_reading {
@@ -109,6 +115,16 @@ fn Shedder.watch(edit self, pressure_file: Path, signals: sockets.SignalQueue) {
 fn read_pressure(file: Path) -> Reading { pressure.parse(io.read_text(file)) }
 
 fn Shedder.take_reading(edit self, pressure_file: Path) {
+  // The figures that are acted on are the ones that were read, and none are made up or dropped.
+  claim Shedder.react called
+  claim before Shedder.react(_, _, acted_on) {
+    if acted_on is some(figures) {
+      pressure.parse returned figures
+    } else {
+      not pressure.parse returned _
+    }
+  }
+
   reading: Reading? = read_pressure(pressure_file) catch e {
     logging.warn("reading rejected", [("reason", "{e}")])
     none
@@ -119,6 +135,14 @@ fn Shedder.take_reading(edit self, pressure_file: Path) {
 
 // Carries out what a reading calls for. Returns false if a decision couldn't be carried out.
 fn Shedder.react(edit self, now: MonotonicTime, reading: Reading?) -> Bool {
+  claim result == not (Shedder.check_order failed _ or Shedder.carry_out failed _)
+  claim never uses Workers except [Shedder.keep_paused, Shedder.carry_out]
+
+  // Only what has been carried out is recorded.
+  claim before Policy.record(_, decision, _) {
+    last Shedder.carry_out(_, carried_out) returned _ and carried_out == decision
+  }
+
   claim if result {
     @policy.is_reacting(old @policy, now, reading) and @policy.is_settled()
   }
@@ -131,7 +155,10 @@ fn Shedder.react(edit self, now: MonotonicTime, reading: Reading?) -> Bool {
     invariant @policy.is_reacting(old @policy, now, reading)
 
     fields = @decision_fields(decision.worker, reading)
-    done = @carry_out(decision, unpaused) catch e {
+    done = {
+      @check_order(decision, unpaused)
+      @carry_out(decision)
+    } catch e {
       if e is CannotStart { is_permanent: true, .. } {
         @give_up_on(decision.worker.id, fields + [("reason", "{e}")])
       } else {
@@ -174,12 +201,37 @@ fn Shedder.pause_again(self, worker: Worker, reading: Reading?) -> Bool {
   done is :paused
 }
 
-fn Shedder.carry_out(self, decision: Decision, unpaused: Worker?) -> Done {
-  Worker { id, priority } = decision.worker
-  if decision.action is not :restore and unpaused is some(other) and other.priority < priority {
+fn Shedder.check_order(self, decision: Decision, unpaused: Worker?) {
+  other = unpaused else return
+  if decision.action is not :restore and other.priority < decision.worker.priority {
     fail MayStillRun { name: @config.workers[other.id].name }
   }
+}
 
+fn Shedder.carry_out(self, decision: Decision) -> Done {
+  proved require @policy.next_decision() == decision
+
+  // It does what was decided, to that worker, and nothing else.
+  claim before Workers.pause(id) { decision.action is :pause and id == decision.worker.id }
+  claim before Workers.kill(id) { decision.action is :stop and id == decision.worker.id }
+  claim before Workers.resume(id) { decision.action is :restore and id == decision.worker.id }
+  claim before Workers.start(id) { decision.action is :restore and id == decision.worker.id }
+  claim never uses Workers except [
+    Workers.pause,
+    Workers.kill,
+    Workers.resume,
+    Workers.start,
+    Workers.has_process,
+  ]
+  claim if succeeds {
+    match decision.action {
+      :pause => Workers.pause returned :paused | :partly_paused
+      :stop => Workers.kill returned _
+      :restore => Workers.resume returned true or Workers.start returned :started
+    }
+  }
+
+  id = decision.worker.id
   match decision.action {
     :pause => pause_worker(id)
     :stop => {
