@@ -78,6 +78,11 @@ pub type Policy {
 // The workers that are shed, in the order in which they were.
 pub spec fn Policy.shed_workers(self) -> [Worker] { @entries[..@shed].map(entry => entry.worker) }
 
+// The workers that are paused or running.
+pub spec fn Policy.live_workers(self) -> [Worker] {
+  @entries[@stopped..].map(entry => entry.worker)
+}
+
 spec fn Policy.runs_nothing_below(self, priority: Int) -> Bool {
   every at in @shed..@entries.size { @entries[at].worker.priority >= priority }
 }
@@ -265,6 +270,11 @@ pub fn Policy.record(edit self, decision: Decision, done_at: MonotonicTime) {
       } else {
         (old @entries)[at].paused_at
       }
+  }
+
+  claim every worker in @paused_workers() {
+    (old self).paused_workers().has(worker)
+      or (decision.action is :pause and worker == decision.worker)
   }
 
   // So a stop can only put off a pause once in each reading.

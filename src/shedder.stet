@@ -133,10 +133,30 @@ fn Shedder.take_reading(edit self, pressure_file: Path) {
   _ = @react(Clock.monotonic(), reading)
 }
 
+spec fn is_known_paused(id: Size) -> Bool {
+  Workers.is_still_paused(id) returned :ok(true) or Workers.pause(id) returned :paused
+}
+
+spec fn are_known_paused_below(workers: [Worker], unpaused: Worker?) -> Bool {
+  every worker in workers {
+    is_known_paused(worker.id) or (unpaused is some(first) and first.priority <= worker.priority)
+  }
+}
+
 // Carries out what a reading calls for. Returns false if a decision couldn't be carried out.
 fn Shedder.react(edit self, now: MonotonicTime, reading: Reading?) -> Bool {
   claim result == not (Shedder.check_order failed _ or Shedder.carry_out failed _)
   claim never uses Workers except [Shedder.keep_paused, Shedder.carry_out]
+
+  // No worker is shed unless each less important one is stopped, or its processes have been found
+  // or made paused at this reading.
+  claim before Shedder.carry_out(shedder, decision) {
+    if decision.action is not :restore {
+      every worker in shedder.policy.live_workers() {
+        if worker.priority < decision.worker.priority { is_known_paused(worker.id) }
+      }
+    }
+  }
 
   // Only what has been carried out is recorded.
   claim before Policy.record(_, decision, _) {
@@ -153,6 +173,7 @@ fn Shedder.react(edit self, now: MonotonicTime, reading: Reading?) -> Bool {
   var unpaused = @keep_paused(reading)
   while @policy.next_decision() is some(decision) {
     invariant @policy.is_reacting(old @policy, now, reading)
+    invariant are_known_paused_below(@policy.paused_workers(), unpaused)
 
     fields = @decision_fields(decision.worker, reading)
     done = {
@@ -171,7 +192,7 @@ fn Shedder.react(edit self, now: MonotonicTime, reading: Reading?) -> Bool {
 
     @policy.record(decision, Clock.monotonic())
     logging.info(done.message, fields)
-    if done is :partly_paused and unpaused is none { unpaused = decision.worker }
+    if done is :partly_paused { unpaused = less_important(unpaused, decision.worker) }
   }
 
   true
@@ -180,17 +201,32 @@ fn Shedder.react(edit self, now: MonotonicTime, reading: Reading?) -> Bool {
 // Anyone can send a paused worker SIGCONT, so this checks each, and pauses it again if need be.
 // Returns the least important one that may still be running.
 fn Shedder.keep_paused(self, reading: Reading?) -> Worker? {
+  claim are_known_paused_below(@policy.paused_workers(), result)
+  claim never uses Workers except [Workers.is_still_paused, Workers.pause]
+  claim before Workers.pause(id) {
+    any worker in @policy.paused_workers() { worker.id == id }
+  }
+
   var unpaused: Worker? = none
-  for worker in @policy.paused_workers() {
+  paused = @policy.paused_workers()
+  for at, worker in paused {
+    invariant are_known_paused_below(paused[..at], unpaused)
+
     is_paused = Workers.is_still_paused(worker.id) is :ok(true) or @pause_again(worker, reading)
-    if not is_paused and unpaused is none { unpaused = worker }
+    if not is_paused { unpaused = less_important(unpaused, worker) }
   }
 
   unpaused
 }
 
+fn less_important(first: Worker?, second: Worker) -> Worker {
+  if first is some(worker) and worker.priority <= second.priority { worker } else { second }
+}
+
 // Returns true if the whole worker is paused.
 fn Shedder.pause_again(self, worker: Worker, reading: Reading?) -> Bool {
+  claim if result { Workers.pause(worker.id) returned :paused }
+
   fields = @decision_fields(worker, reading)
   done = pause_worker(worker.id) catch e {
     logging.error("postponed", fields + [("action", "pause"), ("reason", "{e}")])
@@ -225,7 +261,8 @@ fn Shedder.carry_out(self, decision: Decision) -> Done {
   ]
   claim if succeeds {
     match decision.action {
-      :pause => Workers.pause returned :paused | :partly_paused
+      :pause => Workers.pause(decision.worker.id) returned :paused
+        or (result is :partly_paused and Workers.pause returned :partly_paused)
       :stop => Workers.kill returned _
       :restore => Workers.resume returned true or Workers.start returned :started
     }
