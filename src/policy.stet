@@ -37,8 +37,8 @@ type Entry {
 data Sample { time: MonotonicTime, reading: Reading? }
 
 pub type Policy {
-  thresholds: List<Threshold>,
-  times: HoldTimes,
+  pub readonly thresholds: List<Threshold>,
+  pub readonly times: HoldTimes,
   // Least important first. Those before `stopped` are stopped, those from there to `shed` are
   // paused, and the rest run.
   entries: List<Entry>,
@@ -81,6 +81,10 @@ pub spec fn Policy.shed_workers(self) -> [Worker] { @entries[..@shed].map(entry 
 // The workers that are paused or running.
 pub spec fn Policy.live_workers(self) -> [Worker] {
   @entries[@stopped..].map(entry => entry.worker)
+}
+
+pub spec fn Policy.running_workers(self) -> [Worker] {
+  @entries[@shed..].map(entry => entry.worker)
 }
 
 spec fn Policy.runs_nothing_below(self, priority: Int) -> Bool {

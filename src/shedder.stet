@@ -18,8 +18,15 @@ const reading_interval = 1s
 pub type Outcome = no_worker_failed | worker_failed
 
 type Shedder { config: Config, policy: Policy, outcome: Outcome = :no_worker_failed }
+  claim @policy.thresholds == @config.thresholds and @policy.times == @config.hold_times()
 
 fn Shedder.new(config: Config, now: MonotonicTime) -> Shedder {
+  claim every id, listed in config.workers {
+    any worker in result.policy.running_workers() {
+      worker.id == id and worker.priority == listed.priority
+    }
+  }
+
   priorities = config.workers.map(worker => worker.priority)
   Shedder { config, policy: Policy.new(priorities, config.thresholds, config.hold_times(), now) }
 }
@@ -158,9 +165,20 @@ fn Shedder.react(edit self, now: MonotonicTime, reading: Reading?) -> Bool {
     }
   }
 
-  // Only what has been carried out is recorded.
+  // Only what has been carried out is recorded, and it's all logged with this reading.
   claim before Policy.record(_, decision, _) {
     last Shedder.carry_out(_, carried_out) returned _ and carried_out == decision
+  }
+
+  claim after Shedder.carry_out(_, decision) returned done {
+    Shedder.log_decision(_, decision.worker, done, reading) called
+  }
+
+  // Unless the system refuses something, no worker that a threshold calls for is left running.
+  claim if result and reading is some(figures) {
+    every worker in @policy.running_workers() {
+      not thresholds.sheds(@config.thresholds, figures, worker.priority)
+    }
   }
 
   claim if result {
@@ -175,11 +193,11 @@ fn Shedder.react(edit self, now: MonotonicTime, reading: Reading?) -> Bool {
     invariant @policy.is_reacting(old @policy, now, reading)
     invariant are_known_paused_below(@policy.paused_workers(), unpaused)
 
-    fields = @decision_fields(decision.worker, reading)
     done = {
       @check_order(decision, unpaused)
       @carry_out(decision)
     } catch e {
+      fields = @decision_fields(decision.worker, reading)
       if e is CannotStart { is_permanent: true, .. } {
         @give_up_on(decision.worker.id, fields + [("reason", "{e}")])
       } else {
@@ -191,7 +209,7 @@ fn Shedder.react(edit self, now: MonotonicTime, reading: Reading?) -> Bool {
     }
 
     @policy.record(decision, Clock.monotonic())
-    logging.info(done.message, fields)
+    @log_decision(decision.worker, done, reading)
     if done is :partly_paused { unpaused = less_important(unpaused, decision.worker) }
   }
 
@@ -310,6 +328,12 @@ fn Shedder.give_up_on(edit self, id: Size, fields: [Field]) {
 fn Shedder.shut_down(self) {
   for id in @policy.most_important_first() { Workers.ask_to_exit(id) }
   _ = Workers.finish()
+}
+
+fn Shedder.log_decision(self, worker: Worker, done: Done, reading: Reading?) {
+  claim logging.info called
+
+  logging.info(done.message, @decision_fields(worker, reading))
 }
 
 type Field = (LogLine, LogLine)
