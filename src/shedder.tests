@@ -30,6 +30,8 @@ fn farm() -> Config {
 shared type FakeWorkers {
   alive: Set<Size> = Set(),
   paused: Set<Size> = Set(),
+  // Those that the shedder has paused and not restored, even if they've been woken since.
+  shed: Set<Size> = Set(),
   exits: Deque<Exit> = Deque(),
   // Each call that changed a worker, such as "pause 1".
   story: List<Text> = [],
@@ -49,10 +51,20 @@ fn FakeWorkers.wake(edit self, id: Size) { @paused.swap_remove(id) }
 
 fn FakeWorkers.is_running(self, id: Size) -> Bool { @alive.has(id) and not @paused.has(id) }
 
+// Rule 3, going by what the workers are doing and not by the calls that were made.
+fn FakeWorkers.check_shedding(edit self, id: Size) {
+  expect every other, priority in priorities {
+    priority >= priorities[id] or not @is_running(other)
+  }
+
+  @shed.add(id)
+}
+
 FakeWorkers is Workers {
   fn start(edit self, id: Size) -> Workers.start {
     expect not @alive.has(id)
     @alive.add(id)
+    @shed.swap_remove(id)
     @story.push("start {id}")
     :started
   }
@@ -61,6 +73,7 @@ FakeWorkers is Workers {
 
   fn pause(edit self, id: Size) -> Workers.pause {
     if @pause_delay_ms > 0 { Sim.delay(@pause_delay_ms) }
+    if not @shed.has(id) { @check_shedding(id) }
     @story.push("pause {id}")
     if @unlisted.has(id) { return :partly_paused }
     if @alive.has(id) { @paused.add(id) }
@@ -71,11 +84,13 @@ FakeWorkers is Workers {
 
   fn resume(edit self, id: Size) -> Bool {
     @paused.swap_remove(id)
+    @shed.swap_remove(id)
     if @alive.has(id) { @story.push("resume {id}") }
     @alive.has(id)
   }
 
   fn kill(edit self, id: Size) {
+    @check_shedding(id)
     @story.push("kill {id}")
     if not @ignores_kills { @end(id, :killed(9)) }
   }
@@ -340,6 +355,44 @@ test "whatever the pressure does, the order holds and each decision is logged" (
   expect count_logged("stopped") == Workers.kill.calls.size
   expect count_logged("resumed") == Workers.resume.calls.size
   expect count_logged("restarted") == Workers.start.calls.size - priorities.size
+}
+
+// Worker 2 is left alone, so that the run lasts as long as the scene.
+table Victim | id: Size {
+  first      | 1
+  second     | 3
+  third      | 0
+}
+
+type Mishap = woken(Victim) | unlisted(Victim) | finishes(Victim) | killed(Victim) | pause_refused
+type Mishaps = List<(Mishap, Spell, SpellSeconds)> where it.size <= 12
+
+// The fake checks the order at each pause and stop.
+test "whatever befalls the workers, none is shed while a less important one runs" (
+  mishaps: Mishaps,
+) {
+  _ = play(() => {
+    stall_for(1s, 10)
+    for (mishap, spell, seconds) in mishaps {
+      match mishap {
+        :woken(victim) => Workers.wake(victim.id)
+        :unlisted(victim) => Workers.unlisted.add(victim.id)
+        :finishes(victim) => Workers.end(victim.id, :exited(0))
+        :killed(victim) => Workers.end(victim.id, :killed(9))
+        :pause_refused =>
+          Workers.pause.answer_next(:failed(CannotSignal { signal: :stop, cause: :denied }))
+      }
+
+      stall_for(1s * seconds, spell.stall)
+    }
+
+    // Once the trouble is over, every worker is shed, and then each one that's left comes back.
+    Workers.unlisted.clear()
+    stall_for(1s * (mishaps.size + 1), 60)
+    expect every id in 0..priorities.size { not Workers.is_running(id) }
+    stall_for(20s, 0)
+    expect Workers.is_running(2) and Workers.paused.is_empty()
+  })
 }
 
 // The claim on `compare_runs` would say nothing if it refused every pair of runs.
