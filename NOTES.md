@@ -3,6 +3,7 @@
 ## Open questions about the spec
 - **Does a stopped worker get to clean up?** Here it doesn't: it gets SIGKILL while it's still paused. To handle SIGTERM it would have to run, and fault its memory back in, while more important workers are paused, which rule 3 forbids. So a worker has to be safe to kill and to start again.
 - **Is a worker that ends by itself started again?** Here it isn't, whatever its exit code, since a batch job that has finished mustn't run twice.
+- **Should a process that the shedder may not signal, as under sudo, hold back the shedding?** Here it doesn't, if the rest of its worker could be paused. It's logged and keeps running, so rule 3 doesn't hold of it. To wait for it would leave the machine unprotected for as long as it ran.
 
 ## Rules that must always hold
 1. A pressure line that lacks an average or its total is rejected, and never read as zero.
@@ -20,7 +21,10 @@
 - A reading is also rejected if it lacks the `some` or the `full` line, repeats a line or a field, or has an average outside 0 to 100. Unknown lines and fields are ignored.
 - A rejected reading is logged. It sheds and restores nobody, and starts the waits for a stop and for a restore again.
 - Over three seconds without a reading starts the wait for a restore again, but not the wait for a stop.
-- Pausing or stopping a worker covers all its descendants, even those in other process groups. One that the shedder may not signal, as under sudo, is logged and keeps running.
+- Pausing or stopping a worker covers all its descendants, even those in other process groups.
+- Paused workers are checked once at each reading, even a rejected one, before any decision. So one that's woken from outside runs until the next reading. Pausing it again changes neither its turn nor its wait for a stop, and is logged without figures if the reading was rejected.
+- A paused worker whose processes can't be listed or checked is paused again at each reading. While it can't be wholly paused, pausing a more important worker is postponed, but it can itself be stopped, and others can be restored.
+- If the worker that's next to be restored ends, or can't be restarted, that counts as its turn, and the one behind it waits a step. Steps are counted between readings.
 - When a worker's first process ends, or the shedder is killed, the worker's other processes are killed.
 - A paused worker that something else kills, such as the kernel's OOM killer, is restarted in its turn. A running one that's killed counts as failed.
 - A decision that can't be carried out is logged as `postponed`, and is tried again at each reading that still calls for it. Later decisions wait behind it, to keep the order.

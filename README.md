@@ -14,6 +14,8 @@ It runs until every worker has ended, or until SIGTERM, SIGINT or SIGHUP. It exi
 
 Each decision is a line of JSON on standard error: `paused`, `stopped`, `resumed` or `restarted`, with the worker and all eight figures. The first two also name the threshold that was reached.
 
+If something else wakes a paused worker, the next reading pauses it again, and logs `paused again`. Checking for that takes about 1% of a core for every 100 paused workers.
+
 ## The config
 [example.json](example.json) is a whole one.
 
@@ -21,7 +23,7 @@ Each decision is a line of JSON on standard error: `paused`, `stopped`, `resumed
 |-|-|
 | `workers` | Each has a unique `name`, a `priority` (higher is more important) and a `command`: a program and its arguments, which no shell reads |
 | `thresholds` | When an `average` reaches `high` percent, every worker up to and including `up_to_priority` is paused with SIGSTOP. The averages are `some_avg10`, `some_avg60`, `some_avg300`, and the same three for `full`. Pressure is low when every threshold's average is below its `low`. A worker that's above every threshold's priority is never shed |
-| `stop_after_seconds` | A paused worker is stopped if every reading for this long still calls for shedding it. **It gets SIGKILL,** and its command is run again when it's restored |
+| `stop_after_seconds` | A worker is stopped once it has been paused for this long, if every reading for this long still calls for shedding it. **It gets SIGKILL,** and its command is run again when it's restored |
 | `restore_after_seconds` | How long pressure has to stay low before workers come back |
 | `step_seconds` | The least time between two stops, or two restores in a row, so that each can take effect. 5 by default |
 | `shutdown_grace_seconds` | How long workers get between SIGTERM and SIGKILL when the shedder shuts down. 10 by default |
@@ -29,11 +31,19 @@ Each decision is a line of JSON on standard error: `paused`, `stopped`, `resumed
 [NOTES.md](NOTES.md) has the finer rules.
 
 ## What's proved
-- A reading is only accepted if all eight figures are written in the file, and it has those values. None is ever a default.
-- Take two runs with the same config and the same reading times, in which one's averages are never higher than the other's. That one never has more workers shed. This is for runs that carry out every decision, reject the same readings and have no worker end by itself.
-- It never decides to pause or stop a worker while it has one of lower priority on record as running. It only decides to stop a worker that's paused.
-- The worker that it decides to restore is always the most recently paused of those that are shed.
-- It only decides to restore a worker after a run of low readings that spans the hold time, with none rejected and no gap of over three seconds.
+- A reading is accepted exactly when it has one `some` and one `full` line, each with its three averages and its total once, and in range. It then has the values that are written there, and those are the ones acted on. None is ever a default.
+- Take two runs with the same config and the same reading times, in which one's averages are never higher than the other's. Every worker that's shed in the lower run is shed in the higher, so the lower never has more shed. Workers may finish, fail or be killed along the way, as long as none ends sooner in the higher run, where it would no longer be there to shed. This is for runs that reject the same readings, and in which no decision is postponed or given up.
+- Unless a decision is postponed or given up, a reading leaves no worker on record as running that a threshold calls for shedding. A running worker is only paused if one does.
+- No worker is paused or stopped unless each one of lower priority has ended, has been stopped, or has been found or made paused at that same reading. Pausing a woken worker again doesn't wait for that.
+- A worker is only stopped once it has been on record as paused for `stop_after_seconds`, and every reading for that long has called for shedding it.
+- The worker that's restored is always the last to have been shed, of those that still are.
+- A worker is only restored after a run of low readings that spans the hold time, with none rejected and no gap of over three seconds.
+- Between the start and shutdown, nothing is done to a worker but what was decided, and pausing it again. A decision is only recorded once it has been carried out, and each one that's carried out is logged.
+
+These are about the code that the program runs for each reading and each exit. They stop at the port in src/workers.stet, and take its word that a worker was paused, killed or started. They also rely on `Average.of` to pick the figure that a threshold names, and on the standard library to read a number.
 
 ## What's only tested
-That a valid reading is accepted, that decisions are made as soon as they're due, the wait before a stop, reading the config, and the log. So is carrying the decisions out: the signals, finding a worker's descendants, exits, restarts and shutdown. The scripts in test/ do that with real processes, but with made-up figures.
+- All that's behind that port: the signals, finding a worker's descendants, telling whether they still run, exits, restarts and shutdown. The scripts in test/ use real processes, but made-up figures. A process that can't be signaled, and a failure to list processes, are only tested with fakes.
+- That stops and restores are made as soon as they're due, and a step apart. The tests compare that with a plain model.
+- That a reading is taken each second, and that the wait for a stop begins no sooner than the SIGSTOP.
+- Reading the config, which figure each average names, and what the log's lines say.
