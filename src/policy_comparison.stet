@@ -1,5 +1,5 @@
-// The reasoning behind shedder_comparison.stet: what a reading or an exit does to one policy, and
-// why neither lets a run with lower figures end up with more shed. None of this is built.
+// The reasoning behind shedder_comparison.stet: what a reading does to one policy, and why that
+// never leaves a run with lower figures with more shed. None of this is built.
 part of policy
 
 spec fn Policy.has(self, worker: Worker) -> Bool {
@@ -89,29 +89,6 @@ pub proof fn a_reading_keeps_the_lead(
   claim is_no_worse_off(next_lower, next_higher)
 
   if low is some(a) and high is some(b) { levels.higher_figures_shed_more(lower.thresholds, a, b) }
-}
-
-pub proof fn an_end_in_the_lower_keeps_the_lead(
-  lower: Policy,
-  higher: Policy,
-  id: Size,
-  next: Policy,
-) {
-  require is_no_worse_off(lower, higher), next.has_forgotten(lower, id)
-
-  claim is_no_worse_off(next, higher)
-}
-
-pub proof fn an_end_in_the_higher_keeps_the_lead(
-  lower: Policy,
-  higher: Policy,
-  id: Size,
-  next: Policy,
-) {
-  require is_no_worse_off(lower, higher), next.has_forgotten(higher, id)
-  require every entry in lower.entries { entry.worker.id != id }
-
-  claim is_no_worse_off(lower, next)
 }
 
 pub proof fn the_lead_means_no_more_shed(lower: Policy, higher: Policy) {

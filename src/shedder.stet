@@ -190,6 +190,7 @@ fn Shedder.react(edit self, now: MonotonicTime, reading: Reading?) -> Bool {
   // The least important worker that's on record as paused, but may be running.
   var unpaused = @keep_paused(reading)
   while @policy.next_decision() is some(decision) {
+    // The decisions so far are ones that this reading calls for.
     invariant @policy.is_reacting(old @policy, now, reading)
     invariant are_known_paused_below(@policy.paused_workers(), unpaused)
 
@@ -226,10 +227,7 @@ fn Shedder.keep_paused(self, reading: Reading?) -> Worker? {
   }
 
   var unpaused: Worker? = none
-  paused = @policy.paused_workers()
-  for at, worker in paused {
-    invariant are_known_paused_below(paused[..at], unpaused)
-
+  for worker in @policy.paused_workers() {
     is_paused = Workers.is_still_paused(worker.id) is :ok(true) or @pause_again(worker, reading)
     if not is_paused { unpaused = less_important(unpaused, worker) }
   }

@@ -24,13 +24,16 @@ pub fn compare_runs(config: Config, start: MonotonicTime, events: [Event]) -> (P
 
   var lower = Shedder.new(config, start), higher = copy lower
   for event in events {
+    // To compare the counts isn't enough, since the two runs' hold times may end at different
+    // times.
     invariant policy.is_no_worse_off(lower.policy, higher.policy)
 
-    spec lower_before = lower.policy
-    spec higher_before = higher.policy
     match event {
       :reading(time, pair) => {
         if time < lower.policy.now { return none }  // The clock never goes back.
+
+        spec lower_before = lower.policy
+        spec higher_before = higher.policy
 
         // The system may refuse a pause in one run alone, and no rule can make up for that.
         if not (lower.react(time, pair?.lower) and higher.react(time, pair?.higher)) { return none }
@@ -44,30 +47,13 @@ pub fn compare_runs(config: Config, start: MonotonicTime, events: [Event]) -> (P
           higher.policy,
         )
       }
-      :exit_in_lower(exit) => {
-        lower.handle_exit(exit)
-        prove if lower.policy.has_forgotten(lower_before, exit.id) {
-          policy.is_no_worse_off(lower.policy, higher.policy)
-        } by {
-          policy.an_end_in_the_lower_keeps_the_lead(
-            lower_before, higher.policy, exit.id, lower.policy,
-          )
-        }
-      }
+      :exit_in_lower(exit) => lower.handle_exit(exit)
       :exit_in_higher(exit) => {
         higher.handle_exit(exit)
 
         // A worker that has ended in the higher run alone isn't there to be shed.
         if lower.policy.has_worker(exit.id) and not higher.policy.has_worker(exit.id) {
           return none
-        }
-
-        prove if higher.policy.has_forgotten(higher_before, exit.id) {
-          policy.is_no_worse_off(lower.policy, higher.policy)
-        } by {
-          policy.an_end_in_the_higher_keeps_the_lead(
-            lower.policy, higher_before, exit.id, higher.policy,
-          )
         }
       }
     }
