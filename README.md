@@ -40,10 +40,11 @@ If something else wakes a paused worker, the next reading pauses it again, and l
 - A worker is only restored after a run of low readings that spans the hold time, with none rejected and no gap of over three seconds.
 - Between the start and shutdown, nothing is done to a worker but what was decided, and pausing it again. A decision is only recorded once it has been carried out, and each one that's carried out is logged.
 
-These are about the code that the program runs for each reading and each exit. They stop at the port in src/workers.stet, and take its word that a worker was paused, killed or started. They also rely on `Average.of` to pick the figure that a threshold names, and on the standard library to read a number.
+These are about the code that the program runs for each reading and each exit. They stop at the port in src/workers.stet, and take its word that a worker was paused, killed or started. They also rely on `Average.of` to pick the figure that a threshold names, on `Config.hold_times` to convert the seconds, and on the standard library to read a number.
 
 ## What's only tested
 - All that's behind that port: the signals, finding a worker's descendants, telling whether they still run, exits, restarts and shutdown. The scripts in test/ use real processes, but made-up figures. A process that can't be signaled, and a failure to list processes, are only tested with fakes.
 - That stops and restores are made as soon as they're due, and a step apart. The tests compare that with a plain model.
 - That a reading is taken each second, and that the wait for a stop begins no sooner than the SIGSTOP.
+- Whether a worker that has exited is dropped or keeps its place.
 - Reading the config, which figure each average names, and what the log's lines say.

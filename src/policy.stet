@@ -346,6 +346,8 @@ pub fn Policy.forget(edit self, id: Size) {
 
 // Least important first.
 pub fn Policy.paused_workers(self) -> List<Worker> {
+  claim result + @running_workers() == @live_workers()
+
   @entries[@stopped..@shed].map(entry => entry.worker)
 }
 
