@@ -44,7 +44,7 @@ try_farm() (
   (ulimit -n $limit && exec "$PROGRAM" farm.json --pressure pressure) 2>> log &
   shedder=$!
   trap 'kill -9 $shedder 2> /dev/null || true' EXIT
-  await '"worker":"least"|ulimit -n'
+  await '"worker":"least"|"level":"error"'
   if ! grep -q '"msg":"started"' log; then
     code=0
     wait $shedder || code=$?
@@ -61,4 +61,14 @@ try_farm() (
   ! grep -v '"level":"info"' log || fail "something went wrong on the way"
 )
 
-try_farm 25
+# Every size is tried, from well under the limit to well over it.
+farms=
+for count in $(seq 24) $limit; do
+  try_farm "$count" &
+  farms="$farms $!"
+done
+
+code=0
+for farm in $farms; do wait "$farm" || code=1; done
+grep -q '"msg":"restarted"' 10/log || { echo "ten workers should fit"; code=1; }
+exit $code
