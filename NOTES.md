@@ -17,6 +17,7 @@
 ## Other rules
 - Of two workers with one priority, the one that's listed first is shed first.
 - The workers are started most important first. If one can't be started, or the pressure can't be read at first, the shedder exits with 2.
+- The shedder needs 3 open files for each worker, and 32 more. If the hard limit is lower, it starts no worker, and exits with 2.
 - Workers share the shedder's output, errors, folder and variables, and have no input.
 - A reading is also rejected if it lacks the `some` or the `full` line, repeats a line or a field, or has an average outside 0 to 100. Unknown lines and fields are ignored.
 - A rejected reading is logged. It sheds and restores nobody, and starts the waits for a stop and for a restore again.

@@ -2,7 +2,7 @@
 import children { Children }
 import exec
 import logging
-import unix { ProcessControl }
+import unix { Process, ProcessControl }
 import ./census { Census, Descendant }
 import ./config { WorkerConfig }
 import ./process_state
@@ -18,6 +18,29 @@ pub type Crew {
   out_of_reach: Map<Size, Set<Descendant>> = Map(),
   // This is emptied at each wait, so each reading has a new one.
   census: Census = Census.new(),
+}
+
+// A worker takes one file when it starts, and two more once it's waited for.
+const files_per_worker = 3
+
+// For the runtime, the readings, looking in /proc and restarting a worker.
+const spare_files = 32
+
+pub data TooFewFiles { needed: Int, limit: Int }
+
+TooFewFiles is Shown {
+  fn text(self) -> LogLine {
+    "these workers need {@needed} open files, but the limit is {@limit}. Raise ulimit -n"
+  }
+}
+
+// Too many workers would all start, and then leave no file to read the pressure with.
+pub fn check_file_limit(worker_count: Size) {
+  needed = worker_count * files_per_worker + spare_files
+  match Process.resource_limit(:files) {
+    :ok(limit, _) => if limit < needed { fail TooFewFiles { needed, limit } }
+    :failed(cause) => fail cause
+  }
 }
 
 // `grace` is how long the workers get to exit at shutdown.

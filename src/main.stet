@@ -28,10 +28,10 @@ fn main() -> u8 {
   pressure_file = options.pressure?.path() else "/proc/pressure/memory"
   with Log = logging.JsonLogger.new(),
       Workers = Crew.new(settings.workers, settings.shutdown_grace()) {
-    outcome = sockets.receive_signals(
-      [:term, :int, :hup],
-      signals => shedder.run(settings, pressure_file, signals),
-    ) catch e {
+    outcome = sockets.receive_signals([:term, :int, :hup], signals => {
+      crew.check_file_limit(settings.workers.size)
+      shedder.run(settings, pressure_file, signals)
+    }) catch e {
       logging.error("can't begin", [("reason", "{e}")])
       return cannot_begin
     }

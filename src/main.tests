@@ -143,6 +143,12 @@ test "without valid figures, nothing is started" {
   expect main() == 2 and Exec.calls.is_empty()
 }
 
+test "with too few files for the workers and the readings, nothing is started" {
+  Process.limits[:files] = (40, 40)
+  expect main() == 2 and Exec.calls.is_empty()
+  expect has_logged("these workers need 41 open files, but the limit is 40")
+}
+
 test "workers are paused, stopped and restored as pressure rises and falls" {
   expect play(() => {
     stall_for(2s, 10)
