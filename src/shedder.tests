@@ -267,6 +267,20 @@ test "a pause that comes late, as on a machine that's thrashing, still gets its 
   })
 }
 
+test "a stop that comes late still gets its whole step to help" {
+  _ = play(() => {
+    stall_for(5s, 10)
+
+    // Worker 1 is due to be stopped at the next reading, but pausing it again takes 3 seconds.
+    Workers.wake(1)
+    Workers.pause_delay_ms = 3000
+    stall_for(5s, 10)
+    expect story_after_start() == "pause 1, pause 3, pause 1, kill 1"
+    stall_for(1s, 10)
+    expect story_after_start() == "pause 1, pause 3, pause 1, kill 1, kill 3"
+  })
+}
+
 test "a restart that fails is tried again in order, unless the program is at fault" {
   is_permanent = each(false, true)
   outcome = play(() => {
