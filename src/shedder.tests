@@ -37,6 +37,9 @@ shared type FakeWorkers {
   story: List<Text> = [],
   ignores_kills: Bool = false,
   pause_delay_ms: Size = 0,
+  // When each shed worker was first paused, and when the latest kill was.
+  paused_at: Map<Size, MonotonicTime> = Map(),
+  killed_at: MonotonicTime? = none,
   // A pause leaves a part of each of these running.
   unlisted: Set<Size> = Set(),
 }
@@ -60,6 +63,14 @@ fn FakeWorkers.check_shedding(edit self, id: Size) {
   @shed.add(id)
 }
 
+// The waits before a stop, going by the clock and not by the times of the readings.
+fn FakeWorkers.check_waits(edit self, id: Size) {
+  now = Clock.monotonic()
+  expect @paused_at.get(id) is some(time) and now - time >= 5s
+  if @killed_at is some(time) { expect now - time >= 2s }
+  @killed_at = now
+}
+
 FakeWorkers is Workers {
   fn start(edit self, id: Size) -> Workers.start {
     expect not @alive.has(id)
@@ -73,7 +84,11 @@ FakeWorkers is Workers {
 
   fn pause(edit self, id: Size) -> Workers.pause {
     if @pause_delay_ms > 0 { Sim.delay(@pause_delay_ms) }
-    if not @shed.has(id) { @check_shedding(id) }
+    if not @shed.has(id) {
+      @check_shedding(id)
+      @paused_at[id] = Clock.monotonic()
+    }
+
     @story.push("pause {id}")
     if @unlisted.has(id) { return :partly_paused }
     if @alive.has(id) { @paused.add(id) }
@@ -91,6 +106,7 @@ FakeWorkers is Workers {
 
   fn kill(edit self, id: Size) {
     @check_shedding(id)
+    @check_waits(id)
     @story.push("kill {id}")
     if not @ignores_kills { @end(id, :killed(9)) }
   }
@@ -407,6 +423,25 @@ test "whatever befalls the workers, none is shed while a less important one runs
     stall_for(20s, 0)
     expect Workers.is_running(2) and Workers.paused.is_empty()
   })
+}
+
+type DelayMs = Int where 0 <= it <= 4000
+type Delays = List<(DelayMs, Victim)> where it.size <= 12
+
+// The fake checks the waits at each stop.
+test "however the shedder is held up, each pause and stop gets its time to help" (delays: Delays) {
+  _ = play(() => {
+    stall_for(4s, 30)
+    for (delay_ms, victim) in delays {
+      Workers.pause_delay_ms = delay_ms
+      Workers.wake(victim.id)
+      stall_for(1s, 30)
+    }
+
+    stall_for(30s, 30)
+  })
+
+  expect Workers.kill.calls.size == 3
 }
 
 // The claim on `compare_runs` would say nothing if it refused every pair of runs.
