@@ -47,7 +47,10 @@ pub type Policy {
   // The time of the latest reading.
   pub readonly now: MonotonicTime,
   low_since: MonotonicTime? = none,
+  // When the latest stop was carried out.
   last_stop: MonotonicTime? = none,
+  // The time of the latest restore's reading, so that a slow restart can't leave a run with lower
+  // figures behind one with higher.
   last_restore: MonotonicTime? = none,
   // Every reading so far, for the claims about the hold time.
   history: ProofOnly<List<Sample>> = proof_only([]),
@@ -296,7 +299,7 @@ pub fn Policy.record(edit self, decision: Decision, done_at: MonotonicTime) {
     }
     :stop => {
       @stopped += 1
-      @last_stop = @now
+      @last_stop = max(@now, done_at)
     }
     :restore => {
       @shed -= 1
