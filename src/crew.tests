@@ -77,6 +77,29 @@ test "a descendant that can't be resumed is logged, and the others are still res
   expect Log.lines.size == 1 and has_logged(`can't reach one of its processes worker="job" pid=23`)
 }
 
+test "a resume that leaves a descendant paused fails, so that it's tried again" {
+  var crew = started_crew()
+  expect crew.pause(0) is :paused
+  ProcessControl.signal_exact.answer_next(:failed(:other))
+  expect crew.resume(0) fails CannotSignal { signal: :cont, cause: :other }
+  expect crew.resume(0)
+  expect signals_to_descendants().ends_with("cont 23, cont 22, cont 21")
+}
+
+// The fakes leave the descendants alive, as a keeper that has been killed does.
+fn Crew.end_worker(edit self) {
+  @kill(0)
+  _ = @wait()
+  expect @next_exit() is not none
+}
+
+test "paused descendants that outlive their worker are killed" {
+  var crew = started_crew()
+  expect crew.pause(0) is :paused
+  crew.end_worker()
+  expect signals_to_descendants().ends_with("kill 21, kill 22, kill 23")
+}
+
 test "a descendant that exits just before its signal isn't logged" {
   var crew = started_crew()
   ProcessControl.signal_exact.answer_next(:failed(:missing))
