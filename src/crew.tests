@@ -161,3 +161,53 @@ test "a worker isn't taken to be paused while its processes can't all be listed"
   // The census that was cut short isn't trusted by the next check either.
   expect crew.is_still_paused(0) is :ok(false)
 }
+
+type Step = pause | resume | ends
+
+// Each step has a call of `signal_exact` that fails, counting from 0, if it makes that many.
+type Steps = List<(Step, CallNumber)> where it.size <= 8
+type CallNumber = Int where 0 <= it <= 5
+
+fn is_left_paused(pid: Int) -> Bool {
+  Process.sent_signals.last_where(sent => sent.pid == pid)?.what == :stop
+}
+
+test "whichever signals fail, a worker that's resumed or has ended leaves nothing paused" (
+  steps: Steps,
+) {
+  var crew = started_crew()
+  for (step, failing_call) in steps {
+    if step is :ends {
+      crew.end_worker()
+    } else {
+      with ProcessControl = FailsOnce { calls_before: failing_call } {
+        if step is :pause {
+          _ = crew.pause(0)
+        } else {
+          _ = crew.resume(0) catch _ { continue }
+        }
+      }
+    }
+
+    if step is not :pause { expect not Process.live_pids.any(is_left_paused) }
+    if step is :ends { return }
+  }
+}
+
+type FailsOnce { calls_before: Int }
+
+FailsOnce is ProcessControl {
+  forward signal, signal_group, wait_for_exit, set_resource_limit, nice, set_affinity, lock_memory
+  forward umask
+
+  fn signal_exact(
+    edit self,
+    pid: Int,
+    start_time: Int,
+    what: unix.SignalKind,
+  ) -> ProcessControl.signal_exact {
+    @calls_before -= 1
+    if @calls_before == -1 { return :failed(:other) }
+    ProcessControl.signal_exact(pid, start_time, what)
+  }
+}
