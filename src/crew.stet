@@ -95,13 +95,13 @@ pub Crew is Workers {
 
   fn next_exit(edit self) -> Exit? {
     :exited(id, result) = try @processes.next() else panic("no worker has a pipe")
-    @paused_with.swap_remove(id)
+    @kill_leftovers(id)
     Exit { id, status: result.status }
   }
 
   fn ask_to_exit(edit self, id: Size) {
     @processes.stop(id)
-    @resume_descendants(id)
+    @resume_descendants(id) catch _ {}  // That's logged, and they're killed after the grace period.
   }
 
   fn finish(edit self) -> Workers.finish {
@@ -158,7 +158,7 @@ fn Crew.pause_descendants(edit self, id: Size) -> Bool {
           has_paused_any = true
         }
         :denied => @out_of_reach.get_or_insert(id, Set()).add(process)
-        :failed => is_whole = false
+        :failed(_) => is_whole = false
         :gone => {}
       }
     }
@@ -182,12 +182,24 @@ fn Crew.is_out_of_reach(self, id: Size, process: Descendant) -> Bool {
   @out_of_reach.get(id) is some(processes) and processes.has(process)
 }
 
+// If a signal fails that may work next time, they all stay on record as paused.
 fn Crew.resume_descendants(edit self, id: Size) {
-  paused = @paused_with.swap_remove(id) else return
-  for process in reverse paused.keys() { _ = @signal_descendant(id, process, :cont) }
+  paused = @paused_with.get(id) else return
+  for process in reverse paused.keys() {
+    if @signal_descendant(id, process, :cont) is :failed(problem) { fail problem }
+  }
+
+  @paused_with.swap_remove(id)
 }
 
-type Delivery = sent | gone | denied | failed
+// The keeper kills what its worker leaves behind, unless it has been killed itself. Then nothing
+// would ever wake those that are paused.
+fn Crew.kill_leftovers(edit self, id: Size) {
+  paused = @paused_with.swap_remove(id) else return
+  for process in paused { _ = @signal_descendant(id, process, :kill) }
+}
+
+type Delivery = sent | gone | denied | failed(CannotSignal)
 
 // A process that's out of reach, as one under sudo is, doesn't keep the rest of its worker from
 // being paused.
@@ -201,12 +213,13 @@ fn Crew.signal_descendant(
     :done => :sent
     :failed(:missing) => :gone
     :failed(cause) => {
+      problem = CannotSignal { signal, cause }
       logging.warn("can't reach one of its processes", [
         ("worker", "{@workers[id].name}"),
         ("pid", "{process.pid}"),
-        ("reason", "{CannotSignal { signal, cause }}"),
+        ("reason", "{problem}"),
       ])
-      if cause is :denied { :denied } else { :failed }
+      if cause is :denied { :denied } else { :failed(problem) }
     }
   }
 }
