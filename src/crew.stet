@@ -61,6 +61,9 @@ pub Crew is Workers {
   fn has_process(self, id: Size) -> Bool { @processes.has(id) }
 
   fn pause(edit self, id: Size) -> Workers.pause {
+    // A signal that has been sent may not have worked, so this goes by what's found afterward.
+    claim if result is :paused { last Crew.has_running_process(_, id) returned false }
+
     is_alive = @signal(id, :stop) catch e { return :failed(e) }
     if not is_alive { return :paused }
 

@@ -1,5 +1,6 @@
 // One worker on a made-up machine, which lets a test have the system refuse a call.
 import exec { FakeExec, FakeStreams, Script, Scripts }
+import sim
 import system { Disks, FakeDisk, FakeLog }
 import tasks
 import unix { FakeMachine, FakeProcess, Machine, Process, ProcessInfo }
@@ -210,4 +211,106 @@ FailsOnce is ProcessControl {
     if @calls_before == -1 { return :failed(:other) }
     ProcessControl.signal_exact(pid, start_time, what)
   }
+}
+
+// A model of how Linux hands out signals, in which a SIGSTOP takes a while and may not work at all.
+type Quirk =
+  | plain
+  | blocked  // Its first thread can't take a signal, and a second one runs.
+  | forking  // It's in the middle of starting a process in a new group.
+  | deaf     // Something wakes it as soon as it's paused.
+
+type LagMs = Int where 0 <= it <= 30
+data Habits { quirk: Quirk, lag_ms: LagMs, is_in_group: Bool }
+
+type ModelProcess {
+  habits: Habits,
+  // When the SIGSTOP that's pending will be taken.
+  stop_due: MonotonicTime? = none,
+  // Once a thread has a signal that it hasn't taken, the next signal goes to another.
+  is_first_thread_busy: Bool = false,
+  is_stopped: Bool = false,
+}
+
+fn ModelProcess.receive(edit self, signal: unix.SignalKind) {
+  if signal is :cont {
+    @stop_due = none
+    @is_stopped = false
+  } else if @stop_due is none and not @is_stopped and @habits.quirk is not :deaf {
+    is_held_up = @habits.quirk is :blocked and not @is_first_thread_busy
+    @stop_due = Clock.monotonic() + if is_held_up { 1h } else { 1ms * @habits.lag_ms }
+    @is_first_thread_busy = true
+  }
+}
+
+fn ModelProcess.show(self, pid: Int) {
+  state = if @is_stopped { "T" } else { "R" }
+  threads: List<Str> = if @habits.quirk is :blocked { ["D", state] } else { [state] }
+  pending = if @stop_due is none { "00000" } else { "40000" }
+  rest = "Threads:\t{threads.size}\nShdPnd:\t00000000000{pending}\n"
+  for at, letter in threads {
+    status = concat(["Name:\twork\nState:\t{letter}\n", rest])
+    Fs.files["/proc/{pid}/task/{at}/status"] = status
+    if at == 0 { Fs.files["/proc/{pid}/status"] = status }
+  }
+}
+
+type Kernel {
+  processes: Map<Int, ModelProcess>,
+  own_signals_seen: Size = 0,
+  group_signals_seen: Size = 0,
+}
+
+fn Kernel.tick(edit self) {
+  for sent in Process.sent_signals[@own_signals_seen..] { @processes[sent.pid].receive(sent.what) }
+  for signal in Exec.signals[@group_signals_seen..] {
+    for _, edit process in @processes {
+      if process.habits.is_in_group { process.receive(signal) }
+    }
+  }
+
+  @own_signals_seen = Process.sent_signals.size
+  @group_signals_seen = Exec.signals.size
+  for pid in @processes.keys() {
+    if @processes[pid].stop_due is some(time) and time <= Clock.monotonic() { @stop(pid) }
+  }
+
+  for pid, process in @processes { process.show(pid) }
+}
+
+fn Kernel.stop(edit self, pid: Int) {
+  @processes[pid].stop_due = none
+  @processes[pid].is_stopped = true
+  if @processes[pid].habits.quirk is :forking {
+    add_process(pid + 100, pid)
+    @processes[pid + 100] = ModelProcess {
+      habits: Habits { quirk: :plain, lag_ms: 1, is_in_group: false },
+    }
+  }
+}
+
+// Pauses a worker whose first process and three descendants have these habits.
+fn pause_in_model(habits: [Habits; 4]) -> (Workers.pause, Kernel) {
+  sim.set_max_delay(0ms)
+  var crew = started_crew(), start = Kernel { processes: Map() }
+  for at, pid in [crew.first_pid(), 21, 22, 23] {
+    start.processes[pid] = ModelProcess { habits: habits[at] }
+  }
+
+  start.tick()
+  tasks.race(
+    () => crew.pause(0),
+    () => {
+      var kernel = start
+      while tasks.sleep(1ms) is :woke { kernel.tick() }
+      kernel
+    },
+  )
+}
+
+test "a worker is reported as paused just when all its processes are" (habits: [Habits; 4]) {
+  (answer, kernel) = pause_in_model(habits)
+  can_be_paused = habits.all(each_one => each_one.quirk is not :deaf)
+  expect answer == if can_be_paused { :paused } else { :partly_paused }
+  expect kernel.processes.all((_, process) => process.is_stopped or process.habits.quirk is :deaf)
 }
