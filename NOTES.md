@@ -3,7 +3,7 @@
 ## Open questions about the spec
 - **Does a stopped worker get to clean up?** Here it doesn't: it gets SIGKILL while it's still paused. To handle SIGTERM it would have to run, and fault its memory back in, while more important workers are paused, which rule 3 forbids. So a worker has to be safe to kill and to start again.
 - **Is a worker that ends by itself started again?** Here it isn't, whatever its exit code, since a batch job that has finished mustn't run twice.
-- **Should a process that the shedder may not signal, as under sudo, hold back the shedding?** Here it doesn't, if the rest of its worker could be paused. It's logged and keeps running, so rule 3 doesn't hold of it. To wait for it would leave the machine unprotected for as long as it ran.
+- **Should a process that the shedder may not signal, as under sudo, hold back the shedding?** Here it doesn't, unless it's the worker's first process. It's logged and keeps running, so rule 3 doesn't hold of it. To wait for it would leave the machine unprotected for as long as it ran.
 
 ## Rules that must always hold
 1. A pressure line that lacks an average or its total is rejected, and never read as zero.
@@ -23,6 +23,7 @@
 - A rejected reading is logged. It sheds and restores nobody, and starts the waits for a stop and for a restore again.
 - Over three seconds without a reading starts the wait for a restore again, but not the wait for a stop.
 - Pausing or stopping a worker covers all its descendants, even those in other process groups.
+- A worker is wholly paused once every thread of its processes is found stopped, or unable to run before it takes its SIGSTOP. A process gets about 400 ms for that, and one that still runs is sent SIGCONT and SIGSTOP again meanwhile.
 - Paused workers are checked once at each reading, even a rejected one, before any decision. So one that's woken from outside runs until the next reading. Pausing it again changes neither its turn nor its wait for a stop, and is logged without figures if the reading was rejected.
 - A paused worker whose processes can't be listed or checked is paused again at each reading. While it can't be wholly paused, pausing a more important worker is postponed, but it can itself be stopped, and others can be restored.
 - If the worker that's next to be restored ends, or can't be restarted, that counts as its turn, and the one behind it waits a step. The step after a stop is counted from its SIGKILL, and the step after a restore from its reading.

@@ -39,8 +39,8 @@ pub fn Census.refresh(edit self) {
   @is_complete = true
 }
 
-// Returns the processes of a worker other than its first, with parents before their children.
-pub fn Census.descendants(self, worker: Int) -> List<Descendant> {
+// Returns the processes of a worker, given its first, with parents before their children.
+pub fn Census.processes_of(self, worker: Int) -> List<Descendant> {
   // Between this program and each worker is a keeper process, which adopts the worker's orphans.
   keeper = @parents.get(worker) else return []
   if @parents.get(keeper) != Process.pid() { return [] }
@@ -51,7 +51,7 @@ pub fn Census.descendants(self, worker: Int) -> List<Descendant> {
     next += 1
   }
 
-  found.filter(process => process.pid != worker)
+  found
 }
 
 fn Census.children_of(self, parent: Int) -> List<Descendant> { @children.get(parent) else [] }

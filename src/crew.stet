@@ -2,6 +2,7 @@
 import children { Children }
 import exec
 import logging
+import tasks
 import unix { Process, ProcessControl }
 import ./census { Census, Descendant }
 import ./config { WorkerConfig }
@@ -12,7 +13,7 @@ pub type Crew {
   workers: List<WorkerConfig>,
   grace: Duration,
   processes: Children<Size>,
-  // The descendants that were paused along with each worker, parents first.
+  // The processes of each worker that were paused one by one, parents first.
   paused_with: Map<Size, Set<Descendant>> = Map(),
   // The descendants that each worker's latest pause wasn't allowed to signal.
   out_of_reach: Map<Size, Set<Descendant>> = Map(),
@@ -64,11 +65,10 @@ pub Crew is Workers {
     // A signal that has been sent may not have worked, so this goes by what's found afterward.
     claim if result is :paused { last Crew.has_running_process(_, id) returned false }
 
-    is_alive = @signal(id, :stop) catch e { return :failed(e) }
-    if not is_alive { return :paused }
+    _ = @signal(id, :stop) catch e { return :failed(e) }
 
     // The worker is paused by now, and has to be recorded as paused, or it would never be resumed.
-    is_whole = @pause_descendants(id) catch e {
+    is_whole = (@pause_processes(id) and not @has_running_process(id)) catch e {
       logging.warn("can't list its processes", [
         ("worker", "{@workers[id].name}"),
         ("reason", "{e}"),
@@ -84,7 +84,7 @@ pub Crew is Workers {
   }
 
   fn resume(edit self, id: Size) -> Bool {
-    @resume_descendants(id)
+    @resume_processes(id)
     @signal(id, :cont)
   }
 
@@ -104,7 +104,7 @@ pub Crew is Workers {
 
   fn ask_to_exit(edit self, id: Size) {
     @processes.stop(id)
-    @resume_descendants(id) catch _ {}  // That's logged, and they're killed after the grace period.
+    @resume_processes(id) catch _ {}  // That's logged, and they're killed after the grace period.
   }
 
   fn finish(edit self) -> Workers.finish {
@@ -145,20 +145,20 @@ fn Crew.signal(self, id: Size, signal: unix.SignalKind) -> Bool {
 // A process may start another before it's paused, so this looks again until it has paused no more.
 // Parents go first, so that a shell never sees its job stop, and carries on without it.
 // Returns false if a signal failed that may work next time.
-fn Crew.pause_descendants(edit self, id: Size) -> Bool {
+fn Crew.pause_processes(edit self, id: Size) -> Bool {
   worker = Exec.pid(@processes.child(id) else return true)
   @out_of_reach.swap_remove(id)
+  if not @census.is_complete { @census.refresh() }
   var tried = Set<Int>(), is_whole = true
   loop {
-    @census.refresh()
-    var has_paused_any = false
-    for process in @census.descendants(worker) {
+    var signaled = List<Descendant>()
+    for process in @census.processes_of(worker) {
       if tried.has(process.pid) { continue }
       tried.add(process.pid)
-      match @signal_descendant(id, process, :stop) {
+      match @signal_process(id, process, :stop) {
         :sent => {
           @paused_with.get_or_insert(id, Set()).add(process)
-          has_paused_any = true
+          signaled.push(process)
         }
         :denied => @out_of_reach.get_or_insert(id, Set()).add(process)
         :failed(_) => is_whole = false
@@ -166,18 +166,42 @@ fn Crew.pause_descendants(edit self, id: Size) -> Bool {
       }
     }
 
-    if not has_paused_any { return is_whole }
+    if signaled.is_empty() { return is_whole }
+    @await_pauses(id, signaled)
+    @census.refresh()
   }
 }
 
+// Waits for processes to take their SIGSTOP, for up to about 400 ms.
+fn Crew.await_pauses(self, id: Size, take processes: List<Descendant>) {
+  var waiting = processes, delay = 100us
+  while not waiting.is_empty() and delay < 300ms {
+    _ = tasks.sleep(delay)
+    delay = delay * 2
+    waiting = waiting.filter(process => {
+      state = process_state.of(process.pid)
+      if state is :running { @send_stop_again(id, process) }
+      state is not :paused
+    })
+  }
+}
+
+// A SIGSTOP may be stuck with a thread that's waiting, and Linux drops a second one meanwhile. Once
+// a SIGCONT has cleared it, the next goes to another thread.
+fn Crew.send_stop_again(self, id: Size, process: Descendant) {
+  if @signal_process(id, process, :cont) is :sent { _ = @signal_process(id, process, :stop) }
+}
+
 // This looks at the processes that the worker has now, since one that was woken may have started
-// more. It leaves out those that have been logged as out of reach.
+// more. It leaves out those that have been logged as out of reach, unless that's the first.
 fn Crew.has_running_process(edit self, id: Size) -> Bool {
   worker = Exec.pid(@processes.child(id) else return false)
   if not @census.is_complete { @census.refresh() }
   if process_state.is_running(worker) { return true }
-  @census.descendants(worker).any(process => {
-    not @is_out_of_reach(id, process) and process_state.is_running(process.pid)
+  @census.processes_of(worker).any(process => {
+    process.pid != worker
+      and not @is_out_of_reach(id, process)
+      and process_state.is_running(process.pid)
   })
 }
 
@@ -186,10 +210,10 @@ fn Crew.is_out_of_reach(self, id: Size, process: Descendant) -> Bool {
 }
 
 // If a signal fails that may work next time, they all stay on record as paused.
-fn Crew.resume_descendants(edit self, id: Size) {
+fn Crew.resume_processes(edit self, id: Size) {
   paused = @paused_with.get(id) else return
   for process in reverse paused.keys() {
-    if @signal_descendant(id, process, :cont) is :failed(problem) { fail problem }
+    if @signal_process(id, process, :cont) is :failed(problem) { fail problem }
   }
 
   @paused_with.swap_remove(id)
@@ -199,19 +223,14 @@ fn Crew.resume_descendants(edit self, id: Size) {
 // would ever wake those that are paused.
 fn Crew.kill_leftovers(edit self, id: Size) {
   paused = @paused_with.swap_remove(id) else return
-  for process in paused { _ = @signal_descendant(id, process, :kill) }
+  for process in paused { _ = @signal_process(id, process, :kill) }
 }
 
 type Delivery = sent | gone | denied | failed(CannotSignal)
 
 // A process that's out of reach, as one under sudo is, doesn't keep the rest of its worker from
 // being paused.
-fn Crew.signal_descendant(
-  self,
-  id: Size,
-  process: Descendant,
-  signal: unix.SignalKind,
-) -> Delivery {
+fn Crew.signal_process(self, id: Size, process: Descendant, signal: unix.SignalKind) -> Delivery {
   match ProcessControl.signal_exact(process.pid, process.start_time, signal) {
     :done => :sent
     :failed(:missing) => :gone

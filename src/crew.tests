@@ -43,7 +43,16 @@ fn started_crew() -> Crew {
 }
 
 fn signals_to_descendants() -> Text {
-  Process.sent_signals.map(sent => "{sent.what.name} {sent.pid}").join(", ")
+  Process.sent_signals
+    .filter(sent => 21 <= sent.pid <= 24)
+    .map(sent => "{sent.what.name} {sent.pid}")
+    .join(", ")
+}
+
+// The next pause signals the first process, and then fails to signal 21.
+fn fail_to_pause_21(cause: system.FsError) {
+  ProcessControl.signal_exact.answer_next(:done)
+  ProcessControl.signal_exact.answer_next(:failed(cause))
 }
 
 // Checks the worker as the next reading would.
@@ -63,10 +72,17 @@ test "descendants are paused parents first, and resumed in reverse" {
 
 test "a descendant that can't be paused is logged, and the others are still paused" {
   var crew = started_crew()
-  ProcessControl.signal_exact.answer_next(:failed(:denied))
+  fail_to_pause_21(:denied)
   expect crew.pause(0) is :paused and crew.resume(0)
   expect signals_to_descendants() == "stop 22, stop 23, cont 23, cont 22"
   expect Log.lines.size == 1 and has_logged(`can't reach one of its processes worker="job" pid=21`)
+}
+
+test "a worker whose first process can't be signaled isn't reported as paused" {
+  var crew = started_crew()
+  show_state(crew.first_pid(), "S (sleeping)")
+  ProcessControl.signal_exact.answer_next(:failed(:denied))
+  expect crew.pause(0) is :partly_paused
 }
 
 test "a descendant that can't be resumed is logged, and the others are still resumed" {
@@ -103,7 +119,7 @@ test "paused descendants that outlive their worker are killed" {
 
 test "a descendant that exits just before its signal isn't logged" {
   var crew = started_crew()
-  ProcessControl.signal_exact.answer_next(:failed(:missing))
+  fail_to_pause_21(:missing)
   expect crew.pause(0) is :paused
   expect signals_to_descendants() == "stop 22, stop 23" and Log.lines.is_empty()
 }
@@ -137,6 +153,7 @@ test "a process that was started while its worker was awake is paused too, and e
   show_state(24, "R (running)")
   expect not crew.is_found_paused()
   Process.sent_signals.clear()
+  show_state(24, "T (stopped)")
   expect crew.pause(0) is :paused and crew.resume(0)
   expect signals_to_descendants()
     == "stop 24, stop 21, stop 22, stop 23, cont 24, cont 23, cont 22, cont 21"
@@ -145,7 +162,7 @@ test "a process that was started while its worker was awake is paused too, and e
 test "a descendant that couldn't be paused is tried again, unless that was denied" {
   var crew = started_crew()
   cause = each<system.FsError>(:denied, :other)
-  ProcessControl.signal_exact.answer_next(:failed(cause))
+  fail_to_pause_21(cause)
   expect crew.pause(0) == if cause is :denied { :paused } else { :partly_paused }
   show_state(21, "R (running)")
   expect crew.is_found_paused() == (cause is :denied)

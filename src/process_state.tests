@@ -3,12 +3,12 @@ import system { Disks, FakeDisk }
 with Fs, Disk, Disks, FileInfo, FileControl = FakeDisk.new()
 
 // The process has a name that isn't UTF-8, and that imitates a line.
-fn status_of(letter: Str, pending: Str = "0000000000000000") -> List<u8> {
+fn status_of(letter: Str, pending: Str = "0000000000000000", threads: Int = 1) -> List<u8> {
   concat([
     "Name:\t",
     [0xff],
-    "\\nState:\tT\nUmask:\t0022\nState:\t{letter} (…)\nSigPnd:\t0000000000000000\n",
-    "ShdPnd:\t{pending}\nSigBlk:\tfffffffffffbfeff\n",
+    "\\nState:\tT\nUmask:\t0022\nState:\t{letter} (…)\nThreads:\t{threads}\n",
+    "SigPnd:\t0000000000000000\nShdPnd:\t{pending}\nSigBlk:\tfffffffffffbfeff\n",
   ])
 }
 
@@ -27,12 +27,36 @@ test "a process that has yet to take its SIGSTOP is as good as paused" {
   expect runs_with(status_of("D", "fffffffffffbffff"))
 }
 
+// The threads have the states in `letters`, and the first is the one that the process shows.
+fn state_with(letters: Str, pending: Str = "0") -> State {
+  for at, letter in letters.bytes {
+    status = status_of("{Char(letter)}", pending, threads: letters.size)
+    Fs.files["/proc/7/task/{7 + at}/status"] = status
+    if at == 0 { Fs.files["/proc/7/status"] = status }
+  }
+
+  expect is_running(7) == (of(7) is :running)
+  of(7)
+}
+
 test "a zombie only runs if it has another thread that does" {
-  Fs.files["/proc/7/task/7/status"] = status_of("Z")
-  expect not runs_with(status_of("Z"))
-  letter = each("S", "T")
-  Fs.files["/proc/7/task/8/status"] = status_of(letter)
-  expect runs_with(status_of("Z")) == (letter == "S")
+  expect state_with("Z") is :paused and state_with("ZT") is :paused
+  expect state_with("ZS") is :running
+}
+
+test "a SIGSTOP that one thread has yet to take doesn't hold back the others" {
+  expect state_with(each("DR", "DS", "RS", "tS"), "40000") is :running
+  expect state_with("DD", "40000") is :paused
+}
+
+test "a process is still pausing until each thread has stopped or is waiting" {
+  expect state_with("R", "40000") is :pausing and state_with("TR") is :pausing
+  expect state_with("DT") is :paused
+}
+
+test "a thread that ends while the process is looked at doesn't hide the others" {
+  Fs.files["/proc/7/task/6/stat"] = []
+  expect state_with("ZS") is :running
 }
 
 test "a process that has gone or is hidden doesn't run" {
