@@ -8,7 +8,9 @@ cc -pthread -o awkward -x c - <<'C'
 #define _GNU_SOURCE
 #include <fcntl.h>
 #include <pthread.h>
+#include <sched.h>
 #include <string.h>
+#include <sys/wait.h>
 #include <unistd.h>
 
 static void tick(void) {
@@ -45,10 +47,31 @@ static void stray(void) {
   keep_ticking(NULL);
 }
 
+// Like a shell with job control, it gives up on a job that it sees stop. It's slow to wake, as on a
+// busy machine, since its job keeps their one CPU busy.
+static void watchful(void) {
+  cpu_set_t cpus;
+  CPU_ZERO(&cpus);
+  CPU_SET(sched_getcpu(), &cpus);
+  sched_setaffinity(0, sizeof cpus, &cpus);
+  pid_t job = fork();
+  if (job == 0) {
+    alarm(120);
+    for (;;) {
+      tick();
+      for (volatile int spin = 0; spin < 50000000; spin++) {}
+    }
+  }
+
+  sched_setscheduler(0, SCHED_BATCH, &(struct sched_param){0});
+  waitpid(job, NULL, WUNTRACED);
+}
+
 int main(int count, char **words) {
   alarm(120);
   if (strcmp(words[1], "blocked") == 0) blocked();
   if (strcmp(words[1], "stray") == 0) stray();
+  if (strcmp(words[1], "watchful") == 0) watchful();
   return 1;
 }
 C
@@ -108,12 +131,13 @@ JSON
   stall 0.00
   await log '"msg":"resumed","worker":"awkward"'
   await ticks ''
+  ! grep -q '"msg":"failed"' log || fail "it didn't survive being paused"
   kill $shedder
   wait $shedder || fail "the exit code was $?"
 )
 
 runs=
-for kind in blocked stray; do
+for kind in blocked stray watchful; do
   try_worker $kind &
   runs="$runs $!"
 done
