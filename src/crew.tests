@@ -276,6 +276,8 @@ type Kernel {
   processes: Map<Int, ModelProcess>,
   own_signals_seen: Size = 0,
   group_signals_seen: Size = 0,
+  // The processes that stopped while their parent could still see that.
+  seen_to_stop: List<Int> = [],
 }
 
 fn Kernel.tick(edit self) {
@@ -296,6 +298,10 @@ fn Kernel.tick(edit self) {
 }
 
 fn Kernel.stop(edit self, pid: Int) {
+  if @processes.get(Machine.processes[pid].parent) is some(parent) {
+    if not parent.is_stopped and parent.habits.quirk is not :deaf { @seen_to_stop.push(pid) }
+  }
+
   @processes[pid].stop_due = none
   @processes[pid].is_stopped = true
   if @processes[pid].habits.quirk is :forking {
@@ -330,4 +336,9 @@ test "a worker is reported as paused just when all its processes are" (habits: [
   can_be_paused = habits.all(each_one => each_one.quirk is not :deaf)
   expect answer == if can_be_paused { :paused } else { :partly_paused }
   expect kernel.processes.all((_, process) => process.is_stopped or process.habits.quirk is :deaf)
+}
+
+test "no process that can be paused sees its child stop" (habits: [Habits; 4]) {
+  (_, kernel) = pause_in_model(habits)
+  expect kernel.seen_to_stop == []
 }
