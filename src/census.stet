@@ -39,19 +39,24 @@ pub fn Census.refresh(edit self) {
   @is_complete = true
 }
 
-// Returns the processes of a worker, given its first, with parents before their children.
-pub fn Census.processes_of(self, worker: Int) -> List<Descendant> {
+// Returns the processes of a worker, given its first: that one and the orphans, then their
+// children, and so on.
+pub fn Census.generations_of(self, worker: Int) -> List<List<Descendant>> {
   // Between this program and each worker is a keeper process, which adopts the worker's orphans.
   keeper = @parents.get(worker) else return []
   if @parents.get(keeper) != Process.pid() { return [] }
 
-  var found = @children_of(keeper), next = 0
-  while next < found.size {
-    found.append(@children_of(found[next].pid))
-    next += 1
+  var generations = List<List<Descendant>>(), next = @children_of(keeper)
+  while not next.is_empty() {
+    generations.push(next)
+    next = next.flat_map(process => @children_of(process.pid))
   }
 
-  found
+  generations
+}
+
+pub fn Census.processes_of(self, worker: Int) -> List<Descendant> {
+  @generations_of(worker).flat_map(generation => generation)
 }
 
 fn Census.children_of(self, parent: Int) -> List<Descendant> { @children.get(parent) else [] }

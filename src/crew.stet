@@ -65,10 +65,7 @@ pub Crew is Workers {
     // A signal that has been sent may not have worked, so this goes by what's found afterward.
     claim if result is :paused { last Crew.has_running_process(_, id) returned false }
 
-    _ = @signal(id, :stop) catch e { return :failed(e) }
-
-    // The worker is paused by now, and has to be recorded as paused, or it would never be resumed.
-    is_whole = (@pause_processes(id) and not @has_running_process(id)) catch e {
+    is_each_signaled = @pause_processes(id) catch e {
       logging.warn("can't list its processes", [
         ("worker", "{@workers[id].name}"),
         ("reason", "{e}"),
@@ -76,6 +73,14 @@ pub Crew is Workers {
       false
     }
 
+    // This reaches any in its group that weren't listed.
+    _ = @signal(id, :stop) catch e {
+      // If some of it is paused, that has to be recorded, or it would never be resumed.
+      if not @paused_with.has(id) { return :failed(e) }
+      false
+    }
+
+    is_whole = is_each_signaled and not (@has_running_process(id) catch _ { true })
     if is_whole { :paused } else { :partly_paused }
   }
 
@@ -103,8 +108,8 @@ pub Crew is Workers {
   }
 
   fn ask_to_exit(edit self, id: Size) {
-    @processes.stop(id)
     @resume_processes(id) catch _ {}  // That's logged, and they're killed after the grace period.
+    @processes.stop(id)
   }
 
   fn finish(edit self) -> Workers.finish {
@@ -142,32 +147,35 @@ fn Crew.signal(self, id: Size, signal: unix.SignalKind) -> Bool {
   }
 }
 
-// A process may start another before it's paused, so this looks again until it has paused no more.
-// Parents go first, so that a shell never sees its job stop, and carries on without it.
-// Returns false if a signal failed that may work next time.
+// Each generation is paused before the next is signaled, so that a shell never sees its job stop,
+// and carries on without it. A process may start another before it's paused, so this looks again
+// until it has paused no more. Returns false if a signal failed that may work next time.
 fn Crew.pause_processes(edit self, id: Size) -> Bool {
   worker = Exec.pid(@processes.child(id) else return true)
   @out_of_reach.swap_remove(id)
   if not @census.is_complete { @census.refresh() }
   var tried = Set<Int>(), is_whole = true
   loop {
-    var signaled = List<Descendant>()
-    for process in @census.processes_of(worker) {
-      if tried.has(process.pid) { continue }
-      tried.add(process.pid)
-      match @signal_process(id, process, :stop) {
-        :sent => {
-          @paused_with.get_or_insert(id, Set()).add(process)
-          signaled.push(process)
+    var has_paused_any = false
+    for generation in @census.generations_of(worker) {
+      var signaled = List<Descendant>()
+      for process in generation.filter(process => not tried.has(process.pid)) {
+        tried.add(process.pid)
+        match @signal_process(id, process, :stop) {
+          :sent => signaled.push(process)
+          :denied => @out_of_reach.get_or_insert(id, Set()).add(process)
+          :failed(_) => is_whole = false
+          :gone => {}
         }
-        :denied => @out_of_reach.get_or_insert(id, Set()).add(process)
-        :failed(_) => is_whole = false
-        :gone => {}
       }
+
+      if signaled.is_empty() { continue }
+      @paused_with.get_or_insert(id, Set()).extend(signaled)
+      @await_pauses(id, signaled)
+      has_paused_any = true
     }
 
-    if signaled.is_empty() { return is_whole }
-    @await_pauses(id, signaled)
+    if not has_paused_any { return is_whole }
     @census.refresh()
   }
 }
@@ -209,7 +217,8 @@ fn Crew.is_out_of_reach(self, id: Size, process: Descendant) -> Bool {
   @out_of_reach.get(id) is some(processes) and processes.has(process)
 }
 
-// If a signal fails that may work next time, they all stay on record as paused.
+// Children go first, so that no parent wakes to find one stopped. If a signal fails that may work
+// next time, they all stay on record as paused.
 fn Crew.resume_processes(edit self, id: Size) {
   paused = @paused_with.get(id) else return
   for process in reverse paused.keys() {

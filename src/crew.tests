@@ -85,6 +85,22 @@ test "a worker whose first process can't be signaled isn't reported as paused" {
   expect crew.pause(0) is :partly_paused
 }
 
+test "a worker whose processes are paused is on record, even if its group can't be signaled" {
+  var crew = started_crew()
+  Exec.signal.answer_next(:failed(:other))
+  expect crew.pause(0) is :paused and crew.resume(0)
+  expect not Process.live_pids.any(is_left_paused)
+}
+
+test "at shutdown, the descendants are woken before the group is" {
+  var crew = started_crew()
+  expect crew.pause(0) is :paused
+  crew.ask_to_exit(0)
+  expect before Exec.signal(kind: sent) {
+    sent is :stop or ProcessControl.signal_exact(pid: 21, what: :cont) called
+  }
+}
+
 test "a descendant that can't be resumed is logged, and the others are still resumed" {
   var crew = started_crew()
   expect crew.pause(0) is :paused
