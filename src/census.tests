@@ -58,3 +58,53 @@ test "a process that's hidden is left out, but any other failure to look one up 
   Machine.process.answer_next(:failed(:too_many))
   expect census.refresh() fails :too_many
 }
+
+// Just before this lookup, counting from 0, a process exits. It may first start a child, as a
+// daemon does.
+data Departure { lookup: Lookup, pid: BusyPid, forks: Bool }
+type Lookup = Int where 0 <= it <= 12
+type BusyPid = Int where 98 <= it <= 103
+
+type Churn { departures: List<Departure>, lookups: Int = 0, next_pid: Int = 102 }
+
+Churn is Machine {
+  forward memory, system, stay_awake
+
+  fn process(edit self, pid: Int) -> Machine.process {
+    for departure in @departures {
+      if departure.lookup != @lookups or not Machine.processes.has(departure.pid) { continue }
+      if departure.forks {
+        add_processes([(@next_pid, departure.pid)])
+        @next_pid += 1
+      }
+
+      end_process(departure.pid)
+    }
+
+    @lookups += 1
+    Machine.process(pid)
+  }
+}
+
+// The keeper adopts its children.
+fn end_process(pid: Int) {
+  Fs.files.swap_remove("/proc/{pid}/stat")
+  Machine.processes.swap_remove(pid)
+  for _, edit info in Machine.processes {
+    if info.parent == pid { info.parent = 20 }
+  }
+}
+
+// Returns the worker's processes that are still there and that a census doesn't find. The names in
+// /proc are sorted as text, so 100 and 101 are looked up before their parents.
+fn missed_during(departures: [Departure]) -> List<Int> {
+  add_processes(two_workers + [(98, 21), (99, 98), (100, 99), (101, 98)])
+  var census = Census.new()
+  with Machine = Churn { departures } { census.refresh() }
+  found = census.processes_of(21).map(process => Int(process.pid))
+  Machine.processes.keys().filter(pid => pid >= 98 and not found.has(pid))
+}
+
+test "a process isn't missed because its parent exits during the count" {
+  expect missed_during([Departure { lookup: 3, pid: 99, forks: each(false, true) }]) == []
+}

@@ -140,6 +140,32 @@ test "a descendant that exits just before its signal isn't logged" {
   expect signals_to_descendants() == "stop 22, stop 23" and Log.lines.is_empty()
 }
 
+test "a process that exits just before its signal may have left a child, which is paused too" {
+  var crew = started_crew()
+  with ProcessControl = Daemonizes {} { expect crew.pause(0) is :paused }
+  expect is_left_paused(25)
+}
+
+// 23 starts 24 just before its signal. Just before 24's, that starts 25 and exits.
+type Daemonizes {}
+
+Daemonizes is ProcessControl {
+  forward signal, signal_group, wait_for_exit, set_resource_limit, nice, set_affinity, lock_memory
+  forward umask
+
+  fn signal_exact(
+    self,
+    pid: Int,
+    start_time: Int,
+    what: unix.SignalKind,
+  ) -> ProcessControl.signal_exact {
+    if pid == 23 { add_process(24, 23) }
+    if pid != 24 { return ProcessControl.signal_exact(pid, start_time, what) }
+    add_process(25, keeper)
+    :failed(:missing)
+  }
+}
+
 test "a worker whose processes can't be listed still has its group paused and resumed" {
   var crew = started_crew()
   if each(true, false) {
