@@ -108,3 +108,11 @@ fn missed_during(departures: [Departure]) -> List<Int> {
 test "a process isn't missed because its parent exits during the count" {
   expect missed_during([Departure { lookup: 3, pid: 99, forks: each(false, true) }]) == []
 }
+
+type Departures = List<Departure> where it.size <= 6
+
+test "whoever forks and exits during the count, every process that's left is found" (
+  departures: Departures,
+) {
+  expect missed_during(departures) == []
+}
