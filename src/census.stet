@@ -12,22 +12,42 @@ type Pid = Int where it > 1
 pub type Census {
   parents: Map<Int, Int> = Map(),
   children: Map<Int, List<Descendant>> = Map(),
+  // Those that were listed, and had exited when they were looked up.
+  exited: Set<Int> = Set(),
   // True if the latest refresh got to the end.
   pub readonly is_complete: Bool = false,
 }
 
 pub fn Census.new() -> Census { Census {} }
 
+// So that someone else's short processes can't hold up the shedding for good.
+const max_listings = 20
+
 // Adds the processes that are new since the last call.
 pub fn Census.refresh(edit self) {
   @is_complete = false
+
+  // One that exits before it's looked up may leave a child that wasn't listed.
+  for _ in 0..max_listings {
+    exits_before = @exited.size
+    @add_listed_processes()
+    if @exited.size == exits_before { break }
+  }
+
+  @is_complete = true
+}
+
+fn Census.add_listed_processes(edit self) {
   for name in io.list_names("/proc") {
     pid = Pid.of(name.to_int() else continue) else continue
     if @parents.has(pid) { continue }
     info = match Machine.process(pid) {
       :ok(found) => found
-      // It has exited since the listing, or is another user's and hidden.
-      :failed(:missing | :denied) => continue
+      :failed(:missing) => {
+        @record_exit(pid)
+        continue
+      }
+      :failed(:denied) => continue  // It's another user's, and hidden.
       :failed(cause) => fail cause
     }
 
@@ -35,8 +55,12 @@ pub fn Census.refresh(edit self) {
     @parents[pid] = info.parent
     @children.get_or_insert(info.parent, []).push(Descendant { pid, start_time })
   }
+}
 
-  @is_complete = true
+// Its children have a new parent by now, so they have to be looked up again.
+fn Census.record_exit(edit self, pid: Int) {
+  @exited.add(pid)
+  for child in @children.swap_remove(pid) else [] { @parents.swap_remove(child.pid) }
 }
 
 // Returns the processes of a worker, given its first: that one and the orphans, then their

@@ -65,7 +65,12 @@ data Departure { lookup: Lookup, pid: BusyPid, forks: Bool }
 type Lookup = Int where 0 <= it <= 12
 type BusyPid = Int where 98 <= it <= 103
 
-type Churn { departures: List<Departure>, lookups: Int = 0, next_pid: Int = 102 }
+type Churn {
+  departures: List<Departure>,
+  lookups: Int = 0,
+  next_pid: Int = 102,
+  paused: Set<Int> = Set(),
+}
 
 Churn is Machine {
   forward memory, system, stay_awake
@@ -73,6 +78,7 @@ Churn is Machine {
   fn process(edit self, pid: Int) -> Machine.process {
     for departure in @departures {
       if departure.lookup != @lookups or not Machine.processes.has(departure.pid) { continue }
+      if @paused.has(departure.pid) { continue }
       if departure.forks {
         add_processes([(@next_pid, departure.pid)])
         @next_pid += 1
@@ -99,10 +105,18 @@ fn end_process(pid: Int) {
 // /proc are sorted as text, so 100 and 101 are looked up before their parents.
 fn missed_during(departures: [Departure]) -> List<Int> {
   add_processes(two_workers + [(98, 21), (99, 98), (100, 99), (101, 98)])
-  var census = Census.new()
-  with Machine = Churn { departures } { census.refresh() }
-  found = census.processes_of(21).map(process => Int(process.pid))
-  Machine.processes.keys().filter(pid => pid >= 98 and not found.has(pid))
+  var census = Census.new(), churn = Churn { departures }
+
+  // Like a pause, this holds each process that it finds, and looks again if one has gone by then.
+  loop {
+    with Machine = edit churn { census.refresh() }
+    found = census.processes_of(21).map(process => Int(process.pid))
+    fresh = found.filter(pid => not churn.paused.has(pid))
+    churn.paused.extend(fresh)
+    if fresh.all(pid => Machine.processes.has(pid)) { break }
+  }
+
+  Machine.processes.keys().filter(pid => pid >= 98 and not churn.paused.has(pid))
 }
 
 test "a process isn't missed because its parent exits during the count" {

@@ -149,14 +149,14 @@ fn Crew.signal(self, id: Size, signal: unix.SignalKind) -> Bool {
 
 // Each generation is paused before the next is signaled, so that a shell never sees its job stop,
 // and carries on without it. A process may start another before it's paused, so this looks again
-// until it has paused no more. Returns false if a signal failed that may work next time.
+// until it finds no more. Returns false if a signal failed that may work next time.
 fn Crew.pause_processes(edit self, id: Size) -> Bool {
   worker = Exec.pid(@processes.child(id) else return true)
   @out_of_reach.swap_remove(id)
   if not @census.is_complete { @census.refresh() }
   var tried = Set<Int>(), is_whole = true
   loop {
-    var has_paused_any = false
+    var should_look_again = false
     for generation in @census.generations_of(worker) {
       var signaled = List<Descendant>()
       for process in generation.filter(process => not tried.has(process.pid)) {
@@ -165,17 +165,17 @@ fn Crew.pause_processes(edit self, id: Size) -> Bool {
           :sent => signaled.push(process)
           :denied => @out_of_reach.get_or_insert(id, Set()).add(process)
           :failed(_) => is_whole = false
-          :gone => {}
+          :gone => should_look_again = true  // It may have left a child.
         }
       }
 
       if signaled.is_empty() { continue }
       @paused_with.get_or_insert(id, Set()).extend(signaled)
       @await_pauses(id, signaled)
-      has_paused_any = true
+      should_look_again = true
     }
 
-    if not has_paused_any { return is_whole }
+    if not should_look_again { return is_whole }
     @census.refresh()
   }
 }
