@@ -5,3 +5,4 @@ limits src/main.stet
   may read args, /proc
   may run anything
   only src/crew may use exec.any_program
+  only src/crew may use programs

@@ -107,7 +107,7 @@ spec fn Policy.was_low_from(self, first: Int) -> Bool {
     if at >= first {
       @history[at].reading is some(reading)
         and levels.is_low(@thresholds, reading)
-        and (at == first or at == 0 or @history[at].time - @history[at - 1].time <= max_reading_gap)
+        and (at == first or at == 0 or @history[at].time - @history[at - 1].time <= 3s)
     }
   }
 }
@@ -313,7 +313,13 @@ fn Policy.position_of(self, id: Size) -> Size {
   @entries.find_where(entry => entry.worker.id == id) else panic("the worker hasn't been forgotten")
 }
 
+pub spec fn Policy.is_shed(self, id: Size) -> Bool {
+  any at in 0..@shed { @entries[at].worker.id == id }
+}
+
 pub fn Policy.state_of(self, id: Size) -> State {
+  claim (result is not :running) == @is_shed(id)
+
   at = @position_of(id)
   if at < @stopped { :stopped } else if at < @shed { :paused } else { :running }
 }

@@ -301,7 +301,13 @@ fn Shedder.carry_out(self, decision: Decision) -> Done {
 }
 
 fn Shedder.handle_exit(edit self, exit: Exit) {
-  claim @policy.has_forgotten(old @policy, exit.id) or identical(@policy, old @policy)
+  // A worker that was killed while it was shed keeps its place, so it's restored. No other does, so
+  // a job that has ended is never run again.
+  claim if exit.status is :killed(_) and (old @policy).is_shed(exit.id) {
+    identical(@policy, old @policy)
+  } else {
+    @policy.has_forgotten(old @policy, exit.id)
+  }
 
   fields = @worker_fields(exit.id) + [status_field(exit.status)]
   match (exit.status, @policy.state_of(exit.id)) {
