@@ -9,6 +9,7 @@ cc -pthread -o awkward -x c - <<'C'
 #include <fcntl.h>
 #include <pthread.h>
 #include <sched.h>
+#include <signal.h>
 #include <string.h>
 #include <sys/wait.h>
 #include <unistd.h>
@@ -67,11 +68,37 @@ static void watchful(void) {
   waitpid(job, NULL, WUNTRACED);
 }
 
+static volatile sig_atomic_t has_job_stopped;
+
+static void note_stop(int signal, siginfo_t *info, void *unused) {
+  if (info->si_code == CLD_STOPPED) has_job_stopped = 1;
+}
+
+// Like script(1), it stops itself on hearing that its job has stopped, even if that's old news.
+static void mirror(void) {
+  sigaction(SIGCHLD, &(struct sigaction){.sa_sigaction = note_stop, .sa_flags = SA_SIGINFO}, NULL);
+  if (fork() == 0) {
+    sleep(120);
+    _exit(0);
+  }
+
+  for (;;) {
+    if (has_job_stopped) {
+      has_job_stopped = 0;
+      usleep(20000);
+      raise(SIGSTOP);
+    }
+
+    tick();
+  }
+}
+
 int main(int count, char **words) {
   alarm(120);
   if (strcmp(words[1], "blocked") == 0) blocked();
   if (strcmp(words[1], "stray") == 0) stray();
   if (strcmp(words[1], "watchful") == 0) watchful();
+  if (strcmp(words[1], "mirror") == 0) mirror();
   return 1;
 }
 C
@@ -130,6 +157,8 @@ JSON
 
   stall 0.00
   await log '"msg":"resumed","worker":"awkward"'
+  sleep 0.5
+  : > ticks
   await ticks ''
   ! grep -q '"msg":"failed"' log || fail "it didn't survive being paused"
   kill $shedder
@@ -137,7 +166,7 @@ JSON
 )
 
 runs=
-for kind in blocked stray watchful; do
+for kind in blocked stray watchful mirror; do
   try_worker $kind &
   runs="$runs $!"
 done
