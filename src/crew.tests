@@ -278,6 +278,7 @@ type Quirk =
   | blocked  // Its first thread can't take a signal, and a second one runs.
   | forking  // It's in the middle of starting a process in a new group.
   | deaf     // Something wakes it as soon as it's paused.
+  | mirror   // When it's first woken, it stops itself, having heard that its child was paused.
 
 type LagMs = Int where 0 <= it <= 30
 data Habits { quirk: Quirk, lag_ms: LagMs, is_in_group: Bool }
@@ -286,13 +287,22 @@ type ModelProcess {
   habits: Habits,
   // When the SIGSTOP that's pending will be taken.
   stop_due: MonotonicTime? = none,
+  // When it will stop itself.
+  mirror_due: MonotonicTime? = none,
   // Once a thread has a signal that it hasn't taken, the next signal goes to another.
   is_first_thread_busy: Bool = false,
   is_stopped: Bool = false,
+  has_been_woken: Bool = false,
 }
 
 fn ModelProcess.receive(edit self, signal: unix.SignalKind) {
   if signal is :cont {
+    if @stop_due is not none or @is_stopped {
+      is_mirroring = @habits.quirk is :mirror and not @has_been_woken
+      @mirror_due = if is_mirroring { Clock.monotonic() + 1ms * @habits.lag_ms } else { none }
+      @has_been_woken = true
+    }
+
     @stop_due = none
     @is_stopped = false
   } else if @stop_due is none and not @is_stopped and @habits.quirk is not :deaf {
@@ -334,6 +344,10 @@ fn Kernel.tick(edit self) {
   @group_signals_seen = Exec.signals.size
   for pid in @processes.keys() {
     if @processes[pid].stop_due is some(time) and time <= Clock.monotonic() { @stop(pid) }
+    if @processes[pid].mirror_due is some(time) and time <= Clock.monotonic() {
+      @processes[pid].mirror_due = none
+      @processes[pid].is_stopped = true
+    }
   }
 
   for pid, process in @processes { process.show(pid) }
@@ -354,23 +368,29 @@ fn Kernel.stop(edit self, pid: Int) {
   }
 }
 
-// Pauses a worker whose first process and three descendants have these habits.
-fn pause_in_model(habits: [Habits; 4]) -> (Workers.pause, Kernel) {
+// Starts a worker whose first process and three descendants have these habits.
+fn start_model(habits: [Habits; 4]) -> (Crew, Kernel) {
   sim.set_max_delay(0ms)
-  var crew = started_crew(), start = Kernel { processes: Map() }
+  crew = started_crew()
+  var kernel = Kernel { processes: Map() }
   for at, pid in [crew.first_pid(), 21, 22, 23] {
-    start.processes[pid] = ModelProcess { habits: habits[at] }
+    kernel.processes[pid] = ModelProcess { habits: habits[at] }
   }
 
-  start.tick()
-  tasks.race(
-    () => crew.pause(0),
-    () => {
-      var kernel = start
-      while tasks.sleep(1ms) is :woke { kernel.tick() }
-      kernel
-    },
-  )
+  kernel.tick()
+  (crew, kernel)
+}
+
+// Returns the kernel as it is when this task is canceled.
+fn Kernel.run(self) -> Kernel {
+  var kernel = copy self
+  while tasks.sleep(1ms) is :woke { kernel.tick() }
+  kernel
+}
+
+fn pause_in_model(habits: [Habits; 4]) -> (Workers.pause, Kernel) {
+  var (crew, kernel) = start_model(habits)
+  tasks.race(() => crew.pause(0), () => kernel.run())
 }
 
 test "a worker is reported as paused just when all its processes are" (habits: [Habits; 4]) {
@@ -383,4 +403,17 @@ test "a worker is reported as paused just when all its processes are" (habits: [
 test "no process that can be paused sees its child stop" (habits: [Habits; 4]) {
   (_, kernel) = pause_in_model(habits)
   expect kernel.seen_to_stop == []
+}
+
+test "once a worker has been resumed, all its processes run" (habits: [Habits; 4]) {
+  var (crew, start) = start_model(habits)
+  (_, kernel) = tasks.race(
+    () => {
+      _ = crew.pause(0)
+      expect crew.resume(0)
+      _ = tasks.sleep(100ms)
+    },
+    () => start.run(),
+  )
+  expect not kernel.processes.any((_, process) => process.is_stopped)
 }
