@@ -88,9 +88,12 @@ pub Crew is Workers {
     :ok(not (@has_running_process(id) catch _ { true }))
   }
 
-  fn resume(edit self, id: Size) -> Bool {
-    @resume_processes(id)
-    @signal(id, :cont)
+  fn resume(edit self, id: Size) -> Workers.resume {
+    woken = @resume_processes(id) catch e { return :failed(e) }
+    is_alive = @signal(id, :cont) catch e { return :failed(e) }
+    if not is_alive { return :gone }
+    if not woken.is_empty() { @keep_awake(id, woken) }
+    :resumed
   }
 
   fn kill(self, id: Size) { _ = @signal(id, :kill) }
@@ -108,7 +111,8 @@ pub Crew is Workers {
   }
 
   fn ask_to_exit(edit self, id: Size) {
-    @resume_processes(id) catch _ {}  // That's logged, and they're killed after the grace period.
+    // A failure has been logged, and what's left is killed after the grace period.
+    _ = @resume_processes(id) catch _ { [] }
     @processes.stop(id)
   }
 
@@ -217,15 +221,28 @@ fn Crew.is_out_of_reach(self, id: Size, process: Descendant) -> Bool {
   @out_of_reach.get(id) is some(processes) and processes.has(process)
 }
 
-// Children go first, so that no parent wakes to find one stopped. If a signal fails that may work
-// next time, they all stay on record as paused.
-fn Crew.resume_processes(edit self, id: Size) {
-  paused = @paused_with.get(id) else return
-  for process in reverse paused.keys() {
+// Returns the processes that were paused. Children go first, so that no parent wakes to find one
+// stopped. If a signal fails that may work next time, they all stay on record as paused.
+fn Crew.resume_processes(edit self, id: Size) -> List<Descendant> {
+  children_first = (@paused_with.get(id) else return []).keys().reversed()
+  for process in children_first {
     if @signal_process(id, process, :cont) is :failed(problem) { fail problem }
   }
 
   @paused_with.swap_remove(id)
+  children_first
+}
+
+// A parent wakes to a SIGCHLD about its child's pause. Some, such as script(1), then stop
+// themselves to match, and wait for a second SIGCONT.
+fn Crew.keep_awake(self, id: Size, processes: [Descendant]) {
+  for _ in 0..4 {
+    _ = tasks.sleep(100ms)
+    for process in processes {
+      is_running = process_state.is_running(process.pid) catch _ { false }
+      if not is_running { _ = @signal_process(id, process, :cont) }
+    }
+  }
 }
 
 // The keeper kills what its worker leaves behind, unless it has been killed itself. Then nothing

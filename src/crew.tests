@@ -55,6 +55,11 @@ fn fail_to_pause_21(cause: system.FsError) {
   ProcessControl.signal_exact.answer_next(:failed(cause))
 }
 
+fn Crew.resume_and_run(edit self) -> Bool {
+  for pid in Process.live_pids.filter(pid => pid != keeper) { show_state(pid, "S (sleeping)") }
+  @resume(0) is :resumed
+}
+
 // Checks the worker as the next reading would.
 fn Crew.is_found_paused(edit self) -> Bool {
   _ = tasks.limit_waits(1s, () => @wait())
@@ -65,7 +70,7 @@ fn has_logged(text: Str) -> Bool { Log.lines.any(line => line.contains(text)) }
 
 test "descendants are paused parents first, and resumed in reverse" {
   var crew = started_crew()
-  expect crew.pause(0) is :paused and crew.resume(0)
+  expect crew.pause(0) is :paused and crew.resume_and_run()
   expect Exec.signals == [:stop, :cont] and Log.lines.is_empty()
   expect signals_to_descendants() == "stop 21, stop 22, stop 23, cont 23, cont 22, cont 21"
 }
@@ -73,7 +78,7 @@ test "descendants are paused parents first, and resumed in reverse" {
 test "a descendant that can't be paused is logged, and the others are still paused" {
   var crew = started_crew()
   fail_to_pause_21(:denied)
-  expect crew.pause(0) is :paused and crew.resume(0)
+  expect crew.pause(0) is :paused and crew.resume_and_run()
   expect signals_to_descendants() == "stop 22, stop 23, cont 23, cont 22"
   expect Log.lines.size == 1 and has_logged(`can't reach one of its processes worker="job" pid=21`)
 }
@@ -88,7 +93,7 @@ test "a worker whose first process can't be signaled isn't reported as paused" {
 test "a worker whose processes are paused is on record, even if its group can't be signaled" {
   var crew = started_crew()
   Exec.signal.answer_next(:failed(:other))
-  expect crew.pause(0) is :paused and crew.resume(0)
+  expect crew.pause(0) is :paused and crew.resume_and_run()
   expect not Process.live_pids.any(is_left_paused)
 }
 
@@ -105,7 +110,7 @@ test "a descendant that can't be resumed is logged, and the others are still res
   var crew = started_crew()
   expect crew.pause(0) is :paused
   ProcessControl.signal_exact.answer_next(:failed(:denied))
-  expect crew.resume(0) and Exec.signals == [:stop, :cont]
+  expect crew.resume_and_run() and Exec.signals == [:stop, :cont]
   expect signals_to_descendants() == "stop 21, stop 22, stop 23, cont 22, cont 21"
   expect Log.lines.size == 1 and has_logged(`can't reach one of its processes worker="job" pid=23`)
 }
@@ -114,8 +119,8 @@ test "a resume that leaves a descendant paused fails, so that it's tried again" 
   var crew = started_crew()
   expect crew.pause(0) is :paused
   ProcessControl.signal_exact.answer_next(:failed(:other))
-  expect crew.resume(0) fails CannotSignal { signal: :cont, cause: :other }
-  expect crew.resume(0)
+  expect crew.resume(0) == :failed(CannotSignal { signal: :cont, cause: :other })
+  expect crew.resume_and_run()
   expect signals_to_descendants().ends_with("cont 23, cont 22, cont 21")
 }
 
@@ -174,7 +179,7 @@ test "a worker whose processes can't be listed still has its group paused and re
     Machine.process.answer_next(:failed(:too_many))
   }
 
-  expect crew.pause(0) is :partly_paused and crew.resume(0)
+  expect crew.pause(0) is :partly_paused and crew.resume_and_run()
   expect Exec.signals == [:stop, :cont] and signals_to_descendants() == ""
   expect has_logged(`can't list its processes worker="job"`)
 }
@@ -196,7 +201,7 @@ test "a process that was started while its worker was awake is paused too, and e
   expect not crew.is_found_paused()
   Process.sent_signals.clear()
   show_state(24, "T (stopped)")
-  expect crew.pause(0) is :paused and crew.resume(0)
+  expect crew.pause(0) is :paused and crew.resume_and_run()
   expect signals_to_descendants()
     == "stop 24, stop 21, stop 22, stop 23, cont 24, cont 23, cont 22, cont 21"
 }
@@ -241,11 +246,7 @@ test "whichever signals fail, a worker that's resumed or has ended leaves nothin
       crew.end_worker()
     } else {
       with ProcessControl = FailsOnce { calls_before: failing_call } {
-        if step is :pause {
-          _ = crew.pause(0)
-        } else {
-          _ = crew.resume(0) catch _ { continue }
-        }
+        if step is :pause { _ = crew.pause(0) } else if crew.resume(0) is :failed(_) { continue }
       }
     }
 
@@ -410,7 +411,7 @@ test "once a worker has been resumed, all its processes run" (habits: [Habits; 4
   (_, kernel) = tasks.race(
     () => {
       _ = crew.pause(0)
-      expect crew.resume(0)
+      expect crew.resume(0) is :resumed
       _ = tasks.sleep(100ms)
     },
     () => start.run(),

@@ -95,6 +95,16 @@ fn pause_worker(id: Size) -> Done {
   }
 }
 
+// Returns false if the worker died while it was paused.
+fn resume_worker(id: Size) -> Bool {
+  match Workers.resume(id) {
+    :resumed => true
+    :gone => false
+    :failed(problem) => fail problem
+    :timed_out | :canceled | :malformed => panic("nothing cancels a resume, or limits its time")
+  }
+}
+
 fn Shedder.watch(edit self, pressure_file: Path, signals: sockets.SignalQueue) {
   // So the claims on `react` and `handle_exit` cover all that happens between start and shutdown.
   claim never uses Workers except [Shedder.react, Workers.wait, Workers.next_exit]
@@ -280,7 +290,7 @@ fn Shedder.carry_out(self, decision: Decision) -> Done {
       :pause => Workers.pause(decision.worker.id) returned :paused
         or (result is :partly_paused and Workers.pause returned :partly_paused)
       :stop => Workers.kill returned _
-      :restore => Workers.resume returned true or Workers.start returned :started
+      :restore => Workers.resume returned :resumed or Workers.start returned :started
     }
   }
 
@@ -292,7 +302,7 @@ fn Shedder.carry_out(self, decision: Decision) -> Done {
       :stopped
     }
     :restore => {
-      if @policy.state_of(id) is :paused and Workers.resume(id) { return :resumed }
+      if @policy.state_of(id) is :paused and resume_worker(id) { return :resumed }
       if Workers.has_process(id) { fail StillExiting {} }
       start_worker(id)
       :restarted

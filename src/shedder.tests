@@ -97,11 +97,12 @@ FakeWorkers is Workers {
 
   fn is_still_paused(self, id: Size) -> Workers.is_still_paused { :ok(not @is_running(id)) }
 
-  fn resume(edit self, id: Size) -> Bool {
+  fn resume(edit self, id: Size) -> Workers.resume {
     @paused.swap_remove(id)
     @shed.swap_remove(id)
-    if @alive.has(id) { @story.push("resume {id}") }
-    @alive.has(id)
+    if not @alive.has(id) { return :gone }
+    @story.push("resume {id}")
+    :resumed
   }
 
   fn kill(edit self, id: Size) {
@@ -192,6 +193,17 @@ test "a pause that fails is tried again before any more important worker is paus
   Workers.pause.answer_next(:failed(CannotSignal { signal: :stop, cause: :denied }))
   _ = play(() => stall_for(2s, 30))
   expect story_after_start() == "pause 1, pause 3, pause 0" and count_logged("postponed") == 1
+}
+
+test "a resume that fails is tried again before any other" {
+  Workers.resume.answer_next(:failed(CannotSignal { signal: :cont, cause: :other }))
+  _ = play(() => {
+    stall_for(1s, 10)
+    stall_for(15s, 0)
+  })
+
+  expect story_after_start() == "pause 1, pause 3, resume 3, resume 1"
+  expect count_logged("postponed") == 1 and count_logged("resumed") == 2
 }
 
 test "a worker that's woken from outside is paused again before a more important one is" {

@@ -14,8 +14,8 @@ pub port Workers {
   // Looks at a paused worker's processes. It's false if one is running, or that can't be ruled out.
   is_still_paused(id: Size) within forever -> Bool
 
-  // Returns false if the process died while it was paused.
-  resume(id: Size) -> Bool fails CannotSignal
+  // It's gone if its process died while it was paused.
+  resume(id: Size) within forever -> resumed | gone | failed(CannotSignal)
 
   // The worker isn't woken to handle a SIGTERM first, since more important ones may be paused.
   kill(id: Size) fails CannotSignal
