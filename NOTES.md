@@ -4,6 +4,12 @@
 - **Does a stopped worker get to clean up?** Here it doesn't: it gets SIGKILL while it's still paused. To handle SIGTERM it would have to run, and fault its memory back in, while more important workers are paused, which rule 3 forbids. So a worker has to be safe to kill and to start again.
 - **Is a worker that ends by itself started again?** Here it isn't, whatever its exit code, since a batch job that has finished mustn't run twice.
 - **Should a process that the shedder may not signal, as under sudo, hold back the shedding?** Here it doesn't, unless it's the worker's first process. It's logged and keeps running, so rule 3 doesn't hold of it. To wait for it would leave the machine unprotected for as long as it ran.
+- **Should the workers be put in cgroups?** Here they aren't, so no privileges are needed, and each process is found in /proc and signaled. A cgroup's freezer would reach processes under sudo, couldn't be undone by a SIGCONT, would be invisible to the worker, and would be quicker for a large farm.
+- **Which comes first when nobody reads the log: rule 7, or the shedding?** Here the log does. While standard error is a full pipe, the shedder waits, and sheds and restores nobody. The alternative is to drop lines.
+- **Should the log have a stream of its own?** Here the workers share it. So they can fill that pipe, and a line that a worker hasn't finished ends up in front of the next record's JSON.
+- **May a woken worker be paused again while a less important one can't be?** Here it is, though rule 3 forbids that to the letter, since the alternative is to leave both running.
+- **Does rule 2 cover runs that differ in more than their figures?** Here it doesn't. A run with lower figures can have more shed if one of its readings is rejected, one of its restores is postponed, or a worker ends sooner in the other run. To prevent the first two would break rule 5 or rule 4.
+- **Should the shedder keep its own memory from being paged out?** Here it doesn't, since that needs a privilege. So it can be stalled along with the workers, and then decides late.
 
 ## Rules that must always hold
 1. A pressure line that lacks an average or its total is rejected, and never read as zero.
@@ -29,7 +35,8 @@
 - A paused worker whose processes can't be listed or checked is paused again at each reading. While it can't be wholly paused, pausing a more important worker is postponed, but it can itself be stopped, and others can be restored.
 - If the worker that's next to be restored ends, or can't be restarted, that counts as its turn, and the one behind it waits a step. The step after a stop is counted from its SIGKILL, and the step after a restore from its reading.
 - When a worker's first process ends, or the shedder is killed, the worker's other processes are killed. That's done by a keeper process, named stet-exec. If the keeper is itself killed, those outside the worker's process group are only killed if they're paused.
-- A paused worker that something else kills, such as the kernel's OOM killer, is restarted in its turn. A running one that's killed counts as failed.
+- A paused worker that something else kills, such as the kernel's OOM killer, is restarted in its turn. Until then it counts as paused, so it may still be logged as `stopped` and use up a step. A running one that's killed counts as failed.
 - A decision that can't be carried out is logged as `postponed`, and is tried again at each reading that still calls for it. Later decisions wait behind it, to keep the order.
 - A stopped worker isn't restarted until its last process has gone. If its program is missing or can't be run by then, it counts as failed, and the others go on.
-- Shutdown is the one exception to rule 5: paused workers are woken, most important first, to handle their SIGTERM. Stopped ones stay stopped.
+- Shutdown is the one exception to rule 5: paused workers are woken, most important first, to handle their SIGTERM. Stopped ones stay stopped. Neither the waking nor the exits are logged.
+- At shutdown, processes that outlive their worker's first one get at most 60 seconds, even if the grace period is longer.

@@ -12,9 +12,11 @@ It runs until every worker has ended, or until SIGTERM, SIGINT or SIGHUP. It exi
     printf '%s avg10=35.00 avg60=0.00 avg300=0.00 total=1\n' some full > tmp/pressure
     tmp/main example.json --pressure tmp/pressure
 
-Each decision is a line of JSON on standard error: `paused`, `stopped`, `resumed` or `restarted`, with the worker and all eight figures. The first two also name the threshold that was reached.
+Each decision is a line of JSON on standard error: `paused`, `stopped`, `resumed` or `restarted`, with the worker and all eight figures. The first two also name the threshold that was reached. The workers write there too. Send it to a file or to something that keeps reading, since the shedder waits while a pipe is full.
 
-If something else wakes a paused worker, the next reading pauses it again, and logs `paused again`. Checking for that takes about 1% of a core for every 100 paused workers.
+If something else wakes a paused worker, the next reading pauses it again, and logs `paused again`. Checking for that takes 1 to 2% of a core for every 100 paused workers.
+
+Workers are paused one at a time, and each has to get a CPU before it can stop. On four cores, that takes about 4 seconds for 1,000 idle workers, or 6 for 100 that are all busy.
 
 ## The config
 [example.json](example.json) is a whole one.
@@ -25,7 +27,7 @@ If something else wakes a paused worker, the next reading pauses it again, and l
 | `thresholds` | When an `average` reaches `high` percent, every worker up to and including `up_to_priority` is paused with SIGSTOP. The averages are `some_avg10`, `some_avg60`, `some_avg300`, and the same three for `full`. Pressure is low when every threshold's average is below its `low`. A worker that's above every threshold's priority is never shed |
 | `stop_after_seconds` | A worker is stopped once it has been paused for this long, if every reading for this long still calls for shedding it. **It gets SIGKILL,** and its command is run again when it's restored |
 | `restore_after_seconds` | How long pressure has to stay low before workers come back |
-| `step_seconds` | The least time between two stops, or two restores in a row, so that each can take effect. 5 by default |
+| `step_seconds` | The least time between two stops, or between the readings of two restores in a row, so that each can take effect. 5 by default |
 | `shutdown_grace_seconds` | How long workers get between SIGTERM and SIGKILL when the shedder shuts down. 10 by default |
 
 [NOTES.md](NOTES.md) has the finer rules.
@@ -34,17 +36,19 @@ If something else wakes a paused worker, the next reading pauses it again, and l
 - A reading is accepted exactly when it has one `some` and one `full` line, each with its three averages and its total once, and in range. It then has the values that are written there, and those are the ones acted on. None is ever a default.
 - Take two runs with the same config and the same reading times, in which one's averages are never higher than the other's. Every worker that's shed in the lower run is shed in the higher, so the lower never has more shed. Workers may finish, fail or be killed along the way, as long as none ends sooner in the higher run, where it would no longer be there to shed. This is for runs that reject the same readings, and in which no decision is postponed or given up.
 - Unless a decision is postponed or given up, a reading leaves no worker on record as running that a threshold calls for shedding. A running worker is only paused if one does.
-- No worker is paused or stopped unless each one of lower priority has ended, has been stopped, or has been found or made paused at that same reading. Pausing a woken worker again doesn't wait for that.
+- No worker is paused or stopped unless each one of lower priority has ended, has been stopped, or has been found or made paused at that same reading. A worker counts as stopped once its SIGKILL has been sent. Pausing a woken worker again doesn't wait for the others.
+- Every pause is checked: it only counts as whole if a look at the worker's processes afterward finds none running. The look itself is only tested, and leaves out descendants that may not be signaled.
 - A worker is only stopped once it has been on record as paused for `stop_after_seconds`, and every reading for that long has called for shedding it.
 - The worker that's restored is always the last to have been shed, of those that still are.
+- A worker that's killed while it's shed keeps its place. One that ends in any other way is dropped.
 - A worker is only restored after a run of low readings that spans the hold time, with none rejected and no gap of over three seconds.
 - Between the start and shutdown, nothing is done to a worker but what was decided, and pausing it again. A decision is only recorded once it has been carried out, and each one that's carried out is logged.
 
-These are about the code that the program runs for each reading and each exit. They stop at the port in src/workers.stet, and take its word that a worker was paused, killed or started. They also rely on `Average.of` to pick the figure that a threshold names, on `Config.hold_times` to convert the seconds, and on the standard library to read a number.
+These are about the code that the program runs for each reading and each exit. Apart from the check of a pause, they stop at the port in src/workers.stet, and take its word that a worker was paused, resumed, killed or started. They also rely on the loop to pass in the clock's times, on `Average.of` to pick the figure that a threshold names, on `Config.hold_times` to convert the seconds, and on the standard library to read a number.
 
 ## What's only tested
-- All that's behind that port: the signals, finding a worker's descendants, telling whether they still run, exits, restarts and shutdown. The scripts in test/ use real processes, but made-up figures. A process that can't be signaled, and a failure to list processes, are only tested with fakes.
+- The rest of what's behind that port: the signals, finding a worker's descendants, telling whether they still run, exits, restarts and shutdown. The scripts in test/ use real processes, but made-up figures, and one needs a C compiler. A process that can't be signaled, a failure to list processes, a keeper that's killed, and processes that exit while they're counted are only tested with fakes.
 - That stops and restores are made as soon as they're due, and a step apart. The tests compare that with a plain model.
-- That a reading is taken each second, and that the wait for a stop begins no sooner than the SIGSTOP.
-- Whether a worker that has exited is dropped or keeps its place.
+- That a reading is taken each second, that the wait for a stop begins no sooner than the SIGSTOP, and that the step after a stop begins no sooner than the SIGKILL.
+- That the limit on open files leaves room for the readings.
 - Reading the config, which figure each average names, and what the log's lines say.
