@@ -43,14 +43,39 @@ head -c $2 /dev/zero | tr '\0' '#' >&2
 exec sleep 120
 END
 
-# Worker a writes this many bytes to standard error. This shell holds the pipe open, unread.
+# Runs a command whose standard error is of the given kind, and passes on all that's written there.
+cat > relay.py <<'END'
+import os, pty, socket, sys, tty
+
+kind = sys.argv[1]
+if kind == "socket":
+    ours, theirs = (end.detach() for end in socket.socketpair())
+else:
+    ours, theirs = pty.openpty()
+    tty.setraw(theirs)
+
+if os.fork() == 0:
+    os.close(theirs)
+    try:
+        while data := os.read(ours, 4096):
+            sys.stderr.buffer.write(data)
+            sys.stderr.buffer.flush()
+    finally:
+        os._exit(0)
+
+os.dup2(theirs, 2)
+os.execv(sys.argv[2], sys.argv[2:])
+END
+
+# Standard error is of the kind $1, and worker a writes $2 bytes to it. They end up in a pipe that
+# this shell holds open, unread.
 start_shedder() {
   mkdir "$scene"
   cd "$scene"
   cat > farm.json <<END
 {
   "workers": [
-    {"name": "a", "priority": 1, "command": ["sh", "../worker.sh", "a", "$1"]},
+    {"name": "a", "priority": 1, "command": ["sh", "../worker.sh", "a", "$2"]},
     {"name": "b", "priority": 2, "command": ["sh", "../worker.sh", "b", "0"]},
     {"name": "c", "priority": 3, "command": ["sh", "../worker.sh", "c", "0"]}
   ],
@@ -65,7 +90,9 @@ END
   stall 0.00
   mkfifo pipe
   exec 3<> pipe
-  "$PROGRAM" farm.json --pressure pressure 2> pipe 3<&- &
+  relay=
+  [ "$1" = pipe ] || relay="python3 ../relay.py $1"
+  $relay "$PROGRAM" farm.json --pressure pressure 2> pipe 3<&- &
   shedder=$!
   trap 'kill -9 $shedder 2> /dev/null || true' EXIT
   await all_are running
@@ -83,9 +110,8 @@ decisions() {
 }
 
 read_late() (
-  scene=read_late
-  bytes=200000
-  start_shedder $bytes
+  scene=$1-read-late
+  start_shedder "$1" "$2"
   rose=$(now)
   stall 50.00
   await all_are paused
@@ -99,7 +125,7 @@ read_late() (
   : > log
   cat pipe >> log 3<&- &
   reader=$!
-  await has_read_all $bytes
+  await has_read_all "$2"
   kill $shedder
   wait $shedder || fail "the exit code was $?"
   exec 3<&-
@@ -112,8 +138,8 @@ read_late() (
 )
 
 never_read() (
-  scene=never_read
-  start_shedder 200000
+  scene=$1-never-read
+  start_shedder "$1" "$2"
   stall 50.00
   await all_are paused
   began=$(date +%s%3N)
@@ -124,10 +150,20 @@ never_read() (
 )
 
 runs=
-for scene in read_late never_read; do
-  $scene &
-  runs="$runs $!"
-done
+try_kind() {
+  for scene in read_late never_read; do
+    $scene "$@" &
+    runs="$runs $!"
+  done
+}
+
+try_kind pipe 200000
+if command -v python3 > /dev/null; then
+  try_kind socket 1000000
+  try_kind terminal 1000000
+else
+  echo "without python3, only a pipe is tried" > "$SKIP_FILE"
+fi
 
 code=0
 for run in $runs; do wait "$run" || code=1; done
