@@ -3,7 +3,8 @@ import cli
 import io
 import logging
 import sockets
-import ./config
+import unix { Machine, Process, ProcessControl }
+import ./config { Config }
 import ./crew { Crew }
 import ./shedder
 import ./workers { Workers }
@@ -26,12 +27,21 @@ fn main() -> u8 {
   }
 
   pressure_file = options.pressure?.path() else "/proc/pressure/memory"
+  sockets.receive_signals([:term, :int, :hup], signals => {
+    supervise(settings, pressure_file, signals)
+  })
+}
+
+// Runs the workers to their end, and returns the exit code. Its list of ports has no way to write
+// to the real log or to a file, so no reader can hold it up.
+fn supervise(settings: Config, pressure_file: Path, signals: sockets.SignalQueue) -> u8
+    uses files.read, programs, tasks, Clock, Signals.received, Machine.process, Process, ProcessControl {
   with Log = logging.JsonLogger.new(),
       Workers = Crew.new(settings.workers, settings.shutdown_grace()) {
-    outcome = sockets.receive_signals([:term, :int, :hup], signals => {
+    outcome = {
       crew.check_file_limit(settings.workers.size)
       shedder.run(settings, pressure_file, signals)
-    }) catch e {
+    } catch e {
       logging.error("can't begin", [("reason", "{e}")])
       return cannot_begin
     }
