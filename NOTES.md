@@ -5,7 +5,6 @@
 - **Is a worker that ends by itself started again?** Here it isn't, whatever its exit code, since a batch job that has finished mustn't run twice.
 - **Should a process that the shedder may not signal, as under sudo, hold back the shedding?** Here it doesn't, unless it's the worker's first process. It's logged and keeps running, so rule 3 doesn't hold of it. To wait for it would leave the machine unprotected for as long as it ran.
 - **Should the workers be put in cgroups?** Here they aren't, so no privileges are needed, and each process is found in /proc and signaled. A cgroup's freezer would reach processes under sudo, couldn't be undone by a SIGCONT, would be invisible to the worker, and would be quicker for a large farm.
-- **Which comes first when nobody reads the log: rule 7, or the shedding?** Here the log does. While standard error is a full pipe, the shedder waits, and sheds and restores nobody. The alternative is to drop lines.
 - **Should the log have a stream of its own?** Here the workers share it. So they can fill that pipe, and a line that a worker hasn't finished ends up in front of the next record's JSON.
 - **May a woken worker be paused again while a less important one can't be?** Here it is, though rule 3 forbids that to the letter, since the alternative is to leave both running.
 - **Does rule 2 cover runs that differ in more than their figures?** Here it doesn't. A run with lower figures can have more shed if one of its readings is rejected, one of its restores is postponed, or a worker ends sooner in the other run. To prevent the first two would break rule 5 or rule 4.
@@ -19,12 +18,18 @@
 5. No worker comes back until pressure has been low for the whole hold time.
 6. No worker is stopped until pausing it has been tried, and wasn't enough.
 7. Every pause, stop and restore is logged with the figures behind it.
+8. Whether anyone reads the log never changes or delays what's done to a worker.
+9. While the shedder runs, every record is written once and in order, or is still waiting, or is counted as dropped.
 
 ## Other rules
 - Of two workers with one priority, the one that's listed first is shed first.
 - The workers are started most important first. If one can't be started, or the pressure can't be read at first, the shedder exits with 2.
 - The shedder needs 3 open files for each worker, and 32 more. If the hard limit is lower, it starts no worker, and exits with 2.
 - Workers share the shedder's output, errors, folder and variables, and have no input.
+- A `records dropped` record has the time of the first record that it counts, and isn't one of the 10,000 that may wait.
+- If the log's reader has gone, as after `| head`, records wait in case a named pipe gets another, but the exit doesn't wait for them.
+- A signal that comes after the last worker has gone still ends the wait for the log, no sooner than 5 seconds after that worker went. Records that are still waiting then are lost, as they are if the shedder is killed or panics.
+- If standard error is a file whose disk fills in the middle of a record, that part stays, in front of the whole record.
 - A reading is also rejected if it lacks the `some` or the `full` line, repeats a line or a field, or has an average outside 0 to 100. Unknown lines and fields are ignored.
 - A rejected reading is logged. It sheds and restores nobody, and starts the waits for a stop and for a restore again.
 - Over three seconds without a reading starts the wait for a restore again, but not the wait for a stop.

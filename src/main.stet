@@ -2,11 +2,13 @@
 import cli
 import io
 import logging
+import runtime
 import sockets
 import unix { Machine, Process, ProcessControl }
 import ./config { Config }
 import ./crew { Crew }
-import ./shedder
+import ./journal { Finished, Journal, Records }
+import ./shedder { Ending }
 import ./workers { Workers }
 
 // Runs workers, and sheds the least important ones while memory is short.
@@ -27,28 +29,39 @@ fn main() -> u8 {
   }
 
   pressure_file = options.pressure?.path() else "/proc/pressure/memory"
-  sockets.receive_signals([:term, :int, :hup], signals => {
-    supervise(settings, pressure_file, signals)
-  })
+
+  // A panic's report is JSON too.
+  runtime.use_json_log()
+  with Records = Journal.new() {
+    sockets.receive_signals([:term, :int, :hup], signals => {
+      journal.write_during(:standard_error, signals, () => {
+        supervise(settings, pressure_file, signals)
+      })
+    }) catch e {
+      io.report(cannot_begin, "shedder: {e}")
+    }
+  }
 }
 
-// Runs the workers to their end, and returns the exit code. Its list of ports has no way to write
-// to the real log or to a file, so no reader can hold it up.
-fn supervise(settings: Config, pressure_file: Path, signals: sockets.SignalQueue) -> u8
-    uses files.read, programs, tasks, Clock, Signals.received, Machine.process, Process, ProcessControl {
-  with Log = logging.JsonLogger.new(),
-      Workers = Crew.new(settings.workers, settings.shutdown_grace()) {
-    outcome = {
+// Runs the workers to their end. Its list of ports has no way to write to the real log or to a
+// file, so no reader can hold it up.
+fn supervise(settings: Config, pressure_file: Path, signals: sockets.SignalQueue) -> Finished
+    uses Records, files.read, programs, tasks, Clock, Signals.received, Machine.process, Process,
+      ProcessControl, Log.implement {
+  with Log = journal.ToJournal {}, Workers = Crew.new(settings.workers, settings.shutdown_grace()) {
+    Ending { outcome, was_signaled } = {
       crew.check_file_limit(settings.workers.size)
       shedder.run(settings, pressure_file, signals)
     } catch e {
       logging.error("can't begin", [("reason", "{e}")])
-      return cannot_begin
+      return Finished { exit_code: cannot_begin, was_signaled: false }
     }
 
-    match outcome {
+    exit_code: u8 = match outcome {
       :no_worker_failed => 0
       :worker_failed => 1
     }
+
+    Finished { exit_code, was_signaled }
   }
 }

@@ -2,10 +2,12 @@
 // test/ use real ones.
 import exec { FakeExec, FakeStreams, Script, Scripts }
 import json
+import sim
 import sockets { FakeSignals }
 import system { Disks, FakeDisk, FakeEnv, FakeLog }
 import tasks
-import unix { FakeMachine, FakeProcess }
+import time
+import unix { FakeMachine, FakeProcess, Stderr }
 
 // Each worker's program has the worker's name.
 const farm = """
@@ -51,6 +53,17 @@ fn farm_programs() -> FakeExec {
   fake
 }
 
+// A fake can't block as a full pipe does, so this one fails. test/stuck_log.sh has real ones.
+locked type FakeStream { bytes: List<u8> = [], failure: system.FsError? = none }
+
+FakeStream is Stderr {
+  fn write(edit self, bytes: [u8]) -> Stderr.write {
+    if @failure is some(cause) { return :failed(cause) }
+    @bytes.extend(bytes)
+    :done
+  }
+}
+
 with Env = FakeEnv { vars: Map(), arguments: ["farm.json"] },
   Fs, Disk, Disks, FileInfo, FileControl = farm_disk(),
   Exec, Scripts = farm_programs(),
@@ -58,20 +71,27 @@ with Env = FakeEnv { vars: Map(), arguments: ["farm.json"] },
   Process, ProcessControl = FakeProcess {},
   Machine = FakeMachine.new(),
   Signals = FakeSignals.new(),
+  Stderr = FakeStream {},
   Log = FakeLog.new()
 
-// The log's records, each as its message and its worker.
-fn events() -> List<Text> {
-  Log.lines.filter_map(line => {
-    record = json.parse(line) catch _ { return none }
-    message = try record.at("msg").as_text()
-    if record.at("worker").as_text() is some(worker) { "{message} {worker}" } else { copy message }
-  })
+fn log_lines() -> List<Text> { Stderr.bytes.utf8_lossy().lines().map(line => copy line) }
+
+fn field_of(line: Str, name: Str) -> Text? {
+  record = json.parse(line) catch _ { panic("this line isn't JSON: {line}") }
+  record.at(name).as_text()
 }
+
+// A record's message and its worker.
+fn event_of(line: Str) -> Text {
+  message = field_of(line, "msg") else panic("this record has no message: {line}")
+  if field_of(line, "worker") is some(worker) { "{message} {worker}" } else { message }
+}
+
+fn events() -> List<Text> { log_lines().map(event_of) }
 
 fn story_after_start() -> Text { events()[3..].join(", ") }
 
-fn has_logged(text: Str) -> Bool { Log.lines.any(line => line.contains(text)) }
+fn has_logged(text: Str) -> Bool { log_lines().any(line => line.contains(text)) }
 
 fn last_for(name: Str, time: Duration, code: Int = 0) {
   Exec.register(name, Script { steps: [:sleep(time)], code })
@@ -134,7 +154,7 @@ test "a worker that can't be started ends the run" {
 test "with a missing or wrong config, nothing is started" {
   if each(true, false) { Fs.files.clear() } else { Fs.files["farm.json"] = copy "[]".bytes }
   expect main() == 2
-  expect has_logged("farm.json") and Exec.calls.is_empty()
+  expect Log.lines.any(line => line.contains("farm.json")) and Exec.calls.is_empty()
 }
 
 test "without valid figures, nothing is started" {
@@ -214,4 +234,122 @@ test "a restart is given up if the program has gone, but not if the machine is s
 
   expect story_after_start()
     == "paused nightly, stopped nightly, exited nightly, {ending}, shutting down"
+}
+
+// The story, with the milliseconds from `began` to each record's time.
+fn timed_events(began: Moment) -> List<Text> {
+  log_lines().map(line => {
+    made = time.parse(field_of(line, "time") else "") else panic("this has no time: {line}")
+    "{(made - began).ms()} {event_of(line)} {field_of(line, "some_avg10") else "-"}"
+  })
+}
+
+type SpellMs = Int where 0 <= it <= 20_000
+type Outages = List<(system.FsError?, SpellMs)> where it.size <= 6
+
+// Sheds and restores every worker, while the log fails in these ways for these times.
+fn run_with_outages(outages: Outages) -> (List<Text>, List<unix.SignalKind>) {
+  Stderr.bytes.clear()
+  Exec.signals.clear()
+  began = Moment.from_ms(Clock.now().ms())
+  exit_code = play(() => {
+    tasks.cancel_when(
+      () => {
+        stall_for(13s, 70)
+        stall_for(27s, 0)
+      },
+      () => {
+        for (failure, ms) in outages {
+          Stderr.failure = failure
+          _ = tasks.sleep(1ms * ms)
+        }
+
+        _ = tasks.sleep(forever)
+      },
+    )
+    Stderr.failure = none
+  })
+
+  expect exit_code == 0
+  (timed_events(began), copy Exec.signals)
+}
+
+test "whenever the log fails, the same is done at the same times, and is all logged" (
+  outages: Outages,
+) {
+  sim.set_max_delay(0ms)
+  expected = run_with_outages([])
+  expect expected.0.has("1000 paused nightly 70.00")
+    and expected.0.has("36000 restarted tests 0.00")
+  expect run_with_outages(outages) == expected
+}
+
+fn end_workers_at_10s() {
+  for name in ["nightly", "release"] { last_for(name, 10s) }
+  last_for("tests", 10s, code: 3)
+}
+
+test "with no signal, the exit waits for the last records, however long they take" {
+  end_workers_at_10s()
+  Stderr.failure = :full
+  (exit_code, _) = tasks.all(
+    () => main(),
+    () => {
+      _ = tasks.sleep(10m)
+      Stderr.failure = none
+    },
+  )
+  expect exit_code == 1 and events().size == 6
+}
+
+test "the exit doesn't wait for a reader that has gone" {
+  end_workers_at_10s()
+  Stderr.failure = each(:closed, :other)
+  began = Clock.monotonic()
+  expect main() == 1 and (Clock.monotonic() - began).seconds() == 10
+}
+
+test "after a signal, the exit waits until 5 seconds after the last worker has gone" {
+  // The signal comes before the workers end by themselves, soon after, or long after.
+  (signal_at, exit_at, exit_code) = each<(Duration, Int, u8)>((2s, 7, 0), (12s, 15, 1), (1m, 60, 1))
+  end_workers_at_10s()
+  Stderr.failure = :full
+  Signals.after(signal_at, :term)
+  began = Clock.monotonic()
+  tasks.each_index(1, _ => { _ = main() })
+  expect (Clock.monotonic() - began).seconds() == exit_at
+  expect tasks.Exit.quit(code: exit_code) called
+}
+
+test "records that can be written within those 5 seconds are" {
+  Stderr.failure = :full
+  Signals.after(2s, :term)
+  (exit_code, _) = tasks.all(
+    () => main(),
+    () => {
+      _ = tasks.sleep(6500ms)
+      Stderr.failure = none
+    },
+  )
+  expect exit_code == 0 and story_after_start() == "shutting down"
+}
+
+test "of 10,005 records that can't be written, the last 5 are counted in their place" {
+  set_time_limit(120s)
+  sim.set_max_delay(0ms)
+  for name in ["nightly", "tests", "release"] { last_for(name, 24h) }
+  Stderr.failure = :full
+  _ = play(() => {
+    // The workers' starts are the first three, and each rejected reading is another.
+    show_for(10_002s, [])
+    stall_for(1s, 0)
+    Stderr.failure = none
+    stall_for(1m, 0)
+  })
+
+  story = events()
+  expect story[..3] == ["started release", "started tests", "started nightly"]
+  expect story[3..10_000].all(event => event == "reading rejected")
+  expect story[10_000..] == ["records dropped", "shutting down"]
+  expect field_of(log_lines()[10_000], "count") == "5"
 }

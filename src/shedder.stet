@@ -16,6 +16,7 @@ import ./workers { CannotStart, Exit, Workers }
 const reading_interval = 1s
 
 pub type Outcome = no_worker_failed | worker_failed
+pub data Ending { outcome: Outcome, was_signaled: Bool }
 
 type Shedder { config: Config, policy: Policy, outcome: Outcome = :no_worker_failed }
   claim @policy.thresholds == @config.thresholds and @policy.times == @config.hold_times()
@@ -56,7 +57,7 @@ StillExiting is Shown {
 
 // Runs until every worker has ended, or a signal arrives. It only fails at the start, if the
 // pressure can't be read or a worker can't be started.
-pub fn run(config: Config, pressure_file: Path, signals: sockets.SignalQueue) -> Outcome {
+pub fn run(config: Config, pressure_file: Path, signals: sockets.SignalQueue) -> Ending {
   // Without the figures, the workers would run with nothing to protect the machine.
   _ = read_pressure(pressure_file)
 
@@ -66,9 +67,9 @@ pub fn run(config: Config, pressure_file: Path, signals: sockets.SignalQueue) ->
     fail e
   }
 
-  shedder.watch(pressure_file, signals)
+  was_signaled = shedder.watch(pressure_file, signals)
   shedder.shut_down()
-  shedder.outcome
+  Ending { outcome: shedder.outcome, was_signaled }
 }
 
 fn Shedder.start_workers(self) {
@@ -105,7 +106,8 @@ fn resume_worker(id: Size) -> Bool {
   }
 }
 
-fn Shedder.watch(edit self, pressure_file: Path, signals: sockets.SignalQueue) {
+// Returns true if a signal ended the watch.
+fn Shedder.watch(edit self, pressure_file: Path, signals: sockets.SignalQueue) -> Bool {
   // So the claims on `react` and `handle_exit` cover all that happens between start and shutdown.
   claim never uses Workers except [Shedder.react, Workers.wait, Workers.next_exit]
   claim never uses Policy.observe except [Shedder.react]
@@ -124,9 +126,11 @@ fn Shedder.watch(edit self, pressure_file: Path, signals: sockets.SignalQueue) {
     while Workers.next_exit() is some(exit) { @handle_exit(exit) }
     if received is some(signal) {
       logging.info("shutting down", [("signal", "{signal.name}")])
-      return
+      return true
     }
   }
+
+  false
 }
 
 fn read_pressure(file: Path) -> Reading { pressure.parse(io.read_text(file)) }

@@ -137,7 +137,7 @@ fn stall_for(time: Duration, some_avg10: Int?) {
 // Runs the loop while `scene` plays. What the scene does at whole seconds falls between readings.
 fn play(scene: concurrent fn()) -> Outcome {
   stall_for(0s, 0)
-  (outcome, _) = tasks.all(
+  (ending, _) = tasks.all(
     () => sockets.receive_signals([:term], signals => run(farm(), "pressure", signals)) catch e {
       panic("the run couldn't begin: {e}")
     },
@@ -147,7 +147,7 @@ fn play(scene: concurrent fn()) -> Outcome {
       Signals.after(0s, :term)
     },
   )
-  outcome
+  ending.outcome
 }
 
 fn story_after_start() -> Text { Workers.story[priorities.size..].join(", ") }
