@@ -89,8 +89,74 @@ missing_folder() (
   [ ! -e a.pid ] || fail "a worker was started"
 )
 
+# Prints each record's message and worker.
+story() { awk -F '"' '{ print $12, $16 }' | paste -sd ,; }
+
+# The worker writes random bytes and a forged record to its streams, and to the log if it can.
+noisy_worker() (
+  begin noisy_worker
+  { head -c 100000 /dev/urandom; printf '\n{"time":"now","msg":"forged"}\n{"time":'; } > noise
+  cat > noisy.sh <<'END'
+cat noise
+cat noise >&2
+for fd in /proc/$$/fd/*; do
+  case $(readlink $fd) in */log) cat noise >> $fd ;; esac
+done
+END
+  cat > farm.json <<'END'
+{
+  "workers": [{"name": "a", "priority": 1, "command": ["sh", "noisy.sh"]}],
+  "thresholds": [{"average": "some_avg10", "high": 10, "low": 5, "up_to_priority": 1}],
+  "stop_after_seconds": 60,
+  "restore_after_seconds": 2
+}
+END
+  "$PROGRAM" farm.json --pressure pressure --log log > out 2> err || fail "the exit code was $?"
+  cmp noise out && cmp noise err || fail "a stream has more or less than the worker's bytes"
+  has_only_records < log || fail "a line isn't one whole record"
+  [ "$(story < log)" = 'started a,finished a' ] || fail "the records are wrong"
+)
+
+is_paused() { grep -q '^State:.T' "/proc/$(cat a.pid)/status"; }
+
+# A limit on the file's size stands in for a disk that fills in the middle of a record.
+full_disk() (
+  begin full_disk
+  command -v prlimit > /dev/null || { echo "there's no prlimit" > "$SKIP_FILE"; return; }
+  printf '%9000s' 'a line that was cut short' > log
+  start_shedder log
+  await has_logged started a
+  prlimit --pid $shedder --fsize=$(($(wc -c < log) + 100)):
+  stall 50.00
+  await is_paused
+  sleep 1
+  ! has_logged paused a || fail "the disk wasn't full"
+  prlimit --pid $shedder --fsize=unlimited:
+  await has_logged paused c
+  stop_shedder
+  tail -n +2 log | has_only_records || fail "a line isn't one whole record"
+  [ "$(sed -n 2,7p log | story)" = 'started c,started b,started a,paused a,paused b,paused c' ] ||
+    fail "the records are wrong"
+)
+
+# Nobody even opens it until the workers have been paused.
+named_pipe() (
+  begin named_pipe
+  mkfifo pipe
+  start_shedder pipe
+  stall 50.00
+  await is_paused
+  cat pipe > log &
+  reader=$!
+  await has_logged paused c
+  stop_shedder
+  wait $reader
+  has_only_records < log || fail "a line isn't one whole record"
+  [ "$(head -4 log | story)" = 'started c,started b,started a,paused a' ] || fail "the records are wrong"
+)
+
 runs=
-for scene in progress_bar missing_folder; do
+for scene in progress_bar missing_folder noisy_worker full_disk named_pipe; do
   $scene &
   runs="$runs $!"
 done
