@@ -5,7 +5,6 @@
 - **Is a worker that ends by itself started again?** Here it isn't, whatever its exit code, since a batch job that has finished mustn't run twice.
 - **Should a process that the shedder may not signal, as under sudo, hold back the shedding?** Here it doesn't, unless it's the worker's first process. It's logged and keeps running, so rule 3 doesn't hold of it. To wait for it would leave the machine unprotected for as long as it ran.
 - **Should the workers be put in cgroups?** Here they aren't, so no privileges are needed, and each process is found in /proc and signaled. A cgroup's freezer would reach processes under sudo, couldn't be undone by a SIGCONT, would be invisible to the worker, and would be quicker for a large farm.
-- **Should the log have a stream of its own?** Here the workers share it. So they can fill that pipe, and a line that a worker hasn't finished ends up in front of the next record's JSON.
 - **May a woken worker be paused again while a less important one can't be?** Here it is, though rule 3 forbids that to the letter, since the alternative is to leave both running.
 - **Does rule 2 cover runs that differ in more than their figures?** Here it doesn't. A run with lower figures can have more shed if one of its readings is rejected, one of its restores is postponed, or a worker ends sooner in the other run. To prevent the first two would break rule 5 or rule 4.
 - **Should the shedder keep its own memory from being paged out?** Here it doesn't, since that needs a privilege. So it can be stalled along with the workers, and then decides late.
@@ -29,7 +28,10 @@
 - A `records dropped` record has the time of the first record that it counts, and isn't one of the 10,000 that may wait.
 - If the log's reader has gone, as after `| head`, records wait in case a named pipe gets another, but the exit doesn't wait for them.
 - A signal that comes after the last worker has gone still ends the wait for the log, no sooner than 5 seconds after that worker went. Records that are still waiting then are lost, as they are if the shedder is killed or panics.
-- If standard error is a file whose disk fills in the middle of a record, that part stays, in front of the whole record.
+- If the disk fills in the middle of a record, that part is cut off the `--log` file again. It stays if the log is standard error, in front of the whole record, or if the file can't be cut, on a line of its own.
+- If the `--log` file doesn't end with a newline, one is added before the first record. The file is kept open, so to rotate it, copy it and empty it.
+- `--log` may name a pipe or a terminal. A named pipe needn't have a reader yet.
+- A wrong config or command line is only reported on standard error. Any later reason for an exit with 2 is also a record, `can't begin`.
 - A reading is also rejected if it lacks the `some` or the `full` line, repeats a line or a field, or has an average outside 0 to 100. Unknown lines and fields are ignored.
 - A rejected reading is logged. It sheds and restores nobody, and starts the waits for a stop and for a restore again.
 - Over three seconds without a reading starts the wait for a restore again, but not the wait for a stop.

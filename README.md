@@ -12,9 +12,11 @@ It runs until every worker has ended, or until SIGTERM, SIGINT or SIGHUP. It exi
     printf '%s avg10=35.00 avg60=0.00 avg300=0.00 total=1\n' some full > tmp/pressure
     tmp/main example.json --pressure tmp/pressure
 
-Each decision is a line of JSON on standard error: `paused`, `stopped`, `resumed` or `restarted`, with the worker and all eight figures. The first two also name the threshold that was reached. The workers write there too.
+Each decision is a record in the log, which is a line of JSON: `paused`, `stopped`, `resumed` or `restarted`, with the worker and all eight figures. The first two also name the threshold that was reached.
 
-The shedding never waits for the log. While that can't take a record, up to 10,000 wait, each with the time and figures that it was made with. Newer ones are dropped, and one `records dropped` in their place gives their `count`. The shedder writes what's waiting before it exits, but after a signal it waits at most 5 seconds for that once its last worker has gone.
+The log is on standard error. The workers write there too, so their output can land in front of a record. To prevent that, pass `--log FILE`. The records are then added to that file, which is made if it's missing, and standard error is left to the workers and to the reason for an exit with 2.
+
+The shedding never waits for the log. While that can't take a record, as when a pipe's reader has stalled or the disk is full, up to 10,000 wait, each with the time and figures that it was made with. Newer ones are dropped, and one `records dropped` in their place gives their `count`. The shedder writes what's waiting before it exits, but after a signal it waits at most 5 seconds for that once its last worker has gone.
 
 If something else wakes a paused worker, the next reading pauses it again, and logs `paused again`. Checking for that takes 1 to 2% of a core for every 100 paused workers.
 

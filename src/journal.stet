@@ -5,7 +5,7 @@ import sockets
 import system { LogField, LogLevel, LogRecord }
 import tasks
 import ./backlog { Backlog, Entry }
-import ./outlet { Outlet }
+import ./outlet { LineWriter, Outlet }
 
 const retry_interval = 200ms
 
@@ -15,7 +15,7 @@ const max_wait_at_exit = 5s
 const changed = tasks.Notify.new()
 
 pub locked port Records = Journal { add, first, remove_first, phase, enter }
-locked port Writer = cores.Crew<Outlet>
+locked port Threads = cores.Crew<()>
 
 // It's `closing` once the last record has been made, and `closed` once the writer has finished.
 pub type Phase = open | closing | closed
@@ -61,18 +61,18 @@ pub fn write_during(
   signals: sockets.SignalQueue,
   work: concurrent fn() -> Finished,
 ) -> u8 {
-  with Writer = cores.Crew<Outlet>.new(max_threads: 1) {
+  with Threads = cores.Crew<()>.new(max_threads: 1) {
     cores.with_threads(
-      Writer,
+      Threads,
       () => {
-        if not Writer.start(outlet) { fail NoThread {} }
+        if not Threads.start(()) { fail NoThread {} }
         Finished { exit_code, was_signaled } = work()
 
         // Nothing else can end a thread that's blocked in a write.
         if not close(signals, was_signaled) { tasks.quit(exit_code) }
         exit_code
       },
-      started => write_records(started),
+      _ => write_records(outlet),
     )
   }
 }
@@ -90,14 +90,15 @@ fn close(signals: sockets.SignalQueue, was_signaled: Bool) -> Bool {
   )
 }
 
-fn write_records(take outlet: Outlet) {
+fn write_records(outlet: Outlet) {
+  var writer = LineWriter.new(outlet)
   loop {
     _ = changed.wait_until(
       forever,
       () => Records.first() is not none or Records.phase() is :closing,
     )
     entry = Records.first() else break
-    match outlet.write(line_of(entry)) {
+    match writer.write(line_of(entry)) {
       :written => Records.remove_first()
       // A named pipe may get a new reader, but that's no reason never to exit.
       :hung_up if Records.phase() is :closing => break

@@ -353,3 +353,69 @@ test "of 10,005 records that can't be written, the last 5 are counted in their p
   expect story[10_000..] == ["records dropped", "shutting down"]
   expect field_of(log_lines()[10_000], "count") == "5"
 }
+
+fn log_to(path: Str) { Env.arguments = ["farm.json", "--log", copy path] }
+
+fn lines_in(path: Str) -> List<Text> { Fs.files[path].utf8_lossy().lines().map(line => copy line) }
+
+test "with --log, the records are added to that file, on lines of their own, and go nowhere else" {
+  log_to("log")
+  earlier = each<Str?>(none, "", "a line\n", "a line")
+  if earlier is some(text) { Fs.files["log"] = copy text.bytes }
+  expect play(() => stall_for(2s, 10)) == 0
+
+  kept = (earlier else "").lines()
+  expect lines_in("log")[..kept.size] == kept.map(line => copy line)
+  expect lines_in("log")[kept.size..].map(event_of).join(", ")
+    == "started release, started tests, started nightly, paused nightly, shutting down"
+  expect Stderr.bytes.is_empty() and Log.lines.is_empty()
+}
+
+test "a device can be the log" {
+  log_to("/dev/console")
+  Fs.files["/dev/console"] = []
+  end_workers_at_10s()
+  expect main() == 1 and lines_in("/dev/console").size == 6
+}
+
+test "if the log can't be opened, nothing is started" {
+  log_to("missing/log")
+  expect main() == 2 and Exec.calls.is_empty()
+  expect Log.lines == [`shedder: "missing/log": no such file or folder`]
+}
+
+test "with --log, the reason that it can't begin is in the file and on standard error" {
+  log_to("log")
+  Exec.register("tests", Script { runnable: false })
+  reason = "can't start tests: its command isn't a program"
+  expect main() == 2
+  expect Log.lines == ["shedder: {reason}"]
+  expect lines_in("log").any(line => field_of(line, "reason") == reason)
+}
+
+type FreeBytes = Int where 0 <= it <= 1500
+
+test "wherever the disk fills, the file has only whole records, and the rest follow" (
+  free_bytes: FreeBytes,
+) {
+  log_to("log")
+  Fs.free_bytes = free_bytes
+  _ = play(() => {
+    stall_for(3s, 70)
+    expect Exec.signals == [:stop, :stop, :stop]
+    expect Fs.files["log"].last() is none | some('\n')
+    Fs.free_bytes = 1_000_000
+  })
+
+  expect lines_in("log").map(event_of)[..7].join(", ")
+    == "started release, started tests, started nightly, "
+      + "paused nightly, paused tests, paused release, shutting down"
+}
+
+test "if a part of a record can't be taken back, the whole one gets a line of its own" {
+  log_to("log")
+  Fs.free_bytes = 10
+  Disk.resize.answer_next(:failed(:denied))
+  _ = play(() => { Fs.free_bytes = 1_000_000 })
+  expect lines_in("log")[0].size == 10 and event_of(lines_in("log")[1]) == "started release"
+}
