@@ -167,6 +167,23 @@ test "a paused worker that something else kills is restarted in its turn" {
   expect outcome == :no_worker_failed and count_logged("killed while paused") == 1
 }
 
+test "a paused worker that something else kills isn't stopped, and holds up no other stop" {
+  (killed, other) = each((1, 3), (3, 1))
+  _ = play(() => {
+    stall_for(1s, 10)
+    Workers.end(killed, :killed(9))
+    stall_for(6s, 10)
+    expect story_after_start() == "pause 1, pause 3, kill {other}"
+    stall_for(10s, 10)
+    stall_for(10s, 0)
+    expect story_after_start() == "pause 1, pause 3, kill {other}, start 3"
+    stall_for(2s, 0)
+  })
+
+  expect story_after_start() == "pause 1, pause 3, kill {other}, start 3, start 1"
+  expect count_logged("killed while paused") == 1 and count_logged("stopped") == 1
+}
+
 test "a running worker that has ended is never shed or restarted" {
   status = each<exec.ExitStatus>(:exited(0), :exited(1), :killed(9))
   outcome = play(() => {
