@@ -315,6 +315,9 @@ fn Shedder.carry_out(self, decision: Decision) -> Done {
 }
 
 fn Shedder.handle_exit(edit self, exit: Exit) {
+  // Only a running worker is paused, and only a paused one is stopped, so a dead one is neither.
+  claim every worker in @policy.live_workers() { worker.id != exit.id }
+
   // A worker that was killed while it was shed keeps its place, so it's restored. No other does, so
   // a job that has ended is never run again.
   claim if exit.status is :killed(_) and (old @policy).is_shed(exit.id) {

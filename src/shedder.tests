@@ -106,6 +106,8 @@ FakeWorkers is Workers {
   }
 
   fn kill(edit self, id: Size) {
+    // A stop frees nothing if the worker's exit has been reported already.
+    expect @has_process(id)
     @check_shedding(id)
     @check_waits(id)
     @story.push("kill {id}")
@@ -426,7 +428,7 @@ table Victim | id: Size {
 type Mishap = woken(Victim) | unlisted(Victim) | finishes(Victim) | killed(Victim) | pause_refused
 type Mishaps = List<(Mishap, Spell, SpellSeconds)> where it.size <= 12
 
-// The fake checks the order at each pause and stop.
+// The fake checks the order at each pause and stop, and that there's something to stop.
 test "whatever befalls the workers, none is shed while a less important one runs" (
   mishaps: Mishaps,
 ) {
