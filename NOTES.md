@@ -42,7 +42,7 @@
 - A paused worker whose processes can't be listed or checked is paused again at each reading. While it can't be wholly paused, pausing a more important worker is postponed, but it can itself be stopped, and others can be restored.
 - If the worker that's next to be restored ends, or can't be restarted, that counts as its turn, and the one behind it waits a step. The step after a stop is counted from its SIGKILL, and the step after a restore from its reading.
 - When a worker's first process ends, or the shedder is killed, the worker's other processes are killed. That's done by a keeper process, named stet-exec. If the keeper is itself killed, those outside the worker's process group are only killed if they're paused.
-- A paused worker that something else kills, such as the kernel's OOM killer, is restarted in its turn. Until then it counts as paused, so it may still be logged as `stopped` and use up a step. A running one that's killed counts as failed.
+- A paused worker that something else kills, such as the kernel's OOM killer, counts as stopped once it's logged as `killed while paused`. That neither uses up nor begins a step, and it's restarted in its turn. A running one that's killed counts as failed.
 - A decision that can't be carried out is logged as `postponed`, and is tried again at each reading that still calls for it. Later decisions wait behind it, to keep the order.
 - A stopped worker isn't restarted until its last process has gone. If its program is missing or can't be run by then, it counts as failed, and the others go on.
 - Shutdown is the one exception to rule 5: paused workers are woken, most important first, to handle their SIGTERM. Stopped ones stay stopped. Neither the waking nor the exits are logged.

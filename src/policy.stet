@@ -32,6 +32,8 @@ type Entry {
   high_since: MonotonicTime? = none,
   // When it was last paused. On a machine that's stalling, that may be long after the reading.
   paused_at: MonotonicTime? = none,
+  // It's shed, and has been killed, whether by a stop or by something else.
+  is_stopped: Bool = false,
 }
 
 data Sample { time: MonotonicTime, reading: Reading? }
@@ -39,10 +41,8 @@ data Sample { time: MonotonicTime, reading: Reading? }
 pub type Policy {
   pub readonly thresholds: List<Threshold>,
   pub readonly times: HoldTimes,
-  // Least important first. Those before `stopped` are stopped, those from there to `shed` are
-  // paused, and the rest run.
+  // Least important first. Those before `shed` are paused or stopped, and the rest run.
   entries: List<Entry>,
-  stopped: Size = 0,
   shed: Size = 0,
   // The time of the latest reading.
   pub readonly now: MonotonicTime,
@@ -69,7 +69,8 @@ pub type Policy {
   claim every entry in @entries {
     (entry.high_since is not none) == @calls_for_shedding(entry.worker)
   }
-  claim @stopped <= @shed <= @entries.size
+  claim @shed <= @entries.size
+  claim every at in @shed..@entries.size { not @entries[at].is_stopped }
   claim every at in 0..@shed { @entries[at].paused_at is not none }
   claim every i in 0..@entries.size {
     every j in i + 1..@entries.size {
@@ -83,7 +84,7 @@ pub spec fn Policy.shed_workers(self) -> [Worker] { @entries[..@shed].map(entry 
 
 // The workers that are paused or running.
 pub spec fn Policy.live_workers(self) -> [Worker] {
-  @entries[@stopped..].map(entry => entry.worker)
+  @entries.filter(entry => not entry.is_stopped).map(entry => entry.worker)
 }
 
 pub spec fn Policy.running_workers(self) -> [Worker] {
@@ -152,12 +153,13 @@ spec fn Policy.low_since_after(self, now: MonotonicTime, reading: Reading?) -> M
 pub fn Policy.observe(edit self, now: MonotonicTime, reading: Reading?) {
   claim @shed_workers() == (old self).shed_workers()
   claim @history == old @history + [Sample { time: now, reading }]
-  claim @now == now and @stopped == old @stopped
+  claim @now == now
   claim @low_since == (old self).low_since_after(now, reading)
   claim @entries.size == (old @entries).size
   claim every at, entry in @entries {
     entry.worker == (old @entries)[at].worker
       and entry.paused_at == (old @entries)[at].paused_at
+      and entry.is_stopped == (old @entries)[at].is_stopped
       and (entry.high_since is not none)
         == (reading is some(figures) and levels.sheds(@thresholds, figures, entry.worker.priority))
   }
@@ -187,11 +189,13 @@ fn Policy.has_waited_a_step(self, latest: MonotonicTime?) -> Bool {
   if latest is some(time) { @now - time >= @times.step } else { true }
 }
 
-fn Policy.is_stop_due(self) -> Bool {
-  if @stopped == @shed { return false }
-  since = @entries[@stopped].high_since else return false
-  paused_at = @entries[@stopped].paused_at else panic("a shed worker has been paused")
-  @now - max(since, paused_at) >= @times.stop_after and @has_waited_a_step(@last_stop)
+// Returns the position of the least important paused worker, if it's due to be stopped.
+fn Policy.due_stop(self) -> Size? {
+  at = try @entries[..@shed].find_where(entry => not entry.is_stopped)
+  since = try @entries[at].high_since
+  paused_at = @entries[at].paused_at else panic("a shed worker has been paused")
+  has_waited = @now - max(since, paused_at) >= @times.stop_after
+  if has_waited and @has_waited_a_step(@last_stop) { at } else { none }
 }
 
 fn Policy.is_restore_due(self) -> Bool {
@@ -221,8 +225,9 @@ pub fn Policy.next_decision(self) -> Decision? {
 
   // Only a worker that has been paused for the whole wait is stopped.
   claim if result is some(decision) and decision.action is :stop {
-    any at in @stopped..@shed {
+    any at in 0..@shed {
       @entries[at].worker == decision.worker
+        and not @entries[at].is_stopped
         and @entries[at].paused_at is some(time)
         and @now - time >= @times.stop_after
     }
@@ -243,8 +248,8 @@ pub fn Policy.next_decision(self) -> Decision? {
     }
   }
 
-  if @is_stop_due() {
-    return Decision { action: :stop, worker: @entries[@stopped].worker }
+  if @due_stop() is some(at) {
+    return Decision { action: :stop, worker: @entries[at].worker }
   }
 
   if @is_pause_due() {
@@ -288,8 +293,14 @@ pub fn Policy.record(edit self, decision: Decision, done_at: MonotonicTime) {
   claim if decision.action is :stop { @next_decision()?.action != :stop }
 
   claim @history == old @history and @now == old @now
-  claim @stopped
-    == if decision.action is :stop { old @stopped + 1 } else { min(old @stopped, @shed) }
+  claim every at, entry in @entries {
+    entry.is_stopped
+      == if entry.worker == decision.worker {
+        decision.action is :stop
+      } else {
+        (old @entries)[at].is_stopped
+      }
+  }
 
   match decision.action {
     :pause => {
@@ -298,12 +309,12 @@ pub fn Policy.record(edit self, decision: Decision, done_at: MonotonicTime) {
       @last_restore = none
     }
     :stop => {
-      @stopped += 1
+      @entries[@position_of(decision.worker.id)].is_stopped = true
       @last_stop = max(@now, done_at)
     }
     :restore => {
       @shed -= 1
-      @stopped = min(@stopped, @shed)
+      @entries[@shed].is_stopped = false
       @last_restore = @now
     }
   }
@@ -321,7 +332,34 @@ pub fn Policy.state_of(self, id: Size) -> State {
   claim (result is not :running) == @is_shed(id)
 
   at = @position_of(id)
-  if at < @stopped { :stopped } else if at < @shed { :paused } else { :running }
+  if @entries[at].is_stopped { :stopped } else if at < @shed { :paused } else { :running }
+}
+
+// True if this worker now counts as stopped, and nothing else has changed since `before`.
+pub spec fn Policy.has_marked_stopped(self, before: Policy, id: Size) -> Bool {
+  @has_same_settings(before)
+    and @now == before.now
+    and @shed == before.shed
+    and @low_since == before.low_since
+    and @last_stop == before.last_stop
+    and @last_restore == before.last_restore
+    and @history == before.history
+    and @entries.size == before.entries.size
+    and every at, entry in @entries {
+      entry.worker == before.entries[at].worker
+        and entry.high_since == before.entries[at].high_since
+        and entry.paused_at == before.entries[at].paused_at
+        and entry.is_stopped == (entry.worker.id == id or before.entries[at].is_stopped)
+    }
+}
+
+// Records that a shed worker has been killed. It keeps its place, and no step is used up or begun.
+pub fn Policy.mark_stopped(edit self, id: Size) {
+  proved require @is_shed(id)
+
+  claim @has_marked_stopped(old self, id)
+
+  @entries[@position_of(id)].is_stopped = true
 }
 
 // True if this worker has gone since `before`, and the others are as they were.
@@ -333,7 +371,6 @@ pub spec fn Policy.has_forgotten(self, before: Policy, id: Size) -> Bool {
       before.entries[at].worker.id == id
         and @entries == before.entries[..at] + before.entries[at + 1..]
         and @shed == before.shed - if at < before.shed { 1 } else { 0 }
-        and @stopped == before.stopped - if at < before.stopped { 1 } else { 0 }
         and @last_restore == if at + 1 == before.shed { @now } else { before.last_restore }
     }
 }
@@ -349,15 +386,21 @@ pub fn Policy.forget(edit self, id: Size) {
   // back sooner than in a run whose lower figures had already let this one be restored.
   if at + 1 == @shed { @last_restore = @now }
 
-  if at < @stopped { @stopped -= 1 }
   if at < @shed { @shed -= 1 }
 }
 
 // Least important first.
 pub fn Policy.paused_workers(self) -> List<Worker> {
   claim result + @running_workers() == @live_workers()
+  claim every worker in result {
+    any at in 0..@shed {
+      @entries[at].worker == worker and not @entries[at].is_stopped
+    }
+  }
 
-  @entries[@stopped..@shed].map(entry => entry.worker)
+  claim every at in 0..@shed { @entries[at].is_stopped or result.has(@entries[at].worker) }
+
+  @entries[..@shed].filter(entry => not entry.is_stopped).map(entry => entry.worker)
 }
 
 pub fn Policy.has_worker(self, id: Size) -> Bool { @entries.any(entry => entry.worker.id == id) }

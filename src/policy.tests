@@ -119,6 +119,15 @@ test "stopped workers come back last, and are paused before they're stopped agai
   expect policy.react_for(4, 10) == "pause 0|||stop 0"
 }
 
+test "a worker that's killed while paused uses no step, and comes back in its turn" {
+  var policy = policy_for([1, 2], HoldTimes { stop_after: 3s, restore_after: 2s, step: 5s })
+  expect policy.react_for(2, 50) == "pause 0, pause 1|"
+  policy.mark_stopped(0)
+  expect policy.react_for(9, 50) == "|stop 1|||||||"
+  expect policy.react_for(8, 0) == "||restore 1|||||restore 0"
+  expect policy.react_for(4, 10) == "pause 0|||stop 0"
+}
+
 test "a worker that has ended is skipped, whatever state it was in" {
   var policy = policy_for([1, 1, 2, 3, 3])
   expect policy.react_for(4, 30) == "pause 0, pause 1, pause 2|||stop 0"
@@ -212,10 +221,17 @@ fn Model.end(edit self, id: Size) -> Bool {
   was_there
 }
 
+// Something else kills the worker if it's shed, and then this returns true.
+fn Model.kill(edit self, id: Size) -> Bool {
+  is_shed = @shed.any(((other, _)) => other == id)
+  if is_shed { @stopped.add(id) }
+  is_shed
+}
+
 type WorkerId = Int where 0 <= it < 5
 type Repeats = Int where 1 <= it <= 8
 type Gap = Int where 1 <= it <= 4
-type Step = read(Spell, Repeats) | read_late(Spell, Gap) | end(WorkerId)
+type Step = read(Spell, Repeats) | read_late(Spell, Gap) | end(WorkerId) | kill(WorkerId)
 
 table Spell  | stall: Percent? {
   calm       | 4
@@ -236,6 +252,10 @@ test "the policy makes each decision just when a plain model does" (steps: List<
       :read_late(spell, gap) => (spell, 1, Int(gap))
       :end(id) => {
         if model.end(id) { policy.forget(id) }
+        continue
+      }
+      :kill(id) => {
+        if model.kill(id) { policy.mark_stopped(id) }
         continue
       }
     }

@@ -112,6 +112,7 @@ fn Shedder.watch(edit self, pressure_file: Path, signals: sockets.SignalQueue) -
   claim never uses Workers except [Shedder.react, Workers.wait, Workers.next_exit]
   claim never uses Policy.observe except [Shedder.react]
   claim never uses Policy.record except [Shedder.react]
+  claim never uses Policy.mark_stopped except [Shedder.handle_exit]
   claim never uses Policy.forget except [Shedder.react, Shedder.handle_exit]
 
   var next_reading = Clock.monotonic()
@@ -321,7 +322,7 @@ fn Shedder.handle_exit(edit self, exit: Exit) {
   // A worker that was killed while it was shed keeps its place, so it's restored. No other does, so
   // a job that has ended is never run again.
   claim if exit.status is :killed(_) and (old @policy).is_shed(exit.id) {
-    identical(@policy, old @policy)
+    @policy.has_marked_stopped(old @policy, exit.id)
   } else {
     @policy.has_forgotten(old @policy, exit.id)
   }
@@ -330,7 +331,10 @@ fn Shedder.handle_exit(edit self, exit: Exit) {
   match (exit.status, @policy.state_of(exit.id)) {
     // A worker that's killed while it's shed keeps its place, and is restarted in its turn.
     (:killed(_), :stopped) => logging.info("exited", fields)
-    (:killed(_), :paused) => logging.warn("killed while paused", fields)
+    (:killed(_), :paused) => {
+      @policy.mark_stopped(exit.id)
+      logging.warn("killed while paused", fields)
+    }
     // This may be a shed worker too, if it ended just before its signal came.
     (:exited(0), _) => {
       @policy.forget(exit.id)

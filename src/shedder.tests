@@ -490,7 +490,8 @@ test "runs in which workers end, in one or in both, can be compared" {
 
   (lower, higher) = compare_runs(farm(), start, events) else panic("they weren't compared")
   expect lower.paused_workers().map(worker => worker.id) == [1]
-  expect higher.paused_workers().map(worker => worker.id) == [1, 0, 2]
+  expect higher.paused_workers().map(worker => worker.id) == [0, 2]
+  expect higher.state_of(1) is :stopped
 }
 
 fn both_read(time: MonotonicTime, lower: Percent, higher: Percent) -> Event {
