@@ -40,8 +40,10 @@ story() {
 cat > worker.sh <<'END'
 trap "$2" TERM
 echo $$ > $1.pid
-sleep 120 &
-wait
+while :; do
+  sleep 120 &
+  wait
+done
 END
 
 worker() {
@@ -87,4 +89,30 @@ killed_while_paused() (
   wait $shedder || fail "the exit code was $?"
 )
 
-killed_while_paused
+shutdown() (
+  start_shedder shutdown "$(worker a 1 'exit 0'), $(worker b 2 :), $(worker c 3 'exit 3')" \
+    '"stop_after_seconds": 60, "step_seconds": 1, "shutdown_grace_seconds": 2'
+  await test -s c.pid
+  stall 50.00
+  await has_logged paused b
+  kill $shedder
+  wait $shedder || fail "the exit code was $?"
+
+  woken='paused a,paused b,shutting down term,woken b,woken a'
+  a='exited a exit_code 0' b='exited b signal 9' c='exited c exit_code 3'
+  case $(story) in
+    "$woken,$a,$c,$b" | "$woken,$c,$a,$b") ;;
+    *) fail "the records are wrong" ;;
+  esac
+  [ $(($(time_of exited b) - $(time_of 'shutting down'))) -ge 2000 ] || fail "b was killed early"
+)
+
+runs=
+for scene in killed_while_paused shutdown; do
+  $scene &
+  runs="$runs $!"
+done
+
+code=0
+for run in $runs; do wait "$run" || code=1; done
+exit $code
