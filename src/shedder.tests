@@ -42,11 +42,18 @@ shared type FakeWorkers {
   killed_at: MonotonicTime? = none,
   // A pause leaves a part of each of these running.
   unlisted: Set<Size> = Set(),
+  // Those that the shedder has killed and not restarted.
+  killed: Set<Size> = Set(),
+  // For comparing with the log: every exit, and the paused workers that were asked to exit.
+  all_exits: List<Exit> = [],
+  woken_to_exit: List<Size> = [],
 }
 
 fn FakeWorkers.end(edit self, id: Size, status: exec.ExitStatus) {
   @paused.swap_remove(id)
-  if @alive.swap_remove(id) { @exits.push_back(Exit { id, status }) }
+  if not @alive.swap_remove(id) { return }
+  @exits.push_back(Exit { id, status })
+  @all_exits.push(Exit { id, status })
 }
 
 // As a SIGCONT from outside does.
@@ -76,6 +83,7 @@ FakeWorkers is Workers {
     expect not @alive.has(id)
     @alive.add(id)
     @shed.swap_remove(id)
+    @killed.swap_remove(id)
     @story.push("start {id}")
     :started
   }
@@ -110,6 +118,7 @@ FakeWorkers is Workers {
     expect @has_process(id)
     @check_shedding(id)
     @check_waits(id)
+    @killed.add(id)
     @story.push("kill {id}")
     if not @ignores_kills { @end(id, :killed(9)) }
   }
@@ -119,7 +128,12 @@ FakeWorkers is Workers {
   }
 
   fn next_exit(edit self) -> Exit? { @exits.pop_front() }
-  fn ask_to_exit(edit self, id: Size) { @end(id, :canceled) }
+
+  fn ask_to_exit(edit self, id: Size) {
+    if @alive.has(id) and @shed.has(id) and not @killed.has(id) { @woken_to_exit.push(id) }
+    @end(id, if id == 0 { :killed(9) } else { :exited(id) })
+  }
+
   fn finish(self) -> Workers.finish { :finished }
 }
 
@@ -428,24 +442,28 @@ table Victim | id: Size {
 type Mishap = woken(Victim) | unlisted(Victim) | finishes(Victim) | killed(Victim) | pause_refused
 type Mishaps = List<(Mishap, Spell, SpellSeconds)> where it.size <= 12
 
+fn suffer(mishaps: Mishaps) {
+  stall_for(1s, 10)
+  for (mishap, spell, seconds) in mishaps {
+    match mishap {
+      :woken(victim) => Workers.wake(victim.id)
+      :unlisted(victim) => Workers.unlisted.add(victim.id)
+      :finishes(victim) => Workers.end(victim.id, :exited(0))
+      :killed(victim) => Workers.end(victim.id, :killed(9))
+      :pause_refused =>
+        Workers.pause.answer_next(:failed(CannotSignal { signal: :stop, cause: :denied }))
+    }
+
+    stall_for(1s * seconds, spell.stall)
+  }
+}
+
 // The fake checks the order at each pause and stop, and that there's something to stop.
 test "whatever befalls the workers, none is shed while a less important one runs" (
   mishaps: Mishaps,
 ) {
   _ = play(() => {
-    stall_for(1s, 10)
-    for (mishap, spell, seconds) in mishaps {
-      match mishap {
-        :woken(victim) => Workers.wake(victim.id)
-        :unlisted(victim) => Workers.unlisted.add(victim.id)
-        :finishes(victim) => Workers.end(victim.id, :exited(0))
-        :killed(victim) => Workers.end(victim.id, :killed(9))
-        :pause_refused =>
-          Workers.pause.answer_next(:failed(CannotSignal { signal: :stop, cause: :denied }))
-      }
-
-      stall_for(1s * seconds, spell.stall)
-    }
+    suffer(mishaps)
 
     // Once the trouble is over, every worker is shed, and then each one that's left comes back.
     Workers.unlisted.clear()
@@ -454,6 +472,37 @@ test "whatever befalls the workers, none is shed while a less important one runs
     stall_for(20s, 0)
     expect Workers.is_running(2) and Workers.paused.is_empty()
   })
+}
+
+// The fields of each line that has one of these messages.
+fn logged_fields(messages: [Str]) -> List<Text> {
+  Log.lines.filter_map(line => {
+    (_, rest) = line.cut_text(": ")
+    (message, fields) = (try rest).cut_text(" worker=")
+    if messages.has(message) { copy try fields } else { none }
+  })
+}
+
+fn fields_for(id: Size) -> Text { "\"w{id}\" priority={priorities[id]}" }
+
+test "whatever state the workers are in at shutdown, the log has each waking and each exit" (
+  mishaps: Mishaps,
+  ignores_kills: Bool,
+) {
+  Workers.ignores_kills = ignores_kills
+  outcome = play(() => suffer(mishaps))
+  expect Workers.alive.is_empty()
+  expect logged_fields(["woken"]) == Workers.woken_to_exit.map(fields_for)
+  expect logged_fields(["exited", "finished", "failed", "killed while paused"])
+    == Workers.all_exits.map(exit => match exit.status {
+      :exited(code) => "{fields_for(exit.id)} exit_code={code}"
+      else => "{fields_for(exit.id)} signal=9"
+    })
+
+  // No exit at shutdown is a failure.
+  expect (outcome is :worker_failed) == (count_logged("failed") > 0)
+  at = Log.lines.find_where(line => line.contains("shutting down")) else panic("it's logged")
+  expect not Log.lines[at..].any(line => line.contains("failed"))
 }
 
 type DelayMs = Int where 0 <= it <= 4000
