@@ -45,5 +45,6 @@
 - A paused worker that something else kills, such as the kernel's OOM killer, counts as stopped once it's logged as `killed while paused`. That neither uses up nor begins a step, and it's restarted in its turn. A running one that's killed counts as failed.
 - A decision that can't be carried out is logged as `postponed`, and is tried again at each reading that still calls for it. Later decisions wait behind it, to keep the order.
 - A stopped worker isn't restarted until its last process has gone. If its program is missing or can't be run by then, it counts as failed, and the others go on.
-- Shutdown is the one exception to rule 5: paused workers are woken, most important first, to handle their SIGTERM. Stopped ones stay stopped. Neither the waking nor the exits are logged.
+- Shutdown is the one exception to rule 5: paused workers are woken, most important first, to handle their SIGTERM. Stopped ones stay stopped.
+- An `exited` at shutdown comes once the worker's last process has gone, and has the exit code or signal of its first. If that's still there 10 seconds after its SIGKILL, the record has a `status` instead. These records are also made when a failed start ends the run.
 - At shutdown, processes that outlive their worker's first one get at most 60 seconds, even if the grace period is longer.

@@ -107,7 +107,16 @@ pub Crew is Workers {
   fn next_exit(edit self) -> Exit? {
     :exited(id, result) = try @processes.next() else panic("no worker has a pipe")
     @kill_leftovers(id)
-    Exit { id, status: result.status }
+
+    // After `ask_to_exit`, the status only says that it was asked.
+    status: exec.ExitStatus = match result.stop_result {
+      some(:exited(code)) => :exited(code)
+      some(:killed(signal)) => :killed(signal)
+      some(:timed_out) => :timed_out
+      some(:gone) | none => result.status
+    }
+
+    Exit { id, status }
   }
 
   fn ask_to_exit(edit self, id: Size) {
@@ -116,10 +125,7 @@ pub Crew is Workers {
     @processes.stop(id)
   }
 
-  fn finish(edit self) -> Workers.finish {
-    @processes.stop_all()
-    :finished
-  }
+  fn have_all_exited(self) -> Bool { @processes.is_empty() }
 }
 
 fn start_process(worker: WorkerConfig) -> exec.Child {

@@ -91,6 +91,8 @@ fn events() -> List<Text> { log_lines().map(event_of) }
 
 fn story_after_start() -> Text { events()[3..].join(", ") }
 
+const all_exited = "exited release, exited tests, exited nightly"
+
 fn has_logged(text: Str) -> Bool { log_lines().any(line => line.contains(text)) }
 
 fn last_for(name: Str, time: Duration, code: Int = 0) {
@@ -131,7 +133,8 @@ test "a worker that fails is logged, and isn't started again" {
   last_for("tests", 5s, code: 3)
   Signals.after(1m, :term)
   expect main() == 1
-  expect story_after_start() == "failed tests, shutting down" and has_logged(`"exit_code":"3"`)
+  expect story_after_start() == "failed tests, shutting down, exited release, exited nightly"
+  expect has_logged(`"exit_code":"3"`)
   expect Exec.calls.size == 3
 }
 
@@ -142,12 +145,15 @@ test "at a signal, the workers get SIGTERM, and SIGKILL after the grace period" 
   expect main() == 0
   expect Exec.signals.count(signal => signal == :term) == 3 and Exec.signals.has(:kill)
   expect (Clock.monotonic() - began).seconds() == 15
+  expect has_logged(`"exited","worker":"nightly","priority":"1","signal":"15"`)
+  expect log_lines().last() is some(line) and line.ends_with(`"tests","priority":"2","signal":"9"}`)
 }
 
 test "a worker that can't be started ends the run" {
   Exec.register("tests", Script { runnable: false })
   expect main() == 2
   expect has_logged("can't start tests: its command isn't a program")
+  expect events() == ["started release", "exited release", "can't begin"]
   expect Exec.calls == [["release"], ["tests"]] and Exec.signals.has(:term)
 }
 
@@ -179,7 +185,7 @@ test "workers are paused, stopped and restored as pressure rises and falls" {
 
   expect story_after_start()
     == "paused nightly, paused tests, paused release, stopped nightly, exited nightly, "
-      + "resumed release, resumed tests, restarted nightly, shutting down"
+      + "resumed release, resumed tests, restarted nightly, shutting down, {all_exited}"
   expect Exec.signals[..4] == [:stop, :stop, :stop, :kill]
   expect Exec.calls[3..] == [["nightly", "--all", "a b"]]
 }
@@ -218,13 +224,15 @@ test "a line without its total is never taken for low pressure" {
 test "a SIGSTOP that's refused is logged, and sent again at the next reading" {
   Exec.signal.answer_next(:failed(:denied))
   _ = play(() => stall_for(2s, 30))
-  expect story_after_start() == "postponed nightly, paused nightly, paused tests, shutting down"
+  expect story_after_start()
+    == "postponed nightly, paused nightly, paused tests, "
+      + "shutting down, woken tests, woken nightly, {all_exited}"
 }
 
 test "a restart is given up if the program has gone, but not if the machine is short of processes" {
-  (cause, ending, exit_code) = each<(system.FsError, Str, u8)>(
-    (:missing, "failed nightly", 1),
-    (:busy, "postponed nightly, restarted nightly", 0),
+  (cause, ending, exit_code) = each<(system.FsError, Text, u8)>(
+    (:missing, "failed nightly, shutting down, exited release, exited tests", 1),
+    (:busy, "postponed nightly, restarted nightly, shutting down, {all_exited}", 0),
   )
   expect play(() => {
     stall_for(15s, 10)
@@ -232,8 +240,7 @@ test "a restart is given up if the program has gone, but not if the machine is s
     stall_for(30s, 0)
   }) == exit_code
 
-  expect story_after_start()
-    == "paused nightly, stopped nightly, exited nightly, {ending}, shutting down"
+  expect story_after_start() == "paused nightly, stopped nightly, exited nightly, {ending}"
 }
 
 // The story, with the milliseconds from `began` to each record's time.
@@ -331,7 +338,7 @@ test "records that can be written within those 5 seconds are" {
       Stderr.failure = none
     },
   )
-  expect exit_code == 0 and story_after_start() == "shutting down"
+  expect exit_code == 0 and story_after_start() == "shutting down, {all_exited}"
 }
 
 test "of 10,005 records that can't be written, the last 5 are counted in their place" {
@@ -350,7 +357,7 @@ test "of 10,005 records that can't be written, the last 5 are counted in their p
   story = events()
   expect story[..3] == ["started release", "started tests", "started nightly"]
   expect story[3..10_000].all(event => event == "reading rejected")
-  expect story[10_000..] == ["records dropped", "shutting down"]
+  expect story[10_000..].join(", ") == "records dropped, shutting down, {all_exited}"
   expect field_of(log_lines()[10_000], "count") == "5"
 }
 
@@ -367,7 +374,8 @@ test "with --log, the records are added to that file, on lines of their own, and
   kept = (earlier else "").lines()
   expect lines_in("log")[..kept.size] == kept.map(line => copy line)
   expect lines_in("log")[kept.size..].map(event_of).join(", ")
-    == "started release, started tests, started nightly, paused nightly, shutting down"
+    == "started release, started tests, started nightly, paused nightly, "
+      + "shutting down, woken nightly, {all_exited}"
   expect Stderr.bytes.is_empty() and Log.lines.is_empty()
 }
 
@@ -407,9 +415,10 @@ test "wherever the disk fills, the file has only whole records, and the rest fol
     Fs.free_bytes = 1_000_000
   })
 
-  expect lines_in("log").map(event_of)[..7].join(", ")
+  expect lines_in("log").map(event_of).join(", ")
     == "started release, started tests, started nightly, "
-      + "paused nightly, paused tests, paused release, shutting down"
+      + "paused nightly, paused tests, paused release, "
+      + "shutting down, woken release, woken tests, woken nightly, {all_exited}"
 }
 
 test "if a part of a record can't be taken back, the whole one gets a line of its own" {

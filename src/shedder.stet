@@ -327,7 +327,7 @@ fn Shedder.handle_exit(edit self, exit: Exit) {
     @policy.has_forgotten(old @policy, exit.id)
   }
 
-  fields = @worker_fields(exit.id) + [status_field(exit.status)]
+  fields = @exit_fields(exit)
   match (exit.status, @policy.state_of(exit.id)) {
     // A worker that's killed while it's shed keeps its place, and is restarted in its turn.
     (:killed(_), :stopped) => logging.info("exited", fields)
@@ -351,8 +351,16 @@ fn Shedder.give_up_on(edit self, id: Size, fields: [Field]) {
 }
 
 fn Shedder.shut_down(self) {
-  for id in @policy.most_important_first() { Workers.ask_to_exit(id) }
-  _ = Workers.finish()
+  for id in @policy.most_important_first() {
+    is_paused = @policy.state_of(id) is :paused and Workers.has_process(id)
+    Workers.ask_to_exit(id)
+    if is_paused { logging.info("woken", @worker_fields(id)) }
+  }
+
+  while not Workers.have_all_exited() {
+    _ = Workers.wait()
+    while Workers.next_exit() is some(exit) { logging.info("exited", @exit_fields(exit)) }
+  }
 }
 
 fn Shedder.log_decision(self, worker: Worker, done: Done, reading: Reading?) {
@@ -366,6 +374,10 @@ type Field = (LogLine, LogLine)
 fn Shedder.worker_fields(self, id: Size) -> List<Field> {
   worker = @config.workers[id]
   [("worker", "{worker.name}"), ("priority", "{worker.priority}")]
+}
+
+fn Shedder.exit_fields(self, exit: Exit) -> List<Field> {
+  @worker_fields(exit.id) + [status_field(exit.status)]
 }
 
 fn status_field(status: exec.ExitStatus) -> Field {

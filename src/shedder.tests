@@ -134,7 +134,7 @@ FakeWorkers is Workers {
     @end(id, if id == 0 { :killed(9) } else { :exited(id) })
   }
 
-  fn finish(self) -> Workers.finish { :finished }
+  fn have_all_exited(self) -> Bool { @alive.is_empty() and @exits.is_empty() }
 }
 
 with Fs, Disk, Disks, FileInfo, FileControl = FakeDisk.new(),

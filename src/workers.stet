@@ -27,8 +27,8 @@ pub port Workers {
   // Sends SIGTERM, and SIGKILL after the grace period. A paused worker is woken to handle it.
   ask_to_exit(id: Size)
 
-  // Returns once every process is gone.
-  finish() within forever -> finished
+  // True once every process is gone, and every exit has been taken.
+  have_all_exited() readonly -> Bool
 }
 
 pub data Exit { id: Size, status: exec.ExitStatus }
