@@ -1,18 +1,12 @@
 # Notes
 
 ## Open questions about the spec
-- **Does a stopped worker get to clean up?** Here it doesn't: it gets SIGKILL while it's still paused. To handle SIGTERM it would have to run, and fault its memory back in, while more important workers are paused, which rule 3 forbids. So a worker has to be safe to kill and to start again.
-- **Is a worker that ends by itself started again?** Here it isn't, whatever its exit code, since a batch job that has finished mustn't run twice.
-- **Should a process that the shedder may not signal, as under sudo, hold back the shedding?** Here it doesn't, unless it's the worker's first process. It's logged and keeps running, so rule 3 doesn't hold of it. To wait for it would leave the machine unprotected for as long as it ran.
-- **Should the workers be put in cgroups?** Here they aren't, so no privileges are needed, and each process is found in /proc and signaled. A cgroup's freezer would reach processes under sudo, couldn't be undone by a SIGCONT, would be invisible to the worker, and would be quicker for a large farm.
-- **May a woken worker be paused again while a less important one can't be?** Here it is, though rule 3 forbids that to the letter, since the alternative is to leave both running.
-- **Does rule 2 cover runs that differ in more than their figures?** Here it doesn't. A run with lower figures can have more shed if one of its readings is rejected, one of its restores is postponed, or a worker ends sooner in the other run. To prevent the first two would break rule 5 or rule 4.
-- **Should the shedder keep its own memory from being paged out?** Here it doesn't, since that needs a privilege. So it can be stalled along with the workers, and then decides late.
+- **Should the exit wait for a log whose reader has gone?** Here it doesn't, and the waiting records are lost, since `shedder | head` would otherwise never end. It does wait for a reader that has only stalled, for a full disk, and for a named pipe in `--log` that has never had a reader.
 
 ## Rules that must always hold
 1. A pressure line that lacks an average or its total is rejected, and never read as zero.
-2. With the same thresholds, higher stall figures never leave fewer workers shed.
-3. No worker is paused or stopped while one of lower priority still runs unpaused.
+2. Of two runs that differ only in their figures, the one with higher stall figures never has fewer workers shed.
+3. No worker is paused or stopped while one of lower priority still runs unpaused. There are two exceptions: a descendant that may not be signaled, as under sudo, is logged and holds nothing back, and pausing a woken worker again waits for no other.
 4. Workers come back in the reverse of the order in which they were shed.
 5. No worker comes back until pressure has been low for the whole hold time.
 6. No worker is stopped until pausing it has been tried, and wasn't enough.
@@ -21,12 +15,16 @@
 9. While the shedder runs, every record is written once and in order, or is still waiting, or is counted as dropped.
 
 ## Other rules
+- A stop is SIGKILL, with no waking first, so a worker has to be safe to kill and to start again.
+- A worker that ends by itself isn't started again, whatever its exit code.
+- There are no cgroups: each process is found in /proc and signaled, which needs no privileges.
+- The shedder's memory isn't locked, so it can be stalled along with the workers, and then decides late.
 - Of two workers with one priority, the one that's listed first is shed first.
 - The workers are started most important first. If one can't be started, or the pressure can't be read at first, the shedder exits with 2.
 - The shedder needs 3 open files for each worker, and 32 more. If the hard limit is lower, it starts no worker, and exits with 2.
 - Workers share the shedder's output, errors, folder and variables, and have no input.
 - A `records dropped` record has the time of the first record that it counts, and isn't one of the 10,000 that may wait.
-- If the log's reader has gone, as after `| head`, records wait in case a named pipe gets another, but the exit doesn't wait for them.
+- While the shedder runs, records wait even if the log's reader has gone, in case a named pipe gets another.
 - A signal that comes after the last worker has gone still ends the wait for the log, no sooner than 5 seconds after that worker went. Records that are still waiting then are lost, as they are if the shedder is killed or panics.
 - If the disk fills in the middle of a record, that part is cut off the `--log` file again. It stays if the log is standard error, in front of the whole record, or if the file can't be cut, on a line of its own.
 - If the `--log` file doesn't end with a newline, one is added before the first record. The file is kept open, so to rotate it, copy it and empty it.
