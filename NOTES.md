@@ -1,7 +1,7 @@
 # Notes
 
 ## Open questions about the spec
-- **Should the exit wait for a log whose reader has gone?** Here it doesn't, and the waiting records are lost, since `shedder | head` would otherwise never end. It does wait for a reader that has only stalled, for a full disk, and for a named pipe in `--log` that has never had a reader.
+- **Should the exit wait for a log whose reader has gone?** Here it doesn't, once five writes in a row have failed, and the waiting records are lost, since `shedder | head` would otherwise never end. It does wait for a reader that has only stalled, for a full disk, and for a named pipe in `--log` that has never had a reader.
 
 ## Rules that must always hold
 1. A pressure line that lacks an average or its total is rejected, and never read as zero.

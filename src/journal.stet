@@ -9,6 +9,9 @@ import ./outlet { LineWriter, Outlet }
 
 const retry_interval = 200ms
 
+// A terminal that has hung up fails just as a passing fault does, so only a run of these counts.
+const max_hang_ups = 5
+
 // How long the last records may hold up an exit that a signal has asked for.
 const max_wait_at_exit = 5s
 
@@ -91,19 +94,28 @@ fn close(signals: sockets.SignalQueue, was_signaled: Bool) -> Bool {
 }
 
 fn write_records(outlet: Outlet) {
-  var writer = LineWriter.new(outlet)
+  // An entry leaves the backlog just when it has been written, so none is lost or repeated.
+  claim before Records.remove_first() { last LineWriter.write returned :written }
+  claim Records.remove_first.calls.size
+    == LineWriter.write.calls.count(call => call.result == :written)
+
+  var writer = LineWriter.new(outlet), hang_ups = 0
   loop {
     _ = changed.wait_until(
       forever,
       () => Records.first() is not none or Records.phase() is :closing,
     )
     entry = Records.first() else break
-    match writer.write(line_of(entry)) {
-      :written => Records.remove_first()
-      // A named pipe may get a new reader, but that's no reason never to exit.
-      :hung_up if Records.phase() is :closing => break
-      :hung_up | :not_yet => if tasks.sleep(retry_interval) is not :woke { break }
+    delivery = writer.write(line_of(entry))
+    hang_ups = if delivery is :hung_up { hang_ups + 1 } else { 0 }
+    if delivery is :written {
+      Records.remove_first()
+      continue
     }
+
+    // A named pipe may get a new reader, but that's no reason never to exit.
+    if hang_ups >= max_hang_ups and Records.phase() is :closing { break }
+    if tasks.sleep(retry_interval) is not :woke { break }
   }
 
   Records.enter(:closed)

@@ -331,14 +331,16 @@ test "after a signal, the exit waits until 5 seconds after the last worker has g
 test "records that can be written within those 5 seconds are" {
   Stderr.failure = :full
   Signals.after(2s, :term)
-  (exit_code, _) = tasks.all(
-    () => main(),
-    () => {
-      _ = tasks.sleep(6500ms)
-      Stderr.failure = none
-    },
-  )
-  expect exit_code == 0 and story_after_start() == "shutting down, {all_exited}"
+
+  // main may quit, which a test only outlives if that's in a task.
+  tasks.each_index(2, task => if task == 0 {
+    expect main() == 0
+  } else {
+    _ = tasks.sleep(6500ms)
+    Stderr.failure = none
+  })
+
+  expect story_after_start() == "shutting down, {all_exited}"
 }
 
 test "of 10,005 records that can't be written, the last 5 are counted in their place" {
@@ -427,4 +429,16 @@ test "if a part of a record can't be taken back, the whole one gets a line of it
   Disk.resize.answer_next(:failed(:denied))
   _ = play(() => { Fs.free_bytes = 1_000_000 })
   expect lines_in("log")[0].size == 10 and event_of(lines_in("log")[1]) == "started release"
+}
+
+test "a write that fails just once at the exit loses no record" {
+  end_workers_at_10s()
+  (exit_code, _) = tasks.all(
+    () => main(),
+    () => {
+      _ = tasks.sleep(9s)
+      Stderr.write.answer_next(:failed(:other))
+    },
+  )
+  expect exit_code == 1 and events().size == 6
 }

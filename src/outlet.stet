@@ -37,7 +37,7 @@ fn ends_mid_line(path: Path, size: Int) -> Bool {
 
 pub type LineWriter { outlet: read Outlet, ends_mid_line: Bool, pipe: io.File? = none }
 
-// It's `hung_up` if the other end of a pipe, a socket or a terminal has gone.
+// It's `hung_up` if the other end of a pipe, a socket or a terminal seems to have gone.
 pub type Delivery = written | not_yet | hung_up
 
 pub fn LineWriter.new(outlet: Outlet) -> LineWriter {

@@ -59,7 +59,10 @@ fn FakeWorkers.end(edit self, id: Size, status: exec.ExitStatus) {
 // As a SIGCONT from outside does.
 fn FakeWorkers.wake(edit self, id: Size) { @paused.swap_remove(id) }
 
-fn FakeWorkers.is_running(self, id: Size) -> Bool { @alive.has(id) and not @paused.has(id) }
+// One that's slow to die of a SIGKILL runs none of its code meanwhile, even if it's woken.
+fn FakeWorkers.is_running(self, id: Size) -> Bool {
+  @alive.has(id) and not @paused.has(id) and not @killed.has(id)
+}
 
 // Rule 3, going by what the workers are doing and not by the calls that were made.
 fn FakeWorkers.check_shedding(edit self, id: Size) {
