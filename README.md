@@ -40,19 +40,23 @@ Workers are paused one at a time, and each has to get a CPU before it can stop. 
 - A reading is accepted exactly when it has one `some` and one `full` line, each with its three averages and its total once, and in range. It then has the values that are written there, and those are the ones acted on. None is ever a default.
 - Take two runs with the same config and the same reading times, in which one's averages are never higher than the other's. Every worker that's shed in the lower run is shed in the higher, so the lower never has more shed. Workers may finish, fail or be killed along the way, as long as none ends sooner in the higher run, where it would no longer be there to shed. This is for runs that reject the same readings, and in which no decision is postponed or given up.
 - Unless a decision is postponed or given up, a reading leaves no worker on record as running that a threshold calls for shedding. A running worker is only paused if one does.
-- No worker is paused or stopped unless each one of lower priority has ended, has been stopped, or has been found or made paused at that same reading. A worker counts as stopped once its SIGKILL has been sent. Pausing a woken worker again doesn't wait for the others.
+- No worker is paused or stopped unless each one of lower priority has ended, has been stopped, or has been found or made paused at that same reading. A worker counts as stopped once its SIGKILL has been sent, or it's been logged as `killed while paused`. Pausing a woken worker again doesn't wait for the others.
 - Every pause is checked: it only counts as whole if a look at the worker's processes afterward finds none running. The look itself is only tested, and leaves out descendants that may not be signaled.
 - A worker is only stopped once it has been on record as paused for `stop_after_seconds`, and every reading for that long has called for shedding it.
 - The worker that's restored is always the last to have been shed, of those that still are.
-- A worker that's killed while it's shed keeps its place. One that ends in any other way is dropped.
+- A worker that's killed while it's shed keeps its place and counts as stopped, so it isn't stopped again before it's restarted, and its death neither uses up nor begins a step. One that ends in any other way is dropped.
 - A worker is only restored after a run of low readings that spans the hold time, with none rejected and no gap of over three seconds.
-- Between the start and shutdown, nothing is done to a worker but what was decided, and pausing it again. A decision is only recorded once it has been carried out, and each one that's carried out is logged.
+- Between the start and shutdown, nothing is done to a worker but what was decided, and pausing it again. A decision is only recorded once it has been carried out, and a record is made of each one that's carried out.
+- Each record that's handed to the backlog leaves it once and in order, or is still waiting there, or is counted as dropped in its place. One is only dropped when 10,000 are waiting, and one leaves just when a write of it has reported success.
+- The code that looks after the workers can't write to standard error or to any file itself. The compiler checks that, from the list of ports on `supervise`.
 
-These are about the code that the program runs for each reading and each exit. Apart from the check of a pause, they stop at the port in src/workers.stet, and take its word that a worker was paused, resumed, killed or started. They also rely on the loop to pass in the clock's times, on `Average.of` to pick the figure that a threshold names, on `Config.hold_times` to convert the seconds, and on the standard library to read a number.
+These are about the code that the program runs for each reading, each exit before shutdown and each record. Apart from the check of a pause, they stop at the port in src/workers.stet, and take its word that a worker was paused, resumed, killed or started. They also rely on the loop to pass in the clock's times, on `Average.of` to pick the figure that a threshold names, on `Config.hold_times` to convert the seconds, and on the standard library to read a number.
 
 ## What's only tested
 - The rest of what's behind that port: the signals, finding a worker's descendants, telling whether they still run, exits, restarts and shutdown. The scripts in test/ use real processes, but made-up figures, and one needs a C compiler. A process that can't be signaled, a failure to list processes, a keeper that's killed, and processes that exit while they're counted are only tested with fakes.
 - That stops and restores are made as soon as they're due, and a step apart. The tests compare that with a plain model.
 - That a reading is taken each second, that the wait for a stop begins no sooner than the SIGSTOP, and that the step after a stop begins no sooner than the SIGKILL.
+- That a log that's stuck holds up nothing, the writes themselves, `--log`, and the wait for the log at the exit. The scripts use a real pipe, socket and terminal, the last two by way of Python, and a limit on the file's size in place of a full disk.
+- That each waking and each exit at shutdown is logged.
 - That the limit on open files leaves room for the readings.
 - Reading the config, which figure each average names, and what the log's lines say.
