@@ -29,7 +29,7 @@
 - If the disk fills in the middle of a record, that part is cut off the `--log` file again. It stays if the log is standard error, in front of the whole record, or if the file can't be cut, on a line of its own.
 - If the `--log` file doesn't end with a newline, one is added before the first record. The file is kept open, so to rotate it, copy it and empty it.
 - `--log` may name a pipe or a terminal. A named pipe needn't have a reader yet.
-- A wrong config or command line is only reported on standard error. Any later reason for an exit with 2 is also a record, `can't begin`.
+- A wrong config or command line, or a log that can't be set up, is only reported on standard error. Any other reason for an exit with 2 is also a record, `can't begin`. With `--log`, a full standard error holds up that exit until it's read, or for about 6 seconds after a signal.
 - A reading is also rejected if it lacks the `some` or the `full` line, repeats a line or a field, or has an average outside 0 to 100. Unknown lines and fields are ignored.
 - A rejected reading is logged. It sheds and restores nobody, and starts the waits for a stop and for a restore again.
 - Over three seconds without a reading starts the wait for a restore again, but not the wait for a stop.

@@ -48,7 +48,7 @@ Workers are paused one at a time, and each has to get a CPU before it can stop. 
 - A worker is only restored after a run of low readings that spans the hold time, with none rejected and no gap of over three seconds.
 - Between the start and shutdown, nothing is done to a worker but what was decided, and pausing it again. A decision is only recorded once it has been carried out, and a record is made of each one that's carried out.
 - Each record that's handed to the backlog leaves it once and in order, or is still waiting there, or is counted as dropped in its place. One is only dropped when 10,000 are waiting, and one leaves just when a write of it has reported success.
-- The code that looks after the workers can't write to standard error or to any file itself. The compiler checks that, from the list of ports on `supervise`.
+- The code that looks after the workers never uses the real log, and writes no file. The compiler checks that, from the list of ports on `supervise`.
 
 These are about the code that the program runs for each reading, each exit before shutdown and each record. Apart from the check of a pause, they stop at the port in src/workers.stet, and take its word that a worker was paused, resumed, killed or started. They also rely on the loop to pass in the clock's times, on `Average.of` to pick the figure that a threshold names, on `Config.hold_times` to convert the seconds, and on the standard library to read a number.
 
