@@ -1,30 +1,35 @@
 # Notes
 
 ## Open questions about the spec
-- **Should the exit wait for a log whose reader has gone?** Here it doesn't, once five writes in a row have failed, and the waiting records are lost, since `shedder | head` would otherwise never end. It does wait for a reader that has only stalled, for a full disk, and for a named pipe in `--log` that has never had a reader.
+- **Does rule 2 reach a worker that's removed while it's shed in the higher run alone?** Here it doesn't, just as it doesn't reach one that finishes sooner there. The higher run kills it at once. In the lower run it has its grace period, in which it may be shed, take a turn among the restores, and have new workers held behind it.
+- **Is a shed worker brought back too soon, if one reload removes it and a later one lists it again?** Here it's a new worker then, so it's started at once unless one of its priority or higher is shed.
 
 ## Rules that must always hold
 1. A pressure line that lacks an average or its total is rejected, and never read as zero.
-2. Of two runs that differ only in their figures, the one with higher stall figures never has fewer workers shed.
+2. Of two runs that differ only in their figures, and accept the same reloads, the one with higher stall figures never has fewer workers shed.
 3. No worker is paused or stopped while one of lower priority still runs unpaused. There are two exceptions: a descendant that may not be signaled, as under sudo, is logged and holds nothing back, and pausing a woken worker again waits for no other.
-4. Workers come back in the reverse of the order in which they were shed.
+4. Workers come back in the reverse of the order in which they were shed. A held worker counts as shed just before the older ones of its priority.
 5. No worker comes back until pressure has been low for the whole hold time.
 6. No worker is stopped until pausing it has been tried, and wasn't enough.
 7. Every pause, stop and restore is logged with the figures behind it.
 8. Whether anyone reads the log never changes or delays what's done to a worker.
 9. While the shedder runs, every record is written once and in order, or is still waiting, or is counted as dropped.
+10. A reload takes effect whole or not at all, and itself never signals or restarts a worker that it doesn't remove.
+11. No reload starts a worker while a more important one is shed, or brings one back before pressure has been low for the whole hold time.
+12. No client of the control socket, however slow, delays the shedding, and no other user but root can use that socket.
 
 ## Other rules
 - A stop is SIGKILL, with no waking first, so a worker has to be safe to kill and to start again.
 - A worker that ends by itself isn't started again, whatever its exit code.
 - There are no cgroups: each process is found in /proc and signaled, which needs no privileges.
 - The shedder's memory isn't locked, so it can be stalled along with the workers, and then decides late.
-- Of two workers with one priority, the one that's listed first is shed first.
+- Of two workers with one priority, the one that came with a later reload is shed first. If they came together, it's the one that was listed first.
 - The workers are started most important first. If one can't be started, or the pressure can't be read at first, the shedder exits with 2.
-- The shedder needs 3 open files for each worker, and 32 more. If the hard limit is lower, it starts no worker, and exits with 2.
+- The shedder needs 3 open files for each worker, and 32 more. If the hard limit is lower, it starts no worker, and exits with 2. A reload counts each worker in the file, and each removed one that still has a process.
 - Workers share the shedder's output, errors, folder and variables, and have no input.
 - A `records dropped` record has the time of the first record that it counts, and isn't one of the 10,000 that may wait.
 - While the shedder runs, records wait even if the log's reader has gone, in case a named pipe gets another.
+- The exit doesn't wait for a log whose reader has gone, once five writes in a row have failed, and the waiting records are lost. It does wait for a reader that has only stalled, for a full disk, and for a named pipe in `--log` that has never had a reader.
 - A signal that comes after the last worker has gone still ends the wait for the log, no sooner than 5 seconds after that worker went. Records that are still waiting then are lost, as they are if the shedder is killed or panics.
 - If the disk fills in the middle of a record, that part is cut off the `--log` file again. It stays if the log is standard error, in front of the whole record, or if the file can't be cut, on a line of its own.
 - If the `--log` file doesn't end with a newline, one is added before the first record. The file is kept open, so to rotate it, copy it and empty it.
@@ -38,7 +43,7 @@
 - A process that stops itself within 400 ms of being resumed, as `script` does, is woken again. That isn't done at shutdown, so it may then be killed without cleaning up.
 - Paused workers are checked once at each reading, even a rejected one, before any decision. So one that's woken from outside runs until the next reading. Pausing it again changes neither its turn nor its wait for a stop, and is logged without figures if the reading was rejected.
 - A paused worker whose processes can't be listed or checked is paused again at each reading. While it can't be wholly paused, pausing a more important worker is postponed, but it can itself be stopped, and others can be restored.
-- If the worker that's next to be restored ends, or can't be restarted, that counts as its turn, and the one behind it waits a step. The step after a stop is counted from its SIGKILL, and the step after a restore from its reading.
+- If the worker that's next to be restored ends, is removed or can't be restarted, that counts as its turn, and the one behind it waits a step. The step after a stop is counted from its SIGKILL, and the step after a restore from its reading.
 - When a worker's first process ends, or the shedder is killed, the worker's other processes are killed. That's done by a keeper process, named stet-exec. If the keeper is itself killed, those outside the worker's process group are only killed if they're paused.
 - A paused worker that something else kills, such as the kernel's OOM killer, counts as stopped once it's logged as `killed while paused`. That neither uses up nor begins a step, and it's restarted in its turn. A running one that's killed counts as failed.
 - A decision that can't be carried out is logged as `postponed`, and is tried again at each reading that still calls for it. Later decisions wait behind it, to keep the order.
@@ -46,3 +51,13 @@
 - Shutdown is the one exception to rule 5: paused workers are woken, most important first, to handle their SIGTERM. Stopped ones stay stopped.
 - An `exited` at shutdown comes once the worker's last process has gone, and has the exit code or signal of its first. If that's still there 10 seconds after its SIGKILL, the record has a `status` instead. These records are also made when a failed start ends the run.
 - At shutdown, processes that outlive their worker's first one get at most 60 seconds, even if the grace period is longer.
+- A reload logs `reloaded`, then each removal, and then each new worker. A removed worker that has no process is only logged as `removed`.
+- A new worker that can't be started at once has failed, whatever the cause. A held one is like a stopped one, so its start is postponed if the machine is only short of something.
+- A removed worker that's paused in its grace period counts as shed for later reloads, and is resumed in its turn. Its grace period runs on meanwhile, and isn't begun again at shutdown.
+- A new `shutdown_grace_seconds` also applies to workers that were removed earlier, counted from their SIGTERM.
+- New thresholds bring no worker back by themselves, even one that they no longer cover. Putting the same thresholds in another order counts as a change.
+- A reload is refused if the config isn't a regular file, since a pipe could hold up the shedding.
+- A worker that has failed makes the exit code 1, even if it's been removed since.
+- `--status` and `--reload` give up, with 2, after 10 seconds without a sign of life from the shedder. A reload that it had already taken up is still carried out.
+- The shedder serves 8 clients at a time. When that many are connected, it hangs up on those that haven't asked for anything.
+- At shutdown, the socket's path is left alone if something else has taken its place.
