@@ -10,9 +10,12 @@ import ./process_state
 import ./workers { CannotSignal, CannotStart, Exit, Workers }
 
 pub type Crew {
-  workers: List<WorkerConfig>,
   grace: Duration,
   processes: Children<Size>,
+  // Each worker that has a process.
+  names: Map<Size, Text> = Map(),
+  // When each worker that's in its grace period got its SIGTERM.
+  asked_at: Map<Size, MonotonicTime> = Map(),
   // The processes of each worker that were paused one by one, parents first.
   paused_with: Map<Size, Set<Descendant>> = Map(),
   // The descendants that each worker's latest pause wasn't allowed to signal.
@@ -44,32 +47,32 @@ pub fn check_file_limit(worker_count: Size) {
   }
 }
 
-// `grace` is how long the workers get to exit at shutdown.
-pub fn Crew.new(take workers: List<WorkerConfig>, grace: Duration) -> Crew {
-  Crew { workers, grace, processes: Children<Size>.new(max_queued_bytes: 0) }
+// `grace` is how long a worker gets to exit once it's asked to.
+pub fn Crew.new(grace: Duration) -> Crew {
+  Crew { grace, processes: Children<Size>.new(max_queued_bytes: 0) }
 }
 
 pub Crew is Workers {
-  fn start(edit self, id: Size) -> Workers.start {
-    child = start_process(@workers[id]) catch e { return :failed(e) }
-    if not @processes.add(id, :started(child), stop: exec.StopOptions { grace: @grace }) {
+  fn start(edit self, id: Size, worker: WorkerConfig) -> Workers.start {
+    child = start_process(worker) catch e { return :failed(e) }
+
+    // A child's own grace period can't be changed later, so its time limit serves as that.
+    if not @processes.add(id, :started(child), stop: exec.StopOptions { grace: 0s }) {
       panic("a worker is only started when it has no process")
     }
 
+    @names[id] = worker.name
     :started
   }
 
-  fn has_process(self, id: Size) -> Bool { @processes.has(id) }
+  fn has_process(self, id: Size) -> Bool { @names.has(id) }
 
   fn pause(edit self, id: Size) -> Workers.pause {
     // A signal that has been sent may not have worked, so this goes by what's found afterward.
     claim if result is :paused { last Crew.has_running_process(_, id) returned false }
 
     is_each_signaled = @pause_processes(id) catch e {
-      logging.warn("can't list its processes", [
-        ("worker", "{@workers[id].name}"),
-        ("reason", "{e}"),
-      ])
+      logging.warn("can't list its processes", [("worker", "{@names[id]}"), ("reason", "{e}")])
       false
     }
 
@@ -107,8 +110,11 @@ pub Crew is Workers {
   fn next_exit(edit self) -> Exit? {
     :exited(id, result) = try @processes.next() else panic("no worker has a pipe")
     @kill_leftovers(id)
+    @names.swap_remove(id)
+    @asked_at.swap_remove(id)
+    @out_of_reach.swap_remove(id)
 
-    // After `ask_to_exit`, the status only says that it was asked.
+    // For one that was discarded, or whose grace period ran out, the status only says so.
     status: exec.ExitStatus = match result.stop_result {
       some(:exited(code)) => :exited(code)
       some(:killed(signal)) => :killed(signal)
@@ -120,10 +126,27 @@ pub Crew is Workers {
   }
 
   fn ask_to_exit(edit self, id: Size) {
-    // A failure has been logged, and what's left is killed after the grace period.
+    if not @has_process(id) { return }
+
+    // Whatever a signal fails to reach is killed after the grace period.
     _ = @resume_processes(id) catch _ { [] }
-    @processes.stop(id)
+    if not @asked_at.has(id) {
+      _ = @signal(id, :term) catch _ { false }
+      @asked_at[id] = Clock.monotonic()
+      @processes.set_time_limit(id, @grace)
+    }
+
+    _ = @signal(id, :cont) catch _ { false }
   }
+
+  fn set_grace(edit self, grace: Duration) {
+    @grace = grace
+    for id, time in @asked_at {
+      @processes.set_time_limit(id, max(grace - (Clock.monotonic() - time), 0s))
+    }
+  }
+
+  fn discard(edit self, id: Size) { @processes.stop(id) }
 
   fn have_all_exited(self) -> Bool { @processes.is_empty() }
 }
@@ -269,7 +292,7 @@ fn Crew.signal_process(self, id: Size, process: Descendant, signal: unix.SignalK
     :failed(cause) => {
       problem = CannotSignal { signal, cause }
       logging.warn("can't reach one of its processes", [
-        ("worker", "{@workers[id].name}"),
+        ("worker", "{@names[id]}"),
         ("pid", "{process.pid}"),
         ("reason", "{problem}"),
       ])

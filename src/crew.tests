@@ -30,10 +30,10 @@ fn Crew.first_pid(self) -> Int {
 }
 
 // The worker's first process has the children 21 and 22, and 23 is a child of 21.
-fn started_crew() -> Crew {
-  Exec.register("work", Script { steps: [:sleep(1h)] })
-  var crew = Crew.new([WorkerConfig { name: "job", priority: 1, command: ["work"] }], 1s)
-  expect crew.start(0) is :started
+fn started_crew(ignores_signals: Bool = false) -> Crew {
+  Exec.register("work", Script { steps: [:sleep(1h)], ignores_signals })
+  var crew = Crew.new(1s)
+  expect crew.start(0, WorkerConfig { name: "job", priority: 1, command: ["work"] }) is :started
   first = crew.first_pid()
   for (pid, parent) in [(keeper, 10), (first, keeper), (21, first), (22, first), (23, 21)] {
     add_process(pid, parent)
@@ -104,6 +104,43 @@ test "at shutdown, the descendants are woken before the group is" {
   expect before Exec.signal(kind: sent) {
     sent is :stop or ProcessControl.signal_exact(pid: 21, what: :cont) called
   }
+}
+
+// Returns how many whole seconds pass before the worker has been killed.
+fn Crew.seconds_until_killed(edit self) -> Int {
+  began = Clock.monotonic()
+  _ = @wait()
+  expect @next_exit() == Exit { id: 0, status: :killed(9) } and not @has_process(0)
+  (Clock.monotonic() - began).seconds()
+}
+
+test "a new grace period applies to a running worker, and to one that has been asked to exit" {
+  (grace, seconds_left) = each((60s, 59), (200ms, 0))
+  var crew = started_crew(ignores_signals: true)
+  is_asked_first = each(true, false)
+  if not is_asked_first { crew.set_grace(grace) }
+  crew.ask_to_exit(0)
+  _ = tasks.sleep(500ms)
+  if is_asked_first { crew.set_grace(grace) }
+  expect crew.seconds_until_killed() == seconds_left
+}
+
+test "a worker that's asked to exit again is woken, but gets no second SIGTERM and no more time" {
+  var crew = started_crew(ignores_signals: true)
+  crew.ask_to_exit(0)
+  expect crew.pause(0) is :paused
+  _ = tasks.sleep(500ms)
+  crew.ask_to_exit(0)
+  expect crew.seconds_until_killed() == 0
+  expect Exec.signals[..5] == [:term, :cont, :stop, :cont, :kill]
+}
+
+test "a paused worker that's discarded is killed at once, and isn't woken" {
+  var crew = started_crew()
+  expect crew.pause(0) is :paused
+  crew.discard(0)
+  expect Exec.signals == [:stop, :kill] and crew.seconds_until_killed() == 0
+  expect not Exec.signals.has(:cont) and not signals_to_descendants().contains("cont")
 }
 
 test "a descendant that can't be resumed is logged, and the others are still resumed" {

@@ -60,7 +60,7 @@ fn main() -> u8 {
 fn supervise(settings: Config, pressure_file: Path, signals: sockets.SignalQueue) -> Finished
     uses Records, files.read, programs, tasks, Clock, Signals.received, Machine.process, Process,
       ProcessControl, Log.implement {
-  with Log = journal.ToJournal {}, Workers = Crew.new(settings.workers, settings.shutdown_grace()) {
+  with Log = journal.ToJournal {}, Workers = Crew.new(settings.shutdown_grace()) {
     Ending { outcome, was_signaled } = {
       crew.check_file_limit(settings.workers.size)
       shedder.run(settings, pressure_file, signals)

@@ -74,13 +74,13 @@ pub fn run(config: Config, pressure_file: Path, signals: sockets.SignalQueue) ->
 
 fn Shedder.start_workers(self) {
   for id in @policy.most_important_first() {
-    start_worker(id)
+    @start_worker(id)
     logging.info("started", @worker_fields(id))
   }
 }
 
-fn start_worker(id: Size) {
-  match Workers.start(id) {
+fn Shedder.start_worker(self, id: Size) {
+  match Workers.start(id, @config.workers[id]) {
     :started => {}
     :failed(problem) => fail problem
     :timed_out | :canceled | :malformed => panic("nothing cancels a start, or limits its time")
@@ -282,7 +282,7 @@ fn Shedder.carry_out(self, decision: Decision) -> Done {
   claim before Workers.pause(id) { decision.action is :pause and id == decision.worker.id }
   claim before Workers.kill(id) { decision.action is :stop and id == decision.worker.id }
   claim before Workers.resume(id) { decision.action is :restore and id == decision.worker.id }
-  claim before Workers.start(id) { decision.action is :restore and id == decision.worker.id }
+  claim before Workers.start(id, _) { decision.action is :restore and id == decision.worker.id }
   claim never uses Workers except [
     Workers.pause,
     Workers.kill,
@@ -309,7 +309,7 @@ fn Shedder.carry_out(self, decision: Decision) -> Done {
     :restore => {
       if @policy.state_of(id) is :paused and resume_worker(id) { return :resumed }
       if Workers.has_process(id) { fail StillExiting {} }
-      start_worker(id)
+      @start_worker(id)
       :restarted
     }
   }

@@ -82,7 +82,7 @@ fn FakeWorkers.check_waits(edit self, id: Size) {
 }
 
 FakeWorkers is Workers {
-  fn start(edit self, id: Size) -> Workers.start {
+  fn start(edit self, id: Size, _worker: WorkerConfig) -> Workers.start {
     expect not @alive.has(id)
     @alive.add(id)
     @shed.swap_remove(id)
@@ -136,6 +136,10 @@ FakeWorkers is Workers {
     if @alive.has(id) and @shed.has(id) and not @killed.has(id) { @woken_to_exit.push(id) }
     @end(id, if id == 0 { :killed(9) } else { :exited(id) })
   }
+
+  fn set_grace(self, _grace: Duration) {}
+
+  fn discard(edit self, id: Size) { @end(id, :killed(9)) }
 
   fn have_all_exited(self) -> Bool { @alive.is_empty() and @exits.is_empty() }
 }
@@ -424,7 +428,7 @@ test "whatever the pressure does, the order holds and each decision is logged" (
   expect before Workers.pause(id) { runs_nothing_below(id) and not shed_so_far().has(id) }
   expect before Workers.kill(id) { runs_nothing_below(id) and shed_so_far().has(id) }
   expect before Workers.resume(id) { shed_so_far().last() == id }
-  expect before Workers.start(id) {
+  expect before Workers.start(id, _) {
     Workers.start.calls.size < priorities.size or shed_so_far().last() == id
   }
 

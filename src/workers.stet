@@ -1,10 +1,13 @@
-// What the shedder can do with a worker's processes. A worker's id is its position in the config.
+// What the shedder can do with a worker's processes.
 import exec
 import system { FsError }
 import unix
+import ./config { WorkerConfig }
 
 pub port Workers {
-  start(id: Size) within forever -> started | failed(CannotStart)
+  start(id: Size, worker: WorkerConfig) within forever -> started | failed(CannotStart)
+
+  // True from a worker's start until its exit has been taken.
   has_process(id: Size) readonly -> Bool
 
   // It may be called again for a worker that has been woken since. One that's partly paused has to
@@ -24,8 +27,15 @@ pub port Workers {
   wait() within forever -> woke
   next_exit() -> Exit?
 
-  // Sends SIGTERM, and SIGKILL after the grace period. A paused worker is woken to handle it.
+  // Sends SIGTERM, and SIGKILL after the grace period. A paused worker is woken to handle it. One
+  // that has been asked before is only woken.
   ask_to_exit(id: Size)
+
+  // It also applies to the workers that have been asked to exit, counted from their SIGTERM.
+  set_grace(grace: Duration)
+
+  // Sends SIGKILL to a worker that won't be started again, without waking it.
+  discard(id: Size)
 
   // True once every process is gone, and every exit has been taken.
   have_all_exited() readonly -> Bool
