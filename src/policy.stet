@@ -9,12 +9,18 @@ import ./thresholds as levels { Threshold }
 // stayed low meanwhile.
 pub const max_reading_gap = 3s
 
-pub data Worker { id: Size, priority: Int }
+// The rank breaks a tie in priority. A reload gives each worker that it places a lower one than any
+// before.
+pub data Worker { id: Size, priority: Int, rank: Int = 0 }
 
-// Of two workers with one priority, the one that's listed first is shed first.
+// The first workers all have one rank, and of those, the one that's listed first is shed first.
 spec fn Worker.is_shed_before(self, other: Worker) -> Bool {
-  @priority < other.priority or (@priority == other.priority and @id < other.id)
+  @priority < other.priority
+    or (@priority == other.priority and @rank < other.rank)
+    or (@priority == other.priority and @rank == other.rank and @id < other.id)
 }
+
+pub fn Worker.shedding_order(self) -> (Int, Int, Size) { (@priority, @rank, @id) }
 
 pub data HoldTimes {
   stop_after: Duration,     // how long pausing a worker gets to help, before it's stopped
@@ -22,7 +28,8 @@ pub data HoldTimes {
   step: Duration,           // the time between two stops, or two restores
 } where stop_after > 0s and restore_after > 0s and step > 0s
 
-pub type State = running | paused | stopped
+// A worker that's held counts as stopped, but has never been started.
+pub type State = running | paused | stopped | held
 pub type Action = pause | stop | restore
 pub data Decision { action: Action, worker: Worker }
 
@@ -32,7 +39,8 @@ type Entry {
   high_since: MonotonicTime? = none,
   // When it was last paused. On a machine that's stalling, that may be long after the reading.
   paused_at: MonotonicTime? = none,
-  // It's shed, and has been killed, whether by a stop or by something else.
+  // It's shed, and has been killed, whether by a stop or by something else. Or it's held, if it has
+  // never been paused.
   is_stopped: Bool = false,
 }
 
@@ -46,16 +54,20 @@ pub type Policy {
   shed: Size = 0,
   // The time of the latest reading.
   pub readonly now: MonotonicTime,
+  // Its figures, unless it was rejected or the thresholds have changed since.
+  figures: Reading? = none,
   low_since: MonotonicTime? = none,
   // When the latest stop was carried out.
   last_stop: MonotonicTime? = none,
   // The time of the latest restore's reading, so that a slow restart can't leave a run with lower
   // figures behind one with higher.
   last_restore: MonotonicTime? = none,
-  // Every reading so far, for the claims about the hold time.
+  // Every reading so far, for the claims about the hold time. A change of the thresholds counts as
+  // a rejected one.
   history: ProofOnly<List<Sample>> = proof_only([]),
 }
   claim if @history.last() is some(latest) { latest.time == @now }
+  claim @figures == if @history.last() is some(latest) { latest.reading } else { none }
   claim if @low_since is some(since) {
     any first in 0..@history.size { @history[first].time == since and @was_low_from(first) }
   }
@@ -71,7 +83,9 @@ pub type Policy {
   }
   claim @shed <= @entries.size
   claim every at in @shed..@entries.size { not @entries[at].is_stopped }
-  claim every at in 0..@shed { @entries[at].paused_at is not none }
+  claim every at in 0..@shed {
+    @entries[at].is_stopped or @entries[at].paused_at is not none
+  }
   claim every i in 0..@entries.size {
     every j in i + 1..@entries.size {
       @entries[i].worker.is_shed_before(@entries[j].worker)
@@ -136,7 +150,7 @@ pub fn Policy.new(
 
   listed =
     List.filled_by(priorities.size, id => Entry { worker: Worker { id, priority: priorities[id] } })
-  entries = listed.sorted_by(entry => (entry.worker.priority, entry.worker.id))
+  entries = listed.sorted_by(entry => entry.worker.shedding_order())
   Policy { thresholds, times, entries, now }
 }
 
@@ -178,6 +192,7 @@ pub fn Policy.observe(edit self, now: MonotonicTime, reading: Reading?) {
   }
 
   @now = now
+  @figures = reading
   @history = proof_only(@history + [Sample { time: now, reading }])
 }
 
@@ -193,7 +208,7 @@ fn Policy.has_waited_a_step(self, latest: MonotonicTime?) -> Bool {
 fn Policy.due_stop(self) -> Size? {
   at = try @entries[..@shed].find_where(entry => not entry.is_stopped)
   since = try @entries[at].high_since
-  paused_at = @entries[at].paused_at else panic("a shed worker has been paused")
+  paused_at = @entries[at].paused_at else panic("a shed worker is stopped or has been paused")
   has_waited = @now - max(since, paused_at) >= @times.stop_after
   if has_waited and @has_waited_a_step(@last_stop) { at } else { none }
 }
@@ -332,7 +347,9 @@ pub fn Policy.state_of(self, id: Size) -> State {
   claim (result is not :running) == @is_shed(id)
 
   at = @position_of(id)
-  if @entries[at].is_stopped { :stopped } else if at < @shed { :paused } else { :running }
+  if at >= @shed { return :running }
+  if not @entries[at].is_stopped { return :paused }
+  if @entries[at].paused_at is none { :held } else { :stopped }
 }
 
 // True if this worker now counts as stopped, and nothing else has changed since `before`.
@@ -387,6 +404,46 @@ pub fn Policy.forget(edit self, id: Size) {
   if at + 1 == @shed { @last_restore = @now }
 
   if at < @shed { @shed -= 1 }
+}
+
+// Gives a new worker its place. It's held if that's before a worker that's shed, and otherwise the
+// caller has to start it.
+pub fn Policy.admit(edit self, worker: Worker) {
+  require not @has_worker(worker.id)
+
+  at = @entries.find_where(entry => worker.shedding_order() < entry.worker.shedding_order())
+    else @entries.size
+  is_held = at < @shed
+  is_high =
+    @figures is some(figures) and levels.reached(@thresholds, figures, worker.priority) is not none
+  high_since: MonotonicTime? = if is_high { @now } else { none }
+  @entries.insert(at, Entry { worker, high_since, is_stopped: is_held })
+  if is_held { @shed += 1 }
+}
+
+// Gives a running worker the place for its new priority, which has to be above all that are shed.
+pub fn Policy.move(edit self, worker: Worker) {
+  require @entries[..@shed].all(entry => {
+    entry.worker.id != worker.id and entry.worker.priority < worker.priority
+  })
+
+  @forget(worker.id)
+  @admit(worker)
+}
+
+// The waits go on under the new times, unless the thresholds differ.
+pub fn Policy.change_settings(edit self, take thresholds: List<Threshold>, times: HoldTimes) {
+  if thresholds != @thresholds {
+    @observe(@now, none)
+    @thresholds = thresholds
+  }
+
+  @times = times
+}
+
+// The most important worker that's shed, apart from those with these ids.
+pub fn Policy.last_shed(self, except: Set<Size>) -> Worker? {
+  @entries[..@shed].last_where(entry => not except.has(entry.worker.id))?.worker
 }
 
 // Least important first.

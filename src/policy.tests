@@ -149,11 +149,42 @@ test "a shed worker that ends doesn't let a run with higher figures restore the 
   expect higher.react_for(2, 0) == "|restore 0"
 }
 
+test "a new worker is shed before the older ones of its priority, and so is one that's moved" {
+  var policy = policy_for([1, 2, 3])
+  policy.admit(Worker { id: 3, priority: 1, rank: -1 })
+  policy.move(Worker { id: 2, priority: 1, rank: -2 })
+  expect policy.react(30) == "pause 2, pause 3, pause 0, pause 1"
+}
+
+test "a new worker is held if one of its priority or higher is shed, and comes in its turn" {
+  var policy = policy_for([1, 2, 3])
+  _ = policy.react(30)
+  for priority in 1..=3 {
+    policy.admit(Worker { id: 2 + priority, priority, rank: -1 })
+  }
+
+  expect [3, 4, 5].map(id => policy.state_of(id).name) == ["held", "held", "running"]
+  expect policy.react_for(8, 30) == "||stop 0||stop 1|||"
+  expect policy.react_for(11, 0) == "||||restore 1||restore 4||restore 0||restore 3"
+  expect policy.react_for(4, 10) == "pause 3, pause 0|||stop 3" and policy.state_of(3) is :stopped
+}
+
+test "the waits go on under new times, and begin again under new thresholds" {
+  (stall, action) = each<(Percent, Str)>((0, "restore"), (10, "stop"))
+  var policy = policy_for([1], HoldTimes { stop_after: 1h, restore_after: 1h, step: 2s })
+  _ = policy.react(10)
+  _ = policy.react_for(10, stall)
+  (thresholds, delay) = each((ladder, ""), (ladder.reversed(), "|||"))
+  policy.change_settings(thresholds, HoldTimes { stop_after: 3s, restore_after: 3s, step: 2s })
+  expect policy.react_for(delay.size + 1, stall) == "{delay}{action} 0"
+}
+
 // A slow, plain version of the rules, which looks back through every reading. Times are in seconds.
 type Model {
   priorities: List<Int>,
   // Most recent last. A stall is none if the reading was rejected.
   readings: List<(Int, Percent?)> = [],
+  // Of two with one priority, the one that's nearer the front is shed first.
   running: List<Size>,
   // In the order in which they were paused, each with the time of that.
   shed: List<(Size, Int)> = [],
@@ -195,7 +226,7 @@ fn Model.react(edit self, stall: Percent?, after: Int) -> Text {
     }
   }
 
-  for id in @running.filter(id => @calls_for(stall, id)).sorted_by(id => (@priorities[id], id)) {
+  for id in @running.filter(id => @calls_for(stall, id)).sorted_by(id => @priorities[id]) {
     @running.retain(other => other != id)
     @shed.push((id, now))
     @next_restore = 0
@@ -204,7 +235,7 @@ fn Model.react(edit self, stall: Percent?, after: Int) -> Text {
 
   if @has_been_low() and now >= @next_restore and @shed.pop() is some((id, _)) {
     @stopped.swap_remove(id)
-    @running.push(id)
+    @running.insert(0, id)
     @next_restore = now + 2
     done.push("restore {id}")
   }
@@ -228,10 +259,45 @@ fn Model.kill(edit self, id: Size) -> Bool {
   is_shed
 }
 
-type WorkerId = Int where 0 <= it < 5
+fn Model.has_shed_from(self, priority: Int) -> Bool {
+  @shed.any(((id, _)) => @priorities[id] >= priority)
+}
+
+// Returns the new worker's id.
+fn Model.add(edit self, priority: Int) -> Size {
+  id = @priorities.size
+  @priorities.push(priority)
+  if @shed.find_where(((other, _)) => @priorities[other] >= priority) is some(at) {
+    @shed.insert(at, (id, @now()))
+    @stopped.add(id)
+  } else {
+    @running.insert(0, id)
+  }
+
+  id
+}
+
+// Returns false if the worker isn't running, or the change is one to refuse.
+fn Model.move(edit self, id: Size, priority: Int) -> Bool {
+  if not @running.has(id) or @has_shed_from(priority) { return false }
+  @priorities[id] = priority
+  @running = [id] + @running.filter(other => other != id)
+  true
+}
+
+type WorkerId = Int where 0 <= it < 8
+type Priority = Int where 1 <= it <= 2
 type Repeats = Int where 1 <= it <= 8
 type Gap = Int where 1 <= it <= 4
-type Step = read(Spell, Repeats) | read_late(Spell, Gap) | end(WorkerId) | kill(WorkerId)
+
+type Step =
+  | read(Spell, Repeats)
+  | read_late(Spell, Gap)
+  | end(WorkerId)
+  | kill(WorkerId)
+  | add(Priority)
+  | move(WorkerId, Priority)
+  | change_thresholds
 
 table Spell  | stall: Percent? {
   calm       | 4
@@ -246,7 +312,7 @@ test "the policy makes each decision just when a plain model does" (steps: List<
   var policy = policy_for(priorities), model = Model { priorities, running: [0, 1, 2, 3, 4] }
 
   // Most runs would be too short to reach a stop or a restore without the first and last steps.
-  for step in [Step.read(:heavy, 4)] + steps + [Step.read(:calm, 8)] {
+  for at, step in [Step.read(:heavy, 4)] + steps + [Step.read(:calm, 8)] {
     (spell, repeats, gap) = match step {
       :read(spell, repeats) => (spell, Int(repeats), 1)
       :read_late(spell, gap) => (spell, 1, Int(gap))
@@ -256,6 +322,19 @@ test "the policy makes each decision just when a plain model does" (steps: List<
       }
       :kill(id) => {
         if model.kill(id) { policy.mark_stopped(id) }
+        continue
+      }
+      :add(priority) => {
+        policy.admit(Worker { id: model.add(priority), priority, rank: -at })
+        continue
+      }
+      :move(id, priority) => {
+        if model.move(id, priority) { policy.move(Worker { id, priority, rank: -at }) }
+        continue
+      }
+      :change_thresholds => {
+        model.readings = [(model.now(), none)]
+        policy.change_settings(policy.thresholds.reversed(), short_times)
         continue
       }
     }
