@@ -10,6 +10,7 @@ import tasks
 import ./config { Config }
 import ./policy { Decision, Policy, Worker }
 import ./pressure { Reading }
+import ./roster { Roster }
 import ./thresholds { Average }
 import ./workers { CannotStart, Exit, Workers }
 
@@ -18,7 +19,12 @@ const reading_interval = 1s
 pub type Outcome = no_worker_failed | worker_failed
 pub data Ending { outcome: Outcome, was_signaled: Bool }
 
-type Shedder { config: Config, policy: Policy, outcome: Outcome = :no_worker_failed }
+type Shedder {
+  config: Config,
+  roster: Roster,
+  policy: Policy,
+  outcome: Outcome = :no_worker_failed,
+}
   claim @policy.thresholds == @config.thresholds and @policy.times == @config.hold_times()
 
 fn Shedder.new(config: Config, now: MonotonicTime) -> Shedder {
@@ -29,7 +35,11 @@ fn Shedder.new(config: Config, now: MonotonicTime) -> Shedder {
   }
 
   priorities = config.workers.map(worker => worker.priority)
-  Shedder { config, policy: Policy.new(priorities, config.thresholds, config.hold_times(), now) }
+  Shedder {
+    config,
+    roster: Roster.new(config.workers),
+    policy: Policy.new(priorities, config.thresholds, config.hold_times(), now),
+  }
 }
 
 // How a decision was carried out.
@@ -80,7 +90,7 @@ fn Shedder.start_workers(self) {
 }
 
 fn Shedder.start_worker(self, id: Size) {
-  match Workers.start(id, @config.workers[id]) {
+  match Workers.start(id, @roster.config_of(id)) {
     :started => {}
     :failed(problem) => fail problem
     :timed_out | :canceled | :malformed => panic("nothing cancels a start, or limits its time")
@@ -271,7 +281,7 @@ fn Shedder.pause_again(self, worker: Worker, reading: Reading?) -> Bool {
 fn Shedder.check_order(self, decision: Decision, unpaused: Worker?) {
   other = unpaused else return
   if decision.action is not :restore and other.priority < decision.worker.priority {
-    fail MayStillRun { name: @config.workers[other.id].name }
+    fail MayStillRun { name: @roster.config_of(other.id).name }
   }
 }
 
@@ -338,6 +348,7 @@ fn Shedder.handle_exit(edit self, exit: Exit) {
     // This may be a shed worker too, if it ended just before its signal came.
     (:exited(0), _) => {
       @policy.forget(exit.id)
+      @roster.record_end(exit.id, :finished)
       logging.info("finished", fields)
     }
     else => @give_up_on(exit.id, fields)
@@ -346,6 +357,7 @@ fn Shedder.handle_exit(edit self, exit: Exit) {
 
 fn Shedder.give_up_on(edit self, id: Size, fields: [Field]) {
   @policy.forget(id)
+  @roster.record_end(id, :failed)
   @outcome = :worker_failed
   logging.error("failed", fields)
 }
@@ -372,7 +384,7 @@ fn Shedder.log_decision(self, worker: Worker, done: Done, reading: Reading?) {
 type Field = (LogLine, LogLine)
 
 fn Shedder.worker_fields(self, id: Size) -> List<Field> {
-  worker = @config.workers[id]
+  worker = @roster.config_of(id)
   [("worker", "{worker.name}"), ("priority", "{worker.priority}")]
 }
 
