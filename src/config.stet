@@ -18,8 +18,7 @@ pub data Config {
   step_seconds: Seconds = 5,
   shutdown_grace_seconds: Seconds = 10,
 }
-  where workers.size > 0, "there has to be a worker",
-    thresholds.size > 0, "there has to be a threshold",
+  where thresholds.size > 0, "there has to be a threshold",
     has_distinct_names(workers), "two workers have the same name"
 
 WorkerConfig is Json
@@ -29,8 +28,18 @@ fn has_distinct_names(workers: [WorkerConfig]) -> Bool {
   Set.of(workers.map(worker => worker.name)).size == workers.size
 }
 
+pub data NoWorker {}
+
+pub NoWorker is Shown {
+  fn text(self) -> LogLine { "there has to be a worker" }
+}
+
 // An unknown name is an error, so that a misspelled setting can't go unnoticed.
-pub fn parse(text: [u8]) -> Config { json.decode_strict<Config>(text) }
+pub fn parse(text: [u8], needs_worker: Bool = true) -> Config {
+  config = json.decode_strict<Config>(text)
+  if needs_worker and config.workers.is_empty() { fail NoWorker {} }
+  config
+}
 
 pub fn Config.hold_times(self) -> HoldTimes {
   HoldTimes {

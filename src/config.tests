@@ -39,6 +39,11 @@ test "a config needs a worker and a threshold" {
     == "there has to be a threshold"
 }
 
+test "with a control socket, a config needs no worker" {
+  config = Config { ..parse(example), workers: [] }
+  expect parse(json.encode(config), needs_worker: false) == config
+}
+
 test "the longest hold time doesn't overflow" {
   config = parse(example.replace(`seconds": 60`, `seconds": 9223372036854775807`))
   expect config.hold_times().restore_after > 1_000_000h

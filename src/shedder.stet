@@ -1,20 +1,24 @@
 // The event loop. It starts the workers, reads the pressure each second, carries out what the
 // policy decides, and logs it.
-part shedder_comparison
+part shedder_comparison, shedder_requests
 
 import exec
 import io
 import logging
 import sockets
 import tasks
+import server/mailbox
 import ./config { Config }
+import ./control { Answer, Request, Requests, WorkerStatus }
 import ./policy { Decision, Policy, Worker }
 import ./pressure { Reading }
-import ./roster { Roster }
+import ./roster { Member, Roster }
 import ./thresholds { Average }
 import ./workers { CannotStart, Exit, Workers }
 
 const reading_interval = 1s
+
+pub data Paths { pressure: Path, socket: Path? = none }
 
 pub type Outcome = no_worker_failed | worker_failed
 pub data Ending { outcome: Outcome, was_signaled: Bool }
@@ -65,19 +69,21 @@ StillExiting is Shown {
   fn text(self) -> LogLine { "its last process hasn't exited yet" }
 }
 
-// Runs until every worker has ended, or a signal arrives. It only fails at the start, if the
-// pressure can't be read or a worker can't be started.
-pub fn run(config: Config, pressure_file: Path, signals: sockets.SignalQueue) -> Ending {
+// Runs until a signal arrives or, if there's no socket, every worker has ended. It only fails at
+// the start, if the pressure can't be read, the socket can't be made or a worker can't be started.
+pub fn run(config: Config, paths: Paths, signals: sockets.SignalQueue) -> Ending {
   // Without the figures, the workers would run with nothing to protect the machine.
-  _ = read_pressure(pressure_file)
+  _ = read_pressure(paths.pressure)
 
   var shedder = Shedder.new(config, Clock.monotonic())
-  shedder.start_workers() catch e {
+  was_signaled = control.serve_during(paths.socket, () => {
+    shedder.start_workers()
+    shedder.watch(paths, signals)
+  }) catch e {
     shedder.shut_down()
     fail e
   }
 
-  was_signaled = shedder.watch(pressure_file, signals)
   shedder.shut_down()
   Ending { outcome: shedder.outcome, was_signaled }
 }
@@ -117,7 +123,7 @@ fn resume_worker(id: Size) -> Bool {
 }
 
 // Returns true if a signal ended the watch.
-fn Shedder.watch(edit self, pressure_file: Path, signals: sockets.SignalQueue) -> Bool {
+fn Shedder.watch(edit self, paths: Paths, signals: sockets.SignalQueue) -> Bool {
   // So the claims on `react` and `handle_exit` cover all that happens between start and shutdown.
   claim never uses Workers except [Shedder.react, Workers.wait, Workers.next_exit]
   claim never uses Policy.observe except [Shedder.react]
@@ -126,19 +132,25 @@ fn Shedder.watch(edit self, pressure_file: Path, signals: sockets.SignalQueue) -
   claim never uses Policy.forget except [Shedder.react, Shedder.handle_exit]
 
   var next_reading = Clock.monotonic()
-  while @policy.has_workers() {
+  while @policy.has_workers() or paths.socket is not none {
     if Clock.monotonic() >= next_reading {
       next_reading = Clock.monotonic() + reading_interval
-      @take_reading(pressure_file)
+      @take_reading(paths.pressure)
     }
 
     time_left = max(next_reading - Clock.monotonic(), 0s)
-    (_, received) = tasks.race(() => Workers.wait(), () => signals.next(wait: time_left))
+    (_, received, call) = tasks.race(
+      () => Workers.wait(),
+      () => signals.next(wait: time_left),
+      () => mailbox.receive(Requests),
+    )
     while Workers.next_exit() is some(exit) { @handle_exit(exit) }
     if received is some(signal) {
       logging.info("shutting down", [("signal", "{signal.name}")])
       return true
     }
+
+    if call is some((ticket, request)) { Requests.reply(ticket, @answer(request)) }
   }
 
   false

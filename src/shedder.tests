@@ -147,6 +147,7 @@ FakeWorkers is Workers {
 with Fs, Disk, Disks, FileInfo, FileControl = FakeDisk.new(),
   Workers = FakeWorkers {},
   Signals = FakeSignals.new(),
+  Requests = mailbox.new(),
   Log = FakeLog.new()
 
 // With none, the file is empty.
@@ -161,7 +162,10 @@ fn stall_for(time: Duration, some_avg10: Int?) {
 fn play(scene: concurrent fn()) -> Outcome {
   stall_for(0s, 0)
   (ending, _) = tasks.all(
-    () => sockets.receive_signals([:term], signals => run(farm(), "pressure", signals)) catch e {
+    () => sockets.receive_signals(
+      [:term],
+      signals => run(farm(), Paths { pressure: "pressure" }, signals),
+    ) catch e {
       panic("the run couldn't begin: {e}")
     },
     () => {
