@@ -8,6 +8,18 @@ pub data Member { worker: Worker, config: WorkerConfig, end: End? = none }
 pub type Roster {
   // The workers of the config in force, in the order listed.
   pub readonly listed: List<Member>,
+  // Those that have been removed, and still have a process.
+  pub readonly leaving: List<Member> = [],
+  // How many workers all the configs so far have listed. New ids and ranks are counted from this.
+  lines_seen: Size,
+}
+
+// What a reload would change. `moved` has those with a new priority, unless they've ended.
+pub data Plan {
+  listed: List<Member> = [],
+  removed: List<Member>,
+  moved: List<Worker> = [],
+  added: List<Worker> = [],
 }
 
 // Each worker's id is its position.
@@ -16,14 +28,54 @@ pub fn Roster.new(workers: [WorkerConfig]) -> Roster {
     Member { worker: Worker { id, priority: workers[id].priority }, config: workers[id] }
   })
 
-  Roster { listed }
+  Roster { listed, lines_seen: workers.size }
 }
 
 pub fn Roster.config_of(self, id: Size) -> read WorkerConfig {
+  if @leaving.first_where(member => member.worker.id == id) is some(member) { return member.config }
   (@listed.first_where(member => member.worker.id == id) else panic("it's on the roster")).config
 }
+
+pub fn Roster.is_leaving(self, id: Size) -> Bool { @leaving.any(member => member.worker.id == id) }
 
 pub fn Roster.record_end(edit self, id: Size, end: End) {
   edit member = @listed.first_where(member => member.worker.id == id) else panic("it's listed")
   member.end = end
 }
+
+// Matches the workers by name.
+pub fn Roster.plan(self, workers: [WorkerConfig]) -> Plan {
+  names = Set.of(workers.map(worker => worker.name))
+  known = Map.of(@listed, member => (member.config.name, member))
+  var plan = Plan { removed: @listed.filter(member => not names.has(member.config.name)) }
+  for line, config in workers {
+    priority = config.priority
+    rank = line - workers.size - @lines_seen
+    var member = known.get(config.name) else {
+      worker = Worker { id: @lines_seen + line, priority, rank }
+      plan.added.push(worker)
+      plan.listed.push(Member { worker, config })
+      continue
+    }
+
+    if priority != member.worker.priority {
+      member.worker = Worker { id: member.worker.id, priority, rank }
+      if member.end is none { plan.moved.push(member.worker) }
+    }
+
+    member.config = config
+    plan.listed.push(member)
+  }
+
+  plan
+}
+
+// The removed workers are leaving, until each is released.
+pub fn Roster.adopt(edit self, plan: Plan) {
+  @listed = plan.listed
+  @leaving.extend(plan.removed)
+  @lines_seen += plan.listed.size
+}
+
+// Frees the name of a removed worker, once it has no process.
+pub fn Roster.release(edit self, id: Size) { @leaving.retain(member => member.worker.id != id) }
