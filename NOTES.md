@@ -50,7 +50,7 @@
 - A stopped worker isn't restarted until its last process has gone. If its program is missing or can't be run by then, it counts as failed, and the others go on.
 - Shutdown is the one exception to rule 5: paused workers are woken, most important first, to handle their SIGTERM. Stopped ones stay stopped.
 - An `exited` at shutdown comes once the worker's last process has gone, and has the exit code or signal of its first. If that's still there 10 seconds after its SIGKILL, the record has a `status` instead. These records are also made when a failed start ends the run.
-- At shutdown, processes that outlive their worker's first one get at most 60 seconds, even if the grace period is longer.
+- At shutdown or a removal, processes that outlive their worker's first one get at most 60 seconds, even if the grace period is longer.
 - A reload logs `reloaded`, then each removal, and then each new worker. A removed worker that has no process is only logged as `removed`.
 - A new worker that can't be started at once has failed, whatever the cause. A held one is like a stopped one, so its start is postponed if the machine is only short of something.
 - A removed worker that's paused in its grace period counts as shed for later reloads, and is resumed in its turn. Its grace period runs on meanwhile, and isn't begun again at shutdown.

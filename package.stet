@@ -5,7 +5,7 @@ limits src/main.stet
   may read args, /proc
   may edit $--log, $--control
   may listen on $--control
-  may connect to $--status
+  may connect to $--status, $--reload
   may run anything
   only src/crew may use exec.any_program
   only src/crew may use programs

@@ -64,10 +64,14 @@ fn Census.record_exit(edit self, pid: Int) {
 }
 
 // Returns the processes of a worker, given its first: that one and the orphans, then their
-// children, and so on.
-pub fn Census.generations_of(self, worker: Int) -> List<List<Descendant>> {
+// children, and so on. If the first has ended, the rest are only found by way of `known_keeper`.
+pub fn Census.generations_of(
+  self,
+  worker: Int,
+  known_keeper: Int? = none,
+) -> List<List<Descendant>> {
   // Between this program and each worker is a keeper process, which adopts the worker's orphans.
-  keeper = @parents.get(worker) else return []
+  keeper = @parents.get(worker) else known_keeper else return []
   if @parents.get(keeper) != Process.pid() { return [] }
 
   var generations = List<List<Descendant>>(), next = @children_of(keeper)
@@ -79,8 +83,8 @@ pub fn Census.generations_of(self, worker: Int) -> List<List<Descendant>> {
   generations
 }
 
-pub fn Census.processes_of(self, worker: Int) -> List<Descendant> {
-  @generations_of(worker).flat_map(generation => generation)
+pub fn Census.processes_of(self, worker: Int, known_keeper: Int? = none) -> List<Descendant> {
+  @generations_of(worker, known_keeper).flat_map(generation => generation)
 }
 
 fn Census.children_of(self, parent: Int) -> List<Descendant> { @children.get(parent) else [] }

@@ -11,8 +11,8 @@ import tasks
 import unix { ProcessControl }
 import server/mailbox
 
-pub type Request = status
-pub type Answer = status(List<WorkerStatus>)
+pub type Request = status | reload
+pub type Answer = status(List<WorkerStatus>) | reloaded | refused(reason: Text)
 
 pub data WorkerStatus { worker: Text, priority: Int, state: State }
 pub type State = running | paused | stopped | held | finished | failed

@@ -3,7 +3,7 @@ import children { Children }
 import exec
 import logging
 import tasks
-import unix { Process, ProcessControl }
+import unix { Machine, Process, ProcessControl }
 import ./census { Census, Descendant }
 import ./config { WorkerConfig }
 import ./process_state
@@ -14,8 +14,8 @@ pub type Crew {
   processes: Children<Size>,
   // Each worker that has a process.
   names: Map<Size, Text> = Map(),
-  // When each worker that's in its grace period got its SIGTERM.
-  asked_at: Map<Size, MonotonicTime> = Map(),
+  // Each worker that's in its grace period.
+  asked: Map<Size, Notice> = Map(),
   // The processes of each worker that were paused one by one, parents first.
   paused_with: Map<Size, Set<Descendant>> = Map(),
   // The descendants that each worker's latest pause wasn't allowed to signal.
@@ -23,6 +23,10 @@ pub type Crew {
   // This is emptied at each wait, so each reading has a new one.
   census: Census = Census.new(),
 }
+
+// When a worker got its SIGTERM, and its keeper's pid. Its other processes may outlive its first
+// from then on, and still have to be found.
+data Notice { time: MonotonicTime, keeper: Int? }
 
 // A worker takes one file when it starts, and two more once it's waited for.
 const files_per_worker = 3
@@ -111,7 +115,7 @@ pub Crew is Workers {
     :exited(id, result) = try @processes.next() else panic("no worker has a pipe")
     @kill_leftovers(id)
     @names.swap_remove(id)
-    @asked_at.swap_remove(id)
+    @asked.swap_remove(id)
     @out_of_reach.swap_remove(id)
 
     // For one that was discarded, or whose grace period ran out, the status only says so.
@@ -130,9 +134,9 @@ pub Crew is Workers {
 
     // Whatever a signal fails to reach is killed after the grace period.
     _ = @resume_processes(id) catch _ { [] }
-    if not @asked_at.has(id) {
+    if not @asked.has(id) {
+      @asked[id] = Notice { time: Clock.monotonic(), keeper: @find_keeper(id) }
       _ = @signal(id, :term) catch _ { false }
-      @asked_at[id] = Clock.monotonic()
       @processes.set_time_limit(id, @grace)
     }
 
@@ -141,8 +145,8 @@ pub Crew is Workers {
 
   fn set_grace(edit self, grace: Duration) {
     @grace = grace
-    for id, time in @asked_at {
-      @processes.set_time_limit(id, max(grace - (Clock.monotonic() - time), 0s))
+    for id, notice in @asked {
+      @processes.set_time_limit(id, max(grace - (Clock.monotonic() - notice.time), 0s))
     }
   }
 
@@ -170,6 +174,12 @@ fn start_process(worker: WorkerConfig) -> exec.Child {
   }
 }
 
+// It's none if the worker's first process has ended, and then the keeper is killing the rest.
+fn Crew.find_keeper(self, id: Size) -> Int? {
+  worker = Exec.pid(try @processes.child(id))
+  if worker > 0 and Machine.process(worker) is :ok(found) { found.parent } else { none }
+}
+
 // Returns false if the worker's process has already gone.
 fn Crew.signal(self, id: Size, signal: unix.SignalKind) -> Bool {
   child = @processes.child(id) else return false
@@ -190,7 +200,7 @@ fn Crew.pause_processes(edit self, id: Size) -> Bool {
   var tried = Set<Int>(), is_whole = true
   loop {
     var should_look_again = false
-    for generation in @census.generations_of(worker) {
+    for generation in @census.generations_of(worker, @asked.get(id)?.keeper) {
       var signaled = List<Descendant>()
       for process in generation.filter(process => not tried.has(process.pid)) {
         tried.add(process.pid)
@@ -239,7 +249,7 @@ fn Crew.has_running_process(edit self, id: Size) -> Bool {
   worker = Exec.pid(@processes.child(id) else return false)
   if not @census.is_complete { @census.refresh() }
   if process_state.is_running(worker) { return true }
-  @census.processes_of(worker).any(process => {
+  @census.processes_of(worker, @asked.get(id)?.keeper).any(process => {
     process.pid != worker
       and not @is_out_of_reach(id, process)
       and process_state.is_running(process.pid)

@@ -135,6 +135,16 @@ test "a worker that's asked to exit again is woken, but gets no second SIGTERM a
   expect Exec.signals[..5] == [:term, :cont, :stop, :cont, :kill]
 }
 
+test "the processes that outlive a worker's first one in its grace period are still paused" {
+  var crew = started_crew(ignores_signals: true)
+  crew.ask_to_exit(0)
+  Fs.files.swap_remove("/proc/{crew.first_pid()}/status")
+  for pid in [21, 22] { add_process(pid, keeper) }
+  expect crew.pause(0) is :paused and signals_to_descendants() == "stop 21, stop 22, stop 23"
+  show_state(23, "R (running)")
+  expect crew.is_still_paused(0) is :ok(false)
+}
+
 test "a paused worker that's discarded is killed at once, and isn't woken" {
   var crew = started_crew()
   expect crew.pause(0) is :paused

@@ -1,11 +1,13 @@
 // shedder CONFIG [--pressure FILE] [--log FILE] [--control SOCKET]
 // shedder --status SOCKET
+// shedder --reload SOCKET
 import cli
 import io
 import json
 import logging
 import runtime
 import sockets
+import system
 import unix { Machine, Process, ProcessControl }
 import server/mailbox
 import ./config { Config }
@@ -23,22 +25,26 @@ data Options {
   log: cli.File?,       // the file to add the records to, in place of standard error
   control: cli.File?,   // the Unix socket to listen on, for the commands below
   status: cli.File?,    // print the state of each worker of the shedder at this socket
+  reload: cli.File?,    // have the shedder at this socket read its config again
 }
-  where (config is none) != (status is none), "it needs just one of CONFIG and --status",
+  where [config is none, status is none, reload is none].count(is_absent => not is_absent) == 1,
+    "it needs just one of CONFIG, --status and --reload",
     config is not none or (pressure is none and log is none and control is none),
     "--pressure, --log and --control need a CONFIG"
 
 Options is cli.Cli {
   config as "CONFIG", pressure as "--pressure FILE", log as "--log FILE"
-  control as "--control SOCKET", status as "--status SOCKET"
+  control as "--control SOCKET", status as "--status SOCKET", reload as "--reload SOCKET"
 }
 
+const reload_refused: u8 = 1
 const cannot_begin: u8 = 2
 const no_answer: u8 = 2
 
 fn main() -> u8 {
   options = cli.read<Options>("shedder") catch e { return cli.report(e) }
   if options.status is some(socket) { return send(:status, socket.path()) }
+  if options.reload is some(socket) { return send(:reload, socket.path()) }
 
   config_file = options.config else panic("the options have a config or a command")
   text = io.read(config_file.path()) catch e { return io.report(cannot_begin, "shedder: {e}") }
@@ -47,6 +53,7 @@ fn main() -> u8 {
   }
 
   paths = Paths {
+    config: config_file.path(),
     pressure: options.pressure?.path() else "/proc/pressure/memory",
     socket: options.control?.path(),
   }
@@ -81,6 +88,9 @@ fn send(request: Request, socket: Path) -> u8 {
 
   match answer {
     :status(workers) => for worker in workers { Console.print(json.encode(worker)) }
+    :reloaded => {}
+    :refused(reason) =>
+      return io.report(reload_refused, "shedder: reload refused: {system.unquoted_line(reason)}")
   }
 
   0

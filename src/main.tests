@@ -1,13 +1,13 @@
 // These tests run the real main with fake files, fake processes and simulated time. The scripts in
 // test/ use real ones.
-import exec { FakeExec, FakeStreams, Script, Scripts }
+import exec { FakeChildren, FakeExec, FakeStreams, Script, Scripts }
 import json
 import sim
 import sockets { FakeSignals }
 import system { Disks, FakeDisk, FakeEnv, FakeLog }
 import tasks
 import time
-import unix { FakeMachine, FakeProcess, Stderr }
+import unix { Children, FakeMachine, FakeProcess, Stderr }
 
 // Each worker's program has the worker's name.
 const farm = """
@@ -68,6 +68,7 @@ with Env = FakeEnv { vars: Map(), arguments: ["farm.json"] },
   Fs, Disk, Disks, FileInfo, FileControl = farm_disk(),
   Exec, Scripts = farm_programs(),
   Net = FakeStreams.new(),
+  Children = FakeChildren.new(),
   Process, ProcessControl = FakeProcess {},
   Machine = FakeMachine.new(),
   Signals = FakeSignals.new(),

@@ -10,15 +10,16 @@ import tasks
 import server/mailbox
 import ./config { Config }
 import ./control { Answer, Request, Requests, WorkerStatus }
+import ./crew
 import ./policy { Decision, Policy, Worker }
 import ./pressure { Reading }
-import ./roster { Member, Roster }
+import ./roster { Member, Plan, Roster }
 import ./thresholds { Average }
 import ./workers { CannotStart, Exit, Workers }
 
 const reading_interval = 1s
 
-pub data Paths { pressure: Path, socket: Path? = none }
+pub data Paths { config: Path, pressure: Path, socket: Path? = none }
 
 pub type Outcome = no_worker_failed | worker_failed
 pub data Ending { outcome: Outcome, was_signaled: Bool }
@@ -53,6 +54,7 @@ table Done      | message: LogLine {
   stopped       | "stopped"
   resumed       | "resumed"
   restarted     | "restarted"
+  started       | "started"
 }
 
 // A worker is due to be shed, but a less important one isn't known to be paused.
@@ -124,12 +126,13 @@ fn resume_worker(id: Size) -> Bool {
 
 // Returns true if a signal ended the watch.
 fn Shedder.watch(edit self, paths: Paths, signals: sockets.SignalQueue) -> Bool {
-  // So the claims on `react` and `handle_exit` cover all that happens between start and shutdown.
-  claim never uses Workers except [Shedder.react, Workers.wait, Workers.next_exit]
-  claim never uses Policy.observe except [Shedder.react]
+  // So the claims on `react`, `handle_exit` and `reload` cover all that happens between start and
+  // shutdown.
+  claim never uses Workers except [Shedder.react, Shedder.reload, Workers.wait, Workers.next_exit]
+  claim never uses Policy.observe except [Shedder.react, Policy.change_settings]
   claim never uses Policy.record except [Shedder.react]
   claim never uses Policy.mark_stopped except [Shedder.handle_exit]
-  claim never uses Policy.forget except [Shedder.react, Shedder.handle_exit]
+  claim never uses Policy.forget except [Shedder.react, Shedder.handle_exit, Shedder.reload]
 
   var next_reading = Clock.monotonic()
   while @policy.has_workers() or paths.socket is not none {
@@ -150,7 +153,7 @@ fn Shedder.watch(edit self, paths: Paths, signals: sockets.SignalQueue) -> Bool 
       return true
     }
 
-    if call is some((ticket, request)) { Requests.reply(ticket, @answer(request)) }
+    if call is some((ticket, request)) { Requests.reply(ticket, @answer(request, paths.config)) }
   }
 
   false
@@ -305,6 +308,7 @@ fn Shedder.carry_out(self, decision: Decision) -> Done {
   claim before Workers.kill(id) { decision.action is :stop and id == decision.worker.id }
   claim before Workers.resume(id) { decision.action is :restore and id == decision.worker.id }
   claim before Workers.start(id, _) { decision.action is :restore and id == decision.worker.id }
+  claim before Workers.start(id, _) { not @roster.is_leaving(id) }
   claim never uses Workers except [
     Workers.pause,
     Workers.kill,
@@ -329,10 +333,13 @@ fn Shedder.carry_out(self, decision: Decision) -> Done {
       :stopped
     }
     :restore => {
-      if @policy.state_of(id) is :paused and resume_worker(id) { return :resumed }
-      if Workers.has_process(id) { fail StillExiting {} }
+      state = @policy.state_of(id)
+      if state is :paused and resume_worker(id) { return :resumed }
+
+      // A removed worker gives up its place when its exit is handled.
+      if Workers.has_process(id) or @roster.is_leaving(id) { fail StillExiting {} }
       @start_worker(id)
-      :restarted
+      if state is :held { :started } else { :restarted }
     }
   }
 }
@@ -342,14 +349,25 @@ fn Shedder.handle_exit(edit self, exit: Exit) {
   claim every worker in @policy.live_workers() { worker.id != exit.id }
 
   // A worker that was killed while it was shed keeps its place, so it's restored. No other does, so
-  // a job that has ended is never run again.
-  claim if exit.status is :killed(_) and (old @policy).is_shed(exit.id) {
+  // a job that has ended is never run again. Nor does one that has been removed.
+  claim if not (old @policy).has_worker(exit.id) {
+    @policy == old @policy
+  } else if exit.status is :killed(_)
+      and (old @policy).is_shed(exit.id)
+      and not (old @roster).is_leaving(exit.id) {
     @policy.has_marked_stopped(old @policy, exit.id)
   } else {
     @policy.has_forgotten(old @policy, exit.id)
   }
 
   fields = @exit_fields(exit)
+  if @roster.is_leaving(exit.id) {
+    if @policy.has_worker(exit.id) { @policy.forget(exit.id) }
+    @roster.release(exit.id)
+    logging.info("exited", fields)
+    return
+  }
+
   match (exit.status, @policy.state_of(exit.id)) {
     // A worker that's killed while it's shed keeps its place, and is restarted in its turn.
     (:killed(_), :stopped) => logging.info("exited", fields)

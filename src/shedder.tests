@@ -164,7 +164,7 @@ fn play(scene: concurrent fn()) -> Outcome {
   (ending, _) = tasks.all(
     () => sockets.receive_signals(
       [:term],
-      signals => run(farm(), Paths { pressure: "pressure" }, signals),
+      signals => run(farm(), Paths { config: "farm.json", pressure: "pressure" }, signals),
     ) catch e {
       panic("the run couldn't begin: {e}")
     },

@@ -32,6 +32,7 @@ one_shedder_to_a_socket() {
   kill -9 $shedder
   wait $shedder 2> /dev/null || true
   expect_exit 2 --status socket
+  expect_exit 2 --reload socket
   stall 0
   start_shedder "$a"
   expect_equal "$(states)" "a running"
@@ -85,6 +86,7 @@ wrong_command_lines() {
   start_shedder "$a"
   expect_exit 2
   expect_exit 2 farm.json --status socket
+  expect_exit 2 --status socket --reload socket
   expect_exit 2 --status socket --log file
   list
   expect_exit 2 farm.json --pressure pressure
