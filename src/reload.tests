@@ -1,0 +1,419 @@
+// Reloads, through the event loop and its socket, with fake workers and simulated time.
+import exec
+import fake_net { FakeNet, Network }
+import json
+import sim
+import sockets { FakeSignals }
+import system { Disks, FakeDisk, FakeLog }
+import tasks
+import unix { FakeProcess, Process, ProcessControl }
+import server/mailbox
+import ./config { Config, WorkerConfig }
+import ./control { Requests }
+import ./shedder { Outcome, Paths }
+import ./thresholds { Threshold }
+import ./workers { CannotStart, Exit, Workers }
+
+fn job(name: Str, priority: Int) -> WorkerConfig {
+  WorkerConfig { name, priority, command: ["work"] }
+}
+
+const a = job("a", 1)
+const b = job("b", 2)
+const c = job("c", 3)
+const usual = Threshold { average: :some_avg10, high: 10, low: 5, up_to_priority: 2 }
+
+fn farm(workers: [WorkerConfig]) -> Config {
+  Config {
+    workers,
+    thresholds: [usual],
+    stop_after_seconds: 60,
+    restore_after_seconds: 3,
+    step_seconds: 1,
+    shutdown_grace_seconds: 5,
+  }
+}
+
+data Job { config: WorkerConfig, is_paused: Bool = false }
+
+// The workers ignore SIGTERM, and only end when a test says so, when they're killed or at shutdown.
+shared type FakeWorkers {
+  jobs: Map<Size, Job> = Map(),
+  exits: Deque<Exit> = Deque(),
+  // Each call that changed a worker, with its time.
+  story: List<(Text, Text, MonotonicTime)> = [],
+  grace: Duration? = none,
+}
+
+fn FakeWorkers.tell(edit self, verb: Str, id: Size) {
+  @story.push((verb, @jobs[id].config.name, Clock.monotonic()))
+}
+
+fn FakeWorkers.end(edit self, id: Size, status: exec.ExitStatus) {
+  @jobs.swap_remove(id)
+  @exits.push_back(Exit { id, status })
+}
+
+fn FakeWorkers.id_of(self, name: Str) -> Size? {
+  @jobs.filter_map((id, job) => if job.config.name == name { some(id) } else { none }).first()
+}
+
+fn FakeWorkers.end_named(edit self, name: Str, status: exec.ExitStatus) {
+  if @id_of(name) is some(id) { @end(id, status) }
+}
+
+FakeWorkers is Workers {
+  fn start(edit self, id: Size, worker: WorkerConfig) -> Workers.start {
+    expect not @has_process(id) and @id_of(worker.name) is none
+    if worker.command == ["missing"] {
+      return :failed(CannotStart { name: worker.name, reason: "no", is_permanent: true })
+    }
+
+    @jobs[id] = Job { config: worker }
+    @tell("start", id)
+    :started
+  }
+
+  fn has_process(self, id: Size) -> Bool { @jobs.has(id) or @exits.any(exit => exit.id == id) }
+
+  fn pause(edit self, id: Size) -> Workers.pause {
+    if @jobs.has(id) {
+      @jobs[id].is_paused = true
+      @tell("pause", id)
+    }
+
+    :paused
+  }
+
+  fn is_still_paused(self, _id: Size) -> Workers.is_still_paused { :ok(true) }
+
+  fn resume(edit self, id: Size) -> Workers.resume {
+    if not @jobs.has(id) { return :gone }
+    @jobs[id].is_paused = false
+    @tell("resume", id)
+    :resumed
+  }
+
+  fn kill(edit self, id: Size) { @discard(id) }
+
+  fn discard(edit self, id: Size) {
+    if not @jobs.has(id) { return }
+    @tell("kill", id)
+    @end(id, :killed(9))
+  }
+
+  fn ask_to_exit(edit self, id: Size) {
+    if not @jobs.has(id) { return }
+    @tell("term", id)
+    if Log.lines.any(line => line.contains("shutting down")) { @end(id, :killed(9)) }
+  }
+
+  fn wait(self) -> Workers.wait {
+    if @exits.is_empty() { :timed_out } else { :woke }
+  }
+
+  fn next_exit(edit self) -> Exit? { @exits.pop_front() }
+  fn set_grace(edit self, grace: Duration) { @grace = grace }
+  fn have_all_exited(self) -> Bool { @jobs.is_empty() and @exits.is_empty() }
+}
+
+with Fs, Disk, Disks, FileInfo, FileControl = FakeDisk.new(),
+  Network = fake_net.new_fake_network(fake_net.no_faults),
+  Net = FakeNet {},
+  Process, ProcessControl = FakeProcess {},
+  Signals = FakeSignals.new(),
+  Requests = mailbox.new(),
+  Log = FakeLog.new(),
+  Workers = FakeWorkers {}
+
+fn stall_for(time: Duration, some_avg10: Int) {
+  rest = "avg60=0.00 avg300=0.00 total=0"
+  Fs.files["pressure"] = concat(["some avg10={some_avg10} {rest}\nfull avg10=0 {rest}\n"])
+  _ = tasks.sleep(time)
+}
+
+// Runs the loop while `scene` plays. What the scene does at whole seconds falls between readings.
+fn play(config: Config, scene: concurrent fn()) -> Outcome {
+  sim.set_max_delay(0ms)
+  stall_for(0s, 0)
+  paths = Paths { config: "farm.json", pressure: "pressure", socket: "socket" }
+  (ending, _) = tasks.all(
+    () => sockets.receive_signals([:term], signals => shedder.run(config, paths, signals)) catch e {
+      panic("the run couldn't begin: {e}")
+    },
+    () => {
+      _ = tasks.sleep(500ms)
+      scene()
+      Signals.after(0s, :term)
+    },
+  )
+  ending.outcome
+}
+
+fn ask(request: control.Request) -> control.Answer {
+  control.ask("socket", request) catch e { panic("there was no answer: {e}") }
+}
+
+// Returns true if it's accepted.
+fn reload(config: Config) -> Bool {
+  Fs.files["farm.json"] = json.encode(config).into_bytes()
+  ask(:reload) is :reloaded
+}
+
+fn status() -> List<control.WorkerStatus> {
+  :status(workers) = ask(:status) else panic("that's no status")
+  workers
+}
+
+fn states() -> Text {
+  status().map(line => "{line.worker} {line.state}").join(", ")
+}
+
+// What has been done to the workers since then, each with the whole seconds until it was.
+fn story_since(time: MonotonicTime) -> Text {
+  Workers.story
+    .filter(((_, _, done_at)) => done_at >= time)
+    .map(((verb, name, done_at)) => "{(done_at - time).seconds()} {verb} {name}")
+    .join(", ")
+}
+
+test "held workers are started in their turns, after the hold time and a step apart" {
+  _ = play(farm([a, b, c]), () => {
+    stall_for(1s, 50)
+    began = Clock.monotonic()
+    expect reload(farm([a, b, c, job("d", 1), job("e", 2), job("f", 3)]))
+    expect states() == "a paused, b paused, c running, d held, e held, f running"
+    stall_for(10s, 0)
+    expect story_since(began) == "0 start f, 3 resume b, 4 start e, 5 resume a, 6 start d"
+    expect Log.lines.any(line => line.contains(`started worker="d" priority=1 some_avg10=0.00`))
+  })
+}
+
+test "the wait for a restore goes on through a reload, unless the thresholds change" {
+  slow = Config { ..farm([a, b, c]), restore_after_seconds: 6 }
+  (next, story) = each(
+    (Config { ..slow, workers: [a, b, c, job("d", 3)] }, "4 start d, 6 resume b, 7 resume a"),
+    (Config { ..slow, thresholds: [Threshold { ..usual, high: 11 }] }, "10 resume b, 11 resume a"),
+  )
+  _ = play(slow, () => {
+    stall_for(1s, 50)
+    began = Clock.monotonic()
+    stall_for(4s, 0)
+    expect reload(next)
+    stall_for(10s, 0)
+    expect story_since(began) == story
+  })
+}
+
+test "new times apply at once, and a new command from the next start" {
+  _ = play(farm([a, b, c]), () => {
+    stall_for(5s, 50)
+    began = Clock.monotonic()
+    new_a = WorkerConfig { ..a, command: ["new"] }
+    expect reload(Config { ..farm([new_a, c]), stop_after_seconds: 3, shutdown_grace_seconds: 9 })
+    stall_for(2s, 50)
+    expect states() == "a stopped, c running" and Workers.grace == 9s
+    stall_for(5s, 0)
+    expect story_since(began) == "0 kill b, 0 kill a, 5 start a"
+    expect Workers.jobs.any((_, job) => job.config == new_a)
+  })
+}
+
+test "a removed worker is paused, stopped and resumed like any other, but never restarted" {
+  (high_for, story) = each((1s, "0 pause a, 4 resume a"), (62s, "0 pause a, 60 kill a"))
+  outcome = play(farm([a]), () => {
+    expect reload(farm([]))
+    _ = tasks.sleep(1s)
+    began = Clock.monotonic()
+    stall_for(high_for, 50)
+    stall_for(10s, 0)
+    expect story_since(began) == story and states() == ""
+  })
+
+  expect outcome is :no_worker_failed
+  expect Log.lines.count(line => line.contains(`exited worker="a"`)) == 1
+}
+
+test "a new worker is judged by the shed workers that the reload leaves" {
+  _ = play(farm([a, b, c]), () => {
+    stall_for(1s, 50)
+    began = Clock.monotonic()
+    expect reload(farm([a, job("c", 2), job("d", 2), job("e", 1)]))
+    expect story_since(began) == "0 kill b, 0 start d"
+    expect states() == "a paused, c running, d running, e held"
+  })
+}
+
+test "a new worker whose program can't be run has failed, and the others go on" {
+  is_held = each(false, true)
+  outcome = play(farm([b]), () => {
+    stall_for(1s, if is_held { 50 } else { 0 })
+    expect reload(farm([a, b, WorkerConfig { ..job("d", 2), command: ["missing"] }]))
+    stall_for(10s, 0)
+    expect states() == "a running, b running, d failed"
+  })
+
+  expect outcome is :worker_failed
+}
+
+test "a reload needs open files for its workers, and for the removed ones that haven't gone" {
+  Process.limits[:files] = (41, 41)
+  _ = play(farm([a, b]), () => {
+    expect not reload(farm([a, b, c, job("d", 1)])) and not reload(farm([c, job("d", 1)]))
+    expect reload(farm([c])) and not reload(farm([c, job("d", 1)]))
+    Workers.end_named("a", :killed(15))
+    expect reload(farm([c, job("d", 1)]))
+  })
+}
+
+test "reloads that come at the same time start a new worker once" {
+  _ = play(farm([a]), () => {
+    began = Clock.monotonic()
+    Fs.files["farm.json"] = json.encode(farm([a, b])).into_bytes()
+    tasks.each_index(20, _ => { expect ask(:reload) is :reloaded and status().size == 2 })
+    expect story_since(began) == "0 start b"
+  })
+}
+
+type Name = a | b | c | d | e
+type Priority = Int where 1 <= it <= 3
+type Seconds = Int where 1 <= it <= 6
+type Ending = finishes | fails_itself | killed
+
+// A reload keeps the lines that it doesn't name, and drops one that it gives no priority.
+type Step =
+  | edits(List<(Name, Priority?)>, changes_thresholds: Bool)
+  | stalls(is_high: Bool, Seconds)
+  | ends(Name, Ending)
+
+type Steps = List<Step> where it.size <= 16
+
+// What a test knows from the outside.
+type Observer {
+  config: Config,
+  // Each name's priority in the latest config that had it.
+  priorities: Map<Text, Int>,
+  // When the pressure was last high, or the thresholds last changed.
+  unsettled_at: MonotonicTime,
+}
+
+fn is_shed(line: control.WorkerStatus) -> Bool { line.state is :paused | :stopped | :held }
+
+// The priorities of those that a reload to these workers leaves shed, even if they were removed
+// earlier.
+fn Observer.left_shed(self, workers: [WorkerConfig]) -> List<Int> {
+  listed = status().filter(line => is_shed(line) and lists(workers, line.worker))
+  removed = Workers.jobs.values()
+    .filter(job => job.is_paused and not lists(@config.workers, job.config.name))
+  listed.map(line => line.priority) + removed.map(job => @priorities[job.config.name])
+}
+
+fn lists(workers: [WorkerConfig], name: Str) -> Bool { workers.any(worker => worker.name == name) }
+
+// Tries a reload, and checks it against the ticket's words.
+fn Observer.reload(edit self, next: Config) {
+  before = status()
+  shed = @left_shed(next.workers)
+  should_refuse = next.workers.any(worker => {
+    line = before.first_where(line => line.worker == worker.name)
+      else return Workers.id_of(worker.name) is not none
+    line.priority != worker.priority
+      and (is_shed(line)
+        or (line.state is :running and shed.any(other => other >= worker.priority)))
+  })
+
+  told = Workers.story.size
+  expect reload(next) == not should_refuse
+  done = Workers.story[told..].map(((verb, name, _)) => "{verb} {name}")
+  if should_refuse {
+    expect done == [] and status() == before
+    return
+  }
+
+  var expected = List<Text>()
+  for line in before.filter(line => not lists(next.workers, line.worker)) {
+    if line.state is :running { expected.push("term {line.worker}") }
+    if line.state is :paused { expected.push("kill {line.worker}") }
+  }
+
+  is_held = Set.of(
+    next.workers
+      .filter(worker => shed.any(other => other >= worker.priority))
+      .map(worker => worker.name)
+  )
+  for worker in reverse next.workers.sorted_by(worker => worker.priority) {
+    if not lists(@config.workers, worker.name) and not is_held.has(worker.name) {
+      expected.push("start {worker.name}")
+    }
+  }
+
+  expect done == expected
+  expect status() == next.workers.map(worker => {
+    state = before.first_where(line => line.worker == worker.name)?.state
+      else if is_held.has(worker.name) { :held } else { :running }
+    control.WorkerStatus { worker: worker.name, priority: worker.priority, state }
+  })
+
+  if next.thresholds != @config.thresholds { @unsettled_at = Clock.monotonic() }
+  for worker in next.workers { @priorities[worker.name] = worker.priority }
+  @config = next
+}
+
+// Lets one reading pass, and checks the order, the hold time and that no removed worker starts.
+fn Observer.watch_a_reading(edit self, is_high: Bool) {
+  told = Workers.story.size
+  stall_for(1s, if is_high { 50 } else { 0 })
+  if is_high { @unsettled_at = Clock.monotonic() }
+  for (verb, name, time) in Workers.story[told..] {
+    if verb is "resume" | "start" { expect time - @unsettled_at >= 3s }
+    if verb == "start" { expect lists(@config.workers, name) }
+  }
+
+  running =
+    Workers.jobs.values().filter(job => not job.is_paused).map(job => @priorities[job.config.name])
+  shed = @left_shed(@config.workers)
+  expect running.all(priority => shed.all(other => other <= priority))
+  if is_high { expect running.all(priority => priority == 3) }
+}
+
+fn edited(config: Config, edits: [(Name, Priority?)], changes_thresholds: Bool) -> Config {
+  var workers = config.workers
+  for (name, priority) in edits {
+    workers.retain(worker => worker.name != name.name)
+    if priority is some(number) { workers.push(job(name.name, number)) }
+  }
+
+  var thresholds = config.thresholds
+  if changes_thresholds {
+    thresholds = if thresholds.size == 1 { [usual, usual] } else { [usual] }
+  }
+
+  Config { ..config, workers, thresholds }
+}
+
+test "whatever is reloaded, and whenever, the rules hold" (steps: Steps) {
+  first = Config { ..farm([a, b, c]), stop_after_seconds: 3 }
+  _ = play(first, () => {
+    var observer = Observer {
+      config: first,
+      priorities: Map.of(first.workers, worker => (worker.name, worker.priority)),
+      unsettled_at: Clock.monotonic(),
+    }
+
+    for step in steps {
+      match step {
+        :edits(edits, changes_thresholds) =>
+          observer.reload(edited(observer.config, edits, changes_thresholds))
+        :stalls(is_high, seconds) => for _ in 0..seconds { observer.watch_a_reading(is_high) }
+        :ends(name, ending) => Workers.end_named(name.name, match ending {
+          :finishes => :exited(0)
+          :fails_itself => :exited(1)
+          :killed => :killed(9)
+        })
+      }
+    }
+
+    for _ in 0..10 { observer.watch_a_reading(false) }
+    expect observer.left_shed(observer.config.workers) == []
+  })
+}
