@@ -85,5 +85,5 @@ fn LineWriter.send(edit self, path: Path, line: Str) {
     :failed(cause) => fail io.error(path, cause)
   }
 
-  @send(path, line)
+  @send(path, line)  // allow(may-not-terminate): The pipe is open now.
 }

@@ -406,10 +406,32 @@ pub fn Policy.forget(edit self, id: Size) {
   if at < @shed { @shed -= 1 }
 }
 
+// True if this worker has come since `before`, and the others are as they were.
+pub spec fn Policy.has_admitted(self, before: Policy, worker: Worker) -> Bool {
+  @has_same_settings(before)
+    and @now == before.now
+    and @low_since == before.low_since
+    and @last_restore == before.last_restore
+    and any at, entry in @entries {
+      entry.worker == worker
+        and at <= before.entries.size
+        and @entries == before.entries[..at] + [entry] + before.entries[at..]
+        and @shed == before.shed + if at < before.shed { 1 } else { 0 }
+    }
+}
+
 // Gives a new worker its place. It's held if that's before a worker that's shed, and otherwise the
 // caller has to start it.
 pub fn Policy.admit(edit self, worker: Worker) {
   require not @has_worker(worker.id)
+
+  claim @has_admitted(old self, worker)
+  claim @state_of(worker.id)
+    == if any other in (old self).shed_workers() { worker.is_shed_before(other) } {
+      State.held
+    } else {
+      State.running
+    }
 
   at = @entries.find_where(entry => worker.shedding_order() < entry.worker.shedding_order())
     else @entries.size
@@ -427,12 +449,53 @@ pub fn Policy.move(edit self, worker: Worker) {
     entry.worker.id != worker.id and entry.worker.priority < worker.priority
   })
 
+  claim @shed_workers() == (old self).shed_workers()
+  claim @has_same_settings(old self) and @now == old @now and @low_since == old @low_since
+  claim @shed == old @shed and @last_restore == old @last_restore
+  claim @next_to_restore() == (old self).next_to_restore()
+
+  // The other workers are as they were.
+  claim @has(worker)
+  claim every entry in old @entries { entry.worker.id == worker.id or @has(entry.worker) }
+  claim every entry in @entries {
+    entry.worker == worker or (entry.worker.id != worker.id and (old self).has(entry.worker))
+  }
+
   @forget(worker.id)
   @admit(worker)
 }
 
+// True if the workers and the steps are as they were, and only new thresholds have ended the wait
+// for a restore.
+pub spec fn Policy.has_taken_settings(
+  self,
+  before: Policy,
+  thresholds: [Threshold],
+  times: HoldTimes,
+) -> Bool {
+  @thresholds == thresholds
+    and @times == times
+    and @now == before.now
+    and @shed == before.shed
+    and @last_restore == before.last_restore
+    and @low_since == (if thresholds == before.thresholds { before.low_since } else { none })
+    and @entries.size == before.entries.size
+    and every at, entry in @entries { entry.worker == before.entries[at].worker }
+}
+
 // The waits go on under the new times, unless the thresholds differ.
 pub fn Policy.change_settings(edit self, take thresholds: List<Threshold>, times: HoldTimes) {
+  claim @has_taken_settings(old self, old thresholds, times)
+  claim @shed_workers() == (old self).shed_workers()
+
+  // So no reading counts toward a wait unless it was judged by the thresholds in force.
+  claim @history
+    == if old thresholds == old @thresholds {
+      old @history
+    } else {
+      old @history + [Sample { time: @now, reading: none }]
+    }
+
   if thresholds != @thresholds {
     @observe(@now, none)
     @thresholds = thresholds

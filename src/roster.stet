@@ -13,6 +13,8 @@ pub type Roster {
   // How many workers all the configs so far have listed. New ids and ranks are counted from this.
   lines_seen: Size,
 }
+  claim every member in @listed { member.worker.id < @lines_seen }
+  claim every member in @leaving { member.worker.id < @lines_seen }
 
 // What a reload would change. `moved` has those with a new priority, unless they've ended.
 pub data Plan {
@@ -43,8 +45,30 @@ pub fn Roster.record_end(edit self, id: Size, end: End) {
   member.end = end
 }
 
+pub spec fn Roster.has(self, id: Size) -> Bool {
+  (any member in @listed { member.worker.id == id })
+    or (any member in @leaving { member.worker.id == id })
+}
+
+// True if this worker is listed now, and none of these has its name.
+pub spec fn Roster.drops(self, workers: [WorkerConfig], id: Size) -> Bool {
+  any member in @listed {
+    member.worker.id == id and every worker in workers { worker.name != member.config.name }
+  }
+}
+
+pub spec fn Roster.can_adopt(self, plan: Plan) -> Bool {
+  (every member in plan.listed { member.worker.id < @lines_seen + plan.listed.size })
+    and (every member in plan.removed { member.worker.id < @lines_seen })
+}
+
 // Matches the workers by name.
 pub fn Roster.plan(self, workers: [WorkerConfig]) -> Plan {
+  claim result.listed.map(member => member.config) == workers
+  claim every member in result.removed { @drops(workers, member.worker.id) }
+  claim every worker in result.added { not @has(worker.id) }
+  claim @can_adopt(result)
+
   names = Set.of(workers.map(worker => worker.name))
   known = Map.of(@listed, member => (member.config.name, member))
   var plan = Plan { removed: @listed.filter(member => not names.has(member.config.name)) }
@@ -72,6 +96,8 @@ pub fn Roster.plan(self, workers: [WorkerConfig]) -> Plan {
 
 // The removed workers are leaving, until each is released.
 pub fn Roster.adopt(edit self, plan: Plan) {
+  proved require @can_adopt(plan)
+
   @listed = plan.listed
   @leaving.extend(plan.removed)
   @lines_seen += plan.listed.size

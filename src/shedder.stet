@@ -130,6 +130,8 @@ fn Shedder.watch(edit self, paths: Paths, signals: sockets.SignalQueue) -> Bool 
   // shutdown.
   claim never uses Workers except [Shedder.react, Shedder.reload, Workers.wait, Workers.next_exit]
   claim never uses Policy.observe except [Shedder.react, Policy.change_settings]
+  claim never uses Policy.admit except [Shedder.reload]
+  claim never uses Policy.change_settings except [Shedder.reload]
   claim never uses Policy.record except [Shedder.react]
   claim never uses Policy.mark_stopped except [Shedder.handle_exit]
   claim never uses Policy.forget except [Shedder.react, Shedder.handle_exit, Shedder.reload]
@@ -370,7 +372,7 @@ fn Shedder.handle_exit(edit self, exit: Exit) {
 
   match (exit.status, @policy.state_of(exit.id)) {
     // A worker that's killed while it's shed keeps its place, and is restarted in its turn.
-    (:killed(_), :stopped) => logging.info("exited", fields)
+    (:killed(_), :stopped | :held) => logging.info("exited", fields)
     (:killed(_), :paused) => {
       @policy.mark_stopped(exit.id)
       logging.warn("killed while paused", fields)

@@ -554,6 +554,26 @@ test "runs in which workers end, in one or in both, can be compared" {
   expect higher.state_of(1) is :stopped
 }
 
+test "runs that accept the same reloads can be compared" {
+  start = Clock.monotonic()
+  var next = farm()
+  next.workers[1] = WorkerConfig { name: "new", priority: 2, command: ["work"] }
+  next.workers[2].priority = 4
+  plan = Roster.new(farm().workers).plan(next.workers)
+  events: List<Event> = [
+    both_read(start + 1s, 10, 30),
+    :new_config(next),
+    :removal(plan.removed[0].worker.id),
+    :move(plan.moved[0]),
+    :addition(plan.added[0]),
+    both_read(start + 2s, 0, 0),
+  ]
+
+  (lower, higher) = compare_runs(farm(), start, events) else panic("they weren't compared")
+  expect lower.state_of(plan.added[0].id) is :running and higher.state_of(plan.added[0].id) is :held
+  expect not lower.has_worker(1) and not higher.has_worker(1)
+}
+
 fn both_read(time: MonotonicTime, lower: Percent, higher: Percent) -> Event {
   :reading(time, ReadingPair { lower: reading_of(lower), higher: reading_of(higher) })
 }

@@ -1,6 +1,6 @@
 // The proof that higher figures never leave fewer workers shed. What's shed depends on all that
-// came before, so it compares two whole runs, through the same `react` and `handle_exit` that the
-// event loop calls. The program doesn't call this.
+// came before, so it compares two whole runs, through the same `react`, `handle_exit` and parts of
+// `reload` that the event loop calls. The program doesn't call this.
 part of shedder
 
 // A worker that ends in both runs at once is an exit in the lower, and then one in the higher.
@@ -8,6 +8,11 @@ pub type Event =
   | reading(time: MonotonicTime, ReadingPair?)  // It's none if both readings were rejected.
   | exit_in_lower(Exit)
   | exit_in_higher(Exit)
+  // These are the parts of a reload that both runs accept.
+  | new_config(Config)
+  | removal(id: Size)
+  | move(Worker)
+  | addition(Worker)
 
 pub data ReadingPair { lower: Reading, higher: Reading }
 
@@ -56,9 +61,57 @@ pub fn compare_runs(config: Config, start: MonotonicTime, events: [Event]) -> (P
           return none
         }
       }
+      :new_config(next) => change_both(edit lower, edit higher, next)
+      :removal(id) => if not remove_from_both(edit lower, edit higher, id) { return none }
+      :move(worker) => move_in_both(edit lower, edit higher, worker)
+      :addition(worker) => if not add_to_both(edit lower, edit higher, worker) { return none }
     }
   }
 
   proof policy.the_lead_means_no_more_shed(lower.policy, higher.policy)
   (lower.policy, higher.policy)
+}
+
+fn change_both(edit lower: Shedder, edit higher: Shedder, config: Config) {
+  proved require policy.is_no_worse_off(lower.policy, higher.policy)
+
+  claim policy.is_no_worse_off(lower.policy, higher.policy)
+
+  lower.change_settings(config)
+  lower.roster.adopt(lower.roster.plan(config.workers))
+  higher.change_settings(config)
+  higher.roster.adopt(higher.roster.plan(config.workers))
+}
+
+// Returns false if the worker has ended in the higher run alone, since it was only shed there.
+fn remove_from_both(edit lower: Shedder, edit higher: Shedder, id: Size) -> Bool {
+  proved require policy.is_no_worse_off(lower.policy, higher.policy)
+
+  claim if result { policy.is_no_worse_off(lower.policy, higher.policy) }
+
+  lower.remove(id)
+  prove policy.is_no_worse_off(lower.policy, higher.policy)
+  higher.remove(id)
+  higher.policy.has_worker(id) or not lower.policy.has_worker(id)
+}
+
+fn move_in_both(edit lower: Shedder, edit higher: Shedder, worker: Worker) {
+  proved require policy.is_no_worse_off(lower.policy, higher.policy)
+
+  claim policy.is_no_worse_off(lower.policy, higher.policy)
+
+  if lower.policy.has_worker(worker.id) { lower.policy.move(worker) }
+  if higher.policy.has_worker(worker.id) { higher.policy.move(worker) }
+}
+
+// Returns false if the worker has failed to start in the higher run alone.
+fn add_to_both(edit lower: Shedder, edit higher: Shedder, worker: Worker) -> Bool {
+  proved require policy.is_no_worse_off(lower.policy, higher.policy)
+
+  claim if result { policy.is_no_worse_off(lower.policy, higher.policy) }
+
+  higher.add(worker)
+  prove policy.is_no_worse_off(lower.policy, higher.policy)
+  lower.add(worker)
+  higher.policy.has_worker(worker.id) or not lower.policy.has_worker(worker.id)
 }

@@ -52,17 +52,71 @@ Refusal is Shown {
   }
 }
 
+// True if each worker that was shed before still is, unless this config removes it.
+spec fn Shedder.keeps_shed(self, before: Shedder, config: Config) -> Bool {
+  every worker in before.policy.shed_workers() {
+    @policy.shed_workers().has(worker) or before.roster.drops(config.workers, worker.id)
+  }
+}
+
 // Puts a config in force, or fails.
 fn Shedder.reload(edit self, config: Config) {
+  // It takes effect whole or not at all.
+  claim if succeeds {
+    @config == config and @roster.listed.map(member => member.config) == config.workers
+  }
+
+  claim if fails {
+    identical(self, old self)
+      and Workers.set_grace never called
+      and Workers.ask_to_exit never called
+      and Workers.discard never called
+      and Workers.start never called
+  }
+
+  // It only signals the workers that it removes, and only starts new ones.
+  claim never uses Workers except [
+    Workers.has_process,
+    Workers.set_grace,
+    Workers.ask_to_exit,
+    Workers.discard,
+    Shedder.add,
+  ]
+  claim before Workers.ask_to_exit(id) { (old @roster).drops(config.workers, id) }
+  claim before Workers.discard(id) { (old @roster).drops(config.workers, id) }
+  claim before Shedder.add(_, worker) { not (old @roster).has(worker.id) }
+
+  // So the parts that shedder_comparison.stet compares are all that it does to the policy.
+  claim never uses Policy.change_settings except [Shedder.change_settings]
+  claim never uses Policy.forget except [Shedder.remove, Policy.move, Shedder.add]
+  claim never uses Policy.admit except [Policy.move, Shedder.add]
+
+  // It brings no worker back.
+  claim @keeps_shed(old self, config)
+
   plan = @roster.plan(config.workers)
   @check_reload(plan)
 
   logging.info("reloaded")
   @change_settings(config)
   @roster.adopt(plan)
-  for member in plan.removed { @remove(member.worker.id) }
-  for worker in plan.moved { @policy.move(worker) }
-  for worker in reverse plan.added.sorted_by(worker => worker.shedding_order()) { @add(worker) }
+  for member in plan.removed {
+    invariant @keeps_shed(old self, config)
+
+    @remove(member.worker.id)
+  }
+
+  for worker in plan.moved {
+    invariant @keeps_shed(old self, config)
+
+    @policy.move(worker)
+  }
+
+  for worker in reverse plan.added.sorted_by(worker => worker.shedding_order()) {
+    invariant @keeps_shed(old self, config)
+
+    @add(worker)
+  }
 }
 
 fn Shedder.check_reload(self, plan: Plan) {
@@ -87,6 +141,10 @@ fn Shedder.check_reload(self, plan: Plan) {
 }
 
 fn Shedder.change_settings(edit self, config: Config) {
+  claim @policy.has_taken_settings(old @policy, config.thresholds, config.hold_times())
+  claim @policy.shed_workers() == (old @policy).shed_workers()
+  claim @config == config and identical(@roster, old @roster)
+
   @policy.change_settings(config.thresholds, config.hold_times())
   @config = config
   Workers.set_grace(config.shutdown_grace())
@@ -94,6 +152,13 @@ fn Shedder.change_settings(edit self, config: Config) {
 
 // A running worker keeps its place until it has exited, so that it can still be shed.
 fn Shedder.remove(edit self, id: Size) {
+  // A shed worker is never woken to handle a SIGTERM.
+  claim before Workers.ask_to_exit(_) { not (old @policy).is_shed(id) }
+
+  claim every worker in (old @policy).shed_workers() {
+    @policy.shed_workers().has(worker) or worker.id == id
+  }
+
   logging.info("removed", @worker_fields(id))
   is_running = @policy.has_worker(id) and @policy.state_of(id) is :running
   if is_running { return Workers.ask_to_exit(id) }
@@ -102,6 +167,16 @@ fn Shedder.remove(edit self, id: Size) {
 }
 
 fn Shedder.add(edit self, worker: Worker) {
+  claim never uses Workers except [Workers.start]
+
+  // No worker is started while a more important one is shed.
+  claim before Workers.start(id, _) {
+    id == worker.id
+      and every other in (old @policy).shed_workers() { other.priority <= worker.priority }
+  }
+
+  claim every other in (old @policy).shed_workers() { @policy.shed_workers().has(other) }
+
   fields = @worker_fields(worker.id)
   @policy.admit(worker)
   if @policy.state_of(worker.id) is :held { return logging.info("held", fields) }
