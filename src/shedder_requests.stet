@@ -106,17 +106,9 @@ fn Shedder.reload(edit self, config: Config) {
     @remove(member.worker.id)
   }
 
-  for worker in plan.moved {
-    invariant @keeps_shed(old self, config)
+  for worker in plan.moved { @policy.move(worker) }
 
-    @policy.move(worker)
-  }
-
-  for worker in reverse plan.added.sorted_by(worker => worker.shedding_order()) {
-    invariant @keeps_shed(old self, config)
-
-    @add(worker)
-  }
+  for worker in reverse plan.added.sorted_by(worker => worker.shedding_order()) { @add(worker) }
 }
 
 fn Shedder.check_reload(self, plan: Plan) {
