@@ -462,7 +462,7 @@ pub fn Policy.move(edit self, worker: Worker) {
   }
 
   @forget(worker.id)
-  @admit(worker)
+  @admit(worker)  // allow(slow-guard): Finding a worker's place takes as long.
 }
 
 // True if the workers and the steps are as they were, and only new thresholds have ended the wait

@@ -100,7 +100,10 @@ fn move_in_both(edit lower: Shedder, edit higher: Shedder, worker: Worker) {
 
   claim policy.is_no_worse_off(lower.policy, higher.policy)
 
+  // allow(slow-guard): The program doesn't call this.
   if lower.policy.has_worker(worker.id) { lower.policy.move(worker) }
+
+  // allow(slow-guard): The program doesn't call this.
   if higher.policy.has_worker(worker.id) { higher.policy.move(worker) }
 }
 

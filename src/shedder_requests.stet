@@ -106,6 +106,7 @@ fn Shedder.reload(edit self, config: Config) {
     @remove(member.worker.id)
   }
 
+  // allow(slow-guard): Finding a worker's place takes as long.
   for worker in plan.moved { @policy.move(worker) }
 
   for worker in reverse plan.added.sorted_by(worker => worker.shedding_order()) { @add(worker) }
@@ -170,7 +171,7 @@ fn Shedder.add(edit self, worker: Worker) {
   claim every other in (old @policy).shed_workers() { @policy.shed_workers().has(other) }
 
   fields = @worker_fields(worker.id)
-  @policy.admit(worker)
+  @policy.admit(worker)  // allow(slow-guard): Finding a worker's place takes as long.
   if @policy.state_of(worker.id) is :held { return logging.info("held", fields) }
   @start_worker(worker.id) catch e { return @give_up_on(worker.id, fields + [("reason", "{e}")]) }
   logging.info("started", fields)
