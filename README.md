@@ -5,7 +5,7 @@ Runs your workers on a Linux host, and reads /proc/pressure/memory every second.
     stet build
     tmp/main example.json
 
-It runs until every worker has ended, or until SIGTERM, SIGINT or SIGHUP. It exits with 0, with 1 if a worker failed, or with 2 if it couldn't begin. At shutdown it logs `woken` for each paused worker, and `exited`, with its `exit_code` or `signal`, for each worker that ends. Those exits don't count as failures.
+It runs until every worker has ended (unless it has `--control`), or until SIGTERM, SIGINT or SIGHUP. It exits with 0, with 1 if a worker failed, or with 2 if it couldn't begin. At shutdown it logs `woken` for each paused worker, and `exited`, with its `exit_code` or `signal`, for each worker that ends. Those exits don't count as failures.
 
 `--pressure FILE` reads another file, such as a cgroup's memory.pressure. So you can watch it work without running short of memory. This pauses two workers, and Ctrl-C ends it:
 
@@ -32,31 +32,59 @@ Workers are paused one at a time, and each has to get a CPU before it can stop. 
 | `stop_after_seconds` | A worker is stopped once it has been paused for this long, if every reading for this long still calls for shedding it. **It gets SIGKILL,** and its command is run again when it's restored |
 | `restore_after_seconds` | How long pressure has to stay low before workers come back |
 | `step_seconds` | The least time between two stops, or between the readings of two restores in a row, so that each can take effect. 5 by default |
-| `shutdown_grace_seconds` | How long workers get between SIGTERM and SIGKILL when the shedder shuts down. 10 by default |
+| `shutdown_grace_seconds` | How long workers get between SIGTERM and SIGKILL when the shedder shuts down or they're removed. 10 by default |
+
+## Changing it while it runs
+    tmp/main example.json --control tmp/socket &
+    tmp/main --status tmp/socket
+    tmp/main --reload tmp/socket
+
+With `--control`, the shedder listens on a Unix socket that only its user and root can use, and runs until it's signaled, even with no workers. It replaces a dead shedder's socket, and exits with 2 if anything else is at that path. The two commands exit with 2 if no shedder answers.
+
+`--status` prints a line for each worker, in the order listed, such as `{"worker":"tests","priority":2,"state":"paused"}`. The state is running, paused, stopped, held, finished or failed.
+
+`--reload` has the shedder read its config again. It exits with 0 once that's in force, or with 1 and the reason, and then nothing has changed. The log has `reloaded` or `reload refused`. Workers are matched by name:
+
+| A worker that | |
+|-|-|
+| remains | keeps its process, state and place. A new command applies from its next start. If it has finished or failed, it isn't run again |
+| is new | is shed before older ones of its priority. It's `started` at once, unless one of its priority or higher is left shed. Then it's `held`, and is `started` in its turn among the restores |
+| has a new priority | keeps its process, and takes the place that a new one would |
+| is removed | is logged as `removed`, and is never restarted. If it's running, it gets SIGTERM, and SIGKILL after the grace period, and can be shed meanwhile. If it's paused, it gets SIGKILL at once. Its end is logged as `exited`, and isn't a failure |
+
+New times apply at once. If the thresholds differ at all, the waits for a stop and for a restore begin again.
+
+A reload is refused if the file can't be read, is invalid or needs too many open files. So is one that changes a shed worker's priority, moves a running worker to or below the priority of one that's left shed, or adds a name whose removed process hasn't gone yet.
+
+No reading is taken during a reload, which needs about 1.5 seconds for every 1,000 workers that it starts.
 
 [NOTES.md](NOTES.md) has the finer rules.
 
 ## What's proved
 - A reading is accepted exactly when it has one `some` and one `full` line, each with its three averages and its total once, and in range. It then has the values that are written there, and those are the ones acted on. None is ever a default.
-- Take two runs with the same config and the same reading times, in which one's averages are never higher than the other's. Every worker that's shed in the lower run is shed in the higher, so the lower never has more shed. Workers may finish, fail or be killed along the way, as long as none ends sooner in the higher run, where it would no longer be there to shed. This is for runs that reject the same readings, and in which no decision is postponed or given up.
+- Take two runs with the same config, accepted reloads and reading times, in which one's averages are never higher than the other's. Every worker that's shed in the lower run is shed in the higher, so the lower never has more shed. Workers may finish, fail or be killed along the way, as long as none ends sooner in the higher run, where it would no longer be there to shed. That leaves out a worker that's removed while it's shed in the higher run alone. That a reload is split into the same removals, moves and additions in both runs is only tested. This is for runs that reject the same readings, and in which no decision is postponed or given up.
 - Unless a decision is postponed or given up, a reading leaves no worker on record as running that a threshold calls for shedding. A running worker is only paused if one does.
 - No worker is paused or stopped unless each one of lower priority has ended, has been stopped, or has been found or made paused at that same reading. A worker counts as stopped once its SIGKILL has been sent, or it's been logged as `killed while paused`. Pausing a woken worker again doesn't wait for the others.
 - Every pause is checked: it only counts as whole if a look at the worker's processes afterward finds none running. The look itself is only tested, and leaves out descendants that may not be signaled.
 - A worker is only stopped once it has been on record as paused for `stop_after_seconds`, and every reading for that long has called for shedding it.
-- The worker that's restored is always the last to have been shed, of those that still are.
-- A worker that's killed while it's shed keeps its place and counts as stopped, so it isn't stopped again before it's restarted, and its death neither uses up nor begins a step. One that ends in any other way is dropped.
-- A worker is only restored after a run of low readings that spans the hold time, with none rejected and no gap of over three seconds.
-- Between the start and shutdown, nothing is done to a worker but what was decided, and pausing it again. A decision is only recorded once it has been carried out, and a record is made of each one that's carried out.
+- The worker that's restored is always the last to have been shed, of those that still are. A held worker counts as shed at its place in the order.
+- A worker that's killed while it's shed keeps its place and counts as stopped, so it isn't stopped again before it's restarted, and its death neither uses up nor begins a step. One that ends in any other way, or has been removed, is dropped, and a removed one is never restarted.
+- A worker is only restored after a run of low readings that spans the hold time, with none rejected, no gap of over three seconds, and no change of the thresholds.
+- Between the start and shutdown, nothing is done to a worker but what was decided, pausing it again, and what a reload does. A decision is only recorded once it has been carried out, and a record is made of each one that's carried out.
+- A reload that's refused changes nothing and does nothing to any worker. After one that's accepted, the settings and the listed workers are the file's.
+- A reload only signals workers whose names have left the file, and never asks a shed one to exit. It only starts a worker that it has just given an id, and none while a more important one is shed. Every shed worker that it doesn't remove stays shed.
 - Each record that's handed to the backlog leaves it once and in order, or is still waiting there, or is counted as dropped in its place. One is only dropped when 10,000 are waiting, and one leaves just when a write of it has reported success.
-- The code that looks after the workers never uses the real log, and writes no file. The compiler checks that, from the list of ports on `supervise`.
+- The code that looks after the workers never uses the real log, and opens no file for writing. It can make and remove the control socket. The compiler checks that, from the list of ports on `supervise`.
 
-These are about the code that the program runs for each reading, each exit before shutdown and each record. Apart from the check of a pause, they stop at the port in src/workers.stet, and take its word that a worker was paused, resumed, killed or started. They also rely on the loop to pass in the clock's times, on `Average.of` to pick the figure that a threshold names, on `Config.hold_times` to convert the seconds, and on the standard library to read a number.
+These are about the code that the program runs for each reading, each exit before shutdown, each reload and each record. Apart from the check of a pause, they stop at the port in src/workers.stet, and take its word that a worker was paused, resumed, killed or started. They also rely on the loop to pass in the clock's times, on `Average.of` to pick the figure that a threshold names, on `Config.hold_times` to convert the seconds, and on the standard library to read a number.
 
 ## What's only tested
 - The rest of what's behind that port: the signals, finding a worker's descendants, telling whether they still run, exits, restarts and shutdown. The scripts in test/ use real processes, but made-up figures, and one needs a C compiler. A process that can't be signaled, a failure to list processes, a keeper that's killed, and processes that exit while they're counted are only tested with fakes.
 - That stops and restores are made as soon as they're due, and a step apart. The tests compare that with a plain model.
 - That a reading is taken each second, that the wait for a stop begins no sooner than the SIGSTOP, and that the step after a stop begins no sooner than the SIGKILL.
 - That a log that's stuck holds up nothing, the writes themselves, `--log`, and the wait for the log at the exit. The scripts use a real pipe, socket and terminal, the last two by way of Python, and a limit on the file's size in place of a full disk.
+- Which reloads are refused, that each name keeps an id of its own, the places of new and moved workers among their equals, that each removal and start is carried out, the grace period, and what `--status` prints. Generated reloads are checked against a plain statement of the rules.
+- The control socket: its mode, replacing and removing it, and that idle clients hold up neither the shedding nor other clients. No test connects as another user.
 - That each waking and each exit at shutdown is logged.
 - That the limit on open files leaves room for the readings.
 - Reading the config, which figure each average names, and what the log's lines say.
