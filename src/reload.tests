@@ -2,6 +2,7 @@
 import exec
 import fake_net { FakeNet, Network }
 import json
+import net
 import sim
 import sockets { FakeSignals }
 import system { Disks, FakeDisk, FakeLog }
@@ -272,6 +273,16 @@ test "reloads that come at the same time start a new worker once" {
     Fs.files["farm.json"] = json.encode(farm([a, b])).into_bytes()
     tasks.each_index(20, _ => { expect ask(:reload) is :reloaded and status().size == 2 })
     expect story_since(began) == "0 start b"
+  })
+}
+
+test "a client that sends nothing doesn't delay the shedding" {
+  _ = play(farm([a, b, c]), () => {
+    _client = net.connect_at("socket") catch e { panic("can't connect: {e}") }
+    began = Clock.monotonic()
+    stall_for(1s, 50)
+    expect story_since(began) == "0 pause a, 0 pause b"
+    expect states() == "a paused, b paused, c running"
   })
 }
 
