@@ -1,12 +1,12 @@
 # Notes
 
 ## Open questions about the spec
-- **Does rule 2 reach a worker that's removed while it's shed in the higher run alone?** Here it doesn't, just as it doesn't reach one that finishes sooner there. The higher run kills it at once. In the lower run it has its grace period, in which it may be shed, take a turn among the restores, and have new workers held behind it.
-- **Is a shed worker brought back too soon, if one reload removes it and a later one lists it again?** Here it's a new worker then, so it's started at once unless one of its priority or higher is shed.
+- **Does a retry wait for the pressure?** The ticket doesn't say, but to start a worker while a more important one is shed would break rule 3. So here a waiting worker is shed at its place in the order, and isn't retried until it has had its turn among the restores, however long that takes. One that isn't shed is retried on time, even if pressure isn't low, so rule 5 doesn't reach it.
+- **Does a reload that lowers `retries` cancel a retry that's already been promised?** Here it doesn't, since `retries` applies from the next failure. So rule 13 goes by the `retries` that was in force at the failure.
 
 ## Rules that must always hold
 1. A pressure line that lacks an average or its total is rejected, and never read as zero.
-2. Of two runs that differ only in their figures, and accept the same reloads, the one with higher stall figures never has fewer workers shed.
+2. Of two runs that differ only in their figures, and accept the same reloads, the one with higher stall figures never has fewer workers shed. This doesn't reach a worker that ends sooner in the higher run, as one does that's removed while it's shed there alone.
 3. No worker is paused or stopped while one of lower priority still runs unpaused. There are two exceptions: a descendant that may not be signaled, as under sudo, is logged and holds nothing back, and pausing a woken worker again waits for no other.
 4. Workers come back in the reverse of the order in which they were shed. A held worker counts as shed just before the older ones of its priority.
 5. No worker comes back until pressure has been low for the whole hold time.
@@ -15,12 +15,14 @@
 8. Whether anyone reads the log never changes or delays what's done to a worker.
 9. While the shedder runs, every record is written once and in order, or is still waiting, or is counted as dropped.
 10. A reload takes effect whole or not at all, and itself never signals or restarts a worker that it doesn't remove.
-11. No reload starts a worker while a more important one is shed, or brings one back before pressure has been low for the whole hold time.
+11. No reload starts a worker while a more important one is shed, or brings one back before pressure has been low for the whole hold time. A worker that's removed and later listed again is a new one, even if it was shed.
 12. No client of the control socket, however slow, delays the shedding, and no other user but root can use that socket.
+13. No worker is retried sooner than `retry_after_seconds` after it failed, or more often than its `retries` allows.
+14. No worker is retried while it or a more important one is shed, or once it's been removed or the shutdown has begun.
+15. Without `retries`, no worker that ends by itself is started again, whatever its exit code.
 
 ## Other rules
 - A stop is SIGKILL, with no waking first, so a worker has to be safe to kill and to start again.
-- A worker that ends by itself isn't started again, whatever its exit code.
 - There are no cgroups: each process is found in /proc and signaled, which needs no privileges.
 - The shedder's memory isn't locked, so it can be stalled along with the workers, and then decides late.
 - Of two workers with one priority, the one that came with a later reload is shed first. If they came together, it's the one that was listed first.
@@ -45,7 +47,7 @@
 - A paused worker whose processes can't be listed or checked is paused again at each reading. While it can't be wholly paused, pausing a more important worker is postponed, but it can itself be stopped, and others can be restored.
 - If the worker that's next to be restored ends, is removed or can't be restarted, that counts as its turn, and the one behind it waits a step. The step after a stop is counted from its SIGKILL, and the step after a restore from its reading.
 - When a worker's first process ends, or the shedder is killed, the worker's other processes are killed. That's done by a keeper process, named stet-exec. If the keeper is itself killed, those outside the worker's process group are only killed if they're paused.
-- A paused worker that something else kills, such as the kernel's OOM killer, counts as stopped once it's logged as `killed while paused`. That neither uses up nor begins a step, and it's restarted in its turn. A running one that's killed counts as failed.
+- A paused worker that something else kills, such as the kernel's OOM killer, counts as stopped once it's logged as `killed while paused`. That neither uses up nor begins a step, and it's restarted in its turn. A running one that's killed counts as failed, unless it has a retry left.
 - A decision that can't be carried out is logged as `postponed`, and is tried again at each reading that still calls for it. Later decisions wait behind it, to keep the order.
 - A stopped worker isn't restarted until its last process has gone. If its program is missing or can't be run by then, it counts as failed, and the others go on.
 - Shutdown is the one exception to rule 5: paused workers are woken, most important first, to handle their SIGTERM. Stopped ones stay stopped.
@@ -61,3 +63,8 @@
 - `--status` and `--reload` give up, with 2, after 10 seconds without a sign of life from the shedder. A reload that it had already taken up is still carried out.
 - The shedder serves 8 clients at a time. When that many are connected, it hangs up on those that haven't asked for anything.
 - At shutdown, the socket's path is left alone if something else has taken its place.
+- A waiting worker that a threshold calls for shedding is logged as `held`, and counts as stopped, though `--status` still shows it as waiting. So does one that fails just as it's shed, without that record. Its turn among the restores is logged as `released`, and takes a step. If its wait isn't over by then, the workers behind it don't wait for that.
+- Retries are made just after a reading, even a rejected one, most important first. None is made for a worker that the reading calls for shedding. Those that haven't been started within a second wait for the next reading.
+- A retry that can't be started because the machine is short of something is `postponed` to the next reading. That uses up no further retry, and holds up no other worker.
+- A worker's used retries are never given back, however long it has run since. One that's removed and listed again has used none.
+- A reload may change a waiting worker's priority just when it could a running one's, or if it's held, a stopped one's. Its wait goes on.
