@@ -4,11 +4,12 @@ import ./policy { HoldTimes }
 import ./thresholds { Threshold }
 
 type Seconds = Int where it >= 1
+type Retries = Int where it >= 0
 type Name = Text where not it.is_blank(), "can't be blank"
 type Words = List<Text> where it.size > 0, "has to name a program"
 
 // The command is a program and its arguments, which no shell reads.
-pub data WorkerConfig { name: Name, priority: Int, command: Words }
+pub data WorkerConfig { name: Name, priority: Int, command: Words, retries: Retries = 0 }
 
 pub data Config {
   workers: List<WorkerConfig>,
@@ -17,6 +18,7 @@ pub data Config {
   restore_after_seconds: Seconds,
   step_seconds: Seconds = 5,
   shutdown_grace_seconds: Seconds = 10,
+  retry_after_seconds: Seconds = 10,
 }
   where thresholds.size > 0, "there has to be a threshold",
     has_distinct_names(workers), "two workers have the same name"
@@ -50,3 +52,5 @@ pub fn Config.hold_times(self) -> HoldTimes {
 }
 
 pub fn Config.shutdown_grace(self) -> Duration { Duration.from_seconds(@shutdown_grace_seconds) }
+
+pub fn Config.retry_after(self) -> Duration { Duration.from_seconds(@retry_after_seconds) }

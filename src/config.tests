@@ -48,3 +48,26 @@ test "the longest hold time doesn't overflow" {
   config = parse(example.replace(`seconds": 60`, `seconds": 9223372036854775807`))
   expect config.hold_times().restore_after > 1_000_000h
 }
+
+fn with_retries(value: Str) -> Text {
+  example.replace(`"priority": 2`, "\"priority\": 2, \"retries\": {value}")
+}
+
+fn with_retry_after(value: Str) -> Text {
+  example.replace(": 60", ": 60, \"retry_after_seconds\": {value}")
+}
+
+test "a worker has no retries unless it's given some, and they come after 10 seconds" {
+  expect parse(example).workers[1].retries == 0 and parse(example).retry_after() == 10s
+  retries = each(0, 2, Int.max_value())
+  expect parse(with_retries("{retries}")).workers[1].retries == retries
+  expect parse(with_retry_after("1")).retry_after() == 1s
+  expect parse(with_retry_after("{Int.max_value()}")).retry_after() > 1_000_000h
+}
+
+test "retries and their wait have to be whole numbers in range" {
+  value = each("-1", "1.5", `"2"`, "true", "null")
+  expect complaint(with_retries(value)).starts_with(`"workers[1].retries": `)
+  expect complaint(with_retry_after(value)).starts_with(`"retry_after_seconds": `)
+  expect complaint(with_retry_after("0")) == `"retry_after_seconds": must be at least 1`
+}
