@@ -15,7 +15,7 @@ pub type Request = status | reload
 pub type Answer = status(List<WorkerStatus>) | reloaded | refused(reason: Text)
 
 pub data WorkerStatus { worker: Text, priority: Int, state: State }
-pub type State = running | paused | stopped | held | finished | failed
+pub type State = running | paused | stopped | held | waiting | finished | failed
 
 Answer is Json
 pub WorkerStatus is Json

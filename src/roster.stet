@@ -1,9 +1,17 @@
-// Which worker each id stands for, and what became of those that have ended. It uses no ports.
+// Which worker each id stands for, its retries, and how it ended if it has. It uses no ports.
 import ./config { WorkerConfig }
 import ./policy { Worker }
 
-pub type End = finished | failed
-pub data Member { worker: Worker, config: WorkerConfig, end: End? = none }
+// An active worker is running or shed. A waiting one has no process, and is owed a retry.
+pub type Standing = active | waiting(since: MonotonicTime) | finished | failed
+
+pub data Member {
+  worker: Worker,
+  config: WorkerConfig,
+  standing: Standing = :active,
+  // This counts a retry that's still being waited for.
+  retries_used: Int = 0,
+}
 
 pub type Roster {
   // The workers of the config in force, in the order listed.
@@ -40,9 +48,34 @@ pub fn Roster.config_of(self, id: Size) -> read WorkerConfig {
 
 pub fn Roster.is_leaving(self, id: Size) -> Bool { @leaving.any(member => member.worker.id == id) }
 
-pub fn Roster.record_end(edit self, id: Size, end: End) {
+pub fn Roster.set_standing(edit self, id: Size, standing: Standing) {
   edit member = @listed.first_where(member => member.worker.id == id) else panic("it's listed")
-  member.end = end
+  member.standing = standing
+}
+
+// Has a worker that failed at `now` wait, and returns the number of its retry, if it has one left.
+pub fn Roster.use_retry(edit self, id: Size, now: MonotonicTime) -> Int? {
+  edit member = @listed.first_where(member => member.worker.id == id) else panic("it's listed")
+  if member.retries_used >= member.config.retries { return none }
+  member.retries_used += 1
+  member.standing = :waiting(now)
+  member.retries_used
+}
+
+// When this worker failed, if it's listed and is waiting for a retry.
+pub fn Roster.waiting_since(self, id: Size) -> MonotonicTime? {
+  member = try @listed.first_where(member => member.worker.id == id)
+  if member.standing is :waiting(since) { since } else { none }
+}
+
+pub fn Roster.is_waiting(self, id: Size) -> Bool { @waiting_since(id) is not none }
+
+// Most important first.
+pub fn Roster.waiting_workers(self) -> List<Worker> {
+  @listed
+    .filter_map(member => if member.standing is :waiting(_) { some(member.worker) } else { none })
+    .sorted_by(worker => worker.shedding_order())
+    .reversed()
 }
 
 pub spec fn Roster.has(self, id: Size) -> Bool {
@@ -84,7 +117,7 @@ pub fn Roster.plan(self, workers: [WorkerConfig]) -> Plan {
 
     if priority != member.worker.priority {
       member.worker = Worker { id: member.worker.id, priority, rank }
-      if member.end is none { plan.moved.push(member.worker) }
+      if member.standing is :active | :waiting(_) { plan.moved.push(member.worker) }
     }
 
     member.config = config

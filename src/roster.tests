@@ -4,8 +4,8 @@ fn job(name: Str, priority: Int) -> WorkerConfig {
 
 test "a worker that has ended stays listed, with how it ended" {
   var roster = Roster.new([job("a", 2), job("b", 1)])
-  roster.record_end(1, :failed)
-  expect roster.listed.map(member => member.end) == [none, some(:failed)]
+  roster.set_standing(1, :failed)
+  expect roster.listed.map(member => member.standing) == [:active, :failed]
   expect roster.config_of(1) == job("b", 1)
 }
 
@@ -40,12 +40,49 @@ test "new and moved workers go before the older ones, in the order listed" {
 
 test "a worker that has ended is only new once its name has been out of the file" {
   var roster = Roster.new([job("a", 1)])
-  roster.record_end(0, :finished)
+  roster.set_standing(0, :finished)
   plan = roster.reload([job("a", each(1, 2))])
-  expect plan.added.is_empty() and plan.moved.is_empty() and roster.listed[0].end == :finished
+  expect plan.added.is_empty() and plan.moved.is_empty() and roster.listed[0].standing is :finished
   expect roster.reload([]).removed.size == 1 and roster.config_of(0).name == "a"
   roster.release(0)
-  expect roster.reload([job("a", 1)]).added.size == 1 and roster.listed[0].end is none
+  expect roster.reload([job("a", 1)]).added.size == 1 and roster.listed[0].standing is :active
+}
+
+fn retrying(name: Str, priority: Int, retries: Size) -> WorkerConfig {
+  WorkerConfig { ..job(name, priority), retries }
+}
+
+test "retries are numbered from 1, until they're used up" {
+  now = Clock.monotonic()
+  var roster = Roster.new([retrying("a", 1, 2), job("b", 1)])
+  for retry in 1..=2 {
+    expect roster.use_retry(0, now + 1s * retry) == retry
+    expect roster.waiting_since(0) == now + 1s * retry
+    roster.set_standing(0, :active)
+  }
+
+  expect roster.use_retry(0, now) is none and roster.use_retry(1, now) is none
+  expect roster.waiting_workers().is_empty()
+}
+
+test "a reload keeps a worker's wait and its count, unless its name has been out of the file" {
+  now = Clock.monotonic()
+  var roster = Roster.new([retrying("a", 1, 1)])
+  _ = roster.use_retry(0, now)
+  expect roster.reload([job("a", 2)]).moved.size == 1 and roster.waiting_since(0) == now
+  _ = roster.reload([retrying("a", 2, 2)])
+  expect roster.use_retry(0, now) == 2
+  _ = roster.reload([])
+  expect not roster.is_waiting(0)
+  roster.release(0)
+  id = roster.reload([retrying("a", 2, 1)]).added[0].id
+  expect not roster.is_waiting(id) and roster.use_retry(id, now) == 1
+}
+
+test "the waiting workers are given in the reverse of the order for shedding" {
+  var roster = Roster.new([retrying("a", 1, 1), retrying("b", 2, 1), retrying("c", 1, 1)])
+  for id in 0..3 { _ = roster.use_retry(id, Clock.monotonic()) }
+  expect roster.waiting_workers().map(worker => worker.id) == [1, 2, 0]
 }
 
 type Name = a | b | c | d

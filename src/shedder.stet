@@ -380,7 +380,7 @@ fn Shedder.handle_exit(edit self, exit: Exit) {
     // This may be a shed worker too, if it ended just before its signal came.
     (:exited(0), _) => {
       @policy.forget(exit.id)
-      @roster.record_end(exit.id, :finished)
+      @roster.set_standing(exit.id, :finished)
       logging.info("finished", fields)
     }
     else => @give_up_on(exit.id, fields)
@@ -389,7 +389,7 @@ fn Shedder.handle_exit(edit self, exit: Exit) {
 
 fn Shedder.give_up_on(edit self, id: Size, fields: [Field]) {
   @policy.forget(id)
-  @roster.record_end(id, :failed)
+  @roster.set_standing(id, :failed)
   @outcome = :worker_failed
   logging.error("failed", fields)
 }

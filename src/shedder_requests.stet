@@ -16,10 +16,11 @@ fn Shedder.answer(edit self, request: Request, config_file: Path) -> Answer {
 }
 
 fn Shedder.status_of(self, member: Member) -> WorkerStatus {
-  state: control.State = match member.end {
-    some(:finished) => :finished
-    some(:failed) => :failed
-    none => match @policy.state_of(member.worker.id) {
+  state: control.State = match member.standing {
+    :waiting(_) => :waiting
+    :finished => :finished
+    :failed => :failed
+    :active => match @policy.state_of(member.worker.id) {
       :running => :running
       :paused => :paused
       :stopped => :stopped
