@@ -139,6 +139,42 @@ test "a worker that fails is logged, and isn't started again" {
   expect Exec.calls.size == 3
 }
 
+fn list_only_tests(retries: Int) {
+  Fs.files["farm.json"] = concat([
+    "\{\"workers\": [\{\"retries\": {retries}, ",
+    `"name": "tests", "priority": 2, "command": ["tests"]}], "retry_after_seconds": 3, `,
+    farm[farm.find_bytes(`"thresholds"`) else panic("it has some")..],
+  ])
+}
+
+test "a worker that always fails is retried after each wait, until its retries are used up" {
+  sim.set_max_delay(0ms)
+  list_only_tests(retries: 2)
+  last_for("tests", 500ms, code: 3)
+  began = Moment.from_ms(Clock.now().ms())
+  expect main() == 1
+  expect timed_events(began) == [
+    "0 started tests -",
+    "500 will retry tests -",
+    "4000 retried tests 0.00",
+    "4500 will retry tests -",
+    "8000 retried tests 0.00",
+    "8500 failed tests -",
+  ]
+  expect has_logged(`"exit_code":"3","retry":"1"`) and has_logged(`"exit_code":"3","retry":"2"`)
+}
+
+test "a worker that finishes at its retry hasn't failed" {
+  list_only_tests(retries: 2)
+  last_for("tests", 0s, code: 3)
+  expect play(() => {
+    last_for("tests", 0s)
+    _ = tasks.sleep(1m)
+  }) == 0
+
+  expect events() == ["started tests", "will retry tests", "retried tests", "finished tests"]
+}
+
 test "at a signal, the workers get SIGTERM, and SIGKILL after the grace period" {
   Exec.register("tests", Script { steps: [:sleep(1h)], ignores_signals: true })
   Signals.after(5s, each(:term, :int, :hup))

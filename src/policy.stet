@@ -28,7 +28,8 @@ pub data HoldTimes {
   step: Duration,           // the time between two stops, or two restores
 } where stop_after > 0s and restore_after > 0s and step > 0s
 
-// A worker that's held counts as stopped, but has never been started.
+// A worker that's held counts as stopped, but has never been started. One that's waiting for a
+// retry is shed and restored like any other, and counts as running while it isn't shed.
 pub type State = running | paused | stopped | held
 pub type Action = pause | stop | restore
 pub data Decision { action: Action, worker: Worker }
@@ -352,6 +353,11 @@ pub fn Policy.state_of(self, id: Size) -> State {
   if @entries[at].paused_at is none { :held } else { :stopped }
 }
 
+// True if a process may be started for this worker: it isn't shed, and isn't due to be.
+pub fn Policy.may_run(self, id: Size) -> Bool {
+  @entries[@shed..].any(entry => entry.worker.id == id and entry.high_since is none)
+}
+
 // True if this worker now counts as stopped, and nothing else has changed since `before`.
 pub spec fn Policy.has_marked_stopped(self, before: Policy, id: Size) -> Bool {
   @has_same_settings(before)
@@ -370,7 +376,7 @@ pub spec fn Policy.has_marked_stopped(self, before: Policy, id: Size) -> Bool {
     }
 }
 
-// Records that a shed worker has been killed. It keeps its place, and no step is used up or begun.
+// Records that a shed worker has no process. It keeps its place, and no step is used up or begun.
 pub fn Policy.mark_stopped(edit self, id: Size) {
   proved require @is_shed(id)
 

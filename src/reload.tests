@@ -1,4 +1,4 @@
-// Reloads, through the event loop and its socket, with fake workers and simulated time.
+// Reloads and retries, through the event loop and its socket, with fake workers and simulated time.
 import exec
 import fake_net { FakeNet, Network }
 import json
@@ -32,6 +32,7 @@ fn farm(workers: [WorkerConfig]) -> Config {
     restore_after_seconds: 3,
     step_seconds: 1,
     shutdown_grace_seconds: 5,
+    retry_after_seconds: 3,
   }
 }
 
@@ -283,6 +284,129 @@ test "a client that sends nothing doesn't delay the shedding" {
     stall_for(1s, 50)
     expect story_since(began) == "0 pause a, 0 pause b"
     expect states() == "a paused, b paused, c running"
+  })
+}
+
+fn retrying(worker: WorkerConfig, retries: Size = 1) -> WorkerConfig {
+  WorkerConfig { ..worker, retries }
+}
+
+fn retrying_after(seconds: Size, workers: [WorkerConfig]) -> Config {
+  Config { ..farm(workers), retry_after_seconds: seconds }
+}
+
+// The messages of this worker's records.
+fn records_of(name: Str) -> Text {
+  Log.lines
+    .filter_map(line => {
+      (start, rest) = line.cut_text(" worker=\"{name}\"")
+      _ = try rest
+      copy try start.cut_text(": ").1
+    })
+    .join(", ")
+}
+
+fn has_logged(text: Str) -> Bool { Log.lines.any(line => line.contains(text)) }
+
+test "a killed worker is retried until its retries are used up, and no reload revives it" {
+  outcome = play(farm([a, b, retrying(c)]), () => {
+    began = Clock.monotonic()
+    Workers.end_named("c", :killed(9))
+    stall_for(3s, 0)
+    expect states() == "a running, b running, c waiting"
+    expect has_logged(`will retry worker="c" priority=3 signal=9 retry=1`)
+    stall_for(1s, 0)
+    expect states() == "a running, b running, c running"
+    Workers.end_named("c", :killed(9))
+    expect reload(farm([a, b, retrying(c, 5)]))
+    stall_for(10s, 0)
+    expect states() == "a running, b running, c failed" and story_since(began) == "3 start c"
+  })
+
+  expect outcome is :worker_failed and records_of("c") == "started, will retry, retried, failed"
+}
+
+test "a reload's wait applies at once, and the retry has the new command, unless it's removed" {
+  new_a = WorkerConfig { ..retrying(a), command: ["new"] }
+  (workers, story, records) = each<(List<WorkerConfig>, Str, Str)>(
+    ([new_a, b, c], "2 start a", "started, will retry, retried, exited"),
+    ([b, c], "", "started, will retry, removed"),
+  )
+  outcome = play(retrying_after(60, [retrying(a), b, c]), () => {
+    began = Clock.monotonic()
+    Workers.end_named("a", :exited(1))
+    stall_for(2s, 0)
+    expect reload(retrying_after(1, workers))
+    stall_for(2m, 0)
+    expect story_since(began) == story
+    expect Workers.jobs.any((_, job) => job.config == new_a) == workers.has(new_a)
+  })
+
+  expect outcome is :no_worker_failed and records_of("a") == records
+}
+
+test "a worker that's waiting at shutdown is never started, and hasn't failed" {
+  outcome = play(retrying_after(60, [retrying(a), b, c]), () => {
+    Workers.end_named("a", :exited(1))
+    stall_for(2s, 0)
+  })
+
+  expect outcome is :no_worker_failed and records_of("a") == "started, will retry"
+}
+
+test "a stop and a death while paused use up no retry" {
+  is_killed = each(false, true)
+  _ = play(Config { ..farm([retrying(a), b, c]), stop_after_seconds: 2 }, () => {
+    stall_for(1s, 50)
+    if is_killed { Workers.end_named("a", :killed(9)) }
+    stall_for(4s, 50)
+    expect states() == "a stopped, b stopped, c running"
+    stall_for(5s, 0)
+    Workers.end_named("a", :killed(9))
+    expect states() == "a waiting, b running, c running"
+    expect has_logged(`will retry worker="a" priority=1 signal=9 retry=1`)
+  })
+}
+
+test "a worker whose program can't be run has failed, whatever it has left" {
+  missing = WorkerConfig { ..retrying(a, 3), command: ["missing"] }
+  outcome = play(farm([retrying(a, 3), b, c]), () => {
+    Workers.end_named("a", :exited(1))
+    expect reload(farm([missing, b, c, WorkerConfig { ..missing, name: "d" }]))
+    stall_for(20s, 0)
+    expect states() == "a failed, b running, c running, d failed"
+  })
+
+  expect records_of("a") == "started, will retry, failed" and records_of("d") == "failed"
+  expect outcome is :worker_failed
+}
+
+test "a waiting worker is held while a more important one is shed, and is retried in its turn" {
+  _ = play(Config { ..farm([retrying(a), b, c]), stop_after_seconds: 2, step_seconds: 2 }, () => {
+    began = Clock.monotonic()
+    Workers.end_named("a", :exited(1))
+    stall_for(10s, 50)
+    expect states() == "a waiting, b stopped, c running"
+    stall_for(10s, 0)
+    expect story_since(began) == "0 pause b, 2 kill b, 13 start b, 15 start a"
+    expect records_of("a") == "started, will retry, held, released, retried"
+    expect has_logged(`held worker="a" priority=1 threshold=`)
+  })
+}
+
+test "a turn among the restores doesn't shorten the wait, and the wait holds up no other restore" {
+  // It may also fail just as it's paused.
+  (before, story) = each(
+    (0s, "0 pause a, 5 resume a, 20 start b"),
+    (1s, "0 pause a, 0 pause b, 5 resume a, 21 start b"),
+  )
+  _ = play(retrying_after(20, [a, retrying(b), c]), () => {
+    began = Clock.monotonic()
+    stall_for(before, 50)
+    Workers.end_named("b", :exited(1))
+    stall_for(1s - before, 50)
+    stall_for(30s, 0)
+    expect story_since(began) == story
   })
 }
 

@@ -1,6 +1,6 @@
 // The event loop. It starts the workers, reads the pressure each second, carries out what the
 // policy decides, and logs it.
-part shedder_comparison, shedder_requests
+part shedder_comparison, shedder_requests, shedder_retries
 
 import exec
 import io
@@ -55,6 +55,8 @@ table Done      | message: LogLine {
   resumed       | "resumed"
   restarted     | "restarted"
   started       | "started"
+  held          | "held"
+  released      | "released"
 }
 
 // A worker is due to be shed, but a less important one isn't known to be paused.
@@ -126,15 +128,26 @@ fn resume_worker(id: Size) -> Bool {
 
 // Returns true if a signal ended the watch.
 fn Shedder.watch(edit self, paths: Paths, signals: sockets.SignalQueue) -> Bool {
-  // So the claims on `react`, `handle_exit` and `reload` cover all that happens between start and
-  // shutdown.
-  claim never uses Workers except [Shedder.react, Shedder.reload, Workers.wait, Workers.next_exit]
+  // So the claims on `react`, `retry_if_due`, `handle_exit` and `reload` cover all that happens
+  // between start and shutdown.
+  claim never uses Workers except [
+    Shedder.react,
+    Shedder.retry_if_due,
+    Shedder.reload,
+    Workers.wait,
+    Workers.next_exit,
+  ]
   claim never uses Policy.observe except [Shedder.react, Policy.change_settings]
   claim never uses Policy.admit except [Shedder.reload]
   claim never uses Policy.change_settings except [Shedder.reload]
   claim never uses Policy.record except [Shedder.react]
-  claim never uses Policy.mark_stopped except [Shedder.handle_exit]
-  claim never uses Policy.forget except [Shedder.react, Shedder.handle_exit, Shedder.reload]
+  claim never uses Policy.mark_stopped except [Shedder.react, Shedder.handle_exit]
+  claim never uses Policy.forget except [
+    Shedder.react,
+    Shedder.retry_if_due,
+    Shedder.handle_exit,
+    Shedder.reload,
+  ]
 
   var next_reading = Clock.monotonic()
   while @policy.has_workers() or paths.socket is not none {
@@ -180,6 +193,7 @@ fn Shedder.take_reading(edit self, pressure_file: Path) {
   }
 
   _ = @react(Clock.monotonic(), reading)
+  @retry_workers(reading)
 }
 
 spec fn is_known_paused(id: Size) -> Bool {
@@ -252,6 +266,7 @@ fn Shedder.react(edit self, now: MonotonicTime, reading: Reading?) -> Bool {
     }
 
     @policy.record(decision, Clock.monotonic())
+    if done is :held { @policy.mark_stopped(decision.worker.id) }
     @log_decision(decision.worker, done, reading)
     if done is :partly_paused { unpaused = less_important(unpaused, decision.worker) }
   }
@@ -322,13 +337,19 @@ fn Shedder.carry_out(self, decision: Decision) -> Done {
     match decision.action {
       :pause => Workers.pause(decision.worker.id) returned :paused
         or (result is :partly_paused and Workers.pause returned :partly_paused)
+        or (result is :held and @roster.is_waiting(decision.worker.id))
       :stop => Workers.kill returned _
-      :restore => Workers.resume returned :resumed or Workers.start returned :started
+      :restore => Workers.resume returned :resumed
+        or Workers.start returned :started
+        or (result is :released and @roster.is_waiting(decision.worker.id))
     }
   }
 
   id = decision.worker.id
   match decision.action {
+    // A waiting worker has no process, so to shed it is to hold back its retry.
+    :pause if @roster.is_waiting(id) => :held
+    :restore if @roster.is_waiting(id) => :released
     :pause => pause_worker(id)
     :stop => {
       Workers.kill(id)
@@ -347,17 +368,27 @@ fn Shedder.carry_out(self, decision: Decision) -> Done {
 }
 
 fn Shedder.handle_exit(edit self, exit: Exit) {
-  // Only a running worker is paused, and only a paused one is stopped, so a dead one is neither.
-  claim every worker in @policy.live_workers() { worker.id != exit.id }
+  // Only a running worker is paused, unless it's waiting, and only a paused one is stopped. So a
+  // dead one is neither.
+  claim every worker in @policy.live_workers() {
+    worker.id != exit.id or (@roster.is_waiting(exit.id) and not @policy.is_shed(exit.id))
+  }
 
-  // A worker that was killed while it was shed keeps its place, so it's restored. No other does, so
-  // a job that has ended is never run again. Nor does one that has been removed.
+  // A worker that was killed while it was shed keeps its place, so it's restored, and so does one
+  // that's given a retry. No other does, so a job that has ended is never run again. Nor does one
+  // that has been removed.
   claim if not (old @policy).has_worker(exit.id) {
     @policy == old @policy
   } else if exit.status is :killed(_)
       and (old @policy).is_shed(exit.id)
       and not (old @roster).is_leaving(exit.id) {
     @policy.has_marked_stopped(old @policy, exit.id)
+  } else if Roster.use_retry returned some(_) {
+    if (old @policy).is_shed(exit.id) {
+      @policy.has_marked_stopped(old @policy, exit.id)
+    } else {
+      @policy == old @policy
+    }
   } else {
     @policy.has_forgotten(old @policy, exit.id)
   }
@@ -383,7 +414,11 @@ fn Shedder.handle_exit(edit self, exit: Exit) {
       @roster.set_standing(exit.id, :finished)
       logging.info("finished", fields)
     }
-    else => @give_up_on(exit.id, fields)
+    (_, state) => {
+      retry = @roster.use_retry(exit.id, Clock.monotonic()) else return @give_up_on(exit.id, fields)
+      if state is not :running { @policy.mark_stopped(exit.id) }
+      logging.warn("will retry", fields + [("retry", "{retry}")])
+    }
   }
 }
 
