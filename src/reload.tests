@@ -13,7 +13,7 @@ import ./config { Config, WorkerConfig }
 import ./control { Requests }
 import ./shedder { Outcome, Paths }
 import ./thresholds { Threshold }
-import ./workers { CannotStart, Exit, Workers }
+import ./workers { CannotSignal, CannotStart, Exit, Workers }
 
 fn job(name: Str, priority: Int) -> WorkerConfig {
   WorkerConfig { name, priority, command: ["work"] }
@@ -45,6 +45,7 @@ shared type FakeWorkers {
   // Each call that changed a worker, with its time.
   story: List<(Text, Text, MonotonicTime)> = [],
   grace: Duration? = none,
+  start_delay_ms: Size = 0,
 }
 
 fn FakeWorkers.tell(edit self, verb: Str, id: Size) {
@@ -71,6 +72,7 @@ FakeWorkers is Workers {
       return :failed(CannotStart { name: worker.name, reason: "no", is_permanent: true })
     }
 
+    if @start_delay_ms > 0 { Sim.delay(@start_delay_ms) }
     @jobs[id] = Job { config: worker }
     @tell("start", id)
     :started
@@ -407,6 +409,58 @@ test "a turn among the restores doesn't shorten the wait, and the wait holds up 
     stall_for(1s - before, 50)
     stall_for(30s, 0)
     expect story_since(began) == story
+  })
+}
+
+test "a worker that isn't shed is retried on time, whatever the reading" {
+  _ = play(farm([a, retrying(b), retrying(c)]), () => {
+    expect reload(Config {
+      ..farm([a, retrying(b), retrying(c)]),
+      thresholds: [Threshold { ..usual, up_to_priority: 1 }],
+    })
+
+    began = Clock.monotonic()
+    for name in ["b", "c"] { Workers.end_named(name, :exited(1)) }
+    stall_for(1s, 50)
+    stall_for(5s, each(7, 50, 101))  // The last is out of range, so it's rejected.
+    expect story_since(began) == "0 pause a, 3 start c, 3 start b"
+  })
+}
+
+test "a worker isn't retried while its shedding is postponed" {
+  _ = play(retrying_after(1, [a, retrying(b), c]), () => {
+    began = Clock.monotonic()
+    Workers.end_named("b", :exited(1))
+    for _ in 0..5 {
+      Workers.pause.answer_next(:failed(CannotSignal { signal: :stop, cause: :denied }))
+    }
+
+    stall_for(10s, 50)
+    expect story_since(began) == "5 pause a" and records_of("b") == "started, will retry, held"
+  })
+}
+
+test "a retry that the machine is too short for is postponed, and holds up no other" {
+  _ = play(farm([retrying(a), retrying(b), c]), () => {
+    began = Clock.monotonic()
+    for name in ["a", "b"] { Workers.end_named(name, :exited(1)) }
+    Workers.start.answer_next(:failed(CannotStart { name: "b", reason: "no", is_permanent: false }))
+    stall_for(5s, 0)
+    expect story_since(began) == "3 start a, 4 start b"
+    expect records_of("b") == "started, will retry, postponed, retried"
+  })
+}
+
+test "many retries that are due at once don't hold up the readings" {
+  workers = List.filled_by(20, at => retrying(job("w{at}", 3)))
+  _ = play(farm([a] + workers), () => {
+    Workers.start_delay_ms = 300
+    for worker in workers { Workers.end_named(worker.name, :killed(9)) }
+    stall_for(4s, 0)
+    stall_for(1s, 50)
+    expect status()[0].state is :paused and status().any(line => line.state is :waiting)
+    stall_for(10s, 50)
+    expect status()[1..].all(line => line.state is :running)
   })
 }
 
