@@ -60,7 +60,7 @@ worker() {
 }
 
 a=$(worker a 1) b=$(worker b 2) c=$(worker c 3)
-high=10 stop_after=60 restore_after=3 grace=5
+high=10 stop_after=60 restore_after=3 grace=5 retry_after=3
 
 # Replaces the config with one that has these workers.
 list() {
@@ -71,6 +71,7 @@ list() {
   "stop_after_seconds": $stop_after,
   "restore_after_seconds": $restore_after,
   "step_seconds": 1,
+  "retry_after_seconds": $retry_after,
   "shutdown_grace_seconds": $grace
 }
 END
