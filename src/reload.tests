@@ -464,6 +464,17 @@ test "many retries that are due at once don't hold up the readings" {
   })
 }
 
+test "no retry is started after a signal, even one that comes while the loop is busy" {
+  outcome = play(farm([retrying(a), retrying(b), c]), () => {
+    Workers.start_delay_ms = 800
+    for name in ["a", "b"] { Workers.end_named(name, :exited(1)) }
+    stall_for(4s, 0)
+  })
+
+  expect records_of("b") == "started, will retry, retried, exited"
+  expect records_of("a") == "started, will retry" and outcome is :no_worker_failed
+}
+
 type Name = a | b | c | d | e
 type Priority = Int where 1 <= it <= 3
 type Seconds = Int where 1 <= it <= 6

@@ -7,6 +7,7 @@ import io
 import logging
 import sockets
 import tasks
+import unix { SignalKind }
 import server/mailbox
 import ./config { Config }
 import ./control { Answer, Request, Requests, WorkerStatus }
@@ -128,11 +129,11 @@ fn resume_worker(id: Size) -> Bool {
 
 // Returns true if a signal ended the watch.
 fn Shedder.watch(edit self, paths: Paths, signals: sockets.SignalQueue) -> Bool {
-  // So the claims on `react`, `retry_if_due`, `handle_exit` and `reload` cover all that happens
+  // So the claims on `react`, `retry`, `handle_exit` and `reload` cover all that happens
   // between start and shutdown.
   claim never uses Workers except [
     Shedder.react,
-    Shedder.retry_if_due,
+    Shedder.retry,
     Shedder.reload,
     Workers.wait,
     Workers.next_exit,
@@ -144,26 +145,28 @@ fn Shedder.watch(edit self, paths: Paths, signals: sockets.SignalQueue) -> Bool 
   claim never uses Policy.mark_stopped except [Shedder.react, Shedder.handle_exit]
   claim never uses Policy.forget except [
     Shedder.react,
-    Shedder.retry_if_due,
+    Shedder.retry,
     Shedder.handle_exit,
     Shedder.reload,
   ]
 
   var next_reading = Clock.monotonic()
   while @policy.has_workers() or paths.socket is not none {
+    var taken: SignalKind? = none
     if Clock.monotonic() >= next_reading {
       next_reading = Clock.monotonic() + reading_interval
-      @take_reading(paths.pressure)
+      reading = @take_reading(paths.pressure)
+      taken = @retry_workers(reading, signals)
     }
 
-    time_left = max(next_reading - Clock.monotonic(), 0s)
+    time_left = if taken is none { max(next_reading - Clock.monotonic(), 0s) } else { 0s }
     (_, received, call) = tasks.race(
       () => Workers.wait(),
       () => signals.next(wait: time_left),
       () => mailbox.receive(Requests),
     )
     while Workers.next_exit() is some(exit) { @handle_exit(exit) }
-    if received is some(signal) {
+    if (taken else received) is some(signal) {
       logging.info("shutting down", [("signal", "{signal.name}")])
       return true
     }
@@ -176,7 +179,7 @@ fn Shedder.watch(edit self, paths: Paths, signals: sockets.SignalQueue) -> Bool 
 
 fn read_pressure(file: Path) -> Reading { pressure.parse(io.read_text(file)) }
 
-fn Shedder.take_reading(edit self, pressure_file: Path) {
+fn Shedder.take_reading(edit self, pressure_file: Path) -> Reading? {
   // The figures that are acted on are the ones that were read, and none are made up or dropped.
   claim Shedder.react called
   claim before Shedder.react(_, _, acted_on) {
@@ -193,7 +196,7 @@ fn Shedder.take_reading(edit self, pressure_file: Path) {
   }
 
   _ = @react(Clock.monotonic(), reading)
-  @retry_workers(reading)
+  reading
 }
 
 spec fn is_known_paused(id: Size) -> Bool {

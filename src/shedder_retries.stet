@@ -1,19 +1,31 @@
 // How the event loop runs the workers that have failed again.
 part of shedder
 
-fn Shedder.retry_workers(edit self, reading: Reading?) {
+// Starts the retries that are due. If it finds that a signal has come, it stops and returns that.
+fn Shedder.retry_workers(
+  edit self,
+  reading: Reading?,
+  signals: sockets.SignalQueue,
+) -> SignalKind? {
   began = Clock.monotonic()
   for worker in @roster.waiting_workers() {
+    if not @is_retry_due(worker.id, began) { continue }
+
     // Thousands may be due at once, and the rest mustn't hold up the next reading.
-    if Clock.monotonic() - began >= reading_interval { return }
-    @retry_if_due(worker, began, reading)
+    if Clock.monotonic() - began >= reading_interval { break }
+    if signals.next(wait: 0s) is some(signal) { return signal }
+    @retry(worker, reading)
   }
+
+  none
 }
 
-fn Shedder.retry_if_due(edit self, worker: Worker, now: MonotonicTime, reading: Reading?) {
-  failed_at = @roster.waiting_since(worker.id) else return
-  if now - failed_at < @config.retry_after() or not @policy.may_run(worker.id) { return }
+fn Shedder.is_retry_due(self, id: Size, now: MonotonicTime) -> Bool {
+  failed_at = @roster.waiting_since(id) else return false
+  now - failed_at >= @config.retry_after() and @policy.may_run(id)
+}
 
+fn Shedder.retry(edit self, worker: Worker, reading: Reading?) {
   fields = @decision_fields(worker, reading)
   @start_worker(worker.id) catch e {
     if e.is_permanent { return @give_up_on(worker.id, fields + [("reason", "{e}")]) }
