@@ -353,8 +353,20 @@ pub fn Policy.state_of(self, id: Size) -> State {
   if @entries[at].paused_at is none { :held } else { :stopped }
 }
 
+// True if this worker isn't shed, no more important one is, and the latest reading doesn't call for
+// shedding it.
+pub spec fn Policy.has_room_for(self, id: Size) -> Bool {
+  any worker in @running_workers() {
+    worker.id == id
+      and not @calls_for_shedding(worker)
+      and every other in @shed_workers() { other.id != id and other.priority <= worker.priority }
+  }
+}
+
 // True if a process may be started for this worker: it isn't shed, and isn't due to be.
 pub fn Policy.may_run(self, id: Size) -> Bool {
+  claim result == @has_room_for(id)
+
   @entries[@shed..].any(entry => entry.worker.id == id and entry.high_since is none)
 }
 

@@ -48,13 +48,46 @@ pub fn Roster.config_of(self, id: Size) -> read WorkerConfig {
 
 pub fn Roster.is_leaving(self, id: Size) -> Bool { @leaving.any(member => member.worker.id == id) }
 
+// True if only the listed worker with this id has changed since `before`, and just in these two.
+spec fn Roster.has_set(
+  self,
+  before: Roster,
+  id: Size,
+  standing: Standing,
+  retries_used: Int,
+) -> Bool {
+  before.listed.find_where(member => member.worker.id == id) is some(place)
+    and @listed.size == before.listed.size
+    and every at, member in before.listed {
+      @listed[at] == if at == place { Member { ..member, standing, retries_used } } else { member }
+    }
+}
+
 pub fn Roster.set_standing(edit self, id: Size, standing: Standing) {
+  // So each wait uses up a retry, and none is ever given back.
+  proved require standing is not :waiting(_)
+
+  claim (old @listed).first_where(member => member.worker.id == id) is some(before)
+    and @has_set(old self, id, standing, before.retries_used)
+  claim not @is_waiting(id)
+
   edit member = @listed.first_where(member => member.worker.id == id) else panic("it's listed")
   member.standing = standing
 }
 
 // Has a worker that failed at `now` wait, and returns the number of its retry, if it has one left.
 pub fn Roster.use_retry(edit self, id: Size, now: MonotonicTime) -> Int? {
+  claim (old @listed).first_where(member => member.worker.id == id) is some(before)
+    and if result is some(retry) {
+      retry == before.retries_used + 1
+        and retry <= before.config.retries
+        and @has_set(old self, id, :waiting(now), retry)
+    } else {
+      before.retries_used >= before.config.retries and identical(self, old self)
+    }
+
+  claim if result is not none { @waiting_since(id) == now }
+
   edit member = @listed.first_where(member => member.worker.id == id) else panic("it's listed")
   if member.retries_used >= member.config.retries { return none }
   member.retries_used += 1
@@ -102,6 +135,20 @@ pub fn Roster.plan(self, workers: [WorkerConfig]) -> Plan {
   claim every worker in result.added { not @has(worker.id) }
   claim @can_adopt(result)
 
+  // No reload begins, shortens or ends a wait, gives a retry back, or revives a worker.
+  claim every member in result.listed {
+    if any before in @listed { before.config.name == member.config.name } {
+      any before in @listed {
+        before.config.name == member.config.name
+          and before.worker.id == member.worker.id
+          and before.standing == member.standing
+          and before.retries_used == member.retries_used
+      }
+    } else {
+      member.standing is :active and member.retries_used == 0
+    }
+  }
+
   names = Set.of(workers.map(worker => worker.name))
   known = Map.of(@listed, member => (member.config.name, member))
   var plan = Plan { removed: @listed.filter(member => not names.has(member.config.name)) }
@@ -130,6 +177,8 @@ pub fn Roster.plan(self, workers: [WorkerConfig]) -> Plan {
 // The removed workers are leaving, until each is released.
 pub fn Roster.adopt(edit self, plan: Plan) {
   proved require @can_adopt(plan)
+
+  claim @listed == plan.listed
 
   @listed = plan.listed
   @leaving.extend(plan.removed)

@@ -138,6 +138,8 @@ fn Shedder.watch(edit self, paths: Paths, signals: sockets.SignalQueue) -> Bool 
     Workers.wait,
     Workers.next_exit,
   ]
+  claim never uses Shedder.retry except [Shedder.retry_workers]
+  claim never uses Roster.use_retry except [Shedder.handle_exit]
   claim never uses Policy.observe except [Shedder.react, Policy.change_settings]
   claim never uses Policy.admit except [Shedder.reload]
   claim never uses Policy.change_settings except [Shedder.reload]
@@ -227,6 +229,12 @@ fn Shedder.react(edit self, now: MonotonicTime, reading: Reading?) -> Bool {
   // Only what has been carried out is recorded, and it's all logged with this reading.
   claim before Policy.record(_, decision, _) {
     last Shedder.carry_out(_, carried_out) returned _ and carried_out == decision
+  }
+
+  // A worker only counts as stopped without a SIGKILL if it's waiting, and so has no process.
+  claim before Policy.mark_stopped(_, id) { (old @roster).is_waiting(id) }
+  claim after Shedder.carry_out(_, decision) returned :held {
+    Policy.mark_stopped(_, decision.worker.id) called
   }
 
   claim after Shedder.carry_out(_, decision) returned done {
@@ -329,6 +337,10 @@ fn Shedder.carry_out(self, decision: Decision) -> Done {
   claim before Workers.resume(id) { decision.action is :restore and id == decision.worker.id }
   claim before Workers.start(id, _) { decision.action is :restore and id == decision.worker.id }
   claim before Workers.start(id, _) { not @roster.is_leaving(id) }
+
+  // A restore is no way around the wait for a retry.
+  claim before Workers.start(id, _) { not @roster.is_waiting(id) }
+  claim before Workers.pause(id) { not @roster.is_waiting(id) }
   claim never uses Workers except [
     Workers.pause,
     Workers.kill,
@@ -394,6 +406,16 @@ fn Shedder.handle_exit(edit self, exit: Exit) {
     }
   } else {
     @policy.has_forgotten(old @policy, exit.id)
+  }
+
+  // Only a worker's own failure uses a retry, and its wait is counted from when that's seen.
+  claim Roster.use_retry.calls.size <= 1
+  claim before Roster.use_retry(_, id, now) {
+    id == exit.id
+      and Clock.monotonic returned now
+      and exit.status is not :exited(0)
+      and not (exit.status is :killed(_) and (old @policy).is_shed(id))
+      and not (old @roster).is_leaving(id)
   }
 
   fields = @exit_fields(exit)

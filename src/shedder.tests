@@ -574,6 +574,21 @@ test "runs that accept the same reloads can be compared" {
   expect not lower.has_worker(1) and not higher.has_worker(1)
 }
 
+test "runs in which a worker waits for its retry can be compared" {
+  start = Clock.monotonic()
+  var config = farm()
+  config.workers[0].retries = 1
+  events: List<Event> = [
+    :exit_in_lower(Exit { id: 0, status: :exited(1) }),
+    :exit_in_higher(Exit { id: 0, status: :exited(1) }),
+    both_read(start + 1s, 10, 30),
+    :retry_in_lower(Worker { id: 0, priority: 2 }),
+  ]
+
+  (lower, higher) = compare_runs(config, start, events) else panic("they weren't compared")
+  expect lower.state_of(0) is :running and higher.state_of(0) is :stopped
+}
+
 fn both_read(time: MonotonicTime, lower: Percent, higher: Percent) -> Event {
   :reading(time, ReadingPair { lower: reading_of(lower), higher: reading_of(higher) })
 }

@@ -1,6 +1,6 @@
 // The proof that higher figures never leave fewer workers shed. What's shed depends on all that
-// came before, so it compares two whole runs, through the same `react`, `handle_exit` and parts of
-// `reload` that the event loop calls. The program doesn't call this.
+// came before, so it compares two whole runs, through the same `react`, `handle_exit`, `retry` and
+// parts of `reload` that the event loop calls. The program doesn't call this.
 part of shedder
 
 // A worker that ends in both runs at once is an exit in the lower, and then one in the higher.
@@ -8,6 +8,8 @@ pub type Event =
   | reading(time: MonotonicTime, ReadingPair?)  // It's none if both readings were rejected.
   | exit_in_lower(Exit)
   | exit_in_higher(Exit)
+  | retry_in_lower(Worker)
+  | retry_in_higher(Worker)
   // These are the parts of a reload that both runs accept.
   | new_config(Config)
   | removal(id: Size)
@@ -58,6 +60,13 @@ pub fn compare_runs(config: Config, start: MonotonicTime, events: [Event]) -> (P
 
         // A worker that has ended in the higher run alone isn't there to be shed.
         if lower.policy.has_worker(exit.id) and not higher.policy.has_worker(exit.id) {
+          return none
+        }
+      }
+      :retry_in_lower(worker) => lower.retry(worker, none)
+      :retry_in_higher(worker) => {
+        higher.retry(worker, none)
+        if lower.policy.has_worker(worker.id) and not higher.policy.has_worker(worker.id) {
           return none
         }
       }

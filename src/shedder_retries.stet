@@ -7,6 +7,17 @@ fn Shedder.retry_workers(
   reading: Reading?,
   signals: sockets.SignalQueue,
 ) -> SignalKind? {
+  claim never uses Workers except [Shedder.retry]
+  claim before Shedder.retry(shedder, worker, _) {
+    shedder.roster.waiting_since(worker.id) is some(failed_at)
+      and any Clock.monotonic() returned now {
+        now - failed_at >= Duration.from_seconds(shedder.config.retry_after_seconds)
+      }
+  }
+
+  // A retry never adds to the pressure that others have been shed to relieve.
+  claim before Shedder.retry(shedder, worker, _) { shedder.policy.has_room_for(worker.id) }
+
   began = Clock.monotonic()
   for worker in @roster.waiting_workers() {
     if not @is_retry_due(worker.id, began) { continue }
@@ -26,6 +37,17 @@ fn Shedder.is_retry_due(self, id: Size, now: MonotonicTime) -> Bool {
 }
 
 fn Shedder.retry(edit self, worker: Worker, reading: Reading?) {
+  // It starts that worker alone, with its current command, and just once for each wait.
+  claim never uses Workers except [Workers.start]
+  claim before Workers.start(id, config) {
+    id == worker.id and config == (old @roster).config_of(id)
+  }
+
+  claim Workers.start.calls.size == 1
+  claim if Workers.start returned :started { not @roster.is_waiting(worker.id) }
+
+  claim @policy == old @policy or @policy.has_forgotten(old @policy, worker.id)
+
   fields = @decision_fields(worker, reading)
   @start_worker(worker.id) catch e {
     if e.is_permanent { return @give_up_on(worker.id, fields + [("reason", "{e}")]) }
