@@ -6,7 +6,7 @@
 
 ## Rules that must always hold
 1. A pressure line that lacks an average or its total is rejected, and never read as zero.
-2. Of two runs that differ only in their figures, and accept the same reloads, the one with higher stall figures never has fewer workers shed. This doesn't reach a worker that ends sooner in the higher run, as one does that's removed while it's shed there alone.
+2. Of two runs that differ only in their figures, and accept the same reloads, the one with higher stall figures never has fewer workers shed. This doesn't reach a worker that ends sooner in the higher run, as one does that's removed while it's shed or waiting there alone.
 3. No worker is paused or stopped while one of lower priority still runs unpaused. There are two exceptions: a descendant that may not be signaled, as under sudo, is logged and holds nothing back, and pausing a woken worker again waits for no other.
 4. Workers come back in the reverse of the order in which they were shed. A held worker counts as shed just before the older ones of its priority.
 5. No worker comes back until pressure has been low for the whole hold time.
@@ -18,7 +18,7 @@
 11. No reload starts a worker while a more important one is shed, or brings one back before pressure has been low for the whole hold time. A worker that's removed and later listed again is a new one, even if it was shed.
 12. No client of the control socket, however slow, delays the shedding, and no other user but root can use that socket.
 13. No worker is retried sooner than `retry_after_seconds` after it failed, or more often than its `retries` allows.
-14. No worker is retried while it or a more important one is shed, or once it's been removed or the shutdown has begun.
+14. No worker is retried while it or a more important one is shed, or once it's been removed or the shedder has been signaled.
 15. Without `retries`, no worker that ends by itself is started again, whatever its exit code.
 
 ## Other rules
@@ -67,4 +67,4 @@
 - Retries are made just after a reading, even a rejected one, most important first. None is made for a worker that the reading calls for shedding. Those that haven't been started within a second wait for the next reading.
 - A retry that can't be started because the machine is short of something is `postponed` to the next reading. That uses up no further retry, and holds up no other worker.
 - A worker's used retries are never given back, however long it has run since. One that's removed and listed again has used none.
-- A reload may change a waiting worker's priority just when it could a running one's, or if it's held, a stopped one's. Its wait goes on.
+- A reload may change a waiting worker's priority as it may a running one's, and its wait goes on. That's refused if it's held, as for any shed worker.

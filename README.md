@@ -27,12 +27,22 @@ Workers are paused one at a time, and each has to get a CPU before it can stop. 
 
 | Setting | Meaning |
 |-|-|
-| `workers` | Each has a unique `name`, a `priority` (higher is more important) and a `command`: a program and its arguments, which no shell reads |
+| `workers` | Each has a unique `name`, a `priority` (higher is more important) and a `command`: a program and its arguments, which no shell reads. It may have `retries`: how many times it's run again if it fails, 0 by default |
 | `thresholds` | When an `average` reaches `high` percent, every worker up to and including `up_to_priority` is paused with SIGSTOP. The averages are `some_avg10`, `some_avg60`, `some_avg300`, and the same three for `full`. Pressure is low when every threshold's average is below its `low`. A worker that's above every threshold's priority is never shed |
 | `stop_after_seconds` | A worker is stopped once it has been paused for this long, if every reading for this long still calls for shedding it. **It gets SIGKILL,** and its command is run again when it's restored |
 | `restore_after_seconds` | How long pressure has to stay low before workers come back |
 | `step_seconds` | The least time between two stops, or between the readings of two restores in a row, so that each can take effect. 5 by default |
 | `shutdown_grace_seconds` | How long workers get between SIGTERM and SIGKILL when the shedder shuts down or they're removed. 10 by default |
+| `retry_after_seconds` | The least time between a worker's failure and its retry. 10 by default |
+
+Times are in whole seconds, from 1 up.
+
+## Retries
+If a worker fails, by its exit code or by being killed while it runs, and it has a retry left, it's logged as `will retry`, with its `exit_code` or `signal` and the number of this `retry`. It's then waiting, and keeps its place in the order. At the first reading after `retry_after_seconds`, its current command is run again, and it's logged as `retried`. Nothing else uses up a retry. It has `failed` once they're used up, or if its program can't be run. One that's removed while it waits, or is waiting at shutdown, is never started, and hasn't failed.
+
+**Pressure can put a retry off.** If a threshold calls for shedding a waiting worker, it's `held`. It's `released` in its turn among the restores, and is `retried` once its wait is over too.
+
+About 1,000 retries can be started between two readings, most important first. If workers keep failing faster than that, the least important ones keep waiting.
 
 ## Changing it while it runs
     tmp/main example.json --control tmp/socket &
@@ -41,13 +51,13 @@ Workers are paused one at a time, and each has to get a CPU before it can stop. 
 
 With `--control`, the shedder listens on a Unix socket that only its user and root can use, and runs until it's signaled, even with no workers. It replaces a dead shedder's socket, and exits with 2 if anything else is at that path. The two commands exit with 2 if no shedder answers.
 
-`--status` prints a line for each worker, in the order listed, such as `{"worker":"tests","priority":2,"state":"paused"}`. The state is running, paused, stopped, held, finished or failed.
+`--status` prints a line for each worker, in the order listed, such as `{"worker":"tests","priority":2,"state":"paused"}`. The state is running, paused, stopped, held, waiting, finished or failed.
 
 `--reload` has the shedder read its config again. It exits with 0 once that's in force, or with 1 and the reason, and then nothing has changed. The log has `reloaded` or `reload refused`. Workers are matched by name:
 
 | A worker that | |
 |-|-|
-| remains | keeps its process, state and place. A new command applies from its next start. If it has finished or failed, it isn't run again |
+| remains | keeps its process, state and place. A new command applies from its next start, and a new `retries` from its next failure, counting those already used. If it has finished or failed, it isn't run again |
 | is new | is shed before older ones of its priority. It's `started` at once, unless one of its priority or higher is left shed. Then it's `held`, and is `started` in its turn among the restores |
 | has a new priority | keeps its process, and takes the place that a new one would |
 | is removed | is logged as `removed`, and is never restarted. If it's running, it gets SIGTERM, and SIGKILL after the grace period, and can be shed meanwhile. If it's paused, it gets SIGKILL at once. Its end is logged as `exited`, and isn't a failure |
@@ -62,25 +72,29 @@ No reading is taken during a reload, which needs about 1.5 seconds for every 1,0
 
 ## What's proved
 - A reading is accepted exactly when it has one `some` and one `full` line, each with its three averages and its total once, and in range. It then has the values that are written there, and those are the ones acted on. None is ever a default.
-- Take two runs with the same config, accepted reloads and reading times, in which one's averages are never higher than the other's. Every worker that's shed in the lower run is shed in the higher, so the lower never has more shed. Workers may finish, fail or be killed along the way, as long as none ends sooner in the higher run, where it would no longer be there to shed. That leaves out a worker that's removed while it's shed in the higher run alone. That a reload is split into the same removals, moves and additions in both runs is only tested. This is for runs that reject the same readings, and in which no decision is postponed or given up.
+- Take two runs with the same config, accepted reloads and reading times, in which one's averages are never higher than the other's. Every worker that's shed in the lower run is shed in the higher, so the lower never has more shed. Workers may finish, fail, be retried or be killed along the way, as long as none ends sooner in the higher run, where it would no longer be there to shed. That leaves out a worker that's removed while it's shed or waiting in the higher run alone. A held worker counts as shed. That a reload is split into the same removals, moves and additions in both runs is only tested. This is for runs that reject the same readings, and in which no decision is postponed or given up.
 - Unless a decision is postponed or given up, a reading leaves no worker on record as running that a threshold calls for shedding. A running worker is only paused if one does.
-- No worker is paused or stopped unless each one of lower priority has ended, has been stopped, or has been found or made paused at that same reading. A worker counts as stopped once its SIGKILL has been sent, or it's been logged as `killed while paused`. Pausing a woken worker again doesn't wait for the others.
+- No worker is paused or stopped unless each one of lower priority has ended, has been stopped, or has been found or made paused at that same reading. A worker counts as stopped once its SIGKILL has been sent, it's been logged as `killed while paused`, or it's both shed and waiting for a retry. Pausing a woken worker again doesn't wait for the others.
 - Every pause is checked: it only counts as whole if a look at the worker's processes afterward finds none running. The look itself is only tested, and leaves out descendants that may not be signaled.
 - A worker is only stopped once it has been on record as paused for `stop_after_seconds`, and every reading for that long has called for shedding it.
 - The worker that's restored is always the last to have been shed, of those that still are. A held worker counts as shed at its place in the order.
-- A worker that's killed while it's shed keeps its place and counts as stopped, so it isn't stopped again before it's restarted, and its death neither uses up nor begins a step. One that ends in any other way, or has been removed, is dropped, and a removed one is never restarted.
+- A worker that's killed while it's shed keeps its place and counts as stopped, so it isn't stopped again before it's restarted, and its death neither uses up nor begins a step. One that's given a retry keeps its place too. One that ends in any other way, or has been removed, is dropped, and a removed one is never restarted.
+- A worker is only retried if it's listed and waiting, and the `retry_after_seconds` in force have passed since its failure was seen. The retry has its current command, and ends the wait. No restore starts a waiting worker.
+- Each wait uses up one retry, and only begins if the worker has one left. An exit with 0, a kill while it's shed and a removed worker's exit use none. When a reload matches the workers by name, each that remains keeps its wait, its count, and whether it has failed. That the rest of the reload leaves those alone is only tested.
+- No worker is retried while it or a more important one is shed, or while the latest reading calls for shedding it.
 - A worker is only restored after a run of low readings that spans the hold time, with none rejected, no gap of over three seconds, and no change of the thresholds.
-- Between the start and shutdown, nothing is done to a worker but what was decided, pausing it again, and what a reload does. A decision is only recorded once it has been carried out, and a record is made of each one that's carried out.
+- Between the start and shutdown, nothing is done to a worker but what was decided, pausing it again, retrying it, and what a reload does. A decision is only recorded once it has been carried out, and a record is made of each one that's carried out.
 - A reload that's refused changes nothing and does nothing to any worker. After one that's accepted, the settings and the listed workers are the file's.
 - A reload only signals workers whose names have left the file, and never asks a shed one to exit. It only starts a worker that it has just given an id, and none while a more important one is shed. Every shed worker that it doesn't remove stays shed.
 - Each record that's handed to the backlog leaves it once and in order, or is still waiting there, or is counted as dropped in its place. One is only dropped when 10,000 are waiting, and one leaves just when a write of it has reported success.
 - The code that looks after the workers never uses the real log, and opens no file for writing. It can make and remove the control socket. The compiler checks that, from the list of ports on `supervise`.
 
-These are about the code that the program runs for each reading, each exit before shutdown, each reload and each record. Apart from the check of a pause, they stop at the port in src/workers.stet, and take its word that a worker was paused, resumed, killed or started. They also rely on the loop to pass in the clock's times, on `Average.of` to pick the figure that a threshold names, on `Config.hold_times` to convert the seconds, and on the standard library to read a number.
+These are about the code that the program runs for each reading, each retry, each exit before shutdown, each reload and each record. Apart from the check of a pause, they stop at the port in src/workers.stet, and take its word that a worker was paused, resumed, killed or started. They also rely on the loop to pass in the clock's times, on `Average.of` to pick the figure that a threshold names, on `Config.hold_times` to convert the seconds, and on the standard library to read a number.
 
 ## What's only tested
 - The rest of what's behind that port: the signals, finding a worker's descendants, telling whether they still run, exits, restarts and shutdown. The scripts in test/ use real processes, but made-up figures, and one needs a C compiler. A process that can't be signaled, a failure to list processes, a keeper that's killed, and processes that exit while they're counted are only tested with fakes.
 - That stops and restores are made as soon as they're due, and a step apart. The tests compare that with a plain model.
+- That a worker with a retry left gets it, as soon as it's due, and that none is started after a signal. Generated failures, reloads and pressure are checked against a plain model.
 - That a reading is taken each second, that the wait for a stop begins no sooner than the SIGSTOP, and that the step after a stop begins no sooner than the SIGKILL.
 - That a log that's stuck holds up nothing, the writes themselves, `--log`, and the wait for the log at the exit. The scripts use a real pipe, socket and terminal, the last two by way of Python, and a limit on the file's size in place of a full disk.
 - Which reloads are refused, that each name keeps an id of its own, the places of new and moved workers among their equals, that each removal and start is carried out, the grace period, and what `--status` prints. Generated reloads are checked against a plain statement of the rules.
