@@ -71,33 +71,51 @@ No reading is taken during a reload, which needs about 1.5 seconds for every 1,0
 [NOTES.md](NOTES.md) has the finer rules.
 
 ## What's proved
-- A reading is accepted exactly when it has one `some` and one `full` line, each with its three averages and its total once, and in range. It then has the values that are written there, and those are the ones acted on. None is ever a default.
-- Take two runs with the same config, accepted reloads and reading times, in which one's averages are never higher than the other's. Every worker that's shed in the lower run is shed in the higher, so the lower never has more shed. Workers may finish, fail, be retried or be killed along the way, as long as none ends sooner in the higher run, where it would no longer be there to shed. That leaves out a worker that's removed while it's shed or waiting in the higher run alone. A held worker counts as shed. That a reload is split into the same removals, moves and additions in both runs is only tested. This is for runs that reject the same readings, and in which no decision is postponed or given up.
-- Unless a decision is postponed or given up, a reading leaves no worker on record as running that a threshold calls for shedding. A running worker is only paused if one does.
-- No worker is paused or stopped unless each one of lower priority has ended, has been stopped, or has been found or made paused at that same reading. A worker counts as stopped once its SIGKILL has been sent, it's been logged as `killed while paused`, or it's both shed and waiting for a retry. Pausing a woken worker again doesn't wait for the others.
-- Every pause is checked: it only counts as whole if a look at the worker's processes afterward finds none running. The look itself is only tested, and leaves out descendants that may not be signaled.
-- A worker is only stopped once it has been on record as paused for `stop_after_seconds`, and every reading for that long has called for shedding it.
-- The worker that's restored is always the last to have been shed, of those that still are. A held worker counts as shed at its place in the order.
-- A worker that's killed while it's shed keeps its place and counts as stopped, so it isn't stopped again before it's restarted, and its death neither uses up nor begins a step. One that's given a retry keeps its place too. One that ends in any other way, or has been removed, is dropped, and a removed one is never restarted.
-- A worker is only retried if it's listed and waiting, and the `retry_after_seconds` in force have passed since its failure was seen. The retry has its current command, and ends the wait. No restore starts a waiting worker.
-- Each wait uses up one retry, and only begins if the worker has one left. An exit with 0, a kill while it's shed and a removed worker's exit use none. When a reload matches the workers by name, each that remains keeps its wait, its count, and whether it has failed. That the rest of the reload leaves those alone is only tested.
-- No worker is retried while it or a more important one is shed, or while the latest reading calls for shedding it.
-- A worker is only restored after a run of low readings that spans the hold time, with none rejected, no gap of over three seconds, and no change of the thresholds.
-- Between the start and shutdown, nothing is done to a worker but what was decided, pausing it again, retrying it, and what a reload does. A decision is only recorded once it has been carried out, and a record is made of each one that's carried out.
-- A reload that's refused changes nothing and does nothing to any worker. After one that's accepted, the settings and the listed workers are the file's.
-- A reload only signals workers whose names have left the file, and never asks a shed one to exit. It only starts a worker that it has just given an id, and none while a more important one is shed. Every shed worker that it doesn't remove stays shed.
-- Each record that's handed to the backlog leaves it once and in order, or is still waiting there, or is counted as dropped in its place. One is only dropped when 10,000 are waiting, and one leaves just when a write of it has reported success.
-- The code that looks after the workers never uses the real log, and opens no file for writing. It can make and remove the control socket. The compiler checks that, from the list of ports on `supervise`.
+These rules go by the shedder's own record of each worker. **That record can be late: a death only counts once the shedder has seen it.** So a worker that crashes just before its pause is taken to have been killed while paused, and is run again without using a retry. One that's killed just before its resume is taken to have failed. [REVIEWS.md](REVIEWS.md) has both as bugs.
 
-These are about the code that the program runs for each reading, each retry, each exit before shutdown, each reload and each record. Apart from the check of a pause, they stop at the port in src/workers.stet, and take its word that a worker was paused, resumed, killed or started. They also rely on the loop to pass in the clock's times, on `Average.of` to pick the figure that a threshold names, on `Config.hold_times` to convert the seconds, and on the standard library to read a number.
+A worker is *shed* if it's paused, stopped or held. It counts as stopped once its SIGKILL has been sent, it's been logged as `killed while paused`, it's held, or it's both shed and waiting for a retry. A decision *goes through* unless it's logged as `postponed`, or as `failed` for a program that can't be run.
+
+**Readings**
+- A reading is accepted exactly when it has one `some` and one `full` line, each with its three averages and its total once, and in range. The values that are written there are the ones acted on. None is ever a default.
+
+**Shedding and restoring**
+- Higher figures never leave fewer workers shed: of two runs, every worker that's shed in the lower is shed in the higher. The runs have to share their config, reloads, reading times and rejected readings, and every decision has to go through. No worker may end sooner in the higher run, as one does that's removed while it's shed or waiting there alone.
+- If a reading's decisions go through, it leaves no worker running that a threshold calls for shedding. A running worker is only paused if a threshold calls for that.
+- No worker is paused or stopped unless each one of lower priority has ended, counts as stopped, or has been found or made paused at that same reading. Pausing a woken worker again doesn't wait for the others.
+- Every pause is checked: it only counts as whole if a look at the worker's processes afterward finds none running. The look itself is only tested, and leaves out descendants that may not be signaled.
+- A worker is only stopped once it has been paused for `stop_after_seconds`, and every reading for that long has called for shedding it.
+- A worker is only restored after a run of low readings that spans the hold time, with none rejected, no gap of over three seconds, and no change of the thresholds.
+- The worker that's restored is always the last to have been shed, of those that still are. A held worker counts as shed at its place in the order.
+- Between the start and shutdown, nothing is done to a worker but what was decided, pausing it again, retrying it, and what a reload does. A decision only counts once it has been carried out, and each one that's carried out gets a record in the log's queue.
+
+**Exits and retries**
+- A worker that's killed while it's shed keeps its place and counts as stopped. Its death neither uses up nor begins a step.
+- A worker that's given a retry keeps its place too. Any other that ends loses its place, and a removed one is never restarted.
+- A worker is only retried if it's listed and waiting, and the `retry_after_seconds` in force have passed since its failure was seen. The retry has its current command, and ends the wait. No restore starts a waiting worker.
+- Each wait uses up one retry, and only begins if the worker has one left. An exit with 0, a kill while it's shed and a removed worker's exit use none. That nothing else cuts a wait short or gives a retry back is only tested.
+- No worker is retried while it or a more important one is shed, or while the latest reading calls for shedding it.
+
+**Reloads**
+- A reload that's refused changes nothing and does nothing to any worker. After one that's accepted, the settings and the listed workers are the file's.
+- A reload only signals workers whose names have left the file, and never asks a shed one to exit. Every shed worker that it doesn't remove stays shed.
+- A reload only starts workers that it has just added, and none while a more important one is shed.
+- Matching the workers by name keeps each one's wait, its count of retries, and whether it has failed.
+
+**The log**
+- Each record that's put in the log's queue leaves it once and in order, or is still waiting there, or is counted as dropped in its place. One is only dropped when 10,000 are waiting, and one leaves just when a write has reported success.
+- The code that looks after the workers never writes to the log itself, and opens no file for writing. It can make and remove the control socket. The compiler checks that, from the list of ports on `supervise`.
+
+**Where the proofs stop.** They cover the code for each reading, retry, reload and record, and each exit before shutdown. They don't rule out a panic or a hang, and REVIEWS.md has one of each. Apart from the check of a pause, they take the word of the port in src/workers.stet that a worker was paused, resumed, killed or started. They also rely on the loop to pass in the clock's times, on `Average.of` to pick the figure that a threshold names, on `Config.hold_times` to convert the seconds, and on the standard library to read a number.
 
 ## What's only tested
-- The rest of what's behind that port: the signals, finding a worker's descendants, telling whether they still run, exits, restarts and shutdown. The scripts in test/ use real processes, but made-up figures, and one needs a C compiler. A process that can't be signaled, a failure to list processes, a keeper that's killed, and processes that exit while they're counted are only tested with fakes.
+- The rest of what's behind the port in src/workers.stet: the signals, finding a worker's descendants, telling whether they still run, exits, restarts and shutdown. The scripts in test/ use real processes, but made-up figures, and one needs a C compiler. A process that can't be signaled, a failure to list processes, a keeper that's killed, and processes that exit while they're counted are only tested with fakes.
 - That stops and restores are made as soon as they're due, and a step apart. The tests compare that with a plain model.
 - That a worker with a retry left gets it, as soon as it's due, and that none is started after a signal. Generated failures, reloads and pressure are checked against a plain model.
 - That a reading is taken each second, that the wait for a stop begins no sooner than the SIGSTOP, and that the step after a stop begins no sooner than the SIGKILL.
 - That a log that's stuck holds up nothing, the writes themselves, `--log`, and the wait for the log at the exit. The scripts use a real pipe, socket and terminal, the last two by way of Python, and a limit on the file's size in place of a full disk.
-- Which reloads are refused, that each name keeps an id of its own, the places of new and moved workers among their equals, that each removal and start is carried out, the grace period, and what `--status` prints. Generated reloads are checked against a plain statement of the rules.
+- Which reloads are refused, that each name keeps an id of its own, the places of new and moved workers among their equals, that each removal and start is carried out, and what `--status` prints. Generated reloads are checked against a plain statement of the rules.
+- That a reload makes the same removals, moves and additions in a run with higher figures.
+- The grace period, and that a removed worker can still be shed during it.
 - The control socket: its mode, replacing and removing it, and that idle clients hold up neither the shedding nor other clients. No test connects as another user.
 - That each waking and each exit at shutdown is logged.
 - That the limit on open files leaves room for the readings.
