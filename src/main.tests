@@ -479,3 +479,38 @@ test "a write that fails just once at the exit loses no record" {
   )
   expect exit_code == 1 and events().size == 6
 }
+
+// A number of any size that a config can hold.
+data Magnitude { shift: Shift }
+type Shift = Int where 0 <= it <= 62
+
+fn Magnitude.value(self) -> Int { Int.max_value() >> @shift }
+
+const time_settings: List<Text> = [
+  "stop_after", "restore_after", "step", "shutdown_grace", "retry_after",
+]
+
+test "whatever its times are, a config is refused by name, or is run to the end" (
+  times: [Magnitude?; 5],
+) {
+  settings = List.filled_by(times.size, at => {
+    "\"{time_settings[at]}_seconds\": {times[at]?.value() else 1}"
+  })
+
+  start = farm.cut_text(`"stop_after_seconds"`).0.replace(`"command"`, `"retries": 1, "command"`)
+  Fs.files["farm.json"] = concat([start, settings.join(", "), "}"])
+  Exec.register_once("release", Script { code: 3 })
+
+  // This has a retry, stops, restores and a shutdown, unless their times are too long.
+  exit_code = play(() => {
+    stall_for(5s, 30)
+    stall_for(5s, 0)
+  })
+
+  if Exec.calls.is_empty() {
+    expect exit_code == 2 and Log.lines.any(line => line.contains("shutdown_grace_seconds"))
+    expect times[3] is some(grace) and grace.value() > 576_460_752_303
+  } else {
+    expect exit_code == 0 and has_logged("will retry") and has_logged("shutting down")
+  }
+}
