@@ -20,6 +20,7 @@
 13. No worker is retried sooner than `retry_after_seconds` after it failed, or more often than its `retries` allows.
 14. No worker is retried while it or a more important one is shed, or once it's been removed or the shedder has been signaled.
 15. Without `retries`, no worker that ends by itself is started again, whatever its exit code.
+16. No config that's accepted makes the shedder panic.
 
 ## Other rules
 - A stop is SIGKILL, with no waking first, so a worker has to be safe to kill and to start again.

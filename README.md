@@ -35,7 +35,7 @@ Workers are paused one at a time, and each has to get a CPU before it can stop. 
 | `shutdown_grace_seconds` | How long workers get between SIGTERM and SIGKILL when the shedder shuts down or they're removed. 10 by default |
 | `retry_after_seconds` | The least time between a worker's failure and its retry. 10 by default |
 
-Times are in whole seconds, from 1 up.
+Times are in whole seconds, from 1 up. The largest `shutdown_grace_seconds` is 576460752303, about 18,000 years, which is as far as the clock counts. The other times go up to 9223372036854775807.
 
 ## Retries
 If a worker fails, by its exit code or by being killed while it runs, and it has a retry left, it's logged as `will retry`, with its `exit_code` or `signal` and the number of this `retry`. It's then waiting, and keeps its place in the order. At the first reading after `retry_after_seconds`, its current command is run again, and it's logged as `retried`. Nothing else uses up a retry. It has `failed` once they're used up, or if its program can't be run. One that's removed while it waits, or is waiting at shutdown, is never started, and hasn't failed.

@@ -4,6 +4,11 @@ import ./policy { HoldTimes }
 import ./thresholds { Threshold }
 
 type Seconds = Int where it >= 1
+
+// A grace period becomes a deadline, and the clock only counts 2^59 microseconds. The other times
+// are just compared with the time that has passed.
+type GraceSeconds = Int where 1 <= it <= 576_460_752_303
+
 type Retries = Int where it >= 0
 type Name = Text where not it.is_blank(), "can't be blank"
 type Words = List<Text> where it.size > 0, "has to name a program"
@@ -17,7 +22,7 @@ pub data Config {
   stop_after_seconds: Seconds,
   restore_after_seconds: Seconds,
   step_seconds: Seconds = 5,
-  shutdown_grace_seconds: Seconds = 10,
+  shutdown_grace_seconds: GraceSeconds = 10,
   retry_after_seconds: Seconds = 10,
 }
   where thresholds.size > 0, "there has to be a threshold",

@@ -71,3 +71,9 @@ test "retries and their wait have to be whole numbers in range" {
   expect complaint(with_retry_after(value)).starts_with(`"retry_after_seconds": `)
   expect complaint(with_retry_after("0")) == `"retry_after_seconds": must be at least 1`
 }
+
+test "a grace period can't be longer than the clock counts" {
+  expect complaint_after(": 60", `: 60, "shutdown_grace_seconds": 576460752303`) == "accepted"
+  expect complaint_after(": 60", `: 60, "shutdown_grace_seconds": 576460752304`)
+    == `"shutdown_grace_seconds": must be 1 to 576460752303`
+}

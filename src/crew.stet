@@ -137,7 +137,7 @@ pub Crew is Workers {
     if not @asked.has(id) {
       @asked[id] = Notice { time: Clock.monotonic(), keeper: @find_keeper(id) }
       _ = @signal(id, :term) catch _ { false }
-      @processes.set_time_limit(id, @grace)
+      @processes.set_time_limit(id, time_limit(@grace))
     }
 
     _ = @signal(id, :cont) catch _ { false }
@@ -146,13 +146,19 @@ pub Crew is Workers {
   fn set_grace(edit self, grace: Duration) {
     @grace = grace
     for id, notice in @asked {
-      @processes.set_time_limit(id, max(grace - (Clock.monotonic() - notice.time), 0s))
+      @processes.set_time_limit(id, time_limit(grace - (Clock.monotonic() - notice.time)))
     }
   }
 
   fn discard(edit self, id: Size) { @processes.stop(id) }
 
   fn have_all_exited(self) -> Bool { @processes.is_empty() }
+}
+
+// The longest grace periods outlast the clock, which began at the machine's boot, and a deadline
+// past its end is a panic. So those end a year before it does, some 18,000 years from now.
+fn time_limit(grace_left: Duration) -> Duration {
+  grace_left.clamp(0s, MonotonicTime.distant_future() - Clock.monotonic() - 24h * 365)
 }
 
 fn start_process(worker: WorkerConfig) -> exec.Child {

@@ -125,6 +125,17 @@ test "a new grace period applies to a running worker, and to one that has been a
   expect crew.seconds_until_killed() == seconds_left
 }
 
+test "the longest grace period is honored, however long the machine has been up" {
+  _ = tasks.sleep(each(1s, 10_000h))
+  var crew = started_crew(ignores_signals: true)
+  is_asked_first = each(true, false)
+  if is_asked_first { crew.ask_to_exit(0) }
+  crew.set_grace(576_460_752_303s)
+  crew.ask_to_exit(0)
+  _ = crew.wait()
+  expect crew.next_exit()?.status == :exited(0)
+}
+
 test "a worker that's asked to exit again is woken, but gets no second SIGTERM and no more time" {
   var crew = started_crew(ignores_signals: true)
   crew.ask_to_exit(0)
