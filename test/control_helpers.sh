@@ -35,6 +35,16 @@ await() {
   done
 }
 
+# Runs a command, and checks that it took no more than this many seconds.
+within() {
+  seconds=$1
+  shift
+  began=$(date +%s%3N)
+  "$@"
+  took=$(($(date +%s%3N) - began))
+  [ $took -le $((seconds * 1000)) ] || fail "this took $took ms: $*"
+}
+
 expect_equal() { [ "$1" = "$2" ] || fail "expected '$2', but got '$1'"; }
 
 # Runs the program with the other arguments, and checks its exit code.
@@ -42,7 +52,7 @@ expect_exit() {
   expected=$1
   shift
   code=0
-  "$PROGRAM" "$@" > out 2> err || code=$?
+  timeout -s KILL 60 "$PROGRAM" "$@" > out 2> err || code=$?
   [ $code = "$expected" ] || fail "$*: expected exit code $expected, but got $code: $(cat err)"
 }
 
