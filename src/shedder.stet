@@ -14,6 +14,7 @@ import ./control { Answer, Request, Requests, WorkerStatus }
 import ./crew
 import ./policy { Decision, Policy, Worker }
 import ./pressure { Reading }
+import ./regular_file
 import ./roster { Member, Plan, Roster }
 import ./thresholds { Average }
 import ./workers { CannotStart, Exit, Workers }
@@ -77,6 +78,9 @@ StillExiting is Shown {
 // Runs until a signal arrives or, if there's no socket, every worker has ended. It only fails at
 // the start, if the pressure can't be read, the socket can't be made or a worker can't be started.
 pub fn run(config: Config, paths: Paths, signals: sockets.SignalQueue) -> Ending {
+  // Anything but a regular file could keep the loop waiting.
+  claim never uses files.read except [regular_file.read, io.stat, Workers]
+
   // Without the figures, the workers would run with nothing to protect the machine.
   _ = read_pressure(paths.pressure)
 

@@ -31,11 +31,7 @@ fn Shedder.status_of(self, member: Member) -> WorkerStatus {
   WorkerStatus { worker: member.config.name, priority: member.config.priority, state }
 }
 
-fn read_config(file: Path) -> Config {
-  // Nothing would be shed while this waited for a pipe's writer.
-  if io.stat(file) is some(found) and found.kind is not :file { fail io.error(file, :not_file) }
-  config.parse(io.read(file), needs_worker: false)
-}
+fn read_config(file: Path) -> Config { config.parse(regular_file.read(file), needs_worker: false) }
 
 type Refusal =
   | moves_shed(name: Text)
