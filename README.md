@@ -12,6 +12,8 @@ It runs until every worker has ended (unless it has `--control`), or until SIGTE
     printf '%s avg10=35.00 avg60=0.00 avg300=0.00 total=1\n' some full > tmp/pressure
     tmp/main example.json --pressure tmp/pressure
 
+The figures have to come from a regular file, as those in /proc and in cgroups are, or a link to one. Anything else, such as a named pipe, is an exit with 2 at the start, and a `reading rejected` later.
+
 Each decision is a record in the log, which is a line of JSON: `paused`, `stopped`, `resumed` or `restarted`, with the worker and all eight figures. The first two also name the threshold that was reached.
 
 The log is on standard error. The workers write there too, so their output can land in front of a record. To prevent that, pass `--log FILE`. The records are then added to that file, which is made if it's missing, and standard error is left to the workers and to the reason for an exit with 2.

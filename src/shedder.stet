@@ -183,7 +183,7 @@ fn Shedder.watch(edit self, paths: Paths, signals: sockets.SignalQueue) -> Bool 
   false
 }
 
-fn read_pressure(file: Path) -> Reading { pressure.parse(io.read_text(file)) }
+fn read_pressure(file: Path) -> Reading { pressure.parse(regular_file.read_text(file)) }
 
 fn Shedder.take_reading(edit self, pressure_file: Path) -> Reading? {
   // The figures that are acted on are the ones that were read, and none are made up or dropped.
