@@ -182,6 +182,16 @@ test "a resume that leaves a descendant paused fails, so that it's tried again" 
   expect signals_to_descendants().ends_with("cont 23, cont 22, cont 21")
 }
 
+// As a large process is shown for a while after its SIGKILL.
+fn show_dying(pid: Int) { show_state(pid, "R (running)\nShdPnd:\t0000000000000100") }
+
+test "a paused worker that's killed just before its turn isn't resumed" {
+  var crew = started_crew()
+  expect crew.pause(0) is :paused
+  show_dying(crew.first_pid())
+  expect crew.resume(0) is :gone and not signals_to_descendants().contains("cont")
+}
+
 // The fakes leave the descendants alive, as a keeper that has been killed does.
 fn Crew.end_worker(edit self) {
   @kill(0)

@@ -58,6 +58,8 @@ expect_exit() {
 
 records_of() { grep "\"msg\":\"$1\"${2:+,\"worker\":\"$2\"}" log; }
 has_logged() { records_of "$@" > /dev/null; }
+story_of() { grep "\"worker\":\"$1\"" log | cut -d '"' -f 12 | paste -sd ,; }
+has_story() { [ "$(story_of "$1")" = "$2" ]; }
 
 # Prints each worker's name and state.
 states() { "$PROGRAM" --status socket | awk -F '"' '{ print $4, $10 }' | paste -sd ,; }
@@ -68,6 +70,9 @@ worker() {
   printf '{"name": "%s", "priority": %s, "command": ["sh", "-c", "%s; echo $$ > %s.pid; %s"]}' \
     "$1" "$2" "${3:-:}" "$1" 'while :; do sleep 120 & wait; done'
 }
+
+# Prints a worker with this many retries.
+retrying() { echo "{\"retries\": $1, ${2#?}"; }
 
 a=$(worker a 1) b=$(worker b 2) c=$(worker c 3)
 high=10 stop_after=60 restore_after=3 grace=5 retry_after=3

@@ -3,12 +3,6 @@
 set -eu
 . "$(dirname "$0")/control_helpers.sh"
 
-# Prints a worker with this many retries.
-retrying() { echo "{\"retries\": $1, ${2#?}"; }
-
-story_of() { grep "\"worker\":\"$1\"" log | cut -d '"' -f 12 | paste -sd ,; }
-has_story() { [ "$(story_of "$1")" = "$2" ]; }
-
 # Checks that what follows each `will retry` of this worker comes 3 to 5 seconds later.
 expect_waits() {
   since=
