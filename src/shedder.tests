@@ -496,6 +496,14 @@ fn logged_fields(messages: [Str]) -> List<Text> {
 
 fn fields_for(id: Size) -> Text { "\"w{id}\" priority={priorities[id]}" }
 
+fn fields_of_exit(exit: Exit) -> Text {
+  match exit.status {
+    :exited(code) => "{fields_for(exit.id)} exit_code={code}"
+    :killed(signal) => "{fields_for(exit.id)} signal={signal}"
+    else => panic("no test ends a worker that way")
+  }
+}
+
 test "whatever state the workers are in at shutdown, the log has each waking and each exit" (
   mishaps: Mishaps,
   ignores_kills: Bool,
@@ -505,10 +513,7 @@ test "whatever state the workers are in at shutdown, the log has each waking and
   expect Workers.alive.is_empty()
   expect logged_fields(["woken"]) == Workers.woken_to_exit.map(fields_for)
   expect logged_fields(["exited", "finished", "failed", "killed while paused"])
-    == Workers.all_exits.map(exit => match exit.status {
-      :exited(code) => "{fields_for(exit.id)} exit_code={code}"
-      else => "{fields_for(exit.id)} signal=9"
-    })
+    == Workers.all_exits.map(fields_of_exit)
 
   // No exit at shutdown is a failure.
   expect (outcome is :worker_failed) == (count_logged("failed") > 0)
@@ -533,6 +538,49 @@ test "however the shedder is held up, each pause and stop gets its time to help"
   })
 
   expect Workers.kill.calls.size == 3
+}
+
+table Cause | status: exec.ExitStatus {
+  finishes  | :exited(0)
+  errs      | :exited(1)
+  crashes   | :killed(11)
+  is_killed | :killed(9)
+}
+
+type Deaths = List<(Spell, DelayMs, Victim, Cause)> where it.size <= 8
+
+test "however late a death is seen, it counts by what the worker was doing" (
+  deaths: Deaths,
+  pause_delay_ms: DelayMs,
+) {
+  Workers.pause_delay_ms = pause_delay_ms
+  _ = play(() => {
+    var expected = List<(Str, Exit)>()
+    stall_for(600ms, 30)
+    for (spell, delay_ms, victim, cause) in deaths {
+      stall_for(1ms * delay_ms, spell.stall)
+      id = victim.id
+      if Workers.is_running(id) {
+        message = if cause is :finishes { "finished" } else { "failed" }
+        expected.push((message, Exit { id, status: cause.status }))
+        Workers.end(id, cause.status)
+      } else if Workers.paused.has(id) {
+        expected.push(("killed while paused", Exit { id, status: :killed(9) }))
+        Workers.end(id, :killed(9))
+      }
+    }
+
+    stall_for(40s, 0)
+    for message in ["finished", "failed", "killed while paused"] {
+      exits = expected.filter(death => death.0 == message).map(death => death.1)
+      expect logged_fields([message]).sorted() == exits.map(fields_of_exit).sorted()
+    }
+
+    for id in 0..priorities.size {
+      has_ended = expected.any(death => death.1.id == id and death.0 != "killed while paused")
+      expect Workers.is_running(id) == not has_ended
+    }
+  })
 }
 
 // The claim on `compare_runs` would say nothing if it refused every pair of runs.
