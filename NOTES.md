@@ -21,6 +21,7 @@
 14. No worker is retried while it or a more important one is shed, or once it's been removed or the shedder has been signaled.
 15. Without `retries`, no worker that ends by itself is started again, whatever its exit code.
 16. No config that's accepted makes the shedder panic.
+17. Unless it's too close to tell, a death counts by whether the worker was running or paused when it died, and not by when the shedder noticed.
 
 ## Other rules
 - A stop is SIGKILL, with no waking first, so a worker has to be safe to kill and to start again.
@@ -49,6 +50,7 @@
 - If the worker that's next to be restored ends, is removed or can't be restarted, that counts as its turn, and the one behind it waits a step. The step after a stop is counted from its SIGKILL, and the step after a restore from its reading.
 - When a worker's first process ends, or the shedder is killed, the worker's other processes are killed. That's done by a keeper process, named stet-exec. If the keeper is itself killed, those outside the worker's process group are only killed if they're paused.
 - A paused worker that something else kills, such as the kernel's OOM killer, counts as stopped once it's logged as `killed while paused`. That neither uses up nor begins a step, and it's restarted in its turn. A running one that's killed counts as failed, unless it has a retry left.
+- A worker that's found dead or dying at its turn to be paused isn't logged as `paused`. It counts as stopped until its last process has gone, and then its end is logged as any running worker's is. If a shutdown or its removal comes first, that's `exited`.
 - A decision that can't be carried out is logged as `postponed`, and is tried again at each reading that still calls for it. Later decisions wait behind it, to keep the order.
 - A stopped worker isn't restarted until its last process has gone. If its program is missing or can't be run by then, it counts as failed, and the others go on.
 - Shutdown is the one exception to rule 5: paused workers are woken, most important first, to handle their SIGTERM. Stopped ones stay stopped.
@@ -64,7 +66,7 @@
 - `--status` and `--reload` give up, with 2, after 10 seconds without a sign of life from the shedder. A reload that it had already taken up is still carried out.
 - The shedder serves 8 clients at a time. When that many are connected, it hangs up on those that haven't asked for anything.
 - At shutdown, the socket's path is left alone if something else has taken its place.
-- A waiting worker that a threshold calls for shedding is logged as `held`, and counts as stopped, though `--status` still shows it as waiting. So does one that fails just as it's shed, without that record. Its turn among the restores is logged as `released`, and takes a step. If its wait isn't over by then, the workers behind it don't wait for that.
+- A waiting worker that a threshold calls for shedding is logged as `held`, and counts as stopped, though `--status` still shows it as waiting. So does one whose failure is only seen after its turn to be shed, without that record. Its turn among the restores is logged as `released`, and takes a step. If its wait isn't over by then, the workers behind it don't wait for that.
 - Retries are made just after a reading, even a rejected one, most important first. None is made for a worker that the reading calls for shedding. Those that haven't been started within a second wait for the next reading.
 - A retry that can't be started because the machine is short of something is `postponed` to the next reading. That uses up no further retry, and holds up no other worker.
 - A worker's used retries are never given back, however long it has run since. One that's removed and listed again has used none.

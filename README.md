@@ -39,6 +39,11 @@ Workers are paused one at a time, and each has to get a CPU before it can stop. 
 
 Times are in whole seconds, from 1 up. The largest `shutdown_grace_seconds` is 576460752303, about 18,000 years, which is as far as the clock counts. The other times go up to 9223372036854775807.
 
+## Deaths
+A worker that dies while it runs has `failed`, or uses a retry. One that's killed while it's paused is logged as `killed while paused`, counts as stopped, and is restarted in its turn. That goes by when it died, however late the shedder hears of it.
+
+**Where it's close,** the shedder goes by a look that it takes just before it pauses or resumes a worker: a SIGKILL that this look doesn't find counts as coming afterward. So only one that lands between the look and the signal is counted wrongly. That's usually under a millisecond, and longer if the shedder is itself stalled. Any other death is a running worker's, since only SIGKILL can end a paused process. A worker that something else has woken still counts as paused if it gets SIGKILL.
+
 ## Retries
 If a worker fails, by its exit code or by being killed while it runs, and it has a retry left, it's logged as `will retry`, with its `exit_code` or `signal` and the number of this `retry`. It's then waiting, and keeps its place in the order. At the first reading after `retry_after_seconds`, its current command is run again, and it's logged as `retried`. Nothing else uses up a retry. It has `failed` once they're used up, or if its program can't be run. One that's removed while it waits, or is waiting at shutdown, is never started, and hasn't failed.
 
@@ -73,9 +78,9 @@ No reading is taken during a reload, which needs about 1.5 seconds for every 1,0
 [NOTES.md](NOTES.md) has the finer rules.
 
 ## What's proved
-These rules go by the shedder's own record of each worker. **That record can be late: a death only counts once the shedder has seen it.** So a worker that crashes just before its pause is taken to have been killed while paused, and is run again without using a retry. One that's killed just before its resume is taken to have failed. [REVIEWS.md](REVIEWS.md) has both as bugs.
+These rules go by the shedder's own record of each worker, and by what each exit says the worker was doing when it died. Finding that out is only tested.
 
-A worker is *shed* if it's paused, stopped or held. It counts as stopped once its SIGKILL has been sent, it's been logged as `killed while paused`, it's held, or it's both shed and waiting for a retry. A decision *goes through* unless it's logged as `postponed`, or as `failed` for a program that can't be run.
+A worker is *shed* if it's paused, stopped or held. It counts as stopped once its SIGKILL has been sent, it's been found dead while it's shed, it's held, or it's both shed and waiting for a retry. A decision *goes through* unless it's logged as `postponed`, or as `failed` for a program that can't be run.
 
 **Readings**
 - A reading is accepted exactly when it has one `some` and one `full` line, each with its three averages and its total once, and in range. The values that are written there are the ones acted on. None is ever a default.
@@ -91,10 +96,11 @@ A worker is *shed* if it's paused, stopped or held. It counts as stopped once it
 - Between the start and shutdown, nothing is done to a worker but what was decided, pausing it again, retrying it, and what a reload does. A decision only counts once it has been carried out, and each one that's carried out gets a record in the log's queue.
 
 **Exits and retries**
-- A worker that's killed while it's shed keeps its place and counts as stopped. Its death neither uses up nor begins a step.
+- A listed worker that fails while it runs, or by anything but SIGKILL, uses a retry or has failed, even if its turn to be shed has come since.
+- A worker that gets SIGKILL while it's shed keeps its place and counts as stopped. Its death neither uses up nor begins a step.
 - A worker that's given a retry keeps its place too. Any other that ends loses its place, and a removed one is never restarted.
 - A worker is only retried if it's listed and waiting, and the `retry_after_seconds` in force have passed since its failure was seen. The retry has its current command, and ends the wait. No restore starts a waiting worker.
-- Each wait uses up one retry, and only begins if the worker has one left. An exit with 0, a kill while it's shed and a removed worker's exit use none. That nothing else cuts a wait short or gives a retry back is only tested.
+- Each wait uses up one retry, and only begins if the worker has one left. An exit with 0, a SIGKILL while it's shed and a removed worker's exit use none. That nothing else cuts a wait short or gives a retry back is only tested.
 - No worker is retried while it or a more important one is shed, or while the latest reading calls for shedding it.
 
 **Reloads**
@@ -107,7 +113,7 @@ A worker is *shed* if it's paused, stopped or held. It counts as stopped once it
 - Each record that's put in the log's queue leaves it once and in order, or is still waiting there, or is counted as dropped in its place. One is only dropped when 10,000 are waiting, and one leaves just when a write has reported success.
 - The code that looks after the workers never writes to the log itself, and opens no file for writing. It can make and remove the control socket. The compiler checks that, from the list of ports on `supervise`.
 
-**Where the proofs stop.** They cover the code for each reading, retry, reload and record, and each exit before shutdown. They don't rule out a panic or a hang, and REVIEWS.md has one of each. Apart from the check of a pause, they take the word of the port in src/workers.stet that a worker was paused, resumed, killed or started. They also rely on the loop to pass in the clock's times, on `Average.of` to pick the figure that a threshold names, on `Config.hold_times` to convert the seconds, and on the standard library to read a number.
+**Where the proofs stop.** They cover the code for each reading, retry, reload and record, and each exit before shutdown. They don't rule out a panic or a hang. Apart from the check of a pause, they take the word of the port in src/workers.stet that a worker was paused, resumed, killed or started. They also rely on the loop to pass in the clock's times, on `Average.of` to pick the figure that a threshold names, on `Config.hold_times` to convert the seconds, and on the standard library to read a number.
 
 ## What's only tested
 - The rest of what's behind the port in src/workers.stet: the signals, finding a worker's descendants, telling whether they still run, exits, restarts and shutdown. The scripts in test/ use real processes, but made-up figures, and one needs a C compiler. A process that can't be signaled, a failure to list processes, a keeper that's killed, and processes that exit while they're counted are only tested with fakes.

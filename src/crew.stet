@@ -14,6 +14,8 @@ pub type Crew {
   processes: Children<Size>,
   // Each worker that has a process.
   names: Map<Size, Text> = Map(),
+  // Each worker that was alive when it was paused or stopped, and hasn't been woken since.
+  shed: Map<Size, workers.State> = Map(),
   // Each worker that's in its grace period.
   asked: Map<Size, Notice> = Map(),
   // The processes of each worker that were paused one by one, parents first.
@@ -75,6 +77,8 @@ pub Crew is Workers {
     // A signal that has been sent may not have worked, so this goes by what's found afterward.
     claim if result is :paused { last Crew.has_running_process(_, id) returned false }
 
+    // Even then, the rest of it is paused, since its first process may be slow to die.
+    died_running = not @shed.has(id) and @has_died(id)
     is_each_signaled = @pause_processes(id) catch e {
       logging.warn("can't list its processes", [("worker", "{@names[id]}"), ("reason", "{e}")])
       false
@@ -87,6 +91,8 @@ pub Crew is Workers {
       false
     }
 
+    if died_running { return :ended }
+    @shed[id] = :paused
     is_whole = is_each_signaled and not (@has_running_process(id) catch _ { true })
     if is_whole { :paused } else { :partly_paused }
   }
@@ -96,14 +102,19 @@ pub Crew is Workers {
   }
 
   fn resume(edit self, id: Size) -> Workers.resume {
+    if @has_died(id) { return :gone }
     woken = @resume_processes(id) catch e { return :failed(e) }
     is_alive = @signal(id, :cont) catch e { return :failed(e) }
     if not is_alive { return :gone }
+    @shed.swap_remove(id)
     if not woken.is_empty() { @keep_awake(id, woken) }
     :resumed
   }
 
-  fn kill(self, id: Size) { _ = @signal(id, :kill) }
+  fn kill(edit self, id: Size) {
+    _ = @signal(id, :kill)
+    @shed[id] = :stopped
+  }
 
   fn wait(edit self) -> Workers.wait {
     @census = Census.new()
@@ -126,11 +137,13 @@ pub Crew is Workers {
       some(:gone) | none => result.status
     }
 
-    Exit { id, status }
+    Exit { id, status, state: @shed.swap_remove(id) else :running }
   }
 
   fn ask_to_exit(edit self, id: Size) {
     if not @has_process(id) { return }
+
+    if @shed.get(id) == :paused { @shed.swap_remove(id) }
 
     // Whatever a signal fails to reach is killed after the grace period.
     _ = @resume_processes(id) catch _ { [] }
@@ -184,6 +197,15 @@ fn start_process(worker: WorkerConfig) -> exec.Child {
 fn Crew.find_keeper(self, id: Size) -> Int? {
   worker = Exec.pid(try @processes.child(id))
   if worker > 0 and Machine.process(worker) is :ok(found) { found.parent } else { none }
+}
+
+// True if the worker is known to be dead or dying, though its exit hasn't been taken. One that's in
+// its grace period may outlive its first process.
+fn Crew.has_died(self, id: Size) -> Bool {
+  worker = Exec.pid(@processes.child(id) else return true)
+  if @asked.has(id) { return false }
+  fate = process_state.fate_of(worker) catch _ { :alive }
+  fate is :killed | :ended or worker <= 0 or not Process.is_alive(worker)
 }
 
 // Returns false if the worker's process has already gone.

@@ -4,6 +4,7 @@ import sim
 import system { Disks, FakeDisk, FakeLog }
 import tasks
 import unix { FakeMachine, FakeProcess, Machine, Process, ProcessInfo }
+import ./helpers { ProcStat }
 
 with Fs, Disk, Disks, FileInfo, FileControl = FakeDisk.new(),
   Exec, Scripts = FakeExec.new(),
@@ -17,12 +18,20 @@ const keeper = 20
 // The fakes' signals don't change this, so a process shows as paused until a test says otherwise.
 fn show_state(pid: Int, state: Str) {
   Fs.files["/proc/{pid}/status"] = concat(["Name:\twork\nState:\t{state}\n"])
+  Fs.files["/proc/{pid}/stat"] = ProcStat { letter: state[..1] }.bytes()
 }
 
 fn add_process(pid: Int, parent: Int) {
   show_state(pid, "T (stopped)")
   Machine.processes[pid] = ProcessInfo { name: "work", parent, memory: none, start_time: 1 }
   Process.live_pids.push(pid)
+}
+
+// As when its parent has collected it.
+fn remove_process(pid: Int) {
+  for name in ["stat", "status"] { Fs.files.swap_remove("/proc/{pid}/{name}") }
+  Machine.processes.swap_remove(pid)
+  Process.live_pids.retain(other => other != pid)
 }
 
 fn Crew.first_pid(self) -> Int {
@@ -107,10 +116,10 @@ test "at shutdown, the descendants are woken before the group is" {
 }
 
 // Returns how many whole seconds pass before the worker has been killed.
-fn Crew.seconds_until_killed(edit self) -> Int {
+fn Crew.seconds_until_killed(edit self, state: workers.State = :running) -> Int {
   began = Clock.monotonic()
   _ = @wait()
-  expect @next_exit() == Exit { id: 0, status: :killed(9) } and not @has_process(0)
+  expect @next_exit() == Exit { id: 0, status: :killed(9), state } and not @has_process(0)
   (Clock.monotonic() - began).seconds()
 }
 
@@ -149,7 +158,7 @@ test "a worker that's asked to exit again is woken, but gets no second SIGTERM a
 test "the processes that outlive a worker's first one in its grace period are still paused" {
   var crew = started_crew(ignores_signals: true)
   crew.ask_to_exit(0)
-  Fs.files.swap_remove("/proc/{crew.first_pid()}/status")
+  remove_process(crew.first_pid())
   for pid in [21, 22] { add_process(pid, keeper) }
   expect crew.pause(0) is :paused and signals_to_descendants() == "stop 21, stop 22, stop 23"
   show_state(23, "R (running)")
@@ -160,7 +169,7 @@ test "a paused worker that's discarded is killed at once, and isn't woken" {
   var crew = started_crew()
   expect crew.pause(0) is :paused
   crew.discard(0)
-  expect Exec.signals == [:stop, :kill] and crew.seconds_until_killed() == 0
+  expect Exec.signals == [:stop, :kill] and crew.seconds_until_killed(:paused) == 0
   expect not Exec.signals.has(:cont) and not signals_to_descendants().contains("cont")
 }
 
@@ -190,6 +199,29 @@ test "a paused worker that's killed just before its turn isn't resumed" {
   expect crew.pause(0) is :paused
   show_dying(crew.first_pid())
   expect crew.resume(0) is :gone and not signals_to_descendants().contains("cont")
+}
+
+// Kills the worker from outside, and returns the state that its exit gives.
+fn Crew.state_at_death(edit self) -> workers.State? {
+  _ = @signal(0, :kill)
+  _ = @wait()
+  @next_exit()?.state
+}
+
+test "a worker that's dying or dead at its pause died running, and the rest of it is paused" {
+  var crew = started_crew()
+  if each(true, false) { show_dying(crew.first_pid()) } else { Process.is_alive.answer_next(false) }
+  expect crew.pause(0) is :ended and is_left_paused(23)
+  expect crew.state_at_death() == :running
+}
+
+test "an exit has the state that the worker was last put in" {
+  var crew = started_crew()
+  state = each(workers.State.all)
+  expect crew.pause(0) is :paused
+  if state is :running { expect crew.resume_and_run() }
+  if state is :stopped { crew.kill(0) }
+  expect crew.state_at_death() == state
 }
 
 // The fakes leave the descendants alive, as a keeper that has been killed does.
@@ -391,6 +423,8 @@ fn ModelProcess.show(self, pid: Int) {
     Fs.files["/proc/{pid}/task/{at}/status"] = status
     if at == 0 { Fs.files["/proc/{pid}/status"] = status }
   }
+
+  Fs.files["/proc/{pid}/stat"] = ProcStat { letter: threads[0], threads: threads.size }.bytes()
 }
 
 type Kernel {

@@ -100,7 +100,8 @@ fn send(request: Request, socket: Path) -> u8 {
 // to the real log or to a file, so no reader can hold it up.
 fn supervise(settings: Config, paths: Paths, signals: sockets.SignalQueue) -> Finished
     uses Records, files.read, programs, tasks, Clock, Signals.received, Machine.process, Process,
-      ProcessControl, Log.implement, ProcessControl.umask, network, Fs.remove, Requests, Clients {
+      Process.is_alive, ProcessControl, Log.implement, ProcessControl.umask, network, Fs.remove,
+      Requests, Clients {
   with Log = journal.ToJournal {}, Workers = Crew.new(settings.shutdown_grace()) {
     Ending { outcome, was_signaled } = {
       crew.check_file_limit(settings.workers.size)

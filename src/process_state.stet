@@ -2,7 +2,11 @@
 // process that was paused.
 import io
 
-const sigstop_bit = 1 << 18
+const sigkill = 9
+const sigstop = 19
+
+// PF_EXITING, among a process's flags.
+const exiting_flag = 4
 
 pub type State =
   | running
@@ -20,6 +24,47 @@ pub fn is_running(pid: Int) -> Bool {
   not is_stopped(status) and state_of_threads(thread_statuses(pid, status)) is :running
 }
 
+// A process that's dying counts as dead, since it may take seconds to free its memory or dump core.
+pub type Fate =
+  | alive
+  | killed  // by SIGKILL
+  | ended   // in any other way
+  | gone    // Its parent has collected it, or it's another user's and hidden.
+
+pub fn fate_of(pid: Int) -> Fate {
+  stat = read_stat(pid) else return :gone
+  status = read_status("/proc/{pid}") else return :gone
+  if is_pending(status, sigkill) or (stat.is_exiting and stat.exit_status == sigkill) {
+    return :killed
+  }
+
+  // The flag is its first thread's, which the others may outlive.
+  has_ended = (stat.is_exiting and stat.threads == 1) or status.contains("\nCoreDumping:\t1")
+  if has_ended { :ended } else { :alive }
+}
+
+// The exit status is 0 if this user may not see it.
+data Stat { is_exiting: Bool, threads: Int, exit_status: Int }
+
+fn read_stat(pid: Int) -> Stat? {
+  path: Path = "/proc/{pid}/stat"
+  text = try read_if_visible(path)
+  parse_stat(text) else fail io.error(path, :invalid)
+}
+
+fn parse_stat(text: [u8]) -> Stat? {
+  // The second field is the process's name in parentheses, which may hold anything.
+  fields = (try text.cut_last(')').1).words().list()
+  Stat {
+    is_exiting: ((try stat_field(fields, 9)) & exiting_flag) != 0,
+    threads: try stat_field(fields, 20),
+    exit_status: try stat_field(fields, 52),
+  }
+}
+
+// The fields are numbered as in proc(5), and `after_name` begins with the third.
+fn stat_field(after_name: [[u8]], number: Int) -> Int? { (try after_name.get(number - 3)).to_int() }
+
 // A process's own status only shows its first thread, which may be waiting or may have ended.
 fn thread_statuses(pid: Int, take status: List<u8>) -> List<List<u8>> {
   has_others = value_of(status, "\nThreads:\t") is some(count) and count != "1"
@@ -28,15 +73,17 @@ fn thread_statuses(pid: Int, take status: List<u8>) -> List<List<u8>> {
   threads.filter_map(thread => read_status("/proc/{pid}/task/{thread}"))
 }
 
-fn read_status(folder: Path) -> List<u8>? {
-  io.read("{folder}/status") catch io.Error { reason: :missing | :denied, .. } { none }
+fn read_status(folder: Path) -> List<u8>? { read_if_visible("{folder}/status") }
+
+fn read_if_visible(file: Path) -> List<u8>? {
+  io.read(file) catch io.Error { reason: :missing | :denied, .. } { none }
 }
 
 fn state_of_threads(statuses: [List<u8>]) -> State {
   threads = statuses.filter(status => letter(status) is not some('Z' | 'X'))
 
   // A SIGSTOP goes to one thread, and the others only hear of it once that one has taken it.
-  if threads.any(is_stopped) or (threads.size == 1 and has_sigstop_pending(threads[0])) {
+  if threads.any(is_stopped) or (threads.size == 1 and is_pending(threads[0], sigstop)) {
     return if threads.any(status => letter(status) is some('R')) { :pausing } else { :paused }
   }
 
@@ -48,13 +95,13 @@ fn is_stopped(status: [u8]) -> Bool { letter(status) is some('T') }
 // True of a thread that a debugger holds, or that has to wait for the disk before it can take a
 // SIGSTOP, as many do when memory is short.
 fn is_held(status: [u8]) -> Bool {
-  letter(status) is some('t') or (letter(status) is some('D') and has_sigstop_pending(status))
+  letter(status) is some('t') or (letter(status) is some('D') and is_pending(status, sigstop))
 }
 
-// A SIGCONT clears the bit.
-fn has_sigstop_pending(status: [u8]) -> Bool {
+// A SIGCONT clears a SIGSTOP. A SIGKILL stays pending for as long as the process is there.
+fn is_pending(status: [u8], signal: Int) -> Bool {
   mask = value_of(status, "\nShdPnd:\t") else return false
-  mask.last_items(8).parse_digits(16) is some(pending) and (pending & sigstop_bit) != 0
+  mask.last_items(8).parse_digits(16) is some(pending) and (pending & (1 << (signal - 1))) != 0
 }
 
 fn letter(status: [u8]) -> u8? { (try value_of(status, "\nState:\t")).first() }

@@ -1,4 +1,5 @@
 import system { Disks, FakeDisk }
+import ./helpers { ProcStat }
 
 with Fs, Disk, Disks, FileInfo, FileControl = FakeDisk.new()
 
@@ -69,4 +70,26 @@ test "a status that can't be understood or read is never taken for a pause" {
   expect runs_with([])
   Fs.files["/proc/8/status/folder"] = []
   expect is_running(8) fails io.Error { .. }
+}
+
+fn fate_with(stat: ProcStat, pending: Str = "0", more_status: Str = "") -> Fate {
+  Fs.files["/proc/7/stat"] = stat.bytes()
+  Fs.files["/proc/7/status"] = concat([status_of(stat.letter, pending, stat.threads), more_status])
+  fate_of(7)
+}
+
+test "a process is killed from its SIGKILL on, and has ended once it's dying of anything else" {
+  expect fate_of(7) is :gone
+  busy = ProcStat { letter: "R" }
+  expect fate_with(busy, "44000", "CoreDumping:\t0\n") is :alive
+  expect fate_with(busy, "100") is :killed and fate_with(busy, "0", "CoreDumping:\t1\n") is :ended
+
+  dying = ProcStat { letter: each("R", "Z"), is_exiting: true }
+  expect fate_with(dying, "100") is :killed
+  expect fate_with(ProcStat { ..dying, exit_status: 9 }) is :killed
+  expect fate_with(ProcStat { ..dying, exit_status: each(0, 11, 9 << 8) }) is :ended
+}
+
+test "a process that has outlived its first thread is alive" {
+  expect fate_with(ProcStat { letter: "Z", is_exiting: true, threads: 2 }) is :alive
 }

@@ -53,8 +53,9 @@ fn FakeWorkers.tell(edit self, verb: Str, id: Size) {
 }
 
 fn FakeWorkers.end(edit self, id: Size, status: exec.ExitStatus) {
+  state: workers.State = if @jobs[id].is_paused { :paused } else { :running }
   @jobs.swap_remove(id)
-  @exits.push_back(Exit { id, status })
+  @exits.push_back(Exit { id, status, state })
 }
 
 fn FakeWorkers.id_of(self, name: Str) -> Size? {
@@ -103,12 +104,14 @@ FakeWorkers is Workers {
   fn discard(edit self, id: Size) {
     if not @jobs.has(id) { return }
     @tell("kill", id)
-    @end(id, :killed(9))
+    @jobs.swap_remove(id)
+    @exits.push_back(Exit { id, status: :killed(9), state: :stopped })
   }
 
   fn ask_to_exit(edit self, id: Size) {
     if not @jobs.has(id) { return }
     @tell("term", id)
+    @jobs[id].is_paused = false
     if Log.lines.any(line => line.contains("shutting down")) { @end(id, :killed(9)) }
   }
 

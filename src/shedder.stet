@@ -50,9 +50,10 @@ fn Shedder.new(config: Config, now: MonotonicTime) -> Shedder {
 }
 
 // How a decision was carried out.
-table Done      | message: LogLine {
+table Done      | message: LogLine? {
   paused        | "paused"
   partly_paused | "paused"
+  ended         | none  // It died before its pause, and that's logged with its exit.
   stopped       | "stopped"
   resumed       | "resumed"
   restarted     | "restarted"
@@ -116,6 +117,7 @@ fn pause_worker(id: Size) -> Done {
   match Workers.pause(id) {
     :paused => :paused
     :partly_paused => :partly_paused
+    :ended => :ended
     :failed(problem) => fail problem
     :timed_out | :canceled | :malformed => panic("nothing cancels a pause, or limits its time")
   }
@@ -235,9 +237,12 @@ fn Shedder.react(edit self, now: MonotonicTime, reading: Reading?) -> Bool {
     last Shedder.carry_out(_, carried_out) returned _ and carried_out == decision
   }
 
-  // A worker only counts as stopped without a SIGKILL if it's waiting, and so has no process.
-  claim before Policy.mark_stopped(_, id) { (old @roster).is_waiting(id) }
-  claim after Shedder.carry_out(_, decision) returned :held {
+  // A worker only counts as stopped without a SIGKILL if it's waiting, or has died.
+  claim before Policy.mark_stopped(_, id) {
+    (old @roster).is_waiting(id) or Workers.pause(id) returned :ended
+  }
+
+  claim after Shedder.carry_out(_, decision) returned :held | :ended {
     Policy.mark_stopped(_, decision.worker.id) called
   }
 
@@ -281,7 +286,7 @@ fn Shedder.react(edit self, now: MonotonicTime, reading: Reading?) -> Bool {
     }
 
     @policy.record(decision, Clock.monotonic())
-    if done is :held { @policy.mark_stopped(decision.worker.id) }
+    if done is :held | :ended { @policy.mark_stopped(decision.worker.id) }
     @log_decision(decision.worker, done, reading)
     if done is :partly_paused { unpaused = less_important(unpaused, decision.worker) }
   }
@@ -356,6 +361,7 @@ fn Shedder.carry_out(self, decision: Decision) -> Done {
     match decision.action {
       :pause => Workers.pause(decision.worker.id) returned :paused
         or (result is :partly_paused and Workers.pause returned :partly_paused)
+        or (result is :ended and Workers.pause(decision.worker.id) returned :ended)
         or (result is :held and @roster.is_waiting(decision.worker.id))
       :stop => Workers.kill returned _
       :restore => Workers.resume returned :resumed
@@ -393,14 +399,23 @@ fn Shedder.handle_exit(edit self, exit: Exit) {
     worker.id != exit.id or (@roster.is_waiting(exit.id) and not @policy.is_shed(exit.id))
   }
 
+  spec died_shed =
+    exit.status is :killed(9) and exit.state is not :running and (old @policy).is_shed(exit.id)
+
+  // No failure of a running worker is lost, even if its turn to be shed has come since.
+  claim if exit.status is not :exited(0)
+      and (exit.state is :running or exit.status is not :killed(9))
+      and not (old @roster).is_leaving(exit.id) {
+    Roster.use_retry returned some(_)
+      or (@outcome is :worker_failed and not @policy.has_worker(exit.id))
+  }
+
   // A worker that was killed while it was shed keeps its place, so it's restored, and so does one
   // that's given a retry. No other does, so a job that has ended is never run again. Nor does one
   // that has been removed.
   claim if not (old @policy).has_worker(exit.id) {
     @policy == old @policy
-  } else if exit.status is :killed(_)
-      and (old @policy).is_shed(exit.id)
-      and not (old @roster).is_leaving(exit.id) {
+  } else if died_shed and not (old @roster).is_leaving(exit.id) {
     @policy.has_marked_stopped(old @policy, exit.id)
   } else if Roster.use_retry returned some(_) {
     if (old @policy).is_shed(exit.id) {
@@ -418,7 +433,7 @@ fn Shedder.handle_exit(edit self, exit: Exit) {
     id == exit.id
       and Clock.monotonic returned now
       and exit.status is not :exited(0)
-      and not (exit.status is :killed(_) and (old @policy).is_shed(id))
+      and not died_shed
       and not (old @roster).is_leaving(id)
   }
 
@@ -430,24 +445,25 @@ fn Shedder.handle_exit(edit self, exit: Exit) {
     return
   }
 
-  match (exit.status, @policy.state_of(exit.id)) {
-    // A worker that's killed while it's shed keeps its place, and is restarted in its turn.
-    (:killed(_), :stopped | :held) => logging.info("exited", fields)
-    (:killed(_), :paused) => {
-      @policy.mark_stopped(exit.id)
+  is_shed = @policy.state_of(exit.id) is not :running
+  if is_shed and exit.was_shed() {
+    // It keeps its place, and is restarted in its turn.
+    @policy.mark_stopped(exit.id)
+    if exit.state is :paused {
       logging.warn("killed while paused", fields)
+    } else {
+      logging.info("exited", fields)
     }
-    // This may be a shed worker too, if it ended just before its signal came.
-    (:exited(0), _) => {
-      @policy.forget(exit.id)
-      @roster.set_standing(exit.id, :finished)
-      logging.info("finished", fields)
-    }
-    (_, state) => {
-      retry = @roster.use_retry(exit.id, Clock.monotonic()) else return @give_up_on(exit.id, fields)
-      if state is not :running { @policy.mark_stopped(exit.id) }
-      logging.warn("will retry", fields + [("retry", "{retry}")])
-    }
+  } else if exit.status is :exited(0) {
+    @policy.forget(exit.id)
+    @roster.set_standing(exit.id, :finished)
+    logging.info("finished", fields)
+  } else {
+    retry = @roster.use_retry(exit.id, Clock.monotonic()) else return @give_up_on(exit.id, fields)
+
+    // Its turn to be shed may have come since it died.
+    if is_shed { @policy.mark_stopped(exit.id) }
+    logging.warn("will retry", fields + [("retry", "{retry}")])
   }
 }
 
@@ -472,9 +488,9 @@ fn Shedder.shut_down(self) {
 }
 
 fn Shedder.log_decision(self, worker: Worker, done: Done, reading: Reading?) {
-  claim logging.info called
+  claim done is :ended or logging.info called
 
-  logging.info(done.message, @decision_fields(worker, reading))
+  logging.info(done.message else return, @decision_fields(worker, reading))
 }
 
 type Field = (LogLine, LogLine)

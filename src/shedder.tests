@@ -52,8 +52,16 @@ shared type FakeWorkers {
 fn FakeWorkers.end(edit self, id: Size, status: exec.ExitStatus) {
   @paused.swap_remove(id)
   if not @alive.swap_remove(id) { return }
-  @exits.push_back(Exit { id, status })
-  @all_exits.push(Exit { id, status })
+  state: workers.State = if @killed.has(id) {
+    :stopped
+  } else if @shed.has(id) {
+    :paused
+  } else {
+    :running
+  }
+
+  @exits.push_back(Exit { id, status, state })
+  @all_exits.push(Exit { id, status, state })
 }
 
 // As a SIGCONT from outside does.
@@ -96,6 +104,7 @@ FakeWorkers is Workers {
   fn pause(edit self, id: Size) -> Workers.pause {
     if @pause_delay_ms > 0 { Sim.delay(@pause_delay_ms) }
     if not @shed.has(id) {
+      if not @alive.has(id) { return :ended }
       @check_shedding(id)
       @paused_at[id] = Clock.monotonic()
     }
@@ -134,6 +143,7 @@ FakeWorkers is Workers {
 
   fn ask_to_exit(edit self, id: Size) {
     if @alive.has(id) and @shed.has(id) and not @killed.has(id) { @woken_to_exit.push(id) }
+    @shed.swap_remove(id)
     @end(id, if id == 0 { :killed(9) } else { :exited(id) })
   }
 
@@ -231,6 +241,28 @@ test "a worker that finished just as it was paused isn't run twice" {
   })
 
   expect story_after_start() == "pause 1, pause 3, resume 3"
+}
+
+test "a worker that dies while others are being paused has failed, and isn't logged as paused" {
+  Workers.pause_delay_ms = 400
+  outcome = play(() => {
+    stall_for(1s, 30)
+    Workers.end(0, :killed(each(9, 11)))
+    stall_for(20s, 0)
+  })
+
+  expect story_after_start() == "pause 1, pause 3, resume 3, resume 1"
+  expect outcome is :worker_failed and count_logged("paused") == 2 and count_logged("failed") == 1
+}
+
+test "a worker that crashed just as it was paused has failed" {
+  outcome = play(() => {
+    stall_for(1s, 10)
+    Workers.end(1, :killed(11))
+    stall_for(15s, 0)
+  })
+
+  expect story_after_start() == "pause 1, pause 3, resume 3" and outcome is :worker_failed
 }
 
 test "a pause that fails is tried again before any more important worker is paused" {
@@ -585,13 +617,13 @@ test "however late a death is seen, it counts by what the worker was doing" (
 
 // The claim on `compare_runs` would say nothing if it refused every pair of runs.
 test "runs in which workers end, in one or in both, can be compared" {
-  start = Clock.monotonic()
+  start = start_farm()
   events: List<Event> = [
     both_read(start + 1s, 10, 30),
     :exit_in_lower(Exit { id: 0, status: :exited(0) }),
     :exit_in_lower(Exit { id: 3, status: :exited(0) }),
     :exit_in_higher(Exit { id: 3, status: :exited(0) }),
-    :exit_in_higher(Exit { id: 1, status: :killed(9) }),
+    :exit_in_higher(Exit { id: 1, status: :killed(9), state: :paused }),
     :reading(start + 2s, none),
     both_read(start + 3s, 30, 60),
   ]
@@ -603,7 +635,7 @@ test "runs in which workers end, in one or in both, can be compared" {
 }
 
 test "runs that accept the same reloads can be compared" {
-  start = Clock.monotonic()
+  start = start_farm()
   var next = farm()
   next.workers[1] = WorkerConfig { name: "new", priority: 2, command: ["work"] }
   next.workers[2].priority = 4
@@ -623,9 +655,10 @@ test "runs that accept the same reloads can be compared" {
 }
 
 test "runs in which a worker waits for its retry can be compared" {
-  start = Clock.monotonic()
+  start = start_farm()
   var config = farm()
   config.workers[0].retries = 1
+  Workers.alive.swap_remove(0)
   events: List<Event> = [
     :exit_in_lower(Exit { id: 0, status: :exited(1) }),
     :exit_in_higher(Exit { id: 0, status: :exited(1) }),
@@ -635,6 +668,12 @@ test "runs in which a worker waits for its retry can be compared" {
 
   (lower, higher) = compare_runs(config, start, events) else panic("they weren't compared")
   expect lower.state_of(0) is :running and higher.state_of(0) is :stopped
+}
+
+// Returns the time at which the workers began to run.
+fn start_farm() -> MonotonicTime {
+  for id in 0..priorities.size { Workers.alive.add(id) }
+  Clock.monotonic()
 }
 
 fn both_read(time: MonotonicTime, lower: Percent, higher: Percent) -> Event {

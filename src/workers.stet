@@ -11,8 +11,9 @@ pub port Workers {
   has_process(id: Size) readonly -> Bool
 
   // It may be called again for a worker that has been woken since. One that's partly paused has to
-  // be resumed like any other, but may have processes that still run.
-  pause(id: Size) within forever -> paused | partly_paused | failed(CannotSignal)
+  // be resumed like any other, but may have processes that still run. It has ended if it died
+  // before it could be paused, and then its exit will follow.
+  pause(id: Size) within forever -> paused | partly_paused | ended | failed(CannotSignal)
 
   // Looks at a paused worker's processes. It's false if one is running, or that can't be ruled out.
   is_still_paused(id: Size) within forever -> Bool
@@ -41,7 +42,12 @@ pub port Workers {
   have_all_exited() readonly -> Bool
 }
 
-pub data Exit { id: Size, status: exec.ExitStatus }
+// The state is the one that it died in, which may be long before its exit is taken.
+pub data Exit { id: Size, status: exec.ExitStatus, state: State = :running }
+pub type State = running | paused | stopped
+
+// Only SIGKILL can end a paused process, so one that ended any other way was running.
+pub fn Exit.was_shed(self) -> Bool { @status is :killed(9) and @state is not :running }
 
 // It's permanent if the worker's program is at fault, and not a shortage on the machine.
 pub data CannotStart { name: Text, reason: LogLine, is_permanent: Bool }

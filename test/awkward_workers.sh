@@ -35,6 +35,13 @@ static void blocked(void) {
   }
 }
 
+// Its first thread has ended, so it looks like a zombie. A second does the work.
+static void headless(void) {
+  pthread_t second;
+  pthread_create(&second, NULL, keep_ticking, NULL);
+  pthread_exit(NULL);
+}
+
 // It leaves the group that it was started in.
 static void stray(void) {
   pid_t child = fork();
@@ -96,6 +103,7 @@ static void mirror(void) {
 int main(int count, char **words) {
   alarm(120);
   if (strcmp(words[1], "blocked") == 0) blocked();
+  if (strcmp(words[1], "headless") == 0) headless();
   if (strcmp(words[1], "stray") == 0) stray();
   if (strcmp(words[1], "watchful") == 0) watchful();
   if (strcmp(words[1], "mirror") == 0) mirror();
@@ -166,7 +174,7 @@ JSON
 )
 
 runs=
-for kind in blocked stray watchful mirror; do
+for kind in blocked headless stray watchful mirror; do
   try_worker $kind &
   runs="$runs $!"
 done
