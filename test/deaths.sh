@@ -29,4 +29,65 @@ always_crashes() {
   expect_equal "$(story_of b | grep -oE 'will retry|failed' | paste -sd ,)" "will retry,failed"
 }
 
-play crashes is_killed always_crashes
+# Starts a, which runs this shell command, and b. Sets $first to a's first process, and $child to
+# its `sleep 50`.
+start_job() {
+  start_shedder "$(worker a 1 "echo \$\$ > a.pid; $1; exit")" "$b"
+  await test -s a.pid
+  first=$(cat a.pid)
+  await find_child
+}
+
+find_child() { child=$(pgrep -g "$first" -xf 'sleep 50'); }
+
+lose_a_child_of() {
+  start_job "trap 'touch woken' CONT; $1"
+  stall 50
+  await has_logged paused b
+  kill -9 "$child"
+  within 3 await has_logged "killed while paused" a
+  records_of "killed while paused" a | grep -q '"signal":"9"' || fail "its signal isn't logged"
+  ! pgrep -g "$first" || fail "a still has a process"
+  [ ! -e woken ] || fail "a was woken"
+  expect_equal "$(states)" "a stopped,b paused"
+
+  stall 0
+  await has_logged restarted a
+  expect_equal "$(story_of a)" "started,paused,killed while paused,restarted"
+  expect_equal "$(story_of b)" "started,paused,resumed"
+  shut_down 0
+}
+
+loses_a_child() { lose_a_child_of 'sleep 50 && echo ok'; }
+loses_part_of_a_pipeline() { lose_a_child_of 'sleep 50 | cat'; }
+loses_an_orphan() { lose_a_child_of '(sleep 50 &); sleep 60'; }
+
+# Runs this command while a is paused, and checks that a goes on afterward.
+expect_to_survive() {
+  stall 50
+  await has_logged paused b
+  "$@"
+  sleep 3
+  stall 0
+  await has_logged resumed a
+  expect_equal "$(story_of a | sed 's/,paused again//') $(cat a.pid)" "started,paused,resumed $first"
+  kill -0 "$first"
+  shut_down 0
+}
+
+lost_a_child_before_its_pause() {
+  start_job 'sleep 50 & exec sleep 60'
+  kill -9 "$child"
+  sleep 2
+  expect_to_survive true
+}
+
+end_the_child() { kill -TERM "$child" && kill -CONT "$child"; }
+
+has_a_child_that_ends_once_woken() {
+  start_job 'sleep 50 & exec sleep 60'
+  expect_to_survive end_the_child
+}
+
+play crashes is_killed always_crashes loses_a_child loses_part_of_a_pipeline loses_an_orphan \
+  lost_a_child_before_its_pause has_a_child_that_ends_once_woken
