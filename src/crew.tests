@@ -327,6 +327,70 @@ test "a worker isn't taken to be paused while its processes can't all be listed"
   expect crew.is_still_paused(0) is :ok(false)
 }
 
+type Pid = Int where 21 <= it <= 24
+
+// How far a death has got by the time that anyone looks.
+type Stage = dying | zombie | collected
+
+data Death { pid: Pid, is_killed: Bool, stage: Stage }
+
+// Returns false if the process had died already. Only the keeper is awake to collect one.
+fn Death.happen(self, edit dead: Set<Int>) -> Bool {
+  if dead.has(@pid) { return false }
+  dead.add(@pid)
+  if @stage is :dying and @is_killed {
+    show_dying(@pid)
+    return true
+  }
+
+  // One that has exited by itself and been collected can't be told from one that was killed.
+  is_collected = @stage is :collected and @is_killed and Machine.processes[@pid].parent == keeper
+  remove_process(@pid)
+  for _, edit info in Machine.processes {
+    if info.parent == @pid { info.parent = keeper }
+  }
+
+  if not is_collected {
+    show_state(@pid, "Z (zombie)")
+    exit_status = if @is_killed { 9 } else { 0 }
+    Fs.files["/proc/{@pid}/stat"] = ProcStat { letter: "Z", is_exiting: true, exit_status }.bytes()
+  }
+
+  true
+}
+
+type Deaths = List<Death> where it.size <= 3
+type Occasion = reading | resume | shutdown
+
+test "a worker dies unwoken just if one of its processes is killed while it's paused" (
+  before_pause: Deaths,
+  while_paused: Deaths,
+  occasion: Occasion,
+) {
+  var crew = started_crew(), dead = Set<Int>(), is_killed = false
+  add_process(24, keeper)
+  for death in before_pause { _ = death.happen(edit dead) }
+  _ = crew.pause(0)
+  for death in while_paused {
+    _ = crew.is_found_paused()
+    is_killed = death.happen(edit dead) and death.is_killed
+    if is_killed { break }
+  }
+
+  match occasion {
+    :reading => _ = crew.is_found_paused()
+    :resume => expect crew.resume(0) == if is_killed { :gone } else { :resumed }
+    :shutdown => crew.ask_to_exit(0)
+  }
+
+  expect Exec.signals.has(:kill) == is_killed
+  if not is_killed { return }
+  expect Exec.signals == [:stop, :kill] and not Process.live_pids.any(is_left_paused)
+  expect not Process.sent_signals.any(sent => sent.what is :cont and not dead.has(sent.pid))
+  _ = crew.wait()
+  expect crew.next_exit() == Exit { id: 0, status: :killed(9), state: :paused }
+}
+
 type Step = pause | resume | ends
 
 // Each step has a call of `signal_exact` that fails, counting from 0, if it makes that many.
