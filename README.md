@@ -44,6 +44,13 @@ A worker that dies while it runs has `failed`, or uses a retry. One that's kille
 
 **Where it's close,** the shedder goes by a look that it takes just before it pauses or resumes a worker: a SIGKILL that this look doesn't find counts as coming afterward. So only one that lands between the look and the signal is counted wrongly. That's usually under a millisecond, and longer if the shedder is itself stalled. Any other death is a running worker's, since only SIGKILL can end a paused process. A worker that something else has woken still counts as paused if it gets SIGKILL.
 
+**If any process of a paused worker is killed,** as the OOM killer picks the compiler and not `make`, the whole worker has been killed while paused. The next reading, or its resume or the shutdown if that comes first, sends the rest SIGKILL without waking them. It's logged, with `signal` 9, once they've gone. A child that ended before the pause, or that exits by itself, doesn't count.
+
+Once a dead process has been collected, nothing says how it died. An orphan is collected at once, and so is the child of a parent that ignores SIGCHLD or has been woken. Such a process counts as killed if it was last seen stopped, and no other process of its worker has been woken since. So these can't be told:
+- A child is killed, and something wakes the worker and so has it collected before the next reading. That's missed.
+- An orphan is killed before it's been seen stopped, as when it waits for the disk. That's missed too.
+- Something wakes just an orphan, which exits before the next reading. That counts as a kill.
+
 ## Retries
 If a worker fails, by its exit code or by being killed while it runs, and it has a retry left, it's logged as `will retry`, with its `exit_code` or `signal` and the number of this `retry`. It's then waiting, and keeps its place in the order. At the first reading after `retry_after_seconds`, its current command is run again, and it's logged as `retried`. Nothing else uses up a retry. It has `failed` once they're used up, or if its program can't be run. One that's removed while it waits, or is waiting at shutdown, is never started, and hasn't failed.
 

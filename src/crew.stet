@@ -7,6 +7,7 @@ import unix { Machine, Process, ProcessControl }
 import ./census { Census, Descendant }
 import ./config { WorkerConfig }
 import ./process_state
+import ./watchlist { Sighting, Watchlist }
 import ./workers { CannotSignal, CannotStart, Exit, Workers }
 
 pub type Crew {
@@ -22,6 +23,8 @@ pub type Crew {
   paused_with: Map<Size, Set<Descendant>> = Map(),
   // The descendants that each worker's latest pause wasn't allowed to signal.
   out_of_reach: Map<Size, Set<Descendant>> = Map(),
+  // All the processes that were found when each worker was paused.
+  watchlists: Map<Size, Watchlist> = Map(),
   // This is emptied at each wait, so each reading has a new one.
   census: Census = Census.new(),
 }
@@ -75,7 +78,7 @@ pub Crew is Workers {
 
   fn pause(edit self, id: Size) -> Workers.pause {
     // A signal that has been sent may not have worked, so this goes by what's found afterward.
-    claim if result is :paused { last Crew.has_running_process(_, id) returned false }
+    claim if result is :paused { last Crew.look(_, id) returned :paused | :killed }
 
     // Even then, the rest of it is paused, since its first process may be slow to die.
     died_running = not @shed.has(id) and @has_died(id)
@@ -93,20 +96,18 @@ pub Crew is Workers {
 
     if died_running { return :ended }
     @shed[id] = :paused
-    is_whole = is_each_signaled and not (@has_running_process(id) catch _ { true })
+    is_whole = is_each_signaled and @look(id) is :paused | :killed
     if is_whole { :paused } else { :partly_paused }
   }
 
-  fn is_still_paused(edit self, id: Size) -> Workers.is_still_paused {
-    :ok(not (@has_running_process(id) catch _ { true }))
-  }
+  fn check(edit self, id: Size) -> Workers.check { @look(id) }
 
   fn resume(edit self, id: Size) -> Workers.resume {
-    if @has_died(id) { return :gone }
+    if @has_died(id) or @kill_if_broken(id) { return :gone }
     woken = @resume_processes(id) catch e { return :failed(e) }
     is_alive = @signal(id, :cont) catch e { return :failed(e) }
     if not is_alive { return :gone }
-    @shed.swap_remove(id)
+    @mark_woken(id)
     if not woken.is_empty() { @keep_awake(id, woken) }
     :resumed
   }
@@ -124,10 +125,14 @@ pub Crew is Workers {
 
   fn next_exit(edit self) -> Exit? {
     :exited(id, result) = try @processes.next() else panic("no worker has a pipe")
-    @kill_leftovers(id)
+
+    // The keeper kills what its worker leaves behind, unless it has been killed itself. Then
+    // nothing would ever wake those that are paused.
+    @kill_paused_processes(id)
     @names.swap_remove(id)
     @asked.swap_remove(id)
     @out_of_reach.swap_remove(id)
+    @watchlists.swap_remove(id)
 
     // For one that was discarded, or whose grace period ran out, the status only says so.
     status: exec.ExitStatus = match result.stop_result {
@@ -140,10 +145,9 @@ pub Crew is Workers {
     Exit { id, status, state: @shed.swap_remove(id) else :running }
   }
 
-  fn ask_to_exit(edit self, id: Size) {
-    if not @has_process(id) { return }
-
-    if @shed.get(id) == :paused { @shed.swap_remove(id) }
+  fn ask_to_exit(edit self, id: Size) -> Workers.ask_to_exit {
+    if not @has_process(id) or @kill_if_broken(id) { return :gone }
+    if @shed.get(id) == :paused { @mark_woken(id) }
 
     // Whatever a signal fails to reach is killed after the grace period.
     _ = @resume_processes(id) catch _ { [] }
@@ -154,6 +158,7 @@ pub Crew is Workers {
     }
 
     _ = @signal(id, :cont) catch _ { false }
+    :asked
   }
 
   fn set_grace(edit self, grace: Duration) {
@@ -204,7 +209,7 @@ fn Crew.find_keeper(self, id: Size) -> Int? {
 fn Crew.has_died(self, id: Size) -> Bool {
   worker = Exec.pid(@processes.child(id) else return true)
   if @asked.has(id) { return false }
-  fate = process_state.fate_of(worker) catch _ { :alive }
+  fate = process_state.fate_of(worker) catch _ { :awake }
   fate is :killed | :ended or worker <= 0 or not Process.is_alive(worker)
 }
 
@@ -232,6 +237,9 @@ fn Crew.pause_processes(edit self, id: Size) -> Bool {
       var signaled = List<Descendant>()
       for process in generation.filter(process => not tried.has(process.pid)) {
         tried.add(process.pid)
+
+        // One that can't be looked at is still paused, and the check afterward will fail too.
+        @watchlists.get_or_insert(id, Watchlist.new()).add(process) catch _ {}
         match @signal_process(id, process, :stop) {
           :sent => signaled.push(process)
           :denied => @out_of_reach.get_or_insert(id, Set()).add(process)
@@ -271,14 +279,47 @@ fn Crew.send_stop_again(self, id: Size, process: Descendant) {
   if @signal_process(id, process, :cont) is :sent { _ = @signal_process(id, process, :stop) }
 }
 
+fn Crew.look(edit self, id: Size) -> Workers.check {
+  {
+    :intact(stopped_pids) = @spread_any_kill(id) else return :killed
+    if @has_running_process(id, stopped_pids) { :running } else { :paused }
+  } catch _ {
+    :running
+  }
+}
+
+// Returns true if one of its processes has been killed, and so now have the rest. A worker that
+// can't be looked at isn't left paused for that.
+fn Crew.kill_if_broken(edit self, id: Size) -> Bool {
+  (@spread_any_kill(id) is :killed) catch _ { false }
+}
+
+// A job that has lost a process would fail once it was resumed, or finish with its work undone.
+fn Crew.spread_any_kill(edit self, id: Size) -> Sighting {
+  edit watchlist = @watchlists.get(id) else return :intact(Set())
+  sighting = watchlist.look()
+  if sighting is :killed {
+    _ = @signal(id, :kill)
+    @kill_paused_processes(id)
+  }
+
+  sighting
+}
+
+fn Crew.mark_woken(edit self, id: Size) {
+  @shed.swap_remove(id)
+  @watchlists.swap_remove(id)
+}
+
 // This looks at the processes that the worker has now, since one that was woken may have started
 // more. It leaves out those that have been logged as out of reach, unless that's the first.
-fn Crew.has_running_process(edit self, id: Size) -> Bool {
+fn Crew.has_running_process(edit self, id: Size, stopped_pids: Set<Int>) -> Bool {
   worker = Exec.pid(@processes.child(id) else return false)
   if not @census.is_complete { @census.refresh() }
-  if process_state.is_running(worker) { return true }
+  if not stopped_pids.has(worker) and process_state.is_running(worker) { return true }
   @census.processes_of(worker, @asked.get(id)?.keeper).any(process => {
     process.pid != worker
+      and not stopped_pids.has(process.pid)
       and not @is_out_of_reach(id, process)
       and process_state.is_running(process.pid)
   })
@@ -312,11 +353,10 @@ fn Crew.keep_awake(self, id: Size, processes: [Descendant]) {
   }
 }
 
-// The keeper kills what its worker leaves behind, unless it has been killed itself. Then nothing
-// would ever wake those that are paused.
-fn Crew.kill_leftovers(edit self, id: Size) {
+// Children go first, since Linux wakes a paused process group that loses its parent.
+fn Crew.kill_paused_processes(edit self, id: Size) {
   paused = @paused_with.swap_remove(id) else return
-  for process in paused { _ = @signal_process(id, process, :kill) }
+  for process in reverse paused.keys() { _ = @signal_process(id, process, :kill) }
 }
 
 type Delivery = sent | gone | denied | failed(CannotSignal)

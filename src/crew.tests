@@ -72,7 +72,7 @@ fn Crew.resume_and_run(edit self) -> Bool {
 // Checks the worker as the next reading would.
 fn Crew.is_found_paused(edit self) -> Bool {
   _ = tasks.limit_waits(1s, () => @wait())
-  @is_still_paused(0) is :ok(true)
+  @check(0) is :paused
 }
 
 fn has_logged(text: Str) -> Bool { Log.lines.any(line => line.contains(text)) }
@@ -109,7 +109,7 @@ test "a worker whose processes are paused is on record, even if its group can't 
 test "at shutdown, the descendants are woken before the group is" {
   var crew = started_crew()
   expect crew.pause(0) is :paused
-  crew.ask_to_exit(0)
+  expect crew.ask_to_exit(0) is :asked
   expect before Exec.signal(kind: sent) {
     sent is :stop or ProcessControl.signal_exact(pid: 21, what: :cont) called
   }
@@ -128,7 +128,7 @@ test "a new grace period applies to a running worker, and to one that has been a
   var crew = started_crew(ignores_signals: true)
   is_asked_first = each(true, false)
   if not is_asked_first { crew.set_grace(grace) }
-  crew.ask_to_exit(0)
+  expect crew.ask_to_exit(0) is :asked
   _ = tasks.sleep(500ms)
   if is_asked_first { crew.set_grace(grace) }
   expect crew.seconds_until_killed() == seconds_left
@@ -138,31 +138,31 @@ test "the longest grace period is honored, however long the machine has been up"
   _ = tasks.sleep(each(1s, 10_000h))
   var crew = started_crew(ignores_signals: true)
   is_asked_first = each(true, false)
-  if is_asked_first { crew.ask_to_exit(0) }
+  if is_asked_first { expect crew.ask_to_exit(0) is :asked }
   crew.set_grace(576_460_752_303s)
-  crew.ask_to_exit(0)
+  expect crew.ask_to_exit(0) is :asked
   _ = crew.wait()
   expect crew.next_exit()?.status == :exited(0)
 }
 
 test "a worker that's asked to exit again is woken, but gets no second SIGTERM and no more time" {
   var crew = started_crew(ignores_signals: true)
-  crew.ask_to_exit(0)
+  expect crew.ask_to_exit(0) is :asked
   expect crew.pause(0) is :paused
   _ = tasks.sleep(500ms)
-  crew.ask_to_exit(0)
+  expect crew.ask_to_exit(0) is :asked
   expect crew.seconds_until_killed() == 0
   expect Exec.signals[..5] == [:term, :cont, :stop, :cont, :kill]
 }
 
 test "the processes that outlive a worker's first one in its grace period are still paused" {
   var crew = started_crew(ignores_signals: true)
-  crew.ask_to_exit(0)
+  expect crew.ask_to_exit(0) is :asked
   remove_process(crew.first_pid())
   for pid in [21, 22] { add_process(pid, keeper) }
   expect crew.pause(0) is :paused and signals_to_descendants() == "stop 21, stop 22, stop 23"
   show_state(23, "R (running)")
-  expect crew.is_still_paused(0) is :ok(false)
+  expect crew.check(0) is :running
 }
 
 test "a paused worker that's discarded is killed at once, and isn't woken" {
@@ -235,7 +235,7 @@ test "paused descendants that outlive their worker are killed" {
   var crew = started_crew()
   expect crew.pause(0) is :paused
   crew.end_worker()
-  expect signals_to_descendants().ends_with("kill 21, kill 22, kill 23")
+  expect signals_to_descendants().ends_with("kill 23, kill 22, kill 21")
 }
 
 test "a descendant that exits just before its signal isn't logged" {
@@ -324,7 +324,7 @@ test "a worker isn't taken to be paused while its processes can't all be listed"
   expect not crew.is_found_paused()
 
   // The census that was cut short isn't trusted by the next check either.
-  expect crew.is_still_paused(0) is :ok(false)
+  expect crew.check(0) is :running
 }
 
 type Pid = Int where 21 <= it <= 24
@@ -380,7 +380,7 @@ test "a worker dies unwoken just if one of its processes is killed while it's pa
   match occasion {
     :reading => _ = crew.is_found_paused()
     :resume => expect crew.resume(0) == if is_killed { :gone } else { :resumed }
-    :shutdown => crew.ask_to_exit(0)
+    :shutdown => expect crew.ask_to_exit(0) == if is_killed { :gone } else { :asked }
   }
 
   expect Exec.signals.has(:kill) == is_killed

@@ -26,13 +26,20 @@ pub fn is_running(pid: Int) -> Bool {
 
 // A process that's dying counts as dead, since it may take seconds to free its memory or dump core.
 pub type Fate =
-  | alive
+  // The count of its children's page faults goes up whenever it collects one.
+  | stopped(child_faults: Int)
+  | awake
   | killed  // by SIGKILL
   | ended   // in any other way
   | gone    // Its parent has collected it, or it's another user's and hidden.
 
-pub fn fate_of(pid: Int) -> Fate {
+pub fn Fate.is_alive(self) -> Bool { self is :stopped(_) | :awake }
+
+// With its start time, a process isn't mistaken for a later one that has its pid.
+pub fn fate_of(pid: Int, start_time: Int? = none) -> Fate {
   stat = read_stat(pid) else return :gone
+  if start_time is some(time) and time != stat.start_time { return :gone }
+  if stat.is_stopped { return :stopped(stat.child_faults) }
   status = read_status("/proc/{pid}") else return :gone
   if is_pending(status, sigkill) or (stat.is_exiting and stat.exit_status == sigkill) {
     return :killed
@@ -40,11 +47,18 @@ pub fn fate_of(pid: Int) -> Fate {
 
   // The flag is its first thread's, which the others may outlive.
   has_ended = (stat.is_exiting and stat.threads == 1) or status.contains("\nCoreDumping:\t1")
-  if has_ended { :ended } else { :alive }
+  if has_ended { :ended } else { :awake }
 }
 
 // The exit status is 0 if this user may not see it.
-data Stat { is_exiting: Bool, threads: Int, exit_status: Int }
+data Stat {
+  is_stopped: Bool,
+  is_exiting: Bool,
+  child_faults: Int,
+  threads: Int,
+  start_time: Int,
+  exit_status: Int,
+}
 
 fn read_stat(pid: Int) -> Stat? {
   path: Path = "/proc/{pid}/stat"
@@ -56,8 +70,11 @@ fn parse_stat(text: [u8]) -> Stat? {
   // The second field is the process's name in parentheses, which may hold anything.
   fields = (try text.cut_last(')').1).words().list()
   Stat {
+    is_stopped: (try fields.first()) == "T",
     is_exiting: ((try stat_field(fields, 9)) & exiting_flag) != 0,
+    child_faults: try stat_field(fields, 11),
     threads: try stat_field(fields, 20),
+    start_time: try stat_field(fields, 22),
     exit_status: try stat_field(fields, 52),
   }
 }

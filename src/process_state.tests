@@ -81,7 +81,7 @@ fn fate_with(stat: ProcStat, pending: Str = "0", more_status: Str = "") -> Fate 
 test "a process is killed from its SIGKILL on, and has ended once it's dying of anything else" {
   expect fate_of(7) is :gone
   busy = ProcStat { letter: "R" }
-  expect fate_with(busy, "44000", "CoreDumping:\t0\n") is :alive
+  expect fate_with(busy, "44000", "CoreDumping:\t0\n") is :awake
   expect fate_with(busy, "100") is :killed and fate_with(busy, "0", "CoreDumping:\t1\n") is :ended
 
   dying = ProcStat { letter: each("R", "Z"), is_exiting: true }
@@ -91,5 +91,5 @@ test "a process is killed from its SIGKILL on, and has ended once it's dying of 
 }
 
 test "a process that has outlived its first thread is alive" {
-  expect fate_with(ProcStat { letter: "Z", is_exiting: true, threads: 2 }) is :alive
+  expect fate_with(ProcStat { letter: "Z", is_exiting: true, threads: 2 }) is :awake
 }

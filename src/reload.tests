@@ -90,7 +90,7 @@ FakeWorkers is Workers {
     :paused
   }
 
-  fn is_still_paused(self, _id: Size) -> Workers.is_still_paused { :ok(true) }
+  fn check(self, _id: Size) -> Workers.check { :paused }
 
   fn resume(edit self, id: Size) -> Workers.resume {
     if not @jobs.has(id) { return :gone }
@@ -108,11 +108,12 @@ FakeWorkers is Workers {
     @exits.push_back(Exit { id, status: :killed(9), state: :stopped })
   }
 
-  fn ask_to_exit(edit self, id: Size) {
-    if not @jobs.has(id) { return }
+  fn ask_to_exit(edit self, id: Size) -> Workers.ask_to_exit {
+    if not @jobs.has(id) { return :gone }
     @tell("term", id)
     @jobs[id].is_paused = false
     if Log.lines.any(line => line.contains("shutting down")) { @end(id, :killed(9)) }
+    :asked
   }
 
   fn wait(self) -> Workers.wait {

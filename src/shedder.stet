@@ -208,7 +208,7 @@ fn Shedder.take_reading(edit self, pressure_file: Path) -> Reading? {
 }
 
 spec fn is_known_paused(id: Size) -> Bool {
-  Workers.is_still_paused(id) returned :ok(true) or Workers.pause(id) returned :paused
+  Workers.check(id) returned :paused or Workers.pause(id) returned :paused
 }
 
 spec fn are_known_paused_below(workers: [Worker], unpaused: Worker?) -> Bool {
@@ -239,7 +239,9 @@ fn Shedder.react(edit self, now: MonotonicTime, reading: Reading?) -> Bool {
 
   // A worker only counts as stopped without a SIGKILL if it's waiting, or has died.
   claim before Policy.mark_stopped(_, id) {
-    (old @roster).is_waiting(id) or Workers.pause(id) returned :ended
+    (old @roster).is_waiting(id)
+      or Workers.pause(id) returned :ended
+      or Workers.check(id) returned :killed
   }
 
   claim after Shedder.carry_out(_, decision) returned :held | :ended {
@@ -296,17 +298,23 @@ fn Shedder.react(edit self, now: MonotonicTime, reading: Reading?) -> Bool {
 
 // Anyone can send a paused worker SIGCONT, so this checks each, and pauses it again if need be.
 // Returns the least important one that may still be running.
-fn Shedder.keep_paused(self, reading: Reading?) -> Worker? {
+fn Shedder.keep_paused(edit self, reading: Reading?) -> Worker? {
   claim are_known_paused_below(@policy.paused_workers(), result)
-  claim never uses Workers except [Workers.is_still_paused, Workers.pause]
+  claim never uses Workers except [Workers.check, Workers.pause]
   claim before Workers.pause(id) {
-    any worker in @policy.paused_workers() { worker.id == id }
+    any worker in (old @policy).paused_workers() { worker.id == id }
   }
+
+  // So it isn't stopped, which would use a step, however slow it is to die.
+  claim after Workers.check(id) returned :killed { Policy.mark_stopped(_, id) called }
 
   var unpaused: Worker? = none
   for worker in @policy.paused_workers() {
-    is_paused = Workers.is_still_paused(worker.id) is :ok(true) or @pause_again(worker, reading)
-    if not is_paused { unpaused = less_important(unpaused, worker) }
+    match Workers.check(worker.id) {
+      :paused => {}
+      :killed => @policy.mark_stopped(worker.id)
+      else => if not @pause_again(worker, reading) { unpaused = less_important(unpaused, worker) }
+    }
   }
 
   unpaused
@@ -449,11 +457,7 @@ fn Shedder.handle_exit(edit self, exit: Exit) {
   if is_shed and exit.was_shed() {
     // It keeps its place, and is restarted in its turn.
     @policy.mark_stopped(exit.id)
-    if exit.state is :paused {
-      logging.warn("killed while paused", fields)
-    } else {
-      logging.info("exited", fields)
-    }
+    @log_exit(exit)
   } else if exit.status is :exited(0) {
     @policy.forget(exit.id)
     @roster.set_standing(exit.id, :finished)
@@ -476,14 +480,22 @@ fn Shedder.give_up_on(edit self, id: Size, fields: [Field]) {
 
 fn Shedder.shut_down(self) {
   for id in @policy.most_important_first() {
-    is_paused = @policy.state_of(id) is :paused and Workers.has_process(id)
-    Workers.ask_to_exit(id)
-    if is_paused { logging.info("woken", @worker_fields(id)) }
+    is_asked = Workers.ask_to_exit(id) is :asked
+    if is_asked and @policy.state_of(id) is :paused { logging.info("woken", @worker_fields(id)) }
   }
 
   while not Workers.have_all_exited() {
     _ = Workers.wait()
-    while Workers.next_exit() is some(exit) { logging.info("exited", @exit_fields(exit)) }
+    while Workers.next_exit() is some(exit) { @log_exit(exit) }
+  }
+}
+
+// Logs an exit that's neither a finish nor a failure.
+fn Shedder.log_exit(self, exit: Exit) {
+  if exit.was_shed() and exit.state is :paused and not @roster.is_leaving(exit.id) {
+    logging.warn("killed while paused", @exit_fields(exit))
+  } else {
+    logging.info("exited", @exit_fields(exit))
   }
 }
 

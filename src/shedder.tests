@@ -42,6 +42,8 @@ shared type FakeWorkers {
   killed_at: MonotonicTime? = none,
   // A pause leaves a part of each of these running.
   unlisted: Set<Size> = Set(),
+  // Those that have lost a process while paused, and whose exits have yet to come.
+  dying: Set<Size> = Set(),
   // Those that the shedder has killed and not restarted.
   killed: Set<Size> = Set(),
   // For comparing with the log: every exit, and the paused workers that were asked to exit.
@@ -51,6 +53,7 @@ shared type FakeWorkers {
 
 fn FakeWorkers.end(edit self, id: Size, status: exec.ExitStatus) {
   @paused.swap_remove(id)
+  @dying.swap_remove(id)
   if not @alive.swap_remove(id) { return }
   state: workers.State = if @killed.has(id) {
     :stopped
@@ -115,7 +118,9 @@ FakeWorkers is Workers {
     :paused
   }
 
-  fn is_still_paused(self, id: Size) -> Workers.is_still_paused { :ok(not @is_running(id)) }
+  fn check(self, id: Size) -> Workers.check {
+    if @dying.has(id) { :killed } else if @is_running(id) { :running } else { :paused }
+  }
 
   fn resume(edit self, id: Size) -> Workers.resume {
     @paused.swap_remove(id)
@@ -141,10 +146,13 @@ FakeWorkers is Workers {
 
   fn next_exit(edit self) -> Exit? { @exits.pop_front() }
 
-  fn ask_to_exit(edit self, id: Size) {
-    if @alive.has(id) and @shed.has(id) and not @killed.has(id) { @woken_to_exit.push(id) }
+  fn ask_to_exit(edit self, id: Size) -> Workers.ask_to_exit {
+    if @dying.has(id) { @end(id, :killed(9)) }
+    if not @alive.has(id) { return :gone }
+    if @shed.has(id) and not @killed.has(id) { @woken_to_exit.push(id) }
     @shed.swap_remove(id)
     @end(id, if id == 0 { :killed(9) } else { :exited(id) })
+    :asked
   }
 
   fn set_grace(self, _grace: Duration) {}
@@ -219,6 +227,26 @@ test "a paused worker that something else kills isn't stopped, and holds up no o
 
   expect story_after_start() == "pause 1, pause 3, kill {other}, start 3, start 1"
   expect count_logged("killed while paused") == 1 and count_logged("stopped") == 1
+}
+
+test "a paused worker that has lost a process uses no step, however slow it is to die" {
+  is_shut_down_first = each(false, true)
+  outcome = play(() => {
+    // It's found at the reading that would have stopped it.
+    stall_for(5s, 10)
+    Workers.dying.add(1)
+    stall_for(1s, 10)
+    expect story_after_start() == "pause 1, pause 3, kill 3"
+    stall_for(10s, 10)
+    if is_shut_down_first { return }
+    Workers.end(1, :killed(9))
+    stall_for(12s, 0)
+    expect story_after_start() == "pause 1, pause 3, kill 3, start 3, start 1"
+  })
+
+  expect outcome is :no_worker_failed and count_logged("woken") == 0
+  expect logged_fields(["killed while paused"]) == ["{fields_for(1)} signal=9"]
+  expect not logged_fields(["exited"]).has("{fields_for(1)} signal=9")
 }
 
 test "a running worker that has ended is never shed or restarted" {

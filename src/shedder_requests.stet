@@ -152,7 +152,11 @@ fn Shedder.remove(edit self, id: Size) {
   logging.info("removed", @worker_fields(id))
   is_running =
     @policy.has_worker(id) and @policy.state_of(id) is :running and Workers.has_process(id)
-  if is_running { return Workers.ask_to_exit(id) }
+  if is_running {
+    _ = Workers.ask_to_exit(id)
+    return
+  }
+
   if @policy.has_worker(id) { @policy.forget(id) }
   if Workers.has_process(id) { Workers.discard(id) } else { @roster.release(id) }
 }

@@ -15,10 +15,11 @@ pub port Workers {
   // before it could be paused, and then its exit will follow.
   pause(id: Size) within forever -> paused | partly_paused | ended | failed(CannotSignal)
 
-  // Looks at a paused worker's processes. It's false if one is running, or that can't be ruled out.
-  is_still_paused(id: Size) within forever -> Bool
+  // Looks at a paused worker's processes. It's running if one of them is, or that can't be ruled
+  // out. If one has been killed, so are the rest, and its exit will follow.
+  check(id: Size) within forever -> paused | running | killed
 
-  // It's gone if its process died while it was paused.
+  // It's gone if it died while it was paused, or one of its processes was killed.
   resume(id: Size) within forever -> resumed | gone | failed(CannotSignal)
 
   // The worker isn't woken to handle a SIGTERM first, since more important ones may be paused.
@@ -29,8 +30,8 @@ pub port Workers {
   next_exit() -> Exit?
 
   // Sends SIGTERM, and SIGKILL after the grace period. A paused worker is woken to handle it. One
-  // that has been asked before is only woken.
-  ask_to_exit(id: Size)
+  // that has been asked before is only woken. It may be gone, as for `resume`.
+  ask_to_exit(id: Size) within forever -> asked | gone
 
   // It also applies to the workers that have been asked to exit, counted from their SIGTERM.
   set_grace(grace: Duration)
