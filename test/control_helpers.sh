@@ -75,14 +75,14 @@ worker() {
 retrying() { echo "{\"retries\": $1, ${2#?}"; }
 
 a=$(worker a 1) b=$(worker b 2) c=$(worker c 3)
-high=10 stop_after=60 restore_after=3 grace=5 retry_after=3
+high=10 up_to=2 stop_after=60 restore_after=3 grace=5 retry_after=3
 
 # Replaces the config with one that has these workers.
 list() {
   cat > next.json <<END
 {
   "workers": [$(IFS=,; echo "$*")],
-  "thresholds": [{"average": "some_avg10", "high": $high, "low": 5, "up_to_priority": 2}],
+  "thresholds": [{"average": "some_avg10", "high": $high, "low": 5, "up_to_priority": $up_to}],
   "stop_after_seconds": $stop_after,
   "restore_after_seconds": $restore_after,
   "step_seconds": 1,
