@@ -16,6 +16,8 @@ pub type Census {
   exited: Set<Int> = Set(),
   // True if the latest refresh got to the end.
   pub readonly is_complete: Bool = false,
+  // How many refreshes have been begun.
+  pub readonly refreshes: Int = 0,
 }
 
 pub fn Census.new() -> Census { Census {} }
@@ -26,6 +28,7 @@ const max_listings = 20
 // Adds the processes that are new since the last call.
 pub fn Census.refresh(edit self) {
   @is_complete = false
+  @refreshes += 1
 
   // One that exits before it's looked up may leave a child that wasn't listed.
   for _ in 0..max_listings {

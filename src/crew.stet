@@ -19,6 +19,8 @@ pub type Crew {
   shed: Map<Size, workers.State> = Map(),
   // Each worker that's in its grace period.
   asked: Map<Size, Notice> = Map(),
+  // Each worker whose pause has been begun and not finished.
+  pausing: Map<Size, Progress> = Map(),
   // The processes of each worker that were paused one by one, parents first.
   paused_with: Map<Size, Set<Descendant>> = Map(),
   // The descendants that each worker's latest pause wasn't allowed to signal.
@@ -32,6 +34,23 @@ pub type Crew {
 // When a worker got its SIGTERM, and its keeper's pid. Its other processes may outlive its first
 // from then on, and still have to be found.
 data Notice { time: MonotonicTime, keeper: Int? }
+
+// How far a worker's pause has got.
+data Progress {
+  // Even then the rest of it is paused, since its first process may be slow to die.
+  died_running: Bool,
+  tried: Set<Int> = Set(),
+  // False if a signal failed that may work next time.
+  is_each_signaled: Bool = true,
+  // The latest generation's processes that have yet to take their SIGSTOP, and when to give up.
+  awaited: List<Descendant> = [],
+  deadline: MonotonicTime = MonotonicTime.distant_past(),
+  // Whether it may have processes that the census lacks, and how new a census it needs.
+  should_look_again: Bool = false,
+  refreshes_needed: Int = 0,
+}
+
+const max_wait_for_stop = 400ms
 
 // A worker takes one file when it starts, and two more once it's waited for.
 const files_per_worker = 3
@@ -80,11 +99,18 @@ pub Crew is Workers {
     // A signal that has been sent may not have worked, so this goes by what's found afterward.
     claim if result is :paused { last Crew.look(_, id) returned :paused | :killed }
 
-    // Even then, the rest of it is paused, since its first process may be slow to die.
-    died_running = not @shed.has(id) and @has_died(id)
-    is_each_signaled = @pause_processes(id) catch e {
+    var progress = @pausing.swap_remove(id)
+      else Progress { died_running: not @shed.has(id) and @has_died(id) }
+    is_done = @pause_processes(id, edit progress) catch e {
       logging.warn("can't list its processes", [("worker", "{@names[id]}"), ("reason", "{e}")])
-      false
+      progress.is_each_signaled = false
+      true
+    }
+
+    if not is_done {
+      if not progress.died_running { @shed[id] = :paused }
+      @pausing[id] = progress
+      return :pausing
     }
 
     // This reaches any in its group that weren't listed.
@@ -94,9 +120,9 @@ pub Crew is Workers {
       false
     }
 
-    if died_running { return :ended }
+    if progress.died_running { return :ended }
     @shed[id] = :paused
-    is_whole = is_each_signaled and @look(id) is :paused | :killed
+    is_whole = progress.is_each_signaled and @look(id) is :paused | :killed
     if is_whole { :paused } else { :partly_paused }
   }
 
@@ -131,6 +157,7 @@ pub Crew is Workers {
     @kill_paused_processes(id)
     @names.swap_remove(id)
     @asked.swap_remove(id)
+    @pausing.swap_remove(id)
     @out_of_reach.swap_remove(id)
     @watchlists.swap_remove(id)
 
@@ -225,52 +252,56 @@ fn Crew.signal(self, id: Size, signal: unix.SignalKind) -> Bool {
 
 // Each generation is paused before the next is signaled, so that a shell never sees its job stop,
 // and carries on without it. A process may start another before it's paused, so this looks again
-// until it finds no more. Returns false if a signal failed that may work next time.
-fn Crew.pause_processes(edit self, id: Size) -> Bool {
+// until it finds no more, and only then returns true.
+fn Crew.pause_processes(edit self, id: Size, edit progress: Progress) -> Bool {
   worker = Exec.pid(@processes.child(id) else return true)
-  @out_of_reach.swap_remove(id)
-  if not @census.is_complete { @census.refresh() }
-  var tried = Set<Int>(), is_whole = true
-  loop {
-    var should_look_again = false
-    for generation in @census.generations_of(worker, @asked.get(id)?.keeper) {
-      var signaled = List<Descendant>()
-      for process in generation.filter(process => not tried.has(process.pid)) {
-        tried.add(process.pid)
+  progress.awaited = @yet_to_stop(id, progress.awaited)
+  if not progress.awaited.is_empty() and Clock.monotonic() < progress.deadline { return false }
+  progress.awaited.clear()
 
-        // One that can't be looked at is still paused, and the check afterward will fail too.
-        @watchlists.get_or_insert(id, Watchlist.new()).add(process) catch _ {}
-        match @signal_process(id, process, :stop) {
-          :sent => signaled.push(process)
-          :denied => @out_of_reach.get_or_insert(id, Set()).add(process)
-          :failed(_) => is_whole = false
-          :gone => should_look_again = true  // It may have left a child.
-        }
-      }
-
-      if signaled.is_empty() { continue }
-      @paused_with.get_or_insert(id, Set()).extend(signaled)
-      @await_pauses(id, signaled)
-      should_look_again = true
+  if not @census.is_complete or @census.refreshes < progress.refreshes_needed { @census.refresh() }
+  for generation in @census.generations_of(worker, @asked.get(id)?.keeper) {
+    for process in generation {
+      if not progress.tried.has(process.pid) { @pause_process(id, process, edit progress) }
     }
 
-    if not should_look_again { return is_whole }
-    @census.refresh()
+    if not progress.awaited.is_empty() {
+      progress.deadline = Clock.monotonic() + max_wait_for_stop
+      return false
+    }
+  }
+
+  if not progress.should_look_again { return true }
+
+  // That's left to the next call, so that the workers that are paused together share one refresh.
+  progress.should_look_again = false
+  progress.refreshes_needed = @census.refreshes + 1
+  false
+}
+
+fn Crew.pause_process(edit self, id: Size, process: Descendant, edit progress: Progress) {
+  progress.tried.add(process.pid)
+
+  // One that can't be looked at is still paused.
+  @watchlists.get_or_insert(id, Watchlist.new()).add(process) catch _ {}
+  match @signal_process(id, process, :stop) {
+    :sent => {
+      @paused_with.get_or_insert(id, Set()).add(process)
+      progress.awaited.push(process)
+      progress.should_look_again = true
+    }
+    :denied => @out_of_reach.get_or_insert(id, Set()).add(process)
+    :failed(_) => progress.is_each_signaled = false
+    :gone => progress.should_look_again = true  // It may have left a child.
   }
 }
 
-// Waits for processes to take their SIGSTOP, for up to about 400 ms.
-fn Crew.await_pauses(self, id: Size, take processes: List<Descendant>) {
-  var waiting = processes, delay = 100us
-  while not waiting.is_empty() and delay < 300ms {
-    _ = tasks.sleep(delay)
-    delay = delay * 2
-    waiting = waiting.filter(process => {
-      state = process_state.of(process.pid)
-      if state is :running { @send_stop_again(id, process) }
-      state is not :paused
-    })
-  }
+fn Crew.yet_to_stop(self, id: Size, processes: [Descendant]) -> List<Descendant> {
+  processes.filter(process => {
+    state = process_state.of(process.pid)
+    if state is :running { @send_stop_again(id, process) }
+    state is not :paused
+  })
 }
 
 // A SIGSTOP may be stuck with a thread that's waiting, and Linux drops a second one meanwhile. Once

@@ -64,6 +64,14 @@ fn fail_to_pause_21(cause: system.FsError) {
   ProcessControl.signal_exact.answer_next(:failed(cause))
 }
 
+fn Crew.pause_and_wait(edit self) -> Workers.pause {
+  loop {
+    answer = @pause(0)
+    if answer is not :pausing { return answer }
+    _ = tasks.sleep(5ms)
+  }
+}
+
 fn Crew.resume_and_run(edit self) -> Bool {
   for pid in Process.live_pids.filter(pid => pid != keeper) { show_state(pid, "S (sleeping)") }
   @resume(0) is :resumed
@@ -79,7 +87,7 @@ fn has_logged(text: Str) -> Bool { Log.lines.any(line => line.contains(text)) }
 
 test "descendants are paused parents first, and resumed in reverse" {
   var crew = started_crew()
-  expect crew.pause(0) is :paused and crew.resume_and_run()
+  expect crew.pause_and_wait() is :paused and crew.resume_and_run()
   expect Exec.signals == [:stop, :cont] and Log.lines.is_empty()
   expect signals_to_descendants() == "stop 21, stop 22, stop 23, cont 23, cont 22, cont 21"
 }
@@ -87,7 +95,7 @@ test "descendants are paused parents first, and resumed in reverse" {
 test "a descendant that can't be paused is logged, and the others are still paused" {
   var crew = started_crew()
   fail_to_pause_21(:denied)
-  expect crew.pause(0) is :paused and crew.resume_and_run()
+  expect crew.pause_and_wait() is :paused and crew.resume_and_run()
   expect signals_to_descendants() == "stop 22, stop 23, cont 23, cont 22"
   expect Log.lines.size == 1 and has_logged(`can't reach one of its processes worker="job" pid=21`)
 }
@@ -96,19 +104,19 @@ test "a worker whose first process can't be signaled isn't reported as paused" {
   var crew = started_crew()
   show_state(crew.first_pid(), "S (sleeping)")
   ProcessControl.signal_exact.answer_next(:failed(:denied))
-  expect crew.pause(0) is :partly_paused
+  expect crew.pause_and_wait() is :partly_paused
 }
 
 test "a worker whose processes are paused is on record, even if its group can't be signaled" {
   var crew = started_crew()
   Exec.signal.answer_next(:failed(:other))
-  expect crew.pause(0) is :paused and crew.resume_and_run()
+  expect crew.pause_and_wait() is :paused and crew.resume_and_run()
   expect not Process.live_pids.any(is_left_paused)
 }
 
 test "at shutdown, the descendants are woken before the group is" {
   var crew = started_crew()
-  expect crew.pause(0) is :paused
+  expect crew.pause_and_wait() is :paused
   expect crew.ask_to_exit(0) is :asked
   expect before Exec.signal(kind: sent) {
     sent is :stop or ProcessControl.signal_exact(pid: 21, what: :cont) called
@@ -148,7 +156,7 @@ test "the longest grace period is honored, however long the machine has been up"
 test "a worker that's asked to exit again is woken, but gets no second SIGTERM and no more time" {
   var crew = started_crew(ignores_signals: true)
   expect crew.ask_to_exit(0) is :asked
-  expect crew.pause(0) is :paused
+  expect crew.pause_and_wait() is :paused
   _ = tasks.sleep(500ms)
   expect crew.ask_to_exit(0) is :asked
   expect crew.seconds_until_killed() == 0
@@ -160,14 +168,15 @@ test "the processes that outlive a worker's first one in its grace period are st
   expect crew.ask_to_exit(0) is :asked
   remove_process(crew.first_pid())
   for pid in [21, 22] { add_process(pid, keeper) }
-  expect crew.pause(0) is :paused and signals_to_descendants() == "stop 21, stop 22, stop 23"
+  expect crew.pause_and_wait() is :paused
+    and signals_to_descendants() == "stop 21, stop 22, stop 23"
   show_state(23, "R (running)")
   expect crew.check(0) is :running
 }
 
 test "a paused worker that's discarded is killed at once, and isn't woken" {
   var crew = started_crew()
-  expect crew.pause(0) is :paused
+  expect crew.pause_and_wait() is :paused
   crew.discard(0)
   expect Exec.signals == [:stop, :kill] and crew.seconds_until_killed(:paused) == 0
   expect not Exec.signals.has(:cont) and not signals_to_descendants().contains("cont")
@@ -175,7 +184,7 @@ test "a paused worker that's discarded is killed at once, and isn't woken" {
 
 test "a descendant that can't be resumed is logged, and the others are still resumed" {
   var crew = started_crew()
-  expect crew.pause(0) is :paused
+  expect crew.pause_and_wait() is :paused
   ProcessControl.signal_exact.answer_next(:failed(:denied))
   expect crew.resume_and_run() and Exec.signals == [:stop, :cont]
   expect signals_to_descendants() == "stop 21, stop 22, stop 23, cont 22, cont 21"
@@ -184,7 +193,7 @@ test "a descendant that can't be resumed is logged, and the others are still res
 
 test "a resume that leaves a descendant paused fails, so that it's tried again" {
   var crew = started_crew()
-  expect crew.pause(0) is :paused
+  expect crew.pause_and_wait() is :paused
   ProcessControl.signal_exact.answer_next(:failed(:other))
   expect crew.resume(0) == :failed(CannotSignal { signal: :cont, cause: :other })
   expect crew.resume_and_run()
@@ -196,7 +205,7 @@ fn show_dying(pid: Int) { show_state(pid, "R (running)\nShdPnd:\t000000000000010
 
 test "a paused worker that's killed just before its turn isn't resumed" {
   var crew = started_crew()
-  expect crew.pause(0) is :paused
+  expect crew.pause_and_wait() is :paused
   show_dying(crew.first_pid())
   expect crew.resume(0) is :gone and not signals_to_descendants().contains("cont")
 }
@@ -211,14 +220,14 @@ fn Crew.state_at_death(edit self) -> workers.State? {
 test "a worker that's dying or dead at its pause died running, and the rest of it is paused" {
   var crew = started_crew()
   if each(true, false) { show_dying(crew.first_pid()) } else { Process.is_alive.answer_next(false) }
-  expect crew.pause(0) is :ended and is_left_paused(23)
+  expect crew.pause_and_wait() is :ended and is_left_paused(23)
   expect crew.state_at_death() == :running
 }
 
 test "an exit has the state that the worker was last put in" {
   var crew = started_crew()
   state = each(workers.State.all)
-  expect crew.pause(0) is :paused
+  expect crew.pause_and_wait() is :paused
   if state is :running { expect crew.resume_and_run() }
   if state is :stopped { crew.kill(0) }
   expect crew.state_at_death() == state
@@ -233,7 +242,7 @@ fn Crew.end_worker(edit self) {
 
 test "paused descendants that outlive their worker are killed" {
   var crew = started_crew()
-  expect crew.pause(0) is :paused
+  expect crew.pause_and_wait() is :paused
   crew.end_worker()
   expect signals_to_descendants().ends_with("kill 23, kill 22, kill 21")
 }
@@ -241,13 +250,13 @@ test "paused descendants that outlive their worker are killed" {
 test "a descendant that exits just before its signal isn't logged" {
   var crew = started_crew()
   fail_to_pause_21(:missing)
-  expect crew.pause(0) is :paused
+  expect crew.pause_and_wait() is :paused
   expect signals_to_descendants() == "stop 22, stop 23" and Log.lines.is_empty()
 }
 
 test "a process that exits just before its signal may have left a child, which is paused too" {
   var crew = started_crew()
-  with ProcessControl = Daemonizes {} { expect crew.pause(0) is :paused }
+  with ProcessControl = Daemonizes {} { expect crew.pause_and_wait() is :paused }
   expect is_left_paused(25)
 }
 
@@ -279,14 +288,14 @@ test "a worker whose processes can't be listed still has its group paused and re
     Machine.process.answer_next(:failed(:too_many))
   }
 
-  expect crew.pause(0) is :partly_paused and crew.resume_and_run()
+  expect crew.pause_and_wait() is :partly_paused and crew.resume_and_run()
   expect Exec.signals == [:stop, :cont] and signals_to_descendants() == ""
   expect has_logged(`can't list its processes worker="job"`)
 }
 
 test "a worker isn't paused any more if any one of its processes runs" {
   var crew = started_crew()
-  expect crew.pause(0) is :paused
+  expect crew.pause_and_wait() is :paused
   show_state(keeper, "S (sleeping)")
   expect crew.is_found_paused()
   show_state(each(crew.first_pid(), 21, 23), "S (sleeping)")
@@ -295,13 +304,13 @@ test "a worker isn't paused any more if any one of its processes runs" {
 
 test "a process that was started while its worker was awake is paused too, and each is resumed once" {
   var crew = started_crew()
-  expect crew.pause(0) is :paused
+  expect crew.pause_and_wait() is :paused
   add_process(24, keeper)
   show_state(24, "R (running)")
   expect not crew.is_found_paused()
   Process.sent_signals.clear()
   show_state(24, "T (stopped)")
-  expect crew.pause(0) is :paused and crew.resume_and_run()
+  expect crew.pause_and_wait() is :paused and crew.resume_and_run()
   expect signals_to_descendants()
     == "stop 24, stop 21, stop 22, stop 23, cont 24, cont 23, cont 22, cont 21"
 }
@@ -310,14 +319,14 @@ test "a descendant that couldn't be paused is tried again, unless that was denie
   var crew = started_crew()
   cause = each<system.FsError>(:denied, :other)
   fail_to_pause_21(cause)
-  expect crew.pause(0) == if cause is :denied { :paused } else { :partly_paused }
+  expect crew.pause_and_wait() == if cause is :denied { :paused } else { :partly_paused }
   show_state(21, "R (running)")
   expect crew.is_found_paused() == (cause is :denied)
 }
 
 test "a worker isn't taken to be paused while its processes can't all be listed" {
   var crew = started_crew()
-  expect crew.pause(0) is :paused
+  expect crew.pause_and_wait() is :paused
   show_state(23, "R (running)")
   Machine.process.answer_next(:ok(Machine.processes[keeper]))
   Machine.process.answer_next(:failed(:too_many))
@@ -370,7 +379,7 @@ test "a worker dies unwoken just if one of its processes is killed while it's pa
   var crew = started_crew(), dead = Set<Int>(), is_killed = false
   add_process(24, keeper)
   for death in before_pause { _ = death.happen(edit dead) }
-  _ = crew.pause(0)
+  _ = crew.pause_and_wait()
   for death in while_paused {
     _ = crew.is_found_paused()
     is_killed = death.happen(edit dead) and death.is_killed
@@ -410,7 +419,11 @@ test "whichever signals fail, a worker that's resumed or has ended leaves nothin
       crew.end_worker()
     } else {
       with ProcessControl = FailsOnce { calls_before: failing_call } {
-        if step is :pause { _ = crew.pause(0) } else if crew.resume(0) is :failed(_) { continue }
+        if step is :pause {
+          _ = crew.pause_and_wait()
+        } else if crew.resume(0) is :failed(_) {
+          continue
+        }
       }
     }
 
@@ -557,7 +570,7 @@ fn Kernel.run(self) -> Kernel {
 
 fn pause_in_model(habits: [Habits; 4]) -> (Workers.pause, Kernel) {
   var (crew, kernel) = start_model(habits)
-  tasks.race(() => crew.pause(0), () => kernel.run())
+  tasks.race(() => crew.pause_and_wait(), () => kernel.run())
 }
 
 test "a worker is reported as paused just when all its processes are" (habits: [Habits; 4]) {
@@ -576,7 +589,7 @@ test "once a worker has been resumed, all its processes run" (habits: [Habits; 4
   var (crew, start) = start_model(habits)
   (_, kernel) = tasks.race(
     () => {
-      _ = crew.pause(0)
+      _ = crew.pause_and_wait()
       expect crew.resume(0) is :resumed
       _ = tasks.sleep(100ms)
     },

@@ -1,6 +1,6 @@
 // The event loop. It starts the workers, reads the pressure each second, carries out what the
 // policy decides, and logs it.
-part shedder_comparison, shedder_requests, shedder_retries
+part shedder_comparison, shedder_pauses, shedder_requests, shedder_retries
 
 import exec
 import io
@@ -113,16 +113,6 @@ fn Shedder.start_worker(self, id: Size) {
   }
 }
 
-fn pause_worker(id: Size) -> Done {
-  match Workers.pause(id) {
-    :paused => :paused
-    :partly_paused => :partly_paused
-    :ended => :ended
-    :failed(problem) => fail problem
-    :timed_out | :canceled | :malformed => panic("nothing cancels a pause, or limits its time")
-  }
-}
-
 // Returns false if the worker died while it was paused.
 fn resume_worker(id: Size) -> Bool {
   match Workers.resume(id) {
@@ -207,16 +197,6 @@ fn Shedder.take_reading(edit self, pressure_file: Path) -> Reading? {
   reading
 }
 
-spec fn is_known_paused(id: Size) -> Bool {
-  Workers.check(id) returned :paused or Workers.pause(id) returned :paused
-}
-
-spec fn are_known_paused_below(workers: [Worker], unpaused: Worker?) -> Bool {
-  every worker in workers {
-    is_known_paused(worker.id) or (unpaused is some(first) and first.priority <= worker.priority)
-  }
-}
-
 // Carries out what a reading calls for. Returns false if a decision couldn't be carried out.
 fn Shedder.react(edit self, now: MonotonicTime, reading: Reading?) -> Bool {
   claim result == not (Shedder.check_order failed _ or Shedder.carry_out failed _)
@@ -294,48 +274,6 @@ fn Shedder.react(edit self, now: MonotonicTime, reading: Reading?) -> Bool {
   }
 
   true
-}
-
-// Anyone can send a paused worker SIGCONT, so this checks each, and pauses it again if need be.
-// Returns the least important one that may still be running.
-fn Shedder.keep_paused(edit self, reading: Reading?) -> Worker? {
-  claim are_known_paused_below(@policy.paused_workers(), result)
-  claim never uses Workers except [Workers.check, Workers.pause]
-  claim before Workers.pause(id) {
-    any worker in (old @policy).paused_workers() { worker.id == id }
-  }
-
-  // So it isn't stopped, which would use a step, however slow it is to die.
-  claim after Workers.check(id) returned :killed { Policy.mark_stopped(_, id) called }
-
-  var unpaused: Worker? = none
-  for worker in @policy.paused_workers() {
-    match Workers.check(worker.id) {
-      :paused => {}
-      :killed => @policy.mark_stopped(worker.id)
-      else => if not @pause_again(worker, reading) { unpaused = less_important(unpaused, worker) }
-    }
-  }
-
-  unpaused
-}
-
-fn less_important(first: Worker?, second: Worker) -> Worker {
-  if first is some(worker) and worker.priority <= second.priority { worker } else { second }
-}
-
-// Returns true if the whole worker is paused.
-fn Shedder.pause_again(self, worker: Worker, reading: Reading?) -> Bool {
-  claim if result { Workers.pause(worker.id) returned :paused }
-
-  fields = @decision_fields(worker, reading)
-  done = pause_worker(worker.id) catch e {
-    logging.error("postponed", fields + [("action", "pause"), ("reason", "{e}")])
-    return false
-  }
-
-  logging.warn("paused again", fields)
-  done is :paused
 }
 
 fn Shedder.check_order(self, decision: Decision, unpaused: Worker?) {

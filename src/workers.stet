@@ -10,10 +10,13 @@ pub port Workers {
   // True from a worker's start until its exit has been taken.
   has_process(id: Size) readonly -> Bool
 
-  // It may be called again for a worker that has been woken since. One that's partly paused has to
-  // be resumed like any other, but may have processes that still run. It has ended if it died
-  // before it could be paused, and then its exit will follow.
-  pause(id: Size) within forever -> paused | partly_paused | ended | failed(CannotSignal)
+  // Sends the signals that are due, and waits for none to be taken. While the worker is pausing,
+  // this has to be called again, unless it's asked to exit. It may also be called for one that has
+  // been woken since.
+  //
+  // One that's partly paused has to be resumed like any other, but may have processes that still
+  // run. It has ended if it died before it could be paused, and then its exit will follow.
+  pause(id: Size) within forever -> pausing | paused | partly_paused | ended | failed(CannotSignal)
 
   // Looks at a paused worker's processes. It's running if one of them is, or that can't be ruled
   // out. If one has been killed, so are the rest, and its exit will follow.
