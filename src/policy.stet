@@ -279,6 +279,30 @@ pub fn Policy.next_decision(self) -> Decision? {
   none
 }
 
+// Returns the next decision and, if that's a pause, the pauses of the same priority that will
+// follow it. Those needn't wait for each other.
+pub fn Policy.next_decisions(self) -> List<Decision> {
+  claim result.first() == @next_decision()
+
+  // What's claimed of the first holds for the others too.
+  claim if result.size > 1 {
+    every at, decision in result {
+      decision.action is :pause
+        and @running_workers().get(at) == decision.worker
+        and decision.worker.priority == result[0].worker.priority
+        and @runs_nothing_below(decision.worker.priority)
+        and @calls_for_shedding(decision.worker)
+    }
+  }
+
+  first = @next_decision() else return []
+  if first.action is not :pause { return [first] }
+  running = @entries[@shed..]
+  count =
+    running.find_where(entry => entry.worker.priority != first.worker.priority) else running.size
+  running[..count].map(entry => Decision { action: :pause, worker: entry.worker })
+}
+
 // Records that the next decision has been carried out, which was finished at `done_at`.
 pub fn Policy.record(edit self, decision: Decision, done_at: MonotonicTime) {
   require @next_decision() == decision

@@ -44,6 +44,16 @@ test "workers of one priority are paused in the order in which they're listed" {
   expect policy.react(10) == "pause 1, pause 0, pause 2, pause 3"
 }
 
+test "the pauses of one priority are decided together, and anything else alone" {
+  var policy = policy_for([1, 2, 1, 1])
+  expect policy.next_decisions() == []
+  policy.observe(policy.now + 1s, reading_of(30))
+  expect policy.next_decisions().map(decision => decision.worker.id) == [0, 2, 3]
+  expect policy.react(10) == "pause 0, pause 2, pause 3"
+  policy.observe(policy.now + 3s, reading_of(30))
+  expect policy.next_decisions().map(decision => decision.action) == [:stop]
+}
+
 test "after the hold time, workers come back in reverse, a step apart" {
   var policy = policy_for([3, 1, 2])
   _ = policy.react(60)

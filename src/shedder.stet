@@ -53,6 +53,7 @@ fn Shedder.new(config: Config, now: MonotonicTime) -> Shedder {
 table Done      | message: LogLine? {
   paused        | "paused"
   partly_paused | "paused"
+  pausing       | "paused"
   ended         | none  // It died before its pause, and that's logged with its exit.
   stopped       | "stopped"
   resumed       | "resumed"
@@ -61,6 +62,8 @@ table Done      | message: LogLine? {
   held          | "held"
   released      | "released"
 }
+
+data Step { worker: Worker, done: Done }
 
 // A worker is due to be shed, but a less important one isn't known to be paused.
 data MayStillRun { name: Text }
@@ -199,8 +202,8 @@ fn Shedder.take_reading(edit self, pressure_file: Path) -> Reading? {
 
 // Carries out what a reading calls for. Returns false if a decision couldn't be carried out.
 fn Shedder.react(edit self, now: MonotonicTime, reading: Reading?) -> Bool {
-  claim result == not (Shedder.check_order failed _ or Shedder.carry_out failed _)
-  claim never uses Workers except [Shedder.keep_paused, Shedder.carry_out]
+  claim result == not (Shedder.check_order failed _ or Shedder.carry_out_next failed _)
+  claim never uses Workers except [Shedder.keep_paused, Shedder.carry_out_next]
 
   // No worker is shed unless each less important one is stopped, or its processes have been found
   // or made paused at this reading.
@@ -213,9 +216,7 @@ fn Shedder.react(edit self, now: MonotonicTime, reading: Reading?) -> Bool {
   }
 
   // Only what has been carried out is recorded, and it's all logged with this reading.
-  claim before Policy.record(_, decision, _) {
-    last Shedder.carry_out(_, carried_out) returned _ and carried_out == decision
-  }
+  claim before Policy.record(_, decision, _) { Shedder.carry_out(_, decision) returned _ }
 
   // A worker only counts as stopped without a SIGKILL if it's waiting, or has died.
   claim before Policy.mark_stopped(_, id) {
@@ -224,12 +225,11 @@ fn Shedder.react(edit self, now: MonotonicTime, reading: Reading?) -> Bool {
       or Workers.check(id) returned :killed
   }
 
-  claim after Shedder.carry_out(_, decision) returned :held | :ended {
-    Policy.mark_stopped(_, decision.worker.id) called
-  }
-
-  claim after Shedder.carry_out(_, decision) returned done {
-    Shedder.log_decision(_, decision.worker, done, reading) called
+  claim after Shedder.carry_out_next(_) returned steps {
+    every step in steps {
+      Shedder.log_decision(_, step.worker, step.done, reading) called
+        and (step.done is not :held | :ended or Policy.mark_stopped(_, step.worker.id) called)
+    }
   }
 
   // Unless the system refuses something, no worker that a threshold calls for is left running.
@@ -252,9 +252,9 @@ fn Shedder.react(edit self, now: MonotonicTime, reading: Reading?) -> Bool {
     invariant @policy.is_reacting(old @policy, now, reading)
     invariant are_known_paused_below(@policy.paused_workers(), unpaused)
 
-    done = {
+    steps = {
       @check_order(decision, unpaused)
-      @carry_out(decision)
+      @carry_out_next()
     } catch e {
       fields = @decision_fields(decision.worker, reading)
       if e is CannotStart { is_permanent: true, .. } {
@@ -267,10 +267,12 @@ fn Shedder.react(edit self, now: MonotonicTime, reading: Reading?) -> Bool {
       return false
     }
 
-    @policy.record(decision, Clock.monotonic())
-    if done is :held | :ended { @policy.mark_stopped(decision.worker.id) }
-    @log_decision(decision.worker, done, reading)
-    if done is :partly_paused { unpaused = less_important(unpaused, decision.worker) }
+    for Step { worker, done } in steps {
+      @policy.record(Decision { action: decision.action, worker }, Clock.monotonic())
+      if done is :held | :ended { @policy.mark_stopped(worker.id) }
+      @log_decision(worker, done, reading)
+      if done is :partly_paused | :pausing { unpaused = less_important(unpaused, worker) }
+    }
   }
 
   true
@@ -283,8 +285,28 @@ fn Shedder.check_order(self, decision: Decision, unpaused: Worker?) {
   }
 }
 
+// Carries out the next decisions, as far as the first that can't be. It only fails if it has done
+// nothing, since what's done has to be recorded, and then that one is next.
+fn Shedder.carry_out_next(self) -> List<Step> {
+  claim never uses Workers except [Shedder.carry_out, finish_pauses]
+
+  var steps = List<Step>()
+  for decision in @policy.next_decisions() {
+    done = @carry_out(decision) catch e {
+      if steps.is_empty() { fail e }
+      break
+    }
+
+    steps.push(Step { worker: decision.worker, done })
+  }
+
+  finish_pauses(edit steps)
+  steps
+}
+
+// A pause may only have been begun when this returns.
 fn Shedder.carry_out(self, decision: Decision) -> Done {
-  proved require @policy.next_decision() == decision
+  proved require @policy.next_decisions().has(decision)
 
   // It does what was decided, to that worker, and nothing else.
   claim before Workers.pause(id) { decision.action is :pause and id == decision.worker.id }
@@ -307,6 +329,7 @@ fn Shedder.carry_out(self, decision: Decision) -> Done {
     match decision.action {
       :pause => Workers.pause(decision.worker.id) returned :paused
         or (result is :partly_paused and Workers.pause returned :partly_paused)
+        or (result is :pausing and Workers.pause returned :pausing)
         or (result is :ended and Workers.pause(decision.worker.id) returned :ended)
         or (result is :held and @roster.is_waiting(decision.worker.id))
       :stop => Workers.kill returned _

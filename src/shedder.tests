@@ -299,6 +299,21 @@ test "a pause that fails is tried again before any more important worker is paus
   expect story_after_start() == "pause 1, pause 3, pause 0" and count_logged("postponed") == 1
 }
 
+test "a pause that fails holds back the rest of its priority, and those before it are logged" {
+  refusal = CannotSignal { signal: :stop, cause: :denied }
+  Workers.pause.answer_next(:pausing)
+  Workers.pause.answer_next(:failed(refusal))
+  Workers.pause.answer_next(:paused)
+  Workers.pause.answer_next(:failed(refusal))
+  _ = play(() => {
+    stall_for(1s, 30)
+    expect count_logged("paused") == 1 and count_logged("postponed") == 1
+    expect Workers.pause.calls.map(call => call.args.id) == [1, 3, 1, 3]
+    stall_for(1s, 30)
+    expect count_logged("paused") == 3
+  })
+}
+
 test "a resume that fails is tried again before any other" {
   Workers.resume.answer_next(:failed(CannotSignal { signal: :cont, cause: :other }))
   _ = play(() => {
@@ -391,8 +406,8 @@ test "a worker that's partly paused holds back no restore" {
 test "a pause that comes late, as on a machine that's thrashing, still gets its whole time to help" {
   Workers.pause_delay_ms = 3000
   _ = play(() => {
-    // Worker 1 is paused 3 seconds after the first high reading, so its 5 seconds end at 8.
-    stall_for(8s, 10)
+    // The two pauses are over 6 seconds after the first high reading, so the 5 seconds end at 11.
+    stall_for(11s, 10)
     expect story_after_start() == "pause 1, pause 3"
     stall_for(1s, 10)
     expect story_after_start() == "pause 1, pause 3, kill 1"

@@ -12,15 +12,31 @@ spec fn are_known_paused_below(workers: [Worker], unpaused: Worker?) -> Bool {
 }
 
 fn pause_worker(id: Size) -> Done {
+  match Workers.pause(id) {
+    :pausing => :pausing
+    :paused => :paused
+    :partly_paused => :partly_paused
+    :ended => :ended
+    :failed(problem) => fail problem
+    :timed_out | :canceled | :malformed => panic("nothing cancels a pause, or limits its time")
+  }
+}
+
+// Waits for the pauses among these steps all at once, so they take only as long as the slowest.
+fn finish_pauses(edit steps: List<Step>) {
+  claim never uses Workers except [Workers.pause]
+  claim before Workers.pause(id) {
+    any step in old steps { step.worker.id == id and step.done is :pausing }
+  }
+
   began = Clock.monotonic()
-  loop {
-    match Workers.pause(id) {
-      :pausing => _ = tasks.sleep(poll_interval(Clock.monotonic() - began))
-      :paused => return :paused
-      :partly_paused => return :partly_paused
-      :ended => return :ended
-      :failed(problem) => fail problem
-      :timed_out | :canceled | :malformed => panic("nothing cancels a pause, or limits its time")
+  while steps.any(step => step.done is :pausing) {
+    _ = tasks.sleep(poll_interval(Clock.monotonic() - began))
+    for edit step in steps {
+      if step.done is not :pausing { continue }
+
+      // It's too late to postpone this one, since those after it have been begun.
+      step.done = pause_worker(step.worker.id) catch _ { :partly_paused }
     }
   }
 }
@@ -40,13 +56,25 @@ fn Shedder.keep_paused(edit self, reading: Reading?) -> Worker? {
   // So it isn't stopped, which would use a step, however slow it is to die.
   claim after Workers.check(id) returned :killed { Policy.mark_stopped(_, id) called }
 
-  var unpaused: Worker? = none
+  var unpaused: Worker? = none, steps = List<Step>()
   for worker in @policy.paused_workers() {
-    match Workers.check(worker.id) {
-      :paused => {}
-      :killed => @policy.mark_stopped(worker.id)
-      else => if not @pause_again(worker, reading) { unpaused = less_important(unpaused, worker) }
+    found = Workers.check(worker.id)
+    if found is :killed { @policy.mark_stopped(worker.id) }
+    if found is :paused | :killed { continue }
+    done = pause_worker(worker.id) catch e {
+      fields = @decision_fields(worker, reading)
+      logging.error("postponed", fields + [("action", "pause"), ("reason", "{e}")])
+      unpaused = less_important(unpaused, worker)
+      continue
     }
+
+    steps.push(Step { worker, done })
+  }
+
+  finish_pauses(edit steps)
+  for step in steps {
+    logging.warn("paused again", @decision_fields(step.worker, reading))
+    if step.done is not :paused { unpaused = less_important(unpaused, step.worker) }
   }
 
   unpaused
@@ -54,18 +82,4 @@ fn Shedder.keep_paused(edit self, reading: Reading?) -> Worker? {
 
 fn less_important(first: Worker?, second: Worker) -> Worker {
   if first is some(worker) and worker.priority <= second.priority { worker } else { second }
-}
-
-// Returns true if the whole worker is paused.
-fn Shedder.pause_again(self, worker: Worker, reading: Reading?) -> Bool {
-  claim if result { Workers.pause(worker.id) returned :paused }
-
-  fields = @decision_fields(worker, reading)
-  done = pause_worker(worker.id) catch e {
-    logging.error("postponed", fields + [("action", "pause"), ("reason", "{e}")])
-    return false
-  }
-
-  logging.warn("paused again", fields)
-  done is :paused
 }
