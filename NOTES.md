@@ -22,6 +22,7 @@
 15. Without `retries`, no worker that ends by itself is started again, whatever its exit code.
 16. No config that's accepted makes the shedder panic.
 17. Unless it's too close to tell, a death counts by whether the worker was running or paused when it died, and not by when the shedder noticed.
+18. However many workers are due to be paused, a signal begins the shutdown within 3 seconds, without the remaining pauses.
 
 ## Other rules
 - A stop is SIGKILL, with no waking first, so a worker has to be safe to kill and to start again.
@@ -44,8 +45,9 @@
 - Over three seconds without a reading starts the wait for a restore again, but not the wait for a stop.
 - Pausing or stopping a worker covers all its descendants, even those in other process groups. Parents are paused before their children and resumed after them, so that a shell doesn't see its job stop.
 - A worker is wholly paused once every thread of its processes is found stopped, or unable to run before it takes its SIGSTOP. A process gets about 400 ms for that, and one that still runs is sent SIGCONT and SIGSTOP again meanwhile.
+- The workers of one priority are logged as `paused` once all their pauses are over, and their waits for a stop begin then.
 - A process that stops itself within 400 ms of being resumed, as `script` does, is woken again. That isn't done at shutdown, so it may then be killed without cleaning up.
-- Paused workers are checked once at each reading, even a rejected one, before any decision. So one that's woken from outside runs until the next reading. Pausing it again changes neither its turn nor its wait for a stop, and is logged without figures if the reading was rejected.
+- Paused workers are checked once at each reading, even a rejected one, before any decision. So one that's woken from outside runs until the next reading. Woken workers are all paused again together, whatever their priorities. Pausing one again changes neither its turn nor its wait for a stop, and is logged without figures if the reading was rejected.
 - A paused worker whose processes can't be listed or checked is paused again at each reading. While it can't be wholly paused, pausing a more important worker is postponed, but it can itself be stopped, and others can be restored.
 - If the worker that's next to be restored ends, is removed or can't be restarted, that counts as its turn, and the one behind it waits a step. The step after a stop is counted from its SIGKILL, and the step after a restore from its reading.
 - When a worker's first process ends, or the shedder is killed, the worker's other processes are killed. That's done by a keeper process, named stet-exec. If the keeper is itself killed, those outside the worker's process group are only killed if they're paused.

@@ -22,7 +22,15 @@ The shedding never waits for the log. While that can't take a record, as when a 
 
 If something else wakes a paused worker, the next reading pauses it again, and logs `paused again`. Checking for that takes 1 to 2% of a core for every 100 paused workers.
 
-Workers are paused one at a time, and each has to get a CPU before it can stop. On four cores, that takes about 4 seconds for 1,000 idle workers, or 6 for 100 that are all busy.
+Each process has to get a CPU before it can stop. The workers of one priority are paused together, and are then logged in order, but each priority waits for the one below it. On four cores, pausing takes about this long:
+
+| Workers | Of one priority | Each of its own |
+|-|-|-|
+| 1,000 idle | 0.2 s | 2 s |
+| 100 busy | 0.2 s | 4 s |
+| 100 busy under `nice -n 19`, beside four busy loops | 0.5 s | 22 s |
+
+No reading is taken meanwhile. A signal doesn't wait for the remaining pauses, and the workers whose pauses it cuts short are logged as `paused` and `woken`.
 
 ## The config
 [example.json](example.json) is a whole one.

@@ -49,12 +49,20 @@ fn Shedder.new(config: Config, now: MonotonicTime) -> Shedder {
   }
 }
 
+// Lets work that may take long give way to a signal, which is kept for the event loop to act on.
+pub type Shutdown { queue: read sockets.SignalQueue, signal: SignalKind? = none }
+
+fn Shutdown.is_due(edit self) -> Bool {
+  @signal = @signal else @queue.next(wait: 0s)
+  @signal is not none
+}
+
 // How a decision was carried out.
 table Done      | message: LogLine? {
   paused        | "paused"
   partly_paused | "paused"
-  pausing       | "paused"
-  ended         | none  // It died before its pause, and that's logged with its exit.
+  pausing       | "paused"  // It's only left so if a signal comes.
+  ended         | none      // It died before its pause, and that's logged with its exit.
   stopped       | "stopped"
   resumed       | "resumed"
   restarted     | "restarted"
@@ -151,23 +159,22 @@ fn Shedder.watch(edit self, paths: Paths, signals: sockets.SignalQueue) -> Bool 
     Shedder.reload,
   ]
 
-  var next_reading = Clock.monotonic()
+  var next_reading = Clock.monotonic(), shutdown = Shutdown { queue: signals }
   while @policy.has_workers() or paths.socket is not none {
-    var taken: SignalKind? = none
     if Clock.monotonic() >= next_reading {
       next_reading = Clock.monotonic() + reading_interval
-      reading = @take_reading(paths.pressure)
-      taken = @retry_workers(reading, signals)
+      reading = @take_reading(paths.pressure, edit shutdown)
+      @retry_workers(reading, edit shutdown)
     }
 
-    time_left = if taken is none { max(next_reading - Clock.monotonic(), 0s) } else { 0s }
+    time_left = if shutdown.is_due() { 0s } else { max(next_reading - Clock.monotonic(), 0s) }
     (_, received, call) = tasks.race(
       () => Workers.wait(),
       () => signals.next(wait: time_left),
       () => mailbox.receive(Requests),
     )
     while Workers.next_exit() is some(exit) { @handle_exit(exit) }
-    if (taken else received) is some(signal) {
+    if (shutdown.signal else received) is some(signal) {
       logging.info("shutting down", [("signal", "{signal.name}")])
       return true
     }
@@ -180,10 +187,10 @@ fn Shedder.watch(edit self, paths: Paths, signals: sockets.SignalQueue) -> Bool 
 
 fn read_pressure(file: Path) -> Reading { pressure.parse(regular_file.read_text(file)) }
 
-fn Shedder.take_reading(edit self, pressure_file: Path) -> Reading? {
+fn Shedder.take_reading(edit self, pressure_file: Path, edit shutdown: Shutdown) -> Reading? {
   // The figures that are acted on are the ones that were read, and none are made up or dropped.
   claim Shedder.react called
-  claim before Shedder.react(_, _, acted_on) {
+  claim before Shedder.react(_, _, acted_on, _) {
     if acted_on is some(figures) {
       pressure.parse returned figures
     } else {
@@ -196,13 +203,22 @@ fn Shedder.take_reading(edit self, pressure_file: Path) -> Reading? {
     none
   }
 
-  _ = @react(Clock.monotonic(), reading)
+  _ = @react(Clock.monotonic(), reading, edit shutdown)
   reading
 }
 
-// Carries out what a reading calls for. Returns false if a decision couldn't be carried out.
-fn Shedder.react(edit self, now: MonotonicTime, reading: Reading?) -> Bool {
-  claim result == not (Shedder.check_order failed _ or Shedder.carry_out_next failed _)
+// Carries out what a reading calls for. Returns false if a decision couldn't be carried out, or a
+// signal has come.
+fn Shedder.react(
+  edit self,
+  now: MonotonicTime,
+  reading: Reading?,
+  edit shutdown: Shutdown,
+) -> Bool {
+  claim result
+    == not (Shedder.check_order failed _
+      or Shedder.carry_out_next failed _
+      or last Shutdown.is_due returned true)
   claim never uses Workers except [Shedder.keep_paused, Shedder.carry_out_next]
 
   // No worker is shed unless each less important one is stopped, or its processes have been found
@@ -215,6 +231,10 @@ fn Shedder.react(edit self, now: MonotonicTime, reading: Reading?) -> Bool {
     }
   }
 
+  // Nothing is done to a worker without a look for a signal, so that never waits for many.
+  claim before Workers.pause(_) { last Shutdown.is_due returned false }
+  claim before Shedder.carry_out(_, _) { last Shutdown.is_due returned false }
+
   // Only what has been carried out is recorded, and it's all logged with this reading.
   claim before Policy.record(_, decision, _) { Shedder.carry_out(_, decision) returned _ }
 
@@ -225,7 +245,7 @@ fn Shedder.react(edit self, now: MonotonicTime, reading: Reading?) -> Bool {
       or Workers.check(id) returned :killed
   }
 
-  claim after Shedder.carry_out_next(_) returned steps {
+  claim after Shedder.carry_out_next(_, _) returned steps {
     every step in steps {
       Shedder.log_decision(_, step.worker, step.done, reading) called
         and (step.done is not :held | :ended or Policy.mark_stopped(_, step.worker.id) called)
@@ -246,15 +266,16 @@ fn Shedder.react(edit self, now: MonotonicTime, reading: Reading?) -> Bool {
   @policy.observe(now, reading)
 
   // The least important worker that's on record as paused, but may be running.
-  var unpaused = @keep_paused(reading)
-  while @policy.next_decision() is some(decision) {
+  var unpaused = @keep_paused(reading, edit shutdown)
+  while not shutdown.is_due() {
     // The decisions so far are ones that this reading calls for.
     invariant @policy.is_reacting(old @policy, now, reading)
     invariant are_known_paused_below(@policy.paused_workers(), unpaused)
 
+    decision = @policy.next_decision() else return true
     steps = {
       @check_order(decision, unpaused)
-      @carry_out_next()
+      @carry_out_next(edit shutdown)
     } catch e {
       fields = @decision_fields(decision.worker, reading)
       if e is CannotStart { is_permanent: true, .. } {
@@ -275,7 +296,7 @@ fn Shedder.react(edit self, now: MonotonicTime, reading: Reading?) -> Bool {
     }
   }
 
-  true
+  false
 }
 
 fn Shedder.check_order(self, decision: Decision, unpaused: Worker?) {
@@ -285,13 +306,14 @@ fn Shedder.check_order(self, decision: Decision, unpaused: Worker?) {
   }
 }
 
-// Carries out the next decisions, as far as the first that can't be. It only fails if it has done
-// nothing, since what's done has to be recorded, and then that one is next.
-fn Shedder.carry_out_next(self) -> List<Step> {
+// Carries out the next decisions, until one can't be or a signal comes. It only fails if it has
+// done nothing, since what's done has to be recorded, and then that one is next.
+fn Shedder.carry_out_next(self, edit shutdown: Shutdown) -> List<Step> {
   claim never uses Workers except [Shedder.carry_out, finish_pauses]
 
   var steps = List<Step>()
   for decision in @policy.next_decisions() {
+    if shutdown.is_due() { break }
     done = @carry_out(decision) catch e {
       if steps.is_empty() { fail e }
       break
@@ -300,7 +322,7 @@ fn Shedder.carry_out_next(self) -> List<Step> {
     steps.push(Step { worker: decision.worker, done })
   }
 
-  finish_pauses(edit steps)
+  finish_pauses(edit steps, edit shutdown)
   steps
 }
 

@@ -230,6 +230,7 @@ test "a paused worker that something else kills isn't stopped, and holds up no o
 }
 
 test "a paused worker that has lost a process uses no step, however slow it is to die" {
+  sim.set_max_delay(0ms)
   is_shut_down_first = each(false, true)
   outcome = play(() => {
     // It's found at the reading that would have stopped it.
@@ -351,6 +352,7 @@ test "a woken worker is paused again whatever the reading, and keeps its turn" {
 }
 
 test "a worker that keeps being woken is still stopped on time" {
+  sim.set_max_delay(0ms)
   _ = play(
     () => for _ in 0..6 {
       stall_for(1s, 10)
@@ -388,6 +390,7 @@ test "a worker that's partly paused holds back the more important ones, but not 
 }
 
 test "a worker that stays partly paused is stopped in time, and the shedding goes on" {
+  sim.set_max_delay(0ms)
   Workers.unlisted.add(1)
   _ = play(() => stall_for(7s, 30))
   expect story_after_start() == "pause 1, pause 3, {"pause 1, ".repeat(5)}kill 1, pause 0"
@@ -415,6 +418,7 @@ test "a pause that comes late, as on a machine that's thrashing, still gets its 
 }
 
 test "a stop that comes late still gets its whole step to help" {
+  sim.set_max_delay(0ms)
   _ = play(() => {
     stall_for(5s, 10)
 
@@ -453,6 +457,7 @@ test "a restart that's given up uses its turn, so the next worker comes back no 
 }
 
 test "a stopped worker isn't restarted while its last process is still there" {
+  sim.set_max_delay(0ms)
   Workers.ignores_kills = true
   _ = play(() => {
     stall_for(6s, 10)
@@ -671,7 +676,7 @@ test "runs in which workers end, in one or in both, can be compared" {
     both_read(start + 3s, 30, 60),
   ]
 
-  (lower, higher) = compare_runs(farm(), start, events) else panic("they weren't compared")
+  (lower, higher) = compare(farm(), start, events) else panic("they weren't compared")
   expect lower.paused_workers().map(worker => worker.id) == [1]
   expect higher.paused_workers().map(worker => worker.id) == [0, 2]
   expect higher.state_of(1) is :stopped
@@ -692,7 +697,7 @@ test "runs that accept the same reloads can be compared" {
     both_read(start + 2s, 0, 0),
   ]
 
-  (lower, higher) = compare_runs(farm(), start, events) else panic("they weren't compared")
+  (lower, higher) = compare(farm(), start, events) else panic("they weren't compared")
   expect lower.state_of(plan.added[0].id) is :running and higher.state_of(plan.added[0].id) is :held
   expect not lower.has_worker(1) and not higher.has_worker(1)
 }
@@ -709,7 +714,7 @@ test "runs in which a worker waits for its retry can be compared" {
     :retry_in_lower(Worker { id: 0, priority: 2 }),
   ]
 
-  (lower, higher) = compare_runs(config, start, events) else panic("they weren't compared")
+  (lower, higher) = compare(config, start, events) else panic("they weren't compared")
   expect lower.state_of(0) is :running and higher.state_of(0) is :stopped
 }
 
@@ -717,6 +722,13 @@ test "runs in which a worker waits for its retry can be compared" {
 fn start_farm() -> MonotonicTime {
   for id in 0..priorities.size { Workers.alive.add(id) }
   Clock.monotonic()
+}
+
+fn compare(config: Config, start: MonotonicTime, events: [Event]) -> (Policy, Policy)? {
+  sockets.receive_signals([:term], signals => {
+    var shutdown = Shutdown { queue: signals }
+    compare_runs(config, start, events, edit shutdown)
+  })
 }
 
 fn both_read(time: MonotonicTime, lower: Percent, higher: Percent) -> Event {

@@ -19,7 +19,12 @@ pub type Event =
 pub data ReadingPair { lower: Reading, higher: Reading }
 
 // Returns the two runs' policies, or none if the runs can't be compared.
-pub fn compare_runs(config: Config, start: MonotonicTime, events: [Event]) -> (Policy, Policy)? {
+pub fn compare_runs(
+  config: Config,
+  start: MonotonicTime,
+  events: [Event],
+  edit shutdown: Shutdown,
+) -> (Policy, Policy)? {
   proved require every event in events {
     if event is :reading(_, some(pair)) { thresholds.is_no_higher(pair.lower, pair.higher) }
   }
@@ -43,7 +48,11 @@ pub fn compare_runs(config: Config, start: MonotonicTime, events: [Event]) -> (P
         spec higher_before = higher.policy
 
         // The system may refuse a pause in one run alone, and no rule can make up for that.
-        if not (lower.react(time, pair?.lower) and higher.react(time, pair?.higher)) { return none }
+        if not (lower.react(time, pair?.lower, edit shutdown)
+            and higher.react(time, pair?.higher, edit shutdown)) {
+          return none
+        }
+
         proof policy.a_reading_keeps_the_lead(
           lower_before,
           higher_before,

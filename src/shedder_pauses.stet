@@ -22,8 +22,9 @@ fn pause_worker(id: Size) -> Done {
   }
 }
 
-// Waits for the pauses among these steps all at once, so they take only as long as the slowest.
-fn finish_pauses(edit steps: List<Step>) {
+// Waits for the pauses among these steps all at once, so they take only as long as the slowest. A
+// signal ends the wait.
+fn finish_pauses(edit steps: List<Step>, edit shutdown: Shutdown) {
   claim never uses Workers except [Workers.pause]
   claim before Workers.pause(id) {
     any step in old steps { step.worker.id == id and step.done is :pausing }
@@ -34,6 +35,7 @@ fn finish_pauses(edit steps: List<Step>) {
     _ = tasks.sleep(poll_interval(Clock.monotonic() - began))
     for edit step in steps {
       if step.done is not :pausing { continue }
+      if shutdown.is_due() { return }
 
       // It's too late to postpone this one, since those after it have been begun.
       step.done = pause_worker(step.worker.id) catch _ { :partly_paused }
@@ -46,7 +48,7 @@ fn poll_interval(time_so_far: Duration) -> Duration { (time_so_far / 8).clamp(10
 
 // Anyone can send a paused worker SIGCONT, so this checks each, and pauses it again if need be.
 // Returns the least important one that may still be running.
-fn Shedder.keep_paused(edit self, reading: Reading?) -> Worker? {
+fn Shedder.keep_paused(edit self, reading: Reading?, edit shutdown: Shutdown) -> Worker? {
   claim are_known_paused_below(@policy.paused_workers(), result)
   claim never uses Workers except [Workers.check, Workers.pause]
   claim before Workers.pause(id) {
@@ -58,6 +60,11 @@ fn Shedder.keep_paused(edit self, reading: Reading?) -> Worker? {
 
   var unpaused: Worker? = none, steps = List<Step>()
   for worker in @policy.paused_workers() {
+    if shutdown.is_due() {
+      unpaused = less_important(unpaused, worker)
+      continue
+    }
+
     found = Workers.check(worker.id)
     if found is :killed { @policy.mark_stopped(worker.id) }
     if found is :paused | :killed { continue }
@@ -71,7 +78,7 @@ fn Shedder.keep_paused(edit self, reading: Reading?) -> Worker? {
     steps.push(Step { worker, done })
   }
 
-  finish_pauses(edit steps)
+  finish_pauses(edit steps, edit shutdown)
   for step in steps {
     logging.warn("paused again", @decision_fields(step.worker, reading))
     if step.done is not :paused { unpaused = less_important(unpaused, step.worker) }

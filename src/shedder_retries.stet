@@ -1,12 +1,8 @@
 // How the event loop runs the workers that have failed again.
 part of shedder
 
-// Starts the retries that are due. If it finds that a signal has come, it stops and returns that.
-fn Shedder.retry_workers(
-  edit self,
-  reading: Reading?,
-  signals: sockets.SignalQueue,
-) -> SignalKind? {
+// Starts the retries that are due, until a signal comes.
+fn Shedder.retry_workers(edit self, reading: Reading?, edit shutdown: Shutdown) {
   claim never uses Workers except [Shedder.retry]
   claim before Shedder.retry(shedder, worker, _) {
     shedder.roster.waiting_since(worker.id) is some(failed_at)
@@ -24,11 +20,9 @@ fn Shedder.retry_workers(
 
     // Thousands may be due at once, and the rest mustn't hold up the next reading.
     if Clock.monotonic() - began >= reading_interval { break }
-    if signals.next(wait: 0s) is some(signal) { return signal }
+    if shutdown.is_due() { break }
     @retry(worker, reading)
   }
-
-  none
 }
 
 fn Shedder.is_retry_due(self, id: Size, now: MonotonicTime) -> Bool {
