@@ -52,7 +52,7 @@
 - If the worker that's next to be restored ends, is removed or can't be restarted, that counts as its turn, and the one behind it waits a step. The step after a stop is counted from its SIGKILL, and the step after a restore from its reading.
 - When a worker's first process ends, or the shedder is killed, the worker's other processes are killed. That's done by a keeper process, named stet-exec. If the keeper is itself killed, those outside the worker's process group are only killed if they're paused.
 - A paused worker that something else kills, such as the kernel's OOM killer, counts as stopped once that's found, which may be before it's logged as `killed while paused`. A removed one is logged as `exited` instead. That neither uses up nor begins a step, unless it comes between a reading's check and that reading's stop, and so is logged as `stopped`.
-- A worker that's found dead or dying at its turn to be paused isn't logged as `paused`. It counts as stopped until its last process has gone, and then its end is logged as any running worker's is. If a shutdown or its removal comes first, that's `exited`.
+- A worker that's found dead or dying at its turn to be paused isn't logged as `paused`. It counts as stopped until its last process has gone, and then its end is logged as any running worker's is. If it's removed first, that's `exited`.
 - A decision that can't be carried out is logged as `postponed`, and is tried again at each reading that still calls for it. Later decisions wait behind it, to keep the order.
 - A stopped worker isn't restarted until its last process has gone. If its program is missing or can't be run by then, it counts as failed, and the others go on.
 - Shutdown is the one exception to rule 5: paused workers are woken, most important first, to handle their SIGTERM. Stopped ones stay stopped.

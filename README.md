@@ -5,7 +5,7 @@ Runs your workers on a Linux host, and reads /proc/pressure/memory every second.
     stet build
     tmp/main example.json
 
-It runs until every worker has ended (unless it has `--control`), or until SIGTERM, SIGINT or SIGHUP. It exits with 0, with 1 if a worker failed, or with 2 if it couldn't begin. At shutdown it logs `woken` for each paused worker, and `exited`, with its `exit_code` or `signal`, for each worker that ends. Those exits don't count as failures.
+It runs until every worker has ended (unless it has `--control`), or until SIGTERM, SIGINT or SIGHUP. It exits with 0, with 1 if a worker failed, or with 2 if it couldn't begin. At shutdown it logs `woken` for each paused worker, and `exited`, with its `exit_code` or `signal`, for each worker that ends. Those exits don't count as failures. A death that had been found before then counts as usual.
 
 `--pressure FILE` reads another file, such as a cgroup's memory.pressure. So you can watch it work without running short of memory. This pauses two workers, and Ctrl-C ends it:
 

@@ -173,7 +173,12 @@ pub Crew is Workers {
   }
 
   fn ask_to_exit(edit self, id: Size) -> Workers.ask_to_exit {
-    if not @has_process(id) or @kill_if_broken(id) { return :gone }
+    if not @has_process(id) { return :gone }
+    if @kill_if_broken(id) {
+      @processes.stop(id)  // This limits the wait for one that's stuck.
+      return :gone
+    }
+
     if @shed.get(id) == :paused { @mark_woken(id) }
 
     // Whatever a signal fails to reach is killed after the grace period.

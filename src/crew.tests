@@ -394,7 +394,8 @@ test "a worker dies unwoken just if one of its processes is killed while it's pa
 
   expect Exec.signals.has(:kill) == is_killed
   if not is_killed { return }
-  expect Exec.signals == [:stop, :kill] and not Process.live_pids.any(is_left_paused)
+  expect Exec.signals[1..].all(signal => signal is :kill)
+    and not Process.live_pids.any(is_left_paused)
   expect not Process.sent_signals.any(sent => sent.what is :cont and not dead.has(sent.pid))
   _ = crew.wait()
   expect crew.next_exit() == Exit { id: 0, status: :killed(9), state: :paused }

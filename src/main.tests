@@ -258,6 +258,13 @@ test "a line without its total is never taken for low pressure" {
   expect events().count(event => event == "reading rejected") == 60
 }
 
+test "a worker that's found dying at its turn has failed, even if its exit comes in the shutdown" {
+  Exec.register("nightly", Script { steps: [:sleep(5s)], code: 3, ignores_signals: true })
+  Process.is_alive.answer_next(false)
+  expect play(() => stall_for(2s, 10)) == 1
+  expect story_after_start() == "shutting down, exited release, exited tests, failed nightly"
+}
+
 test "a SIGSTOP that's refused is logged, and sent again at the next reading" {
   Exec.signal.answer_next(:failed(:denied))
   _ = play(() => stall_for(2s, 30))

@@ -440,7 +440,11 @@ fn Shedder.handle_exit(edit self, exit: Exit) {
   if is_shed and exit.was_shed() {
     // It keeps its place, and is restarted in its turn.
     @policy.mark_stopped(exit.id)
-    @log_exit(exit)
+    if exit.state is :paused {
+      logging.warn("killed while paused", fields)
+    } else {
+      logging.info("exited", fields)
+    }
   } else if exit.status is :exited(0) {
     @policy.forget(exit.id)
     @roster.set_standing(exit.id, :finished)
@@ -461,24 +465,27 @@ fn Shedder.give_up_on(edit self, id: Size, fields: [Field]) {
   logging.error("failed", fields)
 }
 
-fn Shedder.shut_down(self) {
+fn Shedder.shut_down(edit self) {
+  // Their exits may be slow to come, but they're no doing of the shutdown's.
+  var already_dead = Set<Size>()
   for id in @policy.most_important_first() {
-    is_asked = Workers.ask_to_exit(id) is :asked
-    if is_asked and @policy.state_of(id) is :paused { logging.info("woken", @worker_fields(id)) }
+    state = @policy.state_of(id)
+    if Workers.ask_to_exit(id) is :gone or state is :stopped {
+      already_dead.add(id)
+    } else if state is :paused {
+      logging.info("woken", @worker_fields(id))
+    }
   }
 
   while not Workers.have_all_exited() {
     _ = Workers.wait()
-    while Workers.next_exit() is some(exit) { @log_exit(exit) }
-  }
-}
-
-// Logs an exit that's neither a finish nor a failure.
-fn Shedder.log_exit(self, exit: Exit) {
-  if exit.was_shed() and exit.state is :paused and not @roster.is_leaving(exit.id) {
-    logging.warn("killed while paused", @exit_fields(exit))
-  } else {
-    logging.info("exited", @exit_fields(exit))
+    while Workers.next_exit() is some(exit) {
+      if already_dead.has(exit.id) {
+        @handle_exit(exit)
+      } else {
+        logging.info("exited", @exit_fields(exit))
+      }
+    }
   }
 }
 

@@ -151,7 +151,7 @@ FakeWorkers is Workers {
     if not @alive.has(id) { return :gone }
     if @shed.has(id) and not @killed.has(id) { @woken_to_exit.push(id) }
     @shed.swap_remove(id)
-    @end(id, if id == 0 { :killed(9) } else { :exited(id) })
+    @end(id, if id == 0 or @killed.has(id) { :killed(9) } else { :exited(id) })
     :asked
   }
 
