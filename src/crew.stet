@@ -99,8 +99,11 @@ pub Crew is Workers {
     // A signal that has been sent may not have worked, so this goes by what's found afterward.
     claim if result is :paused { last Crew.look(_, id) returned :paused | :killed }
 
-    var progress = @pausing.swap_remove(id)
-      else Progress { died_running: not @shed.has(id) and @has_died(id) }
+    var progress = @pausing.swap_remove(id) else {
+      @out_of_reach.swap_remove(id)
+      Progress { died_running: not @shed.has(id) and @has_died(id) }
+    }
+
     is_done = @pause_processes(id, edit progress) catch e {
       logging.warn("can't list its processes", [("worker", "{@names[id]}"), ("reason", "{e}")])
       progress.is_each_signaled = false

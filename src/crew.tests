@@ -324,6 +324,14 @@ test "a descendant that couldn't be paused is tried again, unless that was denie
   expect crew.is_found_paused() == (cause is :denied)
 }
 
+test "a descendant that was out of reach is checked again once a pause has reached it" {
+  var crew = started_crew()
+  fail_to_pause_21(:denied)
+  for _ in 0..2 { expect crew.pause_and_wait() is :paused }
+  show_state(21, "R (running)")
+  expect not crew.is_found_paused()
+}
+
 test "a worker isn't taken to be paused while its processes can't all be listed" {
   var crew = started_crew()
   expect crew.pause_and_wait() is :paused
