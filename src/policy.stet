@@ -332,6 +332,8 @@ pub fn Policy.record(edit self, decision: Decision, done_at: MonotonicTime) {
   // So a stop can only put off a pause once in each reading.
   claim if decision.action is :stop { @next_decision()?.action != :stop }
 
+  claim if decision.action is :pause { @is_shed(decision.worker.id) }
+  claim @is_still_reacting(old self)
   claim @history == old @history and @now == old @now
   claim every at, entry in @entries {
     entry.is_stopped
@@ -416,7 +418,10 @@ pub spec fn Policy.has_marked_stopped(self, before: Policy, id: Size) -> Bool {
 pub fn Policy.mark_stopped(edit self, id: Size) {
   proved require @is_shed(id)
 
-  claim @has_marked_stopped(old self, id)
+  claim @has_marked_stopped(old self, id) and @is_still_reacting(old self)
+  claim every worker in @paused_workers() {
+    worker.id != id and (old self).paused_workers().has(worker)
+  }
 
   @entries[@position_of(id)].is_stopped = true
 }

@@ -33,6 +33,18 @@ pub spec fn Policy.is_reacting(
     }
 }
 
+// True if whatever reaction was under way at `earlier` still is.
+pub spec fn Policy.is_still_reacting(self, earlier: Policy) -> Bool {
+  opaque
+  every before: Policy {
+    every now: MonotonicTime {
+      every reading: Reading? {
+        if earlier.is_reacting(before, now, reading) { @is_reacting(before, now, reading) }
+      }
+    }
+  }
+}
+
 // No pause or restore is left to make.
 pub spec fn Policy.is_settled(self) -> Bool {
   (every at in @shed..@entries.size { not @calls_for_shedding(@entries[at].worker) })

@@ -71,7 +71,7 @@ table Done      | message: LogLine? {
   released      | "released"
 }
 
-data Step { worker: Worker, done: Done }
+data Step { action: policy.Action, worker: Worker, done: Done }
 
 // A worker is due to be shed, but a less important one isn't known to be paused.
 data MayStillRun { name: Text }
@@ -207,6 +207,16 @@ fn Shedder.take_reading(edit self, pressure_file: Path, edit shutdown: Shutdown)
   reading
 }
 
+spec fn Step.fits(self) -> Bool {
+  (@action is :pause) == (@done is :pausing | :paused | :partly_paused | :ended | :held)
+}
+
+// True if the step has been logged, and its worker counts as stopped if it has no live process.
+spec fn Step.is_accounted_for(self, reading: Reading?) -> Bool {
+  Shedder.log_decision(_, @worker, @done, reading) called
+    and (@done is not :held | :ended or Policy.mark_stopped(_, @worker.id) called)
+}
+
 // Carries out what a reading calls for. Returns false if a decision couldn't be carried out, or a
 // signal has come.
 fn Shedder.react(
@@ -246,10 +256,7 @@ fn Shedder.react(
   }
 
   claim after Shedder.carry_out_next(_, _) returned steps {
-    every step in steps {
-      Shedder.log_decision(_, step.worker, step.done, reading) called
-        and (step.done is not :held | :ended or Policy.mark_stopped(_, step.worker.id) called)
-    }
+    every step in steps { step.is_accounted_for(reading) }
   }
 
   // Unless the system refuses something, no worker that a threshold calls for is left running.
@@ -271,6 +278,9 @@ fn Shedder.react(
     // The decisions so far are ones that this reading calls for.
     invariant @policy.is_reacting(old @policy, now, reading)
     invariant are_known_paused_below(@policy.paused_workers(), unpaused)
+    invariant after Shedder.carry_out_next(_, _) returned earlier {
+      every step in earlier { step.is_accounted_for(reading) }
+    }
 
     decision = @policy.next_decision() else return true
     steps = {
@@ -288,15 +298,48 @@ fn Shedder.react(
       return false
     }
 
-    for Step { worker, done } in steps {
-      @policy.record(Decision { action: decision.action, worker }, Clock.monotonic())
-      if done is :held | :ended { @policy.mark_stopped(worker.id) }
-      @log_decision(worker, done, reading)
-      if done is :partly_paused | :pausing { unpaused = less_important(unpaused, worker) }
+    prove every step in steps { step.done is not :paused or is_known_paused(step.worker.id) }
+    prove are_known_paused_below(@policy.paused_workers(), unpaused)
+    @record(steps, reading)
+    prove every worker in @policy.paused_workers() {
+      is_known_paused(worker.id)
+        or (unpaused is some(first) and first.priority <= worker.priority)
+        or any step in steps {
+          step.worker == worker and step.done is :partly_paused | :pausing
+        }
     }
+
+    unpaused = least_important_unpaused(unpaused, steps)
   }
 
   false
+}
+
+fn Shedder.record(edit self, steps: [Step], reading: Reading?) {
+  proved require every step in steps { step.fits() }
+
+  claim @policy.is_still_reacting(old @policy)
+  claim every step in steps { step.is_accounted_for(reading) }
+  claim @has_only_paused(old self, steps)
+
+  for at, Step { action, worker, done } in steps {
+    invariant @policy.is_still_reacting(old @policy)
+    invariant @has_only_paused(old self, steps)
+    invariant every step in steps[..at] { step.is_accounted_for(reading) }
+
+    @policy.record(Decision { action, worker }, Clock.monotonic())
+    if done is :held | :ended { @policy.mark_stopped(worker.id) }
+    @log_decision(worker, done, reading)
+  }
+}
+
+// True if each worker that has been paused since `before` was paused by one of these steps.
+spec fn Shedder.has_only_paused(self, before: Shedder, steps: [Step]) -> Bool {
+  every worker in @policy.paused_workers() {
+    before.policy.paused_workers().has(worker) or any step in steps {
+      step.worker == worker and step.done is :paused | :partly_paused | :pausing
+    }
+  }
 }
 
 fn Shedder.check_order(self, decision: Decision, unpaused: Worker?) {
@@ -306,23 +349,51 @@ fn Shedder.check_order(self, decision: Decision, unpaused: Worker?) {
   }
 }
 
+spec fn Shedder.has_carried_out(self, step: Step) -> Bool {
+  Shedder.carry_out(_, Decision { action: step.action, worker: step.worker }) returned _
+    and (step.done is not :held or @roster.is_waiting(step.worker.id))
+    and step.is_borne_out()
+}
+
 // Carries out the next decisions, until one can't be or a signal comes. It only fails if it has
 // done nothing, since what's done has to be recorded, and then that one is next.
 fn Shedder.carry_out_next(self, edit shutdown: Shutdown) -> List<Step> {
   claim never uses Workers except [Shedder.carry_out, finish_pauses]
 
+  // It returns a step for each decision that was carried out, and for no other.
+  claim every Shedder.carry_out(_, decision) returned _ {
+    succeeds and any step in result { step.worker == decision.worker }
+  }
+
+  claim if succeeds {
+    every step in result { @has_carried_out(step) }
+  }
+
+  claim if succeeds {
+    every step in result { step.fits() }
+  }
+
   var steps = List<Step>()
   for decision in @policy.next_decisions() {
+    invariant every step in steps { @has_carried_out(step) }
+    invariant every Shedder.carry_out(_, earlier) returned _ {
+      any step in steps { step.worker == earlier.worker }
+    }
+
     if shutdown.is_due() { break }
     done = @carry_out(decision) catch e {
       if steps.is_empty() { fail e }
       break
     }
 
-    steps.push(Step { worker: decision.worker, done })
+    step = Step { action: decision.action, worker: decision.worker, done }
+    prove @has_carried_out(step)
+    steps.push(step)
   }
 
+  spec begun = steps
   finish_pauses(edit steps, edit shutdown)
+  prove every at, step in begun { steps[at].worker == step.worker }
   steps
 }
 

@@ -11,6 +11,12 @@ spec fn are_known_paused_below(workers: [Worker], unpaused: Worker?) -> Bool {
   }
 }
 
+// True unless the step says more of a pause than the port did.
+spec fn Step.is_borne_out(self) -> Bool {
+  (@done is not :paused or Workers.pause(@worker.id) returned :paused)
+    and (@done is not :ended or Workers.pause(@worker.id) returned :ended)
+}
+
 fn pause_worker(id: Size) -> Done {
   match Workers.pause(id) {
     :pausing => :pausing
@@ -28,6 +34,16 @@ fn finish_pauses(edit steps: List<Step>, edit shutdown: Shutdown) {
   claim never uses Workers except [Workers.pause]
   claim before Workers.pause(id) {
     any step in old steps { step.worker.id == id and step.done is :pausing }
+  }
+
+  claim steps.size == (old steps).size
+  claim every at, step in steps {
+    before = (old steps)[at]
+    step == before
+      or (step.worker == before.worker
+        and before.done is :pausing
+        and step.done is :paused | :partly_paused | :ended
+        and step.is_borne_out())
   }
 
   began = Clock.monotonic()
@@ -50,43 +66,112 @@ fn poll_interval(time_so_far: Duration) -> Duration { (time_so_far / 8).clamp(10
 // Returns the least important one that may still be running.
 fn Shedder.keep_paused(edit self, reading: Reading?, edit shutdown: Shutdown) -> Worker? {
   claim are_known_paused_below(@policy.paused_workers(), result)
+  claim @policy.is_still_reacting(old @policy)
   claim never uses Workers except [Workers.check, Workers.pause]
   claim before Workers.pause(id) {
     any worker in (old @policy).paused_workers() { worker.id == id }
   }
 
-  // So it isn't stopped, which would use a step, however slow it is to die.
+  // So one that has been killed isn't stopped, which would use a step, however slow it is to die.
   claim after Workers.check(id) returned :killed { Policy.mark_stopped(_, id) called }
 
-  var unpaused: Worker? = none, steps = List<Step>()
-  for worker in @policy.paused_workers() {
-    if shutdown.is_due() {
-      unpaused = less_important(unpaused, worker)
-      continue
+  Findings { woken, killed } = check_workers(@policy.paused_workers(), edit shutdown)
+  for at, worker in killed {
+    invariant every other in killed[..at] { Policy.mark_stopped(_, other.id) called }
+    invariant every other in @policy.paused_workers() {
+      (old @policy).paused_workers().has(other) and not killed[..at].has(other)
     }
 
-    found = Workers.check(worker.id)
-    if found is :killed { @policy.mark_stopped(worker.id) }
-    if found is :paused | :killed { continue }
+    invariant @policy.is_still_reacting(old @policy)
+    invariant every other in killed { @policy.is_shed(other.id) }
+
+    @policy.mark_stopped(worker.id)
+  }
+
+  @pause_again(woken, reading, edit shutdown)
+}
+
+data Findings { woken: List<Worker> = [], killed: List<Worker> = [] }
+
+// Any that a signal leaves unchecked may have been woken.
+fn check_workers(paused: [Worker], edit shutdown: Shutdown) -> Findings {
+  claim every worker in result.woken + result.killed { paused.has(worker) }
+  claim every worker in result.killed { Workers.check(worker.id) returned :killed }
+  claim every Workers.check(id) returned found {
+    found is not :killed or any worker in result.killed { worker.id == id }
+  }
+
+  claim every worker in paused {
+    result.woken.has(worker)
+      or result.killed.has(worker)
+      or Workers.check(worker.id) returned :paused
+  }
+
+  var findings = Findings {}
+  for worker in paused {
+    found: Workers.check = if shutdown.is_due() { :running } else { Workers.check(worker.id) }
+    match found {
+      :paused => {}
+      :killed => findings.killed.push(worker)
+      else => findings.woken.push(worker)
+    }
+  }
+
+  findings
+}
+
+// Returns the least important of these workers that isn't wholly paused.
+fn Shedder.pause_again(
+  self,
+  woken: [Worker],
+  reading: Reading?,
+  edit shutdown: Shutdown,
+) -> Worker? {
+  claim are_known_paused_below(woken, result)
+  claim before Workers.pause(id) {
+    any worker in woken { worker.id == id }
+  }
+
+  var steps = List<Step>()
+  for worker in woken {
+    invariant every step in steps { woken.has(step.worker) and step.is_borne_out() }
+
+    if shutdown.is_due() { break }
     done = pause_worker(worker.id) catch e {
       fields = @decision_fields(worker, reading)
       logging.error("postponed", fields + [("action", "pause"), ("reason", "{e}")])
-      unpaused = less_important(unpaused, worker)
       continue
     }
 
-    steps.push(Step { worker, done })
+    steps.push(Step { action: :pause, worker, done })
   }
 
   finish_pauses(edit steps, edit shutdown)
+  var wholly_paused = Set<Size>()
   for step in steps {
+    invariant every id in wholly_paused { Workers.pause(id) returned :paused }
+
     logging.warn("paused again", @decision_fields(step.worker, reading))
-    if step.done is not :paused { unpaused = less_important(unpaused, step.worker) }
+    if step.done is :paused { wholly_paused.add(step.worker.id) }
   }
 
-  unpaused
+  woken.filter(worker => not wholly_paused.has(worker.id)).min_by(worker => worker.priority)
 }
 
-fn less_important(first: Worker?, second: Worker) -> Worker {
-  if first is some(worker) and worker.priority <= second.priority { worker } else { second }
+// Returns the least important of `earlier` and the workers that these steps may have left running.
+fn least_important_unpaused(earlier: Worker?, steps: [Step]) -> Worker? {
+  claim if earlier is some(worker) { result is some(first) and first.priority <= worker.priority }
+  claim every step in steps {
+    if step.done is :partly_paused | :pausing {
+      result is some(first) and first.priority <= step.worker.priority
+    }
+  }
+
+  var least = earlier
+  for Step { worker, done, .. } in steps {
+    is_lower = not (least is some(other) and other.priority <= worker.priority)
+    if done is :partly_paused | :pausing and is_lower { least = worker }
+  }
+
+  least
 }
