@@ -71,6 +71,7 @@ table Done      | message: LogLine? {
   released      | "released"
 }
 
+// A decision that has been carried out.
 data Step { action: policy.Action, worker: Worker, done: Done }
 
 // A worker is due to be shed, but a less important one isn't known to be paused.
@@ -207,6 +208,7 @@ fn Shedder.take_reading(edit self, pressure_file: Path, edit shutdown: Shutdown)
   reading
 }
 
+// True if what was done is a pause's outcome just when a pause was decided.
 spec fn Step.fits(self) -> Bool {
   (@action is :pause) == (@done is :pausing | :paused | :partly_paused | :ended | :held)
 }
@@ -322,10 +324,8 @@ fn Shedder.record(edit self, steps: [Step], reading: Reading?) {
   claim every step in steps { step.is_accounted_for(reading) }
   claim @has_only_paused(old self, steps)
 
-  for at, Step { action, worker, done } in steps {
-    invariant @policy.is_still_reacting(old @policy)
+  for Step { action, worker, done } in steps {
     invariant @has_only_paused(old self, steps)
-    invariant every step in steps[..at] { step.is_accounted_for(reading) }
 
     @policy.record(Decision { action, worker }, Clock.monotonic())
     if done is :held | :ended { @policy.mark_stopped(worker.id) }
@@ -375,6 +375,7 @@ fn Shedder.carry_out_next(self, edit shutdown: Shutdown) -> List<Step> {
 
   var steps = List<Step>()
   for decision in @policy.next_decisions() {
+    invariant every step in steps { step.fits() }  // This makes the proof much quicker.
     invariant every step in steps { @has_carried_out(step) }
     invariant every Shedder.carry_out(_, earlier) returned _ {
       any step in steps { step.worker == earlier.worker }
