@@ -1,4 +1,6 @@
 // Provides the port Workers with real child processes.
+part crew_children
+
 import children { Children }
 import exec
 import logging
@@ -12,7 +14,7 @@ import ./workers { CannotSignal, CannotStart, Exit, Workers }
 
 pub type Crew {
   grace: Duration,
-  processes: Children<Size>,
+  processes: ChildSets,
   // Each worker that has a process.
   names: Map<Size, Text> = Map(),
   // Each worker that was alive when it was paused or stopped, and hasn't been woken since.
@@ -76,16 +78,14 @@ pub fn check_file_limit(worker_count: Size) {
 }
 
 // `grace` is how long a worker gets to exit once it's asked to.
-pub fn Crew.new(grace: Duration) -> Crew {
-  Crew { grace, processes: Children<Size>.new(max_queued_bytes: 0) }
-}
+pub fn Crew.new(grace: Duration) -> Crew { Crew { grace, processes: ChildSets.new() } }
 
 pub Crew is Workers {
   fn start(edit self, id: Size, worker: WorkerConfig) -> Workers.start {
     child = start_process(worker) catch e { return :failed(e) }
 
     // A child's own grace period can't be changed later, so its time limit serves as that.
-    if not @processes.add(id, :started(child), stop: exec.StopOptions { grace: 0s }) {
+    if not @processes.add(id, child, stop: exec.StopOptions { grace: 0s }) {
       panic("a worker is only started when it has no process")
     }
 

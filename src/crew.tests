@@ -153,6 +153,44 @@ test "the longest grace period is honored, however long the machine has been up"
   expect crew.next_exit()?.status == :exited(0)
 }
 
+const scattered_ids: List<Size> = [5000, 0, 1_000_000, 200, 1]
+
+// Their workers end a second apart.
+fn scattered_crew() -> Crew {
+  var crew = Crew.new(1s)
+  for at, id in scattered_ids {
+    Exec.register("job{id}", Script { steps: [:sleep(1s * (at + 1))] })
+    worker = WorkerConfig { name: "job", priority: 1, command: ["job{id}"] }
+    expect crew.start(id, worker) is :started
+  }
+
+  crew
+}
+
+test "each exit is reported as it comes, however far apart the workers' ids are" {
+  var crew = scattered_crew()
+  for id in scattered_ids {
+    expect not crew.have_all_exited() and crew.wait() is :woke
+    expect crew.next_exit()?.id == id and crew.next_exit() is none
+  }
+
+  expect crew.have_all_exited()
+}
+
+test "one wait finds every exit so far, even if it's canceled from the start" {
+  // With the fakes' usual delay, the last poll of even a single set finds nothing.
+  sim.set_max_delay(0ms)
+  var crew = scattered_crew()
+  _ = tasks.sleep(1m)
+  if each(true, false) {
+    _ = tasks.race(() => crew.wait(), () => {})
+  } else {
+    _ = crew.wait()
+  }
+
+  for _ in scattered_ids { expect crew.next_exit() is not none }
+}
+
 test "a worker that's asked to exit again is woken, but gets no second SIGTERM and no more time" {
   var crew = started_crew(ignores_signals: true)
   expect crew.ask_to_exit(0) is :asked

@@ -327,6 +327,7 @@ fn Shedder.record(edit self, steps: [Step], reading: Reading?) {
   for Step { action, worker, done } in steps {
     invariant @has_only_paused(old self, steps)
 
+    // allow(slow-guard): Making the decision takes as long.
     @policy.record(Decision { action, worker }, Clock.monotonic())
     if done is :held | :ended { @policy.mark_stopped(worker.id) }
     @log_decision(worker, done, reading)

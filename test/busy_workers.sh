@@ -1,5 +1,6 @@
 #!/bin/sh
-# Pauses a hundred busy workers that are slow to get a CPU. The times are for four cores.
+# Pauses a hundred busy workers that are slow to get a CPU, and thousands of idle ones. The times are
+# for four cores.
 set -eu
 . "$(dirname "$0")/control_helpers.sh"
 restore_after=2 stop_after=600 up_to=200
@@ -58,10 +59,27 @@ stops_pausing_at_a_signal() {
   expect_equal "$(process_states ./*.pid 2> /dev/null)" ""
 }
 
+has_logged_all() { [ "$(records_of "$1" | wc -l)" = $count ]; }
+
+shuts_down_just_after_pausing_thousands() {
+  count=4000 limit=$(ulimit -Hn)
+  [ "$limit" = unlimited ] || [ "$limit" -gt $((count * 4)) ] || count=$((limit / 4))
+  start_shedder "$(seq -f '{"name": "%g", "priority": 1, "command": ["sleep", "300"]}' -s , $count)"
+  await has_logged_all started
+  stall 50
+  await has_logged_all paused
+  kill $shedder
+  within 3 await has_logged "shutting down"
+  wait $shedder || fail "the exit code was $?"
+  expect_equal "$(workers_that_were paused)" "$(seq $count)"
+  has_logged_all woken && has_logged_all exited || fail "not every worker was woken and has exited"
+}
+
 # One at a time, since each takes the whole machine.
 code=0
-(play pauses_equals_together) &
-wait $! || code=1
-(play stops_pausing_at_a_signal) &
-wait $! || code=1
+for scene in pauses_equals_together stops_pausing_at_a_signal \
+  shuts_down_just_after_pausing_thousands; do
+  (play $scene) &
+  wait $! || code=1
+done
 exit $code
