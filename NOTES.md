@@ -1,8 +1,7 @@
 # Notes
 
 ## Open questions about the spec
-- **Does a retry wait for the pressure?** The ticket doesn't say, but to start a worker while a more important one is shed would break rule 3. So here a waiting worker is shed at its place in the order, and isn't retried until it has had its turn among the restores, however long that takes. One that isn't shed is retried on time, even if pressure isn't low, so rule 5 doesn't reach it.
-- **Does a reload that lowers `retries` cancel a retry that's already been promised?** Here it doesn't, since `retries` applies from the next failure. So rule 13 goes by the `retries` that was in force at the failure.
+- **Is a worker that something else has woken running or paused, if it dies before it's paused again?** Here a SIGKILL counts as a kill while paused, since the waking can't be seen afterward. Any other end, such as a crash or SIGTERM followed by SIGCONT, counts as a running worker's.
 
 ## Rules that must always hold
 1. A pressure line that lacks an average or its total is rejected, and never read as zero.
@@ -17,7 +16,7 @@
 10. A reload takes effect whole or not at all, and itself never signals or restarts a worker that it doesn't remove.
 11. No reload starts a worker while a more important one is shed, or brings one back before pressure has been low for the whole hold time. A worker that's removed and later listed again is a new one, even if it was shed.
 12. No client of the control socket, however slow, delays the shedding, and no other user but root can use that socket.
-13. No worker is retried sooner than `retry_after_seconds` after it failed, or more often than its `retries` allows.
+13. No worker is retried sooner than `retry_after_seconds` after it failed, or more often than the `retries` in force at that failure allows.
 14. No worker is retried while it or a more important one is shed, or once it's been removed or the shedder has been signaled.
 15. Without `retries`, no worker that ends by itself is started again, whatever its exit code.
 16. No config that's accepted makes the shedder panic.
@@ -71,5 +70,7 @@
 - A waiting worker that a threshold calls for shedding is logged as `held`, and counts as stopped, though `--status` still shows it as waiting. So does one whose failure is only seen after its turn to be shed, without that record. Its turn among the restores is logged as `released`, and takes a step. If its wait isn't over by then, the workers behind it don't wait for that.
 - Retries are made just after a reading, even a rejected one, most important first. None is made for a worker that the reading calls for shedding. Those that haven't been started within a second wait for the next reading.
 - A retry that can't be started because the machine is short of something is `postponed` to the next reading. That uses up no further retry, and holds up no other worker.
+- A waiting worker that isn't shed is retried on time, even if pressure isn't low.
+- A reload that lowers `retries` doesn't cancel a retry that's already been promised.
 - A worker's used retries are never given back, however long it has run since. One that's removed and listed again has used none.
 - A reload may change a waiting worker's priority as it may a running one's, and its wait goes on. That's refused if it's held, as for any shed worker.

@@ -95,24 +95,27 @@ No reading is taken during a reload, which needs about 1.5 seconds for every 1,0
 ## What's proved
 These rules go by the shedder's own record of each worker, and by what each exit says the worker was doing when it died. Finding that out is only tested.
 
-A worker is *shed* if it's paused, stopped or held. It counts as stopped once its SIGKILL has been sent, it's been found dead while it's shed, it's held, or it's both shed and waiting for a retry. A decision *goes through* unless it's logged as `postponed`, or as `failed` for a program that can't be run.
+A worker is *shed* if it's paused, stopped or held. It counts as stopped once its SIGKILL has been sent, it's been found dead while it's shed, it's held, or it's both shed and waiting for a retry. A decision *goes through* unless it's logged as `postponed`, or as `failed` for a program that can't be run, or a signal cuts its reading short.
 
 **Readings**
 - A reading is accepted exactly when it has one `some` and one `full` line, each with its three averages and its total once, and in range. The values that are written there are the ones acted on. None is ever a default.
+- The figures, and a reload's config, are only read from a file that was found to be a regular one once it was open.
 
 **Shedding and restoring**
 - Higher figures never leave fewer workers shed: of two runs, every worker that's shed in the lower is shed in the higher. The runs have to share their config, reloads, reading times and rejected readings, and every decision has to go through. No worker may end sooner in the higher run, as one does that's removed while it's shed or waiting there alone.
 - If a reading's decisions go through, it leaves no worker running that a threshold calls for shedding. A running worker is only paused if a threshold calls for that.
 - No worker is paused or stopped unless each one of lower priority has ended, counts as stopped, or has been found or made paused at that same reading. Pausing a woken worker again doesn't wait for the others.
-- Every pause is checked: it only counts as whole if a look at the worker's processes afterward finds none running. The look itself is only tested, and leaves out descendants that may not be signaled.
+- Every pause is checked: it only counts as whole if a look at the worker's processes afterward finds none running, or finds one killed. The look itself is only tested, and leaves out descendants that may not be signaled.
+- The shedder looks for a signal before each decision and each step of a pause, and makes neither if it finds one. How long a step takes is only tested.
 - A worker is only stopped once it has been paused for `stop_after_seconds`, and every reading for that long has called for shedding it.
 - A worker is only restored after a run of low readings that spans the hold time, with none rejected, no gap of over three seconds, and no change of the thresholds.
 - The worker that's restored is always the last to have been shed, of those that still are. A held worker counts as shed at its place in the order.
-- Between the start and shutdown, nothing is done to a worker but what was decided, pausing it again, retrying it, and what a reload does. A decision only counts once it has been carried out, and each one that's carried out gets a record in the log's queue.
+- Between the start and shutdown, nothing is done to a worker but what was decided, checking it (which kills the rest of one that has lost a process), pausing it again, retrying it, and what a reload does. A decision only counts once it has been carried out, and each one that's carried out gets a record in the log's queue, unless it's the pause of a worker that had died.
 
 **Exits and retries**
 - A listed worker that fails while it runs, or by anything but SIGKILL, uses a retry or has failed, even if its turn to be shed has come since.
 - A worker that gets SIGKILL while it's shed keeps its place and counts as stopped. Its death neither uses up nor begins a step.
+- A worker that a reading's check finds killed counts as stopped from then on, even before its exit comes.
 - A worker that's given a retry keeps its place too. Any other that ends loses its place, and a removed one is never restarted.
 - A worker is only retried if it's listed and waiting, and the `retry_after_seconds` in force have passed since its failure was seen. The retry has its current command, and ends the wait. No restore starts a waiting worker.
 - Each wait uses up one retry, and only begins if the worker has one left. An exit with 0, a SIGKILL while it's shed and a removed worker's exit use none. That nothing else cuts a wait short or gives a retry back is only tested.
@@ -132,6 +135,9 @@ A worker is *shed* if it's paused, stopped or held. It counts as stopped once it
 
 ## What's only tested
 - The rest of what's behind the port in src/workers.stet: the signals, finding a worker's descendants, telling whether they still run, exits, restarts and shutdown. The scripts in test/ use real processes, but made-up figures, and one needs a C compiler. A process that can't be signaled, a failure to list processes, a keeper that's killed, and processes that exit while they're counted are only tested with fakes.
+- Whether a worker was running or paused when it died, and whether one of its processes has been killed. Generated deaths are tried on fakes, and the scripts kill real processes.
+- That the workers of one priority are paused together, and how soon a signal is acted on. Generated farms are tried on a model of the kernel, and a script uses real busy workers.
+- That no accepted config causes a panic. The shedder is run under times of every size.
 - That stops and restores are made as soon as they're due, and a step apart. The tests compare that with a plain model.
 - That a worker with a retry left gets it, as soon as it's due, and that none is started after a signal. Generated failures, reloads and pressure are checked against a plain model.
 - That a reading is taken each second, that the wait for a stop begins no sooner than the SIGSTOP, and that the step after a stop begins no sooner than the SIGKILL.
