@@ -44,9 +44,11 @@ data Progress {
   tried: Set<Int> = Set(),
   // False if a signal failed that may work next time.
   is_each_signaled: Bool = true,
-  // The latest generation's processes that have yet to take their SIGSTOP, and when to give up.
+  // The latest generation's processes that have yet to take their SIGSTOP, when that was sent, and
+  // how long after that to send it again.
   awaited: List<Descendant> = [],
-  deadline: MonotonicTime = MonotonicTime.distant_past(),
+  signaled_at: MonotonicTime = MonotonicTime.distant_past(),
+  resend_after: Duration = 0s,
   // Whether it may have processes that the census lacks, and how new a census it needs.
   should_look_again: Bool = false,
   refreshes_needed: Int = 0,
@@ -263,8 +265,7 @@ fn Crew.signal(self, id: Size, signal: unix.SignalKind) -> Bool {
 // until it finds no more, and only then returns true.
 fn Crew.pause_processes(edit self, id: Size, edit progress: Progress) -> Bool {
   worker = Exec.pid(@processes.child(id) else return true)
-  progress.awaited = @yet_to_stop(id, progress.awaited)
-  if not progress.awaited.is_empty() and Clock.monotonic() < progress.deadline { return false }
+  if @is_still_awaited(id, edit progress) { return false }
   progress.awaited.clear()
 
   if not @census.is_complete or @census.refreshes < progress.refreshes_needed { @census.refresh() }
@@ -274,7 +275,8 @@ fn Crew.pause_processes(edit self, id: Size, edit progress: Progress) -> Bool {
     }
 
     if not progress.awaited.is_empty() {
-      progress.deadline = Clock.monotonic() + max_wait_for_stop
+      progress.signaled_at = Clock.monotonic()
+      progress.resend_after = 0s
       return false
     }
   }
@@ -304,12 +306,20 @@ fn Crew.pause_process(edit self, id: Size, process: Descendant, edit progress: P
   }
 }
 
-fn Crew.yet_to_stop(self, id: Size, processes: [Descendant]) -> List<Descendant> {
-  processes.filter(process => {
+// Returns false once the latest generation has stopped, or has had its time to.
+fn Crew.is_still_awaited(self, id: Size, edit progress: Progress) -> Bool {
+  // Each new SIGSTOP takes back the last, so it gets twice as long, however often this is called.
+  waited = Clock.monotonic() - progress.signaled_at
+  should_resend = waited >= progress.resend_after
+  if should_resend { progress.resend_after = waited * 2 }
+
+  progress.awaited = progress.awaited.filter(process => {
     state = process_state.of(process.pid)
-    if state is :running { @send_stop_again(id, process) }
+    if state is :running and should_resend { @send_stop_again(id, process) }
     state is not :paused
   })
+
+  not progress.awaited.is_empty() and (should_resend or waited < max_wait_for_stop)
 }
 
 // A SIGSTOP may be stuck with a thread that's waiting, and Linux drops a second one meanwhile. Once

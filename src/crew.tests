@@ -627,6 +627,13 @@ test "a worker is reported as paused just when all its processes are" (habits: [
   expect kernel.processes.all((_, process) => process.is_stopped or process.habits.quirk is :deaf)
 }
 
+test "a SIGSTOP that's sent again gets time to be taken, even if that's longer than a step" {
+  slow = Habits { quirk: :blocked, lag_ms: each(5, 30), is_in_group: false }
+  (answer, kernel) = pause_in_model([slow; 4])
+  expect answer is :paused and kernel.seen_to_stop == []
+  expect kernel.processes.all((_, process) => process.is_stopped)
+}
+
 test "no process that can be paused sees its child stop" (habits: [Habits; 4]) {
   (_, kernel) = pause_in_model(habits)
   expect kernel.seen_to_stop == []
