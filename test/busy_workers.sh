@@ -2,19 +2,14 @@
 # Pauses a hundred busy workers that are slow to get a CPU, and thousands of idle ones. The times are
 # for four cores.
 set -eu
-. "$(dirname "$0")/control_helpers.sh"
+. "$(dirname "$0")/helpers.sh"
 restore_after=2 stop_after=600 up_to=200
 
 # This ends by itself, should the shedder's own ways of ending it fail.
 spin='ulimit -t 60; while :; do :; done'
 
-workers_that_were() { records_of "$1" | cut -d '"' -f 16; }
 have_all_started() { [ "$(cat ./*.pid 2> /dev/null | wc -l)" = 101 ]; }
-process_states() { for pid in $(cat "$@"); do cut -d ' ' -f 3 "/proc/$pid/stat" || :; done; }
-
-are_all_paused() {
-  has_logged paused 100 && [ "$(process_states [0-9]*.pid | sort -u)" = T ]
-}
+are_all_paused() { has_logged paused 100 && processes_are paused $(seq 100); }
 
 # Each worker's priority is this much above the one before.
 start_busy_farm() {
@@ -52,34 +47,27 @@ stops_pausing_at_a_signal() {
   await has_logged paused
   kill $shedder
   within 3 await has_logged "shutting down"
-  wait $shedder || fail "the exit code was $?"
+  await_exit 0
   count=$(records_of paused | wc -l)
   expect_equal "$(workers_that_were paused)" "$(seq "$count")"
   expect_equal "$(workers_that_were woken)" "$(seq "$count" -1 1)"
-  expect_equal "$(process_states ./*.pid 2> /dev/null)" ""
+  for pid in $(cat ./*.pid); do [ ! -e "/proc/$pid" ] || fail "a worker is left"; done
 }
-
-has_logged_all() { [ "$(records_of "$1" | wc -l)" = $count ]; }
 
 shuts_down_just_after_pausing_thousands() {
   count=4000 limit=$(ulimit -Hn)
   [ "$limit" = unlimited ] || [ "$limit" -gt $((count * 4)) ] || count=$((limit / 4))
   start_shedder "$(seq -f '{"name": "%g", "priority": 1, "command": ["sleep", "300"]}' -s , $count)"
-  await has_logged_all started
+  await has_logged_times started $count
   stall 50
-  await has_logged_all paused
+  await has_logged_times paused $count
   kill $shedder
   within 3 await has_logged "shutting down"
-  wait $shedder || fail "the exit code was $?"
+  await_exit 0
   expect_equal "$(workers_that_were paused)" "$(seq $count)"
-  has_logged_all woken && has_logged_all exited || fail "not every worker was woken and has exited"
+  has_logged_times woken $count && has_logged_times exited $count ||
+    fail "not every worker was woken and has exited"
 }
 
 # One at a time, since each takes the whole machine.
-code=0
-for scene in pauses_equals_together stops_pausing_at_a_signal \
-  shuts_down_just_after_pausing_thousands; do
-  (play $scene) &
-  wait $! || code=1
-done
-exit $code
+play_alone pauses_equals_together stops_pausing_at_a_signal shuts_down_just_after_pausing_thousands

@@ -1,7 +1,7 @@
 #!/bin/sh
 # Checks the real control socket, and --status.
 set -eu
-. "$(dirname "$0")/control_helpers.sh"
+. "$(dirname "$0")/helpers.sh"
 
 # Connects this many clients that send nothing, if there's Python to do that with.
 connect_idle_clients() {
@@ -63,7 +63,7 @@ private_until_shutdown() {
   kill -HUP $shedder
   await test ! -e socket
   ! has_logged exited || fail "the socket stayed until the worker had gone"
-  wait $shedder
+  await_exit 0
 }
 
 a_replaced_socket_is_left() {
@@ -72,7 +72,7 @@ a_replaced_socket_is_left() {
   echo other > file
   mv file socket
   kill $shedder
-  wait $shedder
+  await_exit 0
   expect_equal "$(cat socket)" other
 }
 
@@ -95,10 +95,10 @@ wrong_command_lines() {
 
 # With no file to spare, clients mustn't take those that a reading or a restart needs.
 a_crowd_at_the_file_limit() {
-  stop_after=1 restore_after=1
+  stop_after=1 restore_after=1 wrapper='with_file_limit 38'
   list "$a" "$c"
-  (ulimit -n 38 && exec "$PROGRAM" farm.json --pressure pressure --control socket --log log) &
-  adopt_shedder
+  launch --control socket --log log
+  await is_answering
   connect_idle_clients 207
   stall 50
   await has_logged stopped a

@@ -1,7 +1,7 @@
 #!/bin/sh
 # Checks that real deaths count by whether the worker was running or paused.
 set -eu
-. "$(dirname "$0")/control_helpers.sh"
+. "$(dirname "$0")/helpers.sh"
 restore_after=2 retry_after=1
 
 # Has b die by this shell command, with this many retries, behind twenty workers to pause.

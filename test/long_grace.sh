@@ -1,7 +1,7 @@
 #!/bin/sh
 # Tries very long grace periods on real workers.
 set -eu
-. "$(dirname "$0")/control_helpers.sh"
+. "$(dirname "$0")/helpers.sh"
 
 refuses_one_that_is_too_long() {
   start_shedder "$b" "$c"

@@ -1,7 +1,7 @@
 #!/bin/sh
 # Checks what the figures may be read from, with real pipes and links.
 set -eu
-. "$(dirname "$0")/control_helpers.sh"
+. "$(dirname "$0")/helpers.sh"
 
 expect_refusal() {
   list "$a"

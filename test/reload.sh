@@ -1,7 +1,7 @@
 #!/bin/sh
 # Reloads a shedder that has real workers. The tests in src/ check the exact times.
 set -eu
-. "$(dirname "$0")/control_helpers.sh"
+. "$(dirname "$0")/helpers.sh"
 
 # Its arguments are the exit code that's expected, and the workers.
 reload() {
@@ -11,14 +11,7 @@ reload() {
   expect_exit "$outcome" --reload socket
 }
 
-# Prints each record after the first reload: its message, its worker, and any exit code or signal.
-story() {
-  sed -n '/"msg":"reloaded"/,$p' log | awk -F '"' '{
-    print $12 ($14 == "worker" ? " " $16 : "") ($22 ~ /^(exit_code|signal)$/ ? " " $22 " " $24 : "")
-  }' | paste -sd ,
-}
-
-has_story() { [ "$(story)" = "$1" ]; }
+has_story_since_reload() { [ "$(sed -n '/"msg":"reloaded"/,$p' log | story)" = "$1" ]; }
 
 start_and_pause() {
   start_shedder "$@"
@@ -32,7 +25,7 @@ adds_and_removes() {
   await test -s a.pid -a -s c.pid
   pids=$(cat a.pid c.pid)
   reload 0 "$c" "$a" "$(worker d 2)"
-  await has_story "reloaded,removed b,started d,exited b signal 15"
+  await has_story_since_reload "reloaded,removed b,started d,exited b signal 15"
   expect_equal "$(cat a.pid c.pid)" "$pids"
   kill -0 $pids
   expect_equal "$(states)" "c running,a running,d running"
@@ -46,7 +39,8 @@ holds() {
   await test -s f.pid
   [ ! -e d.pid ] && [ ! -e e.pid ] || fail "a held worker ran"
   stall 0
-  await has_story "reloaded,started f,held e,held d,resumed b,started e,resumed a,started d"
+  await has_story_since_reload \
+    "reloaded,started f,held e,held d,resumed b,started e,resumed a,started d"
   shut_down 0
 }
 
@@ -69,7 +63,7 @@ refuses() {
   expect_equal "$(records_of "reload refused" | grep -c '"reason"')" 5
   reload 0 "$a" "$b" "$(worker c 1)"
   stall 50
-  await has_story "reloaded,paused c,paused a,paused b"
+  await has_story_since_reload "reloaded,paused c,paused a,paused b"
   [ ! -e d.pid ] || fail "d was started"
   shut_down 0
 }
@@ -81,13 +75,13 @@ sheds_a_removed_worker() {
   reload 0 "$b" "$c"
   stall 50
   await has_logged paused b
-  grep -q '^State:.T' "/proc/$(cat a.pid)/status" || fail "a isn't paused"
+  processes_are paused a || fail "a isn't paused"
   reload 1 "$a" "$b" "$c"
   grace=5
   reload 0 "$b" "$c"
   await has_logged exited a
   stall 0
-  await has_story \
+  await has_story_since_reload \
     "reloaded,removed a,paused a,paused b,reload refused,reloaded,exited a signal 9,resumed b"
   shut_down 0
 }
@@ -100,7 +94,7 @@ sheds_what_a_removed_worker_leaves() {
   reload 0
   stall 50
   await has_logged paused a
-  grep -q '^State:.T' "/proc/$(cat child.pid)/status" || fail "its child isn't paused"
+  processes_are paused child || fail "its child isn't paused"
   grace=1
   reload 0
   await has_logged exited a
@@ -130,7 +124,8 @@ outlives_its_workers() {
   expect_exit 0 --status socket
   [ ! -s out ] || fail "it printed $(cat out)"
   reload 0 "$a"
-  await has_story "reloaded,reloaded,removed a,removed b,reloaded,started a,finished a exit_code 0"
+  await has_story_since_reload \
+    "reloaded,reloaded,removed a,removed b,reloaded,started a,finished a exit_code 0"
   expect_equal "$(wc -l < runs)" 2
   shut_down 1
 }
@@ -141,8 +136,9 @@ follows_a_link_to_a_new_file() {
   list "$a"
   mv farm.json old
   ln -s old/farm.json current.json
-  "$PROGRAM" current.json --pressure pressure --control socket 2>> log &
-  adopt_shedder
+  config=current.json
+  launch --control socket 2>> log
+  await is_answering
   list "$a" "$b"
   mv farm.json new
   ln -sf new/farm.json current.json

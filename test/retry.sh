@@ -1,13 +1,13 @@
 #!/bin/sh
 # Retries real workers. The tests in src/ check the exact times.
 set -eu
-. "$(dirname "$0")/control_helpers.sh"
+. "$(dirname "$0")/helpers.sh"
 
 # Checks that what follows each `will retry` of this worker comes 3 to 5 seconds later.
 expect_waits() {
   since=
-  grep "\"worker\":\"$1\"" log | while read -r record; do
-    now=$(date -d "$(echo "$record" | cut -d '"' -f 4)" +%s%3N)
+  records_about "$1" | while read -r record; do
+    now=$(echo "$record" | time_ms)
     [ -z "$since" ] || [ $((now - since)) -ge 3000 -a $((now - since)) -le 5000 ] ||
       fail "$1 waited for $((now - since)) ms"
     case $record in *'"will retry"'*) since=$now ;; *) since= ;; esac
