@@ -1,9 +1,10 @@
 #!/bin/sh
 # Pauses and resumes real workers that a plain SIGSTOP to their process group gets wrong.
 set -eu
+. "$(dirname "$0")/helpers.sh"
+stop_after=120 restore_after=1
 
-command -v cc > /dev/null || { echo "there's no C compiler" > "$SKIP_FILE"; exit 0; }
-
+skip_without cc
 cc -pthread -o awkward -x c - <<'C'
 #define _GNU_SOURCE
 #include <fcntl.h>
@@ -111,74 +112,26 @@ int main(int count, char **words) {
 }
 C
 
-fail() {
-  echo "$kind: $1"
-  cat log
-  exit 1
-}
-
-stall() {
-  for line in some full; do echo "$line avg10=$1 avg60=0.00 avg300=0.00 total=1"; done > next
-  mv next pressure
-}
-
-# Waits up to 20 seconds for a line of a file to match.
-await() {
-  tries=0
-  until grep -q "$2" "$1"; do
-    tries=$((tries + 1))
-    [ $tries -lt 200 ] || fail "$1 has no line with '$2'"
-    sleep 0.1
-  done
-}
-
 # The worker has to be still by the time that a more important one is paused, and go on afterward.
-try_worker() (
-  kind=$1
-  mkdir "$kind"
-  cd "$kind"
-  cat > farm.json <<JSON
-{
-  "workers": [
-    {"name": "awkward", "priority": 1, "command": ["../awkward", "$kind"]},
-    {"name": "plain", "priority": 2, "command": ["sleep", "120"]}
-  ],
-  "thresholds": [{"average": "some_avg10", "high": 10, "low": 5, "up_to_priority": 2}],
-  "stop_after_seconds": 120,
-  "restore_after_seconds": 1,
-  "step_seconds": 1
-}
-JSON
-
-  stall 0.00
-  : > log
+pauses_and_resumes() {
+  list "$(worker_running awkward 1 ../awkward "$1")" "$(worker_running plain 2 sleep 120)"
   : > ticks
-  "$PROGRAM" farm.json --pressure pressure 2>> log &
-  shedder=$!
-  trap 'kill -9 $shedder 2> /dev/null || true' EXIT
-  await ticks ''
-  stall 50.00
-  await log '"msg":"paused","worker":"plain"'
+  launch 2>> log
+  await test -s ticks
+  stall 50
+  await has_logged paused plain
   : > ticks
   sleep 1.5
   [ ! -s ticks ] || fail "it ran while a more important worker was paused"
 
-  stall 0.00
-  await log '"msg":"resumed","worker":"awkward"'
+  stall 0
+  await has_logged resumed awkward
   sleep 0.5
   : > ticks
-  await ticks ''
-  ! grep -q '"msg":"failed"' log || fail "it didn't survive being paused"
-  kill $shedder
-  wait $shedder || fail "the exit code was $?"
-)
+  await test -s ticks
+  ! has_logged failed || fail "it didn't survive being paused"
+  shut_down 0
+}
 
-runs=
-for kind in blocked headless stray watchful mirror; do
-  try_worker $kind &
-  runs="$runs $!"
-done
-
-code=0
-for run in $runs; do wait "$run" || code=1; done
-exit $code
+play "pauses_and_resumes blocked" "pauses_and_resumes headless" "pauses_and_resumes stray" \
+  "pauses_and_resumes watchful" "pauses_and_resumes mirror"
