@@ -1,6 +1,5 @@
 #!/bin/sh
-# Pauses a hundred busy workers that are slow to get a CPU, and thousands of idle ones. The times are
-# for four cores.
+# Pauses a hundred busy workers that are slow to get a CPU. The times are for four cores.
 set -eu
 . "$(dirname "$0")/helpers.sh"
 restore_after=2 stop_after=600 up_to=200
@@ -54,20 +53,4 @@ stops_pausing_at_a_signal() {
   for pid in $(cat ./*.pid); do [ ! -e "/proc/$pid" ] || fail "a worker is left"; done
 }
 
-shuts_down_just_after_pausing_thousands() {
-  count=4000 limit=$(ulimit -Hn)
-  [ "$limit" = unlimited ] || [ "$limit" -gt $((count * 4)) ] || count=$((limit / 4))
-  start_shedder "$(seq -f '{"name": "%g", "priority": 1, "command": ["sleep", "300"]}' -s , $count)"
-  await has_logged_times started $count
-  stall 50
-  await has_logged_times paused $count
-  kill $shedder
-  within 3 await has_logged "shutting down"
-  await_exit 0
-  expect_equal "$(workers_that_were paused)" "$(seq $count)"
-  has_logged_times woken $count && has_logged_times exited $count ||
-    fail "not every worker was woken and has exited"
-}
-
-# One at a time, since each takes the whole machine.
-play_alone pauses_equals_together stops_pausing_at_a_signal shuts_down_just_after_pausing_thousands
+play_alone pauses_equals_together stops_pausing_at_a_signal

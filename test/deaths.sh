@@ -29,6 +29,25 @@ always_crashes() {
   expect_equal "$(story_of b | grep -oE 'will retry|failed' | paste -sd ,)" "will retry,failed"
 }
 
+holds_up_no_stop_if_killed_while_paused() {
+  stop_after=3 step=5
+  list "$a" "$b"
+  launch --log log
+  await processes_are running a b
+  stall 50
+  await has_logged paused b
+  sleep 1
+  kill -9 "$(cat a.pid)"
+  await has_logged exited b
+  stall 0
+  await has_logged restarted a
+
+  shed='paused a,paused b,killed while paused a signal 9,stopped b,exited b signal 9'
+  expect_equal "$(story_after_starts)" "$shed,restarted b,restarted a"
+  [ $(($(time_of stopped b) - $(time_of paused b))) -lt 5000 ] || fail "b was stopped late"
+  shut_down 0
+}
+
 # Starts a, which runs this shell command, and b. Sets $first to a's first process, and $child to
 # its `sleep 50`.
 start_job() {
@@ -89,5 +108,6 @@ has_a_child_that_ends_once_woken() {
   expect_to_survive end_the_child
 }
 
-play crashes is_killed always_crashes loses_a_child loses_part_of_a_pipeline loses_an_orphan \
-  lost_a_child_before_its_pause has_a_child_that_ends_once_woken
+play crashes is_killed always_crashes holds_up_no_stop_if_killed_while_paused loses_a_child \
+  loses_part_of_a_pipeline loses_an_orphan lost_a_child_before_its_pause \
+  has_a_child_that_ends_once_woken

@@ -197,9 +197,11 @@ workers_that_were() { records_of "$1" | fields worker; }
 
 # Reads a record, and prints its time in milliseconds.
 time_ms() { date -d "$(fields time)" +%s%3N; }
+time_of() { records_of "$@" | time_ms; }
 
 # Reads records, and prints them on one line, as in "paused a,exited a signal 9".
 story() { sed -E 's/"(exit_code|signal)":"/&\1 /' | fields msg worker exit_code signal | paste -sd ,; }
+story_after_starts() { grep -v '"msg":"started"' log | story; }
 
 # Prints the messages of this worker's records.
 story_of() { records_about "$1" | fields msg | paste -sd ,; }
