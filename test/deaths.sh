@@ -48,6 +48,18 @@ holds_up_no_stop_if_killed_while_paused() {
   shut_down 0
 }
 
+terminate_and_wake() { kill -TERM "$1" && kill -CONT "$1"; }
+
+fails_if_woken_to_die() {
+  start_and_pause "$a" "$b"
+  terminate_and_wake "$(cat a.pid)"
+  stall 0
+  sleep 6
+  expect_equal "$(records_about a | story)" "started a,paused a,failed a signal 15"
+  expect_equal "$(states)" "a failed,b running"
+  shut_down 1
+}
+
 # Starts a, which runs this shell command, and b. Sets $first to a's first process, and $child to
 # its `sleep 50`.
 start_job() {
@@ -81,6 +93,16 @@ loses_a_child() { lose_a_child_of 'sleep 50 && echo ok'; }
 loses_part_of_a_pipeline() { lose_a_child_of 'sleep 50 | cat'; }
 loses_an_orphan() { lose_a_child_of '(sleep 50 &); sleep 60'; }
 
+loses_a_child_just_before_shutdown() {
+  start_job 'sleep 50 && echo ok'
+  stall 50
+  await has_logged paused b
+  kill -9 "$child"
+  shut_down 0
+  expect_equal "$(story_of a)" "started,paused,killed while paused"
+  expect_equal "$(story_of b)" "started,paused,woken,exited"
+}
+
 # Runs this command while a is paused, and checks that a goes on afterward.
 expect_to_survive() {
   stall 50
@@ -101,13 +123,20 @@ lost_a_child_before_its_pause() {
   expect_to_survive true
 }
 
-end_the_child() { kill -TERM "$child" && kill -CONT "$child"; }
-
 has_a_child_that_ends_once_woken() {
   start_job 'sleep 50 & exec sleep 60'
-  expect_to_survive end_the_child
+  expect_to_survive terminate_and_wake "$child"
 }
 
-play crashes is_killed always_crashes holds_up_no_stop_if_killed_while_paused loses_a_child \
-  loses_part_of_a_pipeline loses_an_orphan lost_a_child_before_its_pause \
-  has_a_child_that_ends_once_woken
+finishes_by_going_to_the_background() {
+  start_shedder "$(worker_running a 1 setsid sh -c 'sleep 1; echo ok > a')" \
+    "$(worker_running b 2 setsid -w sh -c 'sleep 1; echo ok > b')"
+  sleep 3
+  expect_equal "$(states)" "a finished,b finished"
+  [ -e b ] && [ ! -e a ] || fail "just b should have got to write its file"
+  shut_down 0
+}
+
+play crashes is_killed always_crashes holds_up_no_stop_if_killed_while_paused fails_if_woken_to_die \
+  loses_a_child loses_part_of_a_pipeline loses_an_orphan loses_a_child_just_before_shutdown \
+  lost_a_child_before_its_pause has_a_child_that_ends_once_woken finishes_by_going_to_the_background

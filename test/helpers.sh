@@ -143,6 +143,14 @@ start_shedder() {
   await is_answering
 }
 
+# Starts a shedder with these workers, of which a and b are then paused.
+start_and_pause() {
+  start_shedder "$@"
+  await test -s a.pid -a -s b.pid
+  stall 50
+  await has_logged paused b
+}
+
 is_answering() { "$PROGRAM" --status socket > /dev/null 2>&1; }
 
 # Prints each worker's name and state.

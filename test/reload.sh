@@ -13,13 +13,6 @@ reload() {
 
 has_story_since_reload() { [ "$(sed -n '/"msg":"reloaded"/,$p' log | story)" = "$1" ]; }
 
-start_and_pause() {
-  start_shedder "$@"
-  await test -s a.pid -a -s b.pid
-  stall 50
-  await has_logged paused b
-}
-
 adds_and_removes() {
   start_shedder "$a" "$b" "$c"
   await test -s a.pid -a -s c.pid
@@ -115,6 +108,18 @@ kills_a_paused_worker() {
   shut_down 0
 }
 
+lowers_a_threshold_below_a_paused_worker() {
+  stop_after=3 restore_after=2 up_to=200
+  start_and_pause "$a" "$b"
+  up_to=1
+  reload 0 "$a" "$b"
+  sleep 8
+  expect_equal "$(states)" "a stopped,b paused"
+  stall 0
+  await has_story_since_reload "reloaded,stopped a,exited a signal 9,resumed b,restarted a"
+  shut_down 0
+}
+
 outlives_its_workers() {
   a=$(worker a 1 'echo ran >> runs; exit 0') b=$(worker b 2 'exit 3')
   start_shedder "$a" "$b"
@@ -148,4 +153,5 @@ follows_a_link_to_a_new_file() {
 }
 
 play adds_and_removes holds refuses sheds_a_removed_worker sheds_what_a_removed_worker_leaves \
-  kills_a_paused_worker outlives_its_workers follows_a_link_to_a_new_file
+  kills_a_paused_worker lowers_a_threshold_below_a_paused_worker outlives_its_workers \
+  follows_a_link_to_a_new_file

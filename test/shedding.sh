@@ -78,4 +78,19 @@ pauses_woken_processes_again() {
   await processes_are gone $low $mid $top
 }
 
-play sheds_and_restores pauses_woken_processes_again
+wakes_a_worker_that_was_paused_by_hand() {
+  stop_after=600
+  start_shedder "$a" "$b"
+  await test -s a.pid
+  kill -STOP "$(cat a.pid)"
+  sleep 2
+  expect_equal "$(states)" "a running,b running"
+  stall 50
+  sleep 2
+  stall 0
+  await has_story a "started,paused,resumed"
+  processes_are running a || fail "a wasn't woken"
+  shut_down 0
+}
+
+play sheds_and_restores pauses_woken_processes_again wakes_a_worker_that_was_paused_by_hand

@@ -23,4 +23,19 @@ logs_each_waking_and_exit() {
   [ $(($(time_of exited b) - $(time_of 'shutting down'))) -ge 2000 ] || fail "b was killed early"
 }
 
-play logs_each_waking_and_exit
+gives_up_the_socket_to_a_second_shedder() {
+  start_shedder "$(worker a 1 "trap '' TERM")"
+  await test -s a.pid
+  first=$shedder
+  kill $first
+  sleep 1
+  expect_exit 2 --status socket
+
+  start_shedder "$b"
+  processes_are running a || fail "the first shedder was already done"
+  wait $first || fail "the first shedder's exit code was $?"
+  expect_equal "$(states)" "b running"
+  shut_down 0
+}
+
+play logs_each_waking_and_exit gives_up_the_socket_to_a_second_shedder
