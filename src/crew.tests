@@ -5,6 +5,7 @@ import system { Disks, FakeDisk, FakeLog }
 import tasks
 import unix { FakeMachine, FakeProcess, Machine, Process, ProcessInfo }
 import ./helpers { ProcStat }
+import ./scenes { has_logged }
 
 with Fs, Disk, Disks, FileInfo, FileControl = FakeDisk.new(),
   Exec, Scripts = FakeExec.new(),
@@ -82,8 +83,6 @@ fn Crew.is_found_paused(edit self) -> Bool {
   _ = tasks.limit_waits(1s, () => @wait())
   @check(0) is :paused
 }
-
-fn has_logged(text: Str) -> Bool { Log.lines.any(line => line.contains(text)) }
 
 test "descendants are paused parents first, and resumed in reverse" {
   var crew = started_crew()

@@ -8,6 +8,7 @@ import system { Disks, FakeDisk, FakeEnv, FakeLog }
 import tasks
 import time
 import unix { Children, FakeMachine, FakeProcess, Stderr }
+import ./scenes { figures, play_beside, pressure_file, show_for, stall_for }
 
 // Each worker's program has the worker's name.
 const farm = """
@@ -27,15 +28,6 @@ const farm = """
     "step_seconds": 2
   }
   """
-
-const pressure_file = "/proc/pressure/memory"
-
-fn figures(some_avg10: Int) -> List<u8> {
-  concat([
-    "some avg10={some_avg10}.00 avg60=0.60 avg300=0.30 total=900\n",
-    "full avg10=0.10 avg60=0.06 avg300=0.03 total=400\n",
-  ])
-}
 
 fn farm_disk() -> FakeDisk {
   var disk = FakeDisk.new()
@@ -100,27 +92,6 @@ fn last_for(name: Str, time: Duration, code: Int = 0) {
   Exec.register(name, Script { steps: [:sleep(time)], code })
 }
 
-// Runs main while `scene` plays, and then sends it SIGTERM. The scene starts half a second in, so
-// that what it does at whole seconds falls between two readings.
-fn play(scene: concurrent fn()) -> u8 {
-  (exit_code, _) = tasks.all(
-    () => main(),
-    () => {
-      _ = tasks.sleep(500ms)
-      scene()
-      Signals.after(0s, :term)
-    },
-  )
-  exit_code
-}
-
-fn show_for(time: Duration, take text: List<u8>) {
-  Fs.files[pressure_file] = text
-  _ = tasks.sleep(time)
-}
-
-fn stall_for(time: Duration, some_avg10: Int) { show_for(time, figures(some_avg10)) }
-
 test "the workers are started, most important first, and the run ends with the last" {
   for at, name in ["tests", "nightly", "release"] { last_for(name, 5s * (at + 1)) }
   expect main() == 0
@@ -167,7 +138,7 @@ test "a worker that always fails is retried after each wait, until its retries a
 test "a worker that finishes at its retry hasn't failed" {
   list_only_tests(retries: 2)
   last_for("tests", 0s, code: 3)
-  expect play(() => {
+  expect play_beside(main, () => {
     last_for("tests", 0s)
     _ = tasks.sleep(1m)
   }) == 0
@@ -213,7 +184,7 @@ test "with too few files for the workers and the readings, nothing is started" {
 }
 
 test "workers are paused, stopped and restored as pressure rises and falls" {
-  expect play(() => {
+  expect play_beside(main, () => {
     stall_for(2s, 10)
     stall_for(2s, 70)
     stall_for(10s, 20)
@@ -228,7 +199,7 @@ test "workers are paused, stopped and restored as pressure rises and falls" {
 }
 
 test "each decision is logged with the figures behind it" {
-  _ = play(() => {
+  _ = play_beside(main, () => {
     stall_for(12s, 12)
     stall_for(30s, 3)
   })
@@ -245,7 +216,7 @@ test "each decision is logged with the figures behind it" {
 }
 
 test "a line without its total is never taken for low pressure" {
-  _ = play(() => {
+  _ = play_beside(main, () => {
     stall_for(1s, 10)
     stall_for(19s, 0)
     show_for(1m, figures(0).replace(" total=400", ""))
@@ -261,13 +232,13 @@ test "a line without its total is never taken for low pressure" {
 test "a worker that's found dying at its turn has failed, even if its exit comes in the shutdown" {
   Exec.register("nightly", Script { steps: [:sleep(5s)], code: 3, ignores_signals: true })
   Process.is_alive.answer_next(false)
-  expect play(() => stall_for(2s, 10)) == 1
+  expect play_beside(main, () => stall_for(2s, 10)) == 1
   expect story_after_start() == "shutting down, exited release, exited tests, failed nightly"
 }
 
 test "a SIGSTOP that's refused is logged, and sent again at the next reading" {
   Exec.signal.answer_next(:failed(:denied))
-  _ = play(() => stall_for(2s, 30))
+  _ = play_beside(main, () => stall_for(2s, 30))
   expect story_after_start()
     == "postponed nightly, paused nightly, paused tests, "
       + "shutting down, woken tests, woken nightly, {all_exited}"
@@ -278,7 +249,7 @@ test "a restart is given up if the program has gone, but not if the machine is s
     (:missing, "failed nightly, shutting down, exited release, exited tests", 1),
     (:busy, "postponed nightly, restarted nightly, shutting down, {all_exited}", 0),
   )
-  expect play(() => {
+  expect play_beside(main, () => {
     stall_for(15s, 10)
     Exec.spawn.answer_next(:failed(cause))
     stall_for(30s, 0)
@@ -303,7 +274,7 @@ fn run_with_outages(outages: Outages) -> (List<Text>, List<unix.SignalKind>) {
   Stderr.bytes.clear()
   Exec.signals.clear()
   began = Moment.from_ms(Clock.now().ms())
-  exit_code = play(() => {
+  exit_code = play_beside(main, () => {
     tasks.cancel_when(
       () => {
         stall_for(13s, 70)
@@ -392,7 +363,7 @@ test "of 10,005 records that can't be written, the last 5 are counted in their p
   sim.set_max_delay(0ms)
   for name in ["nightly", "tests", "release"] { last_for(name, 24h) }
   Stderr.failure = :full
-  _ = play(() => {
+  _ = play_beside(main, () => {
     // The workers' starts are the first three, and each rejected reading is another.
     show_for(10_002s, [])
     stall_for(1s, 0)
@@ -415,7 +386,7 @@ test "with --log, the records are added to that file, on lines of their own, and
   log_to("log")
   earlier = each<Str?>(none, "", "a line\n", "a line")
   if earlier is some(text) { Fs.files["log"] = copy text.bytes }
-  expect play(() => stall_for(2s, 10)) == 0
+  expect play_beside(main, () => stall_for(2s, 10)) == 0
 
   kept = (earlier else "").lines()
   expect lines_in("log")[..kept.size] == kept.map(line => copy line)
@@ -454,7 +425,7 @@ test "wherever the disk fills, the file has only whole records, and the rest fol
 ) {
   log_to("log")
   Fs.free_bytes = free_bytes
-  _ = play(() => {
+  _ = play_beside(main, () => {
     stall_for(3s, 70)
     expect Exec.signals == [:stop, :stop, :stop]
     expect Fs.files["log"].last() is none | some('\n')
@@ -471,7 +442,7 @@ test "if a part of a record can't be taken back, the whole one gets a line of it
   log_to("log")
   Fs.free_bytes = 10
   Disk.resize.answer_next(:failed(:denied))
-  _ = play(() => { Fs.free_bytes = 1_000_000 })
+  _ = play_beside(main, () => { Fs.free_bytes = 1_000_000 })
   expect lines_in("log")[0].size == 10 and event_of(lines_in("log")[1]) == "started release"
 }
 
@@ -509,7 +480,7 @@ test "whatever its times are, a config is refused by name, or is run to the end"
   Exec.register_once("release", Script { code: 3 })
 
   // This has a retry, stops, restores and a shutdown, unless their times are too long.
-  exit_code = play(() => {
+  exit_code = play_beside(main, () => {
     stall_for(5s, 30)
     stall_for(5s, 0)
   })

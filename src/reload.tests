@@ -11,7 +11,8 @@ import unix { FakeProcess, Process, ProcessControl }
 import server/mailbox
 import ./config { Config, WorkerConfig }
 import ./control { Requests }
-import ./shedder { Outcome, Paths }
+import ./scenes { has_logged, play, stall_for }
+import ./shedder { Outcome }
 import ./thresholds { Threshold }
 import ./workers { CannotSignal, CannotStart, Exit, Workers }
 
@@ -134,28 +135,10 @@ with Fs, Disk, Disks, FileInfo, FileControl = FakeDisk.new(),
   Log = FakeLog.new(),
   Workers = FakeWorkers {}
 
-fn stall_for(time: Duration, some_avg10: Int) {
-  rest = "avg60=0.00 avg300=0.00 total=0"
-  Fs.files["pressure"] = concat(["some avg10={some_avg10} {rest}\nfull avg10=0 {rest}\n"])
-  _ = tasks.sleep(time)
-}
-
-// Runs the loop while `scene` plays. What the scene does at whole seconds falls between readings.
-fn play(config: Config, scene: concurrent fn()) -> Outcome {
+// Plays `scene` beside a loop that has a socket, and is never late.
+fn serve(config: Config, scene: concurrent fn()) -> Outcome {
   sim.set_max_delay(0ms)
-  stall_for(0s, 0)
-  paths = Paths { config: "farm.json", pressure: "pressure", socket: "socket" }
-  (ending, _) = tasks.all(
-    () => sockets.receive_signals([:term], signals => shedder.run(config, paths, signals)) catch e {
-      panic("the run couldn't begin: {e}")
-    },
-    () => {
-      _ = tasks.sleep(500ms)
-      scene()
-      Signals.after(0s, :term)
-    },
-  )
-  ending.outcome
+  play(config, scene, socket: "socket")
 }
 
 fn ask(request: control.Request) -> control.Answer {
@@ -186,7 +169,7 @@ fn story_since(time: MonotonicTime) -> Text {
 }
 
 test "held workers are started in their turns, after the hold time and a step apart" {
-  _ = play(farm([a, b, c]), () => {
+  _ = serve(farm([a, b, c]), () => {
     stall_for(1s, 50)
     began = Clock.monotonic()
     expect reload(farm([a, b, c, job("d", 1), job("e", 2), job("f", 3)]))
@@ -203,7 +186,7 @@ test "the wait for a restore goes on through a reload, unless the thresholds cha
     (Config { ..slow, workers: [a, b, c, job("d", 3)] }, "4 start d, 6 resume b, 7 resume a"),
     (Config { ..slow, thresholds: [Threshold { ..usual, high: 11 }] }, "10 resume b, 11 resume a"),
   )
-  _ = play(slow, () => {
+  _ = serve(slow, () => {
     stall_for(1s, 50)
     began = Clock.monotonic()
     stall_for(4s, 0)
@@ -214,7 +197,7 @@ test "the wait for a restore goes on through a reload, unless the thresholds cha
 }
 
 test "new times apply at once, and a new command from the next start" {
-  _ = play(farm([a, b, c]), () => {
+  _ = serve(farm([a, b, c]), () => {
     stall_for(5s, 50)
     began = Clock.monotonic()
     new_a = WorkerConfig { ..a, command: ["new"] }
@@ -229,7 +212,7 @@ test "new times apply at once, and a new command from the next start" {
 
 test "a removed worker is paused, stopped and resumed like any other, but never restarted" {
   (high_for, story) = each((1s, "0 pause a, 4 resume a"), (62s, "0 pause a, 60 kill a"))
-  outcome = play(farm([a]), () => {
+  outcome = serve(farm([a]), () => {
     expect reload(farm([]))
     _ = tasks.sleep(1s)
     began = Clock.monotonic()
@@ -243,7 +226,7 @@ test "a removed worker is paused, stopped and resumed like any other, but never 
 }
 
 test "a new worker is judged by the shed workers that the reload leaves" {
-  _ = play(farm([a, b, c]), () => {
+  _ = serve(farm([a, b, c]), () => {
     stall_for(1s, 50)
     began = Clock.monotonic()
     expect reload(farm([a, job("c", 2), job("d", 2), job("e", 1)]))
@@ -254,7 +237,7 @@ test "a new worker is judged by the shed workers that the reload leaves" {
 
 test "a new worker whose program can't be run has failed, and the others go on" {
   is_held = each(false, true)
-  outcome = play(farm([b]), () => {
+  outcome = serve(farm([b]), () => {
     stall_for(1s, if is_held { 50 } else { 0 })
     expect reload(farm([a, b, WorkerConfig { ..job("d", 2), command: ["missing"] }]))
     stall_for(10s, 0)
@@ -266,7 +249,7 @@ test "a new worker whose program can't be run has failed, and the others go on" 
 
 test "a reload needs open files for its workers, and for the removed ones that haven't gone" {
   Process.limits[:files] = (41, 41)
-  _ = play(farm([a, b]), () => {
+  _ = serve(farm([a, b]), () => {
     expect not reload(farm([a, b, c, job("d", 1)])) and not reload(farm([c, job("d", 1)]))
     expect reload(farm([c])) and not reload(farm([c, job("d", 1)]))
     Workers.end_named("a", :killed(15))
@@ -275,7 +258,7 @@ test "a reload needs open files for its workers, and for the removed ones that h
 }
 
 test "reloads that come at the same time start a new worker once" {
-  _ = play(farm([a]), () => {
+  _ = serve(farm([a]), () => {
     began = Clock.monotonic()
     Fs.files["farm.json"] = json.encode(farm([a, b])).into_bytes()
     tasks.each_index(20, _ => { expect ask(:reload) is :reloaded and status().size == 2 })
@@ -284,7 +267,7 @@ test "reloads that come at the same time start a new worker once" {
 }
 
 test "a client that sends nothing doesn't delay the shedding" {
-  _ = play(farm([a, b, c]), () => {
+  _ = serve(farm([a, b, c]), () => {
     _client = net.connect_at("socket") catch e { panic("can't connect: {e}") }
     began = Clock.monotonic()
     stall_for(1s, 50)
@@ -312,10 +295,8 @@ fn records_of(name: Str) -> Text {
     .join(", ")
 }
 
-fn has_logged(text: Str) -> Bool { Log.lines.any(line => line.contains(text)) }
-
 test "a killed worker is retried until its retries are used up, and no reload revives it" {
-  outcome = play(farm([a, b, retrying(c)]), () => {
+  outcome = serve(farm([a, b, retrying(c)]), () => {
     began = Clock.monotonic()
     Workers.end_named("c", :killed(9))
     stall_for(3s, 0)
@@ -338,7 +319,7 @@ test "a reload's wait applies at once, and the retry has the new command, unless
     ([new_a, b, c], "2 start a", "started, will retry, retried, exited"),
     ([b, c], "", "started, will retry, removed"),
   )
-  outcome = play(retrying_after(60, [retrying(a), b, c]), () => {
+  outcome = serve(retrying_after(60, [retrying(a), b, c]), () => {
     began = Clock.monotonic()
     Workers.end_named("a", :exited(1))
     stall_for(2s, 0)
@@ -352,7 +333,7 @@ test "a reload's wait applies at once, and the retry has the new command, unless
 }
 
 test "a worker that's waiting at shutdown is never started, and hasn't failed" {
-  outcome = play(retrying_after(60, [retrying(a), b, c]), () => {
+  outcome = serve(retrying_after(60, [retrying(a), b, c]), () => {
     Workers.end_named("a", :exited(1))
     stall_for(2s, 0)
   })
@@ -362,7 +343,7 @@ test "a worker that's waiting at shutdown is never started, and hasn't failed" {
 
 test "a stop and a death while paused use up no retry" {
   is_killed = each(false, true)
-  _ = play(Config { ..farm([retrying(a), b, c]), stop_after_seconds: 2 }, () => {
+  _ = serve(Config { ..farm([retrying(a), b, c]), stop_after_seconds: 2 }, () => {
     stall_for(1s, 50)
     if is_killed { Workers.end_named("a", :killed(9)) }
     stall_for(4s, 50)
@@ -376,7 +357,7 @@ test "a stop and a death while paused use up no retry" {
 
 test "a worker whose program can't be run has failed, whatever it has left" {
   missing = WorkerConfig { ..retrying(a, 3), command: ["missing"] }
-  outcome = play(farm([retrying(a, 3), b, c]), () => {
+  outcome = serve(farm([retrying(a, 3), b, c]), () => {
     Workers.end_named("a", :exited(1))
     expect reload(farm([missing, b, c, WorkerConfig { ..missing, name: "d" }]))
     stall_for(20s, 0)
@@ -388,7 +369,7 @@ test "a worker whose program can't be run has failed, whatever it has left" {
 }
 
 test "a waiting worker is held while a more important one is shed, and is retried in its turn" {
-  _ = play(Config { ..farm([retrying(a), b, c]), stop_after_seconds: 2, step_seconds: 2 }, () => {
+  _ = serve(Config { ..farm([retrying(a), b, c]), stop_after_seconds: 2, step_seconds: 2 }, () => {
     began = Clock.monotonic()
     Workers.end_named("a", :exited(1))
     stall_for(10s, 50)
@@ -406,7 +387,7 @@ test "a turn among the restores doesn't shorten the wait, and the wait holds up 
     (0s, "0 pause a, 5 resume a, 20 start b"),
     (1s, "0 pause a, 0 pause b, 5 resume a, 21 start b"),
   )
-  _ = play(retrying_after(20, [a, retrying(b), c]), () => {
+  _ = serve(retrying_after(20, [a, retrying(b), c]), () => {
     began = Clock.monotonic()
     stall_for(before, 50)
     Workers.end_named("b", :exited(1))
@@ -417,7 +398,7 @@ test "a turn among the restores doesn't shorten the wait, and the wait holds up 
 }
 
 test "a worker that isn't shed is retried on time, whatever the reading" {
-  _ = play(farm([a, retrying(b), retrying(c)]), () => {
+  _ = serve(farm([a, retrying(b), retrying(c)]), () => {
     expect reload(Config {
       ..farm([a, retrying(b), retrying(c)]),
       thresholds: [Threshold { ..usual, up_to_priority: 1 }],
@@ -432,7 +413,7 @@ test "a worker that isn't shed is retried on time, whatever the reading" {
 }
 
 test "a worker isn't retried while its shedding is postponed" {
-  _ = play(retrying_after(1, [a, retrying(b), c]), () => {
+  _ = serve(retrying_after(1, [a, retrying(b), c]), () => {
     began = Clock.monotonic()
     Workers.end_named("b", :exited(1))
     for _ in 0..5 {
@@ -445,7 +426,7 @@ test "a worker isn't retried while its shedding is postponed" {
 }
 
 test "a retry that the machine is too short for is postponed, and holds up no other" {
-  _ = play(farm([retrying(a), retrying(b), c]), () => {
+  _ = serve(farm([retrying(a), retrying(b), c]), () => {
     began = Clock.monotonic()
     for name in ["a", "b"] { Workers.end_named(name, :exited(1)) }
     Workers.start.answer_next(:failed(CannotStart { name: "b", reason: "no", is_permanent: false }))
@@ -457,7 +438,7 @@ test "a retry that the machine is too short for is postponed, and holds up no ot
 
 test "many retries that are due at once don't hold up the readings" {
   workers = List.filled_by(20, at => retrying(job("w{at}", 3)))
-  _ = play(farm([a] + workers), () => {
+  _ = serve(farm([a] + workers), () => {
     Workers.start_delay_ms = 300
     for worker in workers { Workers.end_named(worker.name, :killed(9)) }
     stall_for(4s, 0)
@@ -469,7 +450,7 @@ test "many retries that are due at once don't hold up the readings" {
 }
 
 test "no retry is started after a signal, even one that comes while the loop is busy" {
-  outcome = play(farm([retrying(a), retrying(b), c]), () => {
+  outcome = serve(farm([retrying(a), retrying(b), c]), () => {
     Workers.start_delay_ms = 800
     for name in ["a", "b"] { Workers.end_named(name, :exited(1)) }
     stall_for(4s, 0)
@@ -668,7 +649,7 @@ fn with_retries(config: Config, retries: Retries) -> Config {
 
 fn check_steps(retries: Retries, steps: [Step]) {
   first = with_retries(Config { ..farm([a, b, c]), stop_after_seconds: 3 }, retries)
-  _ = play(first, () => {
+  _ = serve(first, () => {
     var observer = Observer {
       config: first,
       priorities: Map.of(first.workers, worker => (worker.name, worker.priority)),

@@ -5,6 +5,7 @@ import system { Disks, FakeDisk, FakeLog }
 import ./config { WorkerConfig }
 import ./helpers { reading_of }
 import ./pressure { Percent }
+import ./scenes { has_logged, play, stall_for }
 import ./thresholds { Threshold }
 import ./workers { CannotSignal }
 
@@ -168,33 +169,6 @@ with Fs, Disk, Disks, FileInfo, FileControl = FakeDisk.new(),
   Requests = mailbox.new(),
   Log = FakeLog.new()
 
-// With none, the file is empty.
-fn stall_for(time: Duration, some_avg10: Int?) {
-  rest = "avg60=0.00 avg300=0.00 total=0"
-  text = some_avg10.map(stall => "some avg10={stall} {rest}\nfull avg10=0 {rest}\n") else ""
-  Fs.files["pressure"] = text.bytes
-  _ = tasks.sleep(time)
-}
-
-// Runs the loop while `scene` plays. What the scene does at whole seconds falls between readings.
-fn play(scene: concurrent fn()) -> Outcome {
-  stall_for(0s, 0)
-  (ending, _) = tasks.all(
-    () => sockets.receive_signals(
-      [:term],
-      signals => run(farm(), Paths { config: "farm.json", pressure: "pressure" }, signals),
-    ) catch e {
-      panic("the run couldn't begin: {e}")
-    },
-    () => {
-      _ = tasks.sleep(500ms)
-      scene()
-      Signals.after(0s, :term)
-    },
-  )
-  ending.outcome
-}
-
 fn story_after_start() -> Text { Workers.story[priorities.size..].join(", ") }
 
 fn count_logged(message: Str) -> Int {
@@ -202,7 +176,7 @@ fn count_logged(message: Str) -> Int {
 }
 
 test "a paused worker that something else kills is restarted in its turn" {
-  outcome = play(() => {
+  outcome = play(farm(), () => {
     stall_for(1s, 10)
     Workers.end(3, :killed(9))
     stall_for(15s, 0)
@@ -214,7 +188,7 @@ test "a paused worker that something else kills is restarted in its turn" {
 
 test "a paused worker that something else kills isn't stopped, and holds up no other stop" {
   (killed, other) = each((1, 3), (3, 1))
-  _ = play(() => {
+  _ = play(farm(), () => {
     stall_for(1s, 10)
     Workers.end(killed, :killed(9))
     stall_for(6s, 10)
@@ -232,7 +206,7 @@ test "a paused worker that something else kills isn't stopped, and holds up no o
 test "a paused worker that has lost a process uses no step, however slow it is to die" {
   sim.set_max_delay(0ms)
   is_shut_down_first = each(false, true)
-  outcome = play(() => {
+  outcome = play(farm(), () => {
     // It's found at the reading that would have stopped it.
     stall_for(5s, 10)
     Workers.dying.add(1)
@@ -252,7 +226,7 @@ test "a paused worker that has lost a process uses no step, however slow it is t
 
 test "a running worker that has ended is never shed or restarted" {
   status = each<exec.ExitStatus>(:exited(0), :exited(1), :killed(9))
-  outcome = play(() => {
+  outcome = play(farm(), () => {
     Workers.end(1, status)
     stall_for(2s, 10)
     stall_for(15s, 0)
@@ -263,7 +237,7 @@ test "a running worker that has ended is never shed or restarted" {
 }
 
 test "a worker that finished just as it was paused isn't run twice" {
-  _ = play(() => {
+  _ = play(farm(), () => {
     stall_for(1s, 10)
     Workers.end(1, :exited(0))
     stall_for(15s, 0)
@@ -274,7 +248,7 @@ test "a worker that finished just as it was paused isn't run twice" {
 
 test "a worker that dies while others are being paused has failed, and isn't logged as paused" {
   Workers.pause_delay_ms = 400
-  outcome = play(() => {
+  outcome = play(farm(), () => {
     stall_for(1s, 30)
     Workers.end(0, :killed(each(9, 11)))
     stall_for(20s, 0)
@@ -285,7 +259,7 @@ test "a worker that dies while others are being paused has failed, and isn't log
 }
 
 test "a worker that crashed just as it was paused has failed" {
-  outcome = play(() => {
+  outcome = play(farm(), () => {
     stall_for(1s, 10)
     Workers.end(1, :killed(11))
     stall_for(15s, 0)
@@ -296,7 +270,7 @@ test "a worker that crashed just as it was paused has failed" {
 
 test "a pause that fails is tried again before any more important worker is paused" {
   Workers.pause.answer_next(:failed(CannotSignal { signal: :stop, cause: :denied }))
-  _ = play(() => stall_for(2s, 30))
+  _ = play(farm(), () => stall_for(2s, 30))
   expect story_after_start() == "pause 1, pause 3, pause 0" and count_logged("postponed") == 1
 }
 
@@ -306,7 +280,7 @@ test "a pause that fails holds back the rest of its priority, and those before i
   Workers.pause.answer_next(:failed(refusal))
   Workers.pause.answer_next(:paused)
   Workers.pause.answer_next(:failed(refusal))
-  _ = play(() => {
+  _ = play(farm(), () => {
     stall_for(1s, 30)
     expect count_logged("paused") == 1 and count_logged("postponed") == 1
     expect Workers.pause.calls.map(call => call.args.id) == [1, 3, 1, 3]
@@ -317,7 +291,7 @@ test "a pause that fails holds back the rest of its priority, and those before i
 
 test "a resume that fails is tried again before any other" {
   Workers.resume.answer_next(:failed(CannotSignal { signal: :cont, cause: :other }))
-  _ = play(() => {
+  _ = play(farm(), () => {
     stall_for(1s, 10)
     stall_for(15s, 0)
   })
@@ -327,7 +301,7 @@ test "a resume that fails is tried again before any other" {
 }
 
 test "a worker that's woken from outside is paused again before a more important one is" {
-  _ = play(() => {
+  _ = play(farm(), () => {
     stall_for(1s, 10)
     Workers.wake(1)
     stall_for(2s, 30)
@@ -340,7 +314,7 @@ test "a worker that's woken from outside is paused again before a more important
 
 test "a woken worker is paused again whatever the reading, and keeps its turn" {
   stall = each<Int?>(0, 7, none)
-  _ = play(() => {
+  _ = play(farm(), () => {
     stall_for(1s, 10)
     Workers.wake(1)
     stall_for(1s, stall)
@@ -354,17 +328,18 @@ test "a woken worker is paused again whatever the reading, and keeps its turn" {
 test "a worker that keeps being woken is still stopped on time" {
   sim.set_max_delay(0ms)
   _ = play(
+    farm(),
     () => for _ in 0..6 {
       stall_for(1s, 10)
       Workers.wake(1)
-    }
+    },
   )
 
   expect story_after_start() == "pause 1, pause 3, {"pause 1, ".repeat(5)}kill 1"
 }
 
 test "a woken worker that can't be paused again holds back the more important ones" {
-  _ = play(() => {
+  _ = play(farm(), () => {
     stall_for(1s, 10)
     Workers.wake(3)
     Workers.pause.answer_next(:failed(CannotSignal { signal: :stop, cause: :denied }))
@@ -378,7 +353,7 @@ test "a woken worker that can't be paused again holds back the more important on
 
 test "a worker that's partly paused holds back the more important ones, but not its equals" {
   Workers.unlisted.add(1)
-  _ = play(() => {
+  _ = play(farm(), () => {
     stall_for(2s, 30)
     expect story_after_start() == "pause 1, pause 3, pause 1" and count_logged("postponed") == 2
     Workers.unlisted.clear()
@@ -386,19 +361,19 @@ test "a worker that's partly paused holds back the more important ones, but not 
   })
 
   expect story_after_start() == "pause 1, pause 3, pause 1, pause 1, pause 0"
-  expect Log.lines.any(line => line.contains("is less important, and may still be running"))
+  expect has_logged("is less important, and may still be running")
 }
 
 test "a worker that stays partly paused is stopped in time, and the shedding goes on" {
   sim.set_max_delay(0ms)
   Workers.unlisted.add(1)
-  _ = play(() => stall_for(7s, 30))
+  _ = play(farm(), () => stall_for(7s, 30))
   expect story_after_start() == "pause 1, pause 3, {"pause 1, ".repeat(5)}kill 1, pause 0"
 }
 
 test "a worker that's partly paused holds back no restore" {
   Workers.unlisted.add(1)
-  _ = play(() => {
+  _ = play(farm(), () => {
     stall_for(1s, 10)
     stall_for(15s, 0)
   })
@@ -408,7 +383,7 @@ test "a worker that's partly paused holds back no restore" {
 
 test "a pause that comes late, as on a machine that's thrashing, still gets its whole time to help" {
   Workers.pause_delay_ms = 3000
-  _ = play(() => {
+  _ = play(farm(), () => {
     // The two pauses are over 6 seconds after the first high reading, so the 5 seconds end at 11.
     stall_for(11s, 10)
     expect story_after_start() == "pause 1, pause 3"
@@ -419,7 +394,7 @@ test "a pause that comes late, as on a machine that's thrashing, still gets its 
 
 test "a stop that comes late still gets its whole step to help" {
   sim.set_max_delay(0ms)
-  _ = play(() => {
+  _ = play(farm(), () => {
     stall_for(5s, 10)
 
     // Worker 1 is due to be stopped at the next reading, but pausing it again takes 3 seconds.
@@ -434,7 +409,7 @@ test "a stop that comes late still gets its whole step to help" {
 
 test "a restart that fails is tried again in order, unless the program is at fault" {
   is_permanent = each(false, true)
-  outcome = play(() => {
+  outcome = play(farm(), () => {
     stall_for(10s, 10)
     Workers.start.answer_next(:failed(CannotStart { name: "w3", reason: "no", is_permanent }))
     stall_for(15s, 0)
@@ -446,7 +421,7 @@ test "a restart that fails is tried again in order, unless the program is at fau
 }
 
 test "a restart that's given up uses its turn, so the next worker comes back no sooner" {
-  _ = play(() => {
+  _ = play(farm(), () => {
     stall_for(10s, 10)
     Workers.start.answer_next(:failed(CannotStart { name: "w3", reason: "no", is_permanent: true }))
     stall_for(10s, 0)
@@ -459,7 +434,7 @@ test "a restart that's given up uses its turn, so the next worker comes back no 
 test "a stopped worker isn't restarted while its last process is still there" {
   sim.set_max_delay(0ms)
   Workers.ignores_kills = true
-  _ = play(() => {
+  _ = play(farm(), () => {
     stall_for(6s, 10)
     stall_for(15s, 0)
     expect story_after_start() == "pause 1, pause 3, kill 1, resume 3"
@@ -502,7 +477,7 @@ fn runs_nothing_below(id: Size) -> Bool {
 }
 
 test "whatever the pressure does, the order holds and each decision is logged" (weather: Weather) {
-  _ = play(() => {
+  _ = play(farm(), () => {
     // The last two spells shed every worker, and then bring them all back.
     for (spell, seconds) in weather + [(:severe, 8), (:calm, 12), (:calm, 12)] {
       stall_for(1s * seconds, spell.stall)
@@ -553,7 +528,7 @@ fn suffer(mishaps: Mishaps) {
 test "whatever befalls the workers, none is shed while a less important one runs" (
   mishaps: Mishaps,
 ) {
-  _ = play(() => {
+  _ = play(farm(), () => {
     suffer(mishaps)
 
     // Once the trouble is over, every worker is shed, and then each one that's left comes back.
@@ -589,7 +564,7 @@ test "whatever state the workers are in at shutdown, the log has each waking and
   ignores_kills: Bool,
 ) {
   Workers.ignores_kills = ignores_kills
-  outcome = play(() => suffer(mishaps))
+  outcome = play(farm(), () => suffer(mishaps))
   expect Workers.alive.is_empty()
   expect logged_fields(["woken"]) == Workers.woken_to_exit.map(fields_for)
   expect logged_fields(["exited", "finished", "failed", "killed while paused"])
@@ -606,7 +581,7 @@ type Delays = List<(DelayMs, Victim)> where it.size <= 12
 
 // The fake checks the waits at each stop.
 test "however the shedder is held up, each pause and stop gets its time to help" (delays: Delays) {
-  _ = play(() => {
+  _ = play(farm(), () => {
     stall_for(4s, 30)
     for (delay_ms, victim) in delays {
       Workers.pause_delay_ms = delay_ms
@@ -634,7 +609,7 @@ test "however late a death is seen, it counts by what the worker was doing" (
   pause_delay_ms: DelayMs,
 ) {
   Workers.pause_delay_ms = pause_delay_ms
-  _ = play(() => {
+  _ = play(farm(), () => {
     var expected = List<(Str, Exit)>()
     stall_for(600ms, 30)
     for (spell, delay_ms, victim, cause) in deaths {

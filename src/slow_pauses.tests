@@ -10,7 +10,7 @@ import ./config { Config, WorkerConfig }
 import ./control { Requests }
 import ./crew { Crew }
 import ./helpers { ProcStat }
-import ./shedder { Paths }
+import ./scenes { has_logged, play, stall_for }
 import ./thresholds { Threshold }
 import ./workers { Workers }
 
@@ -107,16 +107,10 @@ fn Kernel.run_for(edit self, time: Duration, checks_order: Bool = true) {
   }
 }
 
-fn stall(some_avg10: Int) {
-  rest = "avg60=0.00 avg300=0.00 total=0"
-  Fs.files["pressure"] = concat(["some avg10={some_avg10} {rest}\nfull avg10=0 {rest}\n"])
-}
-
-// Plays `scene` from the first high reading on, and checks that a signal is then soon acted on.
-fn play(jobs: [Job], scene: concurrent fn(edit Kernel)) -> Kernel {
+// Plays `scene` from the first high reading on.
+fn stall_farm(jobs: [Job], scene: concurrent fn(edit Kernel)) {
   sim.set_max_delay(0ms)
   Exec.register("work", Script { steps: [:sleep(1h)] })
-  stall(0)
   config = Config {
     workers: List.filled_by(jobs.size, at => {
       WorkerConfig { name: "{at}", priority: jobs[at].priority, command: ["work", "{at}"] }
@@ -126,30 +120,23 @@ fn play(jobs: [Job], scene: concurrent fn(edit Kernel)) -> Kernel {
     restore_after_seconds: 2,
   }
 
-  paths = Paths { config: "farm.json", pressure: "pressure" }
-  (_, kernel_at_end) = tasks.all(
-    () => with Workers = Crew.new(1s) {
-      sockets.receive_signals([:term], signals => shedder.run(config, paths, signals)) catch e {
-        panic("the run couldn't begin: {e}")
-      }
-    },
-    () => {
-      _ = tasks.sleep(500ms)
+  with Workers = Crew.new(1s) {
+    _ = play(config, () => {
       var kernel = Kernel.new(jobs)
-      stall(50)
-      _ = tasks.sleep(500ms)
+      stall_for(500ms, 50)
       scene(edit kernel)
-      begun = kernel.jobs_sent_a_stop()
-      Signals.after(0s, :term)
+    })
+  }
+}
 
-      // The fake doesn't wake a loop that's idle, which then sees the signal at its next reading.
-      kernel.run_for(1100ms, checks_order: false)
-      expect Log.lines.any(line => line.contains("shutting down"))
-      expect kernel.jobs_sent_a_stop() == begun
-      kernel
-    },
-  )
-  kernel_at_end
+// Checks that a signal is soon acted on.
+fn Kernel.shut_down(edit self) {
+  begun = @jobs_sent_a_stop()
+  Signals.after(0s, :term)
+
+  // The fake doesn't wake a loop that's idle, which then sees the signal at its next reading.
+  @run_for(1100ms, checks_order: false)
+  expect has_logged("shutting down") and @jobs_sent_a_stop() == begun
 }
 
 // The numbers of the workers that have been logged with this message.
@@ -167,23 +154,25 @@ fn time_for(jobs: [Job]) -> Duration {
 }
 
 test "each priority takes only as long to pause as its slowest worker" (jobs: Jobs) {
-  _ = play(jobs, kernel => {
+  stall_farm(jobs, kernel => {
     for priority in 1..=3 {
       kernel.run_for(time_for(jobs.filter(job => job.priority == priority)))
     }
 
     expect kernel.is_stopped_below(4) and logged("paused") == in_order(jobs)
+    kernel.shut_down()
   })
 }
 
 test "workers that have all been woken take only as long to pause again as the slowest" (
   jobs: Jobs,
 ) {
-  _ = play(jobs, kernel => {
+  stall_farm(jobs, kernel => {
     while logged("paused").size < jobs.size { kernel.run_for(100ms) }
     for pid in kernel.processes.keys() { kernel.deliver(pid, :cont) }
     kernel.run_for(1s + time_for(jobs), checks_order: false)
     expect kernel.is_stopped_below(4) and logged("paused again") == in_order(jobs)
+    kernel.shut_down()
   })
 }
 
@@ -193,11 +182,14 @@ test "whenever a signal comes, no more are paused, and those that were are logge
   jobs: Jobs,
   signal_ms: SignalMs,
 ) {
-  kernel_at_end = play(jobs, kernel => kernel.run_for(1ms * signal_ms))
-  begun = kernel_at_end.jobs_sent_a_stop()
-  expect begun == in_order(jobs)[..begun.size]
-  expect logged("paused") == begun and logged("woken") == begun.reversed()
-  expect kernel_at_end.processes.all((_, process) => process == SlowProcess { job: process.job })
+  stall_farm(jobs, kernel => {
+    kernel.run_for(1ms * signal_ms)
+    kernel.shut_down()
+    begun = kernel.jobs_sent_a_stop()
+    expect begun == in_order(jobs)[..begun.size]
+    expect logged("paused") == begun and logged("woken") == begun.reversed()
+    expect kernel.processes.all((_, process) => process == SlowProcess { job: process.job })
+  })
 }
 
 fn Kernel.jobs_sent_a_stop(self) -> List<Int> {
