@@ -1,5 +1,4 @@
 // Reloads and retries, through the event loop and its socket, with fake workers and simulated time.
-import exec
 import fake_net { FakeNet, Network }
 import json
 import net
@@ -11,6 +10,7 @@ import unix { FakeProcess, Process, ProcessControl }
 import server/mailbox
 import ./config { Config, WorkerConfig }
 import ./control { Requests }
+import ./fake_workers { Deed, FakeWorkers }
 import ./scenes { has_logged, play, stall_for }
 import ./shedder { Outcome }
 import ./thresholds { Threshold }
@@ -35,95 +35,6 @@ fn farm(workers: [WorkerConfig]) -> Config {
     shutdown_grace_seconds: 5,
     retry_after_seconds: 3,
   }
-}
-
-data Job { config: WorkerConfig, is_paused: Bool = false }
-
-// The workers ignore SIGTERM, and only end when a test says so, when they're killed or at shutdown.
-shared type FakeWorkers {
-  jobs: Map<Size, Job> = Map(),
-  exits: Deque<Exit> = Deque(),
-  // Each call that changed a worker, with its time.
-  story: List<(Text, Text, MonotonicTime)> = [],
-  grace: Duration? = none,
-  start_delay_ms: Size = 0,
-}
-
-fn FakeWorkers.tell(edit self, verb: Str, id: Size) {
-  @story.push((verb, @jobs[id].config.name, Clock.monotonic()))
-}
-
-fn FakeWorkers.end(edit self, id: Size, status: exec.ExitStatus) {
-  state: workers.State = if @jobs[id].is_paused { :paused } else { :running }
-  @jobs.swap_remove(id)
-  @exits.push_back(Exit { id, status, state })
-}
-
-fn FakeWorkers.id_of(self, name: Str) -> Size? {
-  @jobs.filter_map((id, job) => if job.config.name == name { some(id) } else { none }).first()
-}
-
-fn FakeWorkers.end_named(edit self, name: Str, status: exec.ExitStatus) {
-  if @id_of(name) is some(id) { @end(id, status) }
-}
-
-FakeWorkers is Workers {
-  fn start(edit self, id: Size, worker: WorkerConfig) -> Workers.start {
-    expect not @has_process(id) and @id_of(worker.name) is none
-    if worker.command == ["missing"] {
-      return :failed(CannotStart { name: worker.name, reason: "no", is_permanent: true })
-    }
-
-    if @start_delay_ms > 0 { Sim.delay(@start_delay_ms) }
-    @jobs[id] = Job { config: worker }
-    @tell("start", id)
-    :started
-  }
-
-  fn has_process(self, id: Size) -> Bool { @jobs.has(id) or @exits.any(exit => exit.id == id) }
-
-  fn pause(edit self, id: Size) -> Workers.pause {
-    if @jobs.has(id) {
-      @jobs[id].is_paused = true
-      @tell("pause", id)
-    }
-
-    :paused
-  }
-
-  fn check(self, _id: Size) -> Workers.check { :paused }
-
-  fn resume(edit self, id: Size) -> Workers.resume {
-    if not @jobs.has(id) { return :gone }
-    @jobs[id].is_paused = false
-    @tell("resume", id)
-    :resumed
-  }
-
-  fn kill(edit self, id: Size) { @discard(id) }
-
-  fn discard(edit self, id: Size) {
-    if not @jobs.has(id) { return }
-    @tell("kill", id)
-    @jobs.swap_remove(id)
-    @exits.push_back(Exit { id, status: :killed(9), state: :stopped })
-  }
-
-  fn ask_to_exit(edit self, id: Size) -> Workers.ask_to_exit {
-    if not @jobs.has(id) { return :gone }
-    @tell("term", id)
-    @jobs[id].is_paused = false
-    if Log.lines.any(line => line.contains("shutting down")) { @end(id, :killed(9)) }
-    :asked
-  }
-
-  fn wait(self) -> Workers.wait {
-    if @exits.is_empty() { :timed_out } else { :woke }
-  }
-
-  fn next_exit(edit self) -> Exit? { @exits.pop_front() }
-  fn set_grace(edit self, grace: Duration) { @grace = grace }
-  fn have_all_exited(self) -> Bool { @jobs.is_empty() and @exits.is_empty() }
 }
 
 with Fs, Disk, Disks, FileInfo, FileControl = FakeDisk.new(),
@@ -163,8 +74,8 @@ fn states() -> Text {
 // What has been done to the workers since then, each with the whole seconds until it was.
 fn story_since(time: MonotonicTime) -> Text {
   Workers.story
-    .filter(((_, _, done_at)) => done_at >= time)
-    .map(((verb, name, done_at)) => "{(done_at - time).seconds()} {verb} {name}")
+    .filter(deed => deed.time >= time)
+    .map(deed => "{(deed.time - time).seconds()} {deed.verb} {deed.name}")
     .join(", ")
 }
 
@@ -206,7 +117,7 @@ test "new times apply at once, and a new command from the next start" {
     expect states() == "a stopped, c running" and Workers.grace == 9s
     stall_for(5s, 0)
     expect story_since(began) == "0 kill b, 0 kill a, 5 start a"
-    expect Workers.jobs.any((_, job) => job.config == new_a)
+    expect Workers.live_jobs().any(job => job.config == new_a)
   })
 }
 
@@ -326,7 +237,7 @@ test "a reload's wait applies at once, and the retry has the new command, unless
     expect reload(retrying_after(1, workers))
     stall_for(2m, 0)
     expect story_since(began) == story
-    expect Workers.jobs.any((_, job) => job.config == new_a) == workers.has(new_a)
+    expect Workers.live_jobs().any(job => job.config == new_a) == workers.has(new_a)
   })
 
   expect outcome is :no_worker_failed and records_of("a") == records
@@ -498,8 +409,8 @@ fn Observer.is_shed(self, line: control.WorkerStatus) -> Bool {
 // earlier.
 fn Observer.left_shed(self, workers: [WorkerConfig]) -> List<Int> {
   listed = status().filter(line => @is_shed(line) and lists(workers, line.worker))
-  removed = Workers.jobs.values()
-    .filter(job => job.is_paused and not lists(@config.workers, job.config.name))
+  removed =
+    Workers.live_jobs().filter(job => job.is_paused and not lists(@config.workers, job.config.name))
   listed.map(line => line.priority) + removed.map(job => @priorities[job.config.name])
 }
 
@@ -519,7 +430,7 @@ fn Observer.reload(edit self, next: Config) {
 
   told = Workers.story.size
   expect reload(next) == not should_refuse
-  done = Workers.story[told..].map(((verb, name, _)) => "{verb} {name}")
+  done = Workers.story[told..].map(deed => "{deed.verb} {deed.name}")
   if should_refuse {
     expect done == [] and status() == before
     return
@@ -610,7 +521,7 @@ fn Observer.watch_a_reading(edit self, is_high: Bool) {
   stall_for(1s, if is_high { 50 } else { 0 })
   if is_high { @unsettled_at = Clock.monotonic() }
   due = @end_waits(is_high, Log.lines[logged..])
-  for (verb, name, time) in Workers.story[told..] {
+  for Deed { verb, name, time, .. } in Workers.story[told..] {
     if verb == "start" and due.has(name) { continue }
     if verb is "resume" | "start" { expect time - @unsettled_at >= 3s }
     if verb == "start" {
@@ -622,7 +533,7 @@ fn Observer.watch_a_reading(edit self, is_high: Bool) {
   expect status().all(line => (line.state is :waiting) == @waits.has(line.worker))
 
   running =
-    Workers.jobs.values().filter(job => not job.is_paused).map(job => @priorities[job.config.name])
+    Workers.live_jobs().filter(job => not job.is_paused).map(job => @priorities[job.config.name])
   shed = @left_shed(@config.workers)
   expect running.all(priority => shed.all(other => other <= priority))
   if is_high { expect running.all(priority => priority == 3) }

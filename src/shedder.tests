@@ -3,6 +3,7 @@ import sim
 import sockets { FakeSignals }
 import system { Disks, FakeDisk, FakeLog }
 import ./config { WorkerConfig }
+import ./fake_workers { FakeJob, FakeWorkers }
 import ./helpers { reading_of }
 import ./pressure { Percent }
 import ./scenes { has_logged, play, stall_for }
@@ -28,148 +29,19 @@ fn farm() -> Config {
   }
 }
 
-shared type FakeWorkers {
-  alive: Set<Size> = Set(),
-  paused: Set<Size> = Set(),
-  // Those that the shedder has paused and not restored, even if they've been woken since.
-  shed: Set<Size> = Set(),
-  exits: Deque<Exit> = Deque(),
-  // Each call that changed a worker, such as "pause 1".
-  story: List<Text> = [],
-  ignores_kills: Bool = false,
-  pause_delay_ms: Size = 0,
-  // When each shed worker was first paused, and when the latest kill was.
-  paused_at: Map<Size, MonotonicTime> = Map(),
-  killed_at: MonotonicTime? = none,
-  // A pause leaves a part of each of these running.
-  unlisted: Set<Size> = Set(),
-  // Those that have lost a process while paused, and whose exits have yet to come.
-  dying: Set<Size> = Set(),
-  // Those that the shedder has killed and not restarted.
-  killed: Set<Size> = Set(),
-  // For comparing with the log: every exit, and the paused workers that were asked to exit.
-  all_exits: List<Exit> = [],
-  woken_to_exit: List<Size> = [],
-}
-
-fn FakeWorkers.end(edit self, id: Size, status: exec.ExitStatus) {
-  @paused.swap_remove(id)
-  @dying.swap_remove(id)
-  if not @alive.swap_remove(id) { return }
-  state: workers.State = if @killed.has(id) {
-    :stopped
-  } else if @shed.has(id) {
-    :paused
-  } else {
-    :running
-  }
-
-  @exits.push_back(Exit { id, status, state })
-  @all_exits.push(Exit { id, status, state })
-}
-
-// As a SIGCONT from outside does.
-fn FakeWorkers.wake(edit self, id: Size) { @paused.swap_remove(id) }
-
-// One that's slow to die of a SIGKILL runs none of its code meanwhile, even if it's woken.
-fn FakeWorkers.is_running(self, id: Size) -> Bool {
-  @alive.has(id) and not @paused.has(id) and not @killed.has(id)
-}
-
-// Rule 3, going by what the workers are doing and not by the calls that were made.
-fn FakeWorkers.check_shedding(edit self, id: Size) {
-  expect every other, priority in priorities {
-    priority >= priorities[id] or not @is_running(other)
-  }
-
-  @shed.add(id)
-}
-
-// The waits before a stop, going by the clock and not by the times of the readings.
-fn FakeWorkers.check_waits(edit self, id: Size) {
-  now = Clock.monotonic()
-  expect @paused_at.get(id) is some(time) and now - time >= 5s
-  if @killed_at is some(time) { expect now - time >= 2s }
-  @killed_at = now
-}
-
-FakeWorkers is Workers {
-  fn start(edit self, id: Size, _worker: WorkerConfig) -> Workers.start {
-    expect not @alive.has(id)
-    @alive.add(id)
-    @shed.swap_remove(id)
-    @killed.swap_remove(id)
-    @story.push("start {id}")
-    :started
-  }
-
-  fn has_process(self, id: Size) -> Bool { @alive.has(id) or @exits.any(exit => exit.id == id) }
-
-  fn pause(edit self, id: Size) -> Workers.pause {
-    if @pause_delay_ms > 0 { Sim.delay(@pause_delay_ms) }
-    if not @shed.has(id) {
-      if not @alive.has(id) { return :ended }
-      @check_shedding(id)
-      @paused_at[id] = Clock.monotonic()
-    }
-
-    @story.push("pause {id}")
-    if @unlisted.has(id) { return :partly_paused }
-    if @alive.has(id) { @paused.add(id) }
-    :paused
-  }
-
-  fn check(self, id: Size) -> Workers.check {
-    if @dying.has(id) { :killed } else if @is_running(id) { :running } else { :paused }
-  }
-
-  fn resume(edit self, id: Size) -> Workers.resume {
-    @paused.swap_remove(id)
-    @shed.swap_remove(id)
-    if not @alive.has(id) { return :gone }
-    @story.push("resume {id}")
-    :resumed
-  }
-
-  fn kill(edit self, id: Size) {
-    // A stop frees nothing if the worker's exit has been reported already.
-    expect @has_process(id)
-    @check_shedding(id)
-    @check_waits(id)
-    @killed.add(id)
-    @story.push("kill {id}")
-    if not @ignores_kills { @end(id, :killed(9)) }
-  }
-
-  fn wait(self) -> Workers.wait {
-    if @exits.is_empty() { :timed_out } else { :woke }
-  }
-
-  fn next_exit(edit self) -> Exit? { @exits.pop_front() }
-
-  fn ask_to_exit(edit self, id: Size) -> Workers.ask_to_exit {
-    if @dying.has(id) { @end(id, :killed(9)) }
-    if not @alive.has(id) { return :gone }
-    if @shed.has(id) and not @killed.has(id) { @woken_to_exit.push(id) }
-    @shed.swap_remove(id)
-    @end(id, if id == 0 or @killed.has(id) { :killed(9) } else { :exited(id) })
-    :asked
-  }
-
-  fn set_grace(self, _grace: Duration) {}
-
-  fn discard(edit self, id: Size) { @end(id, :killed(9)) }
-
-  fn have_all_exited(self) -> Bool { @alive.is_empty() and @exits.is_empty() }
-}
-
 with Fs, Disk, Disks, FileInfo, FileControl = FakeDisk.new(),
-  Workers = FakeWorkers {},
   Signals = FakeSignals.new(),
   Requests = mailbox.new(),
-  Log = FakeLog.new()
+  Log = FakeLog.new(),
+  Workers = FakeWorkers { fixed_config: farm() }
 
-fn story_after_start() -> Text { Workers.story[priorities.size..].join(", ") }
+// What was done to the workers between the start and the shutdown, such as "pause 1".
+fn story_after_start() -> Text {
+  Workers.story[priorities.size..]
+    .filter(deed => deed.verb != "term")
+    .map(deed => "{deed.verb} {deed.id}")
+    .join(", ")
+}
 
 fn count_logged(message: Str) -> Int {
   Log.lines.count(line => line.contains(": {message} worker="))
@@ -209,7 +81,7 @@ test "a paused worker that has lost a process uses no step, however slow it is t
   outcome = play(farm(), () => {
     // It's found at the reading that would have stopped it.
     stall_for(5s, 10)
-    Workers.dying.add(1)
+    Workers.jobs[1].is_dying = true
     stall_for(1s, 10)
     expect story_after_start() == "pause 1, pause 3, kill 3"
     stall_for(10s, 10)
@@ -536,7 +408,7 @@ test "whatever befalls the workers, none is shed while a less important one runs
     stall_for(1s * (mishaps.size + 1), 60)
     expect every id in 0..priorities.size { not Workers.is_running(id) }
     stall_for(20s, 0)
-    expect Workers.is_running(2) and Workers.paused.is_empty()
+    expect Workers.is_running(2) and not Workers.live_jobs().any(job => job.is_paused)
   })
 }
 
@@ -565,7 +437,7 @@ test "whatever state the workers are in at shutdown, the log has each waking and
 ) {
   Workers.ignores_kills = ignores_kills
   outcome = play(farm(), () => suffer(mishaps))
-  expect Workers.alive.is_empty()
+  expect Workers.live_jobs().is_empty()
   expect logged_fields(["woken"]) == Workers.woken_to_exit.map(fields_for)
   expect logged_fields(["exited", "finished", "failed", "killed while paused"])
     == Workers.all_exits.map(fields_of_exit)
@@ -619,7 +491,7 @@ test "however late a death is seen, it counts by what the worker was doing" (
         message = if cause is :finishes { "finished" } else { "failed" }
         expected.push((message, Exit { id, status: cause.status }))
         Workers.end(id, cause.status)
-      } else if Workers.paused.has(id) {
+      } else if Workers.jobs[id].is_paused {
         expected.push(("killed while paused", Exit { id, status: :killed(9) }))
         Workers.end(id, :killed(9))
       }
@@ -681,7 +553,7 @@ test "runs in which a worker waits for its retry can be compared" {
   start = start_farm()
   var config = farm()
   config.workers[0].retries = 1
-  Workers.alive.swap_remove(0)
+  Workers.jobs[0].is_alive = false
   events: List<Event> = [
     :exit_in_lower(Exit { id: 0, status: :exited(1) }),
     :exit_in_higher(Exit { id: 0, status: :exited(1) }),
@@ -695,7 +567,7 @@ test "runs in which a worker waits for its retry can be compared" {
 
 // Returns the time at which the workers began to run.
 fn start_farm() -> MonotonicTime {
-  for id in 0..priorities.size { Workers.alive.add(id) }
+  for id, config in farm().workers { Workers.jobs[id] = FakeJob { config } }
   Clock.monotonic()
 }
 
