@@ -1,5 +1,6 @@
 import system { Disks, FakeDisk }
 import unix { FakeMachine, FakeProcess, ProcessInfo }
+import ./fake_proc { add_process, remove_process }
 
 with Fs, Disk, Disks, FileInfo, FileControl = FakeDisk.new(),
   Process, ProcessControl = FakeProcess { own_pid: 10 },
@@ -7,10 +8,7 @@ with Fs, Disk, Disks, FileInfo, FileControl = FakeDisk.new(),
 
 // Each pair is a pid and its parent's.
 fn add_processes(pairs: [(Int, Int)]) {
-  for (pid, parent) in pairs {
-    Fs.files["/proc/{pid}/stat"] = []
-    Machine.processes[pid] = ProcessInfo { name: "work", parent, memory: none, start_time: 1 }
-  }
+  for (pid, parent) in pairs { add_process(pid, parent) }
 }
 
 fn Census.pids_of(edit self, worker: Int) -> List<Int> {
@@ -94,8 +92,7 @@ Churn is Machine {
 
 // The keeper adopts its children.
 fn end_process(pid: Int) {
-  Fs.files.swap_remove("/proc/{pid}/stat")
-  Machine.processes.swap_remove(pid)
+  remove_process(pid)
   for _, edit info in Machine.processes {
     if info.parent == pid { info.parent = 20 }
   }

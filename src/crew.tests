@@ -4,7 +4,8 @@ import sim
 import system { Disks, FakeDisk, FakeLog }
 import tasks
 import unix { FakeMachine, FakeProcess, Machine, Process, ProcessInfo }
-import ./helpers { ProcStat }
+import ./fake_kernel { Kernel, ModelProcess, Quirk }
+import ./fake_proc { ProcStat, add_process, remove_process, show_state, sigkill_mask }
 import ./scenes { has_logged }
 
 with Fs, Disk, Disks, FileInfo, FileControl = FakeDisk.new(),
@@ -15,25 +16,6 @@ with Fs, Disk, Disks, FileInfo, FileControl = FakeDisk.new(),
   Log = FakeLog.new()
 
 const keeper = 20
-
-// The fakes' signals don't change this, so a process shows as paused until a test says otherwise.
-fn show_state(pid: Int, state: Str) {
-  Fs.files["/proc/{pid}/status"] = concat(["Name:\twork\nState:\t{state}\n"])
-  Fs.files["/proc/{pid}/stat"] = ProcStat { letter: state[..1] }.bytes()
-}
-
-fn add_process(pid: Int, parent: Int) {
-  show_state(pid, "T (stopped)")
-  Machine.processes[pid] = ProcessInfo { name: "work", parent, memory: none, start_time: 1 }
-  Process.live_pids.push(pid)
-}
-
-// As when its parent has collected it.
-fn remove_process(pid: Int) {
-  for name in ["stat", "status"] { Fs.files.swap_remove("/proc/{pid}/{name}") }
-  Machine.processes.swap_remove(pid)
-  Process.live_pids.retain(other => other != pid)
-}
 
 fn Crew.first_pid(self) -> Int {
   Exec.pid(@processes.child(0) else panic("it has been started"))
@@ -74,7 +56,7 @@ fn Crew.pause_and_wait(edit self) -> Workers.pause {
 }
 
 fn Crew.resume_and_run(edit self) -> Bool {
-  for pid in Process.live_pids.filter(pid => pid != keeper) { show_state(pid, "S (sleeping)") }
+  for pid in Process.live_pids.filter(pid => pid != keeper) { show_state(pid, "S") }
   @resume(0) is :resumed
 }
 
@@ -101,7 +83,7 @@ test "a descendant that can't be paused is logged, and the others are still paus
 
 test "a worker whose first process can't be signaled isn't reported as paused" {
   var crew = started_crew()
-  show_state(crew.first_pid(), "S (sleeping)")
+  show_state(crew.first_pid(), "S")
   ProcessControl.signal_exact.answer_next(:failed(:denied))
   expect crew.pause_and_wait() is :partly_paused
 }
@@ -207,7 +189,7 @@ test "the processes that outlive a worker's first one in its grace period are st
   for pid in [21, 22] { add_process(pid, keeper) }
   expect crew.pause_and_wait() is :paused
     and signals_to_descendants() == "stop 21, stop 22, stop 23"
-  show_state(23, "R (running)")
+  show_state(23, "R")
   expect crew.check(0) is :running
 }
 
@@ -238,7 +220,7 @@ test "a resume that leaves a descendant paused fails, so that it's tried again" 
 }
 
 // As a large process is shown for a while after its SIGKILL.
-fn show_dying(pid: Int) { show_state(pid, "R (running)\nShdPnd:\t0000000000000100") }
+fn show_dying(pid: Int) { show_state(pid, "R", pending: sigkill_mask) }
 
 test "a paused worker that's killed just before its turn isn't resumed" {
   var crew = started_crew()
@@ -333,9 +315,9 @@ test "a worker whose processes can't be listed still has its group paused and re
 test "a worker isn't paused any more if any one of its processes runs" {
   var crew = started_crew()
   expect crew.pause_and_wait() is :paused
-  show_state(keeper, "S (sleeping)")
+  show_state(keeper, "S")
   expect crew.is_found_paused()
-  show_state(each(crew.first_pid(), 21, 23), "S (sleeping)")
+  show_state(each(crew.first_pid(), 21, 23), "S")
   expect not crew.is_found_paused()
 }
 
@@ -343,10 +325,10 @@ test "a process that was started while its worker was awake is paused too, and e
   var crew = started_crew()
   expect crew.pause_and_wait() is :paused
   add_process(24, keeper)
-  show_state(24, "R (running)")
+  show_state(24, "R")
   expect not crew.is_found_paused()
   Process.sent_signals.clear()
-  show_state(24, "T (stopped)")
+  show_state(24, "T")
   expect crew.pause_and_wait() is :paused and crew.resume_and_run()
   expect signals_to_descendants()
     == "stop 24, stop 21, stop 22, stop 23, cont 24, cont 23, cont 22, cont 21"
@@ -357,7 +339,7 @@ test "a descendant that couldn't be paused is tried again, unless that was denie
   cause = each<system.FsError>(:denied, :other)
   fail_to_pause_21(cause)
   expect crew.pause_and_wait() == if cause is :denied { :paused } else { :partly_paused }
-  show_state(21, "R (running)")
+  show_state(21, "R")
   expect crew.is_found_paused() == (cause is :denied)
 }
 
@@ -365,14 +347,14 @@ test "a descendant that was out of reach is checked again once a pause has reach
   var crew = started_crew()
   fail_to_pause_21(:denied)
   for _ in 0..2 { expect crew.pause_and_wait() is :paused }
-  show_state(21, "R (running)")
+  show_state(21, "R")
   expect not crew.is_found_paused()
 }
 
 test "a worker isn't taken to be paused while its processes can't all be listed" {
   var crew = started_crew()
   expect crew.pause_and_wait() is :paused
-  show_state(23, "R (running)")
+  show_state(23, "R")
   Machine.process.answer_next(:ok(Machine.processes[keeper]))
   Machine.process.answer_next(:failed(:too_many))
   expect not crew.is_found_paused()
@@ -405,7 +387,7 @@ fn Death.happen(self, edit dead: Set<Int>) -> Bool {
   }
 
   if not is_collected {
-    show_state(@pid, "Z (zombie)")
+    show_state(@pid, "Z")
     exit_status = if @is_killed { 9 } else { 0 }
     Fs.files["/proc/{@pid}/stat"] = ProcStat { letter: "Z", is_exiting: true, exit_status }.bytes()
   }
@@ -496,114 +478,19 @@ FailsOnce is ProcessControl {
   }
 }
 
-// A model of how Linux hands out signals, in which a SIGSTOP takes a while and may not work at all.
-type Quirk =
-  | plain
-  | blocked  // Its first thread can't take a signal, and a second one runs.
-  | forking  // It's in the middle of starting a process in a new group.
-  | deaf     // Something wakes it as soon as it's paused.
-  | mirror   // When it's first woken, it stops itself, having heard that its child was paused.
-
 type LagMs = Int where 0 <= it <= 30
 data Habits { quirk: Quirk, lag_ms: LagMs, is_in_group: Bool }
-
-type ModelProcess {
-  habits: Habits,
-  // When the SIGSTOP that's pending will be taken.
-  stop_due: MonotonicTime? = none,
-  // When it will stop itself.
-  mirror_due: MonotonicTime? = none,
-  // Once a thread has a signal that it hasn't taken, the next signal goes to another.
-  is_first_thread_busy: Bool = false,
-  is_stopped: Bool = false,
-  has_been_woken: Bool = false,
-}
-
-fn ModelProcess.receive(edit self, signal: unix.SignalKind) {
-  if signal is :cont {
-    if @stop_due is not none or @is_stopped {
-      is_mirroring = @habits.quirk is :mirror and not @has_been_woken
-      @mirror_due = if is_mirroring { Clock.monotonic() + 1ms * @habits.lag_ms } else { none }
-      @has_been_woken = true
-    }
-
-    @stop_due = none
-    @is_stopped = false
-  } else if @stop_due is none and not @is_stopped and @habits.quirk is not :deaf {
-    is_held_up = @habits.quirk is :blocked and not @is_first_thread_busy
-    @stop_due = Clock.monotonic() + if is_held_up { 1h } else { 1ms * @habits.lag_ms }
-    @is_first_thread_busy = true
-  }
-}
-
-fn ModelProcess.show(self, pid: Int) {
-  state = if @is_stopped { "T" } else { "R" }
-  threads: List<Str> = if @habits.quirk is :blocked { ["D", state] } else { [state] }
-  pending = if @stop_due is none { "00000" } else { "40000" }
-  rest = "Threads:\t{threads.size}\nShdPnd:\t00000000000{pending}\n"
-  for at, letter in threads {
-    status = concat(["Name:\twork\nState:\t{letter}\n", rest])
-    Fs.files["/proc/{pid}/task/{at}/status"] = status
-    if at == 0 { Fs.files["/proc/{pid}/status"] = status }
-  }
-
-  Fs.files["/proc/{pid}/stat"] = ProcStat { letter: threads[0], threads: threads.size }.bytes()
-}
-
-type Kernel {
-  processes: Map<Int, ModelProcess>,
-  own_signals_seen: Size = 0,
-  group_signals_seen: Size = 0,
-  // The processes that stopped while their parent could still see that.
-  seen_to_stop: List<Int> = [],
-}
-
-fn Kernel.tick(edit self) {
-  for sent in Process.sent_signals[@own_signals_seen..] { @processes[sent.pid].receive(sent.what) }
-  for signal in Exec.signals[@group_signals_seen..] {
-    for _, edit process in @processes {
-      if process.habits.is_in_group { process.receive(signal) }
-    }
-  }
-
-  @own_signals_seen = Process.sent_signals.size
-  @group_signals_seen = Exec.signals.size
-  for pid in @processes.keys() {
-    if @processes[pid].stop_due is some(time) and time <= Clock.monotonic() { @stop(pid) }
-    if @processes[pid].mirror_due is some(time) and time <= Clock.monotonic() {
-      @processes[pid].mirror_due = none
-      @processes[pid].is_stopped = true
-    }
-  }
-
-  for pid, process in @processes { process.show(pid) }
-}
-
-fn Kernel.stop(edit self, pid: Int) {
-  if @processes.get(Machine.processes[pid].parent) is some(parent) {
-    if not parent.is_stopped and parent.habits.quirk is not :deaf { @seen_to_stop.push(pid) }
-  }
-
-  @processes[pid].stop_due = none
-  @processes[pid].is_stopped = true
-  if @processes[pid].habits.quirk is :forking {
-    add_process(pid + 100, pid)
-    @processes[pid + 100] = ModelProcess {
-      habits: Habits { quirk: :plain, lag_ms: 1, is_in_group: false },
-    }
-  }
-}
 
 // Starts a worker whose first process and three descendants have these habits.
 fn start_model(habits: [Habits; 4]) -> (Crew, Kernel) {
   sim.set_max_delay(0ms)
   crew = started_crew()
-  var kernel = Kernel { processes: Map() }
+  var kernel = Kernel {}
   for at, pid in [crew.first_pid(), 21, 22, 23] {
-    kernel.processes[pid] = ModelProcess { habits: habits[at] }
+    Habits { quirk, lag_ms, is_in_group } = habits[at]
+    kernel.add(pid, ModelProcess { lag: 1ms * lag_ms, quirk, is_in_group })
   }
 
-  kernel.tick()
   (crew, kernel)
 }
 
@@ -623,14 +510,14 @@ test "a worker is reported as paused just when all its processes are" (habits: [
   (answer, kernel) = pause_in_model(habits)
   can_be_paused = habits.all(each_one => each_one.quirk is not :deaf)
   expect answer == if can_be_paused { :paused } else { :partly_paused }
-  expect kernel.processes.all((_, process) => process.is_stopped or process.habits.quirk is :deaf)
+  expect kernel.processes.all((_, process) => process.is_paused or process.quirk is :deaf)
 }
 
 test "a SIGSTOP that's sent again gets time to be taken, even if that's longer than a step" {
   slow = Habits { quirk: :blocked, lag_ms: each(5, 30), is_in_group: false }
   (answer, kernel) = pause_in_model([slow; 4])
   expect answer is :paused and kernel.seen_to_stop == []
-  expect kernel.processes.all((_, process) => process.is_stopped)
+  expect kernel.processes.all((_, process) => process.is_paused)
 }
 
 test "no process that can be paused sees its child stop" (habits: [Habits; 4]) {
@@ -648,5 +535,5 @@ test "once a worker has been resumed, all its processes run" (habits: [Habits; 4
     },
     () => start.run(),
   )
-  expect not kernel.processes.any((_, process) => process.is_stopped)
+  expect not kernel.processes.any((_, process) => process.is_paused)
 }

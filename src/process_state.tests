@@ -1,17 +1,7 @@
 import system { Disks, FakeDisk }
-import ./helpers { ProcStat }
+import ./fake_proc { ProcStat, status_of }
 
 with Fs, Disk, Disks, FileInfo, FileControl = FakeDisk.new()
-
-// The process has a name that isn't UTF-8, and that imitates a line.
-fn status_of(letter: Str, pending: Str = "0000000000000000", threads: Int = 1) -> List<u8> {
-  concat([
-    "Name:\t",
-    [0xff],
-    "\\nState:\tT\nUmask:\t0022\nState:\t{letter} (…)\nThreads:\t{threads}\n",
-    "SigPnd:\t0000000000000000\nShdPnd:\t{pending}\nSigBlk:\tfffffffffffbfeff\n",
-  ])
-}
 
 fn runs_with(take status: List<u8>) -> Bool {
   Fs.files["/proc/7/status"] = status

@@ -9,7 +9,8 @@ import server/mailbox
 import ./config { Config, WorkerConfig }
 import ./control { Requests }
 import ./crew { Crew }
-import ./helpers { ProcStat }
+import ./fake_kernel { Kernel, ModelProcess }
+import ./fake_proc { add_process, show_state }
 import ./scenes { has_logged, play, stall_for }
 import ./thresholds { Threshold }
 import ./workers { Workers }
@@ -32,83 +33,51 @@ type Depth = Int where 1 <= it <= 4
 type LagMs = Int where 100 <= it <= 350
 type Jobs = List<Job> where 1 <= it.size <= 12
 
-data SlowProcess { job: Size, stop_due: MonotonicTime? = none, is_stopped: Bool = false }
-
-fn SlowProcess.show(self, pid: Int) {
-  letter = if @is_stopped { "T" } else { "R" }
-  pending = if @stop_due is none { "0" } else { "40000" }
-  Fs.files["/proc/{pid}/status"] = concat(["Name:\twork\nState:\t{letter}\nShdPnd:\t{pending}\n"])
-  Fs.files["/proc/{pid}/stat"] = ProcStat { letter }.bytes()
-}
-
-type Kernel { jobs: List<Job>, processes: Map<Int, SlowProcess> = Map(), signals_seen: Size = 0 }
-
-fn add_process(pid: Int, parent: Int) {
-  Machine.processes[pid] = ProcessInfo { name: "work", parent, memory: none, start_time: 1 }
-  Process.live_pids.push(pid)
-  SlowProcess { job: 0 }.show(pid)
-}
+type Farm { jobs: List<Job>, kernel: Kernel = Kernel {}, job_of: Map<Int, Size> = Map() }
 
 // FakeExec numbers its children from this.
 const first_fake_pid = 4_000_000
 
 // Gives each worker that has been started its keeper and its descendants.
-fn Kernel.new(jobs: [Job]) -> Kernel {
-  var kernel = Kernel { jobs }
+fn Farm.new(jobs: [Job]) -> Farm {
+  var farm = Farm { jobs }
   for at, command in Exec.calls {
     job = Size(command[1].to_int() else panic("its argument is its number"))
     keeper = 100 + job * 10
     add_process(keeper, Process.pid())
+    show_state(keeper, "R")
     var parent = keeper
     for generation in 1..=jobs[job].depth {
       pid = if generation == 1 { first_fake_pid + at } else { keeper + generation }
       add_process(pid, parent)
-      kernel.processes[pid] = SlowProcess { job }
+      farm.kernel.add(pid, ModelProcess { lag: 1ms * jobs[job].lag_ms })
+      farm.job_of[pid] = job
       parent = pid
     }
   }
 
-  kernel
+  farm
 }
 
-fn Kernel.is_stopped_below(self, priority: Int) -> Bool {
-  @processes.all((_, process) => process.is_stopped or @jobs[process.job].priority >= priority)
+fn Farm.priority_of(self, pid: Int) -> Int { @jobs[@job_of[pid]].priority }
+
+fn Farm.is_paused_below(self, priority: Int) -> Bool {
+  @kernel.processes.all((pid, process) => process.is_paused or @priority_of(pid) >= priority)
 }
 
-fn Kernel.deliver(edit self, pid: Int, signal: unix.SignalKind) {
-  job = @processes[pid].job
-  if signal is :cont {
-    @processes[pid] = SlowProcess { job }
-  } else if @processes[pid] == (SlowProcess { job }) {
-    @processes[pid].stop_due = Clock.monotonic() + 1ms * @jobs[job].lag_ms
-  }
-
-  @processes[pid].show(pid)
-}
-
-fn Kernel.run_for(edit self, time: Duration, checks_order: Bool = true) {
+fn Farm.run_for(edit self, time: Duration, checks_order: Bool = true) {
   for _ in 0..time / 10ms {
     _ = tasks.sleep(10ms)
-    for sent in copy Process.sent_signals[@signals_seen..] {
-      if checks_order {
-        expect @is_stopped_below(@jobs[@processes[sent.pid].job].priority)
-      }
-
-      @deliver(sent.pid, sent.what)
+    while @kernel.deliver_next() is some(pid) {
+      if checks_order { expect @is_paused_below(@priority_of(pid)) }
     }
 
-    @signals_seen = Process.sent_signals.size
-    for pid, edit process in @processes {
-      if process.stop_due is some(due) and due <= Clock.monotonic() {
-        process = SlowProcess { job: process.job, is_stopped: true }
-        process.show(pid)
-      }
-    }
+    @kernel.tick()
   }
 }
 
 // Plays `scene` from the first high reading on.
-fn stall_farm(jobs: [Job], scene: concurrent fn(edit Kernel)) {
+fn stall_farm(jobs: [Job], scene: concurrent fn(edit Farm)) {
   sim.set_max_delay(0ms)
   Exec.register("work", Script { steps: [:sleep(1h)] })
   config = Config {
@@ -122,15 +91,15 @@ fn stall_farm(jobs: [Job], scene: concurrent fn(edit Kernel)) {
 
   with Workers = Crew.new(1s) {
     _ = play(config, () => {
-      var kernel = Kernel.new(jobs)
+      var farm = Farm.new(jobs)
       stall_for(500ms, 50)
-      scene(edit kernel)
+      scene(edit farm)
     })
   }
 }
 
 // Checks that a signal is soon acted on.
-fn Kernel.shut_down(edit self) {
+fn Farm.shut_down(edit self) {
   begun = @jobs_sent_a_stop()
   Signals.after(0s, :term)
 
@@ -154,25 +123,25 @@ fn time_for(jobs: [Job]) -> Duration {
 }
 
 test "each priority takes only as long to pause as its slowest worker" (jobs: Jobs) {
-  stall_farm(jobs, kernel => {
+  stall_farm(jobs, farm => {
     for priority in 1..=3 {
-      kernel.run_for(time_for(jobs.filter(job => job.priority == priority)))
+      farm.run_for(time_for(jobs.filter(job => job.priority == priority)))
     }
 
-    expect kernel.is_stopped_below(4) and logged("paused") == in_order(jobs)
-    kernel.shut_down()
+    expect farm.is_paused_below(4) and logged("paused") == in_order(jobs)
+    farm.shut_down()
   })
 }
 
 test "workers that have all been woken take only as long to pause again as the slowest" (
   jobs: Jobs,
 ) {
-  stall_farm(jobs, kernel => {
-    while logged("paused").size < jobs.size { kernel.run_for(100ms) }
-    for pid in kernel.processes.keys() { kernel.deliver(pid, :cont) }
-    kernel.run_for(1s + time_for(jobs), checks_order: false)
-    expect kernel.is_stopped_below(4) and logged("paused again") == in_order(jobs)
-    kernel.shut_down()
+  stall_farm(jobs, farm => {
+    while logged("paused").size < jobs.size { farm.run_for(100ms) }
+    for pid in farm.kernel.processes.keys() { farm.kernel.deliver(pid, :cont) }
+    farm.run_for(1s + time_for(jobs), checks_order: false)
+    expect farm.is_paused_below(4) and logged("paused again") == in_order(jobs)
+    farm.shut_down()
   })
 }
 
@@ -182,17 +151,19 @@ test "whenever a signal comes, no more are paused, and those that were are logge
   jobs: Jobs,
   signal_ms: SignalMs,
 ) {
-  stall_farm(jobs, kernel => {
-    kernel.run_for(1ms * signal_ms)
-    kernel.shut_down()
-    begun = kernel.jobs_sent_a_stop()
+  stall_farm(jobs, farm => {
+    farm.run_for(1ms * signal_ms)
+    farm.shut_down()
+    begun = farm.jobs_sent_a_stop()
     expect begun == in_order(jobs)[..begun.size]
     expect logged("paused") == begun and logged("woken") == begun.reversed()
-    expect kernel.processes.all((_, process) => process == SlowProcess { job: process.job })
+    expect farm.kernel.processes.all(
+      (_, process) => not process.is_paused and process.stop_due is none
+    )
   })
 }
 
-fn Kernel.jobs_sent_a_stop(self) -> List<Int> {
+fn Farm.jobs_sent_a_stop(self) -> List<Int> {
   stops = Process.sent_signals.filter(sent => sent.what is :stop)
-  Set.of(stops.map(sent => Int(@processes[sent.pid].job))).keys()
+  Set.of(stops.map(sent => Int(@job_of[sent.pid]))).keys()
 }

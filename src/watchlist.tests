@@ -1,6 +1,6 @@
 import io
 import system { Disks, FakeDisk }
-import ./helpers { ProcStat }
+import ./fake_proc { ProcStat }
 
 with Fs, Disk, Disks, FileInfo, FileControl = FakeDisk.new()
 
