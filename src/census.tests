@@ -1,5 +1,5 @@
 import system { Disks, FakeDisk }
-import unix { FakeMachine, FakeProcess, ProcessInfo }
+import unix { FakeMachine, FakeProcess }
 import ./fake_proc { add_process, remove_process }
 
 with Fs, Disk, Disks, FileInfo, FileControl = FakeDisk.new(),

@@ -3,7 +3,7 @@ import exec { FakeExec, FakeStreams, Script, Scripts }
 import sim
 import system { Disks, FakeDisk, FakeLog }
 import tasks
-import unix { FakeMachine, FakeProcess, Machine, Process, ProcessInfo }
+import unix { FakeMachine, FakeProcess, Machine, Process }
 import ./fake_kernel { Kernel, ModelProcess, Quirk }
 import ./fake_proc { ProcStat, add_process, remove_process, show_state, sigkill_mask }
 import ./scenes { has_logged }

@@ -4,7 +4,7 @@ import sim
 import sockets { FakeSignals }
 import system { Disks, FakeDisk, FakeLog }
 import tasks
-import unix { FakeMachine, FakeProcess, Machine, Process, ProcessControl, ProcessInfo }
+import unix { FakeMachine, FakeProcess, Machine, Process, ProcessControl }
 import server/mailbox
 import ./config { Config, WorkerConfig }
 import ./control { Requests }
