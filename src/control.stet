@@ -14,8 +14,10 @@ import server/mailbox
 pub type Request = status | reload
 pub type Answer = status(List<WorkerStatus>) | reloaded | refused(reason: Text)
 
-pub data WorkerStatus { worker: Text, priority: Int, state: State }
-pub type State = running | paused | stopped | held | waiting | finished | failed
+pub data WorkerStatus { worker: Text, priority: Int, state: ReportedState }
+
+// A worker that's waiting for a retry is reported as that, even while it's held.
+pub type ReportedState = running | paused | stopped | held | waiting | finished | failed
 
 Answer is Json
 pub WorkerStatus is Json

@@ -18,7 +18,7 @@ pub type Crew {
   // Each worker that has a process.
   names: Map<Size, Text> = Map(),
   // Each worker that was alive when it was paused or stopped, and hasn't been woken since.
-  shed: Map<Size, workers.State> = Map(),
+  shed: Map<Size, workers.RunState> = Map(),
   // Each worker that's in its grace period.
   asked: Map<Size, Notice> = Map(),
   // Each worker whose pause has been begun and not finished.
@@ -314,9 +314,9 @@ fn Crew.is_still_awaited(self, id: Size, edit progress: Progress) -> Bool {
   if should_resend { progress.resend_after = waited * 2 }
 
   progress.awaited = progress.awaited.filter(process => {
-    state = process_state.of(process.pid)
-    if state is :running and should_resend { @send_stop_again(id, process) }
-    state is not :paused
+    activity = process_state.activity_of(process.pid)
+    if activity is :running and should_resend { @send_stop_again(id, process) }
+    activity is not :still
   })
 
   not progress.awaited.is_empty() and (should_resend or waited < max_wait_for_stop)
@@ -330,8 +330,8 @@ fn Crew.send_stop_again(self, id: Size, process: Descendant) {
 
 fn Crew.look(edit self, id: Size) -> Workers.check {
   {
-    :intact(stopped_pids) = @spread_any_kill(id) else return :killed
-    if @has_running_process(id, stopped_pids) { :running } else { :paused }
+    :intact(paused_pids) = @spread_any_kill(id) else return :killed
+    if @has_running_process(id, paused_pids) { :running } else { :paused }
   } catch _ {
     :running
   }
@@ -362,13 +362,13 @@ fn Crew.mark_woken(edit self, id: Size) {
 
 // This looks at the processes that the worker has now, since one that was woken may have started
 // more. It leaves out those that have been logged as out of reach, unless that's the first.
-fn Crew.has_running_process(edit self, id: Size, stopped_pids: Set<Int>) -> Bool {
+fn Crew.has_running_process(edit self, id: Size, paused_pids: Set<Int>) -> Bool {
   worker = Exec.pid(@processes.child(id) else return false)
   if not @census.is_complete { @census.refresh() }
-  if not stopped_pids.has(worker) and process_state.is_running(worker) { return true }
+  if not paused_pids.has(worker) and process_state.is_running(worker) { return true }
   @census.processes_of(worker, @asked.get(id)?.keeper).any(process => {
     process.pid != worker
-      and not stopped_pids.has(process.pid)
+      and not paused_pids.has(process.pid)
       and not @is_out_of_reach(id, process)
       and process_state.is_running(process.pid)
   })

@@ -105,7 +105,7 @@ test "at shutdown, the descendants are woken before the group is" {
 }
 
 // Returns how many whole seconds pass before the worker has been killed.
-fn Crew.seconds_until_killed(edit self, state: workers.State = :running) -> Int {
+fn Crew.seconds_until_killed(edit self, state: workers.RunState = :running) -> Int {
   began = Clock.monotonic()
   _ = @wait()
   expect @next_exit() == Exit { id: 0, status: :killed(9), state } and not @has_process(0)
@@ -230,7 +230,7 @@ test "a paused worker that's killed just before its turn isn't resumed" {
 }
 
 // Kills the worker from outside, and returns the state that its exit gives.
-fn Crew.state_at_death(edit self) -> workers.State? {
+fn Crew.state_at_death(edit self) -> workers.RunState? {
   _ = @signal(0, :kill)
   _ = @wait()
   @next_exit()?.state
@@ -245,7 +245,7 @@ test "a worker that's dying or dead at its pause died running, and the rest of i
 
 test "an exit has the state that the worker was last put in" {
   var crew = started_crew()
-  state = each(workers.State.all)
+  state = each(workers.RunState.all)
   expect crew.pause_and_wait() is :paused
   if state is :running { expect crew.resume_and_run() }
   if state is :stopped { crew.kill(0) }

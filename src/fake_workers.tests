@@ -9,7 +9,7 @@ import ./workers { CannotStart, Exit, Workers }
 pub data FakeJob {
   config: WorkerConfig,
   // What the shedder has made of it, even if it has been woken or has died since.
-  state: workers.State = :running,
+  state: workers.RunState = :running,
   paused_at: MonotonicTime? = none,
   is_alive: Bool = true,
   is_paused: Bool = false,

@@ -30,7 +30,7 @@ pub data HoldTimes {
 
 // A worker that's held counts as stopped, but has never been started. One that's waiting for a
 // retry is shed and restored like any other, and counts as running while it isn't shed.
-pub type State = running | paused | stopped | held
+pub type ShedState = running | paused | stopped | held
 pub type Action = pause | stop | restore
 pub data Decision { action: Action, worker: Worker }
 
@@ -370,7 +370,7 @@ pub spec fn Policy.is_shed(self, id: Size) -> Bool {
   any at in 0..@shed { @entries[at].worker.id == id }
 }
 
-pub fn Policy.state_of(self, id: Size) -> State {
+pub fn Policy.state_of(self, id: Size) -> ShedState {
   claim (result is not :running) == @is_shed(id)
 
   at = @position_of(id)
@@ -475,9 +475,9 @@ pub fn Policy.admit(edit self, worker: Worker) {
   claim @has_admitted(old self, worker)
   claim @state_of(worker.id)
     == if any other in (old self).shed_workers() { worker.is_shed_before(other) } {
-      State.held
+      ShedState.held
     } else {
-      State.running
+      ShedState.running
     }
 
   at = @entries.find_where(entry => worker.shedding_order() < entry.worker.shedding_order())

@@ -1,5 +1,7 @@
-// Asks the kernel whether a process still runs, since a SIGSTOP may not work, and anyone may wake a
-// process that was paused.
+// Asks the kernel two things about a process. Its activity says whether a SIGSTOP has worked and
+// still holds, and goes by all its threads. Its fate says whether it has died, and how.
+//
+// What Linux calls stopped is called paused here, since to stop a worker is to kill it.
 import io
 
 const sigkill = 9
@@ -8,38 +10,39 @@ const sigstop = 19
 // PF_EXITING, among a process's flags.
 const exiting_flag = 4
 
-pub type State =
+pub type Activity =
   | running
   | pausing  // It will run no more of its own code, but may be finishing a system call.
-  | paused   // Or it has ended, or is another user's and hidden.
+  // It's paused or can't run until it is, or it has ended, or is another user's and hidden.
+  | still
 
-pub fn of(pid: Int) -> State {
-  status = read_status("/proc/{pid}") else return :paused
-  state_of_threads(thread_statuses(pid, status))
+pub fn activity_of(pid: Int) -> Activity {
+  status = read_status("/proc/{pid}") else return :still
+  activity_of_threads(thread_statuses(pid, status))
 }
 
-// This reads less than `of` for a process that's paused.
+// This reads less than `activity_of` for a process that's paused.
 pub fn is_running(pid: Int) -> Bool {
   status = read_status("/proc/{pid}") else return false
-  not is_stopped(status) and state_of_threads(thread_statuses(pid, status)) is :running
+  not is_paused(status) and activity_of_threads(thread_statuses(pid, status)) is :running
 }
 
 // A process that's dying counts as dead, since it may take seconds to free its memory or dump core.
 pub type Fate =
   // The count of its children's page faults goes up whenever it collects one.
-  | stopped(child_faults: Int)
+  | paused(child_faults: Int)
   | awake
   | killed  // by SIGKILL
   | ended   // in any other way
   | gone    // Its parent has collected it, or it's another user's and hidden.
 
-pub fn Fate.is_alive(self) -> Bool { self is :stopped(_) | :awake }
+pub fn Fate.is_alive(self) -> Bool { self is :paused(_) | :awake }
 
 // With its start time, a process isn't mistaken for a later one that has its pid.
 pub fn fate_of(pid: Int, start_time: Int? = none) -> Fate {
   stat = read_stat(pid) else return :gone
   if start_time is some(time) and time != stat.start_time { return :gone }
-  if stat.is_stopped { return :stopped(stat.child_faults) }
+  if stat.is_paused { return :paused(stat.child_faults) }
   status = read_status("/proc/{pid}") else return :gone
   if is_pending(status, sigkill) or (stat.is_exiting and stat.exit_status == sigkill) {
     return :killed
@@ -52,7 +55,7 @@ pub fn fate_of(pid: Int, start_time: Int? = none) -> Fate {
 
 // The exit status is 0 if this user may not see it.
 data Stat {
-  is_stopped: Bool,
+  is_paused: Bool,
   is_exiting: Bool,
   child_faults: Int,
   threads: Int,
@@ -70,7 +73,7 @@ fn parse_stat(text: [u8]) -> Stat? {
   // The second field is the process's name in parentheses, which may hold anything.
   fields = (try text.cut_last(')').1).words().list()
   Stat {
-    is_stopped: (try fields.first()) == "T",
+    is_paused: (try fields.first()) == "T",
     is_exiting: ((try stat_field(fields, 9)) & exiting_flag) != 0,
     child_faults: try stat_field(fields, 11),
     threads: try stat_field(fields, 20),
@@ -96,22 +99,22 @@ fn read_if_visible(file: Path) -> List<u8>? {
   io.read(file) catch io.Error { reason: :missing | :denied, .. } { none }
 }
 
-fn state_of_threads(statuses: [List<u8>]) -> State {
+fn activity_of_threads(statuses: [List<u8>]) -> Activity {
   threads = statuses.filter(status => letter(status) is not some('Z' | 'X'))
 
   // A SIGSTOP goes to one thread, and the others only hear of it once that one has taken it.
-  if threads.any(is_stopped) or (threads.size == 1 and is_pending(threads[0], sigstop)) {
-    return if threads.any(status => letter(status) is some('R')) { :pausing } else { :paused }
+  if threads.any(is_paused) or (threads.size == 1 and is_pending(threads[0], sigstop)) {
+    return if threads.any(status => letter(status) is some('R')) { :pausing } else { :still }
   }
 
-  if threads.all(is_held) { :paused } else { :running }
+  if threads.all(is_blocked) { :still } else { :running }
 }
 
-fn is_stopped(status: [u8]) -> Bool { letter(status) is some('T') }
+fn is_paused(status: [u8]) -> Bool { letter(status) is some('T') }
 
 // True of a thread that a debugger holds, or that has to wait for the disk before it can take a
 // SIGSTOP, as many do when memory is short.
-fn is_held(status: [u8]) -> Bool {
+fn is_blocked(status: [u8]) -> Bool {
   letter(status) is some('t') or (letter(status) is some('D') and is_pending(status, sigstop))
 }
 

@@ -19,35 +19,35 @@ test "a process that has yet to take its SIGSTOP is as good as paused" {
 }
 
 // The threads have the states in `letters`, and the first is the one that the process shows.
-fn state_with(letters: Str, pending: Str = "0") -> State {
+fn activity_with(letters: Str, pending: Str = "0") -> Activity {
   for at, letter in letters.bytes {
     status = status_of("{Char(letter)}", pending, threads: letters.size)
     Fs.files["/proc/7/task/{7 + at}/status"] = status
     if at == 0 { Fs.files["/proc/7/status"] = status }
   }
 
-  expect is_running(7) == (of(7) is :running)
-  of(7)
+  expect is_running(7) == (activity_of(7) is :running)
+  activity_of(7)
 }
 
 test "a zombie only runs if it has another thread that does" {
-  expect state_with("Z") is :paused and state_with("ZT") is :paused
-  expect state_with("ZS") is :running
+  expect activity_with("Z") is :still and activity_with("ZT") is :still
+  expect activity_with("ZS") is :running
 }
 
 test "a SIGSTOP that one thread has yet to take doesn't hold back the others" {
-  expect state_with(each("DR", "DS", "RS", "tS"), "40000") is :running
-  expect state_with("DD", "40000") is :paused
+  expect activity_with(each("DR", "DS", "RS", "tS"), "40000") is :running
+  expect activity_with("DD", "40000") is :still
 }
 
 test "a process is still pausing until each thread has stopped or is waiting" {
-  expect state_with("R", "40000") is :pausing and state_with("TR") is :pausing
-  expect state_with("DT") is :paused
+  expect activity_with("R", "40000") is :pausing and activity_with("TR") is :pausing
+  expect activity_with("DT") is :still
 }
 
 test "a thread that ends while the process is looked at doesn't hide the others" {
   Fs.files["/proc/7/task/6/stat"] = []
-  expect state_with("ZS") is :running
+  expect activity_with("ZS") is :running
 }
 
 test "a process that has gone or is hidden doesn't run" {

@@ -16,7 +16,7 @@ fn Shedder.answer(edit self, request: Request, config_file: Path) -> Answer {
 }
 
 fn Shedder.status_of(self, member: Member) -> WorkerStatus {
-  state: control.State = match member.standing {
+  state: control.ReportedState = match member.standing {
     :waiting(_) => :waiting
     :finished => :finished
     :failed => :failed

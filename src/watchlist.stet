@@ -20,25 +20,25 @@ pub fn Watchlist.add(edit self, process: Descendant) {
 
 fn fate_of(process: Descendant) -> Fate { process_state.fate_of(process.pid, process.start_time) }
 
-pub type Sighting = killed | intact(stopped_pids: Set<Int>)
+pub type Sighting = killed | intact(paused_pids: Set<Int>)
 
 pub fn Watchlist.look(edit self) -> Sighting {
   // Children go first, so that a parent that has been woken and has collected one is seen awake.
   found = @fates.keys().reversed().map(process => (process, fate_of(process)))
-  var stopped_pids = Set<Int>(), has_one_gone = false, was_one_woken = false
+  var paused_pids = Set<Int>(), has_one_gone = false, was_one_woken = false
   for (process, fate) in found {
     before = replace(edit @fates[process], fate)
     if fate is :killed { @has_seen_kill = true }
-    if fate is :stopped(_) { stopped_pids.add(process.pid) }
-    if before is :stopped(_) and fate != before {
+    if fate is :paused(_) { paused_pids.add(process.pid) }
+    if before is :paused(_) and fate != before {
       if fate is :gone { has_one_gone = true } else { was_one_woken = true }
     }
   }
 
-  // The keeper collects an orphan at once, which leaves no trace of how it died. But a stopped
+  // The keeper collects an orphan at once, which leaves no trace of how it died. But a paused
   // process can't exit unless it's woken.
   if has_one_gone and not was_one_woken { @has_seen_kill = true }
 
   @fates.retain((_, fate) => fate.is_alive())
-  if @has_seen_kill { :killed } else { :intact(stopped_pids) }
+  if @has_seen_kill { :killed } else { :intact(paused_pids) }
 }

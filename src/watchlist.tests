@@ -6,7 +6,7 @@ with Fs, Disk, Disks, FileInfo, FileControl = FakeDisk.new()
 
 const parent = 7
 const child = 8
-const stopped = ProcStat { letter: "T" }
+const paused = ProcStat { letter: "T" }
 
 fn show(pid: Int, stat: ProcStat) {
   Fs.files["/proc/{pid}/stat"] = stat.bytes()
@@ -14,7 +14,7 @@ fn show(pid: Int, stat: ProcStat) {
 }
 
 fn watch(child_stat: ProcStat) -> Watchlist {
-  show(parent, stopped)
+  show(parent, paused)
   show(child, child_stat)
   var watchlist = Watchlist.new()
   for pid in [parent, child] { watchlist.add(Descendant { pid, start_time: 1 }) }
@@ -24,19 +24,19 @@ fn watch(child_stat: ProcStat) -> Watchlist {
 fn collect_child() { Fs.files.swap_remove("/proc/{child}/stat") }
 
 test "a stopped process that has gone was killed, even if another has its pid" {
-  var watchlist = watch(stopped)
+  var watchlist = watch(paused)
   expect watchlist.look() == :intact(Set.of([parent, child]))
   if each(true, false) {
     collect_child()
   } else {
-    show(child, ProcStat { ..stopped, start_time: 2 })
+    show(child, ProcStat { ..paused, start_time: 2 })
   }
 
   for _ in 0..2 { expect watchlist.look() is :killed }
 }
 
 test "it's taken to have exited by itself if another process has been woken" {
-  var watchlist = watch(stopped)
+  var watchlist = watch(paused)
   collect_child()
 
   // The last has been stopped again since it collected its child.
@@ -45,7 +45,7 @@ test "it's taken to have exited by itself if another process has been woken" {
     each(
       ProcStat { letter: "S" },
       ProcStat { letter: "Z", is_exiting: true },
-      ProcStat { ..stopped, child_faults: 90 },
+      ProcStat { ..paused, child_faults: 90 },
     ),
   )
   for _ in 0..2 { expect watchlist.look() is :intact(_) }
@@ -58,10 +58,10 @@ test "so is one that was never seen stopped" {
 }
 
 test "a look that fails loses no kill" {
-  var watchlist = watch(stopped)
+  var watchlist = watch(paused)
   collect_child()
   Fs.files["/proc/{parent}/stat"] = []
   expect watchlist.look() fails io.Error { .. }
-  show(parent, stopped)
+  show(parent, paused)
   expect watchlist.look() is :killed
 }

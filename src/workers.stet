@@ -47,8 +47,10 @@ pub port Workers {
 }
 
 // The state is the one that it died in, which may be long before its exit is taken.
-pub data Exit { id: Size, status: exec.ExitStatus, state: State = :running }
-pub type State = running | paused | stopped
+pub data Exit { id: Size, status: exec.ExitStatus, state: RunState = :running }
+
+// What the shedder has last made of a worker's processes, even if something else has woken them.
+pub type RunState = running | paused | stopped
 
 // Only SIGKILL can end a paused process, so one that ended any other way was running.
 pub fn Exit.was_shed(self) -> Bool { @status is :killed(9) and @state is not :running }
