@@ -28,9 +28,13 @@ pub data HoldTimes {
   step: Duration,           // the time between two stops, or two restores
 } where stop_after > 0s and restore_after > 0s and step > 0s
 
-// A worker that's held counts as stopped, but has never been started. One that's waiting for a
-// retry is shed and restored like any other, and counts as running while it isn't shed.
-pub type ShedState = running | paused | stopped | held
+// A worker is shed in every state but the first.
+pub type ShedState =
+  | running                       // Or it's waiting for a retry, and isn't shed.
+  | paused(since: MonotonicTime)  // On a stalling machine, that may be long after the reading.
+  | stopped                       // A stop has killed it, or it died while shed or just before.
+  | held                          // It had no process to pause, being new or waiting for a retry.
+
 pub type Action = pause | stop | restore
 pub data Decision { action: Action, worker: Worker }
 
@@ -38,11 +42,7 @@ type Entry {
   worker: Worker,
   // Since when every reading has called for shedding this worker.
   high_since: MonotonicTime? = none,
-  // When it was last paused. On a machine that's stalling, that may be long after the reading.
-  paused_at: MonotonicTime? = none,
-  // It's shed, and has been killed, whether by a stop or by something else. Or it's held, if it has
-  // never been paused.
-  is_stopped: Bool = false,
+  state: ShedState = :running,
 }
 
 data Sample { time: MonotonicTime, reading: Reading? }
@@ -50,7 +50,7 @@ data Sample { time: MonotonicTime, reading: Reading? }
 pub type Policy {
   pub readonly thresholds: List<Threshold>,
   pub readonly times: HoldTimes,
-  // Least important first. Those before `shed` are paused or stopped, and the rest run.
+  // Least important first. Those before `shed` are shed, and the rest run.
   entries: List<Entry>,
   shed: Size = 0,
   // The time of the latest reading.
@@ -83,10 +83,7 @@ pub type Policy {
     (entry.high_since is not none) == @calls_for_shedding(entry.worker)
   }
   claim @shed <= @entries.size
-  claim every at in @shed..@entries.size { not @entries[at].is_stopped }
-  claim every at in 0..@shed {
-    @entries[at].is_stopped or @entries[at].paused_at is not none
-  }
+  claim every at, entry in @entries { (entry.state is :running) == (at >= @shed) }
   claim every i in 0..@entries.size {
     every j in i + 1..@entries.size {
       @entries[i].worker.is_shed_before(@entries[j].worker)
@@ -99,7 +96,7 @@ pub spec fn Policy.shed_workers(self) -> [Worker] { @entries[..@shed].map(entry 
 
 // The workers that are paused or running.
 pub spec fn Policy.live_workers(self) -> [Worker] {
-  @entries.filter(entry => not entry.is_stopped).map(entry => entry.worker)
+  @entries.filter(entry => entry.state is :running | :paused(_)).map(entry => entry.worker)
 }
 
 pub spec fn Policy.running_workers(self) -> [Worker] {
@@ -173,8 +170,7 @@ pub fn Policy.observe(edit self, now: MonotonicTime, reading: Reading?) {
   claim @entries.size == (old @entries).size
   claim every at, entry in @entries {
     entry.worker == (old @entries)[at].worker
-      and entry.paused_at == (old @entries)[at].paused_at
-      and entry.is_stopped == (old @entries)[at].is_stopped
+      and entry.state == (old @entries)[at].state
       and (entry.high_since is not none)
         == (reading is some(figures) and levels.sheds(@thresholds, figures, entry.worker.priority))
   }
@@ -207,9 +203,9 @@ fn Policy.has_waited_a_step(self, latest: MonotonicTime?) -> Bool {
 
 // Returns the position of the least important paused worker, if it's due to be stopped.
 fn Policy.due_stop(self) -> Size? {
-  at = try @entries[..@shed].find_where(entry => not entry.is_stopped)
+  at = try @entries[..@shed].find_where(entry => entry.state is :paused(_))
   since = try @entries[at].high_since
-  paused_at = @entries[at].paused_at else panic("a shed worker is stopped or has been paused")
+  :paused(paused_at) = @entries[at].state else panic("it was found to be paused")
   has_waited = @now - max(since, paused_at) >= @times.stop_after
   if has_waited and @has_waited_a_step(@last_stop) { at } else { none }
 }
@@ -243,8 +239,7 @@ pub fn Policy.next_decision(self) -> Decision? {
   claim if result is some(decision) and decision.action is :stop {
     any at in 0..@shed {
       @entries[at].worker == decision.worker
-        and not @entries[at].is_stopped
-        and @entries[at].paused_at is some(time)
+        and @entries[at].state is :paused(time)
         and @now - time >= @times.stop_after
     }
   }
@@ -316,11 +311,15 @@ pub fn Policy.record(edit self, decision: Decision, done_at: MonotonicTime) {
 
   claim @entries.map(entry => entry.worker) == (old @entries).map(entry => entry.worker)
   claim every at, entry in @entries {
-    entry.paused_at
-      == if decision.action is :pause and at == old @shed {
-        done_at
+    entry.state
+      == if entry.worker == decision.worker {
+        match decision.action {
+          :pause => ShedState.paused(done_at)
+          :stop => ShedState.stopped
+          :restore => ShedState.running
+        }
       } else {
-        (old @entries)[at].paused_at
+        (old @entries)[at].state
       }
   }
 
@@ -335,28 +334,20 @@ pub fn Policy.record(edit self, decision: Decision, done_at: MonotonicTime) {
   claim if decision.action is :pause { @is_shed(decision.worker.id) }
   claim @is_still_reacting(old self)
   claim @history == old @history and @now == old @now
-  claim every at, entry in @entries {
-    entry.is_stopped
-      == if entry.worker == decision.worker {
-        decision.action is :stop
-      } else {
-        (old @entries)[at].is_stopped
-      }
-  }
 
   match decision.action {
     :pause => {
-      @entries[@shed].paused_at = done_at
+      @entries[@shed].state = :paused(done_at)
       @shed += 1
       @last_restore = none
     }
     :stop => {
-      @entries[@position_of(decision.worker.id)].is_stopped = true
+      @entries[@position_of(decision.worker.id)].state = :stopped
       @last_stop = max(@now, done_at)
     }
     :restore => {
       @shed -= 1
-      @entries[@shed].is_stopped = false
+      @entries[@shed].state = :running
       @last_restore = @now
     }
   }
@@ -373,10 +364,7 @@ pub spec fn Policy.is_shed(self, id: Size) -> Bool {
 pub fn Policy.state_of(self, id: Size) -> ShedState {
   claim (result is not :running) == @is_shed(id)
 
-  at = @position_of(id)
-  if at >= @shed { return :running }
-  if not @entries[at].is_stopped { return :paused }
-  if @entries[at].paused_at is none { :held } else { :stopped }
+  @entries[@position_of(id)].state
 }
 
 // True if this worker isn't shed, no more important one is, and the latest reading doesn't call for
@@ -396,8 +384,8 @@ pub fn Policy.may_run(self, id: Size) -> Bool {
   @entries[@shed..].any(entry => entry.worker.id == id and entry.high_since is none)
 }
 
-// True if this worker now counts as stopped, and nothing else has changed since `before`.
-pub spec fn Policy.has_marked_stopped(self, before: Policy, id: Size) -> Bool {
+// True if this worker is now in this state, and nothing else has changed since `before`.
+pub spec fn Policy.has_marked(self, before: Policy, id: Size, state: ShedState) -> Bool {
   @has_same_settings(before)
     and @now == before.now
     and @shed == before.shed
@@ -409,21 +397,21 @@ pub spec fn Policy.has_marked_stopped(self, before: Policy, id: Size) -> Bool {
     and every at, entry in @entries {
       entry.worker == before.entries[at].worker
         and entry.high_since == before.entries[at].high_since
-        and entry.paused_at == before.entries[at].paused_at
-        and entry.is_stopped == (entry.worker.id == id or before.entries[at].is_stopped)
+        and entry.state == if entry.worker.id == id { state } else { before.entries[at].state }
     }
 }
 
-// Records that a shed worker has no process. It keeps its place, and no step is used up or begun.
-pub fn Policy.mark_stopped(edit self, id: Size) {
-  proved require @is_shed(id)
+// Records that a shed worker has no live process, and so is stopped or held. It keeps its place,
+// and no step is used up or begun.
+pub fn Policy.mark(edit self, id: Size, state: ShedState) {
+  proved require @is_shed(id) and state is :stopped | :held
 
-  claim @has_marked_stopped(old self, id) and @is_still_reacting(old self)
+  claim @has_marked(old self, id, state) and @is_still_reacting(old self)
   claim every worker in @paused_workers() {
     worker.id != id and (old self).paused_workers().has(worker)
   }
 
-  @entries[@position_of(id)].is_stopped = true
+  @entries[@position_of(id)].state = state
 }
 
 // True if this worker has gone since `before`, and the others are as they were.
@@ -486,7 +474,7 @@ pub fn Policy.admit(edit self, worker: Worker) {
   is_high =
     @figures is some(figures) and levels.reached(@thresholds, figures, worker.priority) is not none
   high_since: MonotonicTime? = if is_high { @now } else { none }
-  @entries.insert(at, Entry { worker, high_since, is_stopped: is_held })
+  @entries.insert(at, Entry { worker, high_since, state: if is_held { :held } else { :running } })
   if is_held { @shed += 1 }
 }
 
@@ -561,13 +549,15 @@ pub fn Policy.paused_workers(self) -> List<Worker> {
   claim result + @running_workers() == @live_workers()
   claim every worker in result {
     any at in 0..@shed {
-      @entries[at].worker == worker and not @entries[at].is_stopped
+      @entries[at].worker == worker and @entries[at].state is :paused(_)
     }
   }
 
-  claim every at in 0..@shed { @entries[at].is_stopped or result.has(@entries[at].worker) }
+  claim every at in 0..@shed {
+    @entries[at].state is :stopped | :held or result.has(@entries[at].worker)
+  }
 
-  @entries[..@shed].filter(entry => not entry.is_stopped).map(entry => entry.worker)
+  @entries[..@shed].filter(entry => entry.state is :paused(_)).map(entry => entry.worker)
 }
 
 pub fn Policy.has_worker(self, id: Size) -> Bool { @entries.any(entry => entry.worker.id == id) }

@@ -132,7 +132,7 @@ test "stopped workers come back last, and are paused before they're stopped agai
 test "a worker that's killed while paused uses no step, and comes back in its turn" {
   var policy = policy_for([1, 2], HoldTimes { stop_after: 3s, restore_after: 2s, step: 5s })
   expect policy.react_for(2, 50) == "pause 0, pause 1|"
-  policy.mark_stopped(0)
+  policy.mark(0, :stopped)
   expect policy.react_for(9, 50) == "|stop 1|||||||"
   expect policy.react_for(8, 0) == "||restore 1|||||restore 0"
   expect policy.react_for(4, 10) == "pause 0|||stop 0"
@@ -173,7 +173,7 @@ test "a new worker is held if one of its priority or higher is shed, and comes i
     policy.admit(Worker { id: 2 + priority, priority, rank: -1 })
   }
 
-  expect [3, 4, 5].map(id => policy.state_of(id).name) == ["held", "held", "running"]
+  expect [3, 4, 5].map(id => policy.state_of(id)) == [:held, :held, :running]
   expect policy.react_for(8, 30) == "||stop 0||stop 1|||"
   expect policy.react_for(11, 0) == "||||restore 1||restore 4||restore 0||restore 3"
   expect policy.react_for(4, 10) == "pause 3, pause 0|||stop 3" and policy.state_of(3) is :stopped
@@ -331,7 +331,7 @@ test "the policy makes each decision just when a plain model does" (steps: List<
         continue
       }
       :kill(id) => {
-        if model.kill(id) { policy.mark_stopped(id) }
+        if model.kill(id) { policy.mark(id, :stopped) }
         continue
       }
       :add(priority) => {

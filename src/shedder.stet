@@ -152,7 +152,7 @@ fn Shedder.watch(edit self, paths: Paths, signals: sockets.SignalQueue) -> Bool 
   claim never uses Policy.admit except [Shedder.reload]
   claim never uses Policy.change_settings except [Shedder.reload]
   claim never uses Policy.record except [Shedder.react]
-  claim never uses Policy.mark_stopped except [Shedder.react, Shedder.handle_exit]
+  claim never uses Policy.mark except [Shedder.react, Shedder.handle_exit]
   claim never uses Policy.forget except [
     Shedder.react,
     Shedder.retry,
@@ -213,10 +213,11 @@ spec fn Step.fits(self) -> Bool {
   (@action is :pause) == (@done is :pausing | :paused | :partly_paused | :ended | :held)
 }
 
-// True if the step has been logged, and its worker counts as stopped if it has no live process.
+// True if the step has been logged, and its worker doesn't count as paused without a live process.
 spec fn Step.is_accounted_for(self, reading: Reading?) -> Bool {
   Shedder.log_decision(_, @worker, @done, reading) called
-    and (@done is not :held | :ended or Policy.mark_stopped(_, @worker.id) called)
+    and (@done is not :held or Policy.mark(_, @worker.id, :held) called)
+    and (@done is not :ended or Policy.mark(_, @worker.id, :stopped) called)
 }
 
 // Carries out what a reading calls for. Returns false if a decision couldn't be carried out, or a
@@ -250,11 +251,14 @@ fn Shedder.react(
   // Only what has been carried out is recorded, and it's all logged with this reading.
   claim before Policy.record(_, decision, _) { Shedder.carry_out(_, decision) returned _ }
 
-  // A worker only counts as stopped without a SIGKILL if it's waiting, or has died.
-  claim before Policy.mark_stopped(_, id) {
-    (old @roster).is_waiting(id)
-      or Workers.pause(id) returned :ended
-      or Workers.check(id) returned :killed
+  // A worker is only held if it's waiting, and only counts as stopped without a SIGKILL if it has
+  // died.
+  claim before Policy.mark(_, id, state) {
+    if state is :held {
+      (old @roster).is_waiting(id)
+    } else {
+      Workers.pause(id) returned :ended or Workers.check(id) returned :killed
+    }
   }
 
   claim after Shedder.carry_out_next(_, _) returned steps {
@@ -329,7 +333,8 @@ fn Shedder.record(edit self, steps: [Step], reading: Reading?) {
 
     // allow(slow-guard): Making the decision takes as long.
     @policy.record(Decision { action, worker }, Clock.monotonic())
-    if done is :held | :ended { @policy.mark_stopped(worker.id) }
+    if done is :held { @policy.mark(worker.id, :held) }
+    if done is :ended { @policy.mark(worker.id, :stopped) }
     @log_decision(worker, done, reading)
   }
 }
@@ -446,7 +451,7 @@ fn Shedder.carry_out(self, decision: Decision) -> Done {
     }
     :restore => {
       state = @policy.state_of(id)
-      if state is :paused and resume_worker(id) { return :resumed }
+      if state is :paused(_) and resume_worker(id) { return :resumed }
 
       // A removed worker gives up its place when its exit is handled.
       if Workers.has_process(id) or @roster.is_leaving(id) { fail StillExiting {} }
@@ -480,10 +485,10 @@ fn Shedder.handle_exit(edit self, exit: Exit) {
   claim if not (old @policy).has_worker(exit.id) {
     @policy == old @policy
   } else if died_shed and not (old @roster).is_leaving(exit.id) {
-    @policy.has_marked_stopped(old @policy, exit.id)
+    @policy.has_marked(old @policy, exit.id, :stopped)
   } else if Roster.use_retry returned some(_) {
     if (old @policy).is_shed(exit.id) {
-      @policy.has_marked_stopped(old @policy, exit.id)
+      @policy.has_marked(old @policy, exit.id, :stopped)
     } else {
       @policy == old @policy
     }
@@ -512,7 +517,7 @@ fn Shedder.handle_exit(edit self, exit: Exit) {
   is_shed = @policy.state_of(exit.id) is not :running
   if is_shed and exit.was_shed() {
     // It keeps its place, and is restarted in its turn.
-    @policy.mark_stopped(exit.id)
+    @policy.mark(exit.id, :stopped)
     if exit.state is :paused {
       logging.warn("killed while paused", fields)
     } else {
@@ -526,7 +531,7 @@ fn Shedder.handle_exit(edit self, exit: Exit) {
     retry = @roster.use_retry(exit.id, Clock.monotonic()) else return @give_up_on(exit.id, fields)
 
     // Its turn to be shed may have come since it died.
-    if is_shed { @policy.mark_stopped(exit.id) }
+    if is_shed { @policy.mark(exit.id, :stopped) }
     logging.warn("will retry", fields + [("retry", "{retry}")])
   }
 }
@@ -545,7 +550,7 @@ fn Shedder.shut_down(edit self) {
     state = @policy.state_of(id)
     if Workers.ask_to_exit(id) is :gone or state is :stopped {
       already_dead.add(id)
-    } else if state is :paused {
+    } else if state is :paused(_) {
       logging.info("woken", @worker_fields(id))
     }
   }

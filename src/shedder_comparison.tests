@@ -61,7 +61,7 @@ test "runs in which a worker waits for its retry can be compared" {
   ]
 
   (lower, higher) = compare(config, start, events) else panic("they weren't compared")
-  expect lower.state_of(0) is :running and higher.state_of(0) is :stopped
+  expect lower.state_of(0) is :running and higher.state_of(0) is :held
 }
 
 // Returns the time at which the workers began to run.

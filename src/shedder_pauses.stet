@@ -73,11 +73,11 @@ fn Shedder.keep_paused(edit self, reading: Reading?, edit shutdown: Shutdown) ->
   }
 
   // So one that has been killed isn't stopped, which would use a step, however slow it is to die.
-  claim after Workers.check(id) returned :killed { Policy.mark_stopped(_, id) called }
+  claim after Workers.check(id) returned :killed { Policy.mark(_, id, :stopped) called }
 
   Findings { woken, killed } = check_workers(@policy.paused_workers(), edit shutdown)
   for at, worker in killed {
-    invariant every other in killed[..at] { Policy.mark_stopped(_, other.id) called }
+    invariant every other in killed[..at] { Policy.mark(_, other.id, :stopped) called }
     invariant every other in @policy.paused_workers() {
       (old @policy).paused_workers().has(other) and not killed[..at].has(other)
     }
@@ -85,7 +85,7 @@ fn Shedder.keep_paused(edit self, reading: Reading?, edit shutdown: Shutdown) ->
     invariant @policy.is_still_reacting(old @policy)
     invariant every other in killed { @policy.is_shed(other.id) }
 
-    @policy.mark_stopped(worker.id)
+    @policy.mark(worker.id, :stopped)
   }
 
   @pause_again(woken, reading, edit shutdown)

@@ -22,7 +22,7 @@ fn Shedder.status_of(self, member: Member) -> WorkerStatus {
     :failed => :failed
     :active => match @policy.state_of(member.worker.id) {
       :running => :running
-      :paused => :paused
+      :paused(_) => :paused
       :stopped => :stopped
       :held => :held
     }
