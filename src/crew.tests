@@ -17,9 +17,7 @@ with Fs, Disk, Disks, FileInfo, FileControl = FakeDisk.new(),
 
 const keeper = 20
 
-fn Crew.first_pid(self) -> Int {
-  Exec.pid(@processes.child(0) else panic("it has been started"))
-}
+fn Crew.first_pid(self) -> Int { @children.pid(0) else panic("it has been started") }
 
 // The worker's first process has the children 21 and 22, and 23 is a child of 21.
 fn started_crew(ignores_signals: Bool = false) -> Crew {
@@ -231,7 +229,7 @@ test "a paused worker that's killed just before its turn isn't resumed" {
 
 // Kills the worker from outside, and returns the state that its exit gives.
 fn Crew.state_at_death(edit self) -> workers.RunState? {
-  _ = @signal(0, :kill)
+  _ = @children.signal_group(0, :kill)
   _ = @wait()
   @next_exit()?.state
 }

@@ -49,3 +49,22 @@ fn ChildSets.wait(edit self) {
     tasks.cancel_siblings()
   })
 }
+
+// The pid of the worker's first process.
+fn ChildSets.pid(self, id: Size) -> Int? { Exec.pid(try @child(id)) }
+
+// It's none if the worker's first process has ended, and then the keeper is killing the rest.
+fn ChildSets.find_keeper(self, id: Size) -> Int? {
+  pid = try @pid(id)
+  if pid > 0 and Machine.process(pid) is :ok(found) { found.parent } else { none }
+}
+
+// Returns false if the worker's process has already gone.
+fn ChildSets.signal_group(self, id: Size, signal: unix.SignalKind) -> Bool {
+  child = @child(id) else return false
+  match Exec.signal(child, signal, group: true) {
+    :done => true
+    :failed(:missing) => false
+    :failed(cause) => fail CannotSignal { signal, cause }
+  }
+}

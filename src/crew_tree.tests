@@ -13,33 +13,38 @@ fn show(pid: Int, stat: ProcStat) {
   Fs.files["/proc/{pid}/status"] = []
 }
 
-fn watch(child_stat: ProcStat) -> Watchlist {
+fn watch(child_stat: ProcStat) -> ProcessTree {
   show(parent, paused)
   show(child, child_stat)
-  var watchlist = Watchlist.new()
-  for pid in [parent, child] { watchlist.add(Descendant { pid, start_time: 1 }) }
-  watchlist
+  var tree = ProcessTree.new("job")
+  for pid in [parent, child] { tree.watch(Descendant { pid, start_time: 1 }) }
+  tree
 }
 
 fn collect_child() { Fs.files.swap_remove("/proc/{child}/stat") }
 
-test "a stopped process that has gone was killed, even if another has its pid" {
-  var watchlist = watch(paused)
-  expect watchlist.look() == :intact(Set.of([parent, child]))
+fn ProcessTree.is_found_broken(edit self) -> Bool {
+  @look()
+  @is_broken
+}
+
+test "a paused process that has gone was killed, even if another has its pid" {
+  var tree = watch(paused)
+  expect not tree.is_found_broken() and tree.pids_seen_paused() == Set.of([parent, child])
   if each(true, false) {
     collect_child()
   } else {
     show(child, ProcStat { ..paused, start_time: 2 })
   }
 
-  for _ in 0..2 { expect watchlist.look() is :killed }
+  for _ in 0..2 { expect tree.is_found_broken() }
 }
 
 test "it's taken to have exited by itself if another process has been woken" {
-  var watchlist = watch(paused)
+  var tree = watch(paused)
   collect_child()
 
-  // The last has been stopped again since it collected its child.
+  // The last has been paused again since it collected its child.
   show(
     parent,
     each(
@@ -48,20 +53,20 @@ test "it's taken to have exited by itself if another process has been woken" {
       ProcStat { ..paused, child_faults: 90 },
     ),
   )
-  for _ in 0..2 { expect watchlist.look() is :intact(_) }
+  for _ in 0..2 { expect not tree.is_found_broken() }
 }
 
-test "so is one that was never seen stopped" {
-  var watchlist = watch(ProcStat { letter: each("R", "D") })
+test "so is one that was never seen paused" {
+  var tree = watch(ProcStat { letter: each("R", "D") })
   collect_child()
-  expect watchlist.look() == :intact(Set.of([parent]))
+  expect not tree.is_found_broken() and tree.pids_seen_paused() == Set.of([parent])
 }
 
 test "a look that fails loses no kill" {
-  var watchlist = watch(paused)
+  var tree = watch(paused)
   collect_child()
   Fs.files["/proc/{parent}/stat"] = []
-  expect watchlist.look() fails io.Error { .. }
+  expect tree.look() fails io.Error { .. }
   show(parent, paused)
-  expect watchlist.look() is :killed
+  expect tree.is_found_broken()
 }
