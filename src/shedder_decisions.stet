@@ -117,12 +117,12 @@ fn Shedder.react(
       @check_order(decision, unpaused)
       @carry_out_next(edit shutdown)
     } catch e {
-      fields = @decision_fields(decision.worker, reading)
       if e is CannotStart { is_permanent: true, .. } {
+        fields = @decision_fields(decision.worker, reading)
         @give_up_on(decision.worker.id, fields + [("reason", "{e}")])
       } else {
         // To skip it would break the order, so the later decisions wait until it has worked.
-        logging.error("postponed", fields + [("action", "{decision.action}"), ("reason", "{e}")])
+        @log_postponed(decision.worker, reading, "{decision.action}", "{e}")
       }
 
       return false

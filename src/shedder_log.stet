@@ -7,6 +7,17 @@ fn Shedder.log_decision(self, worker: Worker, done: Done, reading: Reading?) {
   logging.info(done.message else return, @decision_fields(worker, reading))
 }
 
+fn Shedder.log_postponed(
+  self,
+  worker: Worker,
+  reading: Reading?,
+  action: LogLine,
+  reason: LogLine,
+) {
+  fields = @decision_fields(worker, reading)
+  logging.error("postponed", fields + [("action", action), ("reason", reason)])
+}
+
 type Field = (LogLine, LogLine)
 
 fn Shedder.worker_fields(self, id: Size) -> List<Field> {

@@ -138,8 +138,7 @@ fn Shedder.pause_again(
 
     if shutdown.is_due() { break }
     done = pause_worker(worker.id) catch e {
-      fields = @decision_fields(worker, reading)
-      logging.error("postponed", fields + [("action", "pause"), ("reason", "{e}")])
+      @log_postponed(worker, reading, "pause", "{e}")
       continue
     }
 

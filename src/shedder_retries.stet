@@ -45,7 +45,7 @@ fn Shedder.retry(edit self, worker: Worker, reading: Reading?) {
   fields = @decision_fields(worker, reading)
   @start_worker(worker.id) catch e {
     if e.is_permanent { return @give_up_on(worker.id, fields + [("reason", "{e}")]) }
-    return logging.error("postponed", fields + [("action", "retry"), ("reason", "{e}")])
+    return @log_postponed(worker, reading, "retry", "{e}")
   }
 
   @roster.set_standing(worker.id, :active)
