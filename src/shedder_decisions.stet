@@ -1,22 +1,22 @@
 // How the event loop carries out what the policy decides at a reading.
 part of shedder
 
-// How a decision was carried out.
-table Done      | message: LogLine? {
-  paused        | "paused"
-  partly_paused | "paused"
-  pausing       | "paused"  // It's only left so if a signal comes.
-  ended         | none      // It died before its pause, and that's logged with its exit.
-  stopped       | "stopped"
-  resumed       | "resumed"
-  restarted     | "restarted"
-  started       | "started"
-  held          | "held"
-  released      | "released"
+// What has come of a decision so far, and how that's logged. A worker is only left pausing if a
+// signal comes. One that has ended died before its pause, and that's logged with its exit.
+table Effect    | action: policy.Action | message: LogLine? {
+  pausing       | :pause                | "paused"
+  partly_paused | :pause                | "paused"
+  paused        | :pause                | "paused"
+  ended         | :pause                | none
+  held          | :pause                | "held"
+  stopped       | :stop                 | "stopped"
+  resumed       | :restore              | "resumed"
+  restarted     | :restore              | "restarted"
+  started       | :restore              | "started"
+  released      | :restore              | "released"
 }
 
-// A decision that has been carried out.
-data Step { action: policy.Action, worker: Worker, done: Done }
+data Attempt { decision: Decision, effect: Effect }
 
 // A worker is due to be shed, but a less important one isn't known to be paused.
 data MayStillRun { name: Text }
@@ -32,16 +32,14 @@ StillExiting is Shown {
   fn text(self) -> LogLine { "its last process hasn't exited yet" }
 }
 
-// True if what was done is a pause's outcome just when a pause was decided.
-spec fn Step.fits(self) -> Bool {
-  (@action is :pause) == (@done is :pausing | :paused | :partly_paused | :ended | :held)
-}
+spec fn Attempt.fits(self) -> Bool { @effect.action == @decision.action }
 
-// True if the step has been logged, and its worker doesn't count as paused without a live process.
-spec fn Step.is_accounted_for(self, reading: Reading?) -> Bool {
-  Shedder.log_decision(_, @worker, @done, reading) called
-    and (@done is not :held or Policy.mark(_, @worker.id, :held) called)
-    and (@done is not :ended or Policy.mark(_, @worker.id, :stopped) called)
+// True if the attempt has been logged, and its worker doesn't count as paused without a live
+// process.
+spec fn Attempt.is_accounted_for(self, reading: Reading?) -> Bool {
+  Shedder.log_decision(_, @decision.worker, @effect, reading) called
+    and (@effect is not :held or Policy.mark(_, @decision.worker.id, :held) called)
+    and (@effect is not :ended or Policy.mark(_, @decision.worker.id, :stopped) called)
 }
 
 // Carries out what a reading calls for. Returns false if a decision couldn't be carried out, or a
@@ -85,8 +83,8 @@ fn Shedder.react(
     }
   }
 
-  claim after Shedder.carry_out_next(_, _) returned steps {
-    every step in steps { step.is_accounted_for(reading) }
+  claim after Shedder.carry_out_next(_, _) returned attempts {
+    every attempt in attempts { attempt.is_accounted_for(reading) }
   }
 
   // Unless the system refuses something, no worker that a threshold calls for is left running.
@@ -109,11 +107,11 @@ fn Shedder.react(
     invariant @policy.is_reacting(old @policy, now, reading)
     invariant are_known_paused_below(@policy.paused_workers(), unpaused)
     invariant after Shedder.carry_out_next(_, _) returned earlier {
-      every step in earlier { step.is_accounted_for(reading) }
+      every attempt in earlier { attempt.is_accounted_for(reading) }
     }
 
     decision = @policy.next_decision() else return true
-    steps = {
+    attempts = {
       @check_order(decision, unpaused)
       @carry_out_next(edit shutdown)
     } catch e {
@@ -128,46 +126,50 @@ fn Shedder.react(
       return false
     }
 
-    prove every step in steps { step.done is not :paused or is_known_paused(step.worker.id) }
+    prove every attempt in attempts {
+      attempt.effect is not :paused or is_known_paused(attempt.decision.worker.id)
+    }
+
     prove are_known_paused_below(@policy.paused_workers(), unpaused)
-    @record(steps, reading)
+    @record(attempts, reading)
     prove every worker in @policy.paused_workers() {
       is_known_paused(worker.id)
         or (unpaused is some(first) and first.priority <= worker.priority)
-        or any step in steps {
-          step.worker == worker and step.done is :partly_paused | :pausing
+        or any attempt in attempts {
+          attempt.decision.worker == worker and attempt.effect is :partly_paused | :pausing
         }
     }
 
-    unpaused = least_important_unpaused(unpaused, steps)
+    unpaused = least_important_unpaused(unpaused, attempts)
   }
 
   false
 }
 
-fn Shedder.record(edit self, steps: [Step], reading: Reading?) {
-  proved require every step in steps { step.fits() }
+fn Shedder.record(edit self, attempts: [Attempt], reading: Reading?) {
+  proved require every attempt in attempts { attempt.fits() }
 
   claim @policy.is_still_reacting(old @policy)
-  claim every step in steps { step.is_accounted_for(reading) }
-  claim @has_only_paused(old self, steps)
+  claim every attempt in attempts { attempt.is_accounted_for(reading) }
+  claim @has_only_paused(old self, attempts)
 
-  for Step { action, worker, done } in steps {
-    invariant @has_only_paused(old self, steps)
+  for Attempt { decision, effect } in attempts {
+    invariant @has_only_paused(old self, attempts)
 
     // allow(slow-guard): Making the decision takes as long.
-    @policy.record(Decision { action, worker }, Clock.monotonic())
-    if done is :held { @policy.mark(worker.id, :held) }
-    if done is :ended { @policy.mark(worker.id, :stopped) }
-    @log_decision(worker, done, reading)
+    @policy.record(decision, Clock.monotonic())
+    worker = decision.worker
+    if effect is :held { @policy.mark(worker.id, :held) }
+    if effect is :ended { @policy.mark(worker.id, :stopped) }
+    @log_decision(worker, effect, reading)
   }
 }
 
-// True if each worker that has been paused since `before` was paused by one of these steps.
-spec fn Shedder.has_only_paused(self, before: Shedder, steps: [Step]) -> Bool {
+// True if each worker that has been paused since `before` was paused by one of these attempts.
+spec fn Shedder.has_only_paused(self, before: Shedder, attempts: [Attempt]) -> Bool {
   every worker in @policy.paused_workers() {
-    before.policy.paused_workers().has(worker) or any step in steps {
-      step.worker == worker and step.done is :paused | :partly_paused | :pausing
+    before.policy.paused_workers().has(worker) or any attempt in attempts {
+      attempt.decision.worker == worker and attempt.effect is :paused | :partly_paused | :pausing
     }
   }
 }
@@ -179,57 +181,57 @@ fn Shedder.check_order(self, decision: Decision, unpaused: Worker?) {
   }
 }
 
-spec fn Shedder.has_carried_out(self, step: Step) -> Bool {
-  Shedder.carry_out(_, Decision { action: step.action, worker: step.worker }) returned _
-    and (step.done is not :held or @roster.is_waiting(step.worker.id))
-    and step.is_borne_out()
+spec fn Shedder.has_carried_out(self, attempt: Attempt) -> Bool {
+  Shedder.carry_out(_, attempt.decision) returned _
+    and (attempt.effect is not :held or @roster.is_waiting(attempt.decision.worker.id))
+    and attempt.is_borne_out()
 }
 
 // Carries out the next decisions, until one can't be or a signal comes. It only fails if it has
 // done nothing, since what's done has to be recorded, and then that one is next.
-fn Shedder.carry_out_next(self, edit shutdown: Shutdown) -> List<Step> {
+fn Shedder.carry_out_next(self, edit shutdown: Shutdown) -> List<Attempt> {
   claim never uses Workers except [Shedder.carry_out, finish_pauses]
 
-  // It returns a step for each decision that was carried out, and for no other.
+  // It returns an attempt for each decision that was carried out, and for no other.
   claim every Shedder.carry_out(_, decision) returned _ {
-    succeeds and any step in result { step.worker == decision.worker }
+    succeeds and any attempt in result { attempt.decision == decision }
   }
 
   claim if succeeds {
-    every step in result { @has_carried_out(step) }
+    every attempt in result { @has_carried_out(attempt) }
   }
 
   claim if succeeds {
-    every step in result { step.fits() }
+    every attempt in result { attempt.fits() }
   }
 
-  var steps = List<Step>()
+  var attempts = List<Attempt>()
   for decision in @policy.next_decisions() {
-    invariant every step in steps { step.fits() }  // This makes the proof much quicker.
-    invariant every step in steps { @has_carried_out(step) }
+    invariant every attempt in attempts { attempt.fits() }  // This makes the proof much quicker.
+    invariant every attempt in attempts { @has_carried_out(attempt) }
     invariant every Shedder.carry_out(_, earlier) returned _ {
-      any step in steps { step.worker == earlier.worker }
+      any attempt in attempts { attempt.decision == earlier }
     }
 
     if shutdown.is_due() { break }
-    done = @carry_out(decision) catch e {
-      if steps.is_empty() { fail e }
+    effect = @carry_out(decision) catch e {
+      if attempts.is_empty() { fail e }
       break
     }
 
-    step = Step { action: decision.action, worker: decision.worker, done }
-    prove @has_carried_out(step)
-    steps.push(step)
+    attempt = Attempt { decision, effect }
+    prove @has_carried_out(attempt)
+    attempts.push(attempt)
   }
 
-  spec begun = steps
-  finish_pauses(edit steps, edit shutdown)
-  prove every at, step in begun { steps[at].worker == step.worker }
-  steps
+  spec begun = attempts
+  finish_pauses(edit attempts, edit shutdown)
+  prove every at, attempt in begun { attempts[at].decision == attempt.decision }
+  attempts
 }
 
 // A pause may only have been begun when this returns.
-fn Shedder.carry_out(self, decision: Decision) -> Done {
+fn Shedder.carry_out(self, decision: Decision) -> Effect {
   proved require @policy.next_decisions().has(decision)
 
   // It does what was decided, to that worker, and nothing else.

@@ -1,10 +1,10 @@
 // What the event loop's records say.
 part of shedder
 
-fn Shedder.log_decision(self, worker: Worker, done: Done, reading: Reading?) {
-  claim done is :ended or logging.info called
+fn Shedder.log_decision(self, worker: Worker, effect: Effect, reading: Reading?) {
+  claim effect is :ended or logging.info called
 
-  logging.info(done.message else return, @decision_fields(worker, reading))
+  logging.info(effect.message else return, @decision_fields(worker, reading))
 }
 
 fn Shedder.log_postponed(

@@ -11,13 +11,13 @@ spec fn are_known_paused_below(workers: [Worker], unpaused: Worker?) -> Bool {
   }
 }
 
-// True unless the step says more of a pause than the port did.
-spec fn Step.is_borne_out(self) -> Bool {
-  (@done is not :paused or Workers.pause(@worker.id) returned :paused)
-    and (@done is not :ended or Workers.pause(@worker.id) returned :ended)
+// True unless the attempt says more of a pause than the port did.
+spec fn Attempt.is_borne_out(self) -> Bool {
+  (@effect is not :paused or Workers.pause(@decision.worker.id) returned :paused)
+    and (@effect is not :ended or Workers.pause(@decision.worker.id) returned :ended)
 }
 
-fn pause_worker(id: Size) -> Done {
+fn pause_worker(id: Size) -> Effect {
   match Workers.pause(id) {
     :pausing => :pausing
     :paused => :paused
@@ -28,33 +28,35 @@ fn pause_worker(id: Size) -> Done {
   }
 }
 
-// Waits for the pauses among these steps all at once, so they take only as long as the slowest. A
-// signal ends the wait.
-fn finish_pauses(edit steps: List<Step>, edit shutdown: Shutdown) {
+// Waits for the pauses among these attempts all at once, so they take only as long as the slowest.
+// A signal ends the wait.
+fn finish_pauses(edit attempts: List<Attempt>, edit shutdown: Shutdown) {
   claim never uses Workers except [Workers.pause]
   claim before Workers.pause(id) {
-    any step in old steps { step.worker.id == id and step.done is :pausing }
+    any attempt in old attempts {
+      attempt.decision.worker.id == id and attempt.effect is :pausing
+    }
   }
 
-  claim steps.size == (old steps).size
-  claim every at, step in steps {
-    before = (old steps)[at]
-    step == before
-      or (step.worker == before.worker
-        and before.done is :pausing
-        and step.done is :paused | :partly_paused | :ended
-        and step.is_borne_out())
+  claim attempts.size == (old attempts).size
+  claim every at, attempt in attempts {
+    before = (old attempts)[at]
+    attempt == before
+      or (attempt.decision == before.decision
+        and before.effect is :pausing
+        and attempt.effect is :paused | :partly_paused | :ended
+        and attempt.is_borne_out())
   }
 
   began = Clock.monotonic()
-  while steps.any(step => step.done is :pausing) {
+  while attempts.any(attempt => attempt.effect is :pausing) {
     _ = tasks.sleep(poll_interval(Clock.monotonic() - began))
-    for edit step in steps {
-      if step.done is not :pausing { continue }
+    for edit attempt in attempts {
+      if attempt.effect is not :pausing { continue }
       if shutdown.is_due() { return }
 
       // It's too late to postpone this one, since those after it have been begun.
-      step.done = pause_worker(step.worker.id) catch _ { :partly_paused }
+      attempt.effect = pause_worker(attempt.decision.worker.id) catch _ { :partly_paused }
     }
   }
 }
@@ -132,44 +134,48 @@ fn Shedder.pause_again(
     any worker in woken { worker.id == id }
   }
 
-  var steps = List<Step>()
+  var attempts = List<Attempt>()
   for worker in woken {
-    invariant every step in steps { woken.has(step.worker) and step.is_borne_out() }
+    invariant every attempt in attempts {
+      woken.has(attempt.decision.worker) and attempt.is_borne_out()
+    }
 
     if shutdown.is_due() { break }
-    done = pause_worker(worker.id) catch e {
+    effect = pause_worker(worker.id) catch e {
       @log_postponed(worker, reading, "pause", "{e}")
       continue
     }
 
-    steps.push(Step { action: :pause, worker, done })
+    attempts.push(Attempt { decision: Decision { action: :pause, worker }, effect })
   }
 
-  finish_pauses(edit steps, edit shutdown)
+  finish_pauses(edit attempts, edit shutdown)
   var wholly_paused = Set<Size>()
-  for step in steps {
+  for attempt in attempts {
     invariant every id in wholly_paused { Workers.pause(id) returned :paused }
 
-    logging.warn("paused again", @decision_fields(step.worker, reading))
-    if step.done is :paused { wholly_paused.add(step.worker.id) }
+    logging.warn("paused again", @decision_fields(attempt.decision.worker, reading))
+    if attempt.effect is :paused { wholly_paused.add(attempt.decision.worker.id) }
   }
 
   woken.filter(worker => not wholly_paused.has(worker.id)).min_by(worker => worker.priority)
 }
 
-// Returns the least important of `earlier` and the workers that these steps may have left running.
-fn least_important_unpaused(earlier: Worker?, steps: [Step]) -> Worker? {
+// Returns the least important of `earlier` and the workers that these attempts may have left
+// running.
+fn least_important_unpaused(earlier: Worker?, attempts: [Attempt]) -> Worker? {
   claim if earlier is some(worker) { result is some(first) and first.priority <= worker.priority }
-  claim every step in steps {
-    if step.done is :partly_paused | :pausing {
-      result is some(first) and first.priority <= step.worker.priority
+  claim every attempt in attempts {
+    if attempt.effect is :partly_paused | :pausing {
+      result is some(first) and first.priority <= attempt.decision.worker.priority
     }
   }
 
   var least = earlier
-  for Step { worker, done, .. } in steps {
+  for Attempt { decision, effect } in attempts {
+    worker = decision.worker
     is_lower = not (least is some(other) and other.priority <= worker.priority)
-    if done is :partly_paused | :pausing and is_lower { least = worker }
+    if effect is :partly_paused | :pausing and is_lower { least = worker }
   }
 
   least
