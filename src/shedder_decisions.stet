@@ -16,6 +16,9 @@ table Effect    | action: policy.Action | message: LogLine? {
   released      | :restore              | "released"
 }
 
+// Such a worker has to be resumed, even if a part of it still runs.
+fn Effect.counts_as_paused(self) -> Bool { self is :pausing | :partly_paused | :paused }
+
 data Attempt { decision: Decision, effect: Effect }
 
 // A worker is due to be shed, but a less important one isn't known to be paused.
@@ -100,19 +103,19 @@ fn Shedder.react(
 
   @policy.observe(now, reading)
 
-  // The least important worker that's on record as paused, but may be running.
-  var unpaused = @keep_paused(reading, edit shutdown)
+  // The workers that are on record as paused, but may be running.
+  var maybe_running = @keep_paused(reading, edit shutdown)
   while not shutdown.is_due() {
     // The decisions so far are ones that this reading calls for.
     invariant @policy.is_reacting(old @policy, now, reading)
-    invariant are_known_paused_below(@policy.paused_workers(), unpaused)
+    invariant are_known_paused(@policy.paused_workers(), except: maybe_running)
     invariant after Shedder.carry_out_next(_, _) returned earlier {
       every attempt in earlier { attempt.is_accounted_for(reading) }
     }
 
     decision = @policy.next_decision() else return true
     attempts = {
-      @check_order(decision, unpaused)
+      @check_order(decision, maybe_running)
       @carry_out_next(edit shutdown)
     } catch e {
       if e is CannotStart { is_permanent: true, .. } {
@@ -126,56 +129,51 @@ fn Shedder.react(
       return false
     }
 
-    prove every attempt in attempts {
-      attempt.effect is not :paused or is_known_paused(attempt.decision.worker.id)
-    }
-
-    prove are_known_paused_below(@policy.paused_workers(), unpaused)
-    @record(attempts, reading)
-    prove every worker in @policy.paused_workers() {
-      is_known_paused(worker.id)
-        or (unpaused is some(first) and first.priority <= worker.priority)
-        or any attempt in attempts {
-          attempt.decision.worker == worker and attempt.effect is :partly_paused | :pausing
-        }
-    }
-
-    unpaused = least_important_unpaused(unpaused, attempts)
+    paused = @record(attempts, reading)
+    maybe_running += not_wholly_paused(paused, attempts)
   }
 
   false
 }
 
-fn Shedder.record(edit self, attempts: [Attempt], reading: Reading?) {
+// Tells the policy and the log, and returns the workers that have come to count as paused.
+fn Shedder.record(edit self, attempts: [Attempt], reading: Reading?) -> List<Worker> {
   proved require every attempt in attempts { attempt.fits() }
 
   claim @policy.is_still_reacting(old @policy)
   claim every attempt in attempts { attempt.is_accounted_for(reading) }
-  claim @has_only_paused(old self, attempts)
+  claim @has_only_paused(old self, result)
+  claim every worker in result {
+    any attempt in attempts {
+      attempt.decision.worker == worker and attempt.effect.counts_as_paused()
+    }
+  }
 
+  var paused = List<Worker>()
   for Attempt { decision, effect } in attempts {
-    invariant @has_only_paused(old self, attempts)
+    invariant @has_only_paused(old self, paused)
 
     // allow(slow-guard): Making the decision takes as long.
     @policy.record(decision, Clock.monotonic())
     worker = decision.worker
     if effect is :held { @policy.mark(worker.id, :held) }
     if effect is :ended { @policy.mark(worker.id, :stopped) }
+    if effect.counts_as_paused() { paused.push(worker) }
     @log_decision(worker, effect, reading)
   }
+
+  paused
 }
 
-// True if each worker that has been paused since `before` was paused by one of these attempts.
-spec fn Shedder.has_only_paused(self, before: Shedder, attempts: [Attempt]) -> Bool {
+// True if no other workers than these have been paused since `before`.
+spec fn Shedder.has_only_paused(self, before: Shedder, workers: [Worker]) -> Bool {
   every worker in @policy.paused_workers() {
-    before.policy.paused_workers().has(worker) or any attempt in attempts {
-      attempt.decision.worker == worker and attempt.effect is :paused | :partly_paused | :pausing
-    }
+    before.policy.paused_workers().has(worker) or workers.has(worker)
   }
 }
 
-fn Shedder.check_order(self, decision: Decision, unpaused: Worker?) {
-  other = unpaused else return
+fn Shedder.check_order(self, decision: Decision, maybe_running: [Worker]) {
+  other = maybe_running.min_by(worker => worker.priority) else return
   if decision.action is not :restore and other.priority < decision.worker.priority {
     fail MayStillRun { name: @roster.config_of(other.id).name }
   }

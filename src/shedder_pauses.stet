@@ -5,10 +5,8 @@ spec fn is_known_paused(id: Size) -> Bool {
   Workers.check(id) returned :paused or Workers.pause(id) returned :paused
 }
 
-spec fn are_known_paused_below(workers: [Worker], unpaused: Worker?) -> Bool {
-  every worker in workers {
-    is_known_paused(worker.id) or (unpaused is some(first) and first.priority <= worker.priority)
-  }
+spec fn are_known_paused(workers: [Worker], except: [Worker]) -> Bool {
+  every worker in workers { is_known_paused(worker.id) or except.has(worker) }
 }
 
 // True unless the attempt says more of a pause than the port did.
@@ -65,9 +63,9 @@ fn finish_pauses(edit attempts: List<Attempt>, edit shutdown: Shutdown) {
 fn poll_interval(time_so_far: Duration) -> Duration { (time_so_far / 8).clamp(100us, 50ms) }
 
 // Anyone can send a paused worker SIGCONT, so this checks each, and pauses it again if need be.
-// Returns the least important one that may still be running.
-fn Shedder.keep_paused(edit self, reading: Reading?, edit shutdown: Shutdown) -> Worker? {
-  claim are_known_paused_below(@policy.paused_workers(), result)
+// Returns those that may still be running.
+fn Shedder.keep_paused(edit self, reading: Reading?, edit shutdown: Shutdown) -> List<Worker> {
+  claim are_known_paused(@policy.paused_workers(), except: result)
   claim @policy.is_still_reacting(old @policy)
   claim never uses Workers except [Workers.check, Workers.pause]
   claim before Workers.pause(id) {
@@ -122,14 +120,14 @@ fn check_workers(paused: [Worker], edit shutdown: Shutdown) -> Findings {
   findings
 }
 
-// Returns the least important of these workers that isn't wholly paused.
+// Returns those that may still be running.
 fn Shedder.pause_again(
   self,
   woken: [Worker],
   reading: Reading?,
   edit shutdown: Shutdown,
-) -> Worker? {
-  claim are_known_paused_below(woken, result)
+) -> List<Worker> {
+  claim are_known_paused(woken, except: result)
   claim before Workers.pause(id) {
     any worker in woken { worker.id == id }
   }
@@ -150,33 +148,22 @@ fn Shedder.pause_again(
   }
 
   finish_pauses(edit attempts, edit shutdown)
-  var wholly_paused = Set<Size>()
   for attempt in attempts {
-    invariant every id in wholly_paused { Workers.pause(id) returned :paused }
-
     logging.warn("paused again", @decision_fields(attempt.decision.worker, reading))
-    if attempt.effect is :paused { wholly_paused.add(attempt.decision.worker.id) }
   }
 
-  woken.filter(worker => not wholly_paused.has(worker.id)).min_by(worker => worker.priority)
+  not_wholly_paused(woken, attempts)
 }
 
-// Returns the least important of `earlier` and the workers that these attempts may have left
-// running.
-fn least_important_unpaused(earlier: Worker?, attempts: [Attempt]) -> Worker? {
-  claim if earlier is some(worker) { result is some(first) and first.priority <= worker.priority }
-  claim every attempt in attempts {
-    if attempt.effect is :partly_paused | :pausing {
-      result is some(first) and first.priority <= attempt.decision.worker.priority
+// Returns the workers that none of these attempts has wholly paused.
+fn not_wholly_paused(workers: [Worker], attempts: [Attempt]) -> List<Worker> {
+  claim every worker in workers {
+    result.has(worker) or any attempt in attempts {
+      attempt.decision.worker.id == worker.id and attempt.effect is :paused
     }
   }
 
-  var least = earlier
-  for Attempt { decision, effect } in attempts {
-    worker = decision.worker
-    is_lower = not (least is some(other) and other.priority <= worker.priority)
-    if effect is :partly_paused | :pausing and is_lower { least = worker }
-  }
-
-  least
+  whole_pauses = attempts.filter(attempt => attempt.effect is :paused)
+  paused_ids = Set.of(whole_pauses.map(attempt => attempt.decision.worker.id))
+  workers.filter(worker => not paused_ids.has(worker.id))
 }
