@@ -154,6 +154,10 @@ pub fn Roster.plan(self, workers: [WorkerConfig]) -> Plan {
   var plan = Plan { removed: @listed.filter(member => not names.has(member.config.name)) }
   for line, config in workers {
     priority = config.priority
+
+    // A lower rank is shed first, so `line` keeps this config's order. Taking away the lines of
+    // every config so far, including this one, puts even its last worker below all the earlier
+    // ranks.
     rank = line - workers.size - @lines_seen
     var member = known.get(config.name) else {
       worker = Worker { id: @lines_seen + line, priority, rank }

@@ -46,7 +46,8 @@ spec fn Attempt.is_accounted_for(self, reading: Reading?) -> Bool {
 }
 
 // Carries out what a reading calls for. Returns false if a decision couldn't be carried out, or a
-// signal has come.
+// signal has come. Only `compare_runs` needs that, to leave such runs out of its proof. The event
+// loop just tries again at the next reading.
 fn Shedder.react(
   edit self,
   now: MonotonicTime,
