@@ -130,6 +130,11 @@ fn Shedder.react(
       return false
     }
 
+    prove every attempt in attempts {
+      attempt.effect is not :paused or is_known_paused(attempt.decision.worker.id)
+    }
+
+    prove are_known_paused(@policy.paused_workers(), except: maybe_running)
     paused = @record(attempts, reading)
     maybe_running += not_wholly_paused(paused, attempts)
   }
