@@ -60,8 +60,8 @@ fn Shedder.react(
       or last Shutdown.is_due returned true)
   claim never uses Workers except [Shedder.keep_paused, Shedder.carry_out_next]
 
-  // No worker is shed unless each less important one is stopped, or its processes have been found
-  // or made paused at this reading.
+  // No worker is shed unless each less important one is stopped or held, or its processes have been
+  // found or made paused at this reading.
   claim before Shedder.carry_out(shedder, decision) {
     if decision.action is not :restore {
       every worker in shedder.policy.live_workers() {
