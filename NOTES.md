@@ -20,14 +20,11 @@
 ## Finer rules
 ### Starting
 - The workers are started most important first. If one can't be started, or the pressure can't be read at first, the shedder exits with 2.
-- The shedder needs 3 open files for each worker, and 32 more. If the hard limit is lower, it starts no worker, and exits with 2.
 - Workers share the shedder's output, errors, folder and variables, and have no input.
-- The shedder's memory isn't locked, so it can be stalled along with the workers, and then decides late.
 
 ### Readings
 - A reading is also rejected if it lacks the `some` or the `full` line, repeats a line or a field, or has an average outside 0 to 100. Unknown lines and fields are ignored.
 - A rejected reading is logged. It sheds and restores nobody, and starts the waits for a stop and for a restore again.
-- Over three seconds without a reading starts the wait for a restore again, but not the wait for a stop.
 
 ### Pauses and stops
 - Of two workers with one priority, the one that came with a later reload is shed first. If they came together, it's the one that was listed first.
@@ -36,7 +33,6 @@
 - The workers of one priority are logged as `paused` once all their pauses are over, and their waits for a stop begin then.
 - Paused workers are checked once at each reading, even a rejected one, before any decision. Woken workers are all paused again together, whatever their priorities. That changes neither their turns nor their waits for a stop, and is logged without figures if the reading was rejected.
 - A paused worker whose processes can't be listed or checked is paused again at each reading. While it can't be wholly paused, pausing a more important worker is postponed, but it can itself be stopped, and others can be restored.
-- A stop is SIGKILL, with no waking first, so a worker has to be safe to kill and to start again.
 - The step after a stop is counted from its SIGKILL.
 - A decision that can't be carried out is logged as `postponed`, and is tried again at each reading that still calls for it. Later decisions wait behind it, to keep the order.
 
@@ -49,7 +45,11 @@
 - A paused worker that something else kills counts as stopped once that's found, which may be before it's logged as `killed while paused`. A removed one is logged as `exited` instead. That neither uses up nor begins a step, unless it comes between a reading's check and that reading's stop, and so is logged as `stopped`.
 - If something else wakes a paused worker, and it dies before it's paused again, a SIGKILL counts as a kill while paused, since the waking can't be seen afterward. Any other end, such as a crash or SIGTERM followed by SIGCONT, counts as a running worker's.
 - A worker that's found dead or dying at its turn to be paused isn't logged as `paused`. It counts as stopped until its last process has gone, and then its end is logged as any running worker's is. If it's removed first, that's `exited`.
-- When a worker's first process ends, or the shedder is killed, the worker's other processes are killed. That's done by a keeper process, named stet-exec. If the keeper is itself killed, those outside the worker's process group are only killed if they're paused.
+- Where it's close, a death goes by a look that the shedder takes just before it pauses or resumes the worker. A SIGKILL that this look doesn't find counts as coming afterward, so one that lands between the look and the signal is counted wrongly. That's usually under a millisecond, and longer if the shedder is itself stalled. Any other death is a running worker's, since only SIGKILL can end a paused process.
+- Once a dead process has been collected, nothing says how it died. An orphan is collected at once, and so is the child of a parent that ignores SIGCHLD or has been woken. Such a process counts as killed if it was last seen paused, and no other process of its worker has been woken since. So these can't be told:
+  - A child is killed, and something wakes the worker and so has it collected before the next reading. That's missed.
+  - An orphan is killed before it's been seen paused, as when it waits for the disk. That's missed too.
+  - Something wakes just an orphan, which exits before the next reading. That counts as a kill.
 
 ### Retries
 - Retries are made just after a reading, even a rejected one. None is made for a worker that the reading calls for shedding, but a waiting worker that isn't shed is retried on time, even if pressure isn't low. Those that haven't been started within a second wait for the next reading.
@@ -63,7 +63,6 @@
 - A reload is refused if the config isn't a regular file, since a pipe could hold up the shedding.
 - A reload needs open files for each worker in the file, and for each removed one that still has a process.
 - A new worker that can't be started at once has failed, whatever the cause. A held one is like a stopped one, so its start is postponed if the machine is only short of something.
-- A worker that's removed and later listed again is a new one, even if it was shed, and has used no retries.
 - A removed worker that's paused in its grace period counts as shed for later reloads, and is resumed in its turn. Its grace period runs on meanwhile, and isn't begun again at shutdown.
 - A new `shutdown_grace_seconds` also applies to workers that were removed earlier, counted from their SIGTERM.
 - New thresholds bring no worker back by themselves, even one that they no longer cover. Putting the same thresholds in another order counts as a change.
@@ -78,7 +77,6 @@
 ### Shutdown
 - Paused workers are woken most important first. Stopped ones stay stopped.
 - An `exited` at shutdown comes once the worker's last process has gone, and has the exit code or signal of its first. If that's still there 10 seconds after its SIGKILL, the record has a `status` instead. These records are also made when a failed start ends the run.
-- At shutdown or a removal, processes that outlive their worker's first one get at most 60 seconds, even if the grace period is longer.
 - A worker that has failed makes the exit code 1, even if it's been removed since.
 
 ### The log
